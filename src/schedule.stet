@@ -1,0 +1,86 @@
+// Who is booked for which job. Every booking goes through `Schedule.book`, and the claims on
+// `Schedule` are the rules that keep pilots and ships safe.
+import time
+import ./jobs { Job, Name }
+
+pub type Rest = time.Seconds where it >= 0s, "can't be negative"
+
+// `offer` is the id of the offer that the pilot accepted. `rest` is the rest period that was in
+// force then, so that a run with a longer one can still load the bookings of earlier runs.
+pub data Booking { offer: Text, pilot: Name, job: Job, rest: Rest }
+
+// The maps and the set are indexes of `bookings`.
+pub type Schedule {
+  pub readonly bookings: List<Booking> = [],
+  by_pilot: Map<Text, List<Job>> = Map(),
+  by_ship: Map<Text, List<Job>> = Map(),
+  by_id: Map<Text, Job> = Map(),
+}
+  // No booking cuts into the rest before or after a job that its pilot already had.
+  claim every later in 0..@bookings.size {
+    every earlier in 0..later { leaves_rest(@bookings[earlier], @bookings[later]) }
+  }
+  // No ship has two pilots.
+  claim every later in 0..@bookings.size {
+    every earlier in 0..later {
+      are_separate_visits(@bookings[earlier].job, @bookings[later].job)
+    }
+  }
+  // The indexes leave nothing out.
+  claim every booking in @bookings {
+    listed(@by_pilot, booking.pilot).has(booking.job)
+      and listed(@by_ship, booking.job.ship).has(booking.job)
+      and @by_id.has(booking.job.id)
+  }
+
+spec fn leaves_rest(earlier: Booking, later: Booking) -> Bool {
+  earlier.pilot != later.pilot
+    or earlier.job.end.micros() + later.rest.micros() <= later.job.start.micros()
+    or later.job.end.micros() + later.rest.micros() <= earlier.job.start.micros()
+}
+
+spec fn are_separate_visits(a: Job, b: Job) -> Bool {
+  a.id != b.id and (a.ship != b.ship or a.end <= b.start or b.end <= a.start)
+}
+
+// At no moment is a pilot on two ships, or a ship in the hands of two pilots.
+pub proof fn nobody_is_double_booked(schedule: Schedule, first: Size, second: Size, at: Moment) {
+  require first < second < schedule.bookings.size
+
+  spec a = schedule.bookings[first]
+  spec b = schedule.bookings[second]
+  claim if a.job.start <= at < a.job.end and b.job.start <= at < b.job.end {
+    a.pilot != b.pilot and a.job.ship != b.job.ship
+  }
+}
+
+fn listed(index: Map<Text, List<Job>>, name: Str) -> [Job] { index.get(name) else [] }
+
+pub fn Schedule.new() -> Schedule { Schedule {} }
+
+// Whether the pilot could do the job, and have `rest` between it and each of their others.
+pub fn Schedule.has_room(self, pilot: Str, job: Job, rest: Rest) -> Bool {
+  listed(@by_pilot, pilot).all(booked => booked.is_apart_from(job, rest))
+}
+
+// Returns a booked job that's the same visit of a ship as `job`.
+pub fn Schedule.same_visit(self, job: Job) -> Job? {
+  if @by_id.get(job.id) is some(booked) { return booked }
+  listed(@by_ship, job.ship).first_where(booked => booked.is_same_visit(job))
+}
+
+// Returns false if the booking would break a rule.
+pub fn Schedule.book(edit self, booking: Booking) -> Bool {
+  claim @bookings == if result { old @bookings + [booking] } else { old @bookings }
+
+  job = booking.job
+  if @same_visit(job) is not none or not @has_room(booking.pilot, job, booking.rest) {
+    return false
+  }
+
+  @bookings.push(booking)
+  @by_pilot.get_or_insert(booking.pilot, []).push(job)
+  @by_ship.get_or_insert(job.ship, []).push(job)
+  @by_id[job.id] = job
+  true
+}

@@ -1,0 +1,63 @@
+import ./samples { job }
+
+fn booking(pilot: Str, job: Job, rest: Rest = 8h) -> Booking {
+  Booking { offer: "offer", pilot, job, rest }
+}
+
+fn with_ann_booked() -> Schedule {
+  var schedule = Schedule()
+  expect schedule.book(booking("ann", job("a", 20, 22)))
+  schedule
+}
+
+test "exactly the rest period is enough, before or after" {
+  var schedule = with_ann_booked()
+  expect schedule.book(booking("ann", job("before", 10, 12)))
+  expect schedule.book(booking("ann", job("after", 30, 32)))
+}
+
+test "a microsecond less isn't" {
+  var schedule = with_ann_booked()
+  expect not schedule.book(booking("ann", each(job("b", 10, 12), job("b", 30, 32)), 8h + 1us))
+}
+
+test "jobs can't overlap even with no rest period" {
+  var schedule = with_ann_booked()
+  (from, to) = each((19, 21), (20, 22), (21, 23), (19, 23))
+  expect not schedule.book(booking("ann", job("b", from, to), 0s))
+  expect schedule.book(booking("bob", job("b", from, to), 0s))
+}
+
+test "a ship gets one pilot for a visit, and can visit again" {
+  var schedule = with_ann_booked()
+  expect not schedule.book(booking("bob", job("a", 50, 52)))
+  expect not schedule.book(booking("bob", Job { ..job("a", 21, 23), id: "other" }))
+  expect schedule.book(booking("bob", Job { ..job("a", 22, 24), id: "other" }))
+}
+
+type Few = Int where 0 <= it <= 3
+type Hour = Int where 0 <= it <= 12
+data Attempt { pilot: Few, id: Hour, ship: Few, from: Hour, extra_hours: Few }
+
+// The claims don't say that a booking is ever allowed, so this compares with a count of hours.
+test "a booking is refused only if it breaks a rule" (attempts: List<Attempt>, rest: Few) {
+  var schedule = Schedule(), ids = Set<Int>()
+  var busy_pilots = Set<(Int, Int)>(), busy_ships = Set<(Int, Int)>()
+  for attempt in attempts {
+    to = attempt.from + 1 + attempt.extra_hours
+    var is_allowed = not ids.has(attempt.id)
+    for at in attempt.from..to {
+      if busy_pilots.has((attempt.pilot, at)) or busy_ships.has((attempt.ship, at)) {
+        is_allowed = false
+      }
+    }
+
+    wanted = Job { ..job("{attempt.id}", attempt.from, to), ship: "{attempt.ship}" }
+    expect schedule.book(booking("{attempt.pilot}", wanted, 1h * rest)) == is_allowed
+    if not is_allowed { continue }
+
+    ids.add(attempt.id)
+    for at in attempt.from..to { busy_ships.add((attempt.ship, at)) }
+    for at in attempt.from - rest..to + rest { busy_pilots.add((attempt.pilot, at)) }
+  }
+}
