@@ -1,0 +1,137 @@
+// Runs the searches for pilots. Nothing here waits or does any input or output: each method is told
+// what happened, and adds what follows from it to `events`.
+//
+// A pilot has one open offer at most, and so does a job. So while an offer is open, nothing can be
+// booked that would stop its pilot from taking it.
+import ./events { Clash, Event, Offer, Repeat, Unfilled, UnfilledReason }
+import ./jobs { Job }
+import ./rota { Pilot, Rota }
+import ./schedule { Booking, Rest, Schedule }
+
+pub data Rules { rest: Rest }
+
+pub type Answer = accepted | declined
+pub data Reply { offer: Text, answer: Answer }
+
+// `asked` has the pilots who've been offered the job.
+data Search { job: Job, asked: Set<Text> = Set() }
+
+data OpenOffer { id: Text, pilot: Text, search: Search }
+
+pub type Dispatcher {
+  rules: Rules,
+  rota: Rota,
+  schedule: Schedule = Schedule(),
+  waiting: List<Search> = [],  // The searches with no open offer, soonest job first.
+  open: List<OpenOffer> = [],
+  events: List<Event> = [],
+  run_id: Text,
+  offers_made: Int = 0,
+}
+
+// Offer ids begin with `run_id`, which has to differ from run to run.
+pub fn Dispatcher.new(rules: Rules, take rota: Rota, run_id: Str) -> Dispatcher {
+  Dispatcher { rules, rota, run_id }
+}
+
+// Returns what has happened since the last call.
+pub fn Dispatcher.take_events(edit self) -> List<Event> { replace(edit @events, []) }
+
+// ## Arrivals
+
+// Starts a search, unless that visit of the ship already has a search or a pilot.
+pub fn Dispatcher.arrive(edit self, job: Job) {
+  known = @same_visit(job) else return @queue(Search { job })
+  @events.push(
+    if known == job { :repeated(Repeat { job }) } else { :clashed(Clash { job, known }) }
+  )
+}
+
+fn Dispatcher.same_visit(self, job: Job) -> Job? {
+  @schedule.same_visit(job)
+    else @open.first_where(offer => offer.search.job.is_same_visit(job))?.search.job
+    else @waiting.first_where(search => search.job.is_same_visit(job))?.job
+}
+
+fn Dispatcher.queue(edit self, take search: Search) {
+  place = @waiting.partition_point(other => other.job.start <= search.job.start)
+  @waiting.insert(place, search)
+}
+
+// ## Making offers
+
+// Offers each waiting job to its next pilot, or gives up on it if there's nobody left. It goes on
+// waiting if all those who are left have another offer open.
+pub fn Dispatcher.make_offers(edit self) {
+  var idle = @rota.pilots.filter(pilot => not @open.any(offer => offer.pilot == pilot.name))
+  searches = replace(edit @waiting, [])
+  for search in take searches {
+    if @first_candidate(idle, search) is some(place) {
+      @offer(search, idle.remove(place).name)
+    } else if @first_candidate(@rota.pilots, search) is not none {
+      @waiting.push(search)
+    } else {
+      @give_up(search.job, @why_nobody_is_left(search))
+    }
+  }
+}
+
+// Returns the place of the first of `pilots` who is qualified, free and rested, and hasn't been
+// asked yet.
+fn Dispatcher.first_candidate(self, pilots: [Pilot], search: Search) -> Int? {
+  pilots.find_where(pilot => {
+    pilot.is_qualified_for(search.job)
+      and not search.asked.has(pilot.name)
+      and @schedule.has_room(pilot.name, search.job, @rules.rest)
+  })
+}
+
+fn Dispatcher.offer(edit self, take search: Search, pilot: Str) {
+  @offers_made += 1
+  search.asked.add(pilot)
+  offer = OpenOffer { id: "{@run_id}-{@offers_made}", pilot, search }
+  @events.push(:offered(offer.summary()))
+  @open.push(offer)
+}
+
+fn OpenOffer.summary(self) -> Offer { Offer { offer: @id, pilot: @pilot, job: @search.job } }
+
+fn Dispatcher.why_nobody_is_left(self, search: Search) -> UnfilledReason {
+  if not search.asked.is_empty() { return :nobody_accepted }
+  is_anyone_qualified = @rota.pilots.any(pilot => pilot.is_qualified_for(search.job))
+  if is_anyone_qualified { :nobody_free } else { :nobody_qualified }
+}
+
+fn Dispatcher.give_up(edit self, job: Job, reason: UnfilledReason) {
+  @events.push(:unfilled(Unfilled { reason, job }))
+}
+
+// ## Replies
+
+pub fn Dispatcher.hear(edit self, reply: Reply) {
+  // A reply to an offer that's no longer open changes nothing.
+  claim if not (old @open).any(offer => offer.id == reply.offer) { identical(self, old self) }
+
+  place = @open.find_where(offer => offer.id == reply.offer) else return
+  offer = @open.remove(place)
+  match reply.answer {
+    :accepted => @book(offer)
+    :declined => {
+      @events.push(:declined(offer.summary()))
+      @queue(offer.search)
+    }
+  }
+}
+
+fn Dispatcher.book(edit self, offer: OpenOffer) {
+  booking = Booking {
+    offer: offer.id,
+    pilot: offer.pilot,
+    job: offer.search.job,
+    rest: @rules.rest,
+  }
+
+  if not @schedule.book(booking) { panic("an open offer can always be booked") }
+  @rota.send_to_back(offer.pilot)
+  @events.push(:booked(offer.summary()))
+}
