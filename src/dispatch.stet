@@ -8,7 +8,7 @@ import ./jobs { Job }
 import ./rota { Pilot, Rota }
 import ./schedule { Booking, Rest, Schedule }
 
-pub data Rules { rest: Rest }
+pub data Rules { rest: Rest, offer_time: Duration }
 
 pub type Answer = accepted | declined
 pub data Reply { offer: Text, answer: Answer }
@@ -16,7 +16,8 @@ pub data Reply { offer: Text, answer: Answer }
 // `asked` has the pilots who've been offered the job.
 data Search { job: Job, asked: Set<Text> = Set() }
 
-data OpenOffer { id: Text, pilot: Text, search: Search }
+// `deadline` is none until the paging service has taken the offer.
+data OpenOffer { id: Text, pilot: Text, search: Search, deadline: MonotonicTime? = none }
 
 pub type Dispatcher {
   rules: Rules,
@@ -62,7 +63,9 @@ fn Dispatcher.queue(edit self, take search: Search) {
 
 // Offers each waiting job to its next pilot, or gives up on it if there's nobody left. It goes on
 // waiting if all those who are left have another offer open.
-pub fn Dispatcher.make_offers(edit self) {
+pub fn Dispatcher.make_offers(edit self, now: Moment) {
+  @end_searches(:too_late, job => job.start <= now)
+
   var idle = @rota.pilots.filter(pilot => not @open.any(offer => offer.pilot == pilot.name))
   searches = replace(edit @waiting, [])
   for search in take searches {
@@ -106,14 +109,38 @@ fn Dispatcher.give_up(edit self, job: Job, reason: UnfilledReason) {
   @events.push(:unfilled(Unfilled { reason, job }))
 }
 
-// ## Replies
+// ## Open offers
 
-pub fn Dispatcher.hear(edit self, reply: Reply) {
+// Starts the pilot's time to reply, now that the paging service has taken the offer.
+pub fn Dispatcher.start_clock(edit self, id: Str, now: MonotonicTime) {
+  edit offer = @open.first_where(offer => offer.id == id) else return
+  offer.deadline = now + @rules.offer_time
+}
+
+// Passes over a pilot whom the paging service can't page.
+pub fn Dispatcher.skip_unreachable(edit self, id: Str) {
+  offer = @close(id) else return
+  @events.push(:unreachable(offer.summary()))
+  @queue(offer.search)
+}
+
+// `replies` has all that had come by `as_of`. An offer expires only here, once it's known to have
+// had no reply in time, so an outage of the paging service costs nobody their turn.
+pub fn Dispatcher.hear_replies(edit self, replies: [Reply], as_of: MonotonicTime, now: Moment) {
+  @end_searches(:too_late, job => job.start <= now)
+  for reply in replies { @hear(reply) }
+
+  for offer in take_where(edit @open, offer => offer.deadline is some(due) and due <= as_of) {
+    @events.push(:expired(offer.summary()))
+    @queue(offer.search)
+  }
+}
+
+fn Dispatcher.hear(edit self, reply: Reply) {
   // A reply to an offer that's no longer open changes nothing.
   claim if not (old @open).any(offer => offer.id == reply.offer) { identical(self, old self) }
 
-  place = @open.find_where(offer => offer.id == reply.offer) else return
-  offer = @open.remove(place)
+  offer = @close(reply.offer) else return
   match reply.answer {
     :accepted => @book(offer)
     :declined => {
@@ -121,6 +148,10 @@ pub fn Dispatcher.hear(edit self, reply: Reply) {
       @queue(offer.search)
     }
   }
+}
+
+fn Dispatcher.close(edit self, id: Str) -> OpenOffer? {
+  @open.remove(try @open.find_where(offer => offer.id == id))
 }
 
 fn Dispatcher.book(edit self, offer: OpenOffer) {
@@ -134,4 +165,27 @@ fn Dispatcher.book(edit self, offer: OpenOffer) {
   if not @schedule.book(booking) { panic("an open offer can always be booked") }
   @rota.send_to_back(offer.pilot)
   @events.push(:booked(offer.summary()))
+}
+
+// ## Ending searches
+
+pub fn Dispatcher.shut_down(edit self) { @end_searches(:shutdown, _ => true) }
+
+// Gives up on each job that `is_over`, and withdraws its offer if one is open.
+fn Dispatcher.end_searches(edit self, reason: UnfilledReason, is_over: fn(Job) -> Bool) {
+  for offer in take_where(edit @open, offer => is_over(offer.search.job)) {
+    @events.push(:withdrawn(offer.summary()))
+    @give_up(offer.search.job, reason)
+  }
+
+  for search in take_where(edit @waiting, search => is_over(search.job)) {
+    @give_up(search.job, reason)
+  }
+}
+
+// Removes the items that match, and returns them.
+fn take_where<T: Copy + Owned>(edit items: List<T>, matches: fn(T) -> Bool) -> List<T> {
+  taken = items.filter(matches)
+  items.retain(item => not matches(item))
+  taken
 }

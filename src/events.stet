@@ -17,12 +17,17 @@ pub type UnfilledReason =
   | nobody_qualified
   | nobody_free  // Every qualified pilot is working or resting.
   | nobody_accepted
+  | too_late  // The job should have started.
+  | shutdown
 
 pub type Event =
   | repeated(Repeat)
   | clashed(Clash)
   | offered(Offer)
   | declined(Offer)
+  | expired(Offer)
+  | unreachable(Offer)
+  | withdrawn(Offer)
   | booked(Offer)
   | unfilled(Unfilled)
 
