@@ -4,7 +4,7 @@
 // A pilot has one open offer at most, and so does a job. So while an offer is open, nothing can be
 // booked that would stop its pilot from taking it.
 import ./events { Clash, Event, Offer, Repeat, Unfilled, UnfilledReason }
-import ./jobs { Job }
+import ./jobs { Job, Name }
 import ./rota { Pilot, Rota }
 import ./schedule { Booking, Rest, Schedule }
 
@@ -17,7 +17,7 @@ pub data Reply { offer: Text, answer: Answer }
 data Search { job: Job, asked: Set<Text> = Set() }
 
 // `deadline` is none until the paging service has taken the offer.
-data OpenOffer { id: Text, pilot: Text, search: Search, deadline: MonotonicTime? = none }
+data OpenOffer { id: Text, pilot: Name, search: Search, deadline: MonotonicTime? = none }
 
 pub type Dispatcher {
   rules: Rules,
@@ -28,6 +28,14 @@ pub type Dispatcher {
   events: List<Event> = [],
   run_id: Text,
   offers_made: Int = 0,
+}
+  // A job is only announced as booked if the schedule took it, with this run's rest period.
+  claim every event in @events {
+    if event is :booked(offer) { @schedule.bookings.has(booking_for(offer, @rules.rest)) }
+  }
+
+pub fn booking_for(offer: Offer, rest: Rest) -> Booking {
+  Booking { offer: offer.offer, pilot: offer.pilot, job: offer.job, rest }
 }
 
 // Offer ids begin with `run_id`, which has to differ from run to run.
@@ -89,7 +97,7 @@ fn Dispatcher.first_candidate(self, pilots: [Pilot], search: Search) -> Int? {
   })
 }
 
-fn Dispatcher.offer(edit self, take search: Search, pilot: Str) {
+fn Dispatcher.offer(edit self, take search: Search, pilot: Name) {
   @offers_made += 1
   search.asked.add(pilot)
   offer = OpenOffer { id: "{@run_id}-{@offers_made}", pilot, search }
@@ -142,7 +150,7 @@ fn Dispatcher.hear(edit self, reply: Reply) {
 
   offer = @close(reply.offer) else return
   match reply.answer {
-    :accepted => @book(offer)
+    :accepted => @book(offer.summary())
     :declined => {
       @events.push(:declined(offer.summary()))
       @queue(offer.search)
@@ -154,22 +162,29 @@ fn Dispatcher.close(edit self, id: Str) -> OpenOffer? {
   @open.remove(try @open.find_where(offer => offer.id == id))
 }
 
-fn Dispatcher.book(edit self, offer: OpenOffer) {
-  booking = Booking {
-    offer: offer.id,
-    pilot: offer.pilot,
-    job: offer.search.job,
-    rest: @rules.rest,
-  }
-
-  if not @schedule.book(booking) { panic("an open offer can always be booked") }
+fn Dispatcher.book(edit self, offer: Offer) {
+  was_booked = @schedule.book(booking_for(offer, @rules.rest))
+  if not was_booked { panic("an open offer can always be booked") }
   @rota.send_to_back(offer.pilot)
-  @events.push(:booked(offer.summary()))
+  @events.push(:booked(offer))
 }
 
 // ## Ending searches
 
-pub fn Dispatcher.shut_down(edit self) { @end_searches(:shutdown, _ => true) }
+pub fn Dispatcher.shut_down(edit self) {
+  // Every open offer is withdrawn, and every ship that's still without a pilot is reported.
+  claim @open.is_empty() and @waiting.is_empty()
+  claim every offer in old @open {
+    @events.has(:withdrawn(Offer { offer: offer.id, pilot: offer.pilot, job: offer.search.job }))
+      and @events.has(:unfilled(Unfilled { reason: :shutdown, job: offer.search.job }))
+  }
+
+  claim every search in old @waiting {
+    @events.has(:unfilled(Unfilled { reason: :shutdown, job: search.job }))
+  }
+
+  @end_searches(:shutdown, _ => true)
+}
 
 // Gives up on each job that `is_over`, and withdraws its offer if one is open.
 fn Dispatcher.end_searches(edit self, reason: UnfilledReason, is_over: fn(Job) -> Bool) {

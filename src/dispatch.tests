@@ -149,3 +149,111 @@ test "a shutdown withdraws the offers, and reports the ships that have no pilot"
   harbor.shut_down()
   expect harbor.news() == "b withdrawn from cy, b shutdown, c shutdown"
 }
+
+// ## Any order of events
+
+type Few = Int where 0 <= it <= 3
+type Hour = Int where 0 <= it <= 15
+
+// A number picks an offer, counting back from the latest, whether or not it's still open.
+type Step =
+  | arrive(id: Hour, ship: Few, from: Hour, extra_hours: Few, is_tanker: Bool)
+  | reply(Few, Answer)
+  | expire(Few)
+  | fail_to_page(Few)
+  | pass_an_hour
+
+// Follows the events, as someone who knows the spec would, and checks each against the rules.
+data Auditor {
+  rest: Duration,
+  now: Moment = hour(0),
+  rota: List<Text> = ["ann", "bob", "cy"],
+  unsettled: List<Job> = [],
+  asked: List<(Text, Job)> = [],
+  open: List<Offer> = [],
+  booked: List<Offer> = [],
+}
+
+fn Auditor.could_take(self, pilot: Str, job: Job) -> Bool {
+  is_qualified = job.class == "cargo" or pilot != "ann"
+  is_rested = not @booked.any(had => {
+    had.pilot == pilot and had.job.start - @rest < job.end and job.start < had.job.end + @rest
+  })
+
+  is_qualified and is_rested and not @asked.any(((name, of)) => name == pilot and of == job)
+}
+
+fn Auditor.next_in_turn(self, job: Job) -> Text? {
+  @rota.first_where(pilot => @could_take(pilot, job) and @open.all(offer => offer.pilot != pilot))
+}
+
+fn Auditor.close(edit self, offer: Offer) {
+  expect @open.has(offer)
+  @open.retain(other => other != offer)
+}
+
+fn Auditor.settle(edit self, job: Job) {
+  _ = @unsettled.remove(@unsettled.find(job) else panic("each arrival is settled once"))
+}
+
+fn Auditor.see(edit self, event: Event) {
+  match event {
+    :repeated(repeat) => @settle(repeat.job)
+    :clashed(clash) => @settle(clash.job)
+    :offered(offer) => {
+      expect @next_in_turn(offer.job) == offer.pilot and @now < offer.job.start
+      expect @open.all(other => other.job.id != offer.job.id)
+      @open.push(offer)
+      @asked.push((offer.pilot, offer.job))
+    }
+    :declined(offer) | :expired(offer) | :unreachable(offer) | :withdrawn(offer) => @close(offer)
+    :booked(offer) => {
+      @close(offer)
+      @settle(offer.job)
+      @booked.push(offer)
+      @rota = @rota.filter(pilot => pilot != offer.pilot) + [offer.pilot]
+    }
+    :unfilled(Unfilled { reason, job }) => {
+      expect (reason is :too_late) == (job.start <= @now)
+      expect reason is :too_late | :shutdown or not @rota.any(pilot => @could_take(pilot, job))
+      @settle(job)
+      @asked.retain(((_, of)) => of != job)
+    }
+  }
+}
+
+test "offers follow the rota, and each arrival is settled once" (steps: List<Step>, rest: Few) {
+  var harbor = harbor(1h * rest), auditor = Auditor { rest: 1h * rest }
+  clock = Clock.monotonic()
+  for step in steps {
+    latest = harbor.offers_made
+    match step {
+      :arrive(id, ship, from, extra_hours, is_tanker) => {
+        class = if is_tanker { "tanker" } else { "cargo" }
+        arrival = Job { ..job("{id}", from + 1, from + 2 + extra_hours, class), ship: "{ship}" }
+        auditor.unsettled.push(arrival)
+        harbor.arrive(arrival)
+      }
+      :reply(back, answer) =>
+        harbor.hear_replies([Reply { offer: "run-{latest - back}", answer }], clock, auditor.now)
+      :expire(back) => {
+        harbor.start_clock("run-{latest - back}", clock)
+        harbor.hear_replies([], clock + 5m, auditor.now)
+      }
+      :fail_to_page(back) => harbor.skip_unreachable("run-{latest - back}")
+      :pass_an_hour => auditor.now += 1h
+    }
+
+    harbor.make_offers(auditor.now)
+    for event in harbor.take_events() { auditor.see(event) }
+
+    // No ship waits while a pilot could be asked.
+    for job in auditor.unsettled {
+      expect auditor.open.any(offer => offer.job == job) or auditor.next_in_turn(job) is none
+    }
+  }
+
+  harbor.shut_down()
+  for event in harbor.take_events() { auditor.see(event) }
+  expect auditor.open.is_empty() and auditor.unsettled.is_empty()
+}

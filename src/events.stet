@@ -1,9 +1,9 @@
 // What the dispatcher reports. Each event is one line of its output.
 import json { Json }
-import ./jobs { Job }
+import ./jobs { Job, Name }
 
 // `offer` is the offer's own id, which is never used again.
-pub data Offer { offer: Text, pilot: Text, job: Job }
+pub data Offer { offer: Text, pilot: Name, job: Job }
 
 // An arrival that was ignored, because it's exactly one that's already booked or being offered.
 pub data Repeat { job: Job }
