@@ -3,6 +3,7 @@
 //
 // A pilot has one open offer at most, and so does a job. So while an offer is open, nothing can be
 // booked that would stop its pilot from taking it.
+import json { Json }
 import ./events { Clash, Event, Offer, Repeat, Unfilled, UnfilledReason }
 import ./jobs { Job, Name }
 import ./rota { Pilot, Rota }
@@ -11,7 +12,7 @@ import ./schedule { Booking, Rest, Schedule }
 pub data Rules { rest: Rest, offer_time: Duration }
 
 pub type Answer = accepted | declined
-pub data Reply { offer: Text, answer: Answer }
+pub data Reply is Json { offer: Text, answer: Answer }
 
 // `asked` has the pilots who've been offered the job.
 data Search { job: Job, asked: Set<Text> = Set() }

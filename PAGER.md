@@ -1,0 +1,44 @@
+# The paging service
+
+The service carries offers to pilots and keeps their replies. The dispatcher calls it at
+`PAGER_URL`, with `Authorization: Bearer PAGER_TOKEN`. Both calls are safe to repeat.
+
+**Accepting doesn't give a pilot the job.** Only a confirmation does, and pilots have to be told so.
+That's what makes a late acceptance harmless.
+
+## `PUT /offers/ID`
+
+```json
+{
+  "status": "open",
+  "pilot": "ann",
+  "job": {"id": "v1", "ship": "Aurora", "class": "tanker",
+          "start": "2027-03-01T10:00:00.000Z", "end": "2027-03-01T12:00:00.000Z"},
+  "reply_within_seconds": 300
+}
+```
+
+| `status` | The pilot is told |
+|-|-|
+| `open` | Will you take this job? Only this one has `reply_within_seconds`. |
+| `confirmed` | The job is yours. |
+| `withdrawn` | The job isn't yours, whatever you replied. |
+
+`confirmed` and `withdrawn` are final, even for an ID that the service hasn't seen: a delayed `open`
+mustn't undo them. A repeat of the current status pages nobody.
+
+| Response | Meaning |
+|-|-|
+| 2xx | The service has stored the page, and will deliver it. |
+| 409 | The offer already has another status that's final. |
+| 422 | This pilot can't be paged. |
+| Anything else, or nothing in 10 s | The call failed, and is retried. |
+
+## `POST /replies`
+
+The dispatcher asks about its open offers once a second, with `{"offers": ["ID", …]}`. The response
+has the first reply to each of them that has one. An answer is `accepted` or `declined`.
+
+```json
+{"replies": [{"offer": "ID", "answer": "accepted"}]}
+```

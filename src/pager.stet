@@ -1,0 +1,47 @@
+// The client of the paging service, which PAGER.md describes. Each call here is a single attempt.
+import json { Json }
+import time
+import web
+import ./dispatch { Reply }
+import ./events { Offer }
+import ./jobs { Job }
+
+pub type Status = open | confirmed | withdrawn
+
+// A message to a pilot about an offer.
+pub data Page { status: Status, offer: Offer }
+
+// `refused` is final. After `failed`, the service may or may not have the page.
+pub type Delivery = taken | refused | failed(Text)
+
+pub type Pager { api: web.Client, offer_time: Duration }
+
+data PageBody is Json { status: Status, pilot: Text, job: Job, reply_within_seconds: time.Seconds? }
+data RepliesQuery is Json { offers: List<Text> }
+data RepliesBody is Json { replies: List<Reply> }
+
+pub fn Pager.from_env(offer_time: Duration) -> Pager {
+  api = web.from_env(url: "PAGER_URL", bearer: "PAGER_TOKEN")
+  Pager { api: web.Client { ..api, timeout: 10s }, offer_time }
+}
+
+pub fn Pager.send(self, page: Page) -> Delivery {
+  body = json.encode(PageBody {
+    status: page.status,
+    pilot: page.offer.pilot,
+    job: page.offer.job,
+    reply_within_seconds: if page.status is :open { @offer_time } else { none },
+  })
+
+  sent = @api.send("/offers/{page.offer.offer}", web.Request { method: "PUT", body: :json(body) })
+  match sent.status() {
+    some(200..=299) => :taken
+    some(409 | 422) => :refused
+    else => :failed(sent.describe())
+  }
+}
+
+pub fn Pager.replies_to(self, offers: [Text]) -> List<Reply> {
+  query = json.encode(RepliesQuery { offers })
+  @api.post_json<RepliesBody>("/replies", query, effect: :reads).replies
+}
