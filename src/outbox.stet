@@ -1,0 +1,75 @@
+// The pages that the paging service doesn't have yet, and when to try each of them.
+import backoff
+import ./pager { Delivery, Page }
+
+pub const max_in_flight = 16
+
+// An offer that fails this often while the service is otherwise up counts as refused, so that one
+// pilot's broken pager can't hold up a ship. Other pages are retried without limit.
+const max_strikes = 8
+
+data Entry { page: Page, state: State = :new, failures: Int = 0, strikes: Int = 0 }
+type State = new | in_flight | retry_at(MonotonicTime)
+
+// `in_flight` also counts attempts at pages that have been replaced since.
+pub type Outbox { entries: List<Entry> = [], in_flight: Int = 0 }
+
+pub fn Outbox.new() -> Outbox { Outbox {} }
+
+pub fn retry_delay(failures: Int) -> Duration { backoff.delay_after(failures, 1s, 10s) }
+
+pub fn Outbox.pages(self) -> List<Page> { @entries.map(entry => entry.page) }
+
+// Replaces any page about the same offer, so an offer that has closed is no longer sent.
+pub fn Outbox.post(edit self, page: Page) {
+  @entries.retain(entry => entry.page.offer.offer != page.offer.offer)
+  @entries.push(Entry { page })
+}
+
+// Returns the pages to try now. Pass the result of each attempt to `record`.
+pub fn Outbox.start_attempts(edit self, now: MonotonicTime) -> List<Page> {
+  var started = List<Page>()
+  for edit entry in @entries {
+    if @in_flight == max_in_flight { break }
+    if not entry.is_due(now) { continue }
+    entry.state = :in_flight
+    @in_flight += 1
+    started.push(entry.page)
+  }
+
+  started
+}
+
+fn Entry.is_due(self, now: MonotonicTime) -> Bool {
+  match @state {
+    :new => true
+    :in_flight => false
+    :retry_at(due) => due <= now
+  }
+}
+
+pub type Outcome = delivered | undeliverable | will_retry | replaced
+
+pub fn Outbox.record(
+  edit self,
+  page: Page,
+  delivery: Delivery,
+  is_service_up: Bool,
+  now: MonotonicTime,
+) -> Outcome {
+  @in_flight -= 1
+  place = @entries.find_where(entry => entry.page == page) else return :replaced
+  var entry = @entries.remove(place)
+  match delivery {
+    :taken => return :delivered
+    :refused => return :undeliverable
+    :failed(_) => entry.failures += 1
+  }
+
+  if page.status is :open and is_service_up { entry.strikes += 1 }
+  if entry.strikes == max_strikes { return :undeliverable }
+
+  entry.state = :retry_at(now + retry_delay(entry.failures))
+  @entries.push(entry)
+  :will_retry
+}
