@@ -31,13 +31,13 @@ mustn't undo them. A repeat of the current status pages nobody.
 |-|-|
 | 2xx | The service has stored the page, and will deliver it. |
 | 409 | The offer already has another status that's final. |
-| 422 | This pilot can't be paged. |
+| 422 | This pilot can't be paged. A withdrawal is stored all the same, and gets a 2xx. |
 | Anything else, or nothing in 10 s | The call failed, and is retried. |
 
 ## `POST /replies`
 
-The dispatcher asks about its open offers once a second, with `{"offers": ["ID", …]}`. The response
-has the first reply to each of them that has one. An answer is `accepted` or `declined`.
+The dispatcher asks about its open offers every second or two, with `{"offers": ["ID", …]}`. The
+response has the first reply to each of them that has one. An answer is `accepted` or `declined`.
 
 ```json
 {"replies": [{"offer": "ID", "answer": "accepted"}]}

@@ -47,6 +47,10 @@ pub fn Dispatcher.new(rules: Rules, take rota: Rota, run_id: Str) -> Dispatcher 
 // Returns what has happened since the last call.
 pub fn Dispatcher.take_events(edit self) -> List<Event> { replace(edit @events, []) }
 
+pub fn Dispatcher.is_searching(self) -> Bool { not (@open.is_empty() and @waiting.is_empty()) }
+
+pub fn Dispatcher.open_offer_ids(self) -> List<Text> { @open.map(offer => offer.id) }
+
 // ## Arrivals
 
 // Starts a search, unless that visit of the ship already has a search or a pilot.

@@ -21,6 +21,7 @@ fn describe(event: Event) -> Text {
     :withdrawn(offer) => "{offer.job.id} withdrawn from {offer.pilot}"
     :booked(offer) => "{offer.job.id} booked for {offer.pilot}"
     :unfilled(unfilled) => "{unfilled.job.id} {unfilled.reason.name}"
+    else => panic("only the desk reports the other events")
   }
 }
 
@@ -219,6 +220,7 @@ fn Auditor.see(edit self, event: Event) {
       @settle(job)
       @asked.retain(((_, of)) => of != job)
     }
+    else => panic("only the desk reports the other events")
   }
 }
 

@@ -1,9 +1,12 @@
 // What the dispatcher reports. Each event is one line of its output.
+import format
 import json { Json }
 import ./jobs { Job, Name }
 
 // `offer` is the offer's own id, which is never used again.
 pub data Offer { offer: Text, pilot: Name, job: Job }
+
+pub data InvalidLine { line: Int, problem: Text }
 
 // An arrival that was ignored, because it's exactly one that's already booked or being offered.
 pub data Repeat { job: Job }
@@ -21,6 +24,7 @@ pub type UnfilledReason =
   | shutdown
 
 pub type Event =
+  | invalid(InvalidLine)
   | repeated(Repeat)
   | clashed(Clash)
   | offered(Offer)
@@ -29,6 +33,21 @@ pub type Event =
   | unreachable(Offer)
   | withdrawn(Offer)
   | booked(Offer)
+  | confirmed(Offer)
+  | confirmation_failed(Offer)
+  | withdrawal_failed(Offer)
   | unfilled(Unfilled)
 
 pub Event is Json { tag = :member("event") }
+
+// Whether a person has to step in after this event.
+pub table needs_attention(event: Event) -> Bool {
+  :invalid(_) or :clashed(_) or :unfilled(_)                      => true
+  :confirmation_failed(_) or :withdrawal_failed(_)                => true
+  :repeated(_) or :offered(_) or :booked(_) or :confirmed(_)      => false
+  :declined(_) or :expired(_) or :unreachable(_) or :withdrawn(_) => false
+}
+
+data Line is Json { at: Moment, event: format.Flat<Event> }
+
+pub fn Event.line(self, at: Moment) -> Text { json.encode(Line { at, event: format.Flat(self) }) }

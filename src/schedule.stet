@@ -1,9 +1,8 @@
 // Who is booked for which job. Every booking goes through `Schedule.book`, and the claims on
 // `Schedule` are the rules that keep pilots and ships safe.
-import time
 import ./jobs { Job, Name }
 
-pub type Rest = time.Seconds where it >= 0s, "can't be negative"
+pub type Rest = Duration where it >= 0s, "can't be negative"
 
 // `offer` is the id of the offer that the pilot accepted. `rest` is the rest period that was in
 // force then, so that a run with a longer one can still load the bookings of earlier runs.

@@ -1,0 +1,103 @@
+// The event loop. It owns all the state, and turns news into pages and lines of output.
+import ./courier
+import ./dispatch { Dispatcher }
+import ./events { Event }
+import ./inbox { News }
+import ./outbox { Outbox, retry_delay }
+import ./pager { Delivery, Page }
+
+// How often replies are fetched, and the longest that the loop goes without looking at the time.
+const tick = 1s
+
+pub type Desk {
+  dispatcher: Dispatcher,
+  outbox: Outbox = Outbox(),
+  next_poll: MonotonicTime?,  // This is none while a poll is in flight.
+  failed_polls: Int = 0,      // in a row
+  has_input_ended: Bool = false,
+  pub readonly needs_attention: Bool = false,
+}
+
+pub fn Desk.new(take dispatcher: Dispatcher) -> Desk {
+  Desk { dispatcher, next_poll: Clock.monotonic() }
+}
+
+pub fn Desk.run(edit self) {
+  while not @has_input_ended or @dispatcher.is_searching() or not @outbox.pages().is_empty() {
+    for news in inbox.collect(tick) { @hear(news) }
+    @dispatcher.make_offers(Clock.now())
+    for event in @dispatcher.take_events() { @carry_out(event) }
+    @start_calls()
+  }
+}
+
+fn Desk.hear(edit self, news: News) {
+  match news {
+    :arrival(job) => @dispatcher.arrive(job)
+    :invalid_line(invalid) => @report(:invalid(invalid))
+    :input_ended => @has_input_ended = true
+    :attempted(page, delivery) => @hear_attempt(page, delivery)
+    :polled(replies, as_of) => {
+      @failed_polls = 0
+      @next_poll = as_of + tick
+      @dispatcher.hear_replies(replies, as_of, Clock.now())
+    }
+    :poll_failed(problem) => {
+      Log.line("callout: can't fetch replies: {problem}")
+      @failed_polls += 1
+      @next_poll = Clock.monotonic() + retry_delay(@failed_polls)
+    }
+  }
+}
+
+fn Desk.hear_attempt(edit self, page: Page, delivery: Delivery) {
+  if delivery is :failed(problem) {
+    Log.line("callout: can't page {page.offer.pilot} about {page.offer.job.id}: {problem}")
+  }
+
+  now = Clock.monotonic()
+  match @outbox.record(page, delivery, is_service_up: @failed_polls == 0, now) {
+    :delivered => match page.status {
+      :open => @dispatcher.start_clock(page.offer.offer, now)
+      :confirmed => @report(:confirmed(page.offer))
+      :withdrawn => {}
+    }
+    :undeliverable => @give_up_on(page)
+    :will_retry | :replaced => {}
+  }
+}
+
+fn Desk.give_up_on(edit self, page: Page) {
+  match page.status {
+    :open => @dispatcher.skip_unreachable(page.offer.offer)
+    :confirmed => @report(:confirmation_failed(page.offer))
+    :withdrawn => @report(:withdrawal_failed(page.offer))
+  }
+}
+
+fn Desk.carry_out(edit self, event: Event) {
+  @report(event)
+  match event {
+    :offered(offer) => @outbox.post(Page { status: :open, offer })
+    :booked(offer) => @outbox.post(Page { status: :confirmed, offer })
+    :declined(offer) | :expired(offer) | :unreachable(offer) | :withdrawn(offer) =>
+      @outbox.post(Page { status: :withdrawn, offer })
+    else => {}
+  }
+}
+
+fn Desk.report(edit self, event: Event) {
+  if events.needs_attention(event) { @needs_attention = true }
+  Console.print(event.line(Clock.now()))
+}
+
+fn Desk.start_calls(edit self) {
+  now = Clock.monotonic()
+  for page in @outbox.start_attempts(now) { courier.request(:send(page)) }
+
+  offers = @dispatcher.open_offer_ids()
+  if @next_poll is some(due) and due <= now and not offers.is_empty() {
+    @next_poll = none
+    courier.request(:poll(offers))
+  }
+}

@@ -1,0 +1,181 @@
+// These tests run the real main against a fake paging service, on a simulated network and clock.
+import server/scenarios {
+  CommandResult, FakeResponse, PeerRequest, Peers, peer_address, run_command, set_peer, write_file,
+}
+import ./samples { job }
+
+with scenarios
+
+// ## The fake paging service
+
+// What a pilot does with each offer, and how long after it comes.
+type Habit = accepts(Duration) | declines(Duration) | ignores | has_no_pager
+
+data PagedOffer { pilot: Text, job: Job, status: Text, paged_at: Moment }
+
+// A pilot with no habit accepts after 3 seconds.
+shared type FakePager { habits: Map<Text, Habit> = Map(), offers: Map<Text, PagedOffer> = Map() }
+
+FakePager is Peers {
+  fn respond(edit self, request: PeerRequest) -> FakeResponse {
+    expect request.header("authorization") == "Bearer placeholder-token"
+    match request.route {
+      ["PUT", "offers", id] => FakeResponse { status: @store(id, request) }
+      ["POST", "replies"] => FakeResponse { body: "\{\"replies\":[{@replies(request.at)}]}" }
+      else => FakeResponse { status: 404 }
+    }
+  }
+}
+
+with Peers = FakePager {}
+
+fn FakePager.store(edit self, id: Str, request: PeerRequest) -> Int {
+  (pilot, status) = (request.text_at("pilot"), request.text_at("status"))
+  if status != "withdrawn" and @habits.get(pilot) is some(:has_no_pager) { return 422 }
+  if @offers.get(id) is some(known) {
+    if known.status == status { return 200 }
+    if known.status != "open" { return 409 }
+  }
+
+  job = json.parse(request.body).at("job").decode<Job>() catch _ { panic("a page has a job") }
+  if status == "confirmed" { @check_confirmation(id, pilot, job, request.at) }
+  @offers[id] = PagedOffer { pilot, job, status, paged_at: request.at }
+  201
+}
+
+// The rules, as the pilots and the ships see them. Every test runs with 8 hours of rest.
+fn FakePager.check_confirmation(self, id: Str, pilot: Str, job: Job, now: Moment) {
+  expect @offers.get(id) is some(offer)
+    and offer.pilot == pilot
+    and offer.job == job
+    and @answer(offer, now) == "accepted"
+  for _, other in @offers {
+    if other.status != "confirmed" { continue }
+    expect other.job.ship != job.ship
+    expect other.pilot != pilot
+      or other.job.end + 8h <= job.start
+      or job.end + 8h <= other.job.start
+  }
+}
+
+fn FakePager.answer(self, offer: PagedOffer, now: Moment) -> Text? {
+  match @habits.get(offer.pilot) else :accepts(3s) {
+    :accepts(delay) if offer.paged_at + delay <= now => "accepted"
+    :declines(delay) if offer.paged_at + delay <= now => "declined"
+    else => none
+  }
+}
+
+// This is harsher than PAGER.md: it has replies to closed offers too, and repeats them forever.
+fn FakePager.replies(self, now: Moment) -> Text {
+  @offers
+    .filter_map((id, offer) => "\{\"offer\":\"{id}\",\"answer\":\"{try @answer(offer, now)}\"}")
+    .join(",")
+}
+
+// Every offer that the service has, as in "a bob confirmed", in alphabetical order.
+fn pages() -> Text {
+  Peers.offers.map((_, offer) => "{offer.job.id} {offer.pilot} {offer.status}").sorted().join(", ")
+}
+
+// ## Running the command
+
+const command = "roster.json --rest 8h --offer-time 20s"
+
+const roster = """
+  [\{"name": "ann", "classes": ["cargo"]},
+   \{"name": "bob", "classes": ["cargo", "tanker"]},
+   \{"name": "cy", "classes": ["cargo", "tanker"]}]
+  """
+
+fn in_harbor(story: fn()) {
+  variables: [Str] = ["PAGER_URL={peer_address("pager")}", "PAGER_TOKEN=placeholder-token"]
+  scenarios.run(
+    main,
+    autostart: false,
+    settings: variables,
+    files: [("roster.json", roster)],
+    story,
+  )
+}
+
+fn arrivals(jobs: [Job]) -> Text { jobs.map(job => json.encode(job) + "\n").join("") }
+
+fn dispatch(jobs: [Job]) -> CommandResult { run_command(command, input: arrivals(jobs)) }
+
+// Shortens each line of output to its event, its job, and its pilot or reason.
+fn story_of(output: Str) -> Text {
+  output.lines()
+    .map(line => {
+      event = json.parse(line) catch _ { panic("each line is JSON") }
+      parts = [event.at("event"), event.at("job").at("id"), event.at("pilot"), event.at("reason")]
+      parts.filter_map(part => part.as_text()).join(" ")
+    })
+    .join(", ")
+}
+
+// ## Offers
+
+test "an offer that's declined or expires goes to the next pilot, and a late acceptance is ignored" {
+  in_harbor(() => {
+    Peers.habits = Map.of_pairs([
+      ("ann", Habit.declines(2s)),
+      ("bob", Habit.accepts(25s)),
+      ("cy", Habit.accepts(15s)),
+    ])
+    run = dispatch([job("a", 1, 3)])
+    expect story_of(run.stdout)
+      == "offered a ann, declined a ann, offered a bob, expired a bob, "
+        + "offered a cy, booked a cy, confirmed a cy"
+    expect pages() == "a ann withdrawn, a bob withdrawn, a cy confirmed"
+    expect run.exit_code == 0 and run.stderr == ""
+  })
+}
+
+test "searches run at once, and compete for the pilots" {
+  in_harbor(() => {
+    began = Clock.now()
+    run = dispatch([
+      job("a", 1, 3),
+      job("b", 1, 3),
+      job("c", 2, 4),
+      job("d", 10, 11),
+      job("e", 11, 12),
+    ])
+    expect pages() == "a ann confirmed, b bob confirmed, c cy confirmed, e ann confirmed"
+    expect story_of(run.stdout).contains("unfilled d nobody_free") and run.exit_code == 1
+    expect Clock.now() - began < 12s
+  })
+}
+
+test "a pilot who can't be paged is passed over" {
+  in_harbor(() => {
+    Peers.habits["ann"] = :has_no_pager
+    expect story_of(dispatch([job("a", 1, 3)]).stdout)
+      == "offered a ann, unreachable a ann, offered a bob, booked a bob, confirmed a bob"
+  })
+}
+
+// ## Input
+
+test "a bad line is reported, and the rest are still dispatched" {
+  in_harbor(() => {
+    run = run_command(command, input: "\n\{\"id\":\"x\"}\n" + arrivals([job("a", 1, 3)]))
+    expect story_of(run.stdout) == "invalid, offered a ann, booked a ann, confirmed a ann"
+    expect run.stdout.contains(`"line":2,"problem":"\"ship\": is needed"`) and run.exit_code == 1
+  })
+}
+
+test "it doesn't start without a sound rest period and roster" {
+  in_harbor(() => {
+    for options in ["", " --rest=-1h", " --rest 8", " --rest 8h --offer-time 0s"] {
+      expect run_command("roster.json" + options).exit_code == 2
+    }
+
+    for bad_roster in ["[]", "ann", roster.replace("bob", "ann")] {
+      write_file("roster.json", bad_roster)
+      run = dispatch([job("a", 1, 3)])
+      expect run.exit_code == 2 and run.stderr.contains("roster") and pages() == ""
+    }
+  })
+}
