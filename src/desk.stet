@@ -5,9 +5,16 @@ import ./events { Event }
 import ./inbox { News }
 import ./outbox { Outbox, retry_delay }
 import ./pager { Delivery, Page }
+import ./printer
 
 // How often replies are fetched, and the longest that the loop goes without looking at the time.
 const tick = 1s
+
+// How long the last pages are retried for, once the desk is closing.
+const closing_time = 30s
+
+// A second signal leaves this long. It isn't zero, since some supervisors send two at once.
+const hurried_closing_time = 2s
 
 pub type Desk {
   dispatcher: Dispatcher,
@@ -15,20 +22,56 @@ pub type Desk {
   next_poll: MonotonicTime?,  // This is none while a poll is in flight.
   failed_polls: Int = 0,      // in a row
   has_input_ended: Bool = false,
+  closes_at: MonotonicTime? = none,  // This is set once the desk has begun to close.
   pub readonly needs_attention: Bool = false,
+  pub readonly has_failed: Bool = false,
 }
 
 pub fn Desk.new(take dispatcher: Dispatcher) -> Desk {
   Desk { dispatcher, next_poll: Clock.monotonic() }
 }
 
+// Dispatches until the desk has closed. Call `finish` afterward, once the other tasks have stopped.
 pub fn Desk.run(edit self) {
-  while not @has_input_ended or @dispatcher.is_searching() or not @outbox.pages().is_empty() {
-    for news in inbox.collect(tick) { @hear(news) }
-    @dispatcher.make_offers(Clock.now())
-    for event in @dispatcher.take_events() { @carry_out(event) }
+  while not @is_closed() {
+    @handle(inbox.collect(tick))
     @start_calls()
+    if @has_input_ended and not @has_work_left() { @close_within(closing_time) }
   }
+}
+
+// Reports the arrivals that were read at the last moment, and the pages that never got through.
+pub fn Desk.finish(edit self) {
+  @handle(inbox.collect(0s))
+  for page in @outbox.pages() { @give_up_on(page) }
+}
+
+fn Desk.handle(edit self, batch: [News]) {
+  for news in batch { @hear(news) }
+  if @closes_at is none { @dispatcher.make_offers(Clock.now()) } else { @dispatcher.shut_down() }
+  for event in @dispatcher.take_events() { @carry_out(event) }
+}
+
+// A confirmation is worth waiting for until its job is over, since the pilot won't come without it.
+fn Desk.has_work_left(self) -> Bool {
+  now = Clock.now()
+  @dispatcher.is_searching()
+    or @outbox.pages().any(page => page.status is :confirmed and now < page.offer.job.end)
+}
+
+fn Desk.close_within(edit self, time: Duration) {
+  deadline = Clock.monotonic() + time
+  @closes_at = min(@closes_at else deadline, deadline)
+  @dispatcher.shut_down()
+}
+
+fn Desk.close_after_failure(edit self) {
+  @has_failed = true
+  @close_within(closing_time)
+}
+
+fn Desk.is_closed(self) -> Bool {
+  @closes_at is some(deadline) and (@outbox.pages().is_empty() or deadline <= Clock.monotonic())
 }
 
 fn Desk.hear(edit self, news: News) {
@@ -36,6 +79,9 @@ fn Desk.hear(edit self, news: News) {
     :arrival(job) => @dispatcher.arrive(job)
     :invalid_line(invalid) => @report(:invalid(invalid))
     :input_ended => @has_input_ended = true
+    :input_failed | :output_failed => @close_after_failure()
+    :stop_requested =>
+      @close_within(if @closes_at is none { closing_time } else { hurried_closing_time })
     :attempted(page, delivery) => @hear_attempt(page, delivery)
     :polled(replies, as_of) => {
       @failed_polls = 0
@@ -88,7 +134,7 @@ fn Desk.carry_out(edit self, event: Event) {
 
 fn Desk.report(edit self, event: Event) {
   if events.needs_attention(event) { @needs_attention = true }
-  Console.print(event.line(Clock.now()))
+  printer.print(event.line(Clock.now()))
 }
 
 fn Desk.start_calls(edit self) {

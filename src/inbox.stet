@@ -12,6 +12,9 @@ pub type News =
   | arrival(Job)
   | invalid_line(InvalidLine)
   | input_ended
+  | input_failed
+  | output_failed
+  | stop_requested
   | attempted(Page, Delivery)
   | polled(replies: List<Reply>, as_of: MonotonicTime)
   | poll_failed(Text)

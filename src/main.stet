@@ -3,6 +3,7 @@ import client
 import io
 import json
 import settings
+import sockets
 import tasks
 import uuid
 import ./courier { Calls }
@@ -12,6 +13,7 @@ import ./events { InvalidLine }
 import ./inbox { Inbox }
 import ./jobs { Job }
 import ./pager { Pager }
+import ./printer { Lines }
 import ./rota { Pilot, Rota }
 import ./schedule { Rest }
 
@@ -45,25 +47,46 @@ fn read_arrivals() {
 
     inbox.post(:arrival(job))
   }) catch e {
-    if not tasks.is_canceled() { Log.line("callout: can't read arrivals: {e}") }
+    if tasks.is_canceled() { return }
+    Log.line("callout: can't read arrivals: {e}")
+    return inbox.post(:input_failed)
   }
 
   inbox.post(:input_ended)
 }
 
+// A signal is news like any other, and cancels nothing. So the desk is never interrupted halfway
+// through a step, and can still reach the paging service as it closes.
 fn serve(edit desk: Desk, pager: Pager) {
-  // The pool is quiet because the desk logs each failed call itself.
-  with Inbox = inbox.new(), Calls = courier.new(), Http = client.new_pool(quiet: true) {
+  sockets.receive_signals([:int, :term, :hup], signals => {
     tasks.cancel_when(
       () => desk.run(),
-      () => { _ = tasks.all(read_arrivals, () => courier.run(pager)) },
+      () => {
+        _ = tasks.all(
+          read_arrivals,
+          () => courier.run(pager),
+          () => {
+            while signals.next() is not none { inbox.post(:stop_requested) }
+          },
+        )
+      },
     )
-  }
+  })
+
+  desk.finish()
+  printer.close()
 }
 
 fn main() -> u8 {
   options = cli.read<Options>("callout") catch e { return cli.report(e) }
   var (desk, pager) = set_up(options) catch e { return io.report(2, "callout: {e}") }
-  serve(edit desk, pager)
-  if desk.needs_attention { 1 } else { 0 }
+
+  // The pool is quiet because the desk logs each failed call itself.
+  with Inbox = inbox.new(),
+      Calls = courier.new(),
+      Lines = printer.new(),
+      Http = client.new_pool(quiet: true) {
+    (_, was_all_printed) = tasks.all(() => serve(edit desk, pager), printer.run)
+    if desk.has_failed or not was_all_printed { 3 } else if desk.needs_attention { 1 } else { 0 }
+  }
 }

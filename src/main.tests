@@ -1,6 +1,7 @@
 // These tests run the real main against a fake paging service, on a simulated network and clock.
 import server/scenarios {
-  CommandResult, FakeResponse, PeerRequest, Peers, peer_address, run_command, set_peer, write_file,
+  CommandResult, FakeResponse, HostProcess, PeerRequest, Peers, peer_address, run_command,
+  start_command, wait, set_peer, write_file,
 }
 import ./samples { job }
 
@@ -103,6 +104,13 @@ fn arrivals(jobs: [Job]) -> Text { jobs.map(job => json.encode(job) + "\n").join
 
 fn dispatch(jobs: [Job]) -> CommandResult { run_command(command, input: arrivals(jobs)) }
 
+// Starts the command, and leaves its input open.
+fn start_dispatching(jobs: [Job]) -> HostProcess {
+  process = start_command(command)
+  process.type_text(arrivals(jobs))
+  process
+}
+
 // Shortens each line of output to its event, its job, and its pilot or reason.
 fn story_of(output: Str) -> Text {
   output.lines()
@@ -177,5 +185,73 @@ test "it doesn't start without a sound rest period and roster" {
       run = dispatch([job("a", 1, 3)])
       expect run.exit_code == 2 and run.stderr.contains("roster") and pages() == ""
     }
+  })
+}
+
+// ## Shutting down
+
+test "a signal withdraws the open offers, and reports every ship that has no pilot" {
+  in_harbor(() => {
+    Peers.habits["cy"] = :ignores
+    process = start_dispatching([job("a", 1, 3, "tanker")])
+    wait(10s)
+    process.type_text(arrivals([job("b", 1, 3, "tanker"), job("c", 1, 3, "tanker")]))
+    wait(5s)
+    process.signal(each(:int, :term, :hup))
+    if each(true, false) { process.signal(:hup) }
+    expect process.wait_for_exit(1s) == 1
+    expect story_of(process.stdout())
+      == "offered a bob, booked a bob, confirmed a bob, "
+        + "offered b cy, withdrawn b cy, unfilled b shutdown, unfilled c shutdown"
+    expect pages() == "a bob confirmed, b cy withdrawn"
+  })
+}
+
+test "an idle dispatcher keeps running, and stops cleanly" {
+  in_harbor(() => {
+    process = start_dispatching([])
+    expect process.wait_for_exit(2m) is none
+    process.signal(:term)
+    expect process.wait_for_exit(1s) == 0 and process.stdout() == ""
+  })
+}
+
+// Signals a dispatcher that has an open offer, while the paging service is down.
+fn stop_during_outage() -> HostProcess {
+  process = start_dispatching([job("a", 1, 3)])
+  wait(1s)
+  set_peer("pager", each(:down, :stall))
+  process.signal(:term)
+  wait(5s)
+  expect story_of(process.stdout()) == "offered a ann, withdrawn a ann, unfilled a shutdown"
+  process
+}
+
+test "a withdrawal is retried at shutdown, and meanwhile nothing new is booked" {
+  in_harbor(() => {
+    process = stop_during_outage()
+    process.type_text(arrivals([job("b", 1, 3)]))
+    set_peer("pager", :ok)
+    expect process.wait_for_exit(15s) == 1 and pages() == "a ann withdrawn"
+    expect story_of(process.stdout()).ends_with("unfilled a shutdown, unfilled b shutdown")
+  })
+}
+
+test "a withdrawal is reported as failed after 30 seconds, or soon after a second signal" {
+  in_harbor(() => {
+    process = stop_during_outage()
+    if each(true, false) { process.signal(:int) } else { expect process.wait_for_exit(24s) is none }
+    expect process.wait_for_exit(4s) == 1
+    expect story_of(process.stdout()).ends_with("unfilled a shutdown, withdrawal_failed a ann")
+  })
+}
+
+test "if the output is closed, it shuts down and reports on standard error" {
+  in_harbor(() => {
+    process = start_command(command)
+    process.close_output()
+    process.type_text(arrivals([job("a", 1, 3)]))
+    expect process.wait_for_exit(2s) == 3 and pages() == "a ann withdrawn"
+    expect process.stderr().contains(`"reason":"shutdown"`)
   })
 }
