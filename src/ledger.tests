@@ -1,0 +1,45 @@
+import system { FakeDisk }
+import ./samples { job }
+
+with Fs, Disk, FileInfo, FileControl = FakeDisk.new()
+
+fn save(id: Str) {
+  var (ledger, _) = Ledger.open("bookings")
+  ledger.save(Offer { offer: "run-{id}", pilot: "ann", job: job(id, 1, 3) }, 8h)
+}
+
+fn saved_ids() -> Text {
+  Ledger.open("bookings").1.map(booking => booking.job.id).join("")
+}
+
+test "a booking reads back" {
+  save("a")
+  expect Ledger.open("bookings").1
+    == [Booking { offer: "run-a", pilot: "ann", job: job("a", 1, 3), rest: 8h }]
+}
+
+test "a last line that's cut short anywhere is dropped, unless it only lacks its newline" {
+  save("a")
+  save("b")
+  contents = io.read("bookings")
+  missing = each(1..=contents.size / 2)
+  io.save("bookings", contents[..contents.size - missing])
+  save("c")
+  expect saved_ids() == if missing == 1 { "abc" } else { "ac" }
+}
+
+test "a last line with zeros in it is dropped" {
+  save("a")
+  io.save("bookings", concat([io.read("bookings"), List.filled(40, u8(0)), each("", "800}\n")]))
+  save("b")
+  expect saved_ids() == "ab"
+}
+
+test "other damage is refused, and the file is left alone" {
+  save("a")
+  good = io.read_text("bookings")
+  bad = each("oops\n" + good, good + "\{\"offer\n", good + "\{\"offer\":1}", "some other file")
+  io.save("bookings", bad)
+  expect Ledger.open("bookings") fails LedgerError(:damaged(_, _))
+  expect io.read_text("bookings") == bad
+}
