@@ -1,11 +1,15 @@
 // The event loop. It owns all the state, and turns news into pages and lines of output.
+import error
+import io
 import ./courier
 import ./dispatch { Dispatcher }
-import ./events { Event }
+import ./events { Event, Offer, Unfilled }
 import ./inbox { News }
+import ./ledger { Ledger }
 import ./outbox { Outbox, retry_delay }
 import ./pager { Delivery, Page }
 import ./printer
+import ./schedule { Booking }
 
 // How often replies are fetched, and the longest that the loop goes without looking at the time.
 const tick = 1s
@@ -18,6 +22,7 @@ const hurried_closing_time = 2s
 
 pub type Desk {
   dispatcher: Dispatcher,
+  ledger: Ledger,
   outbox: Outbox = Outbox(),
   next_poll: MonotonicTime?,  // This is none while a poll is in flight.
   failed_polls: Int = 0,      // in a row
@@ -27,12 +32,30 @@ pub type Desk {
   pub readonly has_failed: Bool = false,
 }
 
-pub fn Desk.new(take dispatcher: Dispatcher) -> Desk {
-  Desk { dispatcher, next_poll: Clock.monotonic() }
+pub fn Desk.new(take dispatcher: Dispatcher, take ledger: Ledger) -> Desk {
+  Desk { dispatcher, ledger, next_poll: Clock.monotonic() }
+}
+
+// Takes a saved booking. Its run may have ended before the pilot was told, so if the job isn't over
+// it's confirmed again, which the paging service ignores if it's a repeat.
+pub fn Desk.restore(edit self, booking: Booking) {
+  if not @dispatcher.restore(booking) {
+    fail error.other("the saved booking for {booking.job.id} conflicts with an earlier one")
+  }
+
+  if Clock.now() < booking.job.end {
+    offer = Offer { offer: booking.offer, pilot: booking.pilot, job: booking.job }
+    @outbox.post(Page { status: :confirmed, offer })
+  }
 }
 
 // Dispatches until the desk has closed. Call `finish` afterward, once the other tasks have stopped.
 pub fn Desk.run(edit self) {
+  // A pilot is never told that a job is theirs until the booking is on the disk.
+  claim before Outbox.post(_, page) {
+    if page.status is :confirmed { Ledger.save(offer: page.offer) returned _ }
+  }
+
   while not @is_closed() {
     @handle(inbox.collect(tick))
     @start_calls()
@@ -49,7 +72,13 @@ pub fn Desk.finish(edit self) {
 fn Desk.handle(edit self, batch: [News]) {
   for news in batch { @hear(news) }
   if @closes_at is none { @dispatcher.make_offers(Clock.now()) } else { @dispatcher.shut_down() }
-  for event in @dispatcher.take_events() { @carry_out(event) }
+
+  // Carrying out an event can close the desk, which leads to more.
+  loop {
+    happened = @dispatcher.take_events()
+    if happened.is_empty() { break }
+    for event in happened { @carry_out(event) }
+  }
 }
 
 // A confirmation is worth waiting for until its job is over, since the pilot won't come without it.
@@ -122,14 +151,27 @@ fn Desk.give_up_on(edit self, page: Page) {
 }
 
 fn Desk.carry_out(edit self, event: Event) {
-  @report(event)
   match event {
     :offered(offer) => @outbox.post(Page { status: :open, offer })
-    :booked(offer) => @outbox.post(Page { status: :confirmed, offer })
+    :booked(offer) => {
+      @ledger.save(offer, @dispatcher.rules.rest) catch e { return @abandon_unsaved(offer, e) }
+      @outbox.post(Page { status: :confirmed, offer })
+    }
     :declined(offer) | :expired(offer) | :unreachable(offer) | :withdrawn(offer) =>
       @outbox.post(Page { status: :withdrawn, offer })
     else => {}
   }
+
+  @report(event)
+}
+
+// The next run wouldn't know of this booking, so the pilot mustn't be given the job.
+fn Desk.abandon_unsaved(edit self, offer: Offer, problem: io.Error) {
+  Log.line("callout: can't save a booking: {problem}")
+  @outbox.post(Page { status: :withdrawn, offer })
+  @report(:withdrawn(offer))
+  @report(:unfilled(Unfilled { reason: :not_saved, job: offer.job }))
+  @close_after_failure()
 }
 
 fn Desk.report(edit self, event: Event) {

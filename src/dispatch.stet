@@ -21,7 +21,7 @@ data Search { job: Job, asked: Set<Text> = Set() }
 data OpenOffer { id: Text, pilot: Name, search: Search, deadline: MonotonicTime? = none }
 
 pub type Dispatcher {
-  rules: Rules,
+  pub readonly rules: Rules,
   rota: Rota,
   schedule: Schedule = Schedule(),
   waiting: List<Search> = [],  // The searches with no open offer, soonest job first.
@@ -35,13 +35,20 @@ pub type Dispatcher {
     if event is :booked(offer) { @schedule.bookings.has(booking_for(offer, @rules.rest)) }
   }
 
-pub fn booking_for(offer: Offer, rest: Rest) -> Booking {
+fn booking_for(offer: Offer, rest: Rest) -> Booking {
   Booking { offer: offer.offer, pilot: offer.pilot, job: offer.job, rest }
 }
 
 // Offer ids begin with `run_id`, which has to differ from run to run.
 pub fn Dispatcher.new(rules: Rules, take rota: Rota, run_id: Str) -> Dispatcher {
   Dispatcher { rules, rota, run_id }
+}
+
+// Takes a booking from an earlier run. Returns false if it conflicts with one that's been taken.
+pub fn Dispatcher.restore(edit self, booking: Booking) -> Bool {
+  if not @schedule.book(booking) { return false }
+  @rota.send_to_back(booking.pilot)
+  true
 }
 
 // Returns what has happened since the last call.

@@ -20,7 +20,8 @@ pub type UnfilledReason =
   | nobody_qualified
   | nobody_free  // Every qualified pilot is working or resting.
   | nobody_accepted
-  | too_late  // The job should have started.
+  | too_late   // The job should have started.
+  | not_saved  // A pilot accepted, but the booking couldn't be saved.
   | shutdown
 
 pub type Event =

@@ -7,7 +7,7 @@ import ./jobs { Job, Name }
 import ./schedule { Booking, Rest }
 
 // It holds the file's lock, so two dispatchers can't book the same pilots.
-pub type Ledger { log: io.Appender }
+pub type Ledger { log: io.Appender, failure: io.Error? = none }
 
 data Record { offer: Text, pilot: Name, job: Job, rest_seconds: time.Seconds }
   where rest_seconds >= 0s, "the rest can't be negative"
@@ -50,9 +50,17 @@ pub fn Ledger.open(path: Path) -> (Ledger, List<Booking>) {
 pub fn Ledger.save(edit self, offer: Offer, rest: Rest) {
   claim if succeeds { @log.synced_size == @log.size and @log.size > old @log.size }
 
+  // A failed save may have left part of a line, which would spoil the next one.
+  if @failure is some(earlier) { fail earlier }
+
   record = Record { offer: offer.offer, pilot: offer.pilot, job: offer.job, rest_seconds: rest }
-  @log.add(json.encode(record) + "\n")
-  @log.sync()
+  {
+    @log.add(json.encode(record) + "\n")
+    @log.sync()
+  } catch e {
+    @failure = e
+    fail e
+  }
 }
 
 // Each line is synced before the next is written, so a crash can only tear the last. That leaves it

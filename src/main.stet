@@ -12,6 +12,7 @@ import ./dispatch { Dispatcher, Rules }
 import ./events { InvalidLine }
 import ./inbox { Inbox }
 import ./jobs { Job }
+import ./ledger { Ledger }
 import ./pager { Pager }
 import ./printer { Lines }
 import ./rota { Pilot, Rota }
@@ -21,11 +22,12 @@ import ./schedule { Rest }
 // standard output, both as lines of JSON. PAGER_URL and PAGER_TOKEN name the paging service.
 data Options {
   roster: cli.File,            // a JSON list of the pilots, in turn order
+  bookings: cli.File,          // where bookings are kept from one run to the next
   rest: Rest,                  // the rest that a pilot needs between jobs, such as 10h
   offer_time: OfferTime = 5m,  // how long a pilot has to reply
 }
 
-Options is cli.Cli { roster as "ROSTER" }
+Options is cli.Cli { roster as "ROSTER", bookings as "BOOKINGS" }
 
 type OfferTime = Duration where it > 0s, "has to be more than 0s"
 
@@ -33,7 +35,10 @@ fn set_up(options: Options) -> (Desk, Pager) {
   pager = Pager.from_env(options.offer_time)
   rota = Rota(settings.json_file<List<Pilot>>(options.roster.path()))
   rules = Rules { rest: options.rest, offer_time: options.offer_time }
-  (Desk(Dispatcher(rules, rota, "{uuid.v4(Random.bytes(16))}")), pager)
+  (ledger, bookings) = Ledger.open(options.bookings.path())
+  var desk = Desk(Dispatcher(rules, rota, "{uuid.v4(Random.bytes(16))}"), ledger)
+  for booking in bookings { desk.restore(booking) }
+  (desk, pager)
 }
 
 fn read_arrivals() {

@@ -1,7 +1,7 @@
 // These tests run the real main against a fake paging service, on a simulated network and clock.
 import server/scenarios {
   CommandResult, FakeResponse, HostProcess, PeerRequest, Peers, peer_address, run_command,
-  start_command, wait, set_peer, write_file,
+  start_command, read_file, set_disk_fault, wait, set_peer, write_file,
 }
 import ./samples { job }
 
@@ -81,7 +81,7 @@ fn pages() -> Text {
 
 // ## Running the command
 
-const command = "roster.json --rest 8h --offer-time 20s"
+const command = "roster.json bookings.jsonl --rest 8h --offer-time 20s"
 
 const roster = """
   [\{"name": "ann", "classes": ["cargo"]},
@@ -177,7 +177,7 @@ test "a bad line is reported, and the rest are still dispatched" {
 test "it doesn't start without a sound rest period and roster" {
   in_harbor(() => {
     for options in ["", " --rest=-1h", " --rest 8", " --rest 8h --offer-time 0s"] {
-      expect run_command("roster.json" + options).exit_code == 2
+      expect run_command("roster.json bookings.jsonl" + options).exit_code == 2
     }
 
     for bad_roster in ["[]", "ann", roster.replace("bob", "ann")] {
@@ -253,5 +253,60 @@ test "if the output is closed, it shuts down and reports on standard error" {
     process.type_text(arrivals([job("a", 1, 3)]))
     expect process.wait_for_exit(2s) == 3 and pages() == "a ann withdrawn"
     expect process.stderr().contains(`"reason":"shutdown"`)
+  })
+}
+
+// ## Restarting
+
+test "bookings and the rota carry over to the next run" {
+  in_harbor(() => {
+    _ = dispatch([job("a", 1, 3)])
+    expect story_of(dispatch([job("a", 1, 3)]).stdout).contains("repeated a")
+    _ = dispatch([job("b", 20, 21)])
+    _ = dispatch([job("c", 40, 41)])
+
+    // It's ann's turn again, but she's resting.
+    _ = dispatch([job("d", 10, 11)])
+    expect pages() == "a ann confirmed, b bob confirmed, c cy confirmed, d bob confirmed"
+  })
+}
+
+test "a longer rest period applies to new jobs, and old ones stand" {
+  in_harbor(() => {
+    _ = dispatch([job("a", 1, 2, "tanker"), job("b", 1, 2, "tanker"), job("c", 10, 11, "tanker")])
+    run = run_command(command.replace("8h", "30h"), input: arrivals([job("d", 30, 31, "tanker")]))
+    expect story_of(run.stdout).contains("unfilled d nobody_free") and run.exit_code == 1
+  })
+}
+
+test "it doesn't start beside another dispatcher, or with bookings that conflict" {
+  in_harbor(() => {
+    first = start_dispatching([job("a", 1, 3)])
+    wait(10s)
+    second = dispatch([job("b", 1, 3)])
+    expect second.exit_code == 2 and second.stderr.contains("another dispatcher")
+
+    first.close_input()
+    expect first.wait_for_exit(1s) == 0
+    saved = read_file("bookings.jsonl") else panic("a was saved")
+    write_file("bookings.jsonl", saved + saved.replace(`"a"`, `"b"`))
+    third = dispatch([])
+    expect third.exit_code == 2 and third.stderr.contains("conflicts")
+  })
+}
+
+test "a booking that can't be saved isn't confirmed, and the dispatcher shuts down" {
+  in_harbor(() => {
+    Peers.habits["cy"] = :ignores
+    process = start_dispatching([job("a", 1, 3), job("b", 1, 3), job("c", 1, 3)])
+    wait(1s)
+    set_disk_fault(each(:full, :error))
+    expect process.wait_for_exit(10s) == 3
+    expect story_of(process.stdout()).ends_with(
+      "withdrawn a ann, unfilled a not_saved, withdrawn b bob, unfilled b not_saved, "
+        + "withdrawn c cy, unfilled c shutdown"
+    )
+    expect pages() == "a ann withdrawn, b bob withdrawn, c cy withdrawn"
+    set_disk_fault(:ok)
   })
 }
