@@ -22,10 +22,11 @@ test "a last line that's cut short anywhere is dropped, unless it only lacks its
   save("a")
   save("b")
   contents = io.read("bookings")
-  missing = each(1..=contents.size / 2)
-  io.save("bookings", contents[..contents.size - missing])
-  save("c")
-  expect saved_ids() == if missing == 1 { "abc" } else { "ac" }
+  for missing in 1..=contents.size / 2 {
+    io.save("bookings", contents[..contents.size - missing])
+    save("c")
+    expect saved_ids() == if missing == 1 { "abc" } else { "ac" }
+  }
 }
 
 test "a last line with zeros in it is dropped" {

@@ -1,7 +1,7 @@
 // These tests run the real main against a fake paging service, on a simulated network and clock.
 import server/scenarios {
   CommandResult, FakeResponse, HostProcess, PeerRequest, Peers, peer_address, run_command,
-  start_command, read_file, set_disk_fault, wait, set_peer, write_file,
+  start_command, Behavior, set_peer_behavior, read_file, set_disk_fault, wait, set_peer, write_file,
 }
 import ./samples { job }
 
@@ -10,9 +10,9 @@ with scenarios
 // ## The fake paging service
 
 // What a pilot does with each offer, and how long after it comes.
-type Habit = accepts(Duration) | declines(Duration) | ignores | has_no_pager
+type Habit = accepts(Duration) | declines(Duration) | ignores | has_no_pager | gets_errors
 
-data PagedOffer { pilot: Text, job: Job, status: Text, paged_at: Moment }
+data PagedOffer { pilot: Text, job: Job, status: Text, paged_at: Moment, answer: Text? = none }
 
 // A pilot with no habit accepts after 3 seconds.
 shared type FakePager { habits: Map<Text, Habit> = Map(), offers: Map<Text, PagedOffer> = Map() }
@@ -20,9 +20,10 @@ shared type FakePager { habits: Map<Text, Habit> = Map(), offers: Map<Text, Page
 FakePager is Peers {
   fn respond(edit self, request: PeerRequest) -> FakeResponse {
     expect request.header("authorization") == "Bearer placeholder-token"
+    @collect_answers(request.at)
     match request.route {
       ["PUT", "offers", id] => FakeResponse { status: @store(id, request) }
-      ["POST", "replies"] => FakeResponse { body: "\{\"replies\":[{@replies(request.at)}]}" }
+      ["POST", "replies"] => FakeResponse { body: "\{\"replies\":[{@replies()}]}" }
       else => FakeResponse { status: 404 }
     }
   }
@@ -33,23 +34,24 @@ with Peers = FakePager {}
 fn FakePager.store(edit self, id: Str, request: PeerRequest) -> Int {
   (pilot, status) = (request.text_at("pilot"), request.text_at("status"))
   if status != "withdrawn" and @habits.get(pilot) is some(:has_no_pager) { return 422 }
+  if status == "open" and @habits.get(pilot) is some(:gets_errors) { return 500 }
   if @offers.get(id) is some(known) {
     if known.status == status { return 200 }
     if known.status != "open" { return 409 }
   }
 
   job = json.parse(request.body).at("job").decode<Job>() catch _ { panic("a page has a job") }
-  if status == "confirmed" { @check_confirmation(id, pilot, job, request.at) }
-  @offers[id] = PagedOffer { pilot, job, status, paged_at: request.at }
+  if status == "confirmed" { @check_confirmation(id, pilot, job) }
+  @offers.get_or_insert(id, PagedOffer { pilot, job, status, paged_at: request.at }).status = status
   201
 }
 
 // The rules, as the pilots and the ships see them. Every test runs with 8 hours of rest.
-fn FakePager.check_confirmation(self, id: Str, pilot: Str, job: Job, now: Moment) {
+fn FakePager.check_confirmation(self, id: Str, pilot: Str, job: Job) {
   expect @offers.get(id) is some(offer)
     and offer.pilot == pilot
     and offer.job == job
-    and @answer(offer, now) == "accepted"
+    and offer.answer == "accepted"
   for _, other in @offers {
     if other.status != "confirmed" { continue }
     expect other.job.ship != job.ship
@@ -59,18 +61,20 @@ fn FakePager.check_confirmation(self, id: Str, pilot: Str, job: Job, now: Moment
   }
 }
 
-fn FakePager.answer(self, offer: PagedOffer, now: Moment) -> Text? {
-  match @habits.get(offer.pilot) else :accepts(3s) {
-    :accepts(delay) if offer.paged_at + delay <= now => "accepted"
-    :declines(delay) if offer.paged_at + delay <= now => "declined"
-    else => none
+fn FakePager.collect_answers(edit self, now: Moment) {
+  for _, edit offer in @offers {
+    match @habits.get(offer.pilot) else :accepts(3s) {
+      :accepts(delay) if offer.paged_at + delay <= now => offer.answer = "accepted"
+      :declines(delay) if offer.paged_at + delay <= now => offer.answer = "declined"
+      else => {}
+    }
   }
 }
 
 // This is harsher than PAGER.md: it has replies to closed offers too, and repeats them forever.
-fn FakePager.replies(self, now: Moment) -> Text {
+fn FakePager.replies(self) -> Text {
   @offers
-    .filter_map((id, offer) => "\{\"offer\":\"{id}\",\"answer\":\"{try @answer(offer, now)}\"}")
+    .filter_map((id, offer) => "\{\"offer\":\"{id}\",\"answer\":\"{try offer.answer}\"}")
     .join(",")
 }
 
@@ -136,6 +140,7 @@ test "an offer that's declined or expires goes to the next pilot, and a late acc
       == "offered a ann, declined a ann, offered a bob, expired a bob, "
         + "offered a cy, booked a cy, confirmed a cy"
     expect pages() == "a ann withdrawn, a bob withdrawn, a cy confirmed"
+    expect Peers.offers.any((_, offer) => offer.pilot == "bob" and offer.answer == "accepted")
     expect run.exit_code == 0 and run.stderr == ""
   })
 }
@@ -253,6 +258,99 @@ test "if the output is closed, it shuts down and reports on standard error" {
     process.type_text(arrivals([job("a", 1, 3)]))
     expect process.wait_for_exit(2s) == 3 and pages() == "a ann withdrawn"
     expect process.stderr().contains(`"reason":"shutdown"`)
+  })
+}
+
+// ## A paging service that fails
+
+test "an outage costs nobody their turn, whether it comes before or after the offer is paged" {
+  in_harbor(() => {
+    process = start_dispatching([])
+    is_paged_first = each(true, false)
+    if is_paged_first {
+      process.type_text(arrivals([job("a", 1, 3)]))
+      wait(1s)
+    }
+
+    set_peer("pager", each(:down, :stall, :status(503)))
+    if not is_paged_first { process.type_text(arrivals([job("a", 1, 3)])) }
+    wait(3m)
+    set_peer("pager", :ok)
+    process.close_input()
+    expect process.wait_for_exit(1m) == 0
+    expect story_of(process.stdout()) == "offered a ann, booked a ann, confirmed a ann"
+    expect process.stderr().contains("can't fetch replies")
+  })
+}
+
+test "a ship is reported if the outage lasts until its job should start" {
+  in_harbor(() => {
+    set_peer("pager", :down)
+    run = dispatch([Job { ..job("a", 1, 3), start: Clock.now() + 1m }])
+    expect story_of(run.stdout)
+      == "offered a ann, withdrawn a ann, unfilled a too_late, withdrawal_failed a ann"
+  })
+}
+
+test "an offer that keeps failing while the service is up goes to the next pilot" {
+  in_harbor(() => {
+    Peers.habits["ann"] = :gets_errors
+    expect story_of(dispatch([job("a", 1, 3)]).stdout)
+      == "offered a ann, unreachable a ann, offered a bob, booked a bob, confirmed a bob"
+  })
+}
+
+test "a confirmation is retried after the input ends, and again by the next run" {
+  in_harbor(() => {
+    process = start_dispatching([job("a", 1, 3)])
+    process.close_input()
+    wait(1s)
+    set_peer_behavior("pager", Behavior { path: "/offers", response: :status(500) })
+    expect process.wait_for_exit(2m) is none
+    process.signal(:term)
+    expect process.wait_for_exit(1m) == 1
+    expect story_of(process.stdout()) == "offered a ann, booked a ann, confirmation_failed a ann"
+
+    set_peer_behavior("pager", Behavior { path: "/offers" })
+    expect story_of(dispatch([]).stdout) == "confirmed a ann" and pages() == "a ann confirmed"
+  })
+}
+
+// There are two tanker pilots, so only two of these can be filled.
+fn rival_tankers() -> List<Job> {
+  [job("a", 1, 3, "tanker"), job("b", 2, 4, "tanker"), job("c", 10, 12, "tanker")]
+}
+
+fn confirmed_offers() -> List<Text> {
+  Peers.offers.keys().filter(id => Peers.offers.get(id)?.status == "confirmed")
+}
+
+test "with a flaky service and replies at the deadline, each ship is filled or reported" (
+  delay: u8,
+) {
+  set_time_limit(120s)
+  in_harbor(() => {
+    Peers.habits["bob"] = :accepts(18s + 20ms * Int(delay))
+    set_peer("pager", :flaky(30))
+    story = story_of(dispatch(rival_tankers()).stdout)
+    for id in ["a", "b", "c"] {
+      expect story.count("confirmed {id}") + story.count("unfilled {id}") == 1
+    }
+
+    expect confirmed_offers().size == story.count("confirmed")
+  })
+}
+
+test "whatever fails, nobody is double-booked, and no confirmed job is forgotten" {
+  set_time_limit(120s)
+  in_harbor(() => {
+    _ = simulate(() => dispatch(rival_tankers()))
+
+    // The ships come in another order this time, so a forgotten booking would go to another pilot.
+    expect dispatch(rival_tankers().reversed()).exit_code == 1
+    saved = read_file("bookings.jsonl") else ""
+    expect confirmed_offers().size == 2 and saved.lines().size == 2
+    expect confirmed_offers().all(id => saved.contains(id))
   })
 }
 
