@@ -1,0 +1,103 @@
+#!/usr/bin/env python3
+"""Runs the built dispatcher over real sockets and pipes, for a port far busier than any real one."""
+import collections
+import datetime
+import json
+import os
+import random
+import signal
+import subprocess
+import sys
+import threading
+import time
+
+sys.dont_write_bytecode = True
+from fake_pager import FakePager
+
+PILOTS, PAST_BOOKINGS, SHIPS, BACKLOG = 300, 100_000, 2_000, 10_000
+HOUR = datetime.timedelta(hours=1)
+REST = 10 * HOUR
+NOW = datetime.datetime.now(datetime.timezone.utc)
+COMMAND = [os.environ["PROGRAM"], "roster.json", "bookings.jsonl", "--rest", "10h", "--offer-time", "1s"]
+ENVIRONMENT = {**os.environ, "PAGER_URL": os.environ["URL"], "PAGER_TOKEN": "placeholder-token"}
+dice = random.Random(1)
+
+
+def job(name, start, ship_class="cargo"):
+    end = start + dice.randint(1, 4) * HOUR
+    return {"id": name, "ship": name, "class": ship_class, "start": start.isoformat(), "end": end.isoformat()}
+
+
+def json_lines(values):
+    return "".join(json.dumps(value) + "\n" for value in values)
+
+
+def ids(output, kind):
+    return [event["job"]["id"] for event in map(json.loads, output.splitlines()) if event["event"] == kind]
+
+
+def wait_until(is_true):
+    deadline = time.monotonic() + 60
+    while not is_true():
+        assert time.monotonic() < deadline, "timed out"
+        time.sleep(0.05)
+
+
+def write_roster_and_history():
+    with open("roster.json", "w") as file:
+        json.dump([{"name": f"pilot{n}", "classes": ["cargo"] + ["tanker"] * (n % 3 == 0)} for n in range(PILOTS)], file)
+    with open("bookings.jsonl", "w") as file:
+        file.write(json_lines(
+            {"offer": f"past-{n}", "pilot": f"pilot{n % PILOTS}", "rest_seconds": 36000,
+             "job": job(f"past{n}", NOW - (2 + n // PILOTS) * 24 * HOUR)}
+            for n in range(PAST_BOOKINGS)))
+
+
+def check_a_flood_of_ships(pager):
+    pager.answer = lambda page: dice.choices(["accepted", "declined", None], [18, 1, 1])[0]
+    jobs = [job(f"ship{n}", NOW + dice.randint(1, 200) * HOUR, dice.choice(["cargo"] * 9 + ["tanker"]))
+            for n in range(SHIPS)]
+    run = subprocess.run(COMMAND, env=ENVIRONMENT, input=json_lines(jobs), text=True, stdout=subprocess.PIPE, timeout=200)
+
+    confirmed, unfilled = pager.pages("confirmed"), ids(run.stdout, "unfilled")
+    assert run.returncode == (1 if unfilled else 0), run.returncode
+    assert sorted([page["job"]["id"] for page in confirmed] + unfilled) == sorted(each["id"] for each in jobs)
+    assert len(confirmed) > SHIPS * 0.9 and not pager.pages("open")
+
+    spans = collections.defaultdict(list)
+    for page in confirmed:
+        assert page["job"]["class"] == "cargo" or int(page["pilot"].removeprefix("pilot")) % 3 == 0
+        times = [page["job"][key].replace("Z", "+00:00") for key in ("start", "end")]
+        spans[page["pilot"]].append([datetime.datetime.fromisoformat(each) for each in times])
+    for worked in map(sorted, spans.values()):
+        assert all(before[1] + REST <= after[0] for before, after in zip(worked, worked[1:])), worked
+
+
+def check_a_shutdown_while_nobody_reads_the_output(pager):
+    pager.answer = lambda page: None
+    jobs = [job(f"waiting{n}", NOW + (1000 + n) * HOUR) for n in range(BACKLOG)]
+    process = subprocess.Popen(COMMAND, env=ENVIRONMENT, text=True, stdin=subprocess.PIPE, stdout=subprocess.PIPE)
+    try:
+        process.stdin.write(json_lines(jobs))
+        process.stdin.flush()
+        expired_before = len(pager.pages("withdrawn"))
+        wait_until(lambda: len(pager.pages("withdrawn")) >= expired_before + PILOTS)
+        process.send_signal(signal.SIGTERM)
+        time.sleep(1)
+        wait_until(lambda: not pager.pages("open"))
+        output, _ = process.communicate(timeout=60)
+    finally:
+        process.kill()
+
+    assert process.returncode == 1, process.returncode
+    assert sorted(ids(output, "unfilled")) == sorted(each["id"] for each in jobs)
+    assert not pager.pages("open")
+
+
+service = FakePager(int(os.environ["PORT"]), answer=None)
+threading.Thread(target=service.serve_forever, daemon=True).start()
+write_roster_and_history()
+for check in (check_a_flood_of_ships, check_a_shutdown_while_nobody_reads_the_output):
+    began = time.monotonic()
+    check(service)
+    print(f"{check.__name__}: {time.monotonic() - began:.1f} s")
