@@ -16,3 +16,26 @@
    the next if it's declined or expires.
 5. A job that a pilot has been told is theirs is never forgotten, even after a crash.
 6. On shutdown, every open offer is withdrawn and every ship without a pilot is reported.
+
+## Other rules
+- A pilot has one open offer at most, and meanwhile isn't free for another. A ship whose remaining
+  pilots all have one waits, and the waiting ship that starts soonest is served first.
+- A gap of exactly the rest period is enough. A new `--rest` applies to new bookings, and old ones
+  stand.
+- Ids, ships, pilots and classes are compared exactly, including case. None can be empty or have a
+  space at either end.
+- A pilot's time to reply starts when the paging service takes the offer.
+- An offer expires only once the service has shown that there was no reply by the deadline, so an
+  outage costs nobody their turn. Until then an acceptance counts, unless the job should have started.
+- A failed call is logged on standard error and retried, after 1 s at first and at most 10 s. A pilot
+  is `unreachable` if the service refuses the offer, or fails it 8 times while it answers polls.
+- After the input ends, a confirmation is retried until its job is over.
+- At shutdown, the last pages are retried for 30 s. A second signal cuts that to 2 s.
+- If standard output fails, the dispatcher shuts down, and the remaining events go to standard error.
+- A restart confirms every saved job that isn't over again, and reports it as `confirmed`. The rota
+  is the roster's order, with each saved booking sending its pilot to the back.
+- Searches aren't saved, so after a crash or a shutdown, send the arrivals again. Offers that were
+  open at a crash are never confirmed or withdrawn.
+- It won't start if another dispatcher has the bookings file, or if the file is damaged or breaks a
+  rule. A last line that a crash tore is dropped. To cancel a booking, stop the dispatcher, delete
+  its line and tell the pilot.
