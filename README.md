@@ -9,7 +9,7 @@ a pilot or a ship, or cuts into a pilot's rest. Offers and replies go through a 
 `stet build` builds tmp/main. This runs it against a fake paging service whose pilots always accept:
 
 ```sh
-python3 test/fake_pager.py 8700 &
+python3 test/fake_pager.py 8700 & sleep 1
 export PAGER_URL=http://127.0.0.1:8700 PAGER_TOKEN=placeholder
 echo '[{"name": "ann", "classes": ["cargo", "tanker"]}, {"name": "bob", "classes": ["cargo"]}]' > tmp/roster.json
 echo '{"id": "v1", "ship": "Aurora", "class": "tanker", "start": "2099-03-01T10:00:00Z", "end": "2099-03-01T12:00:00Z"}' |

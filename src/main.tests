@@ -128,7 +128,7 @@ fn story_of(output: Str) -> Text {
 
 // ## Offers
 
-test "an offer that's declined or expires goes to the next pilot, and a late acceptance is ignored" {
+test "an offer that's declined or expires goes to the next pilot, even if it's accepted late" {
   in_harbor(() => {
     Peers.habits = Map.of_pairs([
       ("ann", Habit.declines(2s)),
