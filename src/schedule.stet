@@ -8,7 +8,7 @@ pub type Rest = Duration where it >= 0s, "can't be negative"
 // force then, so that a run with a longer one can still load the bookings of earlier runs.
 pub data Booking { offer: Text, pilot: Name, job: Job, rest: Rest }
 
-// The maps and the set are indexes of `bookings`.
+// The maps are indexes of `bookings`.
 pub type Schedule {
   pub readonly bookings: List<Booking> = [],
   by_pilot: Map<Text, List<Job>> = Map(),
@@ -17,7 +17,10 @@ pub type Schedule {
 }
   // No booking cuts into the rest before or after a job that its pilot already had.
   claim every later in 0..@bookings.size {
-    every earlier in 0..later { leaves_rest(@bookings[earlier], @bookings[later]) }
+    spec booking = @bookings[later]
+    every earlier in 0..later {
+      leaves_rest(@bookings[earlier], booking.pilot, booking.job, booking.rest)
+    }
   }
   // No ship has two pilots.
   claim every later in 0..@bookings.size {
@@ -31,14 +34,37 @@ pub type Schedule {
       and listed(@by_ship, booking.job.ship).has(booking.job)
       and @by_id.has(booking.job.id)
   }
+  // They have nothing else, so only a real booking can get in the way of another.
+  claim every pilot: Text {
+    every job in listed(@by_pilot, pilot) {
+      any booking in @bookings { booking.pilot == pilot and booking.job == job }
+    }
+  }
+  claim every ship: Text {
+    every job in listed(@by_ship, ship) {
+      any booking in @bookings { booking.job == job }
+    }
+  }
+  claim every id, job in @by_id {
+    job.id == id and any booking in @bookings { booking.job == job }
+  }
 
-spec fn leaves_rest(earlier: Booking, later: Booking) -> Bool {
-  earlier.pilot != later.pilot
-    or earlier.job.end.micros() + later.rest.micros() <= later.job.start.micros()
-    or later.job.end.micros() + later.rest.micros() <= earlier.job.start.micros()
+// Whether giving `job` to `pilot` would leave them `rest` before or after the `earlier` booking.
+pub spec fn leaves_rest(earlier: Booking, pilot: Str, job: Job, rest: Rest) -> Bool {
+  earlier.pilot != pilot
+    or earlier.job.end.micros() + rest.micros() <= job.start.micros()
+    or job.end.micros() + rest.micros() <= earlier.job.start.micros()
 }
 
-spec fn are_separate_visits(a: Job, b: Job) -> Bool {
+pub spec fn is_rested(bookings: [Booking], pilot: Str, job: Job, rest: Rest) -> Bool {
+  every earlier in bookings { leaves_rest(earlier, pilot, job, rest) }
+}
+
+pub spec fn has_no_pilot(bookings: [Booking], job: Job) -> Bool {
+  every earlier in bookings { are_separate_visits(earlier.job, job) }
+}
+
+pub spec fn are_separate_visits(a: Job, b: Job) -> Bool {
   a.id != b.id and (a.ship != b.ship or a.end <= b.start or b.end <= a.start)
 }
 
@@ -59,17 +85,28 @@ pub fn Schedule.new() -> Schedule { Schedule {} }
 
 // Whether the pilot could do the job, and have `rest` between it and each of their others.
 pub fn Schedule.has_room(self, pilot: Str, job: Job, rest: Rest) -> Bool {
+  claim result == is_rested(@bookings, pilot, job, rest)
+
   listed(@by_pilot, pilot).all(booked => booked.is_apart_from(job, rest))
 }
 
 // Returns a booked job that's the same visit of a ship as `job`.
 pub fn Schedule.same_visit(self, job: Job) -> Job? {
+  claim (result is none) == has_no_pilot(@bookings, job)
+  claim if result is some(known) {
+    not are_separate_visits(known, job) and any booking in @bookings { booking.job == known }
+  }
+
   if @by_id.get(job.id) is some(booked) { return booked }
   listed(@by_ship, job.ship).first_where(booked => booked.is_same_visit(job))
 }
 
 // Returns false if the booking would break a rule.
 pub fn Schedule.book(edit self, booking: Booking) -> Bool {
+  // A booking is taken whenever its ship has no pilot, and its pilot would be rested.
+  claim result
+    == (has_no_pilot(old @bookings, booking.job)
+      and is_rested(old @bookings, booking.pilot, booking.job, booking.rest))
   claim @bookings == if result { old @bookings + [booking] } else { old @bookings }
 
   job = booking.job

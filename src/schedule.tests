@@ -39,7 +39,7 @@ type Few = Int where 0 <= it <= 3
 type Hour = Int where 0 <= it <= 12
 data Attempt { pilot: Few, id: Hour, ship: Few, from: Hour, extra_hours: Few }
 
-// The claims don't say that a booking is ever allowed, so this compares with a count of hours.
+// This counts hours, so it would catch a slip in the way that the claims compare times.
 test "a booking is refused only if it breaks a rule" (attempts: List<Attempt>, rest: Few) {
   var schedule = Schedule(), ids = Set<Int>()
   var busy_pilots = Set<(Int, Int)>(), busy_ships = Set<(Int, Int)>()
