@@ -6,6 +6,13 @@ import ./jobs { Job, Name }
 pub data Pilot is Json { name: Name, classes: List<Name> }
 
 pub type Rota { pub readonly pilots: List<Pilot> }
+  claim has_distinct_names(@pilots)
+
+pub spec fn has_distinct_names(pilots: [Pilot]) -> Bool {
+  every later in 0..pilots.size {
+    every earlier in 0..later { pilots[earlier].name != pilots[later].name }
+  }
+}
 
 pub type RosterError = empty | listed_twice(Text)
 
@@ -22,6 +29,9 @@ pub fn Pilot.is_qualified_for(self, job: Job) -> Bool { @classes.has(job.class) 
 
 // The first turn goes to the first pilot on the roster.
 pub fn Rota.new(take roster: List<Pilot>) -> Rota {
+  claim succeeds == (not (old roster).is_empty() and has_distinct_names(old roster))
+  claim if succeeds { result.pilots == old roster }
+
   if roster.is_empty() { fail RosterError.empty }
 
   var names = Set<Text>()
@@ -36,6 +46,13 @@ pub fn Rota.new(take roster: List<Pilot>) -> Rota {
 pub fn Rota.send_to_back(edit self, name: Str) {
   // Nobody is dropped from the rota, or gets a second place in it.
   claim is_permutation(@pilots, old @pilots)
+
+  // That pilot comes last, and the others keep their order.
+  claim every place, pilot in old @pilots {
+    if pilot.name == name { @pilots == (old @pilots).without(place) + [pilot] }
+  }
+
+  claim if not (old @pilots).any(pilot => pilot.name == name) { @pilots == old @pilots }
 
   place = @pilots.find_where(pilot => pilot.name == name) else return
   pilot = @pilots.remove(place)
