@@ -36,9 +36,13 @@ pub fn Desk.new(take dispatcher: Dispatcher, take ledger: Ledger) -> Desk {
   Desk { dispatcher, ledger, next_poll: Clock.monotonic() }
 }
 
+pub spec fn Desk.is_searching(self) -> Bool { @dispatcher.is_searching() }
+
 // Takes a saved booking. Its run may have ended before the pilot was told, so if the job isn't over
 // it's confirmed again, which the paging service ignores if it's a repeat.
 pub fn Desk.restore(edit self, booking: Booking) {
+  proved require not @is_searching()
+
   if not @dispatcher.restore(booking) {
     fail error.other("the saved booking for {booking.job.id} conflicts with an earlier one")
   }

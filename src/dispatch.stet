@@ -7,7 +7,7 @@ import json { Json }
 import ./events { Clash, Event, Offer, Repeat, Unfilled, UnfilledReason }
 import ./jobs { Job, Name }
 import ./rota { Pilot, Rota }
-import ./schedule { Booking, Rest, Schedule }
+import ./schedule { Booking, Rest, Schedule, are_separate_visits, has_no_pilot, is_rested }
 
 pub data Rules { rest: Rest, offer_time: Duration }
 
@@ -34,6 +34,49 @@ pub type Dispatcher {
   claim every event in @events {
     if event is :booked(offer) { @schedule.bookings.has(booking_for(offer, @rules.rest)) }
   }
+  // A pilot has one open offer at most, and would be rested for it.
+  claim every later in 0..@open.size {
+    every earlier in 0..later { @open[earlier].pilot != @open[later].pilot }
+  }
+  claim every offer in @open {
+    is_rested(@schedule.bookings, offer.pilot, offer.search.job, @rules.rest)
+  }
+  // A visit has one search at most, and none once it has a pilot.
+  claim every later in 0..@open.size {
+    every earlier in 0..later {
+      are_separate_visits(@open[earlier].search.job, @open[later].search.job)
+    }
+  }
+  claim are_all_separate(@waiting)
+  claim every offer in @open { has_no_pilot(@schedule.bookings, offer.search.job) }
+  claim every search in @waiting {
+    has_no_pilot(@schedule.bookings, search.job) and has_no_offer(@open, search.job)
+  }
+
+spec fn are_all_separate(searches: [Search]) -> Bool {
+  every later in 0..searches.size {
+    every earlier in 0..later {
+      are_separate_visits(searches[earlier].job, searches[later].job)
+    }
+  }
+}
+
+spec fn has_no_offer(open: [OpenOffer], job: Job) -> Bool {
+  every offer in open { are_separate_visits(offer.search.job, job) }
+}
+
+// Whether this visit of a ship has no pilot, no open offer and no waiting search.
+spec fn Dispatcher.is_new_visit(self, job: Job) -> Bool {
+  has_no_pilot(@schedule.bookings, job)
+    and has_no_offer(@open, job)
+    and every search in @waiting { are_separate_visits(search.job, job) }
+}
+
+// Whether the pilot has no open offer, and would be rested for the job.
+spec fn Dispatcher.is_free_for(self, pilot: Str, job: Job) -> Bool {
+  is_rested(@schedule.bookings, pilot, job, @rules.rest)
+    and every offer in @open { offer.pilot != pilot }
+}
 
 fn booking_for(offer: Offer, rest: Rest) -> Booking {
   Booking { offer: offer.offer, pilot: offer.pilot, job: offer.job, rest }
@@ -46,6 +89,10 @@ pub fn Dispatcher.new(rules: Rules, take rota: Rota, run_id: Str) -> Dispatcher 
 
 // Takes a booking from an earlier run. Returns false if it conflicts with one that's been taken.
 pub fn Dispatcher.restore(edit self, booking: Booking) -> Bool {
+  // The booking could otherwise get in the way of an open offer.
+  proved require not @is_searching()
+  claim not @is_searching()
+
   if not @schedule.book(booking) { return false }
   @rota.send_to_back(booking.pilot)
   true
@@ -69,12 +116,16 @@ pub fn Dispatcher.arrive(edit self, job: Job) {
 }
 
 fn Dispatcher.same_visit(self, job: Job) -> Job? {
+  claim (result is none) == @is_new_visit(job)
+
   @schedule.same_visit(job)
     else @open.first_where(offer => offer.search.job.is_same_visit(job))?.search.job
     else @waiting.first_where(search => search.job.is_same_visit(job))?.job
 }
 
 fn Dispatcher.queue(edit self, take search: Search) {
+  proved require @is_new_visit(search.job)
+
   place = @waiting.partition_point(other => other.job.start <= search.job.start)
   @waiting.insert(place, search)
 }
@@ -88,7 +139,15 @@ pub fn Dispatcher.make_offers(edit self, now: Moment) {
 
   var idle = @rota.pilots.filter(pilot => not @open.any(offer => offer.pilot == pilot.name))
   searches = replace(edit @waiting, [])
-  for search in take searches {
+  spec queued = searches
+  for at, search in take searches {
+    invariant rota.has_distinct_names(idle)
+    invariant every pilot in idle {
+      every offer in @open { offer.pilot != pilot.name }
+    }
+
+    invariant every later in at..queued.size { @is_new_visit(queued[later].job) }
+
     if @first_candidate(idle, search) is some(place) {
       @offer(search, idle.remove(place).name)
     } else if @first_candidate(@rota.pilots, search) is not none {
@@ -110,6 +169,8 @@ fn Dispatcher.first_candidate(self, pilots: [Pilot], search: Search) -> Int? {
 }
 
 fn Dispatcher.offer(edit self, take search: Search, pilot: Name) {
+  proved require @is_new_visit(search.job) and @is_free_for(pilot, search.job)
+
   @offers_made += 1
   search.asked.add(pilot)
   offer = OpenOffer { id: "{@run_id}-{@offers_made}", pilot, search }
@@ -147,10 +208,16 @@ pub fn Dispatcher.skip_unreachable(edit self, id: Str) {
 // `replies` has all that had come by `as_of`. An offer expires only here, once it's known to have
 // had no reply in time, so an outage of the paging service costs nobody their turn.
 pub fn Dispatcher.hear_replies(edit self, replies: [Reply], as_of: MonotonicTime, now: Moment) {
+  // In particular, an accepted offer can always be booked.
+  claim never panics
+
   @end_searches(:too_late, job => job.start <= now)
   for reply in replies { @hear(reply) }
 
-  for offer in take_where(edit @open, offer => offer.deadline is some(due) and due <= as_of) {
+  expired = take_where(edit @open, offer => offer.deadline is some(due) and due <= as_of)
+  for at, offer in expired {
+    invariant every later in at..expired.size { @is_new_visit(expired[later].search.job) }
+
     @events.push(:expired(offer.summary()))
     @queue(offer.search)
   }
@@ -171,10 +238,16 @@ fn Dispatcher.hear(edit self, reply: Reply) {
 }
 
 fn Dispatcher.close(edit self, id: Str) -> OpenOffer? {
+  claim if result is some(offer) {
+    @is_new_visit(offer.search.job) and @is_free_for(offer.pilot, offer.search.job)
+  }
+
   @open.remove(try @open.find_where(offer => offer.id == id))
 }
 
 fn Dispatcher.book(edit self, offer: Offer) {
+  proved require @is_new_visit(offer.job) and @is_free_for(offer.pilot, offer.job)
+
   was_booked = @schedule.book(booking_for(offer, @rules.rest))
   if not was_booked { panic("an open offer can always be booked") }
   @rota.send_to_back(offer.pilot)
