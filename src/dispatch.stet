@@ -52,6 +52,53 @@ pub type Dispatcher {
   claim every search in @waiting {
     has_no_pilot(@schedule.bookings, search.job) and has_no_offer(@open, search.job)
   }
+  // No ship is lost, or settled twice: a search ends just when an event says how it ended.
+  claim every pub method except [arrive, take_events] {
+    every job: Job { @arrivals_of(job) == (old self).arrivals_of(job) }
+  }
+  // An offer opens just when an event says so, and closes just when an event says why.
+  claim every pub method except [take_events] {
+    every offer: Offer { @unannounced(offer) == (old self).unannounced(offer) }
+  }
+  // An event stays until it's taken.
+  claim every pub method except [take_events] { (old @events).is_prefix_of(@events) }
+
+// The type's three claims on every method, for the helpers that keep them too.
+spec fn Dispatcher.accounts_for(self, before: Dispatcher) -> Bool {
+  before.events.is_prefix_of(@events)
+    and (every job: Job { @arrivals_of(job) == before.arrivals_of(job) })
+    and every offer: Offer { @unannounced(offer) == before.unannounced(offer) }
+}
+
+// Counts the job's searches, and the events that say what became of it.
+spec fn Dispatcher.arrivals_of(self, job: Job) -> Int {
+  @waiting.count(search => search.job == job)
+    + @open.count(offer => offer.search.job == job)
+    + @events.count(event => settles(event, job))
+}
+
+spec fn settles(event: Event, job: Job) -> Bool {
+  match event {
+    :booked(Offer { job: its, .. }) | :unfilled(Unfilled { job: its, .. }) => its == job
+    :repeated(Repeat { job: its }) | :clashed(Clash { job: its, .. }) => its == job
+    else => false
+  }
+}
+
+// How many times the offer is open, beyond what `events` would lead a reader to expect.
+spec fn Dispatcher.unannounced(self, offer: Offer) -> Int {
+  @open.count(each => each.summary() == offer)
+    - @events.count(event => event == :offered(offer))
+    + @events.count(event => closes(event, offer))
+}
+
+spec fn closes(event: Event, offer: Offer) -> Bool {
+  match event {
+    :booked(its) | :declined(its) | :expired(its) | :unreachable(its) | :withdrawn(its) =>
+      its == offer
+    else => false
+  }
+}
 
 spec fn are_all_separate(searches: [Search]) -> Bool {
   every later in 0..searches.size {
@@ -70,6 +117,23 @@ spec fn Dispatcher.is_new_visit(self, job: Job) -> Bool {
   has_no_pilot(@schedule.bookings, job)
     and has_no_offer(@open, job)
     and every search in @waiting { are_separate_visits(search.job, job) }
+}
+
+// Whether the one change to the ships since `before` is that `job` is now searched for or settled.
+spec fn Dispatcher.has_taken_on(self, before: Dispatcher, job: Job) -> Bool {
+  before.events.is_prefix_of(@events)
+    and (every other: Job {
+      @arrivals_of(other) == before.arrivals_of(other) + if other == job { 1 } else { 0 }
+    })
+    and every other: Job {
+      if before.is_new_visit(other) and are_separate_visits(job, other) { @is_new_visit(other) }
+    }
+}
+
+spec fn Dispatcher.are_idle(self, pilots: [Pilot]) -> Bool {
+  rota.has_distinct_names(pilots) and every pilot in pilots {
+    every offer in @open { offer.pilot != pilot.name }
+  }
 }
 
 // Whether the pilot has no open offer, and would be rested for the job.
@@ -99,7 +163,11 @@ pub fn Dispatcher.restore(edit self, booking: Booking) -> Bool {
 }
 
 // Returns what has happened since the last call.
-pub fn Dispatcher.take_events(edit self) -> List<Event> { replace(edit @events, []) }
+pub fn Dispatcher.take_events(edit self) -> List<Event> {
+  claim result == old @events and identical(self, Dispatcher { ..old self, events: [] })
+
+  replace(edit @events, [])
+}
 
 pub fn Dispatcher.is_searching(self) -> Bool { not (@open.is_empty() and @waiting.is_empty()) }
 
@@ -109,6 +177,16 @@ pub fn Dispatcher.open_offer_ids(self) -> List<Text> { @open.map(offer => offer.
 
 // Starts a search, unless that visit of the ship already has a search or a pilot.
 pub fn Dispatcher.arrive(edit self, job: Job) {
+  claim every other: Job {
+    @arrivals_of(other) == (old self).arrivals_of(other) + if other == job { 1 } else { 0 }
+  }
+
+  claim if (old self).is_new_visit(job) {
+    @events == old @events
+  } else {
+    identical(@waiting, old @waiting)
+  }
+
   known = @same_visit(job) else return @queue(Search { job })
   @events.push(
     if known == job { :repeated(Repeat { job }) } else { :clashed(Clash { job, known }) }
@@ -125,6 +203,8 @@ fn Dispatcher.same_visit(self, job: Job) -> Job? {
 
 fn Dispatcher.queue(edit self, take search: Search) {
   proved require @is_new_visit(search.job)
+  claim @has_taken_on(old self, old search.job)
+  claim identical(self, Dispatcher { ..old self, waiting: @waiting })
 
   place = @waiting.partition_point(other => other.job.start <= search.job.start)
   @waiting.insert(place, search)
@@ -140,21 +220,33 @@ pub fn Dispatcher.make_offers(edit self, now: Moment) {
   var idle = @rota.pilots.filter(pilot => not @open.any(offer => offer.pilot == pilot.name))
   searches = replace(edit @waiting, [])
   spec queued = searches
+  spec before = self
   for at, search in take searches {
-    invariant rota.has_distinct_names(idle)
-    invariant every pilot in idle {
-      every offer in @open { offer.pilot != pilot.name }
+    invariant (old @events).is_prefix_of(@events)
+    invariant every job: Job {
+      @arrivals_of(job) == before.arrivals_of(job) + queued[..at].count(each => each.job == job)
     }
 
+    invariant every offer: Offer { @unannounced(offer) == before.unannounced(offer) }
+    invariant @are_idle(idle)
     invariant every later in at..queued.size { @is_new_visit(queued[later].job) }
 
-    if @first_candidate(idle, search) is some(place) {
-      @offer(search, idle.remove(place).name)
-    } else if @first_candidate(@rota.pilots, search) is not none {
-      @waiting.push(search)
-    } else {
-      @give_up(search.job, @why_nobody_is_left(search))
-    }
+    @advance(search, edit idle)
+  }
+}
+
+// `idle` has the pilots who have no open offer, in turn order.
+fn Dispatcher.advance(edit self, take search: Search, edit idle: List<Pilot>) {
+  proved require @is_new_visit(search.job) and @are_idle(idle)
+  claim @has_taken_on(old self, old search.job) and @are_idle(idle)
+  claim every offer: Offer { @unannounced(offer) == (old self).unannounced(offer) }
+
+  if @first_candidate(idle, search) is some(place) {
+    @offer(search, idle.remove(place).name)
+  } else if @first_candidate(@rota.pilots, search) is not none {
+    @waiting.push(search)
+  } else {
+    @give_up(search.job, @why_nobody_is_left(search))
   }
 }
 
@@ -212,10 +304,34 @@ pub fn Dispatcher.hear_replies(edit self, replies: [Reply], as_of: MonotonicTime
   claim never panics
 
   @end_searches(:too_late, job => job.start <= now)
-  for reply in replies { @hear(reply) }
+  for reply in replies {
+    invariant (old @events).is_prefix_of(@events)
+    invariant every job: Job { @arrivals_of(job) == (old self).arrivals_of(job) }
+    invariant every offer: Offer { @unannounced(offer) == (old self).unannounced(offer) }
+
+    @hear(reply)
+  }
+
+  @expire(as_of)
+}
+
+fn Dispatcher.expire(edit self, as_of: MonotonicTime) {
+  claim @accounts_for(old self)
 
   expired = take_where(edit @open, offer => offer.deadline is some(due) and due <= as_of)
+  spec before = self
   for at, offer in expired {
+    invariant before.events.is_prefix_of(@events)
+    invariant every job: Job {
+      @arrivals_of(job)
+        == before.arrivals_of(job) + expired[..at].count(each => each.search.job == job)
+    }
+
+    invariant every other: Offer {
+      @unannounced(other)
+        == before.unannounced(other) + expired[..at].count(each => each.summary() == other)
+    }
+
     invariant every later in at..expired.size { @is_new_visit(expired[later].search.job) }
 
     @events.push(:expired(offer.summary()))
@@ -226,6 +342,8 @@ pub fn Dispatcher.hear_replies(edit self, replies: [Reply], as_of: MonotonicTime
 fn Dispatcher.hear(edit self, reply: Reply) {
   // A reply to an offer that's no longer open changes nothing.
   claim if not (old @open).any(offer => offer.id == reply.offer) { identical(self, old self) }
+
+  claim @accounts_for(old self)
 
   offer = @close(reply.offer) else return
   match reply.answer {
@@ -273,12 +391,56 @@ pub fn Dispatcher.shut_down(edit self) {
 
 // Gives up on each job that `is_over`, and withdraws its offer if one is open.
 fn Dispatcher.end_searches(edit self, reason: UnfilledReason, is_over: fn(Job) -> Bool) {
-  for offer in take_where(edit @open, offer => is_over(offer.search.job)) {
+  claim @accounts_for(old self)
+  claim identical(@open, (old @open).filter(offer => not is_over(offer.search.job)))
+  claim identical(@waiting, (old @waiting).filter(search => not is_over(search.job)))
+  claim every offer in old @open {
+    if is_over(offer.search.job) {
+      @events.has(:withdrawn(offer.summary()))
+        and @events.has(:unfilled(Unfilled { reason, job: offer.search.job }))
+    }
+  }
+
+  claim every search in old @waiting {
+    if is_over(search.job) { @events.has(:unfilled(Unfilled { reason, job: search.job })) }
+  }
+
+  withdrawn = take_where(edit @open, offer => is_over(offer.search.job))
+  ended = take_where(edit @waiting, search => is_over(search.job))
+  spec before = self
+  for at, offer in withdrawn {
+    invariant before.events.is_prefix_of(@events)
+    invariant every job: Job {
+      @arrivals_of(job)
+        == before.arrivals_of(job) + withdrawn[..at].count(each => each.search.job == job)
+    }
+
+    invariant every other: Offer {
+      @unannounced(other)
+        == before.unannounced(other) + withdrawn[..at].count(each => each.summary() == other)
+    }
+
+    invariant every done in withdrawn[..at] {
+      @events.has(:withdrawn(done.summary()))
+        and @events.has(:unfilled(Unfilled { reason, job: done.search.job }))
+    }
+
     @events.push(:withdrawn(offer.summary()))
     @give_up(offer.search.job, reason)
   }
 
-  for search in take_where(edit @waiting, search => is_over(search.job)) {
+  spec between = self
+  for at, search in ended {
+    invariant between.events.is_prefix_of(@events)
+    invariant every job: Job {
+      @arrivals_of(job) == between.arrivals_of(job) + ended[..at].count(each => each.job == job)
+    }
+
+    invariant every other: Offer { @unannounced(other) == between.unannounced(other) }
+    invariant every done in ended[..at] {
+      @events.has(:unfilled(Unfilled { reason, job: done.job }))
+    }
+
     @give_up(search.job, reason)
   }
 }
