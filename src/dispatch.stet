@@ -130,10 +130,62 @@ spec fn Dispatcher.has_taken_on(self, before: Dispatcher, job: Job) -> Bool {
     }
 }
 
+// Whether `pilots` are just those who have no open offer, in turn order.
 spec fn Dispatcher.are_idle(self, pilots: [Pilot]) -> Bool {
-  rota.has_distinct_names(pilots) and every pilot in pilots {
-    every offer in @open { offer.pilot != pilot.name }
+  pilots == @rota.pilots.filter(pilot => is_idle(@open, pilot.name))
+}
+
+proof fn idle_after_offer(pilots: [Pilot], open: [OpenOffer], offer: OpenOffer, place: Int) {
+  spec idle = pilots.filter(pilot => is_idle(open, pilot.name))
+
+  require rota.has_distinct_names(pilots)
+  require 0 <= place < idle.size and idle[place].name == offer.pilot
+
+  claim idle.without(place) == pilots.filter(pilot => is_idle(open + [offer], pilot.name))
+
+  filter_twice(pilots, open, offer)
+  prove rota.has_distinct_names(idle)
+  prove idle == idle[..place] + [idle[place]] + idle[place + 1..]
+  filter_all(idle[..place], pilot => pilot.name != offer.pilot)
+  filter_all(idle[place + 1..], pilot => pilot.name != offer.pilot)
+  prove idle.without(place) == idle.filter(pilot => pilot.name != offer.pilot)
+}
+
+proof fn filter_twice(pilots: [Pilot], open: [OpenOffer], offer: OpenOffer) {
+  claim pilots.filter(pilot => is_idle(open + [offer], pilot.name))
+    == pilots.filter(pilot => is_idle(open, pilot.name)).filter(pilot => pilot.name != offer.pilot)
+
+  if pilots.last() is some(last) {
+    filter_twice(pilots[..pilots.size - 1], open, offer)
+    prove is_idle(open + [offer], last.name)
+      == (is_idle(open, last.name) and last.name != offer.pilot)
   }
+}
+
+// Whether the pilot is qualified for the job, would be rested for it, and hasn't been asked yet.
+spec fn Dispatcher.is_left_for(self, pilot: Pilot, search: Search) -> Bool {
+  pilot.classes.has(search.job.class)
+    and is_rested(@schedule.bookings, pilot.name, search.job, @rules.rest)
+    and not search.asked.has(pilot.name)
+}
+
+spec fn Dispatcher.can_be_asked(self, pilot: Pilot, search: Search) -> Bool {
+  @is_left_for(pilot, search) and is_idle(@open, pilot.name)
+}
+
+spec fn Dispatcher.is_next_in_turn(self, name: Str, search: Search) -> Bool {
+  @rota.pilots.first_where(pilot => @can_be_asked(pilot, search)) is some(next)
+    and next.name == name
+}
+
+// Whether the search has nobody to ask now, but will have once another offer closes.
+spec fn Dispatcher.has_to_wait(self, search: Search) -> Bool {
+  (every pilot in @rota.pilots { not @can_be_asked(pilot, search) })
+    and any pilot in @rota.pilots { @is_left_for(pilot, search) }
+}
+
+spec fn is_idle(open: [OpenOffer], pilot: Str) -> Bool {
+  every offer in open { offer.pilot != pilot }
 }
 
 // Whether the pilot has no open offer, and would be rested for the job.
@@ -215,6 +267,9 @@ fn Dispatcher.queue(edit self, take search: Search) {
 // Offers each waiting job to its next pilot, or gives up on it if there's nobody left. It goes on
 // waiting if all those who are left have another offer open.
 pub fn Dispatcher.make_offers(edit self, now: Moment) {
+  // No ship waits while a pilot could be asked, or once there's nobody left to wait for.
+  claim every search in @waiting { @has_to_wait(search) }
+
   @end_searches(:too_late, job => job.start <= now)
 
   var idle = @rota.pilots.filter(pilot => not @open.any(offer => offer.pilot == pilot.name))
@@ -229,6 +284,7 @@ pub fn Dispatcher.make_offers(edit self, now: Moment) {
 
     invariant every offer: Offer { @unannounced(offer) == before.unannounced(offer) }
     invariant @are_idle(idle)
+    invariant every each in @waiting { @has_to_wait(each) }
     invariant every later in at..queued.size { @is_new_visit(queued[later].job) }
 
     @advance(search, edit idle)
@@ -240,9 +296,18 @@ fn Dispatcher.advance(edit self, take search: Search, edit idle: List<Pilot>) {
   proved require @is_new_visit(search.job) and @are_idle(idle)
   claim @has_taken_on(old self, old search.job) and @are_idle(idle)
   claim every offer: Offer { @unannounced(offer) == (old self).unannounced(offer) }
+  claim if every each in old @waiting { (old self).has_to_wait(each) } {
+    every each in @waiting { @has_to_wait(each) }
+  }
+
+  // A ship is only given up if no pilot is left for it.
+  claim if any pilot in old @rota.pilots { (old self).is_left_for(pilot, old search) } {
+    every event in @events[old @events.size..] { event is :offered(_) }
+  }
 
   if @first_candidate(idle, search) is some(place) {
     @offer(search, idle.remove(place).name)
+    proof idle_after_offer(@rota.pilots, old @open, @open[@open.size - 1], place)
   } else if @first_candidate(@rota.pilots, search) is not none {
     @waiting.push(search)
   } else {
@@ -253,6 +318,8 @@ fn Dispatcher.advance(edit self, take search: Search, edit idle: List<Pilot>) {
 // Returns the place of the first of `pilots` who is qualified, free and rested, and hasn't been
 // asked yet.
 fn Dispatcher.first_candidate(self, pilots: [Pilot], search: Search) -> Int? {
+  claim result == pilots.find_where(pilot => @is_left_for(pilot, search))
+
   pilots.find_where(pilot => {
     pilot.is_qualified_for(search.job)
       and not search.asked.has(pilot.name)
@@ -261,7 +328,25 @@ fn Dispatcher.first_candidate(self, pilots: [Pilot], search: Search) -> Int? {
 }
 
 fn Dispatcher.offer(edit self, take search: Search, pilot: Name) {
-  proved require @is_new_visit(search.job) and @is_free_for(pilot, search.job)
+  // A job is only offered to the first pilot in turn who is qualified, free and rested, and hasn't
+  // been asked yet.
+  proved require @is_next_in_turn(pilot, search)
+  proved require @is_new_visit(search.job)
+  claim @open.last() is some(made)
+    and identical(@open, old @open + [made])
+    and @events == old @events + [:offered(made.summary())]
+    and made.pilot == pilot
+    and made.search.job == old search.job
+    and every name: Text {
+      made.search.asked.has(name) == (name == pilot or (old search.asked).has(name))
+    }
+
+  claim identical(self, Dispatcher {
+    ..old self,
+    open: @open,
+    events: @events,
+    offers_made: @offers_made,
+  })
 
   @offers_made += 1
   search.asked.add(pilot)
