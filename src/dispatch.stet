@@ -34,6 +34,17 @@ pub type Dispatcher {
   claim every event in @events {
     if event is :booked(offer) { @schedule.bookings.has(booking_for(offer, @rules.rest)) }
   }
+  // Nobody is offered or booked for a ship that they aren't qualified for.
+  claim every offer in @open { is_qualified(@rota.pilots, offer.pilot, offer.search.job) }
+  claim every event in @events {
+    if event is :offered(offer) | :booked(offer) {
+      is_qualified(@rota.pilots, offer.pilot, offer.job)
+    }
+  }
+  // Only a reply or a saved booking changes the schedule or the rota.
+  claim every pub method except [hear_replies, restore] {
+    @schedule.bookings == old @schedule.bookings and @rota.pilots == old @rota.pilots
+  }
   // A pilot has one open offer at most, and would be rested for it.
   claim every later in 0..@open.size {
     every earlier in 0..later { @open[earlier].pilot != @open[later].pilot }
@@ -182,6 +193,16 @@ spec fn Dispatcher.is_next_in_turn(self, name: Str, search: Search) -> Bool {
 spec fn Dispatcher.has_to_wait(self, search: Search) -> Bool {
   (every pilot in @rota.pilots { not @can_be_asked(pilot, search) })
     and any pilot in @rota.pilots { @is_left_for(pilot, search) }
+}
+
+spec fn is_qualified(pilots: [Pilot], name: Str, job: Job) -> Bool {
+  any pilot in pilots { pilot.name == name and pilot.classes.has(job.class) }
+}
+
+// Whether the offer is one of `open`, and one of the replies accepts it.
+spec fn was_accepted(offer: Offer, open: [OpenOffer], replies: [Reply]) -> Bool {
+  open.any(each => each.summary() == offer)
+    and replies.has(Reply { offer: offer.offer, answer: :accepted })
 }
 
 spec fn is_idle(open: [OpenOffer], pilot: Str) -> Bool {
@@ -388,8 +409,18 @@ pub fn Dispatcher.hear_replies(edit self, replies: [Reply], as_of: MonotonicTime
   // In particular, an accepted offer can always be booked.
   claim never panics
 
+  // A pilot is only booked for an offer that was still open, and that they accepted.
+  claim every event in @events[old @events.size..] {
+    if event is :booked(offer) { was_accepted(offer, old @open, replies) }
+  }
+
   @end_searches(:too_late, job => job.start <= now)
   for reply in replies {
+    invariant every offer in @open { (old @open).any(each => each.summary() == offer.summary()) }
+    invariant every event in @events[old @events.size..] {
+      if event is :booked(offer) { was_accepted(offer, old @open, replies) }
+    }
+
     invariant (old @events).is_prefix_of(@events)
     invariant every job: Job { @arrivals_of(job) == (old self).arrivals_of(job) }
     invariant every offer: Offer { @unannounced(offer) == (old self).unannounced(offer) }
@@ -402,6 +433,7 @@ pub fn Dispatcher.hear_replies(edit self, replies: [Reply], as_of: MonotonicTime
 
 fn Dispatcher.expire(edit self, as_of: MonotonicTime) {
   claim @accounts_for(old self)
+  claim every event in @events[old @events.size..] { event is :expired(_) }
 
   expired = take_where(edit @open, offer => offer.deadline is some(due) and due <= as_of)
   spec before = self
@@ -429,6 +461,10 @@ fn Dispatcher.hear(edit self, reply: Reply) {
   claim if not (old @open).any(offer => offer.id == reply.offer) { identical(self, old self) }
 
   claim @accounts_for(old self)
+  claim every offer in @open { (old @open).any(each => each.summary() == offer.summary()) }
+  claim every event in @events[old @events.size..] {
+    if event is :booked(offer) { was_accepted(offer, old @open, [reply]) }
+  }
 
   offer = @close(reply.offer) else return
   match reply.answer {
@@ -450,6 +486,7 @@ fn Dispatcher.close(edit self, id: Str) -> OpenOffer? {
 
 fn Dispatcher.book(edit self, offer: Offer) {
   proved require @is_new_visit(offer.job) and @is_free_for(offer.pilot, offer.job)
+  proved require is_qualified(@rota.pilots, offer.pilot, offer.job)
 
   was_booked = @schedule.book(booking_for(offer, @rules.rest))
   if not was_booked { panic("an open offer can always be booked") }
@@ -477,6 +514,7 @@ pub fn Dispatcher.shut_down(edit self) {
 // Gives up on each job that `is_over`, and withdraws its offer if one is open.
 fn Dispatcher.end_searches(edit self, reason: UnfilledReason, is_over: fn(Job) -> Bool) {
   claim @accounts_for(old self)
+  claim every event in @events[old @events.size..] { event is :withdrawn(_) | :unfilled(_) }
   claim identical(@open, (old @open).filter(offer => not is_over(offer.search.job)))
   claim identical(@waiting, (old @waiting).filter(search => not is_over(search.job)))
   claim every offer in old @open {
