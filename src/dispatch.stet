@@ -41,6 +41,12 @@ pub type Dispatcher {
       is_qualified(@rota.pilots, offer.pilot, offer.job)
     }
   }
+  // Offers are numbered, and no two that are open have the same id.
+  claim every offer in @open { is_one_of_first(offer.id, @run_id, @offers_made) }
+  claim every later in 0..@open.size {
+    every earlier in 0..later { @open[earlier].id != @open[later].id }
+  }
+  claim every pub method { @run_id == old @run_id and @offers_made >= old @offers_made }
   // Only a reply or a saved booking changes the schedule or the rota.
   claim every pub method except [hear_replies, restore] {
     @schedule.bookings == old @schedule.bookings and @rota.pilots == old @rota.pilots
@@ -205,6 +211,25 @@ spec fn was_accepted(offer: Offer, open: [OpenOffer], replies: [Reply]) -> Bool 
     and replies.has(Reply { offer: offer.offer, answer: :accepted })
 }
 
+// Whether `id` is that of one of a run's first `count` offers.
+spec fn is_one_of_first(id: Str, run_id: Str, count: Int) -> Bool {
+  any number: Int {
+    number <= count and id.bytes == run_id.bytes + ['-'] + signed_decimal(number)
+  }
+}
+
+proof fn next_id_is_new(id: Str, run_id: Str, count: Int) {
+  require id.bytes == run_id.bytes + ['-'] + signed_decimal(count + 1)
+  claim not is_one_of_first(id, run_id, count)
+
+  prove every number: Int {
+    if id.bytes == run_id.bytes + ['-'] + signed_decimal(number) { number == count + 1 }
+  } by {
+    prove id.bytes[run_id.size + 1..] == signed_decimal(number)
+    prove id.bytes[run_id.size + 1..] == signed_decimal(count + 1)
+  }
+}
+
 spec fn is_idle(open: [OpenOffer], pilot: Str) -> Bool {
   every offer in open { offer.pilot != pilot }
 }
@@ -304,7 +329,7 @@ pub fn Dispatcher.make_offers(edit self, now: Moment) {
     }
 
     invariant every offer: Offer { @unannounced(offer) == before.unannounced(offer) }
-    invariant @are_idle(idle)
+    invariant @are_idle(idle) and @offers_made >= old @offers_made
     invariant every each in @waiting { @has_to_wait(each) }
     invariant every later in at..queued.size { @is_new_visit(queued[later].job) }
 
@@ -316,6 +341,7 @@ pub fn Dispatcher.make_offers(edit self, now: Moment) {
 fn Dispatcher.advance(edit self, take search: Search, edit idle: List<Pilot>) {
   proved require @is_new_visit(search.job) and @are_idle(idle)
   claim @has_taken_on(old self, old search.job) and @are_idle(idle)
+  claim @offers_made >= old @offers_made
   claim every offer: Offer { @unannounced(offer) == (old self).unannounced(offer) }
   claim if every each in old @waiting { (old self).has_to_wait(each) } {
     every each in @waiting { @has_to_wait(each) }
@@ -353,6 +379,10 @@ fn Dispatcher.offer(edit self, take search: Search, pilot: Name) {
   // been asked yet.
   proved require @is_next_in_turn(pilot, search)
   proved require @is_new_visit(search.job)
+
+  // An id is never used again, so a late reply can't be taken for a reply to a newer offer.
+  claim @open.last() is some(made) and not is_one_of_first(made.id, @run_id, old @offers_made)
+  claim @offers_made == old @offers_made + 1
   claim @open.last() is some(made)
     and identical(@open, old @open + [made])
     and @events == old @events + [:offered(made.summary())]
@@ -372,6 +402,7 @@ fn Dispatcher.offer(edit self, take search: Search, pilot: Name) {
   @offers_made += 1
   search.asked.add(pilot)
   offer = OpenOffer { id: "{@run_id}-{@offers_made}", pilot, search }
+  proof next_id_is_new(offer.id, @run_id, old @offers_made)
   @events.push(:offered(offer.summary()))
   @open.push(offer)
 }
@@ -436,6 +467,12 @@ fn Dispatcher.expire(edit self, as_of: MonotonicTime) {
   claim every event in @events[old @events.size..] { event is :expired(_) }
 
   expired = take_where(edit @open, offer => offer.deadline is some(due) and due <= as_of)
+  prove every later in 0..expired.size {
+    every earlier in 0..later {
+      are_separate_visits(expired[earlier].search.job, expired[later].search.job)
+    }
+  }
+
   spec before = self
   for at, offer in expired {
     invariant before.events.is_prefix_of(@events)
