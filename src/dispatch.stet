@@ -230,6 +230,15 @@ proof fn next_id_is_new(id: Str, run_id: Str, count: Int) {
   }
 }
 
+// Whether that search is waiting, and knows just whom it has asked.
+spec fn Dispatcher.is_waiting(self, search: Search) -> Bool {
+  any each in @waiting { identical(each, search) }
+}
+
+spec fn is_overdue(offer: OpenOffer, as_of: MonotonicTime) -> Bool {
+  offer.deadline is some(due) and due <= as_of
+}
+
 spec fn is_idle(open: [OpenOffer], pilot: Str) -> Bool {
   every offer in open { offer.pilot != pilot }
 }
@@ -254,6 +263,10 @@ pub fn Dispatcher.restore(edit self, booking: Booking) -> Bool {
   // The booking could otherwise get in the way of an open offer.
   proved require not @is_searching()
   claim not @is_searching()
+  claim if result {
+    @schedule.bookings == old @schedule.bookings + [booking]
+      and @rota.is_after_turn_of(booking.pilot, old @rota)
+  }
 
   if not @schedule.book(booking) { return false }
   @rota.send_to_back(booking.pilot)
@@ -280,7 +293,7 @@ pub fn Dispatcher.arrive(edit self, job: Job) {
   }
 
   claim if (old self).is_new_visit(job) {
-    @events == old @events
+    @events == old @events and @waiting.any(search => search.job == job and search.asked.is_empty())
   } else {
     identical(@waiting, old @waiting)
   }
@@ -303,6 +316,10 @@ fn Dispatcher.queue(edit self, take search: Search) {
   proved require @is_new_visit(search.job)
   claim @has_taken_on(old self, old search.job)
   claim identical(self, Dispatcher { ..old self, waiting: @waiting })
+  claim @is_waiting(old search)
+  claim every other: Search {
+    if (old self).is_waiting(other) { @is_waiting(other) }
+  }
 
   place = @waiting.partition_point(other => other.job.start <= search.job.start)
   @waiting.insert(place, search)
@@ -429,6 +446,11 @@ pub fn Dispatcher.start_clock(edit self, id: Str, now: MonotonicTime) {
 
 // Passes over a pilot whom the paging service can't page.
 pub fn Dispatcher.skip_unreachable(edit self, id: Str) {
+  // The search goes on.
+  claim every offer in old @open {
+    if offer.id == id { @is_waiting(offer.search) }
+  }
+
   offer = @close(id) else return
   @events.push(:unreachable(offer.summary()))
   @queue(offer.search)
@@ -466,6 +488,12 @@ fn Dispatcher.expire(edit self, as_of: MonotonicTime) {
   claim @accounts_for(old self)
   claim every event in @events[old @events.size..] { event is :expired(_) }
 
+  // An offer expires just when its deadline has come, and the search goes on.
+  claim identical(@open, (old @open).filter(offer => not is_overdue(offer, as_of)))
+  claim every offer in old @open {
+    if is_overdue(offer, as_of) { @is_waiting(offer.search) }
+  }
+
   expired = take_where(edit @open, offer => offer.deadline is some(due) and due <= as_of)
   prove every later in 0..expired.size {
     every earlier in 0..later {
@@ -486,6 +514,7 @@ fn Dispatcher.expire(edit self, as_of: MonotonicTime) {
         == before.unannounced(other) + expired[..at].count(each => each.summary() == other)
     }
 
+    invariant every done in expired[..at] { @is_waiting(done.search) }
     invariant every later in at..expired.size { @is_new_visit(expired[later].search.job) }
 
     @events.push(:expired(offer.summary()))
@@ -501,6 +530,23 @@ fn Dispatcher.hear(edit self, reply: Reply) {
   claim every offer in @open { (old @open).any(each => each.summary() == offer.summary()) }
   claim every event in @events[old @events.size..] {
     if event is :booked(offer) { was_accepted(offer, old @open, [reply]) }
+  }
+
+  // Accepting an open offer books it, and sends that pilot to the back of the rota. Declining it
+  // costs them nothing, and the search goes on.
+  claim every offer in old @open {
+    if offer.id == reply.offer {
+      match reply.answer {
+        :accepted => @events == old @events + [:booked(offer.summary())]
+          and @schedule.bookings
+            == old @schedule.bookings + [booking_for(offer.summary(), @rules.rest)]
+          and @rota.is_after_turn_of(offer.pilot, old @rota)
+        :declined => @events == old @events + [:declined(offer.summary())]
+          and @schedule.bookings == old @schedule.bookings
+          and @rota.pilots == old @rota.pilots
+          and @is_waiting(offer.search)
+      }
+    }
   }
 
   offer = @close(reply.offer) else return

@@ -47,14 +47,17 @@ pub fn Rota.send_to_back(edit self, name: Str) {
   // Nobody is dropped from the rota, or gets a second place in it.
   claim is_permutation(@pilots, old @pilots)
 
-  // That pilot comes last, and the others keep their order.
-  claim every place, pilot in old @pilots {
-    if pilot.name == name { @pilots == (old @pilots).without(place) + [pilot] }
-  }
-
-  claim if not (old @pilots).any(pilot => pilot.name == name) { @pilots == old @pilots }
+  claim @is_after_turn_of(name, old self)
 
   place = @pilots.find_where(pilot => pilot.name == name) else return
   pilot = @pilots.remove(place)
   @pilots.push(pilot)
+}
+
+// Whether the named pilot has gone to the back since `before`, and the others have kept their
+// order.
+pub spec fn Rota.is_after_turn_of(self, name: Str, before: Rota) -> Bool {
+  (every place, pilot in before.pilots {
+    if pilot.name == name { @pilots == before.pilots.without(place) + [pilot] }
+  }) and (before.pilots.any(pilot => pilot.name == name) or @pilots == before.pilots)
 }
