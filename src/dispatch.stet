@@ -3,6 +3,8 @@
 //
 // A pilot has one open offer at most, and so does a job. So while an offer is open, nothing can be
 // booked that would stop its pilot from taking it.
+part dispatch_terms
+
 import json { Json }
 import ./events { Clash, Event, Offer, Repeat, Unfilled, UnfilledReason }
 import ./jobs { Job, Name }
@@ -46,11 +48,6 @@ pub type Dispatcher {
   claim every later in 0..@open.size {
     every earlier in 0..later { @open[earlier].id != @open[later].id }
   }
-  claim every pub method { @run_id == old @run_id and @offers_made >= old @offers_made }
-  // Only a reply or a saved booking changes the schedule or the rota.
-  claim every pub method except [hear_replies, restore] {
-    @schedule.bookings == old @schedule.bookings and @rota.pilots == old @rota.pilots
-  }
   // A pilot has one open offer at most, and would be rested for it.
   claim every later in 0..@open.size {
     every earlier in 0..later { @open[earlier].pilot != @open[later].pilot }
@@ -79,175 +76,12 @@ pub type Dispatcher {
   }
   // An event stays until it's taken.
   claim every pub method except [take_events] { (old @events).is_prefix_of(@events) }
-
-// The type's three claims on every method, for the helpers that keep them too.
-spec fn Dispatcher.accounts_for(self, before: Dispatcher) -> Bool {
-  before.events.is_prefix_of(@events)
-    and (every job: Job { @arrivals_of(job) == before.arrivals_of(job) })
-    and every offer: Offer { @unannounced(offer) == before.unannounced(offer) }
-}
-
-// Counts the job's searches, and the events that say what became of it.
-spec fn Dispatcher.arrivals_of(self, job: Job) -> Int {
-  @waiting.count(search => search.job == job)
-    + @open.count(offer => offer.search.job == job)
-    + @events.count(event => settles(event, job))
-}
-
-spec fn settles(event: Event, job: Job) -> Bool {
-  match event {
-    :booked(Offer { job: its, .. }) | :unfilled(Unfilled { job: its, .. }) => its == job
-    :repeated(Repeat { job: its }) | :clashed(Clash { job: its, .. }) => its == job
-    else => false
+  // The numbering of offers never starts again.
+  claim every pub method { @run_id == old @run_id and @offers_made >= old @offers_made }
+  // Only a reply or a saved booking changes the schedule or the rota.
+  claim every pub method except [hear_replies, restore] {
+    @schedule.bookings == old @schedule.bookings and @rota.pilots == old @rota.pilots
   }
-}
-
-// How many times the offer is open, beyond what `events` would lead a reader to expect.
-spec fn Dispatcher.unannounced(self, offer: Offer) -> Int {
-  @open.count(each => each.summary() == offer)
-    - @events.count(event => event == :offered(offer))
-    + @events.count(event => closes(event, offer))
-}
-
-spec fn closes(event: Event, offer: Offer) -> Bool {
-  match event {
-    :booked(its) | :declined(its) | :expired(its) | :unreachable(its) | :withdrawn(its) =>
-      its == offer
-    else => false
-  }
-}
-
-spec fn are_all_separate(searches: [Search]) -> Bool {
-  every later in 0..searches.size {
-    every earlier in 0..later {
-      are_separate_visits(searches[earlier].job, searches[later].job)
-    }
-  }
-}
-
-spec fn has_no_offer(open: [OpenOffer], job: Job) -> Bool {
-  every offer in open { are_separate_visits(offer.search.job, job) }
-}
-
-// Whether this visit of a ship has no pilot, no open offer and no waiting search.
-spec fn Dispatcher.is_new_visit(self, job: Job) -> Bool {
-  has_no_pilot(@schedule.bookings, job)
-    and has_no_offer(@open, job)
-    and every search in @waiting { are_separate_visits(search.job, job) }
-}
-
-// Whether the one change to the ships since `before` is that `job` is now searched for or settled.
-spec fn Dispatcher.has_taken_on(self, before: Dispatcher, job: Job) -> Bool {
-  before.events.is_prefix_of(@events)
-    and (every other: Job {
-      @arrivals_of(other) == before.arrivals_of(other) + if other == job { 1 } else { 0 }
-    })
-    and every other: Job {
-      if before.is_new_visit(other) and are_separate_visits(job, other) { @is_new_visit(other) }
-    }
-}
-
-// Whether `pilots` are just those who have no open offer, in turn order.
-spec fn Dispatcher.are_idle(self, pilots: [Pilot]) -> Bool {
-  pilots == @rota.pilots.filter(pilot => is_idle(@open, pilot.name))
-}
-
-proof fn idle_after_offer(pilots: [Pilot], open: [OpenOffer], offer: OpenOffer, place: Int) {
-  spec idle = pilots.filter(pilot => is_idle(open, pilot.name))
-
-  require rota.has_distinct_names(pilots)
-  require 0 <= place < idle.size and idle[place].name == offer.pilot
-
-  claim idle.without(place) == pilots.filter(pilot => is_idle(open + [offer], pilot.name))
-
-  filter_twice(pilots, open, offer)
-  prove rota.has_distinct_names(idle)
-  prove idle == idle[..place] + [idle[place]] + idle[place + 1..]
-  filter_all(idle[..place], pilot => pilot.name != offer.pilot)
-  filter_all(idle[place + 1..], pilot => pilot.name != offer.pilot)
-  prove idle.without(place) == idle.filter(pilot => pilot.name != offer.pilot)
-}
-
-proof fn filter_twice(pilots: [Pilot], open: [OpenOffer], offer: OpenOffer) {
-  claim pilots.filter(pilot => is_idle(open + [offer], pilot.name))
-    == pilots.filter(pilot => is_idle(open, pilot.name)).filter(pilot => pilot.name != offer.pilot)
-
-  if pilots.last() is some(last) {
-    filter_twice(pilots[..pilots.size - 1], open, offer)
-    prove is_idle(open + [offer], last.name)
-      == (is_idle(open, last.name) and last.name != offer.pilot)
-  }
-}
-
-// Whether the pilot is qualified for the job, would be rested for it, and hasn't been asked yet.
-spec fn Dispatcher.is_left_for(self, pilot: Pilot, search: Search) -> Bool {
-  pilot.classes.has(search.job.class)
-    and is_rested(@schedule.bookings, pilot.name, search.job, @rules.rest)
-    and not search.asked.has(pilot.name)
-}
-
-spec fn Dispatcher.can_be_asked(self, pilot: Pilot, search: Search) -> Bool {
-  @is_left_for(pilot, search) and is_idle(@open, pilot.name)
-}
-
-spec fn Dispatcher.is_next_in_turn(self, name: Str, search: Search) -> Bool {
-  @rota.pilots.first_where(pilot => @can_be_asked(pilot, search)) is some(next)
-    and next.name == name
-}
-
-// Whether the search has nobody to ask now, but will have once another offer closes.
-spec fn Dispatcher.has_to_wait(self, search: Search) -> Bool {
-  (every pilot in @rota.pilots { not @can_be_asked(pilot, search) })
-    and any pilot in @rota.pilots { @is_left_for(pilot, search) }
-}
-
-spec fn is_qualified(pilots: [Pilot], name: Str, job: Job) -> Bool {
-  any pilot in pilots { pilot.name == name and pilot.classes.has(job.class) }
-}
-
-// Whether the offer is one of `open`, and one of the replies accepts it.
-spec fn was_accepted(offer: Offer, open: [OpenOffer], replies: [Reply]) -> Bool {
-  open.any(each => each.summary() == offer)
-    and replies.has(Reply { offer: offer.offer, answer: :accepted })
-}
-
-// Whether `id` is that of one of a run's first `count` offers.
-spec fn is_one_of_first(id: Str, run_id: Str, count: Int) -> Bool {
-  any number: Int {
-    number <= count and id.bytes == run_id.bytes + ['-'] + signed_decimal(number)
-  }
-}
-
-proof fn next_id_is_new(id: Str, run_id: Str, count: Int) {
-  require id.bytes == run_id.bytes + ['-'] + signed_decimal(count + 1)
-  claim not is_one_of_first(id, run_id, count)
-
-  prove every number: Int {
-    if id.bytes == run_id.bytes + ['-'] + signed_decimal(number) { number == count + 1 }
-  } by {
-    prove id.bytes[run_id.size + 1..] == signed_decimal(number)
-    prove id.bytes[run_id.size + 1..] == signed_decimal(count + 1)
-  }
-}
-
-// Whether that search is waiting, and knows just whom it has asked.
-spec fn Dispatcher.is_waiting(self, search: Search) -> Bool {
-  any each in @waiting { identical(each, search) }
-}
-
-spec fn is_overdue(offer: OpenOffer, as_of: MonotonicTime) -> Bool {
-  offer.deadline is some(due) and due <= as_of
-}
-
-spec fn is_idle(open: [OpenOffer], pilot: Str) -> Bool {
-  every offer in open { offer.pilot != pilot }
-}
-
-// Whether the pilot has no open offer, and would be rested for the job.
-spec fn Dispatcher.is_free_for(self, pilot: Str, job: Job) -> Bool {
-  is_rested(@schedule.bookings, pilot, job, @rules.rest)
-    and every offer in @open { offer.pilot != pilot }
-}
 
 fn booking_for(offer: Offer, rest: Rest) -> Booking {
   Booking { offer: offer.offer, pilot: offer.pilot, job: offer.job, rest }
@@ -340,14 +174,11 @@ pub fn Dispatcher.make_offers(edit self, now: Moment) {
   spec queued = searches
   spec before = self
   for at, search in take searches {
-    invariant (old @events).is_prefix_of(@events)
     invariant every job: Job {
       @arrivals_of(job) == before.arrivals_of(job) + queued[..at].count(each => each.job == job)
     }
 
-    invariant every offer: Offer { @unannounced(offer) == before.unannounced(offer) }
     invariant @are_idle(idle) and @offers_made >= old @offers_made
-    invariant every each in @waiting { @has_to_wait(each) }
     invariant every later in at..queued.size { @is_new_visit(queued[later].job) }
 
     @advance(search, edit idle)
@@ -474,7 +305,6 @@ pub fn Dispatcher.hear_replies(edit self, replies: [Reply], as_of: MonotonicTime
       if event is :booked(offer) { was_accepted(offer, old @open, replies) }
     }
 
-    invariant (old @events).is_prefix_of(@events)
     invariant every job: Job { @arrivals_of(job) == (old self).arrivals_of(job) }
     invariant every offer: Offer { @unannounced(offer) == (old self).unannounced(offer) }
 

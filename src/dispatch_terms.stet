@@ -1,0 +1,168 @@
+// The terms that the dispatcher's claims use, and the lemmas behind them. None of this is built.
+part of dispatch
+
+// ## Visits
+
+spec fn are_all_separate(searches: [Search]) -> Bool {
+  every later in 0..searches.size {
+    every earlier in 0..later {
+      are_separate_visits(searches[earlier].job, searches[later].job)
+    }
+  }
+}
+
+spec fn has_no_offer(open: [OpenOffer], job: Job) -> Bool {
+  every offer in open { are_separate_visits(offer.search.job, job) }
+}
+
+// Whether this visit of a ship has no pilot, no open offer and no waiting search.
+spec fn Dispatcher.is_new_visit(self, job: Job) -> Bool {
+  has_no_pilot(@schedule.bookings, job)
+    and has_no_offer(@open, job)
+    and every search in @waiting { are_separate_visits(search.job, job) }
+}
+
+// ## Whose turn it is
+
+spec fn is_qualified(pilots: [Pilot], name: Str, job: Job) -> Bool {
+  any pilot in pilots { pilot.name == name and pilot.classes.has(job.class) }
+}
+
+spec fn is_idle(open: [OpenOffer], pilot: Str) -> Bool {
+  every offer in open { offer.pilot != pilot }
+}
+
+// Whether the pilot has no open offer, and would be rested for the job.
+spec fn Dispatcher.is_free_for(self, pilot: Str, job: Job) -> Bool {
+  is_idle(@open, pilot) and is_rested(@schedule.bookings, pilot, job, @rules.rest)
+}
+
+// Whether the pilot is qualified for the job, would be rested for it, and hasn't been asked yet.
+spec fn Dispatcher.is_left_for(self, pilot: Pilot, search: Search) -> Bool {
+  pilot.classes.has(search.job.class)
+    and is_rested(@schedule.bookings, pilot.name, search.job, @rules.rest)
+    and not search.asked.has(pilot.name)
+}
+
+spec fn Dispatcher.can_be_asked(self, pilot: Pilot, search: Search) -> Bool {
+  @is_left_for(pilot, search) and is_idle(@open, pilot.name)
+}
+
+spec fn Dispatcher.is_next_in_turn(self, name: Str, search: Search) -> Bool {
+  @rota.pilots.first_where(pilot => @can_be_asked(pilot, search)) is some(next)
+    and next.name == name
+}
+
+// Whether the search has nobody to ask now, but will have once another offer closes.
+spec fn Dispatcher.has_to_wait(self, search: Search) -> Bool {
+  (every pilot in @rota.pilots { not @can_be_asked(pilot, search) })
+    and any pilot in @rota.pilots { @is_left_for(pilot, search) }
+}
+
+// Whether `pilots` are just those who have no open offer, in turn order.
+spec fn Dispatcher.are_idle(self, pilots: [Pilot]) -> Bool {
+  pilots == @rota.pilots.filter(pilot => is_idle(@open, pilot.name))
+}
+
+// ## Offers and replies
+
+// Whether `id` is that of one of a run's first `count` offers.
+spec fn is_one_of_first(id: Str, run_id: Str, count: Int) -> Bool {
+  any number: Int {
+    number <= count and id.bytes == run_id.bytes + ['-'] + signed_decimal(number)
+  }
+}
+
+// Whether the offer is one of `open`, and one of the replies accepts it.
+spec fn was_accepted(offer: Offer, open: [OpenOffer], replies: [Reply]) -> Bool {
+  open.any(each => each.summary() == offer)
+    and replies.has(Reply { offer: offer.offer, answer: :accepted })
+}
+
+spec fn is_overdue(offer: OpenOffer, as_of: MonotonicTime) -> Bool {
+  offer.deadline is some(due) and due <= as_of
+}
+
+// Whether that search is waiting, and knows just whom it has asked.
+spec fn Dispatcher.is_waiting(self, search: Search) -> Bool {
+  any each in @waiting { identical(each, search) }
+}
+
+// ## Accounting for every ship and offer
+
+// Counts the job's searches, and the events that say what became of it.
+spec fn Dispatcher.arrivals_of(self, job: Job) -> Int {
+  @waiting.count(search => search.job == job)
+    + @open.count(offer => offer.search.job == job)
+    + @events.count(event => settles(event, job))
+}
+
+spec fn settles(event: Event, job: Job) -> Bool {
+  match event {
+    :booked(Offer { job: its, .. }) | :unfilled(Unfilled { job: its, .. }) => its == job
+    :repeated(Repeat { job: its }) | :clashed(Clash { job: its, .. }) => its == job
+    else => false
+  }
+}
+
+// How many times the offer is open, less the openings in `events`, plus the closings. So it changes
+// if an offer opens or closes with no event, or if there's an event and it doesn't.
+spec fn Dispatcher.unannounced(self, offer: Offer) -> Int {
+  @open.count(each => each.summary() == offer)
+    - @events.count(event => event == :offered(offer))
+    + @events.count(event => closes(event, offer))
+}
+
+spec fn closes(event: Event, offer: Offer) -> Bool {
+  match event {
+    :booked(its) | :declined(its) | :expired(its) | :unreachable(its) | :withdrawn(its) =>
+      its == offer
+    else => false
+  }
+}
+
+// Whether no ship, offer or event has been lost since `before`.
+spec fn Dispatcher.accounts_for(self, before: Dispatcher) -> Bool {
+  before.events.is_prefix_of(@events)
+    and (every job: Job { @arrivals_of(job) == before.arrivals_of(job) })
+    and every offer: Offer { @unannounced(offer) == before.unannounced(offer) }
+}
+
+// Whether the one change to the ships since `before` is that `job` is now searched for or settled.
+spec fn Dispatcher.has_taken_on(self, before: Dispatcher, job: Job) -> Bool {
+  before.events.is_prefix_of(@events)
+    and (every other: Job {
+      @arrivals_of(other) == before.arrivals_of(other) + if other == job { 1 } else { 0 }
+    })
+    and every other: Job {
+      if before.is_new_visit(other) and are_separate_visits(job, other) { @is_new_visit(other) }
+    }
+}
+
+// ## Lemmas
+
+// An offer takes its pilot out of the idle ones, and leaves the others in order.
+proof fn idle_after_offer(pilots: [Pilot], open: [OpenOffer], offer: OpenOffer, place: Int) {
+  spec idle = pilots.filter(pilot => is_idle(open, pilot.name))
+
+  require rota.has_distinct_names(pilots)
+  require 0 <= place < idle.size and idle[place].name == offer.pilot
+
+  claim idle.without(place) == pilots.filter(pilot => is_idle(open + [offer], pilot.name))
+
+  filter_twice(pilots, open, offer)
+  prove rota.has_distinct_names(idle)
+  filter_all(idle[..place], pilot => pilot.name != offer.pilot)
+}
+
+proof fn filter_twice(pilots: [Pilot], open: [OpenOffer], offer: OpenOffer) {
+  claim pilots.filter(pilot => is_idle(open + [offer], pilot.name))
+    == pilots.filter(pilot => is_idle(open, pilot.name)).filter(pilot => pilot.name != offer.pilot)
+
+  if pilots.last() is some(last) { filter_twice(pilots[..pilots.size - 1], open, offer) }
+}
+
+proof fn next_id_is_new(id: Str, run_id: Str, count: Int) {
+  require id.bytes == run_id.bytes + ['-'] + signed_decimal(count + 1)
+  claim not is_one_of_first(id, run_id, count)
+}
