@@ -27,6 +27,11 @@ pub LedgerError is Shown {
 
 // Creates the file if it's missing, and returns the bookings that it has.
 pub fn Ledger.open(path: Path) -> (Ledger, List<Booking>) {
+  // What it returns is on the disk.
+  claim if succeeds {
+    io.Appender.sync returned _ and result.0.log.synced_size == result.0.log.size
+  }
+
   var log = io.open_appender(path, wait: 0s) catch io.Error { reason: :busy, .. } {
     fail LedgerError.in_use
   }
@@ -49,6 +54,23 @@ pub fn Ledger.open(path: Path) -> (Ledger, List<Booking>) {
 // The booking is on the disk if this succeeds.
 pub fn Ledger.save(edit self, offer: Offer, rest: Rest) {
   claim if succeeds { @log.synced_size == @log.size and @log.size > old @log.size }
+
+  // All that it adds is a line that reads back as this booking.
+  claim if succeeds {
+    spec line = @log.added[old @log.added.size..@log.added.size - 1]
+    @log.added == old @log.added + line + ['\n'] and json.spells(line, Record {
+      offer: offer.offer,
+      pilot: offer.pilot,
+      job: offer.job,
+      rest_seconds: rest,
+    })
+  }
+
+  claim if succeeds { io.Appender.sync returned _ }
+
+  // Nothing is added after a save has failed.
+  claim if fails { @failure is not none }
+  claim if old @failure is not none { fails and io.Appender.add never called }
 
   // A failed save may have left part of a line, which would spoil the next one.
   if @failure is some(earlier) { fail earlier }
@@ -79,8 +101,17 @@ fn is_json(bytes: [u8]) -> Bool {
 }
 
 fn parse(contents: [u8]) -> List<Booking> {
+  // Only a blank line is skipped, and none that `save` wrote is misread.
+  claim if succeeds {
+    every line in contents.parts('\n') { is_read_into(result, line) }
+  }
+
   var bookings = List<Booking>(), line_number = 0
+  spec lines = contents.parts('\n')
   for line in contents.split('\n') {
+    invariant 0 <= line_number <= lines.size and _rest.remaining() == lines[line_number..]
+    invariant every done in lines[..line_number] { is_read_into(bookings, done) }
+
     line_number += 1
     if line.trim().is_empty() { continue }
     record = json.decode<Record>(line) catch e { fail LedgerError.damaged(line_number, e) }
@@ -93,4 +124,17 @@ fn parse(contents: [u8]) -> List<Booking> {
   }
 
   bookings
+}
+
+spec fn is_read_into(bookings: [Booking], line: [u8]) -> Bool {
+  line.trim().is_empty() or every record: Record {
+    if json.spells(line, record) {
+      bookings.has(Booking {
+        offer: record.offer,
+        pilot: record.pilot,
+        job: record.job,
+        rest: record.rest_seconds,
+      })
+    }
+  }
 }

@@ -18,6 +18,18 @@ test "a booking reads back" {
     == [Booking { offer: "run-a", pilot: "ann", job: job("a", 1, 3), rest: 8h }]
 }
 
+test "any bookings read back exactly, and in order" (bookings: List<Booking>) {
+  for booking in bookings {
+    var (ledger, _) = Ledger.open("bookings")
+    ledger.save(
+      Offer { offer: booking.offer, pilot: booking.pilot, job: booking.job },
+      booking.rest,
+    )
+  }
+
+  expect Ledger.open("bookings").1 == bookings
+}
+
 test "a last line that's cut short anywhere is dropped, unless it only lacks its newline" {
   save("a")
   save("b")
