@@ -9,14 +9,32 @@ import uuid
 import ./courier { Calls }
 import ./desk { Desk }
 import ./dispatch { Dispatcher, Rules }
-import ./events { InvalidLine }
+import ./events { InvalidLine, Offer }
 import ./inbox { Inbox }
 import ./jobs { Job }
 import ./ledger { Ledger }
+import ./outbox
 import ./pager { Pager }
 import ./printer { Lines }
 import ./rota { Pilot, Rota }
 import ./schedule { Rest }
+
+// A pilot is never told that a job is theirs until the booking is on the disk: either this run
+// saved it, or it was in the file at the start.
+claim before outbox.Outbox.post(_, page) {
+  if page.status is :confirmed {
+    Ledger.save(offer: page.offer) returned _
+      or any Ledger.open(_) returned opened {
+        opened.1.any(
+          booking => Offer { offer: booking.offer, pilot: booking.pilot, job: booking.job }
+            == page.offer
+        )
+      }
+  }
+}
+
+// Only the ledger changes a file.
+claim never uses files except [files.read, Ledger.open, Ledger.save]
 
 // Offers arriving ships to harbor pilots in turn. Arrivals come on standard input, and events go to
 // standard output, both as lines of JSON. PAGER_URL and PAGER_TOKEN name the paging service.
