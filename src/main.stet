@@ -33,6 +33,15 @@ claim before outbox.Outbox.post(_, page) {
   }
 }
 
+// Every page that's sent comes from the outbox.
+claim before courier.request(call) {
+  if call is :send(page) {
+    any outbox.Outbox.start_attempts(_, _) returned pages { pages.has(page) }
+  }
+}
+
+claim never uses Pager.send except [courier.run]
+
 // Only the ledger changes a file.
 claim never uses files except [files.read, Ledger.open, Ledger.save]
 

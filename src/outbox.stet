@@ -13,6 +13,15 @@ type State = new | in_flight | retry_at(MonotonicTime)
 
 // `in_flight` also counts attempts at pages that have been replaced since.
 pub type Outbox { entries: List<Entry> = [], in_flight: Int = 0 }
+  claim every entry in @entries { entry.page.status is :open or entry.strikes == 0 }
+  // It has no page that wasn't posted.
+  claim every pub method except [post] {
+    every page: Page {
+      if @holds(page) { (old self).holds(page) }
+    }
+  }
+
+pub spec fn Outbox.holds(self, page: Page) -> Bool { @entries.any(entry => entry.page == page) }
 
 pub fn Outbox.new() -> Outbox { Outbox {} }
 
@@ -22,12 +31,20 @@ pub fn Outbox.pages(self) -> List<Page> { @entries.map(entry => entry.page) }
 
 // Replaces any page about the same offer, so an offer that has closed is no longer sent.
 pub fn Outbox.post(edit self, page: Page) {
+  claim every other: Page {
+    @holds(other)
+      == (other == page or ((old self).holds(other) and other.offer.offer != page.offer.offer))
+  }
+
   @entries.retain(entry => entry.page.offer.offer != page.offer.offer)
   @entries.push(Entry { page })
 }
 
 // Returns the pages to try now. Pass the result of each attempt to `record`.
 pub fn Outbox.start_attempts(edit self, now: MonotonicTime) -> List<Page> {
+  claim every page in result { @holds(page) }
+  claim @entries.map(entry => entry.page) == (old @entries).map(entry => entry.page)
+
   var started = List<Page>()
   for edit entry in @entries {
     if @in_flight == max_in_flight { break }
@@ -57,6 +74,18 @@ pub fn Outbox.record(
   is_service_up: Bool,
   now: MonotonicTime,
 ) -> Outcome {
+  // A page stays until it's delivered or undeliverable.
+  claim every other: Page {
+    if (old self).holds(other) {
+      @holds(other) or (other == page and result is :delivered | :undeliverable)
+    }
+  }
+
+  claim (result is :delivered) == ((old self).holds(page) and delivery is :taken)
+
+  // A confirmation or a withdrawal is only given up if the service refuses it.
+  claim if result is :undeliverable { page.status is :open or delivery is :refused }
+
   @in_flight -= 1
   place = @entries.find_where(entry => entry.page == page) else return :replaced
   var entry = @entries.remove(place)
