@@ -31,6 +31,10 @@ pub type Desk {
   pub readonly needs_attention: Bool = false,
   pub readonly has_failed: Bool = false,
 }
+  // Once it has begun to close, it never opens again.
+  claim every method {
+    if old @closes_at is not none { @closes_at is not none }
+  }
 
 pub fn Desk.new(take dispatcher: Dispatcher, take ledger: Ledger) -> Desk {
   Desk { dispatcher, ledger, next_poll: Clock.monotonic() }
@@ -60,6 +64,8 @@ pub fn Desk.run(edit self) {
     if page.status is :confirmed { Ledger.save(offer: page.offer) returned _ }
   }
 
+  claim @closes_at is not none
+
   while not @is_closed() {
     @handle(inbox.collect(tick))
     @start_calls()
@@ -69,21 +75,46 @@ pub fn Desk.run(edit self) {
 
 // Reports the arrivals that were read at the last moment, and the pages that never got through.
 pub fn Desk.finish(edit self) {
+  // No search or event is left over.
+  claim if old @closes_at is not none { not @is_searching() and @dispatcher.events.is_empty() }
+
   @handle(inbox.collect(0s))
   for page in @outbox.pages() { @give_up_on(page) }
 }
 
 fn Desk.handle(edit self, batch: [News]) {
+  // Every arrival reaches the dispatcher.
+  claim every news in batch {
+    if news is :arrival(job) { Dispatcher.arrive(job: job) called }
+  }
+
+  claim @dispatcher.events.is_empty() and @has_no_search_if_closing()
+
   for news in batch { @hear(news) }
   if @closes_at is none { @dispatcher.make_offers(Clock.now()) } else { @dispatcher.shut_down() }
 
   // Carrying out an event can close the desk, which leads to more.
-  loop {
-    happened = @dispatcher.take_events()
-    if happened.is_empty() { break }
-    for event in happened { @carry_out(event) }
+  while not @dispatcher.events.is_empty() {
+    invariant @has_no_search_if_closing()
+
+    @carry_out_events()
   }
 }
+
+fn Desk.carry_out_events(edit self) {
+  claim every event in old @dispatcher.events { Desk.carry_out(event: event) called }
+  claim if (old self).has_no_search_if_closing() { @has_no_search_if_closing() }
+
+  happened = @dispatcher.take_events()
+  for at, event in happened {
+    invariant every done in happened[..at] { Desk.carry_out(event: done) called }
+    invariant if (old self).has_no_search_if_closing() { @has_no_search_if_closing() }
+
+    @carry_out(event)
+  }
+}
+
+spec fn Desk.has_no_search_if_closing(self) -> Bool { @closes_at is none or not @is_searching() }
 
 // A confirmation is worth waiting for until its job is over, since the pilot won't come without it.
 fn Desk.has_work_left(self) -> Bool {
@@ -155,6 +186,21 @@ fn Desk.give_up_on(edit self, page: Page) {
 }
 
 fn Desk.carry_out(edit self, event: Event) {
+  // The event is reported. If it's a booking that can't be saved, the ship is reported as unfilled.
+  claim Desk.report(event: event) called
+    or (event is :booked(offer) and Desk.abandon_unsaved(offer: offer) called)
+
+  claim if (old self).has_no_search_if_closing() { @has_no_search_if_closing() }
+
+  // The pilot is paged about each offer that opens or closes.
+  claim match event {
+    :offered(offer) => @outbox.holds(Page { status: :open, offer })
+    :booked(offer) => @outbox.holds(Page { status: :confirmed, offer }) or Ledger.save failed _
+    :declined(offer) | :expired(offer) | :unreachable(offer) | :withdrawn(offer) =>
+      @outbox.holds(Page { status: :withdrawn, offer })
+    else => true
+  }
+
   match event {
     :offered(offer) => @outbox.post(Page { status: :open, offer })
     :booked(offer) => {
@@ -171,6 +217,9 @@ fn Desk.carry_out(edit self, event: Event) {
 
 // The next run wouldn't know of this booking, so the pilot mustn't be given the job.
 fn Desk.abandon_unsaved(edit self, offer: Offer, problem: io.Error) {
+  claim @outbox.holds(Page { status: :withdrawn, offer })
+  claim Desk.report(event: :unfilled(Unfilled { reason: :not_saved, job: offer.job })) called
+
   Log.line("callout: can't save a booking: {problem}")
   @outbox.post(Page { status: :withdrawn, offer })
   @report(:withdrawn(offer))

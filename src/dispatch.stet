@@ -28,7 +28,7 @@ pub type Dispatcher {
   schedule: Schedule = Schedule(),
   waiting: List<Search> = [],  // The searches with no open offer, soonest job first.
   open: List<OpenOffer> = [],
-  events: List<Event> = [],
+  pub readonly events: List<Event> = [],
   run_id: Text,
   offers_made: Int = 0,
 }

@@ -42,6 +42,9 @@ claim before courier.request(call) {
 
 claim never uses Pager.send except [courier.run]
 
+// Events are only taken to be carried out.
+claim never uses Dispatcher.take_events except [Desk.carry_out_events]
+
 // Only the ledger changes a file.
 claim never uses files except [files.read, Ledger.open, Ledger.save]
 
