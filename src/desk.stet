@@ -5,6 +5,7 @@ import ./courier
 import ./dispatch { Dispatcher }
 import ./events { Event, Offer, Unfilled }
 import ./inbox { News }
+import ./jobs { Job }
 import ./ledger { Ledger }
 import ./outbox { Outbox, retry_delay }
 import ./pager { Delivery, Page }
@@ -24,6 +25,7 @@ pub type Desk {
   dispatcher: Dispatcher,
   ledger: Ledger,
   outbox: Outbox = Outbox(),
+  unsaved: List<Job> = [],    // The schedule has these, but the bookings file doesn't.
   next_poll: MonotonicTime?,  // This is none while a poll is in flight.
   failed_polls: Int = 0,      // in a row
   has_input_ended: Bool = false,
@@ -186,9 +188,13 @@ fn Desk.give_up_on(edit self, page: Page) {
 }
 
 fn Desk.carry_out(edit self, event: Event) {
-  // The event is reported. If it's a booking that can't be saved, the ship is reported as unfilled.
+  // The event is reported, unless the ship's booking couldn't be saved. It's then reported
+  // unfilled.
   claim Desk.report(event: event) called
     or (event is :booked(offer) and Desk.abandon_unsaved(offer: offer) called)
+    or (event is :repeated(repeat)
+      and @unsaved.has(repeat.job)
+      and Desk.report(event: not_saved(repeat.job)) called)
 
   claim if (old self).has_no_search_if_closing() { @has_no_search_if_closing() }
 
@@ -209,6 +215,7 @@ fn Desk.carry_out(edit self, event: Event) {
     }
     :declined(offer) | :expired(offer) | :unreachable(offer) | :withdrawn(offer) =>
       @outbox.post(Page { status: :withdrawn, offer })
+    :repeated(repeat) if @unsaved.has(repeat.job) => return @report(not_saved(repeat.job))
     else => {}
   }
 
@@ -218,14 +225,17 @@ fn Desk.carry_out(edit self, event: Event) {
 // The next run wouldn't know of this booking, so the pilot mustn't be given the job.
 fn Desk.abandon_unsaved(edit self, offer: Offer, problem: io.Error) {
   claim @outbox.holds(Page { status: :withdrawn, offer })
-  claim Desk.report(event: :unfilled(Unfilled { reason: :not_saved, job: offer.job })) called
+  claim Desk.report(event: not_saved(offer.job)) called
 
   Log.line("callout: can't save a booking: {problem}")
   @outbox.post(Page { status: :withdrawn, offer })
   @report(:withdrawn(offer))
-  @report(:unfilled(Unfilled { reason: :not_saved, job: offer.job }))
+  @report(not_saved(offer.job))
+  @unsaved.push(offer.job)
   @close_after_failure()
 }
+
+fn not_saved(job: Job) -> Event { :unfilled(Unfilled { reason: :not_saved, job }) }
 
 fn Desk.report(edit self, event: Event) {
   if events.needs_attention(event) { @needs_attention = true }

@@ -408,3 +408,21 @@ test "a booking that can't be saved isn't confirmed, and the dispatcher shuts do
     set_disk_fault(:ok)
   })
 }
+
+test "a ship whose booking couldn't be saved isn't called booked if it's sent again" {
+  in_harbor(() => {
+    process = start_dispatching([job("a", 1, 3)])
+    wait(1s)
+    set_disk_fault(:full)
+
+    // The withdrawal can't be paged, which keeps the dispatcher running.
+    set_peer_behavior("pager", Behavior { path: "/offers", response: :status(500) })
+    wait(10s)
+    process.type_text(arrivals([job("a", 1, 3)]))
+    expect process.wait_for_exit(1m) == 3
+    expect story_of(process.stdout())
+      == "offered a ann, withdrawn a ann, unfilled a not_saved, unfilled a not_saved, "
+        + "withdrawal_failed a ann"
+    set_disk_fault(:ok)
+  })
+}
