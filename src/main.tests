@@ -41,6 +41,7 @@ fn FakePager.store(edit self, id: Str, request: PeerRequest) -> Int {
   }
 
   job = json.parse(request.body).at("job").decode<Job>() catch _ { panic("a page has a job") }
+  expect is_qualified(pilot, job)
   if status == "confirmed" { @check_confirmation(id, pilot, job) }
   @offers.get_or_insert(id, PagedOffer { pilot, job, status, paged_at: request.at }).status = status
   201
@@ -55,11 +56,13 @@ fn FakePager.check_confirmation(self, id: Str, pilot: Str, job: Job) {
   for _, other in @offers {
     if other.status != "confirmed" { continue }
     expect other.job.ship != job.ship
-    expect other.pilot != pilot
-      or other.job.end + 8h <= job.start
-      or job.end + 8h <= other.job.start
+    expect other.pilot != pilot or leaves_rest(other.job, job)
   }
 }
+
+fn leaves_rest(a: Job, b: Job) -> Bool { a.end + 8h <= b.start or b.end + 8h <= a.start }
+
+fn is_qualified(pilot: Str, job: Job) -> Bool { job.class == "cargo" or pilot != "ann" }
 
 fn FakePager.collect_answers(edit self, now: Moment) {
   for _, edit offer in @offers {
@@ -351,6 +354,114 @@ test "whatever fails, nobody is double-booked, and no confirmed job is forgotten
     saved = read_file("bookings.jsonl") else ""
     expect confirmed_offers().size == 2 and saved.lines().size == 2
     expect confirmed_offers().all(id => saved.contains(id))
+  })
+}
+
+// ## Any ships, through any failure
+
+const pilots: List<Text> = ["ann", "bob", "cy"]
+
+data SavedBooking is json.Json { offer: Text, pilot: Text, job: Job }
+
+fn saved_bookings() -> List<SavedBooking> {
+  (read_file("bookings.jsonl") else "").lines().map(line => json.decode<SavedBooking>(line))
+}
+
+fn confirmed_jobs(pilot: Str) -> List<Job> {
+  Peers.offers.values()
+    .filter(offer => offer.pilot == pilot and offer.status == "confirmed")
+    .map(offer => offer.job)
+}
+
+fn would_accept(pilot: Str, job: Job) -> Bool {
+  Peers.habits.get(pilot) is none
+    and is_qualified(pilot, job)
+    and confirmed_jobs(pilot).all(other => leaves_rest(other, job))
+}
+
+// Sends the jobs while things fail, and then to a run in which nothing does. That run first gets a
+// rival for each job, so a pilot whose booking was forgotten would be double-booked, which the fake
+// paging service checks for.
+fn dispatch_through_failures(jobs: [Job]) {
+  first_run = simulate(() => dispatch(jobs))
+
+  rivals = jobs.map(job => {
+    Job { ..job, id: "{job.id}2", ship: "{job.ship}2", start: job.start - 30m }
+  })
+
+  sent = rivals + jobs
+  story = story_of(dispatch(sent).stdout).split_text(", ").list()
+
+  // The file has just what the pilots were told, and all that either run announced.
+  saved = saved_bookings()
+  expect saved.map(booking => booking.offer).sorted() == confirmed_offers().sorted()
+  for booking in saved { expect confirmed_jobs(booking.pilot).has(booking.job) }
+  for line in story_of(first_run.stdout).split_text(", ").list() + story {
+    if line.starts_with("booked") {
+      expect saved.any(booking => line == "booked {booking.job.id} {booking.pilot}")
+    }
+  }
+
+  // Each ship has a pilot, or else it's reported, and nobody could have taken it.
+  for job in sent {
+    has_pilot = saved.any(booking => booking.job == job)
+    expect story.count(line => line.starts_with("unfilled {job.id} "))
+      == if has_pilot { 0 } else { 1 }
+    expect has_pilot or not pilots.any(pilot => would_accept(pilot, job))
+  }
+}
+
+test "whatever fails, pilots who take several jobs keep their rest" {
+  set_time_limit(120s)
+  in_harbor(() => {
+    Peers.habits["bob"] = :declines(1s)
+
+    // Each of these leaves exactly the rest period after the last, but for d, which leaves less.
+    dispatch_through_failures([
+      job("a", 1, 3, "tanker"),
+      job("b", 11, 12, "tanker"),
+      job("c", 20, 22, "tanker"),
+      job("d", 29, 30, "tanker"),
+      job("e", 1, 3),
+      job("f", 11, 12),
+    ])
+    expect confirmed_jobs("ann").size >= 2 and confirmed_jobs("cy").size >= 2
+  })
+}
+
+type Few = Int where 0 <= it <= 3
+type Shift = Int where 0 <= it <= 5
+data Visit { shift: Shift, extra_hours: Few, is_tanker: Bool }
+type Visits = List<Visit> where 2 <= it.size <= 5
+type Temper = willing | unwilling | silent | unreachable
+
+// Jobs start 5 hours apart, so some pairs leave a pilot enough rest and some don't.
+fn jobs_for(visits: [Visit]) -> List<Job> {
+  List.filled_by(visits.size, at => {
+    from = 2 + 5 * visits[at].shift
+    class = if visits[at].is_tanker { "tanker" } else { "cargo" }
+    job("v{at}-", from, from + 1 + visits[at].extra_hours, class)
+  })
+}
+
+// Ann and cy always accept.
+fn set_bobs_temper(temper: Temper) {
+  match temper {
+    :willing => {}
+    :unwilling => Peers.habits["bob"] = :declines(1s)
+    :silent => Peers.habits["bob"] = :ignores
+    :unreachable => Peers.habits["bob"] = :has_no_pager
+  }
+}
+
+test "whatever fails, any ships are filled or reported, and no booking is forgotten" (
+  visits: Visits,
+  temper: Temper,
+) {
+  set_time_limit(120s)
+  in_harbor(() => {
+    set_bobs_temper(temper)
+    dispatch_through_failures(jobs_for(visits))
   })
 }
 
