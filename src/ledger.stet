@@ -81,7 +81,21 @@ pub fn Ledger.save(edit self, offer: Offer, rest: Rest) {
     @log.sync()
   } catch e {
     @failure = e
+    @take_back_unsynced()
     fail e
+  }
+}
+
+// A failed save may have left its whole line, which the next run would take for a booking.
+fn Ledger.take_back_unsynced(edit self) {
+  // No booking that was saved is cut off.
+  claim before io.Appender.cut_to(log, size) { size == log.synced_size }
+
+  {
+    @log.cut_to(@log.synced_size)
+    @log.sync()
+  } catch e {
+    Log.line("callout: the bookings file may end with a booking that wasn't made: {e}")
   }
 }
 

@@ -537,3 +537,15 @@ test "a ship whose booking couldn't be saved isn't called booked if it's sent ag
     set_disk_fault(:ok)
   })
 }
+
+test "a booking that was written but not saved doesn't come back in the next run" {
+  in_harbor(() => {
+    first = simulate(
+      replay: "error(FileInfo.stat, 3, failed(other)), error(Disk.size, 2, failed(other))",
+      () => dispatch([job("a", 1, 3)]),
+    )
+    expect story_of(first.stdout) == "offered a ann, withdrawn a ann, unfilled a not_saved"
+    expect story_of(dispatch([job("a", 1, 3)]).stdout)
+      == "offered a ann, booked a ann, confirmed a ann"
+  })
+}
