@@ -25,7 +25,7 @@ pub type Desk {
   dispatcher: Dispatcher,
   ledger: Ledger,
   outbox: Outbox = Outbox(),
-  unsaved: List<Job> = [],    // The schedule has these, but the bookings file doesn't.
+  unsaved: List<Job> = [],    // The schedule has these, but their offers were withdrawn.
   next_poll: MonotonicTime?,  // This is none while a poll is in flight.
   failed_polls: Int = 0,      // in a row
   has_input_ended: Bool = false,
@@ -174,9 +174,20 @@ fn Desk.hear_attempt(edit self, page: Page, delivery: Delivery) {
       :confirmed => @report(:confirmed(page.offer))
       :withdrawn => {}
     }
-    :undeliverable => @give_up_on(page)
+    :undeliverable => {
+      @give_up_on(page)
+      if page.status is :confirmed and delivery is :overruled { @disown(page.offer) }
+    }
     :will_retry | :replaced => {}
   }
+}
+
+// An earlier run withdrew this offer when its save failed, but couldn't take its line back. The
+// pilot has been told that the job isn't theirs, so the ship has nobody.
+fn Desk.disown(edit self, offer: Offer) {
+  Log.line("callout: offer {offer.offer} was withdrawn, so delete its line in the bookings file")
+  @unsaved.push(offer.job)
+  @report(not_saved(offer.job))
 }
 
 fn Desk.give_up_on(edit self, page: Page) {

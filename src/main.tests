@@ -549,3 +549,27 @@ test "a booking that was written but not saved doesn't come back in the next run
       == "offered a ann, booked a ann, confirmed a ann"
   })
 }
+
+test "a ship is reported if the file has a booking whose offer was withdrawn" {
+  in_harbor(() => {
+    first = start_dispatching([job("a", 1, 3)])
+    wait(1s)
+    first.signal(:term)
+    expect first.wait_for_exit(1s) == 1 and pages() == "a ann withdrawn"
+
+    // A disk leaves this if it fails during a save, and again as the line is taken back.
+    offer = Peers.offers.keys()[0]
+    write_file(
+      "bookings.jsonl",
+      "\{\"offer\":\"{offer}\",\"pilot\":\"ann\",\"job\":{json.encode(job("a", 1, 3))},"
+        + "\"rest_seconds\":28800}\n",
+    )
+    second = start_dispatching([])
+    wait(5s)
+    second.type_text(arrivals([job("a", 1, 3)]))
+    second.close_input()
+    expect second.wait_for_exit(5s) == 1 and second.stderr().contains("delete its line")
+    expect story_of(second.stdout())
+      == "confirmation_failed a ann, unfilled a not_saved, unfilled a not_saved"
+  })
+}

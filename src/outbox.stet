@@ -84,14 +84,14 @@ pub fn Outbox.record(
   claim (result is :delivered) == ((old self).holds(page) and delivery is :taken)
 
   // A confirmation or a withdrawal is only given up if the service refuses it.
-  claim if result is :undeliverable { page.status is :open or delivery is :refused }
+  claim if result is :undeliverable { page.status is :open or delivery is :refused | :overruled }
 
   @in_flight -= 1
   place = @entries.find_where(entry => entry.page == page) else return :replaced
   var entry = @entries.remove(place)
   match delivery {
     :taken => return :delivered
-    :refused => return :undeliverable
+    :refused | :overruled => return :undeliverable
     :failed(_) => entry.failures += 1
   }
 

@@ -42,7 +42,8 @@ test "a withdrawal replaces its offer, whatever becomes of the attempt in flight
   outbox.post(page(:open))
   _ = outbox.start_attempts(now)
   outbox.post(page(:withdrawn))
-  expect outbox.record(page(:open), each(:taken, :refused, :failed("")), true, now) == :replaced
+  expect outbox.record(page(:open), each(:taken, :refused, :overruled, :failed("")), true, now)
+    == :replaced
   expect outbox.start_attempts(now + 1h) == [page(:withdrawn)]
 }
 

@@ -11,8 +11,11 @@ pub type Status = open | confirmed | withdrawn
 // A message to a pilot about an offer.
 pub data Page { status: Status, offer: Offer }
 
-// `refused` is final. After `failed`, the service may or may not have the page.
-pub type Delivery = taken | refused | failed(Text)
+pub type Delivery =
+  | taken
+  | refused       // The pilot can't be paged.
+  | overruled     // The offer already has another status that's final.
+  | failed(Text)  // The service may or may not have the page, so it can be tried again.
 
 pub type Pager { api: web.Client, offer_time: Duration }
 
@@ -36,7 +39,8 @@ pub fn Pager.send(self, page: Page) -> Delivery {
   sent = @api.send("/offers/{page.offer.offer}", web.Request { method: "PUT", body: :json(body) })
   match sent.status() {
     some(200..=299) => :taken
-    some(409 | 422) => :refused
+    some(409) => :overruled
+    some(422) => :refused
     else => :failed(sent.describe())
   }
 }

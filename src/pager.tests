@@ -20,8 +20,9 @@ test "an offer has the job and the time to reply" {
 }
 
 test "a 409 or a 422 is final" {
-  with Http = web.FakeHttp { replies: [web.reply(each(409, 422))] } {
-    expect pager().send(page(each(Status.all))) == :refused
+  (status, delivery) = each((409, Delivery.overruled), (422, Delivery.refused))
+  with Http = web.FakeHttp { replies: [web.reply(u16(status))] } {
+    expect pager().send(page(each(Status.all))) == delivery
   }
 }
 
