@@ -465,6 +465,51 @@ test "whatever fails, any ships are filled or reported, and no booking is forgot
   })
 }
 
+type SignalTime = Int where 0 <= it <= 24
+
+test "whatever fails, a shutdown withdraws each offer or says that it couldn't" (
+  visits: Visits,
+  temper: Temper,
+  signal_after: SignalTime,
+) {
+  set_time_limit(120s)
+  in_harbor(() => {
+    set_bobs_temper(temper)
+    jobs = jobs_for(visits)
+
+    // Only a ship that has been read can be reported, so the failures begin after that.
+    process = start_dispatching(jobs)
+    wait(100ms)
+
+    // This leaves out kills, after which there's no shutdown to check.
+    simulate(except: [:crash, :power_loss], () => {
+      wait(500ms * signal_after)
+      process.signal(:term)
+      expect process.wait_for_exit(15m) is not none
+    })
+
+    // Events go to standard error once standard output has failed. If that fails too, only the exit
+    // code is left to tell of it.
+    if Stderr.write.calls.any(call => call.result is some(:failed(_)))
+        and process.exit_code() == 3 {
+      return
+    }
+
+    diverted = process.stderr().lines().filter(line => line.starts_with("\{"))
+    story = story_of(process.stdout() + diverted.join("\n"))
+    for job in jobs {
+      expect story.count("booked {job.id}") + story.count("unfilled {job.id}") == 1
+    }
+
+    for _, offer in Peers.offers {
+      if offer.status != "open" { continue }
+      about = "{offer.job.id} {offer.pilot}"
+      failed = if story.contains("booked {about}") { "confirmation" } else { "withdrawal" }
+      expect story.contains("{failed}_failed {about}") and process.exit_code() != 0
+    }
+  })
+}
+
 // ## Restarting
 
 test "bookings and the rota carry over to the next run" {
