@@ -35,8 +35,9 @@
   If its reader only stalls, dispatching goes on, and the exit waits until the output is read.
 - If a booking can't be saved, its offer is withdrawn and the dispatcher shuts down. The ship is
   reported as `not_saved`, and is again if it's sent again before the exit. If the disk won't
-  even let its line be taken back, the next run finds that the offer was withdrawn, and reports
-  `confirmation_failed` and `not_saved`. The ship can't be offered until that line is deleted.
+  even let its line be taken back, standard error says which line to delete. Until then the ship
+  can't be offered: a later run finds that the offer was withdrawn, and reports
+  `confirmation_failed` and `not_saved`.
 - A restart confirms every saved job that isn't over again, and reports it as `confirmed`. The rota
   is the roster's order, with each saved booking sending its pilot to the back.
 - Searches aren't saved, so after a crash or a shutdown, send the arrivals again. Offers that were

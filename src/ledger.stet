@@ -81,13 +81,13 @@ pub fn Ledger.save(edit self, offer: Offer, rest: Rest) {
     @log.sync()
   } catch e {
     @failure = e
-    @take_back_unsynced()
+    @take_back(offer)
     fail e
   }
 }
 
 // A failed save may have left its whole line, which the next run would take for a booking.
-fn Ledger.take_back_unsynced(edit self) {
+fn Ledger.take_back(edit self, unsaved: Offer) {
   // No booking that was saved is cut off.
   claim before io.Appender.cut_to(log, size) { size == log.synced_size }
 
@@ -95,7 +95,8 @@ fn Ledger.take_back_unsynced(edit self) {
     @log.cut_to(@log.synced_size)
     @log.sync()
   } catch e {
-    Log.line("callout: the bookings file may end with a booking that wasn't made: {e}")
+    Log.line("callout: can't take a booking back: {e}")
+    Log.line("callout: delete any line for offer {unsaved.offer} in the bookings file")
   }
 }
 

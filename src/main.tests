@@ -328,6 +328,16 @@ fn confirmed_offers() -> List<Text> {
   Peers.offers.keys().filter(id => Peers.offers.get(id)?.status == "confirmed")
 }
 
+// Does what a run asks of a person, if it could neither save a booking nor take its line back.
+fn delete_lines_as_asked(run: CommandResult) {
+  for id in Peers.offers.keys() {
+    if not run.stderr.contains("delete any line for offer {id} ") { continue }
+    saved = read_file("bookings.jsonl") else ""
+    kept = saved.lines().filter(line => not line.contains("\"{id}\""))
+    write_file("bookings.jsonl", kept.map(line => "{line}\n").join(""))
+  }
+}
+
 test "with a flaky service and replies at the deadline, each ship is filled or reported" (
   delay: u8,
 ) {
@@ -347,7 +357,7 @@ test "with a flaky service and replies at the deadline, each ship is filled or r
 test "whatever fails, nobody is double-booked, and no confirmed job is forgotten" {
   set_time_limit(120s)
   in_harbor(() => {
-    _ = simulate(() => dispatch(rival_tankers()))
+    delete_lines_as_asked(simulate(() => dispatch(rival_tankers())))
 
     // The ships come in another order this time, so a forgotten booking would go to another pilot.
     expect dispatch(rival_tankers().reversed()).exit_code == 1
@@ -384,6 +394,7 @@ fn would_accept(pilot: Str, job: Job) -> Bool {
 // paging service checks for.
 fn dispatch_through_failures(jobs: [Job]) {
   first_run = simulate(() => dispatch(jobs))
+  delete_lines_as_asked(first_run)
 
   rivals = jobs.map(job => {
     Job { ..job, id: "{job.id}2", ship: "{job.ship}2", start: job.start - 30m }
@@ -590,6 +601,20 @@ test "a booking that was written but not saved doesn't come back in the next run
       () => dispatch([job("a", 1, 3)]),
     )
     expect story_of(first.stdout) == "offered a ann, withdrawn a ann, unfilled a not_saved"
+    expect story_of(dispatch([job("a", 1, 3)]).stdout)
+      == "offered a ann, booked a ann, confirmed a ann"
+  })
+}
+
+test "a run that can't take a booking back says which line to delete" {
+  in_harbor(() => {
+    first = simulate(
+      replay: "error(FileInfo.stat, 4, failed(other)), error(Disk.size, 2, failed(other)), "
+        + "error(Disk.truncate_and_reopen, 1, failed(other))",
+      () => dispatch([job("a", 1, 3)]),
+    )
+    expect first.exit_code == 3 and saved_bookings().size == 1
+    delete_lines_as_asked(first)
     expect story_of(dispatch([job("a", 1, 3)]).stdout)
       == "offered a ann, booked a ann, confirmed a ann"
   })
