@@ -92,21 +92,19 @@ fn read_arrivals() {
 
 // A signal is news like any other, and cancels nothing. So the desk is never interrupted halfway
 // through a step, and can still reach the paging service as it closes.
-fn serve(edit desk: Desk, pager: Pager) {
-  sockets.receive_signals([:int, :term, :hup], signals => {
-    tasks.cancel_when(
-      () => desk.run(),
-      () => {
-        _ = tasks.all(
-          read_arrivals,
-          () => courier.run(pager),
-          () => {
-            while signals.next() is not none { inbox.post(:stop_requested) }
-          },
-        )
-      },
-    )
-  })
+fn serve(edit desk: Desk, pager: Pager, signals: sockets.SignalQueue) {
+  tasks.cancel_when(
+    () => desk.run(),
+    () => {
+      _ = tasks.all(
+        read_arrivals,
+        () => courier.run(pager),
+        () => {
+          while signals.next() is not none { inbox.post(:stop_requested) }
+        },
+      )
+    },
+  )
 
   desk.finish()
   printer.close()
@@ -121,7 +119,11 @@ fn main() -> u8 {
       Calls = courier.new(),
       Lines = printer.new(),
       Http = client.new_pool(quiet: true) {
-    (_, was_all_printed) = tasks.all(() => serve(edit desk, pager), printer.run)
+    // Signals are caught until the last line is printed, so that a late one can't lose a report.
+    (_, was_all_printed) = sockets.receive_signals([:int, :term, :hup], signals => {
+      tasks.all(() => serve(edit desk, pager, signals), printer.run)
+    })
+
     if desk.has_failed or not was_all_printed { 3 } else if desk.needs_attention { 1 } else { 0 }
   }
 }

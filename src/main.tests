@@ -254,6 +254,21 @@ test "a withdrawal is reported as failed after 30 seconds, or soon after a secon
   })
 }
 
+test "a second signal doesn't lose the reports that are still being printed" {
+  in_harbor(() => {
+    process = start_dispatching([job("a", 1, 3)])
+    wait(1s)
+    simulate(replay: "slow(Stdout.write_unbuffered, 1, 5s)", () => {
+      process.signal(:term)
+      expect process.wait_for_exit(2s) is none and pages() == "a ann withdrawn"
+      process.signal(:term)
+      expect process.wait_for_exit(1m) == 1
+    })
+
+    expect story_of(process.stdout()) == "offered a ann, withdrawn a ann, unfilled a shutdown"
+  })
+}
+
 test "if the output is closed, it shuts down and reports on standard error" {
   in_harbor(() => {
     process = start_command(command)
