@@ -293,6 +293,10 @@ pub fn Dispatcher.hear_replies(edit self, replies: [Reply], as_of: MonotonicTime
   // In particular, an accepted offer can always be booked.
   claim never panics
 
+  // No reply or deadline is overlooked.
+  claim every reply in replies { Dispatcher.hear(reply: reply) called }
+  claim Dispatcher.expire(as_of: as_of) called
+
   // A pilot is only booked for an offer that was still open, and that they accepted.
   claim every event in @events[old @events.size..] {
     if event is :booked(offer) { was_accepted(offer, old @open, replies) }
