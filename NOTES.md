@@ -7,6 +7,8 @@
   then wrong, and rest can't be worked out from them. It's reported unfilled, and can be sent again
   with new times.
 - **Must the rules hold across a restart?** Taken as yes, so bookings are kept in a file.
+- **May the dispatcher cancel a saved booking itself?** Taken as no, even if it finds that the offer
+  was withdrawn after a failed save. It reports the ship, and a person deletes the line.
 
 ## Rules that must always hold
 1. No pilot has two jobs that overlap, however late an acceptance comes.
@@ -16,6 +18,9 @@
    the next if it's declined or expires.
 5. A job that a pilot has been told is theirs is never forgotten, even after a crash.
 6. On shutdown, every open offer is withdrawn and every ship without a pilot is reported.
+7. A pilot is only booked for a ship that they're qualified for, by accepting that offer while it's
+   open.
+8. No search ends, and no offer closes, without an event that says how.
 
 ## Other rules
 - A pilot has one open offer at most, and meanwhile isn't free for another. A ship whose remaining

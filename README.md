@@ -52,21 +52,59 @@ stopped because its input, its output or the bookings file failed.
 
 ## What's proved, and what's tested
 
-Proved:
-- In the schedule, no pilot has overlapping jobs, and each booking leaves the rest period that it was
-  made under before and after the pilot's other jobs.
-- In the schedule, no visit is booked twice, and no ship has two pilots at the same time.
-- The searches only announce a booking that the schedule took, with the run's rest period. A reply to
-  an offer that has closed changes nothing.
-- A new booking's confirmation is only queued for the paging service after its save has been synced.
-- Shutting the searches down gives a `withdrawn` event for every open offer, and an `unfilled` event
-  for every ship that was still being searched for. Printing and paging those is only tested.
-- Sending a pilot to the back of the rota loses nobody.
+### Proved
 
-Checked at run time: that the schedule takes the booking when an open offer is accepted. If a bug
-broke that, the program would stop before it booked anyone.
+**The schedule**
+- No pilot has overlapping jobs, and each booking leaves the rest period that it was made under before
+  and after the pilot's other jobs.
+- No visit is booked twice, and no ship has two pilots at the same time.
+- A booking that keeps those rules is never refused.
 
-Only tested: who gets each offer, that a free pilot isn't refused, expiry, retries, signals, and
-reading the input and the bookings back. The whole command runs against a fake paging service through
-outages, lost replies, crashes and power cuts. The built program runs with 300 pilots, 100,000 past
-bookings and 10,000 ships waiting.
+**Offers**
+- An offer goes to the first pilot in the rota who is qualified, has no other open offer, would be
+  rested, and isn't on that search's list of those already asked. This is proved of every call of
+  `Dispatcher.offer`, which makes them all.
+- After a round of offers, no ship waits while a pilot could be asked, and none has been given up
+  while a pilot was left for it, unless it was too late. When it's too late is only tested.
+- A pilot has one open offer at most, and so does a visit. A run never uses an offer's id twice.
+- A pilot is only booked for a ship that they're qualified for, with the run's rest period, and by a
+  reply that accepts that very offer while it's open. A reply to one that has closed changes nothing.
+  The paging service is believed about who replied, and bookings from earlier runs are checked only
+  against the schedule's rules.
+- Accepting an open offer always books it, and can't stop the program. That pilot goes to the back of
+  the rota, and the others keep their order.
+- After a decline, an expiry or an unreachable pilot, the search goes back to waiting.
+
+**Nothing is lost**
+- An arrival that the desk has received is searched for until exactly one event settles it: `booked`,
+  `unfilled`, `repeated` or `clashed`. An offer stays open until exactly one event closes it.
+- A shutdown gives a `withdrawn` event for every open offer, and an `unfilled` event for every ship
+  that was still being searched for. The desk ends with no search or event left over.
+- The desk reports each of those events, and queues its page. If a booking can't be saved, it queues
+  a withdrawal and reports the ship as unfilled instead.
+- A confirmation or a withdrawal stays queued until the service takes or refuses it, or a later page
+  about that offer replaces it. Sending it, and printing what's reported, are only tested.
+
+**Saving**
+- Nowhere in the program is a confirmation queued unless that offer's save has succeeded, or the
+  booking was in the file at the start. Only pages that were queued are handed on to be sent.
+- A save succeeds only once it has added a line that holds that booking, and synced it. The file is
+  synced at the start too, and nothing but opening it and saving to it changes a file.
+- Such a line is parsed back to the same booking. Finding where a torn file ends, and restoring every
+  booking that was parsed, are only tested.
+
+### Checked at run time
+
+Names, job times and the options are checked as they're read, and saved bookings are checked against
+the schedule's rules at the start.
+
+### Only tested
+
+Besides what's named above: which waiting ship goes first, that no pilot is asked twice in a search,
+which `reason` is given, when deadlines and retries fall, signals, exit codes, reading the input, the
+queues between tasks, the HTTP calls, and that two runs' offer ids differ.
+
+The whole command runs against a fake paging service through outages, lost replies, disk errors,
+crashes and power cuts, with generated ships and pilots who take several jobs. It's also shut down at
+generated moments while things fail. The built program runs with 300 pilots, 100,000 past bookings and
+10,000 ships waiting.
