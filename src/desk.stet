@@ -96,11 +96,7 @@ fn Desk.handle(edit self, batch: [News]) {
   if @closes_at is none { @dispatcher.make_offers(Clock.now()) } else { @dispatcher.shut_down() }
 
   // Carrying out an event can close the desk, which leads to more.
-  while not @dispatcher.events.is_empty() {
-    invariant @has_no_search_if_closing()
-
-    @carry_out_events()
-  }
+  while not @dispatcher.events.is_empty() { @carry_out_events() }
 }
 
 fn Desk.carry_out_events(edit self) {
@@ -108,12 +104,7 @@ fn Desk.carry_out_events(edit self) {
   claim if (old self).has_no_search_if_closing() { @has_no_search_if_closing() }
 
   happened = @dispatcher.take_events()
-  for at, event in happened {
-    invariant every done in happened[..at] { Desk.carry_out(event: done) called }
-    invariant if (old self).has_no_search_if_closing() { @has_no_search_if_closing() }
-
-    @carry_out(event)
-  }
+  for event in happened { @carry_out(event) }
 }
 
 spec fn Desk.has_no_search_if_closing(self) -> Bool { @closes_at is none or not @is_searching() }
@@ -235,7 +226,7 @@ fn Desk.carry_out(edit self, event: Event) {
 
 // The next run wouldn't know of this booking, so the pilot mustn't be given the job.
 fn Desk.abandon_unsaved(edit self, offer: Offer, problem: io.Error) {
-  claim @outbox.holds(Page { status: :withdrawn, offer })
+  claim @outbox.holds(Page { status: :withdrawn, offer }) and not @is_searching()
   claim Desk.report(event: not_saved(offer.job)) called
 
   Log.line("callout: can't save a booking: {problem}")

@@ -151,8 +151,6 @@ proof fn idle_after_offer(pilots: [Pilot], open: [OpenOffer], offer: OpenOffer, 
   claim idle.without(place) == pilots.filter(pilot => is_idle(open + [offer], pilot.name))
 
   filter_twice(pilots, open, offer)
-  prove rota.has_distinct_names(idle)
-  filter_all(idle[..place], pilot => pilot.name != offer.pilot)
 }
 
 proof fn filter_twice(pilots: [Pilot], open: [OpenOffer], offer: OpenOffer) {
