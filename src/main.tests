@@ -334,6 +334,26 @@ test "a confirmation is retried after the input ends, and again by the next run"
   })
 }
 
+test "a confirmation that's still failing when its job should start is reported then, once" {
+  in_harbor(() => {
+    process = start_dispatching([Job { ..job("a", 1, 3), start: Clock.now() + 2m }])
+    wait(1s)
+    set_peer_behavior("pager", Behavior { path: "/offers", response: :status(500) })
+    wait(110s)
+    expect story_of(process.stdout()) == "offered a ann, booked a ann"
+    wait(1m)
+    reported = "offered a ann, booked a ann, confirmation_failed a ann"
+    expect story_of(process.stdout()) == reported
+
+    does_service_recover = each(true, false)
+    if does_service_recover { set_peer_behavior("pager", Behavior { path: "/offers" }) }
+    process.signal(:term)
+    expect process.wait_for_exit(1m) == 1
+    expect story_of(process.stdout())
+      == if does_service_recover { "{reported}, confirmed a ann" } else { reported }
+  })
+}
+
 // There are two tanker pilots, so only two of these can be filled.
 fn rival_tankers() -> List<Job> {
   [job("a", 1, 3, "tanker"), job("b", 2, 4, "tanker"), job("c", 10, 12, "tanker")]
