@@ -511,12 +511,12 @@ test "whatever fails, any ships are filled or reported, and no booking is forgot
   })
 }
 
-type SignalTime = Int where 0 <= it <= 24
+type HalfSeconds = Int where 0 <= it <= 24
 
 test "whatever fails, a shutdown withdraws each offer or says that it couldn't" (
   visits: Visits,
   temper: Temper,
-  signal_after: SignalTime,
+  signal_after: HalfSeconds,
 ) {
   set_time_limit(120s)
   in_harbor(() => {
@@ -552,6 +552,47 @@ test "whatever fails, a shutdown withdraws each offer or says that it couldn't" 
       about = "{offer.job.id} {offer.pilot}"
       failed = if story.contains("booked {about}") { "confirmation" } else { "withdrawal" }
       expect story.contains("{failed}_failed {about}") and process.exit_code() != 0
+    }
+  })
+}
+
+type Outage = everything_down | everything_stalls | pages_fail | pages_stall
+
+fn begin_outage(outage: Outage) {
+  match outage {
+    :everything_down => set_peer("pager", :down)
+    :everything_stalls => set_peer("pager", :stall)
+    :pages_fail => set_peer_behavior("pager", Behavior { path: "/offers", response: :status(500) })
+    :pages_stall => set_peer_behavior("pager", Behavior { path: "/offers", response: :stall })
+  }
+}
+
+test "once a job should have started, its pilots know where they stand or a person has been told" (
+  visits: Visits,
+  temper: Temper,
+  outage: Outage,
+  outage_after: HalfSeconds,
+  is_input_open: Bool,
+) {
+  set_time_limit(120s)
+  in_harbor(() => {
+    set_bobs_temper(temper)
+    jobs = jobs_for(visits).map(job => Job { ..job, start: Clock.now() + 1m })
+    process = start_dispatching(jobs)
+    if not is_input_open { process.close_input() }
+    wait(500ms * outage_after)
+    begin_outage(outage)
+    wait(90s)
+
+    story = story_of(process.stdout())
+    for job in jobs {
+      expect pilots.any(pilot => confirmed_jobs(pilot).has(job))
+        or story.contains("unfilled {job.id}")
+        or story.contains("confirmation_failed {job.id}")
+    }
+
+    for _, offer in Peers.offers {
+      expect offer.status != "open" or story.count("_failed {offer.job.id} {offer.pilot}") == 1
     }
   })
 }
