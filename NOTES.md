@@ -34,6 +34,8 @@
   outage costs nobody their turn. Until then an acceptance counts, unless the job should have started.
 - A failed call is logged on standard error and retried, after 1 s at first and at most 10 s. A pilot
   is `unreachable` if the service refuses the offer, or fails it 8 times while it answers polls.
+- A confirmation or a withdrawal that fails once its job should have started is reported as failed,
+  just once. It's still retried, so `confirmed` may follow.
 - After the input ends, a confirmation is retried until its job is over.
 - At shutdown, the last pages are retried for 30 s. A second signal cuts that to 2 s.
 - If standard output fails, the dispatcher shuts down, and the remaining events go to standard error.

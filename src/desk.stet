@@ -26,6 +26,7 @@ pub type Desk {
   ledger: Ledger,
   outbox: Outbox = Outbox(),
   unsaved: List<Job> = [],    // The schedule has these, but their offers were withdrawn.
+  untold: Set<Text> = Set(),  // The offers whose last page has been reported as failed.
   next_poll: MonotonicTime?,  // This is none while a poll is in flight.
   failed_polls: Int = 0,      // in a row
   has_input_ended: Bool = false,
@@ -169,7 +170,9 @@ fn Desk.hear_attempt(edit self, page: Page, delivery: Delivery) {
       @give_up_on(page)
       if page.status is :confirmed and delivery is :overruled { @disown(page.offer) }
     }
-    :will_retry | :replaced => {}
+    // The retries go on, but a person has to know by the time that the pilot is due on board.
+    :will_retry => if page.offer.job.start <= Clock.now() { @report_untold(page) }
+    :replaced => {}
   }
 }
 
@@ -182,11 +185,22 @@ fn Desk.disown(edit self, offer: Offer) {
 }
 
 fn Desk.give_up_on(edit self, page: Page) {
-  match page.status {
-    :open => @dispatcher.skip_unreachable(page.offer.offer)
-    :confirmed => @report(:confirmation_failed(page.offer))
-    :withdrawn => @report(:withdrawal_failed(page.offer))
+  if page.status is :open {
+    @dispatcher.skip_unreachable(page.offer.offer)
+  } else {
+    @report_untold(page)
   }
+}
+
+// Reports, just once, that a pilot may not know how their offer ended.
+fn Desk.report_untold(edit self, page: Page) {
+  failure: Event = match page.status {
+    :open => return
+    :confirmed => :confirmation_failed(page.offer)
+    :withdrawn => :withdrawal_failed(page.offer)
+  }
+
+  if @untold.add(page.offer.offer) { @report(failure) }
 }
 
 fn Desk.carry_out(edit self, event: Event) {
