@@ -56,3 +56,12 @@ test "other damage is refused, and the file is left alone" {
   expect Ledger.open("bookings") fails LedgerError(:damaged(_, _))
   expect io.read_text("bookings") == bad
 }
+
+test "damage that runs over several bookings isn't taken for one torn line" {
+  for id in ["a", "b", "c"] { save(id) }
+  good = io.read("bookings")
+  bad = each(List.filled(good.size, u8(0)), good.replace("\n", "\r"))
+  io.save("bookings", bad)
+  expect Ledger.open("bookings") fails LedgerError(:damaged(1, _))
+  expect io.read("bookings") == bad
+}
