@@ -1,7 +1,8 @@
 // These tests run the real main against a fake paging service, on a simulated network and clock.
 import server/scenarios {
   CommandResult, FakeResponse, HostProcess, PeerRequest, Peers, peer_address, run_command,
-  start_command, Behavior, set_peer_behavior, read_file, set_disk_fault, wait, set_peer, write_file,
+  start_command, Behavior, set_peer_behavior, read_file, read_file_bytes, set_disk_fault, wait,
+  set_peer, write_file,
 }
 import ./samples { job }
 
@@ -633,6 +634,38 @@ test "it doesn't start beside another dispatcher, or with bookings that conflict
     write_file("bookings.jsonl", saved + saved.replace(`"a"`, `"b"`))
     third = dispatch([])
     expect third.exit_code == 2 and third.stderr.contains("conflicts")
+  })
+}
+
+type Percent = Int where 0 <= it <= 100
+type Damage = zeroed | breaks_removed | breaks_changed
+
+fn spoil(contents: [u8], damage: Damage) -> List<u8> {
+  match damage {
+    :zeroed => List.filled(contents.size, u8(0))
+    :breaks_removed => contents.replace("\n", "")
+    :breaks_changed => contents.replace("\n", "\r")
+  }
+}
+
+test "a damaged file is refused and left alone, unless it costs no booking but the last" (
+  damage: Damage,
+  from: Percent,
+  length: Percent,
+) {
+  in_harbor(() => {
+    _ = dispatch([job("a", 1, 3), job("b", 1, 3), job("c", 1, 3)])
+    bookings = saved_bookings()
+    good = read_file_bytes("bookings.jsonl") else panic("they were saved")
+    (start, end) = (good.size * from / 100, good.size * min(from + length, 100) / 100)
+    bad = concat([good[..start], spoil(good[start..end], damage), good[end..]])
+    write_file("bookings.jsonl", bad)
+
+    if dispatch([]).exit_code == 2 {
+      expect read_file_bytes("bookings.jsonl") == bad
+    } else {
+      expect saved_bookings().first_items(2) == bookings[..2]
+    }
   })
 }
 
