@@ -51,5 +51,6 @@
 - Searches aren't saved, so after a crash or a shutdown, send the arrivals again. Offers that were
   open at a crash are never confirmed or withdrawn.
 - It won't start if another dispatcher has the bookings file, or if the file is damaged or breaks a
-  rule. A last line that a crash tore is dropped. To cancel a booking, stop the dispatcher, delete
-  its line and tell the pilot.
+  rule. A last line that a crash tore is dropped, unless it's long enough to have been two bookings
+  (374 bytes), which counts as damage. To cancel a booking, stop the dispatcher, delete its line and
+  tell the pilot.

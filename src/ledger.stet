@@ -100,11 +100,19 @@ fn Ledger.take_back(edit self, unsaved: Offer) {
   }
 }
 
+// The size of a record with an offer's id and one-letter names. Most are some 50 bytes longer.
+const min_record_bytes = 187
+
 // Each line is synced before the next is written, so a crash can only tear the last. That leaves it
 // unfinished, or with zeros in it. Any other damage is for a person to look at.
 fn without_torn_end(contents: [u8]) -> [u8] {
+  // What's dropped is too short to have been several bookings that lost their line breaks.
+  claim contents.size - result.size < 2 * min_record_bytes
+
   start = contents.trim_end().find_last('\n').map(at => at + 1) else 0
   last_line = contents[start..]
+  if last_line.size >= 2 * min_record_bytes { return contents }
+
   is_unfinished = last_line.starts_with(`{"`[..min(last_line.size, 2)])
     and not last_line.ends_with("\n")
     and not is_json(last_line)

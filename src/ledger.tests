@@ -65,3 +65,14 @@ test "damage that runs over several bookings isn't taken for one torn line" {
   expect Ledger.open("bookings") fails LedgerError(:damaged(1, _))
   expect io.read("bookings") == bad
 }
+
+test "no record is shorter than min_record_bytes" {
+  shortest = Record {
+    offer: "00000000-0000-4000-8000-000000000000-1",
+    pilot: "p",
+    job: job("a", 1, 3, "c"),
+    rest_seconds: 0s,
+  }
+
+  expect json.encode(shortest).size == min_record_bytes
+}
