@@ -15,6 +15,9 @@ class Handler(http.server.BaseHTTPRequestHandler):
     def do_PUT(self):
         page, offer = self.read_json(), self.path.removeprefix("/offers/")
         with self.server.lock:
+            if self.server.puts_to_fail > 0:
+                self.server.puts_to_fail -= 1
+                return self.respond(500, {})
             known = self.server.offers.get(offer)
             is_settled = known is not None and known["status"] not in ("open", page["status"])
             if not is_settled:
@@ -46,6 +49,7 @@ class FakePager(http.server.ThreadingHTTPServer):
     """`answer` takes a page, and returns "accepted", "declined" or None."""
 
     request_queue_size = 64
+    puts_to_fail = 0
 
     def __init__(self, port, answer):
         super().__init__(("127.0.0.1", port), Handler)
