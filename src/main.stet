@@ -93,6 +93,11 @@ fn read_arrivals() {
 // A signal is news like any other, and cancels nothing. So the desk is never interrupted halfway
 // through a step, and can still reach the paging service as it closes.
 fn serve(edit desk: Desk, pager: Pager, signals: sockets.SignalQueue) {
+  // These stop every task while nobody is reading them.
+  claim never uses Log
+  claim never uses Stderr
+  claim never uses Console
+
   tasks.cancel_when(
     () => desk.run(),
     () => {
