@@ -39,8 +39,8 @@
 - After the input ends, a confirmation is retried until its job is over.
 - At shutdown, the last pages are retried for 30 s. A second signal cuts that to 2 s.
 - If standard output fails, the dispatcher shuts down, and the remaining events go to standard error.
-  If its reader only stalls, dispatching goes on, and the exit waits until the output is read,
-  however many signals come.
+  If the reader of either only stalls, dispatching goes on, and the exit waits until all has been
+  read, however many signals come.
 - If a booking can't be saved, its offer is withdrawn and the dispatcher shuts down. The ship is
   reported as `not_saved`, and is again if it's sent again before the exit. If the disk won't
   even let its line be taken back, standard error says which line to delete. Until then the ship

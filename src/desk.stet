@@ -147,7 +147,7 @@ fn Desk.hear(edit self, news: News) {
       @dispatcher.hear_replies(replies, as_of, Clock.now())
     }
     :poll_failed(problem) => {
-      Log.line("callout: can't fetch replies: {problem}")
+      printer.log("callout: can't fetch replies: {problem}")
       @failed_polls += 1
       @next_poll = Clock.monotonic() + retry_delay(@failed_polls)
     }
@@ -156,7 +156,7 @@ fn Desk.hear(edit self, news: News) {
 
 fn Desk.hear_attempt(edit self, page: Page, delivery: Delivery) {
   if delivery is :failed(problem) {
-    Log.line("callout: can't page {page.offer.pilot} about {page.offer.job.id}: {problem}")
+    printer.log("callout: can't page {page.offer.pilot} about {page.offer.job.id}: {problem}")
   }
 
   now = Clock.monotonic()
@@ -179,7 +179,7 @@ fn Desk.hear_attempt(edit self, page: Page, delivery: Delivery) {
 // An earlier run withdrew this offer when its save failed, but couldn't take its line back. The
 // pilot has been told that the job isn't theirs, so the ship has nobody.
 fn Desk.disown(edit self, offer: Offer) {
-  Log.line("callout: offer {offer.offer} was withdrawn, so delete its line in the bookings file")
+  printer.log("callout: offer {offer.offer} was withdrawn, so delete its line in the bookings file")
   @unsaved.push(offer.job)
   @report(not_saved(offer.job))
 }
@@ -243,7 +243,7 @@ fn Desk.abandon_unsaved(edit self, offer: Offer, problem: io.Error) {
   claim @outbox.holds(Page { status: :withdrawn, offer }) and not @is_searching()
   claim Desk.report(event: not_saved(offer.job)) called
 
-  Log.line("callout: can't save a booking: {problem}")
+  printer.log("callout: can't save a booking: {problem}")
   @outbox.post(Page { status: :withdrawn, offer })
   @report(:withdrawn(offer))
   @report(not_saved(offer.job))

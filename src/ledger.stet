@@ -4,6 +4,7 @@ import json { Json }
 import time
 import ./events { Offer }
 import ./jobs { Job, Name }
+import ./printer
 import ./schedule { Booking, Rest }
 
 // It holds the file's lock, so two dispatchers can't book the same pilots.
@@ -95,8 +96,8 @@ fn Ledger.take_back(edit self, unsaved: Offer) {
     @log.cut_to(@log.synced_size)
     @log.sync()
   } catch e {
-    Log.line("callout: can't take a booking back: {e}")
-    Log.line("callout: delete any line for offer {unsaved.offer} in the bookings file")
+    printer.log("callout: can't take a booking back: {e}")
+    printer.log("callout: delete any line for offer {unsaved.offer} in the bookings file")
   }
 }
 

@@ -1,7 +1,9 @@
 import system { FakeDisk }
+import ./printer { LogLines }
 import ./samples { job }
 
 with Fs, Disk, FileInfo, FileControl = FakeDisk.new()
+with LogLines = printer.new()
 
 fn save(id: Str) {
   var (ledger, _) = Ledger.open("bookings")

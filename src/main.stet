@@ -15,7 +15,7 @@ import ./jobs { Job }
 import ./ledger { Ledger }
 import ./outbox
 import ./pager { Pager }
-import ./printer { Lines }
+import ./printer { Lines, LogLines }
 import ./rota { Pilot, Rota }
 import ./schedule { Rest }
 
@@ -83,7 +83,7 @@ fn read_arrivals() {
     inbox.post(:arrival(job))
   }) catch e {
     if tasks.is_canceled() { return }
-    Log.line("callout: can't read arrivals: {e}")
+    printer.log("callout: can't read arrivals: {e}")
     return inbox.post(:input_failed)
   }
 
@@ -93,8 +93,9 @@ fn read_arrivals() {
 // A signal is news like any other, and cancels nothing. So the desk is never interrupted halfway
 // through a step, and can still reach the paging service as it closes.
 fn serve(edit desk: Desk, pager: Pager, signals: sockets.SignalQueue) {
-  // These stop every task while nobody is reading them.
-  claim never uses Log
+  // These stop every task while nobody is reading them. The quiet HTTP client only logs a call that
+  // it won't make at all.
+  claim never uses Log except [Http]
   claim never uses Stderr
   claim never uses Console
 
@@ -123,6 +124,7 @@ fn main() -> u8 {
   with Inbox = inbox.new(),
       Calls = courier.new(),
       Lines = printer.new(),
+      LogLines = printer.new(),
       Http = client.new_pool(quiet: true) {
     // Signals are caught until the last line is printed, so that a late one can't lose a report.
     (_, was_all_printed) = sockets.receive_signals([:int, :term, :hup], signals => {
