@@ -11,7 +11,13 @@ with scenarios
 // ## The fake paging service
 
 // What a pilot does with each offer, and how long after it comes.
-type Habit = accepts(Duration) | declines(Duration) | ignores | has_no_pager | gets_errors
+type Habit =
+  | accepts(Duration)
+  | declines(Duration)
+  | ignores
+  | has_no_pager
+  | gets_errors
+  | hangs  // Every page to the pilot times out.
 
 data PagedOffer { pilot: Text, job: Job, status: Text, paged_at: Moment, answer: Text? = none }
 
@@ -23,6 +29,11 @@ FakePager is Peers {
     expect request.header("authorization") == "Bearer placeholder-token"
     @collect_answers(request.at)
     match request.route {
+      ["PUT", "offers", _]
+        if @habits.get(request.text_at("pilot")) is some(:hangs) => FakeResponse {
+          status: 504,
+          delay_ms: 11_000,
+        }
       ["PUT", "offers", id] => FakeResponse { status: @store(id, request) }
       ["POST", "replies"] => FakeResponse { body: "\{\"replies\":[{@replies()}]}" }
       else => FakeResponse { status: 404 }
@@ -316,6 +327,28 @@ test "an offer that keeps failing while the service is up goes to the next pilot
     Peers.habits["ann"] = :gets_errors
     expect story_of(dispatch([job("a", 1, 3)]).stdout)
       == "offered a ann, unreachable a ann, offered a bob, booked a bob, confirmed a bob"
+  })
+}
+
+test "pages that keep hanging for one pilot don't hold up another's withdrawal" {
+  set_time_limit(120s)
+  in_harbor(() => {
+    Peers.habits = Map.of_pairs([("ann", Habit.hangs), ("bob", Habit.ignores)])
+    write_file(
+      "roster.json",
+      `[{"name": "ann", "classes": ["cargo"]}, {"name": "bob", "classes": ["tanker"]}]`,
+    )
+    process = start_command(command.replace("20s", "1h"))
+    process.type_text(arrivals([job("t", 1, 3, "tanker")]))
+
+    // Each of these is offered to ann just before it's too late, and leaves a withdrawal behind.
+    for number in 0..100 {
+      process.type_text(arrivals([Job { ..job("v{number}", 1, 3), start: Clock.now() + 1s }]))
+      wait(2s)
+    }
+
+    process.signal(:term)
+    expect process.wait_for_exit(1m) == 1 and pages() == "t bob withdrawn"
   })
 }
 
