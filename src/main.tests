@@ -330,25 +330,52 @@ test "an offer that keeps failing while the service is up goes to the next pilot
   })
 }
 
+// Starts a dispatcher in which only ann takes cargo ships, and her pages hang.
+fn start_with_hanging_pages(ships: Int) -> HostProcess {
+  Peers.habits["ann"] = :hangs
+  write_file(
+    "roster.json",
+    `[{"name": "ann", "classes": ["cargo"]}, {"name": "bob", "classes": ["tanker"]}]`,
+  )
+  process = start_command(command.replace("20s", "1h"))
+
+  // Each of these is offered to her just before it's too late, and leaves a withdrawal behind.
+  for number in 0..ships {
+    process.type_text(arrivals([Job { ..job("v{number}", 1, 3), start: Clock.now() + 1s }]))
+    wait(2s)
+  }
+
+  process
+}
+
 test "pages that keep hanging for one pilot don't hold up another's withdrawal" {
-  set_time_limit(120s)
   in_harbor(() => {
-    Peers.habits = Map.of_pairs([("ann", Habit.hangs), ("bob", Habit.ignores)])
-    write_file(
-      "roster.json",
-      `[{"name": "ann", "classes": ["cargo"]}, {"name": "bob", "classes": ["tanker"]}]`,
-    )
-    process = start_command(command.replace("20s", "1h"))
+    Peers.habits["bob"] = :ignores
+    process = start_with_hanging_pages(100)
     process.type_text(arrivals([job("t", 1, 3, "tanker")]))
-
-    // Each of these is offered to ann just before it's too late, and leaves a withdrawal behind.
-    for number in 0..100 {
-      process.type_text(arrivals([Job { ..job("v{number}", 1, 3), start: Clock.now() + 1s }]))
-      wait(2s)
-    }
-
+    wait(2m)
     process.signal(:term)
     expect process.wait_for_exit(1m) == 1 and pages() == "t bob withdrawn"
+  })
+}
+
+type Backlog = Int where 0 <= it <= 120
+
+test "however many pages are hanging, a new one waits no longer than a call takes to time out" (
+  ships: Backlog,
+  does_bob_accept: Bool,
+) {
+  set_time_limit(120s)
+  in_harbor(() => {
+    Peers.habits["bob"] = if does_bob_accept { :accepts(11s) } else { :declines(11s) }
+    process = start_with_hanging_pages(ships)
+    process.type_text(arrivals([job("t", 1, 3, "tanker")]))
+    wait(11s)
+    expect pages() == "t bob open"
+
+    // He replies after 11 s, and it takes up to 2 s to hear of it.
+    wait(13s + 11s)
+    expect pages() == if does_bob_accept { "t bob confirmed" } else { "t bob withdrawn" }
   })
 }
 
