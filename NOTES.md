@@ -34,6 +34,7 @@
   outage costs nobody their turn. Until then an acceptance counts, unless the job should have started.
 - A failed call is logged on standard error and retried, after 1 s at first and at most 10 s. A pilot
   is `unreachable` if the service refuses the offer, or fails it 8 times while it answers polls.
+- At most 16 pages are being sent at once, and those that have failed least go first.
 - A confirmation or a withdrawal that fails once its job should have started is reported as failed,
   just once. It's still retried, so `confirmed` may follow.
 - After the input ends, a confirmation is retried until its job is over.

@@ -11,7 +11,8 @@ const max_strikes = 8
 data Entry { page: Page, state: State = :new, failures: Int = 0, strikes: Int = 0 }
 type State = new | in_flight | retry_at(MonotonicTime)
 
-// `in_flight` also counts attempts at pages that have been replaced since.
+// `entries` are in the order that they're tried in. `in_flight` also counts attempts at pages that
+// have been replaced since.
 pub type Outbox { entries: List<Entry> = [], in_flight: Int = 0 }
   claim every entry in @entries { entry.page.status is :open or entry.strikes == 0 }
   // It has no page that wasn't posted.
@@ -37,8 +38,19 @@ pub fn Outbox.post(edit self, page: Page) {
   }
 
   @entries.retain(entry => entry.page.offer.offer != page.offer.offer)
-  @entries.push(Entry { page })
+  @queue(Entry { page })
 }
+
+// Pages that have failed less go first, so those that hang can't keep every call to themselves.
+fn Outbox.queue(edit self, take entry: Entry) {
+  proved require entry.page.status is :open or entry.strikes == 0
+
+  place = @entries.partition_point(other => other.rank() <= entry.rank())
+  @entries.insert(place, entry)
+}
+
+// Pages that have failed for long take turns, or the oldest of them would never be tried again.
+fn Entry.rank(self) -> Int { min(@failures, max_strikes) }
 
 // Returns the pages to try now. Pass the result of each attempt to `record`.
 pub fn Outbox.start_attempts(edit self, now: MonotonicTime) -> List<Page> {
@@ -99,6 +111,6 @@ pub fn Outbox.record(
   if entry.strikes == max_strikes { return :undeliverable }
 
   entry.state = :retry_at(now + retry_delay(entry.failures))
-  @entries.push(entry)
+  @queue(entry)
   :will_retry
 }

@@ -54,3 +54,18 @@ test "only so many attempts run at once, and a failed one goes behind the others
   _ = outbox.record(page(:open, 0), :failed("down"), false, now)
   expect outbox.start_attempts(now + 1h) == [page(:open, 16)]
 }
+
+test "a new page goes before those that have failed, and those that keep failing take turns" {
+  var outbox = Outbox(), now = Clock.monotonic()
+  for number, failures in [30, 9] {
+    outbox.post(page(:withdrawn, number))
+    for _ in 0..failures {
+      now += 10s
+      _ = outbox.start_attempts(now)
+      _ = outbox.record(page(:withdrawn, number), :failed("down"), true, now)
+    }
+  }
+
+  outbox.post(page(:open, 2))
+  expect outbox.pages() == [page(:open, 2), page(:withdrawn, 0), page(:withdrawn, 1)]
+}
