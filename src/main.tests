@@ -266,6 +266,22 @@ test "a withdrawal is reported as failed after 30 seconds, or soon after a secon
   })
 }
 
+test "a first signal doesn't hurry a shutdown that has already begun" {
+  in_harbor(() => {
+    Peers.habits["ann"] = :ignores
+    process = start_dispatching([job("a", 1, 3)])
+    wait(1s)
+    set_peer("pager", :down)
+    process.close_output()
+    process.type_text("not an arrival\n")
+    wait(1s)
+    process.signal(:term)
+    wait(5s)
+    set_peer("pager", :ok)
+    expect process.wait_for_exit(15s) == 3 and pages() == "a ann withdrawn"
+  })
+}
+
 test "a second signal doesn't lose the reports that are still being printed" {
   in_harbor(() => {
     process = start_dispatching([job("a", 1, 3)])
