@@ -282,6 +282,36 @@ test "a first signal doesn't hurry a shutdown that has already begun" {
   })
 }
 
+type Cause = signal | input_ends | output_fails | disk_fails
+
+test "however a shutdown begins, the last pages get 30 seconds unless there's a second signal" {
+  in_harbor(() => {
+    (cause, later_signals) = (each(Cause.all), each(0..=2))
+    Peers.habits["bob"] = if cause is :disk_fails { :accepts(2s) } else { :declines(2s) }
+    write_file("roster.json", `[{"name": "bob", "classes": ["cargo"]}]`)
+    process = start_dispatching([job("a", 1, 3)])
+    wait(1s)
+    begin_outage(:pages_fail)
+    match cause {
+      :signal => process.signal(:term)
+      :input_ends => process.close_input()
+      :output_fails => process.close_output()
+      :disk_fails => set_disk_fault(:full)
+    }
+
+    for _ in 0..later_signals {
+      wait(4s)
+      process.signal(:term)
+    }
+
+    signals = later_signals + if cause is :signal { 1 } else { 0 }
+    expect (process.wait_for_exit(3s) is not none) == (signals >= 2)
+    if signals < 2 { expect process.wait_for_exit(20s) is none }
+    expect process.wait_for_exit(15s) is not none
+    set_disk_fault(:ok)
+  })
+}
+
 test "a second signal doesn't lose the reports that are still being printed" {
   in_harbor(() => {
     process = start_dispatching([job("a", 1, 3)])
