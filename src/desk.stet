@@ -30,6 +30,7 @@ pub type Desk {
   next_poll: MonotonicTime?,  // This is none while a poll is in flight.
   failed_polls: Int = 0,      // in a row
   has_input_ended: Bool = false,
+  was_signaled: Bool = false,
   closes_at: MonotonicTime? = none,  // This is set once the desk has begun to close.
   pub readonly needs_attention: Bool = false,
   pub readonly has_failed: Bool = false,
@@ -138,8 +139,10 @@ fn Desk.hear(edit self, news: News) {
     :invalid_line(invalid) => @report(:invalid(invalid))
     :input_ended => @has_input_ended = true
     :input_failed | :output_failed => @close_after_failure()
-    :stop_requested =>
-      @close_within(if @closes_at is none { closing_time } else { hurried_closing_time })
+    :stop_requested => {
+      @close_within(if @was_signaled { hurried_closing_time } else { closing_time })
+      @was_signaled = true
+    }
     :attempted(page, delivery) => @hear_attempt(page, delivery)
     :polled(replies, as_of) => {
       @failed_polls = 0
