@@ -98,6 +98,17 @@ fn pages() -> Text {
   Peers.offers.map((_, offer) => "{offer.job.id} {offer.pilot} {offer.status}").sorted().join(", ")
 }
 
+type Outage = everything_down | everything_stalls | pages_fail | pages_stall
+
+fn begin_outage(outage: Outage) {
+  match outage {
+    :everything_down => set_peer("pager", :down)
+    :everything_stalls => set_peer("pager", :stall)
+    :pages_fail => set_peer_behavior("pager", Behavior { path: "/offers", response: :status(500) })
+    :pages_stall => set_peer_behavior("pager", Behavior { path: "/offers", response: :stall })
+  }
+}
+
 // ## Running the command
 
 const command = "roster.json bookings.jsonl --rest 8h --offer-time 20s"
@@ -233,6 +244,18 @@ test "an idle dispatcher keeps running, and stops cleanly" {
     expect process.wait_for_exit(2m) is none
     process.signal(:term)
     expect process.wait_for_exit(1s) == 0 and process.stdout() == ""
+  })
+}
+
+test "it still takes arrivals and signals after a quiet day" {
+  set_time_limit(120s)
+  in_harbor(() => {
+    process = start_dispatching([])
+    wait(24h)
+    process.type_text(arrivals([job("a", 25, 27)]))
+    wait(10s)
+    process.signal(:term)
+    expect process.wait_for_exit(1s) == 0 and pages() == "a ann confirmed"
   })
 }
 
@@ -444,6 +467,7 @@ test "a confirmation is retried after the input ends, and again by the next run"
 test "a confirmation that's still failing when its job should start is reported then, once" {
   in_harbor(() => {
     process = start_dispatching([Job { ..job("a", 1, 3), start: Clock.now() + 2m }])
+    if each(true, false) { process.close_input() }
     wait(1s)
     set_peer_behavior("pager", Behavior { path: "/offers", response: :status(500) })
     wait(110s)
@@ -663,21 +687,9 @@ test "whatever fails, a shutdown withdraws each offer or says that it couldn't" 
   })
 }
 
-type Outage = everything_down | everything_stalls | pages_fail | pages_stall
-
-fn begin_outage(outage: Outage) {
-  match outage {
-    :everything_down => set_peer("pager", :down)
-    :everything_stalls => set_peer("pager", :stall)
-    :pages_fail => set_peer_behavior("pager", Behavior { path: "/offers", response: :status(500) })
-    :pages_stall => set_peer_behavior("pager", Behavior { path: "/offers", response: :stall })
-  }
-}
-
 test "once a job should have started, its pilots know where they stand or a person has been told" (
   visits: Visits,
   temper: Temper,
-  outage: Outage,
   outage_after: HalfSeconds,
   is_input_open: Bool,
 ) {
@@ -688,7 +700,7 @@ test "once a job should have started, its pilots know where they stand or a pers
     process = start_dispatching(jobs)
     if not is_input_open { process.close_input() }
     wait(500ms * outage_after)
-    begin_outage(outage)
+    begin_outage(each(Outage.all))
     wait(90s)
 
     story = story_of(process.stdout())
