@@ -42,7 +42,7 @@ Each event is a line of JSON on standard output. Those in bold need a person.
 | `confirmed` | The paging service has the page that tells the pilot so. |
 | `withdrawn` | The offer was taken back, because its search ended. |
 | **`unfilled`** | The ship has no pilot. `reason` is `nobody_qualified`, `nobody_free`, `nobody_accepted`, `too_late`, `not_saved` or `shutdown`. |
-| **`confirmation_failed`**, **`withdrawal_failed`** | The pilot may not have been told. A booking still stands. |
+| **`confirmation_failed`**, **`withdrawal_failed`** | The pilot may not have been told: the service refused the page, or it was still failing when the job should have started or the run ended. A booking still stands. |
 | `repeated` | The arrival is already booked or being searched for, and was ignored. |
 | **`clashed`** | The arrival was rejected, as `known` has its id, or its ship at an overlapping time. |
 | **`invalid`** | That `line` of the input isn't an arrival. |
@@ -55,9 +55,10 @@ stopped because its input, its output or the bookings file failed.
 ### Proved
 
 **The schedule**
-- No pilot has overlapping jobs, and each booking leaves the rest period that it was made under before
-  and after the pilot's other jobs.
-- No visit is booked twice, and no ship has two pilots at the same time.
+- No pilot has overlapping jobs. A new booking leaves this run's rest period before and after each job
+  that its pilot already has, even if that job was booked under a longer one.
+- No visit is booked twice, and no ship has two pilots at the same time. A ship is known by its exact
+  name.
 - A booking that keeps those rules is never refused.
 
 **Offers**
@@ -83,15 +84,17 @@ stopped because its input, its output or the bookings file failed.
 - The desk reports each of those events, and queues its page. If a booking can't be saved, it queues
   a withdrawal and reports the ship as unfilled instead.
 - A confirmation or a withdrawal stays queued until the service takes or refuses it, or a later page
-  about that offer replaces it. Sending it, and printing what's reported, are only tested.
+  about that offer replaces it. Sending it, reporting that it failed, and printing what's reported are
+  only tested.
 
 **Saving**
 - Nowhere in the program is a confirmation queued unless that offer's save has succeeded, or the
   booking was in the file at the start. Only pages that were queued are handed on to be sent.
 - A save succeeds only once it has added a line that holds that booking, and synced it. The file is
   synced at the start too, and nothing but opening it and saving to it changes a file.
-- Such a line is parsed back to the same booking. Finding where a torn file ends, and restoring every
-  booking that was parsed, are only tested.
+- Such a line is parsed back to the same booking. A start drops fewer than 374 bytes as a torn end.
+  That those hold one booking at most, and that every booking that was parsed is restored, are only
+  tested.
 
 ### Checked at run time
 
@@ -100,9 +103,10 @@ the schedule's rules at the start.
 
 ### Only tested
 
-Besides what's named above: which waiting ship goes first, that no pilot is asked twice in a search,
+Besides what's named above: which waiting ship or page goes first, that no pilot is asked twice in a search,
 which `reason` is given, when deadlines and retries fall, signals, exit codes, reading the input, the
-queues between tasks, the HTTP calls, and that two runs' offer ids differ.
+queues between tasks, the HTTP calls, that a stalled reader stops nothing, and that two runs' offer
+ids differ.
 
 The whole command runs against a fake paging service through outages, lost replies, disk errors,
 crashes and power cuts, with generated ships and pilots who take several jobs. It's also shut down at
