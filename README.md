@@ -56,7 +56,7 @@ stopped because its input, its output or the bookings file failed.
 
 **The schedule**
 - No pilot has overlapping jobs. A new booking leaves this run's rest period before and after each job
-  that its pilot already has, even if that job was booked under a longer one.
+  that its pilot already has. A longer rest period from an earlier run isn't kept.
 - No visit is booked twice, and no ship has two pilots at the same time. A ship is known by its exact
   name.
 - A booking that keeps those rules is never refused.
