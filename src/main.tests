@@ -755,6 +755,39 @@ test "it doesn't start beside another dispatcher, or with bookings that conflict
   })
 }
 
+fn bookings_file() -> List<u8> { read_file_bytes("bookings.jsonl") else [] }
+
+test "it doesn't start if the last line is cut short or has zeros in it, and says what to do" {
+  in_harbor(() => {
+    _ = dispatch([job("a", 1, 3)])
+    good = bookings_file()
+    (bad, line) = each((copy good[..good.size - 20], 1), (good + List.filled(40, u8(0)), 2))
+    write_file("bookings.jsonl", bad)
+
+    calls = Peers.respond.calls.size
+    run = dispatch([job("b", 1, 3)])
+    expect run.exit_code == 2 and run.stdout == "" and Peers.respond.calls.size == calls
+    expect run.stderr.contains("line {line} of the bookings file")
+    expect run.stderr.contains(
+      "check that booking with the pilots, and then mend or delete the line"
+    )
+    expect bookings_file() == bad
+  })
+}
+
+test "a last booking that lacks only its line break still stands" {
+  in_harbor(() => {
+    _ = dispatch([job("a", 1, 3)])
+    good = bookings_file()
+    write_file("bookings.jsonl", good[..good.size - 1])
+
+    run = dispatch([job("b", 1, 3)])
+    expect story_of(run.stdout) == "offered b bob, confirmed a ann, booked b bob, confirmed b bob"
+    expect run.exit_code == 0 and saved_bookings().size == 2
+    expect bookings_file().starts_with(good) and bookings_file().ends_with("\n")
+  })
+}
+
 type Percent = Int where 0 <= it <= 100
 type Damage = zeroed | breaks_removed | breaks_changed
 
