@@ -48,6 +48,9 @@ claim never uses Dispatcher.take_events except [Desk.carry_out_events]
 // Only the ledger changes a file.
 claim never uses files except [files.read, Ledger.open, Ledger.save]
 
+// Nothing is ever cut from the bookings file but the line of a save that has just failed.
+claim never uses io.Appender.cut_to except [Ledger.take_back]
+
 // Offers arriving ships to harbor pilots in turn. Arrivals come on standard input, and events go to
 // standard output, both as lines of JSON. PAGER_URL and PAGER_TOKEN name the paging service.
 data Options {

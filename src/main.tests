@@ -789,34 +789,54 @@ test "a last booking that lacks only its line break still stands" {
 }
 
 type Percent = Int where 0 <= it <= 100
-type Damage = zeroed | breaks_removed | breaks_changed
+type Damage = removed | zeroed | breaks_removed | breaks_changed
 
 fn spoil(contents: [u8], damage: Damage) -> List<u8> {
   match damage {
+    :removed => []
     :zeroed => List.filled(contents.size, u8(0))
     :breaks_removed => contents.replace("\n", "")
     :breaks_changed => contents.replace("\n", "\r")
   }
 }
 
-test "a damaged file is refused and left alone, unless it costs no booking but the last" (
+// Damages a stretch of a file that has three bookings, and returns what's left.
+fn write_damaged_file(damage: Damage, from: Percent, length: Percent) -> List<u8> {
+  _ = dispatch([job("a", 1, 3), job("b", 1, 3), job("c", 1, 3)])
+  good = bookings_file()
+  (start, end) = (good.size * from / 100, good.size * min(from + length, 100) / 100)
+  bad = concat([good[..start], spoil(good[start..end], damage), good[end..]])
+  write_file("bookings.jsonl", bad)
+  bad
+}
+
+test "a damaged file is refused and left alone, unless every line that's left is a booking" (
   damage: Damage,
   from: Percent,
   length: Percent,
 ) {
   in_harbor(() => {
-    _ = dispatch([job("a", 1, 3), job("b", 1, 3), job("c", 1, 3)])
-    bookings = saved_bookings()
-    good = read_file_bytes("bookings.jsonl") else panic("they were saved")
-    (start, end) = (good.size * from / 100, good.size * min(from + length, 100) / 100)
-    bad = concat([good[..start], spoil(good[start..end], damage), good[end..]])
-    write_file("bookings.jsonl", bad)
-
-    if dispatch([]).exit_code == 2 {
-      expect read_file_bytes("bookings.jsonl") == bad
+    bad = write_damaged_file(damage, from, length)
+    run = dispatch([])
+    if run.exit_code == 2 {
+      expect bookings_file() == bad and run.stdout == ""
     } else {
-      expect saved_bookings().first_items(2) == bookings[..2]
+      expect bookings_file().starts_with(bad)
+      expect story_of(run.stdout).count("confirmed") == saved_bookings().size
+      expect damage is :removed or saved_bookings().size == 3
     }
+  })
+}
+
+test "whatever fails, a start removes nothing from the file" {
+  in_harbor(() => {
+    _ = dispatch([job("a", 1, 3), job("b", 1, 3)])
+    good = bookings_file()
+    found = good[..good.size - each(0, 1, 20)]
+    write_file("bookings.jsonl", found)
+
+    _ = simulate(() => dispatch([]))
+    expect bookings_file().starts_with(found)
   })
 }
 
