@@ -9,9 +9,6 @@
   alike, and get two pilots. The alternative is to ignore those differences too.
 - **Should a booking stand if its pilot has left the roster, or lost that class?** Taken as yes, and
   it's confirmed again with no warning. The alternative is to report the ship.
-- **May a start drop the last line of the bookings file?** Taken as yes if it looks torn, so that a
-  power cut needs no person. A confirmed booking that was later cut short or zeroed looks the same,
-  and is forgotten with only a line in the log. The alternative is to refuse to start.
 
 ## Rules that must always hold
 1. No pilot has two jobs that overlap, however late an acceptance comes.
@@ -25,6 +22,7 @@
    open.
 8. No search ends, and no offer closes, without an event that says how.
 9. These rules hold across a restart.
+10. Starting the dispatcher never removes anything from the bookings file.
 
 ## Other rules
 - A pilot has one open offer at most, and meanwhile isn't free for another, even one that's a week
@@ -71,6 +69,6 @@
 - If the bookings file is edited, moved or replaced during a run, the next save fails. So stop the
   dispatcher before you delete a line, even one that it has asked you to.
 - It won't start if another dispatcher has the bookings file, or if the file is damaged or breaks a
-  rule. A last line that a crash tore is dropped, unless it's long enough to have been two bookings
-  (374 bytes), which counts as damage. To cancel a booking, stop the dispatcher, delete its line and
-  tell the pilot.
+  rule. A last line that's cut short or has zero bytes in it is damage, so a power cut may need a
+  person. A whole booking that lacks only its line break isn't.
+- To cancel a booking, stop the dispatcher, delete its line and tell the pilot.

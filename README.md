@@ -30,6 +30,11 @@ reported as unfilled, and sending its line again starts a new search.
 It runs until its input has ended and its searches are over, or until SIGINT, SIGTERM or SIGHUP. A
 signal withdraws the open offers, and reports every ship that it has read and not filled.
 
+If a line of the bookings file is damaged, as the last can be after a power cut, it won't start, and
+standard error gives the line's number. Check that booking with the pilots, and then mend or delete
+the line. **The loss of whole lines can't be noticed:** those bookings are forgotten. Nor can a
+change that leaves a line a valid booking.
+
 ## Output
 
 Each event is a line of JSON on standard output. Those in bold need a person.
@@ -92,9 +97,10 @@ stopped because its input, its output or the bookings file failed.
   booking was in the file at the start. Only pages that were queued are handed on to be sent.
 - A save succeeds only once it has added a line that holds that booking, and synced it. The file is
   synced at the start too, and nothing but opening it and saving to it changes a file.
-- Such a line is parsed back to the same booking. A start drops fewer than 374 bytes as a torn end.
-  That those hold one booking at most, and that every booking that was parsed is restored, are only
-  tested.
+- Such a line is parsed back to the same booking. That every booking that was parsed is restored is
+  only tested.
+- The program only ever cuts the file after a failed save, to take that line back. That a start leaves
+  a damaged file alone, and removes nothing even if the disk fails, is only tested.
 
 ### Checked at run time
 

@@ -21,7 +21,10 @@ pub LedgerError is Shown {
   fn text(self) -> LogLine {
     match self {
       :in_use => "another dispatcher is using the bookings file"
-      :damaged(line, problem) => "line {line} of the bookings file is damaged: {problem}"
+      :damaged(line, problem) => {
+        advice: LogLine = "check that booking with the pilots, and then mend or delete the line"
+        "line {line} of the bookings file is damaged ({problem}), so {advice}"
+      }
     }
   }
 }
@@ -38,14 +41,8 @@ pub fn Ledger.open(path: Path) -> (Ledger, List<Booking>) {
   }
 
   contents = log.file.read_all()
-  whole = without_torn_end(contents)
-  bookings = parse(whole)
-  if whole.size < contents.size {
-    Log.line("callout: dropping a half-written booking, which was never confirmed")
-    log.cut_to(whole.size)
-  }
-
-  if not whole.is_empty() and not whole.ends_with("\n") { log.add("\n") }
+  bookings = parse(contents)
+  if not contents.is_empty() and not contents.ends_with("\n") { log.add("\n") }
 
   // The last run may have been killed before it synced, and this run will confirm what it wrote.
   log.sync()
@@ -101,29 +98,8 @@ fn Ledger.take_back(edit self, unsaved: Offer) {
   }
 }
 
-// The size of a record with an offer's id and one-letter names. Most are some 50 bytes longer.
-const min_record_bytes = 187
-
-// Each line is synced before the next is written, so a crash can only tear the last. That leaves it
-// unfinished, or with zeros in it. Any other damage is for a person to look at.
-fn without_torn_end(contents: [u8]) -> [u8] {
-  // What's dropped is too short to have been several bookings that lost their line breaks.
-  claim contents.size - result.size < 2 * min_record_bytes
-
-  start = contents.trim_end().find_last('\n').map(at => at + 1) else 0
-  last_line = contents[start..]
-  if last_line.size >= 2 * min_record_bytes { return contents }
-
-  is_unfinished = last_line.starts_with(`{"`[..min(last_line.size, 2)])
-    and not last_line.ends_with("\n")
-    and not is_json(last_line)
-  if is_unfinished or last_line.has(0) { contents[..start] } else { contents }
-}
-
-fn is_json(bytes: [u8]) -> Bool {
-  bytes.utf8() is some(text) and json.try_decode<json.RawJson>(text) is not none
-}
-
+// A last line that a crash tore is damaged like any other, since a confirmed booking that was later
+// cut short looks just the same.
 fn parse(contents: [u8]) -> List<Booking> {
   // Only a blank line is skipped, and none that `save` wrote is misread.
   claim if succeeds {

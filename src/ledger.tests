@@ -32,22 +32,41 @@ test "any bookings read back exactly, and in order" (bookings: List<Booking>) {
   expect Ledger.open("bookings").1 == bookings
 }
 
-test "a last line that's cut short anywhere is dropped, unless it only lacks its newline" {
+test "a last line that's cut short anywhere is refused, unless it only lacks its newline" {
   save("a")
   save("b")
   contents = io.read("bookings")
-  for missing in 1..=contents.size / 2 {
-    io.save("bookings", contents[..contents.size - missing])
-    save("c")
-    expect saved_ids() == if missing == 1 { "abc" } else { "ac" }
+  for missing in 2..contents.size / 2 {
+    bad = contents[..contents.size - missing]
+    io.save("bookings", bad)
+    expect Ledger.open("bookings") fails LedgerError(:damaged(2, _))
+    expect io.read("bookings") == bad
+  }
+
+  io.save("bookings", contents[..contents.size - 1])
+  save("c")
+  expect saved_ids() == "abc"
+}
+
+test "a last line with a zero anywhere in it is refused" {
+  save("a")
+  save("b")
+  contents = io.read("bookings")
+  for at in contents.size / 2..contents.size {
+    bad = concat([contents[..at], [u8(0)], contents[at + 1..]])
+    io.save("bookings", bad)
+    expect Ledger.open("bookings") fails LedgerError(:damaged(2, _))
+    expect io.read("bookings") == bad
   }
 }
 
-test "a last line with zeros in it is dropped" {
+test "zeros after the last booking are refused, however few or many" {
   save("a")
-  io.save("bookings", concat([io.read("bookings"), List.filled(40, u8(0)), each("", "800}\n")]))
-  save("b")
-  expect saved_ids() == "ab"
+  zeros = List.filled(each(1, 40, 4096), u8(0))
+  bad = concat([io.read("bookings"), zeros, each("", "\n", "800}\n")])
+  io.save("bookings", bad)
+  expect Ledger.open("bookings") fails LedgerError(:damaged(2, _))
+  expect io.read("bookings") == bad
 }
 
 test "other damage is refused, and the file is left alone" {
@@ -59,22 +78,11 @@ test "other damage is refused, and the file is left alone" {
   expect io.read_text("bookings") == bad
 }
 
-test "damage that runs over several bookings isn't taken for one torn line" {
+test "damage that runs over several bookings is refused too" {
   for id in ["a", "b", "c"] { save(id) }
   good = io.read("bookings")
   bad = each(List.filled(good.size, u8(0)), good.replace("\n", "\r"))
   io.save("bookings", bad)
   expect Ledger.open("bookings") fails LedgerError(:damaged(1, _))
   expect io.read("bookings") == bad
-}
-
-test "no record is shorter than min_record_bytes" {
-  shortest = Record {
-    offer: "00000000-0000-4000-8000-000000000000-1",
-    pilot: "p",
-    job: job("a", 1, 3, "c"),
-    rest_seconds: 0s,
-  }
-
-  expect json.encode(shortest).size == min_record_bytes
 }

@@ -504,6 +504,20 @@ fn delete_lines_as_asked(run: CommandResult) {
   }
 }
 
+// Dispatches after a run that may have torn the last line. If it's refused for that, this deletes
+// the line as a person would, and tries again. The caller checks that no confirmed job was lost.
+fn dispatch_after_failures(jobs: [Job]) -> CommandResult {
+  found = bookings_file()
+  run = dispatch(jobs)
+  if run.exit_code != 2 { return run }
+
+  whole = found[..found.trim_end().find_last('\n').map(at => at + 1) else 0]
+  last_line = whole.count(byte => byte == '\n') + 1
+  expect run.stderr.contains("line {last_line} of the bookings file") and bookings_file() == found
+  write_file("bookings.jsonl", whole)
+  dispatch(jobs)
+}
+
 test "with a flaky service and replies at the deadline, each ship is filled or reported" (
   delay: u8,
 ) {
@@ -526,7 +540,7 @@ test "whatever fails, nobody is double-booked, and no confirmed job is forgotten
     delete_lines_as_asked(simulate(() => dispatch(rival_tankers())))
 
     // The ships come in another order this time, so a forgotten booking would go to another pilot.
-    expect dispatch(rival_tankers().reversed()).exit_code == 1
+    expect dispatch_after_failures(rival_tankers().reversed()).exit_code == 1
     saved = read_file("bookings.jsonl") else ""
     expect confirmed_offers().size == 2 and saved.lines().size == 2
     expect confirmed_offers().all(id => saved.contains(id))
@@ -567,7 +581,7 @@ fn dispatch_through_failures(jobs: [Job]) {
   })
 
   sent = rivals + jobs
-  story = story_of(dispatch(sent).stdout).split_text(", ").list()
+  story = story_of(dispatch_after_failures(sent).stdout).split_text(", ").list()
 
   // The file has just what the pilots were told, and all that either run announced.
   saved = saved_bookings()
@@ -789,25 +803,15 @@ test "a last booking that lacks only its line break still stands" {
 }
 
 type Percent = Int where 0 <= it <= 100
-type Damage = removed | zeroed | breaks_removed | breaks_changed
+type Damage = cut_off | zeroed | breaks_removed | breaks_changed
 
 fn spoil(contents: [u8], damage: Damage) -> List<u8> {
   match damage {
-    :removed => []
+    :cut_off => []
     :zeroed => List.filled(contents.size, u8(0))
     :breaks_removed => contents.replace("\n", "")
     :breaks_changed => contents.replace("\n", "\r")
   }
-}
-
-// Damages a stretch of a file that has three bookings, and returns what's left.
-fn write_damaged_file(damage: Damage, from: Percent, length: Percent) -> List<u8> {
-  _ = dispatch([job("a", 1, 3), job("b", 1, 3), job("c", 1, 3)])
-  good = bookings_file()
-  (start, end) = (good.size * from / 100, good.size * min(from + length, 100) / 100)
-  bad = concat([good[..start], spoil(good[start..end], damage), good[end..]])
-  write_file("bookings.jsonl", bad)
-  bad
 }
 
 test "a damaged file is refused and left alone, unless every line that's left is a booking" (
@@ -816,14 +820,20 @@ test "a damaged file is refused and left alone, unless every line that's left is
   length: Percent,
 ) {
   in_harbor(() => {
-    bad = write_damaged_file(damage, from, length)
+    _ = dispatch([job("a", 1, 3), job("b", 1, 3), job("c", 1, 3)])
+    good = bookings_file()
+    start = good.size * from / 100
+    end = if damage is :cut_off { good.size } else { good.size * min(from + length, 100) / 100 }
+    bad = concat([good[..start], spoil(good[start..end], damage), good[end..]])
+    write_file("bookings.jsonl", bad)
+
     run = dispatch([])
     if run.exit_code == 2 {
       expect bookings_file() == bad and run.stdout == ""
     } else {
       expect bookings_file().starts_with(bad)
       expect story_of(run.stdout).count("confirmed") == saved_bookings().size
-      expect damage is :removed or saved_bookings().size == 3
+      expect damage is :cut_off or saved_bookings().size == 3
     }
   })
 }
