@@ -753,6 +753,32 @@ test "a longer rest period applies to new jobs, and old ones stand" {
   })
 }
 
+test "a booking whose pilot has left the roster or lost its class is in doubt, and still stands" {
+  in_harbor(() => {
+    _ = dispatch([job("a", 1, 3, "tanker")])
+    cy = `{"name": "cy", "classes": ["cargo", "tanker"]}`
+    (bob, reason) =
+      each(("", "not_on_roster"), (`{"name": "bob", "classes": ["cargo"]},`, "not_qualified"))
+    write_file("roster.json", "[{bob}{cy}]")
+
+    run = dispatch([job("a", 1, 3, "tanker")])
+    expect story_of(run.stdout) == "booking_in_doubt a bob {reason}, repeated a, confirmed a bob"
+    expect run.exit_code == 1 and pages() == "a bob confirmed"
+
+    doubt = json.decode<SavedBooking>(run.stdout.lines()[0])
+    expect saved_bookings() == [doubt]
+  })
+}
+
+test "a job that's over isn't in doubt, whatever has become of its pilot" {
+  in_harbor(() => {
+    _ = dispatch([job("a", 1, 3)])
+    write_file("roster.json", roster.replace("ann", "dee"))
+    wait(24h)
+    expect dispatch([]) == CommandResult {}
+  })
+}
+
 test "it doesn't start beside another dispatcher, or with bookings that conflict" {
   in_harbor(() => {
     first = start_dispatching([job("a", 1, 3)])
