@@ -779,6 +779,58 @@ test "a job that's over isn't in doubt, whatever has become of its pilot" {
   })
 }
 
+// What has become of a pilot by the next run. Names and classes are compared exactly.
+type Standing = as_before | gone | renamed | no_classes | other_class
+
+fn roster_entry(pilot: Str, standing: Standing) -> Pilot? {
+  match standing {
+    :as_before => Pilot { name: pilot, classes: ["cargo"] }
+    :gone => none
+    :renamed => Pilot { name: pilot.upper_ascii(), classes: ["cargo"] }
+    :no_classes => Pilot { name: pilot, classes: [] }
+    :other_class => Pilot { name: pilot, classes: ["Cargo", "tanker"] }
+  }
+}
+
+type Ending = input_ends | signal | signal_during_outage
+
+test "however a run ends, it exits 0 only if each unfinished job's pilot still fits" (
+  standings: [Standing; 3],
+  hours_later: Few,
+  ending: Ending,
+) {
+  in_harbor(() => {
+    // The next run finds each of these still to come, under way or over. Ann has two of them.
+    _ = dispatch([job("a", 1, 2), job("b", 1, 3), job("c", 2, 3), job("d", 10, 11)])
+    bookings = saved_bookings()
+    listed = [0, 1, 2].filter_map(at => roster_entry(pilots[at], standings[at]))
+    write_file("roster.json", json.encode(listed + [Pilot { name: "dee", classes: ["cargo"] }]))
+    wait(1h * hours_later)
+
+    if ending is :signal_during_outage { begin_outage(:everything_down) }
+    process = start_dispatching([])
+    wait(100ms)
+    if ending is :input_ends { process.close_input() } else { process.signal(:term) }
+    exit_code = process.wait_for_exit(1m)
+
+    doubts = bookings.filter(booking => Clock.now() < booking.job.end).filter_map(booking => {
+      about = "booking_in_doubt {booking.job.id} {booking.pilot}"
+      match standings[try pilots.find(booking.pilot)] {
+        :as_before => none
+        :gone | :renamed => "{about} not_on_roster"
+        :no_classes | :other_class => "{about} not_qualified"
+      }
+    })
+
+    story = story_of(process.stdout()).split_text(", ")
+    expect story.filter(line => line.starts_with("booking_in_doubt")).join(", ")
+      == doubts.join(", ")
+    expect exit_code
+      == if doubts.is_empty() and ending is not :signal_during_outage { 0 } else { 1 }
+    expect saved_bookings() == bookings
+  })
+}
+
 test "it doesn't start beside another dispatcher, or with bookings that conflict" {
   in_harbor(() => {
     first = start_dispatching([job("a", 1, 3)])
