@@ -7,8 +7,6 @@
 - **Is a ship's name the same if an accent is sent as a character of its own, or a space as a tab or
   a no-break space?** Taken as no, since only case and runs of spaces are ignored. Such names look
   alike, and get two pilots. The alternative is to ignore those differences too.
-- **Should a booking stand if its pilot has left the roster, or lost that class?** Taken as yes, and
-  it's confirmed again with no warning. The alternative is to report the ship.
 
 ## Rules that must always hold
 1. No pilot has two jobs that overlap, however late an acceptance comes.
@@ -23,6 +21,8 @@
 8. No search ends, and no offer closes, without an event that says how.
 9. These rules hold across a restart.
 10. Starting the dispatcher never removes anything from the bookings file.
+11. No run exits 0 with an unfinished job booked to a pilot who isn't on its roster or isn't
+    qualified for it.
 
 ## Other rules
 - A pilot has one open offer at most, and meanwhile isn't free for another, even one that's a week

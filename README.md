@@ -48,6 +48,7 @@ Each event is a line of JSON on standard output. Those in bold need a person.
 | `withdrawn` | The offer was taken back, because its search ended. |
 | **`unfilled`** | The ship has no pilot. `reason` is `nobody_qualified`, `nobody_free`, `nobody_accepted`, `too_late`, `not_saved` or `shutdown`. |
 | **`confirmation_failed`**, **`withdrawal_failed`** | The pilot may not have been told: the service refused the page, or it was still failing when the job should have started or the run ended. A booking still stands. |
+| **`booking_in_doubt`** | A saved job isn't over, and its `pilot` no longer fits: `reason` is `not_on_roster` or `not_qualified`. Each start reports it once. The booking still stands, and is confirmed again. |
 | `repeated` | The arrival is already booked or being searched for, and was ignored. |
 | **`clashed`** | The arrival was rejected, as `known` has its id, or its ship at an overlapping time. |
 | **`invalid`** | That `line` of the input isn't an arrival. |
@@ -75,8 +76,10 @@ stopped because its input, its output or the bookings file failed.
 - A pilot has one open offer at most, and so does a visit. A run never uses an offer's id twice.
 - A pilot is only booked for a ship that they're qualified for, with the run's rest period, and by a
   reply that accepts that very offer while it's open. A reply to one that has closed changes nothing.
-  The paging service is believed about who replied, and bookings from earlier runs are checked only
-  against the schedule's rules.
+  The paging service is believed about who replied.
+- Restoring a saved booking gives one `booking_in_doubt` event if its job isn't over and its pilot is
+  off the roster or isn't qualified for it, and otherwise none. That the run then exits with 1 is only
+  tested.
 - Accepting an open offer always books it, and can't stop the program. That pilot goes to the back of
   the rota, and the others keep their order.
 - After a decline, an expiry or an unreachable pilot, the search goes back to waiting.

@@ -39,6 +39,10 @@ pub type Desk {
   claim every method {
     if old @closes_at is not none { @closes_at is not none }
   }
+  // The need for a person is never forgotten.
+  claim every method {
+    if old @needs_attention { @needs_attention }
+  }
 
 pub fn Desk.new(take dispatcher: Dispatcher, take ledger: Ledger) -> Desk {
   Desk { dispatcher, ledger, next_poll: Clock.monotonic() }
@@ -51,11 +55,12 @@ pub spec fn Desk.is_searching(self) -> Bool { @dispatcher.is_searching() }
 pub fn Desk.restore(edit self, booking: Booking) {
   proved require not @is_searching()
 
-  if not @dispatcher.restore(booking) {
+  now = Clock.now()
+  if not @dispatcher.restore(booking, now) {
     fail error.other("the saved booking for {booking.job.id} conflicts with an earlier one")
   }
 
-  if Clock.now() < booking.job.end {
+  if now < booking.job.end {
     offer = Offer { offer: booking.offer, pilot: booking.pilot, job: booking.job }
     @outbox.post(Page { status: :confirmed, offer })
   }
@@ -257,6 +262,8 @@ fn Desk.abandon_unsaved(edit self, offer: Offer, problem: io.Error) {
 fn not_saved(job: Job) -> Event { :unfilled(Unfilled { reason: :not_saved, job }) }
 
 fn Desk.report(edit self, event: Event) {
+  claim if event is :booking_in_doubt(_) { @needs_attention }
+
   if events.needs_attention(event) { @needs_attention = true }
   printer.print(event.line(Clock.now()))
 }

@@ -6,7 +6,7 @@
 part dispatch_terms
 
 import json { Json }
-import ./events { Clash, Event, Offer, Repeat, Unfilled, UnfilledReason }
+import ./events { Clash, Doubt, DoubtReason, Event, Offer, Repeat, Unfilled, UnfilledReason }
 import ./jobs { Job, Name }
 import ./rota { Pilot, Rota }
 import ./schedule { Booking, Rest, Schedule, are_separate_visits, has_no_pilot, is_rested }
@@ -93,7 +93,7 @@ pub fn Dispatcher.new(rules: Rules, take rota: Rota, run_id: Str) -> Dispatcher 
 }
 
 // Takes a booking from an earlier run. Returns false if it conflicts with one that's been taken.
-pub fn Dispatcher.restore(edit self, booking: Booking) -> Bool {
+pub fn Dispatcher.restore(edit self, booking: Booking, now: Moment) -> Bool {
   // The booking could otherwise get in the way of an open offer.
   proved require not @is_searching()
   claim not @is_searching()
@@ -102,9 +102,31 @@ pub fn Dispatcher.restore(edit self, booking: Booking) -> Bool {
       and @rota.is_after_turn_of(booking.pilot, old @rota)
   }
 
+  // It's in doubt just if its job isn't over, and the roster doesn't qualify its pilot for it.
+  claim if result
+      and now < booking.job.end
+      and not is_qualified(old @rota.pilots, booking.pilot, booking.job) {
+    any reason: DoubtReason { @events == old @events + [in_doubt(booking, reason)] }
+  } else {
+    @events == old @events
+  }
+
   if not @schedule.book(booking) { return false }
+  if now < booking.job.end and @reason_to_doubt(booking) is some(reason) {
+    @events.push(in_doubt(booking, reason))
+  }
+
   @rota.send_to_back(booking.pilot)
   true
+}
+
+fn Dispatcher.reason_to_doubt(self, booking: Booking) -> DoubtReason? {
+  pilot = @rota.pilots.first_where(pilot => pilot.name == booking.pilot) else return :not_on_roster
+  if pilot.is_qualified_for(booking.job) { none } else { :not_qualified }
+}
+
+fn in_doubt(booking: Booking, reason: DoubtReason) -> Event {
+  :booking_in_doubt(Doubt { offer: booking.offer, pilot: booking.pilot, job: booking.job, reason })
 }
 
 // Returns what has happened since the last call.

@@ -24,6 +24,11 @@ pub type UnfilledReason =
   | not_saved  // A pilot accepted, but the booking couldn't be saved.
   | shutdown
 
+// A saved booking whose pilot doesn't fit this run's roster. It still stands.
+pub data Doubt { offer: Text, pilot: Name, job: Job, reason: DoubtReason }
+
+pub type DoubtReason = not_on_roster | not_qualified
+
 pub type Event =
   | invalid(InvalidLine)
   | repeated(Repeat)
@@ -38,15 +43,16 @@ pub type Event =
   | confirmation_failed(Offer)
   | withdrawal_failed(Offer)
   | unfilled(Unfilled)
+  | booking_in_doubt(Doubt)
 
 pub Event is Json { tag = :member("event") }
 
 // Whether a person has to step in after this event.
 pub table needs_attention(event: Event) -> Bool {
-  :invalid(_) or :clashed(_) or :unfilled(_)                      => true
-  :confirmation_failed(_) or :withdrawal_failed(_)                => true
-  :repeated(_) or :offered(_) or :booked(_) or :confirmed(_)      => false
-  :declined(_) or :expired(_) or :unreachable(_) or :withdrawn(_) => false
+  :invalid(_) or :clashed(_) or :unfilled(_) or :booking_in_doubt(_) => true
+  :confirmation_failed(_) or :withdrawal_failed(_)                   => true
+  :repeated(_) or :offered(_) or :booked(_) or :confirmed(_)         => false
+  :declined(_) or :expired(_) or :unreachable(_) or :withdrawn(_)    => false
 }
 
 data Line is Json { at: Moment, event: format.Flat<Event> }
