@@ -21,7 +21,8 @@ kill $!
 - **The bookings file** is made if it's missing. Give every run the same one.
 - **`--rest`** is the least time between two of a pilot's jobs, and is required.
 - **`--offer-time`** is how long a pilot has to reply, 5 minutes by default.
-- **Arrivals** come on standard input, a line each. `id` names one visit of a ship.
+- **Arrivals** come on standard input, a line each. `id` names one visit of a ship. Two ships'
+  names are the same if they differ only in case, or in the length of a run of spaces.
 
 A pilot who takes a job goes to the back of the rota. One who declines, doesn't reply or is passed
 over keeps their place. Each pilot is asked about a job once. When nobody is left, the ship is
@@ -63,8 +64,8 @@ stopped because its input, its output or the bookings file failed.
 **The schedule**
 - No pilot has overlapping jobs. A new booking leaves this run's rest period before and after each job
   that its pilot already has. A longer rest period from an earlier run isn't kept.
-- No visit is booked twice, and no ship has two pilots at the same time. A ship is known by its exact
-  name.
+- No visit is booked twice, and no ship has two pilots at the same time. Which names count as one
+  ship's is only tested.
 - A booking that keeps those rules is never refused.
 
 **Offers**

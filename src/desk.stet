@@ -217,7 +217,7 @@ fn Desk.carry_out(edit self, event: Event) {
   claim Desk.report(event: event) called
     or (event is :booked(offer) and Desk.abandon_unsaved(offer: offer) called)
     or (event is :repeated(repeat)
-      and @unsaved.has(repeat.job)
+      and @is_unsaved(repeat.job)
       and Desk.report(event: not_saved(repeat.job)) called)
 
   claim if (old self).has_no_search_if_closing() { @has_no_search_if_closing() }
@@ -239,7 +239,7 @@ fn Desk.carry_out(edit self, event: Event) {
     }
     :declined(offer) | :expired(offer) | :unreachable(offer) | :withdrawn(offer) =>
       @outbox.post(Page { status: :withdrawn, offer })
-    :repeated(repeat) if @unsaved.has(repeat.job) => return @report(not_saved(repeat.job))
+    :repeated(repeat) if @is_unsaved(repeat.job) => return @report(not_saved(repeat.job))
     else => {}
   }
 
@@ -258,6 +258,8 @@ fn Desk.abandon_unsaved(edit self, offer: Offer, problem: io.Error) {
   @unsaved.push(offer.job)
   @close_after_failure()
 }
+
+fn Desk.is_unsaved(self, job: Job) -> Bool { @unsaved.any(other => job.is_repeat_of(other)) }
 
 fn not_saved(job: Job) -> Event { :unfilled(Unfilled { reason: :not_saved, job }) }
 

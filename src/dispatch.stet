@@ -7,7 +7,7 @@ part dispatch_terms
 
 import json { Json }
 import ./events { Clash, Doubt, DoubtReason, Event, Offer, Repeat, Unfilled, UnfilledReason }
-import ./jobs { Job, Name }
+import ./jobs { Job, Name, ship_key }
 import ./rota { Pilot, Rota }
 import ./schedule { Booking, Rest, Schedule, are_separate_visits, has_no_pilot, is_rested }
 
@@ -16,8 +16,10 @@ pub data Rules { rest: Rest, offer_time: Duration }
 pub type Answer = accepted | declined
 pub data Reply is Json { offer: Text, answer: Answer }
 
-// `asked` has the pilots who've been offered the job.
-data Search { job: Job, asked: Set<Text> = Set() }
+// `asked` has the pilots who've been offered the job. The ship's key is kept because each arrival
+// is compared with every search.
+type Search { job: Job, ship: Text, asked: Set<Text> = Set() }
+  claim @ship == ship_key(@job.ship)
 
 // `deadline` is none until the paging service has taken the offer.
 data OpenOffer { id: Text, pilot: Name, search: Search, deadline: MonotonicTime? = none }
@@ -154,18 +156,24 @@ pub fn Dispatcher.arrive(edit self, job: Job) {
     identical(@waiting, old @waiting)
   }
 
-  known = @same_visit(job) else return @queue(Search { job })
+  search = Search { job, ship: ship_key(job.ship) }
+  known = @same_visit(search) else return @queue(search)
   @events.push(
-    if known == job { :repeated(Repeat { job }) } else { :clashed(Clash { job, known }) }
+    if job.is_repeat_of(known) { :repeated(Repeat { job }) } else { :clashed(Clash { job, known }) }
   )
 }
 
-fn Dispatcher.same_visit(self, job: Job) -> Job? {
-  claim (result is none) == @is_new_visit(job)
+fn Dispatcher.same_visit(self, search: Search) -> Job? {
+  claim (result is none) == @is_new_visit(search.job)
 
-  @schedule.same_visit(job)
-    else @open.first_where(offer => offer.search.job.is_same_visit(job))?.search.job
-    else @waiting.first_where(search => search.job.is_same_visit(job))?.job
+  @schedule.same_visit(search.job)
+    else @open.first_where(offer => offer.search.is_same_visit(search))?.search.job
+    else @waiting.first_where(other => other.is_same_visit(search))?.job
+}
+
+// Whether finding a pilot for each search would put two on one ship.
+fn Search.is_same_visit(self, other: Search) -> Bool {
+  @job.id == other.job.id or (@ship == other.ship and not @job.is_apart_from(other.job, 0s))
 }
 
 fn Dispatcher.queue(edit self, take search: Search) {

@@ -101,6 +101,19 @@ test "a visit that's booked, offered or waiting isn't searched for twice" {
   expect harbor.after_arrivals([Job { ..job(id, 2, 4), id: "new" }]) == "new clashed with {id}"
 }
 
+test "a ship that's booked, offered or waiting is known under another spelling, but its id isn't" {
+  var harbor = harbor()
+  _ = harbor.after_arrivals(["a a", "b b", "c c"].map(id => job(id, 1, 3, "tanker")))
+  expect harbor.after_reply(1, :accepted) == "a a booked for bob"
+
+  (id, ship) = each(("a a", "A  A"), ("b b", "B  B"), ("c c", "C  C"))
+  again = Job { ..job(id, 1, 3, "tanker"), ship }
+  expect harbor.after_arrivals([again]) == "{id} repeated"
+  expect harbor.after_arrivals([Job { ..again, id: ship }]) == "{ship} clashed with {id}"
+  expect harbor.after_arrivals([Job { ..again, class: "Tanker" }]) == "{id} clashed with {id}"
+  expect harbor.after_arrivals([Job { ..again, ship: "other" }]) == "{id} clashed with {id}"
+}
+
 test "an offer expires after its time with the pager, and a late acceptance is ignored" {
   var harbor = harbor()
   _ = harbor.after_arrivals([job("a", 1, 2)])

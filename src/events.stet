@@ -8,7 +8,7 @@ pub data Offer { offer: Text, pilot: Name, job: Job }
 
 pub data InvalidLine { line: Int, problem: Text }
 
-// An arrival that was ignored, because it's exactly one that's already booked or being offered.
+// An arrival that was ignored, because it repeats one that's already booked or being offered.
 pub data Repeat { job: Job }
 
 // An arrival that was rejected, because `known` has its id, or its ship at an overlapping time.

@@ -1,7 +1,8 @@
 // A job is the work of bringing one arriving ship into port.
 import json { Json }
+import unicode
 
-// Names are compared exactly, so stray spaces would turn one ship or pilot into two.
+// Names are compared exactly, but for ships', so stray spaces would turn one pilot into two.
 pub type Name = Text
   where not it.is_empty() and it == it.trim(), "can't be empty, or start or end with a space"
 
@@ -16,7 +17,14 @@ pub fn Job.is_apart_from(self, other: Job, gap: Duration) -> Bool {
   other.start - @end >= gap or @start - other.end >= gap
 }
 
-// Whether giving each job a pilot would put two on one ship.
-pub fn Job.is_same_visit(self, other: Job) -> Bool {
-  @id == other.id or (@ship == other.ship and not @is_apart_from(other, 0s))
+// Two names are one ship's if they have the same key, which ignores case and repeated spaces.
+pub fn ship_key(name: Name) -> Text {
+  // Folding leaves out the Turkish cases of i, so "Işık" wouldn't match "IŞIK".
+  folded = unicode.fold_full(name).replace("ı", "i").replace("i\u{307}", "i")
+  folded.split(' ').filter(word => not word.is_empty()).join(" ")
+}
+
+// Whether the jobs differ in nothing but how the ship's name is written.
+pub fn Job.is_repeat_of(self, other: Job) -> Bool {
+  Job { ..self, ship: other.ship } == other and ship_key(@ship) == ship_key(other.ship)
 }

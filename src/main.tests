@@ -205,6 +205,32 @@ test "a bad line is reported, and the rest are still dispatched" {
   })
 }
 
+fn visit(id: Str, ship: Str, from: Int, to: Int) -> Job { Job { ..job(id, from, to), ship } }
+
+test "a ship is the same however its name is capitalized or spaced, and keeps each spelling" {
+  in_harbor(() => {
+    (a, c) = (visit("a", "Nordic Star", 1, 3), visit("c", "NORDIC STAR", 3, 5))
+    process = start_dispatching([a])
+    wait(10s)
+    process.type_text(arrivals([
+      visit("b", "NORDIC  STAR", 2, 4),
+      visit("a", "nordic star", 1, 3),
+      c,
+    ]))
+    process.close_input()
+    expect process.wait_for_exit(10s) == 1
+    expect story_of(process.stdout())
+      == "offered a ann, booked a ann, confirmed a ann, clashed b, repeated a, "
+        + "offered c bob, booked c bob, confirmed c bob"
+
+    lines = process.stdout().lines()
+    expect lines[3].contains(`"job":{"id":"b","ship":"NORDIC  STAR"`)
+    expect lines[3].contains(`"known":{"id":"a","ship":"Nordic Star"`)
+    expect lines[4].contains(`"ship":"nordic star"`)
+    expect confirmed_jobs("bob") == [c] and saved_bookings().map(booking => booking.job) == [a, c]
+  })
+}
+
 test "it doesn't start without a sound rest period and roster" {
   in_harbor(() => {
     for options in ["", " --rest=-1h", " --rest 8", " --rest 8h --offer-time 0s"] {
@@ -745,6 +771,25 @@ test "bookings and the rota carry over to the next run" {
   })
 }
 
+test "the next run knows a ship in another case, but not without its accents" {
+  in_harbor(() => {
+    _ = dispatch([visit("a", "Göta", 1, 3)])
+    run = dispatch([visit("b", "GÖTA", 1, 3), visit("c", "Gota", 1, 3)])
+    expect story_of(run.stdout).starts_with("clashed b,") and run.exit_code == 1
+    expect pages() == "a ann confirmed, c bob confirmed"
+  })
+}
+
+test "it doesn't start with a file that has two pilots on one ship, under two spellings" {
+  in_harbor(() => {
+    _ = dispatch([visit("first", "Aurora", 1, 3), visit("second", "Borealis", 1, 3)])
+    bad = bookings_file().replace("Borealis", "AURORA")
+    write_file("bookings.jsonl", bad)
+    run = dispatch([])
+    expect run.exit_code == 2 and run.stderr.contains("second") and bookings_file() == bad
+  })
+}
+
 test "a longer rest period applies to new jobs, and old ones stand" {
   in_harbor(() => {
     _ = dispatch([job("a", 1, 2, "tanker"), job("b", 1, 2, "tanker"), job("c", 10, 11, "tanker")])
@@ -953,7 +998,7 @@ test "a ship whose booking couldn't be saved isn't called booked if it's sent ag
     // The withdrawal can't be paged, which keeps the dispatcher running.
     set_peer_behavior("pager", Behavior { path: "/offers", response: :status(500) })
     wait(10s)
-    process.type_text(arrivals([job("a", 1, 3)]))
+    process.type_text(arrivals([visit("a", each("a", "A"), 1, 3)]))
     expect process.wait_for_exit(1m) == 3
     expect story_of(process.stdout())
       == "offered a ann, withdrawn a ann, unfilled a not_saved, unfilled a not_saved, "
@@ -1004,7 +1049,7 @@ test "a ship is reported if the file has a booking whose offer was withdrawn" {
     )
     second = start_dispatching([])
     wait(5s)
-    second.type_text(arrivals([job("a", 1, 3)]))
+    second.type_text(arrivals([visit("a", each("a", "A"), 1, 3)]))
     second.close_input()
     expect second.wait_for_exit(5s) == 1 and second.stderr().contains("delete its line")
     expect story_of(second.stdout())

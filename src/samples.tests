@@ -8,3 +8,8 @@ pub fn hour(count: Int) -> Moment { Moment.from_seconds(1_803_891_600) + 1h * co
 pub fn job(id: Str, from: Int, to: Int, class: Str = "cargo") -> Job {
   Job { id, ship: id, class, start: hour(from), end: hour(to) }
 }
+
+// A name for the ship with this number. Each `spelling` is another way to write it.
+pub fn ship_name(number: Int, spelling: Int) -> Text {
+  "{["Göta", "GÖTA", "göta ", "GÖTA  "][spelling]} {number}"
+}

@@ -1,6 +1,6 @@
 // Who is booked for which job. Every booking goes through `Schedule.book`, and the claims on
 // `Schedule` are the rules that keep pilots and ships safe.
-import ./jobs { Job, Name }
+import ./jobs { Job, Name, ship_key }
 
 pub type Rest = Duration where it >= 0s, "can't be negative"
 
@@ -8,7 +8,7 @@ pub type Rest = Duration where it >= 0s, "can't be negative"
 // force then, so that a run with a longer one can still load the bookings of earlier runs.
 pub data Booking { offer: Text, pilot: Name, job: Job, rest: Rest }
 
-// The maps are indexes of `bookings`.
+// The maps are indexes of `bookings`. `by_ship` goes by `ship_key`.
 pub type Schedule {
   pub readonly bookings: List<Booking> = [],
   by_pilot: Map<Text, List<Job>> = Map(),
@@ -31,7 +31,7 @@ pub type Schedule {
   // The indexes leave nothing out.
   claim every booking in @bookings {
     listed(@by_pilot, booking.pilot).has(booking.job)
-      and listed(@by_ship, booking.job.ship).has(booking.job)
+      and listed(@by_ship, ship_key(booking.job.ship)).has(booking.job)
       and @by_id.has(booking.job.id)
   }
   // They have nothing else, so only a real booking can get in the way of another.
@@ -42,7 +42,7 @@ pub type Schedule {
   }
   claim every ship: Text {
     every job in listed(@by_ship, ship) {
-      any booking in @bookings { booking.job == job }
+      ship_key(job.ship) == ship and any booking in @bookings { booking.job == job }
     }
   }
   claim every id, job in @by_id {
@@ -65,7 +65,7 @@ pub spec fn has_no_pilot(bookings: [Booking], job: Job) -> Bool {
 }
 
 pub spec fn are_separate_visits(a: Job, b: Job) -> Bool {
-  a.id != b.id and (a.ship != b.ship or a.end <= b.start or b.end <= a.start)
+  a.id != b.id and (ship_key(a.ship) != ship_key(b.ship) or a.end <= b.start or b.end <= a.start)
 }
 
 // At no moment is a pilot on two ships, or a ship in the hands of two pilots.
@@ -75,7 +75,7 @@ pub proof fn nobody_is_double_booked(schedule: Schedule, first: Size, second: Si
   spec a = schedule.bookings[first]
   spec b = schedule.bookings[second]
   claim if a.job.start <= at < a.job.end and b.job.start <= at < b.job.end {
-    a.pilot != b.pilot and a.job.ship != b.job.ship
+    a.pilot != b.pilot and ship_key(a.job.ship) != ship_key(b.job.ship)
   }
 }
 
@@ -98,7 +98,7 @@ pub fn Schedule.same_visit(self, job: Job) -> Job? {
   }
 
   if @by_id.get(job.id) is some(booked) { return booked }
-  listed(@by_ship, job.ship).first_where(booked => booked.is_same_visit(job))
+  listed(@by_ship, ship_key(job.ship)).first_where(booked => not booked.is_apart_from(job, 0s))
 }
 
 // Returns false if the booking would break a rule.
@@ -116,7 +116,7 @@ pub fn Schedule.book(edit self, booking: Booking) -> Bool {
 
   @bookings.push(booking)
   @by_pilot.get_or_insert(booking.pilot, []).push(job)
-  @by_ship.get_or_insert(job.ship, []).push(job)
+  @by_ship.get_or_insert(ship_key(job.ship), []).push(job)
   @by_id[job.id] = job
   true
 }

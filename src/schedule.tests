@@ -1,4 +1,4 @@
-import ./samples { job }
+import ./samples { job, ship_name }
 
 fn booking(pilot: Str, job: Job, rest: Rest = 8h) -> Booking {
   Booking { offer: "offer", pilot, job, rest }
@@ -37,7 +37,7 @@ test "a ship gets one pilot for a visit, and can visit again" {
 
 type Few = Int where 0 <= it <= 3
 type Hour = Int where 0 <= it <= 12
-data Attempt { pilot: Few, id: Hour, ship: Few, from: Hour, extra_hours: Few }
+data Attempt { pilot: Few, id: Hour, ship: Few, spelling: Few, from: Hour, extra_hours: Few }
 
 // This counts hours, so it would catch a slip in the way that the claims compare times.
 test "a booking is refused only if it breaks a rule" (attempts: List<Attempt>, rest: Few) {
@@ -52,7 +52,8 @@ test "a booking is refused only if it breaks a rule" (attempts: List<Attempt>, r
       }
     }
 
-    wanted = Job { ..job("{attempt.id}", attempt.from, to), ship: "{attempt.ship}" }
+    ship = ship_name(attempt.ship, attempt.spelling)
+    wanted = Job { ..job("{attempt.id}", attempt.from, to), ship }
     expect schedule.book(booking("{attempt.pilot}", wanted, 1h * rest)) == is_allowed
     if not is_allowed { continue }
 
