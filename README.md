@@ -100,7 +100,8 @@ stopped because its input, its output or the bookings file failed.
 - Nowhere in the program is a confirmation queued unless that offer's save has succeeded, or the
   booking was in the file at the start. Only pages that were queued are handed on to be sent.
 - A save succeeds only once it has added a line that holds that booking, and synced it. The file is
-  synced at the start too, and nothing but opening it and saving to it changes a file.
+  synced at the start too, and nothing but opening it, ending its last line and saving to it changes
+  a file.
 - Such a line is parsed back to the same booking. That every booking that was parsed is restored is
   only tested.
 - The program only ever cuts the file after a failed save, to take that line back. That a start leaves

@@ -50,9 +50,20 @@ pub fn Desk.new(take dispatcher: Dispatcher, take ledger: Ledger) -> Desk {
 
 pub spec fn Desk.is_searching(self) -> Bool { @dispatcher.is_searching() }
 
-// Takes a saved booking. Its run may have ended before the pilot was told, so if the job isn't over
-// it's confirmed again, which the paging service ignores if it's a repeat.
-pub fn Desk.restore(edit self, booking: Booking) {
+// Takes the saved bookings, and readies the file for more once they've all been accepted.
+pub fn Desk.restore_all(edit self, bookings: [Booking]) {
+  proved require not @is_searching()
+  claim if succeeds {
+    every booking in bookings { Desk.restore(booking: booking) returned _ }
+  }
+
+  for booking in bookings { @restore(booking) }
+  @ledger.end_last_line()
+}
+
+// The booking's run may have ended before the pilot was told, so if the job isn't over it's
+// confirmed again, which the paging service ignores if it's a repeat.
+fn Desk.restore(edit self, booking: Booking) {
   proved require not @is_searching()
 
   now = Clock.now()

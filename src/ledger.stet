@@ -8,7 +8,7 @@ import ./printer
 import ./schedule { Booking, Rest }
 
 // It holds the file's lock, so two dispatchers can't book the same pilots.
-pub type Ledger { log: io.Appender, failure: io.Error? = none }
+pub type Ledger { log: io.Appender, lacks_line_break: Bool, failure: io.Error? = none }
 
 data Record { offer: Text, pilot: Name, job: Job, rest_seconds: time.Seconds }
   where rest_seconds >= 0s, "the rest can't be negative"
@@ -29,7 +29,8 @@ pub LedgerError is Shown {
   }
 }
 
-// Creates the file if it's missing, and returns the bookings that it has.
+// Creates the file if it's missing, and returns the bookings that it has. It writes nothing, so a
+// file that's then refused is left as it was.
 pub fn Ledger.open(path: Path) -> (Ledger, List<Booking>) {
   // What it returns is on the disk.
   claim if succeeds {
@@ -42,11 +43,19 @@ pub fn Ledger.open(path: Path) -> (Ledger, List<Booking>) {
 
   contents = log.file.read_all()
   bookings = parse(contents)
-  if not contents.is_empty() and not contents.ends_with("\n") { log.add("\n") }
+  lacks_line_break = not contents.is_empty() and not contents.ends_with("\n")
 
   // The last run may have been killed before it synced, and this run will confirm what it wrote.
   log.sync()
-  (Ledger { log }, bookings)
+  (Ledger { log, lacks_line_break }, bookings)
+}
+
+// Call this before the first save, or that would share a line with the last booking.
+pub fn Ledger.end_last_line(edit self) {
+  if not @lacks_line_break { return }
+  @log.add("\n")
+  @log.sync()
+  @lacks_line_break = false
 }
 
 // The booking is on the disk if this succeeds.

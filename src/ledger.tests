@@ -7,6 +7,7 @@ with LogLines = printer.new()
 
 fn save(id: Str) {
   var (ledger, _) = Ledger.open("bookings")
+  ledger.end_last_line()
   ledger.save(Offer { offer: "run-{id}", pilot: "ann", job: job(id, 1, 3) }, 8h)
 }
 

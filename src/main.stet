@@ -46,7 +46,10 @@ claim never uses Pager.send except [courier.run]
 claim never uses Dispatcher.take_events except [Desk.carry_out_events]
 
 // Only the ledger changes a file.
-claim never uses files except [files.read, Ledger.open, Ledger.save]
+claim never uses files except [files.read, Ledger.open, Ledger.end_last_line, Ledger.save]
+
+// Only a file that has been accepted, and that ends with a whole line, is saved to.
+claim before Ledger.save(_, _, _) { Ledger.end_last_line returned _ }
 
 // Nothing is ever cut from the bookings file but the line of a save that has just failed.
 claim never uses io.Appender.cut_to except [Ledger.take_back]
@@ -70,7 +73,7 @@ fn set_up(options: Options) -> (Desk, Pager) {
   rules = Rules { rest: options.rest, offer_time: options.offer_time }
   (ledger, bookings) = Ledger.open(options.bookings.path())
   var desk = Desk(Dispatcher(rules, rota, "{uuid.v4(Random.bytes(16))}"), ledger)
-  for booking in bookings { desk.restore(booking) }
+  desk.restore_all(bookings)
   (desk, pager)
 }
 

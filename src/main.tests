@@ -783,7 +783,8 @@ test "the next run knows a ship in another case, but not without its accents" {
 test "it doesn't start with a file that has two pilots on one ship, under two spellings" {
   in_harbor(() => {
     _ = dispatch([visit("first", "Aurora", 1, 3), visit("second", "Borealis", 1, 3)])
-    bad = bookings_file().replace("Borealis", "AURORA")
+    respelled = bookings_file().replace("Borealis", "AURORA")
+    bad = respelled[..respelled.size - each(0, 1)]  // Not even a missing line break is mended.
     write_file("bookings.jsonl", bad)
     run = dispatch([])
     expect run.exit_code == 2 and run.stderr.contains("second") and bookings_file() == bad
