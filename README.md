@@ -48,7 +48,7 @@ Each event is a line of JSON on standard output. Those in bold need a person.
 | `confirmed` | The paging service has the page that tells the pilot so. |
 | `withdrawn` | The offer was taken back, because its search ended. |
 | **`unfilled`** | The ship has no pilot. `reason` is `nobody_qualified`, `nobody_free`, `nobody_accepted`, `too_late`, `not_saved` or `shutdown`. |
-| **`confirmation_failed`**, **`withdrawal_failed`** | The pilot may not have been told: the service refused the page, or it was still failing when the job should have started or the run ended. A booking still stands. |
+| **`confirmation_failed`**, **`withdrawal_failed`** | The pilot may not have been told: the service refused the page, or it was still failing when the job should have started or the run ended. A confirmation is also reported once it has been failing for 5 minutes, and `confirmed` may still follow. A booking still stands. |
 | **`booking_in_doubt`** | A saved job isn't over, and its `pilot` no longer fits: `reason` is `not_on_roster` or `not_qualified`. Each start reports it once. The booking still stands, and is confirmed again. |
 | `repeated` | The arrival is already booked or being searched for, and was ignored. |
 | **`clashed`** | The arrival was rejected, as `known` has its id, or its ship at an overlapping time. |

@@ -15,6 +15,9 @@ import ./schedule { Booking }
 // How often replies are fetched, and the longest that the loop goes without looking at the time.
 const tick = 1s
 
+// How long a confirmation may keep failing before a person is told.
+const confirmation_patience = 5m
+
 // How long the last pages are retried for, once the desk is closing.
 const closing_time = 30s
 
@@ -73,7 +76,7 @@ fn Desk.restore(edit self, booking: Booking) {
 
   if now < booking.job.end {
     offer = Offer { offer: booking.offer, pilot: booking.pilot, job: booking.job }
-    @outbox.post(Page { status: :confirmed, offer })
+    @post(Page { status: :confirmed, offer })
   }
 }
 
@@ -189,10 +192,15 @@ fn Desk.hear_attempt(edit self, page: Page, delivery: Delivery) {
       @give_up_on(page)
       if page.status is :confirmed and delivery is :overruled { @disown(page.offer) }
     }
-    // The retries go on, but a person has to know by the time that the pilot is due on board.
-    :will_retry => if page.offer.job.start <= Clock.now() { @report_untold(page) }
+    :will_retry(waited) => if needs_warning(page, waited, Clock.now()) { @report_untold(page) }
     :replaced => {}
   }
+}
+
+// A failed page is retried, but a person has to know by the time that the pilot is due on board.
+// For a confirmation, they have to know while there's still time to phone the pilot.
+fn needs_warning(page: Page, waited: Duration, now: Moment) -> Bool {
+  page.offer.job.start <= now or (page.status is :confirmed and waited >= confirmation_patience)
 }
 
 // An earlier run withdrew this offer when its save failed, but couldn't take its line back. The
@@ -243,13 +251,13 @@ fn Desk.carry_out(edit self, event: Event) {
   }
 
   match event {
-    :offered(offer) => @outbox.post(Page { status: :open, offer })
+    :offered(offer) => @post(Page { status: :open, offer })
     :booked(offer) => {
       @ledger.save(offer, @dispatcher.rules.rest) catch e { return @abandon_unsaved(offer, e) }
-      @outbox.post(Page { status: :confirmed, offer })
+      @post(Page { status: :confirmed, offer })
     }
     :declined(offer) | :expired(offer) | :unreachable(offer) | :withdrawn(offer) =>
-      @outbox.post(Page { status: :withdrawn, offer })
+      @post(Page { status: :withdrawn, offer })
     :repeated(repeat) if @is_unsaved(repeat.job) => return @report(not_saved(repeat.job))
     else => {}
   }
@@ -263,7 +271,7 @@ fn Desk.abandon_unsaved(edit self, offer: Offer, problem: io.Error) {
   claim Desk.report(event: not_saved(offer.job)) called
 
   printer.log("callout: can't save a booking: {problem}")
-  @outbox.post(Page { status: :withdrawn, offer })
+  @post(Page { status: :withdrawn, offer })
   @report(:withdrawn(offer))
   @report(not_saved(offer.job))
   @unsaved.push(offer.job)
@@ -273,6 +281,8 @@ fn Desk.abandon_unsaved(edit self, offer: Offer, problem: io.Error) {
 fn Desk.is_unsaved(self, job: Job) -> Bool { @unsaved.any(other => job.is_repeat_of(other)) }
 
 fn not_saved(job: Job) -> Event { :unfilled(Unfilled { reason: :not_saved, job }) }
+
+fn Desk.post(edit self, page: Page) { @outbox.post(page, Clock.monotonic()) }
 
 fn Desk.report(edit self, event: Event) {
   claim if event is :booking_in_doubt(_) { @needs_attention }

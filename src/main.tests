@@ -511,6 +511,72 @@ test "a confirmation that's still failing when its job should start is reported 
   })
 }
 
+test "a confirmation is reported once it has been failing for 5 minutes, once, and still retried" {
+  in_harbor(() => {
+    process = start_dispatching([])
+    wait(10m)  // This doesn't count toward the 5 minutes.
+    process.type_text(arrivals([job("a", 1, 3)]))
+    if each(true, false) { process.close_input() }
+    wait(1s)
+    response: scenarios.PeerResponse = each(:status(503), :stall)
+    set_peer_behavior("pager", Behavior { path: "/offers", response })
+
+    // The booking comes 2 s from now.
+    wait(5m + 1s)
+    expect story_of(process.stdout()) == "offered a ann, booked a ann"
+    wait(30s)
+    reported = "offered a ann, booked a ann, confirmation_failed a ann"
+    expect story_of(process.stdout()) == reported
+
+    wait(15m)
+    set_peer_behavior("pager", Behavior { path: "/offers" })
+    process.close_input()
+    expect process.wait_for_exit(1m) == 1
+    expect story_of(process.stdout()) == "{reported}, confirmed a ann"
+  })
+}
+
+test "a confirmation that fails for 4 minutes needs nobody" {
+  in_harbor(() => {
+    process = start_dispatching([job("a", 1, 3)])
+    process.close_input()
+    wait(1s)
+    set_peer_behavior("pager", Behavior { path: "/offers", response: :status(503) })
+    wait(4m)
+    set_peer_behavior("pager", Behavior { path: "/offers" })
+    expect process.wait_for_exit(1m) == 0
+    expect story_of(process.stdout()) == "offered a ann, booked a ann, confirmed a ann"
+  })
+}
+
+test "a saved booking's 5 minutes begin when this run starts" {
+  in_harbor(() => {
+    _ = dispatch([job("a", 1, 3)])
+    wait(10m)
+    begin_outage(each(Outage.all))
+    process = start_dispatching([])
+    wait(5m - 1s)
+    expect process.stdout() == ""
+    wait(30s)
+    expect story_of(process.stdout()) == "confirmation_failed a ann"
+  })
+}
+
+test "a withdrawal that keeps failing isn't reported before its job should start" {
+  in_harbor(() => {
+    Peers.habits["bob"] = :declines(2s)
+    write_file("roster.json", `[{"name": "bob", "classes": ["cargo"]}]`)
+    process = start_dispatching([Job { ..job("a", 1, 3), start: Clock.now() + 10m }])
+    wait(1s)
+    begin_outage(:pages_fail)
+    wait(9m)
+    declined = "offered a bob, declined a bob, unfilled a nobody_accepted"
+    expect story_of(process.stdout()) == declined
+    wait(2m)
+    expect story_of(process.stdout()) == "{declined}, withdrawal_failed a bob"
+  })
+}
+
 // There are two tanker pilots, so only two of these can be filled.
 fn rival_tankers() -> List<Job> {
   [job("a", 1, 3, "tanker"), job("b", 2, 4, "tanker"), job("c", 10, 12, "tanker")]

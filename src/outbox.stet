@@ -8,7 +8,14 @@ pub const max_in_flight = 16
 // pilot's broken pager can't hold up a ship. Other pages are retried without limit.
 const max_strikes = 8
 
-data Entry { page: Page, state: State = :new, failures: Int = 0, strikes: Int = 0 }
+data Entry {
+  page: Page,
+  posted_at: MonotonicTime,
+  state: State = :new,
+  failures: Int = 0,
+  strikes: Int = 0,
+}
+
 type State = new | in_flight | retry_at(MonotonicTime)
 
 // `entries` are in the order that they're tried in. `in_flight` also counts attempts at pages that
@@ -31,14 +38,14 @@ pub fn retry_delay(failures: Int) -> Duration { backoff.delay_after(failures, 1s
 pub fn Outbox.pages(self) -> List<Page> { @entries.map(entry => entry.page) }
 
 // Replaces any page about the same offer, so an offer that has closed is no longer sent.
-pub fn Outbox.post(edit self, page: Page) {
+pub fn Outbox.post(edit self, page: Page, now: MonotonicTime) {
   claim every other: Page {
     @holds(other)
       == (other == page or ((old self).holds(other) and other.offer.offer != page.offer.offer))
   }
 
   @entries.retain(entry => entry.page.offer.offer != page.offer.offer)
-  @queue(Entry { page })
+  @queue(Entry { page, posted_at: now })
 }
 
 // Pages that have failed less go first, so those that hang can't keep every call to themselves.
@@ -77,7 +84,8 @@ fn Entry.is_due(self, now: MonotonicTime) -> Bool {
   }
 }
 
-pub type Outcome = delivered | undeliverable | will_retry | replaced
+// `waited` is the time since the page was posted.
+pub type Outcome = delivered | undeliverable | will_retry(waited: Duration) | replaced
 
 pub fn Outbox.record(
   edit self,
@@ -111,6 +119,7 @@ pub fn Outbox.record(
   if entry.strikes == max_strikes { return :undeliverable }
 
   entry.state = :retry_at(now + retry_delay(entry.failures))
+  waited = now - entry.posted_at
   @queue(entry)
-  :will_retry
+  :will_retry(waited)
 }
