@@ -65,6 +65,7 @@ pub spec fn has_no_pilot(bookings: [Booking], job: Job) -> Bool {
 }
 
 pub spec fn are_separate_visits(a: Job, b: Job) -> Bool {
+  opaque  // Most proofs don't need to look at `ship_key`, and get lost if they do.
   a.id != b.id and (ship_key(a.ship) != ship_key(b.ship) or a.end <= b.start or b.end <= a.start)
 }
 
