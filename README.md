@@ -102,10 +102,10 @@ stopped because its input, its output or the bookings file failed.
 - A save succeeds only once it has added a line that holds that booking, and synced it. The file is
   synced at the start too, and nothing but opening it, ending its last line and saving to it changes
   a file.
-- Such a line is parsed back to the same booking. That every booking that was parsed is restored is
-  only tested.
-- The program only ever cuts the file after a failed save, to take that line back. That a start leaves
-  a damaged file alone, and removes nothing even if the disk fails, is only tested.
+- Such a line is parsed back to the same booking, and the file only opens with a booking for every
+  line that isn't blank. That all of those are then restored is only tested.
+- A start only opens, reads, syncs and adds to the file. That a refused file is left as it was, and
+  that a start removes nothing even if the disk fails, are only tested.
 
 ### Checked at run time
 

@@ -32,6 +32,16 @@ pub LedgerError is Shown {
 // Creates the file if it's missing, and returns the bookings that it has. It writes nothing, so a
 // file that's then refused is left as it was.
 pub fn Ledger.open(path: Path) -> (Ledger, List<Booking>) {
+  claim never uses files except [files.read, io.open_appender, io.Appender.sync]
+
+  // No line is passed over, even a damaged last one: it returns a booking for each that isn't
+  // blank.
+  claim if succeeds {
+    any io.File.read_all(_, _) returned contents {
+      result.1.size == contents.parts('\n').count(line => not line.trim().is_empty())
+    }
+  }
+
   // What it returns is on the disk.
   claim if succeeds {
     io.Appender.sync returned _ and result.0.log.synced_size == result.0.log.size
@@ -52,6 +62,8 @@ pub fn Ledger.open(path: Path) -> (Ledger, List<Booking>) {
 
 // Call this before the first save, or that would share a line with the last booking.
 pub fn Ledger.end_last_line(edit self) {
+  claim never uses files except [io.Appender.add, io.Appender.sync]
+
   if not @lacks_line_break { return }
   @log.add("\n")
   @log.sync()
@@ -115,11 +127,16 @@ fn parse(contents: [u8]) -> List<Booking> {
     every line in contents.parts('\n') { is_read_into(result, line) }
   }
 
+  claim if succeeds {
+    result.size == contents.parts('\n').count(line => not line.trim().is_empty())
+  }
+
   var bookings = List<Booking>(), line_number = 0
   spec lines = contents.parts('\n')
   for line in contents.split('\n') {
     invariant 0 <= line_number <= lines.size and _rest.remaining() == lines[line_number..]
     invariant every done in lines[..line_number] { is_read_into(bookings, done) }
+    invariant bookings.size == lines[..line_number].count(done => not done.trim().is_empty())
 
     line_number += 1
     if line.trim().is_empty() { continue }
