@@ -114,10 +114,10 @@ the schedule's rules at the start.
 
 ### Only tested
 
-Besides what's named above: which waiting ship or page goes first, that no pilot is asked twice in a search,
-which `reason` is given, when deadlines and retries fall, signals, exit codes, reading the input, the
-queues between tasks, the HTTP calls, that a stalled reader stops nothing, and that two runs' offer
-ids differ.
+Besides what's named above: which waiting ship or page goes first, that no pilot is asked twice in a
+search, which `reason` is given, whether an arrival is `repeated` or `clashed`, when deadlines and
+retries fall, signals, exit codes, reading the input, the queues between tasks, the HTTP calls, that a
+stalled reader stops nothing, and that two runs' offer ids differ.
 
 The whole command runs against a fake paging service through outages, lost replies, disk errors,
 crashes and power cuts, with generated ships and pilots who take several jobs. It's also shut down at

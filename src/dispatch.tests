@@ -1,4 +1,4 @@
-import ./samples { hour, job }
+import ./samples { hour, job, ship_name }
 
 // Offers are numbered from "run-1".
 fn harbor(rest: Rest = 8h) -> Dispatcher {
@@ -171,7 +171,7 @@ type Hour = Int where 0 <= it <= 15
 
 // A number picks an offer, counting back from the latest, whether or not it's still open.
 type Step =
-  | arrive(id: Hour, ship: Few, from: Hour, extra_hours: Few, is_tanker: Bool)
+  | arrive(id: Hour, ship: Few, spelling: Few, from: Hour, extra_hours: Few, is_tanker: Bool)
   | reply(Few, Answer)
   | expire(Few)
   | fail_to_page(Few)
@@ -210,13 +210,28 @@ fn Auditor.settle(edit self, job: Job) {
   _ = @unsettled.remove(@unsettled.find(job) else panic("each arrival is settled once"))
 }
 
+// Leaves just the ship's number, which is the same in every spelling.
+fn unspelled(job: Job) -> Job { Job { ..job, ship: job.ship.last_bytes(1) } }
+
+fn are_one_visit(a: Job, b: Job) -> Bool {
+  a.id == b.id or (unspelled(a).ship == unspelled(b).ship and a.start < b.end and b.start < a.end)
+}
+
 fn Auditor.see(edit self, event: Event) {
   match event {
-    :repeated(repeat) => @settle(repeat.job)
-    :clashed(clash) => @settle(clash.job)
+    :repeated(repeat) => {
+      @settle(repeat.job)
+      known = @unsettled + @booked.map(offer => offer.job)
+      expect known.map(unspelled).has(unspelled(repeat.job))
+    }
+    :clashed(clash) => {
+      @settle(clash.job)
+      expect are_one_visit(clash.job, clash.known)
+        and unspelled(clash.job) != unspelled(clash.known)
+    }
     :offered(offer) => {
       expect @next_in_turn(offer.job) == offer.pilot and @now < offer.job.start
-      expect @open.all(other => other.job.id != offer.job.id)
+      expect not (@open + @booked).any(other => are_one_visit(other.job, offer.job))
       @open.push(offer)
       @asked.push((offer.pilot, offer.job))
     }
@@ -243,9 +258,13 @@ test "offers follow the rota, and each arrival is settled once" (steps: List<Ste
   for step in steps {
     latest = harbor.offers_made
     match step {
-      :arrive(id, ship, from, extra_hours, is_tanker) => {
+      :arrive(id, ship, spelling, from, extra_hours, is_tanker) => {
         class = if is_tanker { "tanker" } else { "cargo" }
-        arrival = Job { ..job("{id}", from + 1, from + 2 + extra_hours, class), ship: "{ship}" }
+        arrival = Job {
+          ..job("{id}", from + 1, from + 2 + extra_hours, class),
+          ship: ship_name(ship, spelling),
+        }
+
         auditor.unsettled.push(arrival)
         harbor.arrive(arrival)
       }

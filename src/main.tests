@@ -4,6 +4,7 @@ import server/scenarios {
   start_command, Behavior, set_peer_behavior, read_file, read_file_bytes, set_disk_fault, wait,
   set_peer, write_file,
 }
+import unicode
 import ./samples { job }
 
 with scenarios
@@ -68,9 +69,14 @@ fn FakePager.check_confirmation(self, id: Str, pilot: Str, job: Job) {
   for _, other in @offers {
     if other.status != "confirmed" { continue }
     expect other.job.ship != job.ship
+    expect in_capitals(other.job.ship) != in_capitals(job.ship)
+      or other.job.end <= job.start
+      or job.end <= other.job.start
     expect other.pilot != pilot or leaves_rest(other.job, job)
   }
 }
+
+fn in_capitals(ship: Str) -> Text { unicode.upper(ship).words().list().join(" ") }
 
 fn leaves_rest(a: Job, b: Job) -> Bool { a.end + 8h <= b.start or b.end + 8h <= a.start }
 
