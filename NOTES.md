@@ -50,7 +50,8 @@
   this run queued it, or once its job should have started if that's sooner. A withdrawal is reported
   if it fails once its job should have started. Each is reported just once, and is still retried, so
   `confirmed` may follow.
-- After the input ends, a confirmation is retried until its job is over.
+- After the input ends, a confirmation is retried until its job is over. If the dispatcher is down
+  from the booking until then, nothing reports that the pilot wasn't told.
 - At shutdown, the last pages are retried for 30 s. A second signal cuts that to 2 s.
 - If standard output fails, the dispatcher shuts down, and the remaining events go to standard error.
   If the reader of either only stalls, dispatching goes on, and the exit waits until all has been

@@ -104,8 +104,8 @@ stopped because its input, its output or the bookings file failed.
   a file.
 - Such a line is parsed back to the same booking, and the file only opens with a booking for every
   line that isn't blank. That all of those are then restored is only tested.
-- A start only opens, reads, syncs and adds to the file. That a refused file is left as it was, and
-  that a start removes nothing even if the disk fails, are only tested.
+- Opening the file and ending its last line can only read it, sync it and add to it. That a refused
+  file is left as it was, and that a start removes nothing even if the disk fails, are only tested.
 
 ### Checked at run time
 

@@ -236,7 +236,7 @@ fn Desk.carry_out(edit self, event: Event) {
   claim Desk.report(event: event) called
     or (event is :booked(offer) and Desk.abandon_unsaved(offer: offer) called)
     or (event is :repeated(repeat)
-      and @is_unsaved(repeat.job)
+      and @unsaved.any(job => repeat.job.is_repeat_of(job))
       and Desk.report(event: not_saved(repeat.job)) called)
 
   claim if (old self).has_no_search_if_closing() { @has_no_search_if_closing() }

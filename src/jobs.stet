@@ -2,7 +2,7 @@
 import json { Json }
 import unicode
 
-// Names are compared exactly, but for ships', so stray spaces would turn one pilot into two.
+// Any name but a ship's is compared exactly, so stray spaces would turn one pilot into two.
 pub type Name = Text
   where not it.is_empty() and it == it.trim(), "can't be empty, or start or end with a space"
 
@@ -26,5 +26,10 @@ pub fn ship_key(name: Name) -> Text {
 
 // Whether the jobs differ in nothing but how the ship's name is written.
 pub fn Job.is_repeat_of(self, other: Job) -> Bool {
+  claim if result {
+    (@id, @class, @start, @end) == (other.id, other.class, other.start, other.end)
+      and ship_key(@ship) == ship_key(other.ship)
+  }
+
   Job { ..self, ship: other.ship } == other and ship_key(@ship) == ship_key(other.ship)
 }
