@@ -212,6 +212,10 @@ fn Desk.disown(edit self, offer: Offer) {
 }
 
 fn Desk.give_up_on(edit self, page: Page) {
+  claim if not (old self).is_searching() {
+    not @is_searching() and @dispatcher.events == old @dispatcher.events
+  }
+
   if page.status is :open {
     @dispatcher.skip_unreachable(page.offer.offer)
   } else {

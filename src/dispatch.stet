@@ -307,6 +307,8 @@ pub fn Dispatcher.start_clock(edit self, id: Str, now: MonotonicTime) {
 
 // Passes over a pilot whom the paging service can't page.
 pub fn Dispatcher.skip_unreachable(edit self, id: Str) {
+  claim if old @open.is_empty() { identical(self, old self) }
+
   // The search goes on.
   claim every offer in old @open {
     if offer.id == id { @is_waiting(offer.search) }
