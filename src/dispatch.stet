@@ -479,6 +479,21 @@ fn Dispatcher.end_searches(edit self, reason: UnfilledReason, is_over: fn(Job) -
 
   withdrawn = take_where(edit @open, offer => is_over(offer.search.job))
   ended = take_where(edit @waiting, search => is_over(search.job))
+
+  // What was taken out makes up the difference. The proof is slow without these two steps.
+  prove every job: Job {
+    (old self).arrivals_of(job)
+      == @arrivals_of(job)
+        + withdrawn.count(each => each.search.job == job)
+        + ended.count(each => each.job == job)
+  }
+
+  // The same goes for the offers.
+  prove every other: Offer {
+    (old self).unannounced(other)
+      == @unannounced(other) + withdrawn.count(each => each.summary() == other)
+  }
+
   spec before = self
   for at, offer in withdrawn {
     invariant before.events.is_prefix_of(@events)
