@@ -1,12 +1,12 @@
 # Notes
 
 ## Open questions
-- **Are the Turkish `ı` and `İ` cases of `i`?** Taken as yes, or `Işık` and `IŞIK` would get two
-  pilots. So `Sıla` and `Sila` are one ship too, as both are `SILA` in capitals. The alternative is
-  Unicode's default, which keeps them apart.
-- **Is a ship's name the same if an accent is sent as a character of its own, or a space as a tab or
-  a no-break space?** Taken as no, since only case and runs of spaces are ignored. Such names look
-  alike, and get two pilots. The alternative is to ignore those differences too.
+- **Is a move refused if its id has no booking or search, and it's too late or comes during a
+  shutdown?** Taken as no: it's "simply an arrival", so its ship is `unfilled`, as rule 6 needs. The
+  alternative is `change_refused`.
+- **Should a moved ship wait for its released pilot, if they have another offer open?** Taken as no,
+  since they must be free "like anyone". So when two of a pilot's jobs are moved at once, the later
+  one may go to someone else. The alternative is to wait for their reply.
 
 ## Rules that must always hold
 1. No pilot has two jobs that overlap, however late an acceptance comes.
@@ -14,7 +14,8 @@
 3. Nobody is given work that cuts into their rest, before or after another job.
 4. A job is offered to the first pilot in the rota who is qualified, free and rested, and goes to
    the next if it's declined or expires.
-5. A job that a pilot has been told is theirs is never forgotten, even after a crash.
+5. A job that a pilot has been told is theirs stays booked until its release is saved, and never
+   comes back once they're told that it's off, even after a crash.
 6. On shutdown, every open offer is withdrawn and every ship without a pilot is reported.
 7. A pilot is only booked for a ship that they're qualified for, by accepting that offer while it's
    open.
@@ -23,6 +24,9 @@
 10. Starting the dispatcher never removes anything from the bookings file.
 11. No run exits 0 with an unfinished job booked to a pilot who isn't on its roster or isn't
     qualified for it.
+12. No move or cancel double-books a pilot or a ship, or cuts into rest, however late an acceptance
+    of the old times comes.
+13. A move or cancel that's rejected leaves that booking as it was.
 
 ## Other rules
 - A pilot has one open offer at most, and meanwhile isn't free for another, even one that's a week
@@ -30,8 +34,10 @@
   that starts soonest is served first.
 - A ship whose start has passed is reported as `too_late`, and isn't offered. It can be sent again
   with new times.
-- For now, an arrival can't be moved or canceled. A second line with its id and other details is
-  `clashed`, and the first one stands.
+- A second line with an arrival's id, other details and no action is `clashed`, and the first one
+  stands. An `action` of `null` counts as none. A cancel's fields besides `id` are ignored.
+- A released pilot counts as first only until that search ends. A move that's sent again after a
+  crash, or after its ship was `unfilled`, follows the plain rota.
 - A gap of exactly the rest period is enough. A new `--rest` applies to new bookings, and old ones
   stand. A shorter one applies around older bookings too.
 - Two ship names are the same if they match ignoring case, beyond ASCII too (`ß` matches `SS`), with
@@ -45,13 +51,17 @@
 - A failed call is logged on standard error and retried, after 1 s at first and at most 10 s. A pilot
   is `unreachable` if the service refuses the offer, or fails it 8 times while it answers polls.
   So if polls work and every page fails, each pilot is passed over in turn.
-- At most 16 pages are being sent at once, and those that have failed least go first.
+- At most 16 pages are being sent at once, and those that have failed least go first. At most 12 of
+  them are releases, so that releases which hang hold up no search.
 - A confirmation is reported as failed at the first failed try that ends 5 minutes or more after
   this run queued it, or once its job should have started if that's sooner. A withdrawal is reported
   if it fails once its job should have started. Each is reported just once, and is still retried, so
   `confirmed` may follow.
 - After the input ends, a confirmation is retried until its job is over. If the dispatcher is down
   from the booking until then, nothing reports that the pilot wasn't told.
+- A release's page is retried and reported as a confirmation is, by the old job's times. It replaces
+  a confirmation that hasn't got through, which is then reported no further. While it fails, its
+  pilot may be confirmed for another job at those hours, or its ship given to another pilot.
 - At shutdown, the last pages are retried for 30 s. A second signal cuts that to 2 s.
 - If standard output fails, the dispatcher shuts down, and the remaining events go to standard error.
   If the reader of either only stalls, dispatching goes on, and the exit waits until all has been
@@ -60,11 +70,14 @@
   reported as `not_saved`, and is again if it's sent again before the exit. If the disk won't
   even let its line be taken back, standard error says which line to delete. Until then the ship
   can't be offered: a later run that finds that the offer was withdrawn reports
-  `confirmation_failed` and `not_saved`.
+  `confirmation_failed` and `not_saved`. That run can also cancel it, or move it to other times.
+- If a release can't be saved, and the disk won't let its line be taken back, standard error says
+  which line to delete. If it stays, the next run takes the booking as released, and tells the pilot.
 - The dispatcher never cancels a saved booking on its own. A failed save's leftover line is for a
   person: if it stays, and its withdrawal never got through, the next run confirms it.
-- A restart confirms every saved job that isn't over again, and reports it as `confirmed`. The rota
-  is the roster's order, with each saved booking sending its pilot to the back.
+- A restart confirms every saved job that isn't over or released again, and reports it as
+  `confirmed`. The rota is the roster's order, with each booking that hasn't been released sending
+  its pilot to the back.
 - Searches aren't saved, so after a crash or a shutdown, send the arrivals again. A restart
   doesn't withdraw the offers that were open at a crash.
 - If the bookings file is edited, moved or replaced during a run, the next save fails. So stop the
@@ -72,4 +85,5 @@
 - It won't start if another dispatcher has the bookings file, or if the file is damaged or breaks a
   rule. A last line that's cut short or has zero bytes in it is damage, so a power cut may need a
   person. A whole booking that lacks only its line break isn't.
-- To cancel a booking, stop the dispatcher, delete its line and tell the pilot.
+- Nor will it start with a release that matches no booking in the file, since the job that it was
+  meant to end might come back. So delete a released booking's two lines together.

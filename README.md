@@ -22,7 +22,9 @@ kill $!
 - **`--rest`** is the least time between two of a pilot's jobs, and is required.
 - **`--offer-time`** is how long a pilot has to reply, 5 minutes by default.
 - **Arrivals** come on standard input, a line each. `id` names one visit of a ship. Two ships'
-  names are the same if they differ only in case, or in the length of a run of spaces.
+  names are the same if they differ only in case, or in the length of a run of spaces. **Names that
+  only look alike are different ships,** as when an accent is sent as a character of its own, or a
+  space as a tab or a no-break space.
 
 A pilot who takes a job goes to the back of the rota. One who declines, doesn't reply or is passed
 over keeps their place. Each pilot is asked about a job once. When nobody is left, the ship is
