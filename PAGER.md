@@ -23,14 +23,16 @@ That's what makes a late acceptance harmless.
 | `open` | Will you take this job? Only this one has `reply_within_seconds`. |
 | `confirmed` | The job is yours. |
 | `withdrawn` | The job isn't yours, whatever you replied. |
+| `released` | This job is off. It's sent under the ID of the offer that was booked. |
 
 `confirmed` and `withdrawn` are final, even for an ID that the service hasn't seen: a delayed `open`
-mustn't undo them. A repeat of the current status pages nobody.
+mustn't undo them. Only `released` may follow them. It may follow any status, or none, and nothing
+undoes it, not even a delayed `confirmed`. A repeat of the current status pages nobody.
 
 | Response | Meaning |
 |-|-|
 | 2xx | The service has stored the page, and will deliver it. |
-| 409 | The offer already has another status that's final. |
+| 409 | The offer already has another status that's final. A release never gets this. |
 | 422 | This pilot can't be paged. A withdrawal is stored all the same, and gets a 2xx. |
 | Anything else, or nothing in 10 s | The call failed, and is retried. |
 

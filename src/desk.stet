@@ -6,7 +6,7 @@ import ./dispatch { Dispatcher }
 import ./events { Event, Offer, Unfilled }
 import ./inbox { News }
 import ./jobs { Job }
-import ./ledger { Ledger }
+import ./ledger { History, Ledger }
 import ./outbox { Outbox, retry_delay }
 import ./pager { Delivery, Page }
 import ./printer
@@ -15,8 +15,8 @@ import ./schedule { Booking }
 // How often replies are fetched, and the longest that the loop goes without looking at the time.
 const tick = 1s
 
-// How long a confirmation may keep failing before a person is told.
-const confirmation_patience = 5m
+// How long an urgent page may keep failing before a person is told.
+const urgent_patience = 5m
 
 // How long the last pages are retried for, once the desk is closing.
 const closing_time = 30s
@@ -29,7 +29,7 @@ pub type Desk {
   ledger: Ledger,
   outbox: Outbox = Outbox(),
   unsaved: List<Job> = [],    // The schedule has these, but their offers were withdrawn.
-  untold: Set<Text> = Set(),  // The offers whose last page has been reported as failed.
+  untold: Set<Page> = Set(),  // The pages that have been reported as failed.
   next_poll: MonotonicTime?,  // This is none while a poll is in flight.
   failed_polls: Int = 0,      // in a row
   has_input_ended: Bool = false,
@@ -54,13 +54,32 @@ pub fn Desk.new(take dispatcher: Dispatcher, take ledger: Ledger) -> Desk {
 pub spec fn Desk.is_searching(self) -> Bool { @dispatcher.is_searching() }
 
 // Takes the saved bookings, and readies the file for more once they've all been accepted.
-pub fn Desk.restore_all(edit self, bookings: [Booking]) {
+pub fn Desk.restore_all(edit self, history: History) {
   proved require not @is_searching()
+
+  // It takes just those that weren't released.
+  claim before Desk.restore(_, booking) { not history.releases.has(booking) }
   claim if succeeds {
-    every booking in bookings { Desk.restore(booking: booking) returned _ }
+    every booking in history.bookings {
+      history.releases.has(booking) or Desk.restore(booking: booking) returned _
+    }
   }
 
-  for booking in bookings { @restore(booking) }
+  released = Set.of(history.releases)
+  var matched = Set<Booking>()
+  for booking in history.bookings {
+    if released.has(booking) { matched.add(booking) } else { @restore(booking) }
+  }
+
+  for booking in history.releases {
+    // One of its two lines may have been changed, and then the job would come back.
+    if not matched.has(booking) {
+      fail error.other("the saved release for {booking.job.id} matches no booking")
+    }
+
+    if Clock.now() < booking.job.end { @post(Page { status: :released, offer: booking.summary() }) }
+  }
+
   @ledger.end_last_line()
 }
 
@@ -74,10 +93,7 @@ fn Desk.restore(edit self, booking: Booking) {
     fail error.other("the saved booking for {booking.job.id} conflicts with an earlier one")
   }
 
-  if now < booking.job.end {
-    offer = Offer { offer: booking.offer, pilot: booking.pilot, job: booking.job }
-    @post(Page { status: :confirmed, offer })
-  }
+  if now < booking.job.end { @post(Page { status: :confirmed, offer: booking.summary() }) }
 }
 
 // Dispatches until the desk has closed. Call `finish` afterward, once the other tasks have stopped.
@@ -130,11 +146,14 @@ fn Desk.carry_out_events(edit self) {
 
 spec fn Desk.has_no_search_if_closing(self) -> Bool { @closes_at is none or not @is_searching() }
 
-// A confirmation is worth waiting for until its job is over, since the pilot won't come without it.
+// Without a confirmation the pilot won't come, and without a release they'll come for nothing.
+fn is_urgent(page: Page) -> Bool { page.status is :confirmed | :released }
+
+// An urgent page is worth waiting for until its job is over.
 fn Desk.has_work_left(self) -> Bool {
   now = Clock.now()
   @dispatcher.is_searching()
-    or @outbox.pages().any(page => page.status is :confirmed and now < page.offer.job.end)
+    or @outbox.pages().any(page => is_urgent(page) and now < page.offer.job.end)
 }
 
 fn Desk.close_within(edit self, time: Duration) {
@@ -187,6 +206,7 @@ fn Desk.hear_attempt(edit self, page: Page, delivery: Delivery) {
       :open => @dispatcher.start_clock(page.offer.offer, now)
       :confirmed => @report(:confirmed(page.offer))
       :withdrawn => {}
+      :released => @report(:release_sent(page.offer))
     }
     :undeliverable => {
       @give_up_on(page)
@@ -198,9 +218,9 @@ fn Desk.hear_attempt(edit self, page: Page, delivery: Delivery) {
 }
 
 // A failed page is retried, but a person has to know by the time that the pilot is due on board.
-// For a confirmation, they have to know while there's still time to phone the pilot.
+// For an urgent one, they have to know while there's still time to phone the pilot.
 fn needs_warning(page: Page, waited: Duration, now: Moment) -> Bool {
-  page.offer.job.start <= now or (page.status is :confirmed and waited >= confirmation_patience)
+  page.offer.job.start <= now or (is_urgent(page) and waited >= urgent_patience)
 }
 
 // An earlier run withdrew this offer when its save failed, but couldn't take its line back. The
@@ -229,9 +249,10 @@ fn Desk.report_untold(edit self, page: Page) {
     :open => return
     :confirmed => :confirmation_failed(page.offer)
     :withdrawn => :withdrawal_failed(page.offer)
+    :released => :release_failed(page.offer)
   }
 
-  if @untold.add(page.offer.offer) { @report(failure) }
+  if @untold.add(page) { @report(failure) }
 }
 
 fn Desk.carry_out(edit self, event: Event) {

@@ -42,6 +42,8 @@ pub type Event =
   | confirmed(Offer)
   | confirmation_failed(Offer)
   | withdrawal_failed(Offer)
+  | release_sent(Offer)
+  | release_failed(Offer)
   | unfilled(Unfilled)
   | booking_in_doubt(Doubt)
 
@@ -50,9 +52,10 @@ pub Event is Json { tag = :member("event") }
 // Whether a person has to step in after this event.
 pub table needs_attention(event: Event) -> Bool {
   :invalid(_) or :clashed(_) or :unfilled(_) or :booking_in_doubt(_) => true
-  :confirmation_failed(_) or :withdrawal_failed(_)                   => true
-  :repeated(_) or :offered(_) or :booked(_) or :confirmed(_)         => false
-  :declined(_) or :expired(_) or :unreachable(_) or :withdrawn(_)    => false
+  :confirmation_failed(_) or :withdrawal_failed(_) or :release_failed(_) => true
+  :repeated(_) or :offered(_) or :booked(_) or :confirmed(_) => false
+  :declined(_) or :expired(_) or :unreachable(_) or :withdrawn(_) => false
+  :release_sent(_) => false
 }
 
 data Line is Json { at: Moment, event: format.Flat<Event> }

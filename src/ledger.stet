@@ -1,4 +1,5 @@
-// The file of bookings, which has a line of JSON for each. It lets the rules hold across restarts.
+// The file of bookings, which has a line of JSON for each, and another for each release. It lets
+// the rules hold across restarts.
 import io
 import json { Json }
 import time
@@ -10,10 +11,22 @@ import ./schedule { Booking, Rest }
 // It holds the file's lock, so two dispatchers can't book the same pilots.
 pub type Ledger { log: io.Appender, lacks_line_break: Bool, failure: io.Error? = none }
 
-data Record { offer: Text, pilot: Name, job: Job, rest_seconds: time.Seconds }
-  where rest_seconds >= 0s, "the rest can't be negative"
+// A release repeats its booking's line, with `"released": true`.
+data Record {
+  offer: Text,
+  pilot: Name,
+  job: Job,
+  rest_seconds: time.Seconds,
+  released: Bool = false,
+} where rest_seconds >= 0s, "the rest can't be negative"
 
-Record is Json { is_saved = true }
+Record is Json {
+  is_saved = true
+  omits_defaults = true
+}
+
+// `bookings` has all that were made, in order, including those that were then released.
+pub data History { bookings: List<Booking> = [], releases: List<Booking> = [] }
 
 pub type LedgerError = in_use | damaged(line: Int, json.Error)
 
@@ -29,16 +42,17 @@ pub LedgerError is Shown {
   }
 }
 
-// Creates the file if it's missing, and returns the bookings that it has. It writes nothing, so a
+// Creates the file if it's missing, and returns what it has. It writes nothing, so a
 // file that's then refused is left as it was.
-pub fn Ledger.open(path: Path) -> (Ledger, List<Booking>) {
+pub fn Ledger.open(path: Path) -> (Ledger, History) {
   claim never uses files except [files.read, io.open_appender, io.Appender.sync]
 
-  // No line is passed over, even a damaged last one: it returns a booking for each that isn't
-  // blank.
+  // No line is passed over, even a damaged last one: it returns a booking or a release for each
+  // that isn't blank.
   claim if succeeds {
     any io.File.read_all(_, _) returned contents {
-      result.1.size == contents.parts('\n').count(line => not line.trim().is_empty())
+      result.1.bookings.size + result.1.releases.size
+        == contents.parts('\n').count(line => not line.trim().is_empty())
     }
   }
 
@@ -52,12 +66,12 @@ pub fn Ledger.open(path: Path) -> (Ledger, List<Booking>) {
   }
 
   contents = log.file.read_all()
-  bookings = parse(contents)
+  history = parse(contents)
   lacks_line_break = not contents.is_empty() and not contents.ends_with("\n")
 
   // The last run may have been killed before it synced, and this run will confirm what it wrote.
   log.sync()
-  (Ledger { log, lacks_line_break }, bookings)
+  (Ledger { log, lacks_line_break }, history)
 }
 
 // Call this before the first save, or that would share a line with the last booking.
@@ -121,27 +135,30 @@ fn Ledger.take_back(edit self, unsaved: Offer) {
 
 // A last line that a crash tore is damaged like any other, since a confirmed booking that was later
 // cut short looks just the same.
-fn parse(contents: [u8]) -> List<Booking> {
+fn parse(contents: [u8]) -> History {
   // Only a blank line is skipped, and none that `save` wrote is misread.
   claim if succeeds {
     every line in contents.parts('\n') { is_read_into(result, line) }
   }
 
   claim if succeeds {
-    result.size == contents.parts('\n').count(line => not line.trim().is_empty())
+    result.bookings.size + result.releases.size
+      == contents.parts('\n').count(line => not line.trim().is_empty())
   }
 
-  var bookings = List<Booking>(), line_number = 0
+  var history = History {}, line_number = 0
   spec lines = contents.parts('\n')
   for line in contents.split('\n') {
     invariant 0 <= line_number <= lines.size and _rest.remaining() == lines[line_number..]
-    invariant every done in lines[..line_number] { is_read_into(bookings, done) }
-    invariant bookings.size == lines[..line_number].count(done => not done.trim().is_empty())
+    invariant every done in lines[..line_number] { is_read_into(history, done) }
+    invariant history.bookings.size + history.releases.size
+      == lines[..line_number].count(done => not done.trim().is_empty())
 
     line_number += 1
     if line.trim().is_empty() { continue }
     record = json.decode<Record>(line) catch e { fail LedgerError.damaged(line_number, e) }
-    bookings.push(Booking {
+    edit list = if record.released { history.releases } else { history.bookings }
+    list.push(Booking {
       offer: record.offer,
       pilot: record.pilot,
       job: record.job,
@@ -149,13 +166,14 @@ fn parse(contents: [u8]) -> List<Booking> {
     })
   }
 
-  bookings
+  history
 }
 
-spec fn is_read_into(bookings: [Booking], line: [u8]) -> Bool {
+spec fn is_read_into(history: History, line: [u8]) -> Bool {
   line.trim().is_empty() or every record: Record {
     if json.spells(line, record) {
-      bookings.has(Booking {
+      spec list = if record.released { history.releases } else { history.bookings }
+      list.has(Booking {
         offer: record.offer,
         pilot: record.pilot,
         job: record.job,

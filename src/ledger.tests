@@ -12,13 +12,14 @@ fn save(id: Str) {
 }
 
 fn saved_ids() -> Text {
-  Ledger.open("bookings").1.map(booking => booking.job.id).join("")
+  Ledger.open("bookings").1.bookings.map(booking => booking.job.id).join("")
 }
 
 test "a booking reads back" {
   save("a")
-  expect Ledger.open("bookings").1
-    == [Booking { offer: "run-a", pilot: "ann", job: job("a", 1, 3), rest: 8h }]
+  expect Ledger.open("bookings").1 == History {
+    bookings: [Booking { offer: "run-a", pilot: "ann", job: job("a", 1, 3), rest: 8h }],
+  }
 }
 
 test "any bookings read back exactly, and in order" (bookings: List<Booking>) {
@@ -30,7 +31,7 @@ test "any bookings read back exactly, and in order" (bookings: List<Booking>) {
     )
   }
 
-  expect Ledger.open("bookings").1 == bookings
+  expect Ledger.open("bookings").1 == History { bookings }
 }
 
 test "a last line that's cut short anywhere is refused, unless it only lacks its newline" {

@@ -20,14 +20,15 @@ import ./rota { Pilot, Rota }
 import ./schedule { Rest }
 
 // A pilot is never told that a job is theirs until the booking is on the disk: either this run
-// saved it, or it was in the file at the start.
+// saved it, or it was in the file at the start, with no release.
 claim before outbox.Outbox.post(_, page) {
   if page.status is :confirmed {
     Ledger.save(offer: page.offer) returned _
       or any Ledger.open(_) returned opened {
-        opened.1.any(
+        opened.1.bookings.any(
           booking => Offer { offer: booking.offer, pilot: booking.pilot, job: booking.job }
-            == page.offer
+              == page.offer
+            and not opened.1.releases.has(booking)
         )
       }
   }

@@ -50,7 +50,7 @@ fn FakePager.store(edit self, id: Str, request: PeerRequest) -> Int {
   if status == "open" and @habits.get(pilot) is some(:gets_errors) { return 500 }
   if @offers.get(id) is some(known) {
     if known.status == status { return 200 }
-    if known.status != "open" { return 409 }
+    if known.status != "open" and status != "released" { return 409 }
   }
 
   job = json.parse(request.body).at("job").decode<Job>() catch _ { panic("a page has a job") }
@@ -1127,5 +1127,50 @@ test "a ship is reported if the file has a booking whose offer was withdrawn" {
     expect second.wait_for_exit(5s) == 1 and second.stderr().contains("delete its line")
     expect story_of(second.stdout())
       == "confirmation_failed a ann, unfilled a not_saved, unfilled a not_saved"
+  })
+}
+
+// ## Starting with releases in the file
+
+// Books `a` for ann, and returns the file's line for that, and a line that releases it.
+fn booking_and_release() -> (Text, Text) {
+  _ = dispatch([job("a", 1, 3)])
+  booking = read_file("bookings.jsonl") else panic("a was saved")
+  (booking, booking.replace("}\n", ",\"released\":true}\n"))
+}
+
+test "each start sends a release until its job is over, and never confirms or doubts the booking" {
+  in_harbor(() => {
+    (booking, release) = booking_and_release()
+    write_file("bookings.jsonl", booking + release)
+    write_file("roster.json", roster.replace("ann", "dee"))
+    for _ in 0..3 {
+      run = dispatch([])
+      expect story_of(run.stdout) == "release_sent a ann" and run.exit_code == 0
+      wait(1h)
+    }
+
+    expect dispatch([]) == CommandResult {} and pages() == "a ann released"
+  })
+}
+
+test "a release is reported as failed at once if its pilot can't be paged" {
+  in_harbor(() => {
+    (booking, release) = booking_and_release()
+    write_file("bookings.jsonl", booking + release)
+    Peers.habits["ann"] = :has_no_pager
+    run = dispatch([])
+    expect story_of(run.stdout) == "release_failed a ann" and run.exit_code == 1
+  })
+}
+
+test "it doesn't start with a release that matches no booking" {
+  in_harbor(() => {
+    (booking, release) = booking_and_release()
+    bad = each(release, booking + release.replace("ann", "bob").trim())
+    write_file("bookings.jsonl", bad)
+    run = dispatch([])
+    expect run.exit_code == 2 and run.stderr.contains("the saved release for a matches no booking")
+    expect read_file("bookings.jsonl") == bad and pages() == "a ann confirmed"
   })
 }

@@ -6,7 +6,7 @@ import ./dispatch { Reply }
 import ./events { Offer }
 import ./jobs { Job }
 
-pub type Status = open | confirmed | withdrawn
+pub type Status = open | confirmed | withdrawn | released
 
 // A message to a pilot about an offer.
 pub data Page { status: Status, offer: Offer }

@@ -1,5 +1,6 @@
 // Who is booked for which job. Every booking goes through `Schedule.book`, and the claims on
 // `Schedule` are the rules that keep pilots and ships safe.
+import ./events { Offer }
 import ./jobs { Job, Name, ship_key }
 
 pub type Rest = Duration where it >= 0s, "can't be negative"
@@ -7,6 +8,8 @@ pub type Rest = Duration where it >= 0s, "can't be negative"
 // `offer` is the id of the offer that the pilot accepted. `rest` is the rest period that was in
 // force then, so that a run with a longer one can still load the bookings of earlier runs.
 pub data Booking { offer: Text, pilot: Name, job: Job, rest: Rest }
+
+pub fn Booking.summary(self) -> Offer { Offer { offer: @offer, pilot: @pilot, job: @job } }
 
 // The maps are indexes of `bookings`. `by_ship` goes by `ship_key`.
 pub type Schedule {

@@ -19,7 +19,8 @@ class Handler(http.server.BaseHTTPRequestHandler):
                 self.server.puts_to_fail -= 1
                 return self.respond(500, {})
             known = self.server.offers.get(offer)
-            is_settled = known is not None and known["status"] not in ("open", page["status"])
+            is_settled = (known is not None and page["status"] != "released"
+                          and known["status"] not in ("open", page["status"]))
             if not is_settled:
                 self.server.offers[offer] = page
             if known is None and page["status"] == "open":
