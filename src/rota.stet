@@ -1,12 +1,14 @@
 // The pilots, in turn order.
 import json { Json }
 import ./jobs { Job, Name }
+import ./schedule { Booking }
 
 // `classes` are the classes of ship that the pilot is qualified for.
 pub data Pilot is Json { name: Name, classes: List<Name> }
 
-pub type Rota { pub readonly pilots: List<Pilot> }
+pub type Rota { pub readonly pilots: List<Pilot>, pub readonly roster: List<Pilot> }
   claim has_distinct_names(@pilots)
+  claim is_permutation(@pilots, @roster)
 
 pub spec fn has_distinct_names(pilots: [Pilot]) -> Bool {
   every later in 0..pilots.size {
@@ -39,7 +41,7 @@ pub fn Rota.new(take roster: List<Pilot>) -> Rota {
     if not names.add(pilot.name) { fail RosterError.listed_twice(pilot.name) }
   }
 
-  Rota { pilots: roster }
+  Rota { pilots: roster, roster }
 }
 
 // Does nothing for a name that isn't there, since an old booking's pilot may have left the roster.
@@ -60,4 +62,11 @@ pub spec fn Rota.is_after_turn_of(self, name: Str, before: Rota) -> Bool {
   (every place, pilot in before.pilots {
     if pilot.name == name { @pilots == before.pilots.without(place) + [pilot] }
   }) and (before.pilots.any(pilot => pilot.name == name) or @pilots == before.pilots)
+}
+
+// Puts the pilots in the order that they'd have if just these bookings had ever been made.
+pub fn Rota.rebuild(edit self, bookings: [Booking]) {
+  var last_turns = Map<Text, Int>()
+  for turn, booking in bookings { last_turns[booking.pilot] = turn }
+  @pilots = @roster.sorted_by(pilot => last_turns.get(pilot.name) else -1)
 }

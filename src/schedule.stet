@@ -124,3 +124,31 @@ pub fn Schedule.book(edit self, booking: Booking) -> Bool {
   @by_id[job.id] = job
   true
 }
+
+pub fn Schedule.booking_of(self, id: Str) -> Booking? {
+  claim if result is some(found) {
+    found.job.id == id and @bookings.has(found)
+  } else {
+    every booking in @bookings { booking.job.id != id }
+  }
+
+  // The jobs that are still to come are near the end.
+  if @by_id.has(id) { @bookings.last_where(booking => booking.job.id == id) } else { none }
+}
+
+// Forgets the booking, so that it no longer counts against its pilot or its ship.
+pub fn Schedule.release(edit self, booking: Booking) {
+  proved require @bookings.has(booking)
+  claim @bookings == (old @bookings).filter(other => other != booking)
+
+  id = booking.job.id
+  place = @bookings.find_last_where(other => other.job.id == id) else panic("it's booked")
+  _ = @bookings.remove(place)
+  unlist(edit @by_pilot, booking.pilot, id)
+  unlist(edit @by_ship, ship_key(booking.job.ship), id)
+  _ = @by_id.swap_remove(id)
+}
+
+fn unlist(edit index: Map<Text, List<Job>>, name: Str, id: Str) {
+  if edit index.get(name) is some(listed_jobs) { listed_jobs.retain(job => job.id != id) }
+}

@@ -62,3 +62,15 @@ test "a booking is refused only if it breaks a rule" (attempts: List<Attempt>, r
     for at in attempt.from - rest..to + rest { busy_pilots.add((attempt.pilot, at)) }
   }
 }
+
+test "a released booking counts against nobody, and the others still do" {
+  var schedule = with_ann_booked()
+  later = booking("ann", Job { ..job("a", 40, 42), id: "later" })
+  expect schedule.book(later)
+
+  schedule.release(schedule.booking_of("a") else panic("a is booked"))
+  expect schedule.bookings == [later] and schedule.booking_of("a") is none
+  expect not schedule.book(booking("ann", job("b", 40, 42)))
+  expect not schedule.book(booking("bob", job("a", 40, 42)))
+  expect schedule.book(booking("ann", job("a", 20, 22)))
+}
