@@ -3,9 +3,9 @@ import error
 import io
 import ./courier
 import ./dispatch { Dispatcher }
-import ./events { Event, Offer, Unfilled }
+import ./events { Event, Offer, Refusal, RefusalReason, Unfilled }
 import ./inbox { News }
-import ./jobs { Job }
+import ./jobs { Change, Job, Name }
 import ./ledger { History, Ledger }
 import ./outbox { Outbox, retry_delay }
 import ./pager { Delivery, Page }
@@ -131,8 +131,11 @@ fn Desk.handle(edit self, batch: [News]) {
 
   for news in batch { @hear(news) }
   if @closes_at is none { @dispatcher.make_offers(Clock.now()) } else { @dispatcher.shut_down() }
+  @catch_up()
+}
 
-  // Carrying out an event can close the desk, which leads to more.
+// Carrying out an event can close the desk, which leads to more.
+fn Desk.catch_up(edit self) {
   while not @dispatcher.events.is_empty() { @carry_out_events() }
 }
 
@@ -174,6 +177,13 @@ fn Desk.is_closed(self) -> Bool {
 fn Desk.hear(edit self, news: News) {
   match news {
     :arrival(job) => @dispatcher.arrive(job)
+    :change(change) => {
+      // A booking that has only just been made has to be saved before its release, and the release
+      // has to be reported before any later news.
+      @catch_up()
+      @hear_change(change, Clock.now())
+      @catch_up()
+    }
     :invalid_line(invalid) => @report(:invalid(invalid))
     :input_ended => @has_input_ended = true
     :input_failed | :output_failed => @close_after_failure()
@@ -193,6 +203,42 @@ fn Desk.hear(edit self, news: News) {
       @next_poll = Clock.monotonic() + retry_delay(@failed_polls)
     }
   }
+}
+
+fn Desk.hear_change(edit self, change: Change, now: Moment) {
+  id = change.id()
+  if @job_with(id) is none { return @refuse(id, :unknown_id) }
+
+  booked = @dispatcher.booking_of(id)
+  if @reason_to_refuse(booked, now) is some(reason) { return @refuse(id, reason) }
+  if booked is some(booking) {
+    @ledger.save_release(booking) catch e {
+      printer.log("callout: can't save a release: {e}")
+      @refuse(id, :not_saved)
+      return @close_after_failure()
+    }
+
+    @post(Page { status: :released, offer: booking.summary() })
+    @unsaved.retain(job => job != booking.job)
+  }
+
+  @dispatcher.apply(change)
+}
+
+// The schedule still has a booking that this run failed to save, but its ship is unfilled.
+fn Desk.job_with(self, id: Str) -> Job? {
+  job = try @dispatcher.job_with(id)
+  if @has_failed and @unsaved.has(job) { none } else { job }
+}
+
+fn Desk.reason_to_refuse(self, booked: Booking?, now: Moment) -> RefusalReason? {
+  if booked is some(booking) and booking.job.start <= now { return :already_started }
+  if @closes_at is not none { return :shutdown }
+  none
+}
+
+fn Desk.refuse(edit self, id: Name, reason: RefusalReason) {
+  @report(:change_refused(Refusal { id, reason }))
 }
 
 fn Desk.hear_attempt(edit self, page: Page, delivery: Delivery) {

@@ -6,8 +6,10 @@
 part dispatch_terms
 
 import json { Json }
-import ./events { Clash, Doubt, DoubtReason, Event, Offer, Repeat, Unfilled, UnfilledReason }
-import ./jobs { Job, Name, ship_key }
+import ./events {
+  Cancellation, Clash, Doubt, DoubtReason, Event, Offer, Repeat, Unfilled, UnfilledReason,
+}
+import ./jobs { Change, Job, Name, ship_key }
 import ./rota { Pilot, Rota }
 import ./schedule { Booking, Rest, Schedule, are_separate_visits, has_no_pilot, is_rested }
 
@@ -69,7 +71,7 @@ pub type Dispatcher {
     has_no_pilot(@schedule.bookings, search.job) and has_no_offer(@open, search.job)
   }
   // No ship is lost, or settled twice: a search ends just when an event says how it ended.
-  claim every pub method except [arrive, take_events] {
+  claim every pub method except [arrive, apply, take_events] {
     every job: Job { @arrivals_of(job) == (old self).arrivals_of(job) }
   }
   // An offer opens just when an event says so, and closes just when an event says why.
@@ -80,8 +82,8 @@ pub type Dispatcher {
   claim every pub method except [take_events] { (old @events).is_prefix_of(@events) }
   // The numbering of offers never starts again.
   claim every pub method { @run_id == old @run_id and @offers_made >= old @offers_made }
-  // Only a reply or a saved booking changes the schedule or the rota.
-  claim every pub method except [hear_replies, restore] {
+  // Only a reply, a saved booking or a release changes the schedule or the rota.
+  claim every pub method except [hear_replies, restore, apply] {
     @schedule.bookings == old @schedule.bookings and @rota.pilots == old @rota.pilots
   }
 
@@ -187,6 +189,41 @@ fn Dispatcher.queue(edit self, take search: Search) {
 
   place = @waiting.partition_point(other => other.job.start <= search.job.start)
   @waiting.insert(place, search)
+}
+
+// ## Moves and cancels
+
+pub fn Dispatcher.booking_of(self, id: Str) -> Booking? { @schedule.booking_of(id) }
+
+// Returns the job that's booked or being searched for under this id.
+pub fn Dispatcher.job_with(self, id: Str) -> Job? {
+  @booking_of(id)?.job
+    else @open.first_where(offer => offer.search.job.id == id)?.search.job
+    else @waiting.first_where(search => search.job.id == id)?.job
+}
+
+// Ends what the id has. If that's a booking, its release has to be saved first.
+pub fn Dispatcher.apply(edit self, change: Change) {
+  was = @end_visit(change.id())
+  match change {
+    :cancel(_) => @events.push(:canceled(Cancellation { job: was }))
+  }
+}
+
+fn Dispatcher.end_visit(edit self, id: Str) -> Job {
+  if @booking_of(id) is some(booking) {
+    @schedule.release(booking)
+    @rota.rebuild(@schedule.bookings)
+    @events.push(:released(booking.summary()))
+    booking.job
+  } else if @open.find_where(offer => offer.search.job.id == id) is some(place) {
+    offer = @open.remove(place)
+    @events.push(:withdrawn(offer.summary()))
+    offer.search.job
+  } else {
+    place = @waiting.find_where(search => search.job.id == id) else panic("the id is known")
+    @waiting.remove(place).job
+  }
 }
 
 // ## Making offers

@@ -29,6 +29,17 @@ pub data Doubt { offer: Text, pilot: Name, job: Job, reason: DoubtReason }
 
 pub type DoubtReason = not_on_roster | not_qualified
 
+pub data Cancellation { job: Job }
+
+// A move or a cancel that changed nothing.
+pub data Refusal { id: Name, reason: RefusalReason }
+
+pub type RefusalReason =
+  | unknown_id
+  | already_started  // The booked job should have started.
+  | shutdown
+  | not_saved  // The booking's release couldn't be saved.
+
 pub type Event =
   | invalid(InvalidLine)
   | repeated(Repeat)
@@ -42,10 +53,13 @@ pub type Event =
   | confirmed(Offer)
   | confirmation_failed(Offer)
   | withdrawal_failed(Offer)
+  | released(Offer)
   | release_sent(Offer)
   | release_failed(Offer)
   | unfilled(Unfilled)
   | booking_in_doubt(Doubt)
+  | canceled(Cancellation)
+  | change_refused(Refusal)
 
 pub Event is Json { tag = :member("event") }
 
@@ -53,9 +67,10 @@ pub Event is Json { tag = :member("event") }
 pub table needs_attention(event: Event) -> Bool {
   :invalid(_) or :clashed(_) or :unfilled(_) or :booking_in_doubt(_) => true
   :confirmation_failed(_) or :withdrawal_failed(_) or :release_failed(_) => true
+  :change_refused(_)                                         => true
   :repeated(_) or :offered(_) or :booked(_) or :confirmed(_) => false
   :declined(_) or :expired(_) or :unreachable(_) or :withdrawn(_) => false
-  :release_sent(_) => false
+  :released(_) or :release_sent(_) or :canceled(_)           => false
 }
 
 data Line is Json { at: Moment, event: format.Flat<Event> }

@@ -5,11 +5,12 @@ import system
 import tasks
 import ./dispatch { Reply }
 import ./events { InvalidLine }
-import ./jobs { Job }
+import ./jobs { Change, Job }
 import ./pager { Delivery, Page }
 
 pub type News =
   | arrival(Job)
+  | change(Change)
   | invalid_line(InvalidLine)
   | input_ended
   | input_failed

@@ -12,6 +12,15 @@ pub data Job { id: Name, ship: Name, class: Name, start: Moment, end: Moment }
 
 pub Job is Json
 
+// What's to become of the booking or the search that has this id.
+pub type Change = | cancel(id: Name)
+
+pub fn Change.id(self) -> Name {
+  match self {
+    :cancel(id) => id
+  }
+}
+
 // Whether there's at least `gap` between the jobs, whichever comes first.
 pub fn Job.is_apart_from(self, other: Job, gap: Duration) -> Bool {
   other.start - @end >= gap or @start - other.end >= gap

@@ -86,17 +86,52 @@ pub fn Ledger.end_last_line(edit self) {
 
 // The booking is on the disk if this succeeds.
 pub fn Ledger.save(edit self, offer: Offer, rest: Rest) {
-  claim if succeeds { @log.synced_size == @log.size and @log.size > old @log.size }
-
-  // All that it adds is a line that reads back as this booking.
   claim if succeeds {
-    spec line = @log.added[old @log.added.size..@log.added.size - 1]
-    @log.added == old @log.added + line + ['\n'] and json.spells(line, Record {
+    Ledger.append(record: Record {
       offer: offer.offer,
       pilot: offer.pilot,
       job: offer.job,
       rest_seconds: rest,
-    })
+    }) returned _
+  }
+
+  claim Ledger.append.calls.size == 1
+
+  @append(Record { offer: offer.offer, pilot: offer.pilot, job: offer.job, rest_seconds: rest })
+}
+
+// The booking's release is on the disk if this succeeds.
+pub fn Ledger.save_release(edit self, booking: Booking) {
+  claim if succeeds {
+    any Ledger.append(_, record) returned _ {
+      record.released
+        and booking == Booking {
+          offer: record.offer,
+          pilot: record.pilot,
+          job: record.job,
+          rest: record.rest_seconds,
+        }
+    }
+  }
+
+  claim Ledger.append.calls.size == 1
+
+  @append(Record {
+    offer: booking.offer,
+    pilot: booking.pilot,
+    job: booking.job,
+    rest_seconds: booking.rest,
+    released: true,
+  })
+}
+
+fn Ledger.append(edit self, record: Record) {
+  claim if succeeds { @log.synced_size == @log.size and @log.size > old @log.size }
+
+  // All that it adds is a line that reads back as this record.
+  claim if succeeds {
+    spec line = @log.added[old @log.added.size..@log.added.size - 1]
+    @log.added == old @log.added + line + ['\n'] and json.spells(line, record)
   }
 
   claim if succeeds { io.Appender.sync returned _ }
@@ -108,19 +143,18 @@ pub fn Ledger.save(edit self, offer: Offer, rest: Rest) {
   // A failed save may have left part of a line, which would spoil the next one.
   if @failure is some(earlier) { fail earlier }
 
-  record = Record { offer: offer.offer, pilot: offer.pilot, job: offer.job, rest_seconds: rest }
   {
     @log.add(json.encode(record) + "\n")
     @log.sync()
   } catch e {
     @failure = e
-    @take_back(offer)
+    @take_back(record)
     fail e
   }
 }
 
-// A failed save may have left its whole line, which the next run would take for a booking.
-fn Ledger.take_back(edit self, unsaved: Offer) {
+// A failed save may have left its whole line, which the next run would take as saved.
+fn Ledger.take_back(edit self, unsaved: Record) {
   // No booking that was saved is cut off.
   claim before io.Appender.cut_to(log, size) { size == log.synced_size }
 
@@ -128,8 +162,13 @@ fn Ledger.take_back(edit self, unsaved: Offer) {
     @log.cut_to(@log.synced_size)
     @log.sync()
   } catch e {
-    printer.log("callout: can't take a booking back: {e}")
-    printer.log("callout: delete any line for offer {unsaved.offer} in the bookings file")
+    if unsaved.released {
+      printer.log("callout: can't take a release back: {e}")
+      printer.log("callout: delete any release of offer {unsaved.offer} in the bookings file")
+    } else {
+      printer.log("callout: can't take a booking back: {e}")
+      printer.log("callout: delete any line for offer {unsaved.offer} in the bookings file")
+    }
   }
 }
 

@@ -22,16 +22,20 @@ test "a booking reads back" {
   }
 }
 
-test "any bookings read back exactly, and in order" (bookings: List<Booking>) {
-  for booking in bookings {
+test "any bookings and releases read back exactly, and in order" (lines: List<(Booking, Bool)>) {
+  var expected = History {}
+  for (booking, is_release) in lines {
     var (ledger, _) = Ledger.open("bookings")
-    ledger.save(
-      Offer { offer: booking.offer, pilot: booking.pilot, job: booking.job },
-      booking.rest,
-    )
+    if is_release {
+      ledger.save_release(booking)
+      expected.releases.push(booking)
+    } else {
+      ledger.save(booking.summary(), booking.rest)
+      expected.bookings.push(booking)
+    }
   }
 
-  expect Ledger.open("bookings").1 == History { bookings }
+  expect Ledger.open("bookings").1 == expected
 }
 
 test "a last line that's cut short anywhere is refused, unless it only lacks its newline" {

@@ -1,7 +1,7 @@
 import cli
 import client
 import io
-import json
+import json { Json }
 import settings
 import sockets
 import tasks
@@ -10,8 +10,8 @@ import ./courier { Calls }
 import ./desk { Desk }
 import ./dispatch { Dispatcher, Rules }
 import ./events { InvalidLine, Offer }
-import ./inbox { Inbox }
-import ./jobs { Job }
+import ./inbox { Inbox, News }
+import ./jobs { Job, Name }
 import ./ledger { Ledger }
 import ./outbox
 import ./pager { Pager }
@@ -47,10 +47,17 @@ claim never uses Pager.send except [courier.run]
 claim never uses Dispatcher.take_events except [Desk.carry_out_events]
 
 // Only the ledger changes a file.
-claim never uses files except [files.read, Ledger.open, Ledger.end_last_line, Ledger.save]
+claim never uses files except [
+  files.read,
+  Ledger.open,
+  Ledger.end_last_line,
+  Ledger.save,
+  Ledger.save_release,
+]
 
 // Only a file that has been accepted, and that ends with a whole line, is saved to.
 claim before Ledger.save(_, _, _) { Ledger.end_last_line returned _ }
+claim before Ledger.save_release(_, _) { Ledger.end_last_line returned _ }
 
 // Nothing is ever cut from the bookings file but the line of a save that has just failed.
 claim never uses io.Appender.cut_to except [Ledger.take_back]
@@ -78,16 +85,27 @@ fn set_up(options: Options) -> (Desk, Pager) {
   (desk, pager)
 }
 
+type Action = | cancel
+data Heading is Json { action: Action? }
+data CancelLine is Json { id: Name }
+
+fn parse_line(line: [u8]) -> News {
+  match json.decode<Heading>(line).action {
+    none => :arrival(json.decode<Job>(line))
+    some(:cancel) => :change(:cancel(json.decode<CancelLine>(line).id))
+  }
+}
+
 fn read_arrivals() {
   var line_number = 0
   io.each_stdin_line(line => {
     line_number += 1
     if line.trim().is_empty() { return }
-    job = json.decode<Job>(line) catch e {
+    news = parse_line(line) catch e {
       return inbox.post(:invalid_line(InvalidLine { line: line_number, problem: "{e}" }))
     }
 
-    inbox.post(:arrival(job))
+    inbox.post(news)
   }) catch e {
     if tasks.is_canceled() { return }
     printer.log("callout: can't read arrivals: {e}")

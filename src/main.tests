@@ -23,7 +23,12 @@ type Habit =
 data PagedOffer { pilot: Text, job: Job, status: Text, paged_at: Moment, answer: Text? = none }
 
 // A pilot with no habit accepts after 3 seconds.
-shared type FakePager { habits: Map<Text, Habit> = Map(), offers: Map<Text, PagedOffer> = Map() }
+shared type FakePager {
+  habits: Map<Text, Habit> = Map(),
+  offers: Map<Text, PagedOffer> = Map(),
+  rest: Duration = 8h,
+  tanker_pilots: List<Text> = ["bob", "cy"],
+}
 
 FakePager is Peers {
   fn respond(edit self, request: PeerRequest) -> FakeResponse {
@@ -54,13 +59,13 @@ fn FakePager.store(edit self, id: Str, request: PeerRequest) -> Int {
   }
 
   job = json.parse(request.body).at("job").decode<Job>() catch _ { panic("a page has a job") }
-  expect is_qualified(pilot, job)
+  expect @is_qualified(pilot, job)
   if status == "confirmed" { @check_confirmation(id, pilot, job) }
   @offers.get_or_insert(id, PagedOffer { pilot, job, status, paged_at: request.at }).status = status
   201
 }
 
-// The rules, as the pilots and the ships see them. Every test runs with 8 hours of rest.
+// The rules, as the pilots and the ships see them.
 fn FakePager.check_confirmation(self, id: Str, pilot: Str, job: Job) {
   expect @offers.get(id) is some(offer)
     and offer.pilot == pilot
@@ -72,15 +77,19 @@ fn FakePager.check_confirmation(self, id: Str, pilot: Str, job: Job) {
     expect in_capitals(other.job.ship) != in_capitals(job.ship)
       or other.job.end <= job.start
       or job.end <= other.job.start
-    expect other.pilot != pilot or leaves_rest(other.job, job)
+    expect other.pilot != pilot or @leaves_rest(other.job, job)
   }
 }
 
 fn in_capitals(ship: Str) -> Text { unicode.upper(ship).words().list().join(" ") }
 
-fn leaves_rest(a: Job, b: Job) -> Bool { a.end + 8h <= b.start or b.end + 8h <= a.start }
+fn FakePager.leaves_rest(self, a: Job, b: Job) -> Bool {
+  a.end + @rest <= b.start or b.end + @rest <= a.start
+}
 
-fn is_qualified(pilot: Str, job: Job) -> Bool { job.class == "cargo" or pilot != "ann" }
+fn FakePager.is_qualified(self, pilot: Str, job: Job) -> Bool {
+  job.class == "cargo" or @tanker_pilots.has(pilot)
+}
 
 fn FakePager.collect_answers(edit self, now: Moment) {
   for _, edit offer in @offers {
@@ -152,7 +161,13 @@ fn story_of(output: Str) -> Text {
   output.lines()
     .map(line => {
       event = json.parse(line) catch _ { panic("each line is JSON") }
-      parts = [event.at("event"), event.at("job").at("id"), event.at("pilot"), event.at("reason")]
+      parts = [
+        event.at("event"),
+        event.at("job").at("id"),
+        event.at("id"),
+        event.at("pilot"),
+        event.at("reason"),
+      ]
       parts.filter_map(part => part.as_text()).join(" ")
     })
     .join(", ")
@@ -663,8 +678,8 @@ fn confirmed_jobs(pilot: Str) -> List<Job> {
 
 fn would_accept(pilot: Str, job: Job) -> Bool {
   Peers.habits.get(pilot) is none
-    and is_qualified(pilot, job)
-    and confirmed_jobs(pilot).all(other => leaves_rest(other, job))
+    and Peers.is_qualified(pilot, job)
+    and confirmed_jobs(pilot).all(other => Peers.leaves_rest(other, job))
 }
 
 // Sends the jobs while things fail, and then to a run in which nothing does. That run first gets a
@@ -1172,5 +1187,146 @@ test "it doesn't start with a release that matches no booking" {
     run = dispatch([])
     expect run.exit_code == 2 and run.stderr.contains("the saved release for a matches no booking")
     expect read_file("bookings.jsonl") == bad and pages() == "a ann confirmed"
+  })
+}
+
+// ## Canceling
+
+// The owner's cases for moves and cancels have 10 hours of rest, and only ann takes tankers.
+const owners_command = "roster.json bookings.jsonl --rest 10h"
+
+fn in_owners_harbor(story: fn()) {
+  in_harbor(() => {
+    write_file("roster.json", json.encode([
+      Pilot { name: "ann", classes: ["cargo", "tanker"] },
+      Pilot { name: "bob", classes: ["cargo"] },
+      Pilot { name: "cy", classes: ["cargo"] },
+    ]))
+    Peers.rest = 10h
+    Peers.tanker_pilots = ["ann"]
+    for pilot in pilots { Peers.habits[pilot] = :accepts(0s) }
+    story()
+  })
+}
+
+// A two-hour cargo job on a day of March 2099.
+fn in_march(id: Str, day: Int = 1, from: Duration = 10h) -> Job {
+  start = Moment.from_seconds(4_076_006_400) + 24h * (day - 1) + from
+  Job { id, ship: id, class: "cargo", start, end: start + 2h }
+}
+
+fn arrive(job: Job) -> Text { arrivals([job]) }
+
+fn cancel(id: Str) -> Text { "\{\"action\":\"cancel\",\"id\":\"{id}\"}\n" }
+
+// Sends the lines, and returns the story of the next 5 seconds.
+fn send(process: HostProcess, lines: Str) -> Text {
+  seen = process.stdout().size
+  process.type_text(lines)
+  wait(5s)
+  story_of(process.stdout()[seen..])
+}
+
+fn goes_to(id: Str, pilot: Str) -> Text {
+  "offered {id} {pilot}, booked {id} {pilot}, confirmed {id} {pilot}"
+}
+
+fn book(process: HostProcess, job: Job, pilot: Str) {
+  expect send(process, arrive(job)) == goes_to(job.id, pilot)
+}
+
+fn end_input(process: HostProcess) -> Int? {
+  process.close_input()
+  process.wait_for_exit(1m)
+}
+
+// Puts a story in alphabetical order, for events that may come in any.
+fn sorted(story: Str) -> Text { story.split_text(", ").list().sorted().join(", ") }
+
+test "a canceled booking frees its pilot and its id, also after a restart" {
+  in_owners_harbor(() => {
+    first = start_command(owners_command)
+    book(first, in_march("a"), "ann")
+    expect send(first, cancel("a")) == "released a ann, canceled a, release_sent a ann"
+    expect pages() == "a ann released"
+
+    lines = first.stdout().lines()
+    for at in [3, 5] {
+      expect json.decode<SavedBooking>(lines[at]) == saved_bookings()[0]
+    }
+
+    expect lines[4].ends_with(
+      `"job":{"id":"a","ship":"a","class":"cargo",`
+        + `"start":"2099-03-01T10:00:00.000Z","end":"2099-03-01T12:00:00.000Z"}}`
+    )
+
+    book(first, in_march("b"), "ann")
+    expect end_input(first) == 0
+
+    second = start_command(owners_command)
+    expect sorted(send(second, "")) == "confirmed b ann, release_sent a ann"
+    book(second, in_march("a"), "bob")
+  })
+}
+
+test "a cancel gives the pilot their turn back, with or without a restart" {
+  in_owners_harbor(() => {
+    var process = start_command(owners_command)
+    for at, id in ["a", "b", "c", "d"] { book(process, in_march(id, 1 + at), pilots[at % 3]) }
+    for id in ["c", "a"] { _ = send(process, cancel(id)) }
+    if each(true, false) {
+      expect end_input(process) == 0
+      process = start_command(owners_command)
+      wait(5s)
+    }
+
+    for at, pilot in ["cy", "bob", "ann"] { book(process, in_march("v{at}", 5 + at), pilot) }
+  })
+}
+
+// Ann has declined `a`, and bob's offer is open.
+fn start_with_offer_to_bob() -> HostProcess {
+  Peers.habits = Map.of_pairs([("ann", Habit.declines(0s)), ("bob", Habit.ignores)])
+  process = start_command(owners_command)
+  expect send(process, arrive(in_march("a"))) == "offered a ann, declined a ann, offered a bob"
+  process
+}
+
+test "a cancel ends a search, and a late acceptance comes to nothing" {
+  in_owners_harbor(() => {
+    process = start_with_offer_to_bob()
+    expect send(process, cancel("a")) == "withdrawn a bob, canceled a"
+    Peers.habits["bob"] = :accepts(0s)
+    expect send(process, "") == "" and pages() == "a ann withdrawn, a bob withdrawn"
+    expect end_input(process) == 0 and bookings_file().is_empty()
+  })
+}
+
+test "a cancel that can't be saved is refused, and the booking stands" {
+  in_owners_harbor(() => {
+    process = start_command(owners_command)
+    book(process, in_march("a"), "ann")
+    set_disk_fault(each(:full, :error))
+    expect send(process, cancel("a")) == "change_refused a not_saved"
+    expect process.exit_code() == 3 and pages() == "a ann confirmed"
+
+    set_disk_fault(:ok)
+    expect story_of(run_command(owners_command).stdout) == "confirmed a ann"
+  })
+}
+
+test "a release replaces a failing confirmation, and is reported as failed in its own right" {
+  in_harbor(() => {
+    process = start_dispatching([job("a", 1, 3)])
+    wait(1s)
+    begin_outage(:pages_fail)
+    wait(6m)
+    process.type_text(cancel("a"))
+    wait(6m)
+    set_peer_behavior("pager", Behavior { path: "/offers" })
+    expect end_input(process) == 1 and pages() == "a ann released"
+    expect story_of(process.stdout())
+      == "offered a ann, booked a ann, confirmation_failed a ann, "
+        + "released a ann, canceled a, release_failed a ann, release_sent a ann"
   })
 }
