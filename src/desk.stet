@@ -207,10 +207,17 @@ fn Desk.hear(edit self, news: News) {
 
 fn Desk.hear_change(edit self, change: Change, now: Moment) {
   id = change.id()
-  if @job_with(id) is none { return @refuse(id, :unknown_id) }
+  was = @job_with(id) else return match change {
+    :move(job) => @dispatcher.arrive(job)
+    :cancel(_) => @refuse(id, :unknown_id)
+  }
+
+  if change is :move(job) and @dispatcher.objection_to_move(job, was) is some(objection) {
+    return @carry_out(objection)
+  }
 
   booked = @dispatcher.booking_of(id)
-  if @reason_to_refuse(booked, now) is some(reason) { return @refuse(id, reason) }
+  if @reason_to_refuse(change, booked, now) is some(reason) { return @refuse(id, reason) }
   if booked is some(booking) {
     @ledger.save_release(booking) catch e {
       printer.log("callout: can't save a release: {e}")
@@ -231,8 +238,9 @@ fn Desk.job_with(self, id: Str) -> Job? {
   if @has_failed and @unsaved.has(job) { none } else { job }
 }
 
-fn Desk.reason_to_refuse(self, booked: Booking?, now: Moment) -> RefusalReason? {
+fn Desk.reason_to_refuse(self, change: Change, booked: Booking?, now: Moment) -> RefusalReason? {
   if booked is some(booking) and booking.job.start <= now { return :already_started }
+  if change is :move(job) and job.start <= now { return :too_late }
   if @closes_at is not none { return :shutdown }
   none
 }

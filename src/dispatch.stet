@@ -7,7 +7,7 @@ part dispatch_terms
 
 import json { Json }
 import ./events {
-  Cancellation, Clash, Doubt, DoubtReason, Event, Offer, Repeat, Unfilled, UnfilledReason,
+  Cancellation, Clash, Doubt, DoubtReason, Event, Move, Offer, Repeat, Unfilled, UnfilledReason,
 }
 import ./jobs { Change, Job, Name, ship_key }
 import ./rota { Pilot, Rota }
@@ -19,8 +19,9 @@ pub type Answer = accepted | declined
 pub data Reply is Json { offer: Text, answer: Answer }
 
 // `asked` has the pilots who've been offered the job. The ship's key is kept because each arrival
-// is compared with every search.
-type Search { job: Job, ship: Text, asked: Set<Text> = Set() }
+// is compared with every search. `released_pilot` had the job before it was moved, and counts as
+// first in the rota.
+type Search { job: Job, ship: Text, asked: Set<Text> = Set(), released_pilot: Name? = none }
   claim @ship == ship_key(@job.ship)
 
 // `deadline` is none until the paging service has taken the offer.
@@ -202,27 +203,55 @@ pub fn Dispatcher.job_with(self, id: Str) -> Job? {
     else @waiting.first_where(search => search.job.id == id)?.job
 }
 
-// Ends what the id has. If that's a booking, its release has to be saved first.
+// Returns the event that rejects a move, if it repeats or clashes. `was` is the job that its id
+// has.
+pub fn Dispatcher.objection_to_move(self, job: Job, was: Job) -> Event? {
+  if job.is_repeat_of(was) { return :repeated(Repeat { job }) }
+
+  search = Search { job, ship: ship_key(job.ship) }
+  has_only_new_times = search.ship == ship_key(was.ship) and job.class == was.class
+  known = if has_only_new_times { try @other_visit(search) } else { was }
+  :clashed(Clash { job, known })
+}
+
+fn Dispatcher.other_visit(self, search: Search) -> Job? {
+  @schedule.other_visit(search.job)
+    else @open.first_where(offer => offer.search.is_in_way_of(search))?.search.job
+    else @waiting.first_where(other => other.is_in_way_of(search))?.job
+}
+
+fn Search.is_in_way_of(self, moved: Search) -> Bool {
+  @job.id != moved.job.id and @is_same_visit(moved)
+}
+
+// Ends what the id has, and for a move starts a fresh search. A booking's release has to be saved
+// first.
 pub fn Dispatcher.apply(edit self, change: Change) {
-  was = @end_visit(change.id())
+  (was, released_pilot) = @end_visit(change.id())
   match change {
+    :move(job) => {
+      @events.push(:moved(Move { job, was }))
+      @queue(Search { job, ship: ship_key(job.ship), released_pilot })
+    }
     :cancel(_) => @events.push(:canceled(Cancellation { job: was }))
   }
 }
 
-fn Dispatcher.end_visit(edit self, id: Str) -> Job {
+// Returns the id's job, and any pilot who was released from it, now or as its search began.
+fn Dispatcher.end_visit(edit self, id: Str) -> (Job, Name?) {
   if @booking_of(id) is some(booking) {
     @schedule.release(booking)
     @rota.rebuild(@schedule.bookings)
     @events.push(:released(booking.summary()))
-    booking.job
+    (booking.job, booking.pilot)
   } else if @open.find_where(offer => offer.search.job.id == id) is some(place) {
     offer = @open.remove(place)
     @events.push(:withdrawn(offer.summary()))
-    offer.search.job
+    (offer.search.job, offer.search.released_pilot)
   } else {
     place = @waiting.find_where(search => search.job.id == id) else panic("the id is known")
-    @waiting.remove(place).job
+    search = @waiting.remove(place)
+    (search.job, search.released_pilot)
   }
 }
 
@@ -267,7 +296,7 @@ fn Dispatcher.advance(edit self, take search: Search, edit idle: List<Pilot>) {
     every event in @events[old @events.size..] { event is :offered(_) }
   }
 
-  if @first_candidate(idle, search) is some(place) {
+  if @next_in_turn(idle, search) is some(place) {
     @offer(search, idle.remove(place).name)
     proof idle_after_offer(@rota.pilots, old @open, @open[@open.size - 1], place)
   } else if @first_candidate(@rota.pilots, search) is not none {
@@ -277,16 +306,24 @@ fn Dispatcher.advance(edit self, take search: Search, edit idle: List<Pilot>) {
   }
 }
 
-// Returns the place of the first of `pilots` who is qualified, free and rested, and hasn't been
-// asked yet.
+// Returns the place in `idle` of the pilot to ask.
+fn Dispatcher.next_in_turn(self, idle: [Pilot], search: Search) -> Int? {
+  released = search.released_pilot else return @first_candidate(idle, search)
+  idle.find_where(pilot => pilot.name == released and @is_candidate(pilot, search))
+    else @first_candidate(idle, search)
+}
+
 fn Dispatcher.first_candidate(self, pilots: [Pilot], search: Search) -> Int? {
   claim result == pilots.find_where(pilot => @is_left_for(pilot, search))
 
-  pilots.find_where(pilot => {
-    pilot.is_qualified_for(search.job)
-      and not search.asked.has(pilot.name)
-      and @schedule.has_room(pilot.name, search.job, @rules.rest)
-  })
+  pilots.find_where(pilot => @is_candidate(pilot, search))
+}
+
+// Whether the pilot is qualified, free and rested, and hasn't been asked yet.
+fn Dispatcher.is_candidate(self, pilot: Pilot, search: Search) -> Bool {
+  pilot.is_qualified_for(search.job)
+    and not search.asked.has(pilot.name)
+    and @schedule.has_room(pilot.name, search.job, @rules.rest)
 }
 
 fn Dispatcher.offer(edit self, take search: Search, pilot: Name) {

@@ -48,7 +48,14 @@ spec fn Dispatcher.can_be_asked(self, pilot: Pilot, search: Search) -> Bool {
   @is_left_for(pilot, search) and is_idle(@open, pilot.name)
 }
 
+// A moved job's released pilot counts as first.
 spec fn Dispatcher.is_next_in_turn(self, name: Str, search: Search) -> Bool {
+  if any pilot in @rota.pilots {
+    search.released_pilot == pilot.name and @can_be_asked(pilot, search)
+  } {
+    return search.released_pilot == name
+  }
+
   @rota.pilots.first_where(pilot => @can_be_asked(pilot, search)) is some(next)
     and next.name == name
 }

@@ -8,10 +8,11 @@ pub data Offer { offer: Text, pilot: Name, job: Job }
 
 pub data InvalidLine { line: Int, problem: Text }
 
-// An arrival that was ignored, because it repeats one that's already booked or being offered.
+// An arrival or a move that was ignored, because it repeats a job that's booked or being offered.
 pub data Repeat { job: Job }
 
-// An arrival that was rejected, because `known` has its id, or its ship at an overlapping time.
+// An arrival or a move that was rejected, because `known` has its id, or its ship at an overlapping
+// time.
 pub data Clash { job: Job, known: Job }
 
 pub data Unfilled { reason: UnfilledReason, job: Job }
@@ -30,6 +31,7 @@ pub data Doubt { offer: Text, pilot: Name, job: Job, reason: DoubtReason }
 pub type DoubtReason = not_on_roster | not_qualified
 
 pub data Cancellation { job: Job }
+pub data Move { job: Job, was: Job }
 
 // A move or a cancel that changed nothing.
 pub data Refusal { id: Name, reason: RefusalReason }
@@ -37,6 +39,7 @@ pub data Refusal { id: Name, reason: RefusalReason }
 pub type RefusalReason =
   | unknown_id
   | already_started  // The booked job should have started.
+  | too_late         // The move's new start has passed.
   | shutdown
   | not_saved  // The booking's release couldn't be saved.
 
@@ -59,6 +62,7 @@ pub type Event =
   | unfilled(Unfilled)
   | booking_in_doubt(Doubt)
   | canceled(Cancellation)
+  | moved(Move)
   | change_refused(Refusal)
 
 pub Event is Json { tag = :member("event") }
@@ -70,7 +74,7 @@ pub table needs_attention(event: Event) -> Bool {
   :change_refused(_)                                         => true
   :repeated(_) or :offered(_) or :booked(_) or :confirmed(_) => false
   :declined(_) or :expired(_) or :unreachable(_) or :withdrawn(_) => false
-  :released(_) or :release_sent(_) or :canceled(_)           => false
+  :released(_) or :release_sent(_) or :canceled(_) or :moved(_) => false
 }
 
 data Line is Json { at: Moment, event: format.Flat<Event> }

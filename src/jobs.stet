@@ -12,11 +12,12 @@ pub data Job { id: Name, ship: Name, class: Name, start: Moment, end: Moment }
 
 pub Job is Json
 
-// What's to become of the booking or the search that has this id.
-pub type Change = | cancel(id: Name)
+// What's to become of the booking or the search that has this id. A move has the new times.
+pub type Change = move(Job) | cancel(id: Name)
 
 pub fn Change.id(self) -> Name {
   match self {
+    :move(job) => job.id
     :cancel(id) => id
   }
 }

@@ -85,13 +85,14 @@ fn set_up(options: Options) -> (Desk, Pager) {
   (desk, pager)
 }
 
-type Action = | cancel
+type Action = move | cancel
 data Heading is Json { action: Action? }
 data CancelLine is Json { id: Name }
 
 fn parse_line(line: [u8]) -> News {
   match json.decode<Heading>(line).action {
     none => :arrival(json.decode<Job>(line))
+    some(:move) => :change(:move(json.decode<Job>(line)))
     some(:cancel) => :change(:cancel(json.decode<CancelLine>(line).id))
   }
 }

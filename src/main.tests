@@ -73,7 +73,7 @@ fn FakePager.check_confirmation(self, id: Str, pilot: Str, job: Job) {
     and offer.answer == "accepted"
   for _, other in @offers {
     if other.status != "confirmed" { continue }
-    expect other.job.ship != job.ship
+    expect other.job.id != job.id
     expect in_capitals(other.job.ship) != in_capitals(job.ship)
       or other.job.end <= job.start
       or job.end <= other.job.start
@@ -1329,4 +1329,147 @@ test "a release replaces a failing confirmation, and is reported as failed in it
       == "offered a ann, booked a ann, confirmation_failed a ann, "
         + "released a ann, canceled a, release_failed a ann, release_sent a ann"
   })
+}
+
+// ## Moving
+
+fn with_action(action: Str, job: Job) -> Text { "\{\"action\":{action},{arrive(job)[1..]}" }
+
+fn move(job: Job) -> Text { with_action(`"move"`, job) }
+
+// Returns a member of the latest event of this kind.
+fn job_in(process: HostProcess, event: Str, member: Str) -> Job {
+  lines = process.stdout().lines()
+  line =
+    lines.last_where(each => each.contains("\"event\":\"{event}\"")) else panic("no such event")
+  json.parse(line).at(member).decode<Job>()
+}
+
+// Leaves out the one `release_sent`, which may come anywhere after `released`.
+fn move_from_ann(process: HostProcess, job: Job) -> Text {
+  story = send(process, move(job))
+  (first, sent) = ("released {job.id} ann, moved {job.id}, ", ", release_sent {job.id} ann")
+  expect story.starts_with(first) and story.count(sent) == 1
+  story.replace(sent, "").trim_prefix(first)
+}
+
+test "a moved booking is offered to its own pilot first, and the move can be repeated" {
+  in_owners_harbor(() => {
+    (was, job) = (in_march("a"), in_march("a", from: 11h))
+    process = start_command(owners_command)
+    book(process, was, "ann")
+    expect move_from_ann(process, job) == goes_to("a", "ann")
+    expect job_in(process, "moved", "job") == job and job_in(process, "moved", "was") == was
+    expect pages() == "a ann confirmed, a ann released" and confirmed_jobs("ann") == [job]
+    expect send(process, move(job)) == "repeated a" and end_input(process) == 0
+  })
+}
+
+test "a pilot who declines the new times has their turn back" {
+  in_owners_harbor(() => {
+    process = start_command(owners_command)
+    book(process, in_march("a"), "ann")
+    Peers.habits["ann"] = :declines(0s)
+    expect move_from_ann(process, in_march("a", from: 11h))
+      == "offered a ann, declined a ann, " + goes_to("a", "bob")
+    Peers.habits["ann"] = :accepts(0s)
+    book(process, in_march("b", 5), "ann")
+  })
+}
+
+fn tanker(job: Job) -> Job { Job { ..job, class: "tanker" } }
+
+test "a move can't cut into its pilot's rest, and once it's unfilled a move is an arrival" {
+  in_owners_harbor(() => {
+    (a, b) = (tanker(in_march("a")), tanker(in_march("b", 2, 0h)))
+    process = start_command(owners_command)
+    for job in [a, b] { book(process, job, "ann") }
+    expect move_from_ann(process, tanker(in_march("a", from: 12h))) == goes_to("a", "ann")
+    expect move_from_ann(process, tanker(in_march("a", from: 12h + 1m))) == "unfilled a nobody_free"
+    expect confirmed_jobs("ann") == [b]
+    expect send(process, move(a)) == goes_to("a", "ann") and end_input(process) == 1
+  })
+}
+
+test "a move starts a search again, and a late acceptance of the old times comes to nothing" {
+  in_owners_harbor(() => {
+    process = start_with_offer_to_bob()
+    Peers.habits["ann"] = :ignores
+    expect send(process, move(in_march("a", from: 15h)))
+      == "withdrawn a bob, moved a, offered a ann"
+    Peers.habits["bob"] = :accepts(0s)
+    expect send(process, "") == "" and bookings_file().is_empty()
+    expect Peers.offers.any((_, offer) => offer.pilot == "bob" and offer.answer == "accepted")
+    expect pages() == "a ann open, a ann withdrawn, a bob withdrawn"
+  })
+}
+
+// ## Moves and cancels that change nothing
+
+test "a move or a cancel that's rejected pages nobody, and leaves the file alone" {
+  in_owners_harbor(() => {
+    a = Job { ..in_march("a"), ship: "Aurora" }
+    b = Job { ..in_march("b", from: 14h), ship: "Aurora" }
+    first = start_command(owners_command)
+    for at, job in [a, b, job("c", 1, 3)] { book(first, job, pilots[at]) }
+    expect end_input(first) == 0
+    wait(2h)
+
+    (saved, calls) = (bookings_file(), Peers.respond.calls.size)
+    process = start_command(owners_command)
+    expect sorted(send(process, "")) == "confirmed a ann, confirmed b bob, confirmed c cy"
+    for (line, known) in [
+      (move(Job { ..in_march("a", from: 13h), ship: "AURORA" }), b),
+      (move(tanker(a)), a),
+      (arrive(Job { ..in_march("a", from: 11h), ship: "Aurora" }), a),
+    ] {
+      expect send(process, line) == "clashed a" and job_in(process, "clashed", "known") == known
+    }
+
+    expect send(process, move(visit("a", "Aurora", -23, -21))) == "change_refused a too_late"
+    expect send(process, cancel("c")) == "change_refused c already_started"
+    expect send(process, move(job("c", 25, 27))) == "change_refused c already_started"
+    expect send(process, cancel("z")) == "change_refused z unknown_id"
+    expect send(process, with_action(`"delay"`, a)) == "invalid"
+    expect end_input(process) == 1
+    expect bookings_file() == saved and Peers.respond.calls.size == calls + 3
+  })
+}
+
+test "the first reason that applies is reported, even during a shutdown" {
+  in_harbor(() => {
+    begun = Job { ..job("begun", 1, 3), start: Clock.now() + 1m }
+    process = start_dispatching([begun, job("a", 1, 3)])
+    wait(2m)
+
+    // An offer that can't be withdrawn keeps the dispatcher running.
+    begin_outage(:pages_fail)
+    _ = send(process, arrive(job("b", 1, 3)))
+    process.signal(:term)
+    wait(1s)
+
+    (line, expected) = each(
+      (move(begun), "repeated begun"),
+      (move(tanker(begun)), "clashed begun"),
+      (move(visit("a", "other", -2, -1)), "clashed a"),
+      (cancel("b"), "change_refused b unknown_id"),
+      (move(job("begun", -2, -1)), "change_refused begun already_started"),
+      (move(job("a", -2, -1)), "change_refused a too_late"),
+      (move(job("a", 2, 4)), "change_refused a shutdown"),
+      (cancel("a"), "change_refused a shutdown"),
+      (move(job("b", 2, 4)), "unfilled b shutdown"),
+    )
+    expect send(process, line) == expected and saved_bookings().size == 2
+  })
+}
+
+test "a line's action has to be a whole move, a cancel with an id, or absent" {
+  a = job("a", 1, 3)
+  expect parse_line(with_action("null", a)) is :arrival(read) and read == a
+  expect parse_line(with_action(`"cancel"`, a)) is :change(:cancel("a"))
+  expect parse_line(
+    with_action(each(`"Move"`, `""`, "1", "false", `{"move":null}`, `["move"]`), a)
+  ) fails _
+  expect parse_line(each(`{"action":"move","id":"a"}`, `{"action":"cancel"}`)) fails _
+  expect parse_line(cancel(each("", "a "))) fails _
 }

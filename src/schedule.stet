@@ -102,7 +102,17 @@ pub fn Schedule.same_visit(self, job: Job) -> Job? {
   }
 
   if @by_id.get(job.id) is some(booked) { return booked }
-  listed(@by_ship, ship_key(job.ship)).first_where(booked => not booked.is_apart_from(job, 0s))
+  @other_visit(job)
+}
+
+// Returns a booked job that has another id than `job`, but its ship at an overlapping time.
+pub fn Schedule.other_visit(self, job: Job) -> Job? {
+  claim (result is none) == every booking in @bookings {
+    booking.job.id == job.id or are_separate_visits(booking.job, job)
+  }
+
+  listed(@by_ship, ship_key(job.ship))
+    .first_where(booked => booked.id != job.id and not booked.is_apart_from(job, 0s))
 }
 
 // Returns false if the booking would break a rule.
