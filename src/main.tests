@@ -28,6 +28,10 @@ shared type FakePager {
   offers: Map<Text, PagedOffer> = Map(),
   rest: Duration = 8h,
   tanker_pilots: List<Text> = ["bob", "cy"],
+  release_failure: FakeResponse? = none,  // Every release gets this.
+
+  // The test is moving or canceling these, so another confirmation may overtake their release.
+  changing: List<Job> = [],
 }
 
 FakePager is Peers {
@@ -40,6 +44,8 @@ FakePager is Peers {
           status: 504,
           delay_ms: 11_000,
         }
+      ["PUT", "offers", _]
+        if request.text_at("status") == "released" and @release_failure is some(failure) => failure
       ["PUT", "offers", id] => FakeResponse { status: @store(id, request) }
       ["POST", "replies"] => FakeResponse { body: "\{\"replies\":[{@replies()}]}" }
       else => FakeResponse { status: 404 }
@@ -72,7 +78,7 @@ fn FakePager.check_confirmation(self, id: Str, pilot: Str, job: Job) {
     and offer.job == job
     and offer.answer == "accepted"
   for _, other in @offers {
-    if other.status != "confirmed" { continue }
+    if other.status != "confirmed" or @changing.has(other.job) { continue }
     expect other.job.id != job.id
     expect in_capitals(other.job.ship) != in_capitals(job.ship)
       or other.job.end <= job.start
@@ -1337,12 +1343,13 @@ fn with_action(action: Str, job: Job) -> Text { "\{\"action\":{action},{arrive(j
 
 fn move(job: Job) -> Text { with_action(`"move"`, job) }
 
-// Returns a member of the latest event of this kind.
+fn latest_line(process: HostProcess, event: Str) -> Text {
+  process.stdout().lines().last_where(line => line.contains("\"event\":\"{event}\""))
+    else panic("the event was reported")
+}
+
 fn job_in(process: HostProcess, event: Str, member: Str) -> Job {
-  lines = process.stdout().lines()
-  line =
-    lines.last_where(each => each.contains("\"event\":\"{event}\"")) else panic("no such event")
-  json.parse(line).at(member).decode<Job>()
+  json.parse(latest_line(process, event)).at(member).decode<Job>()
 }
 
 // Leaves out the one `release_sent`, which may come anywhere after `released`.
@@ -1472,4 +1479,58 @@ test "a line's action has to be a whole move, a cancel with an id, or absent" {
   ) fails _
   expect parse_line(each(`{"action":"move","id":"a"}`, `{"action":"cancel"}`)) fails _
   expect parse_line(cancel(each("", "a "))) fails _
+}
+
+// ## Releases that can't be paged
+
+fn time_of(process: HostProcess, event: Str) -> Moment {
+  json.parse(latest_line(process, event)).at("at").decode<Moment>()
+}
+
+test "a failing release holds up no search, is reported after 5 minutes, and is still retried" {
+  in_owners_harbor(() => {
+    process = start_command(owners_command)
+    book(process, in_march("a"), "ann")
+    Peers.release_failure = FakeResponse { status: 503 }
+    Peers.changing = [in_march("a")]
+    moved = "released a ann, moved a, " + goes_to("a", "ann")
+    expect send(process, move(in_march("a", from: 11h))) == moved
+    process.close_input()
+    expect process.wait_for_exit(20m) is none
+
+    Peers.release_failure = none
+    expect process.wait_for_exit(15s) == 1 and pages() == "a ann confirmed, a ann released"
+    expect story_of(process.stdout()).ends_with("{moved}, release_failed a ann, release_sent a ann")
+    expect 5m <= time_of(process, "release_failed") - time_of(process, "released") <= 6m
+  })
+}
+
+test "after the input ends, a release is retried until the old job is over" {
+  in_harbor(() => {
+    began = Clock.now()
+    process = start_dispatching([Job { ..job("a", 1, 3), start: began + 1m, end: began + 3m }])
+    wait(10s)
+    Peers.release_failure = FakeResponse { status: 503 }
+    process.type_text(cancel("a"))
+    process.close_input()
+    expect process.wait_for_exit(4m) == 1 and Clock.now() - began >= 3m
+    expect story_of(process.stdout()).ends_with("canceled a, release_failed a ann")
+    expect 1m <= time_of(process, "release_failed") - began <= 1m + 11s
+  })
+}
+
+test "however many releases hang, they hold up no search" {
+  in_owners_harbor(() => {
+    process = start_command(owners_command)
+    for day in 1..=40 {
+      book(process, in_march("v{day}", day), pilots[(day - 1) % 3])
+    }
+
+    Peers.release_failure = FakeResponse { status: 504, delay_ms: 11_000 }
+    for day in 1..=40 { process.type_text(cancel("v{day}")) }
+    wait(1s)
+    book(process, in_march("a", 50), "ann")
+    Peers.release_failure = none
+    expect end_input(process) == 0 and pages().count("released") == 40
+  })
 }

@@ -4,6 +4,9 @@ import ./pager { Delivery, Page }
 
 pub const max_in_flight = 16
 
+// Any number of releases can come at once, so if they hang they have to leave calls for the offers.
+const max_releases_in_flight = 12
+
 // An offer that fails this often while the service is otherwise up counts as refused, so that one
 // pilot's broken pager can't hold up a ship. Other pages are retried without limit.
 const max_strikes = 8
@@ -18,9 +21,9 @@ data Entry {
 
 type State = new | in_flight | retry_at(MonotonicTime)
 
-// `entries` are in the order that they're tried in. `in_flight` also counts attempts at pages that
+// `entries` are in the order that they're tried in. The counts include attempts at pages that
 // have been replaced since.
-pub type Outbox { entries: List<Entry> = [], in_flight: Int = 0 }
+pub type Outbox { entries: List<Entry> = [], in_flight: Int = 0, releases_in_flight: Int = 0 }
   claim every entry in @entries { entry.page.status is :open or entry.strikes == 0 }
   // It has no page that wasn't posted.
   claim every pub method except [post] {
@@ -68,6 +71,11 @@ pub fn Outbox.start_attempts(edit self, now: MonotonicTime) -> List<Page> {
   for edit entry in @entries {
     if @in_flight == max_in_flight { break }
     if not entry.is_due(now) { continue }
+    if entry.page.status is :released {
+      if @releases_in_flight == max_releases_in_flight { continue }
+      @releases_in_flight += 1
+    }
+
     entry.state = :in_flight
     @in_flight += 1
     started.push(entry.page)
@@ -107,6 +115,7 @@ pub fn Outbox.record(
   claim if result is :undeliverable { page.status is :open or delivery is :refused | :overruled }
 
   @in_flight -= 1
+  if page.status is :released { @releases_in_flight -= 1 }
   place = @entries.find_where(entry => entry.page == page) else return :replaced
   var entry = @entries.remove(place)
   match delivery {
