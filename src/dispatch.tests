@@ -21,6 +21,9 @@ fn describe(event: Event) -> Text {
     :withdrawn(offer) => "{offer.job.id} withdrawn from {offer.pilot}"
     :booked(offer) => "{offer.job.id} booked for {offer.pilot}"
     :unfilled(unfilled) => "{unfilled.job.id} {unfilled.reason.name}"
+    :released(offer) => "{offer.job.id} released {offer.pilot}"
+    :moved(move) => "{move.job.id} moved"
+    :canceled(cancellation) => "{cancellation.job.id} canceled"
     else => panic("only the desk reports the other events")
   }
 }
@@ -164,14 +167,76 @@ test "a shutdown withdraws the offers, and reports the ships that have no pilot"
   expect harbor.news() == "b withdrawn from cy, b shutdown, c shutdown"
 }
 
+// ## Moves and cancels
+
+// Does what the desk does with a change whose id is known, but for its refusals.
+fn Dispatcher.ask_for(edit self, change: Change) {
+  was = @job_with(change.id()) else panic("the id is known")
+  if change is :move(job) and @objection_to_move(job, was) is some(objection) {
+    return @events.push(objection)
+  }
+
+  @apply(change)
+}
+
+fn Dispatcher.after_changes(edit self, changes: [Change]) -> Text {
+  for change in changes { @ask_for(change) }
+  @news()
+}
+
+// Cy has `a` and `c`, so he's behind bob in the rota even without one of them.
+fn harbor_with_cy_last() -> Dispatcher {
+  var harbor = harbor()
+  for (id, pilot, from) in [("a", "cy", 1), ("c", "cy", 40)] {
+    booking = Booking { offer: id, pilot, job: job(id, from, from + 1, "tanker"), rest: 8h }
+    expect harbor.restore(booking, hour(0))
+  }
+
+  harbor
+}
+
+fn move_a(from: Int) -> Change { :move(job("a", from, from + 1, "tanker")) }
+
+test "the released pilot is first for as long as the moved job is searched for, and no longer" {
+  var harbor = harbor_with_cy_last()
+  expect harbor.after_changes([move_a(2), move_a(3)])
+    == "a released cy, a moved, a moved, a offered to cy"
+  expect harbor.after_reply(1, :declined) == "a declined by cy, a offered to bob"
+  expect harbor.after_changes([move_a(4)]) == "a withdrawn from bob, a moved, a offered to cy"
+  expect harbor.after_changes([:cancel("a")]) == "a withdrawn from cy, a canceled"
+  expect harbor.after_arrivals([job("a", 4, 5, "tanker")]) == "a offered to bob"
+}
+
+test "the released pilot is passed over while they have another offer" {
+  var harbor = harbor_with_cy_last()
+  expect harbor.after_changes([:move(job("c", 41, 42, "tanker")), move_a(2)])
+    == "c released cy, c moved, a released cy, a moved, a offered to cy, c offered to bob"
+}
+
+test "a move clashes with another visit of its ship that's booked, offered or waiting" {
+  var harbor = harbor()
+  _ = harbor.after_arrivals(["a", "b", "c"].map(id => job(id, 1, 3, "tanker")))
+  expect harbor.after_reply(1, :accepted) == "a booked for bob"
+
+  ship = each("a", "b", "c")
+  _ = harbor.after_arrivals([Job { ..job(ship, 20, 22), id: "next" }])
+  expect harbor.after_changes([:move(Job { ..job(ship, 2, 4), id: "next" })])
+    == "next clashed with {ship}"
+  expect harbor.after_changes([:move(Job { ..job(ship, 3, 5), id: "next" })])
+    == "next withdrawn from ann, next moved, next offered to ann"
+}
+
 // ## Any order of events
 
 type Few = Int where 0 <= it <= 3
 type Hour = Int where 0 <= it <= 15
 
-// A number picks an offer, counting back from the latest, whether or not it's still open.
+// A number picks an offer, counting back from the latest, whether or not it's still open. `which`
+// picks one of the jobs that are booked or being searched for.
 type Step =
   | arrive(id: Hour, ship: Few, spelling: Few, from: Hour, extra_hours: Few, is_tanker: Bool)
+  | move(which: Hour, spelling: Few, from: Hour, extra_hours: Few)
+  | cancel(which: Hour)
   | reply(Few, Answer)
   | expire(Few)
   | fail_to_page(Few)
@@ -181,11 +246,28 @@ type Step =
 data Auditor {
   rest: Duration,
   now: Moment = hour(0),
-  rota: List<Text> = ["ann", "bob", "cy"],
   unsettled: List<Job> = [],
   asked: List<(Text, Job)> = [],
   open: List<Offer> = [],
   booked: List<Offer> = [],
+  released_pilots: Map<Text, Text> = Map(),  // by the id of a job that's being searched for
+}
+
+fn Auditor.rota(self, job: Job) -> List<Text> {
+  var order: List<Text> = ["ann", "bob", "cy"]
+  for offer in @booked {
+    order = order.filter(pilot => pilot != offer.pilot) + [offer.pilot]
+  }
+
+  if @released_pilots.get(job.id) is some(pilot) { order.insert(0, pilot) }
+  order
+}
+
+fn Auditor.known(self) -> List<Job> { @booked.map(offer => offer.job) + @unsettled }
+
+fn Auditor.pick(self, which: Int) -> Job? {
+  known = @known()
+  if known.is_empty() { none } else { known[which % known.size] }
 }
 
 fn Auditor.could_take(self, pilot: Str, job: Job) -> Bool {
@@ -198,7 +280,8 @@ fn Auditor.could_take(self, pilot: Str, job: Job) -> Bool {
 }
 
 fn Auditor.next_in_turn(self, job: Job) -> Text? {
-  @rota.first_where(pilot => @could_take(pilot, job) and @open.all(offer => offer.pilot != pilot))
+  @rota(job)
+    .first_where(pilot => @could_take(pilot, job) and @open.all(offer => offer.pilot != pilot))
 }
 
 fn Auditor.close(edit self, offer: Offer) {
@@ -208,6 +291,12 @@ fn Auditor.close(edit self, offer: Offer) {
 
 fn Auditor.settle(edit self, job: Job) {
   _ = @unsettled.remove(@unsettled.find(job) else panic("each arrival is settled once"))
+}
+
+fn Auditor.end_search(edit self, job: Job) {
+  expect not @open.any(offer => offer.job == job)
+  @settle(job)
+  @asked.retain(((_, of)) => of != job)
 }
 
 // Leaves just the ship's number, which is the same in every spelling.
@@ -221,8 +310,7 @@ fn Auditor.see(edit self, event: Event) {
   match event {
     :repeated(repeat) => {
       @settle(repeat.job)
-      known = @unsettled + @booked.map(offer => offer.job)
-      expect known.map(unspelled).has(unspelled(repeat.job))
+      expect @known().map(unspelled).has(unspelled(repeat.job))
     }
     :clashed(clash) => {
       @settle(clash.job)
@@ -238,18 +326,30 @@ fn Auditor.see(edit self, event: Event) {
     :declined(offer) | :expired(offer) | :unreachable(offer) | :withdrawn(offer) => @close(offer)
     :booked(offer) => {
       @close(offer)
-      @settle(offer.job)
+      @end_search(offer.job)
+      expect @could_take(offer.pilot, offer.job)
       @booked.push(offer)
-      @rota = @rota.filter(pilot => pilot != offer.pilot) + [offer.pilot]
+    }
+    :released(offer) => {
+      _ = @booked.remove(@booked.find(offer) else panic("only a booking is released"))
+      @unsettled.push(offer.job)
+      @released_pilots[offer.job.id] = offer.pilot
+    }
+    :canceled(cancellation) => @end_search(cancellation.job)
+    :moved(move) => {
+      @end_search(move.was)
+      expect move.job.id == move.was.id and unspelled(move.job) != unspelled(move.was)
+      expect @known().count(other => are_one_visit(other, move.job)) == 1
     }
     :unfilled(Unfilled { reason, job }) => {
       expect (reason is :too_late) == (job.start <= @now)
-      expect reason is :too_late | :shutdown or not @rota.any(pilot => @could_take(pilot, job))
-      @settle(job)
-      @asked.retain(((_, of)) => of != job)
+      expect reason is :too_late | :shutdown or not @rota(job).any(pilot => @could_take(pilot, job))
+      @end_search(job)
     }
     else => panic("only the desk reports the other events")
   }
+
+  @released_pilots.retain((id, _) => @unsettled.any(job => job.id == id))
 }
 
 test "offers follow the rota, and each arrival is settled once" (steps: List<Step>, rest: Few) {
@@ -268,6 +368,15 @@ test "offers follow the rota, and each arrival is settled once" (steps: List<Ste
         auditor.unsettled.push(arrival)
         harbor.arrive(arrival)
       }
+      :move(which, spelling, from, extra_hours) => {
+        was = auditor.pick(which) else continue
+        ship = ship_name(unspelled(was).ship.to_int() else panic("it's a number"), spelling)
+        moved = Job { ..was, ship, start: hour(from + 1), end: hour(from + 2 + extra_hours) }
+        auditor.unsettled.push(moved)
+        harbor.ask_for(:move(moved))
+        expect not harbor.events.any(event => event is :clashed(clash) and clash.known == was)
+      }
+      :cancel(which) => harbor.ask_for(:cancel(auditor.pick(which)?.id else continue))
       :reply(back, answer) =>
         harbor.hear_replies([Reply { offer: "run-{latest - back}", answer }], clock, auditor.now)
       :expire(back) => {
