@@ -1,4 +1,12 @@
+import json
+import queue
+import system { FakeDisk }
+import ./printer { Lines, LogLines }
+import ./rota { Pilot, Rota }
 import ./samples { hour, job }
+
+with Fs, Disk, FileInfo, FileControl = FakeDisk.new()
+with Lines = printer.new(), LogLines = printer.new()
 
 test "a failing page needs a warning once its job starts, or an urgent one after 5 minutes" {
   status = each(pager.Status.confirmed, pager.Status.withdrawn, pager.Status.released)
@@ -6,4 +14,31 @@ test "a failing page needs a warning once its job starts, or an urgent one after
   expect not needs_warning(page, 5m - 1us, hour(1) - 1us)
   expect needs_warning(page, 0s, hour(1))
   expect needs_warning(page, each(5m, 24h), hour(0)) == (status is not :withdrawn)
+}
+
+fn lines(take request: queue.Request<Text>) -> queue.Response<Text> { Lines.handle(request) }
+
+fn reported() -> Text {
+  queue.drain(lines).map(line => copy json.parse(line).at("event").text()).join(", ")
+}
+
+test "a cancel keeps its place among news that comes at once" {
+  rota = Rota([Pilot { name: "ann", classes: ["cargo"] }])
+  rules = dispatch.Rules { rest: 8h, offer_time: 5m }
+  var desk = Desk(Dispatcher(rules, rota, "run"), Ledger.open("bookings").0)
+  offer = Offer { offer: "run-1", pilot: "ann", job: job("a", 1, 3) }
+  desk.handle([:arrival(offer.job)])
+
+  accepted: News =
+    :polled([dispatch.Reply { offer: "run-1", answer: :accepted }], Clock.monotonic())
+  cancel: News = :change(:cancel("a"))
+  if each(true, false) {
+    confirmed: News = :attempted(Page { status: :confirmed, offer }, each(:taken, :overruled))
+    desk.handle([accepted, cancel, confirmed])
+    expect reported() == "offered, booked, released, canceled"
+    expect desk.outbox.pages() == [Page { status: :released, offer }]
+  } else {
+    desk.handle([cancel, accepted])
+    expect reported() == "offered, withdrawn, canceled" and io.read("bookings").is_empty()
+  }
 }

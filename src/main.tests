@@ -613,15 +613,23 @@ fn confirmed_offers() -> List<Text> {
   Peers.offers.keys().filter(id => Peers.offers.get(id)?.status == "confirmed")
 }
 
-// Does what a run asks of a person, if it could neither save a booking nor take its line back.
+// Does what a run asks of a person, if it could neither save a line nor take it back.
 fn delete_lines_as_asked(run: CommandResult) {
   for id in Peers.offers.keys() {
-    if not run.stderr.contains("delete any line for offer {id} ") { continue }
-    saved = read_file("bookings.jsonl") else ""
-    kept = saved.lines().filter(line => not line.contains("\"{id}\""))
-    write_file("bookings.jsonl", kept.map(line => "{line}\n").join(""))
+    if run.stderr.contains("delete any line for offer {id} ") {
+      delete_lines(line => line.contains("\"{id}\""))
+    } else if run.stderr.contains("delete any release of offer {id} ") {
+      delete_lines(line => line.contains("\"{id}\"") and is_release(line))
+    }
   }
 }
+
+fn delete_lines(matches: fn(Str) -> Bool) {
+  kept = (read_file("bookings.jsonl") else "").lines().filter(line => not matches(line))
+  write_file("bookings.jsonl", kept.map(line => "{line}\n").join(""))
+}
+
+fn is_release(line: Str) -> Bool { line.contains(`"released":true`) }
 
 // Dispatches after a run that may have torn the last line. If it's refused for that, this deletes
 // the line as a person would, and tries again. The caller checks that no confirmed job was lost.
@@ -1532,5 +1540,170 @@ test "however many releases hang, they hold up no search" {
     book(process, in_march("a", 50), "ann")
     Peers.release_failure = none
     expect end_input(process) == 0 and pages().count("released") == 40
+  })
+}
+
+// ## Moves and cancels, through any failure
+
+test "a cancel comes out right however close it is to an acceptance or a confirmation" {
+  in_owners_harbor(() => {
+    process = start_command(owners_command)
+    for delay in 0..40 {
+      id = "v{delay}"
+      seen = process.stdout().size
+      process.type_text(arrive(in_march(id)))
+      wait(250us * delay)
+      _ = send(process, cancel(id))
+      story = story_of(process.stdout()[seen..]).replace(" {id}", "").replace(" ann", "")
+      expect story is "canceled" | "offered, withdrawn, canceled"
+        | "offered, booked, released, canceled, release_sent"
+        | "offered, booked, confirmed, released, canceled, release_sent"
+    }
+
+    expect end_input(process) == 0 and standing_bookings().is_empty()
+    expect Peers.offers.all((_, offer) => offer.status is "withdrawn" | "released")
+  })
+}
+
+test "a booking that couldn't be saved can't be canceled, and isn't called booked by a move" {
+  in_harbor(() => {
+    process = start_dispatching([job("a", 1, 3)])
+    wait(1s)
+    set_disk_fault(:full)
+    begin_outage(:pages_fail)
+    wait(10s)
+    expect send(process, cancel("a") + move(job("a", 1, 3)))
+      == "change_refused a unknown_id, unfilled a not_saved"
+    set_disk_fault(:ok)
+  })
+}
+
+test "a saved booking whose offer was withdrawn can be canceled, and its ship sent again" {
+  in_owners_harbor(() => {
+    _ = run_command(owners_command, input: arrive(in_march("a")))
+    Peers.offers = Map.of(
+      Peers.offers.entry_list(),
+      entry => (entry.key, PagedOffer { ..entry.value, status: "withdrawn" }),
+    )
+    process = start_command(owners_command)
+    expect send(process, "") == "confirmation_failed a ann, unfilled a not_saved"
+    expect send(process, cancel("a")) == "released a ann, canceled a, release_sent a ann"
+    book(process, in_march("a"), "ann")
+    expect send(process, arrive(in_march("a"))) == "repeated a"
+  })
+}
+
+test "a run that can't take a release back says to delete that line, and not the booking's" {
+  in_harbor(() => {
+    process = start_dispatching([job("a", 1, 3)])
+    wait(10s)
+    story = simulate(
+      replay: "error(FileInfo.stat, 2, failed(other)), error(Disk.size, 1, failed(other)), "
+        + "error(Disk.truncate_and_reopen, 1, failed(other))",
+      () => send(process, cancel("a")),
+    )
+    expect story == "change_refused a not_saved" and process.exit_code() == 3
+    expect saved_bookings().size == 2
+    delete_lines_as_asked(CommandResult { stderr: process.stderr() })
+    expect story_of(dispatch([]).stdout) == "confirmed a ann"
+  })
+}
+
+// Follows the file a line at a time, and checks that the rules held after each.
+fn standing_bookings() -> List<SavedBooking> {
+  var standing = List<SavedBooking>()
+  for line in (read_file("bookings.jsonl") else "").lines() {
+    booking = json.decode<SavedBooking>(line)
+    if is_release(line) {
+      _ = standing.remove(standing.find(booking) else panic("a release follows its booking"))
+      continue
+    }
+
+    for other in standing {
+      expect other.job.ship != booking.job.ship
+      expect other.pilot != booking.pilot or Peers.leaves_rest(other.job, booking.job)
+    }
+
+    standing.push(booking)
+  }
+
+  standing
+}
+
+type Fate = kept | canceled | delayed(hours: Shift)
+type Fates = List<(Visit, Fate)> where 2 <= it.size <= 4
+
+// Books the ships, and changes them while things fail. Then it restarts, and sends the changes
+// again.
+fn change_through_failures(fates: [(Visit, Fate)]) {
+  jobs = jobs_for(fates.map(((visit, _)) => visit))
+  _ = dispatch(jobs)
+  booked = standing_bookings()
+
+  var changes = "", wanted = List<Job>()
+  for at, job in jobs {
+    match fates[at].1 {
+      :kept => {
+        changes.add(arrive(job))
+        wanted.push(job)
+      }
+      :canceled => changes.add(cancel(job.id))
+      :delayed(hours) => {
+        moved = Job { ..job, start: job.start + 1h * hours, end: job.end + 1h * hours }
+        changes.add(move(moved))
+        wanted.push(moved)
+      }
+    }
+  }
+
+  Peers.changing = jobs.filter(job => not wanted.has(job))
+  troubled = simulate(() => run_command(command, input: changes))
+  delete_lines_as_asked(troubled)
+  expect dispatch_after_failures([]).exit_code == 0
+  expect_pilots_to_know_what_is_saved()
+
+  story = story_of(troubled.stdout)
+  for booking in booked {
+    is_standing = standing_bookings().has(booking)
+    if story.contains("released {booking.job.id}") { expect not is_standing }
+    if wanted.has(booking.job) or story.contains("change_refused {booking.job.id}") {
+      expect is_standing
+    }
+  }
+
+  last_story = story_of(run_command(command, input: changes).stdout)
+  expect_pilots_to_know_what_is_saved()
+  filled = standing_bookings().map(booking => booking.job)
+  expect filled.all(job => wanted.has(job))
+  for job in wanted {
+    expect filled.has(job) != last_story.contains("unfilled {job.id}")
+  }
+}
+
+fn expect_pilots_to_know_what_is_saved() {
+  standing = standing_bookings()
+  expect standing.map(booking => booking.offer).sorted() == confirmed_offers().sorted()
+  for id, offer in Peers.offers {
+    was_released =
+      saved_bookings().any(booking => booking.offer == id and not standing.has(booking))
+    expect (offer.status == "released") == was_released
+  }
+}
+
+test "whatever fails, a booking stands until its release is saved, and never comes back" {
+  set_time_limit(120s)
+  visit = Visit { shift: 0, extra_hours: 1, is_tanker: false }
+  in_harbor(() => change_through_failures([
+    (visit, :delayed(1)),
+    (visit, :canceled),
+    (visit, :kept),
+  ]))
+}
+
+test "whatever fails, any moves and cancels can be sent again" (fates: Fates, temper: Temper) {
+  set_time_limit(120s)
+  in_harbor(() => {
+    set_bobs_temper(temper)
+    change_through_failures(fates)
   })
 }
