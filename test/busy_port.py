@@ -63,7 +63,10 @@ def check_a_flood_of_ships(pager):
     assert run.returncode == (1 if unfilled else 0), run.returncode
     assert sorted([page["job"]["id"] for page in confirmed] + unfilled) == sorted(each["id"] for each in jobs)
     assert len(confirmed) > SHIPS * 0.9 and not pager.pages("open")
+    check_pilots_are_qualified_and_rested(confirmed)
 
+
+def check_pilots_are_qualified_and_rested(confirmed):
     spans = collections.defaultdict(list)
     for page in confirmed:
         assert page["job"]["class"] == "cargo" or int(page["pilot"].removeprefix("pilot")) % 3 == 0
@@ -71,6 +74,26 @@ def check_a_flood_of_ships(pager):
         spans[page["pilot"]].append([datetime.datetime.fromisoformat(each) for each in times])
     for worked in map(sorted, spans.values()):
         assert all(before[1] + REST <= after[0] for before, after in zip(worked, worked[1:])), worked
+
+
+def check_a_storm_that_moves_or_cancels_every_ship(pager):
+    pager.answer = lambda page: "accepted"
+    booked = [page["job"] for page in pager.pages("confirmed")]
+    # The half hour keeps a move from repeating its job's times.
+    moves = [{"action": "move", **job(each["id"], NOW + (dice.randint(1, 200) + 0.5) * HOUR, each["class"])}
+             for each in booked[::2]]
+    cancels = [{"action": "cancel", "id": each["id"]} for each in booked[1::2]]
+    run = subprocess.run(COMMAND, env=ENVIRONMENT, input=json_lines(cancels + moves), text=True,
+                         stdout=subprocess.PIPE, timeout=200, check=True)
+
+    confirmed, moved = pager.pages("confirmed"), sorted(each["id"] for each in moves)
+    assert sorted(page["job"]["id"] for page in confirmed) == moved
+    assert len(pager.pages("released")) == len(booked) and len(ids(run.stdout, "canceled")) == len(cancels)
+    check_pilots_are_qualified_and_rested(confirmed)
+
+    restart = subprocess.run(COMMAND, env=ENVIRONMENT, input="", text=True, stdout=subprocess.PIPE, timeout=200, check=True)
+    assert sorted(ids(restart.stdout, "confirmed")) == moved
+    assert sorted(ids(restart.stdout, "release_sent")) == sorted(each["id"] for each in booked)
 
 
 def check_a_shutdown_while_nobody_reads_the_output(pager):
@@ -97,7 +120,8 @@ def check_a_shutdown_while_nobody_reads_the_output(pager):
 service = FakePager(int(os.environ["PORT"]), answer=None)
 threading.Thread(target=service.serve_forever, daemon=True).start()
 write_roster_and_history()
-for check in (check_a_flood_of_ships, check_a_shutdown_while_nobody_reads_the_output):
+for check in (check_a_flood_of_ships, check_a_storm_that_moves_or_cancels_every_ship,
+              check_a_shutdown_while_nobody_reads_the_output):
     began = time.monotonic()
     check(service)
     print(f"{check.__name__}: {time.monotonic() - began:.1f} s")
