@@ -136,6 +136,9 @@ fn Desk.handle(edit self, batch: [News]) {
 
 // Carrying out an event can close the desk, which leads to more.
 fn Desk.catch_up(edit self) {
+  claim @dispatcher.events.is_empty()
+  claim if (old self).has_no_search_if_closing() { @has_no_search_if_closing() }
+
   while not @dispatcher.events.is_empty() { @carry_out_events() }
 }
 
@@ -206,6 +209,20 @@ fn Desk.hear(edit self, news: News) {
 }
 
 fn Desk.hear_change(edit self, change: Change, now: Moment) {
+  proved require @dispatcher.events.is_empty()
+
+  // A change is made, taken as an arrival, or rejected with an event.
+  claim Dispatcher.apply(change: change) called
+    or (change is :move(job) and Dispatcher.arrive(job: job) called)
+    or Desk.report called
+
+  // One that's rejected leaves every booking as it was, and pages nobody.
+  claim if Desk.report called {
+    @dispatcher.bookings() == (old @dispatcher).bookings()
+      and not Ledger.append returned _
+      and Outbox.post never called
+  }
+
   id = change.id()
   was = @job_with(id) else return match change {
     :move(job) => @dispatcher.arrive(job)

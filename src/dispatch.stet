@@ -198,6 +198,8 @@ pub fn Dispatcher.booking_of(self, id: Str) -> Booking? { @schedule.booking_of(i
 
 // Returns the job that's booked or being searched for under this id.
 pub fn Dispatcher.job_with(self, id: Str) -> Job? {
+  claim (result is not none) == @has_id(id)
+
   @booking_of(id)?.job
     else @open.first_where(offer => offer.search.job.id == id)?.search.job
     else @waiting.first_where(search => search.job.id == id)?.job
@@ -206,6 +208,19 @@ pub fn Dispatcher.job_with(self, id: Str) -> Job? {
 // Returns the event that rejects a move, if it repeats or clashes. `was` is the job that its id
 // has.
 pub fn Dispatcher.objection_to_move(self, job: Job, was: Job) -> Event? {
+  // A move is let through just if it has new times for the same ship and class, and those leave the
+  // ship's other visits alone.
+  claim if result is none { @has_no_other_visit(job) }
+  claim if job.id == was.id {
+    (result is none)
+      == ((job.start, job.end) != (was.start, was.end)
+        and ship_key(job.ship) == ship_key(was.ship)
+        and job.class == was.class
+        and @has_no_other_visit(job))
+  }
+
+  claim result is none | some(:repeated(_) | :clashed(_))
+
   if job.is_repeat_of(was) { return :repeated(Repeat { job }) }
 
   search = Search { job, ship: ship_key(job.ship) }
@@ -215,6 +230,8 @@ pub fn Dispatcher.objection_to_move(self, job: Job, was: Job) -> Event? {
 }
 
 fn Dispatcher.other_visit(self, search: Search) -> Job? {
+  claim (result is none) == @has_no_other_visit(search.job)
+
   @schedule.other_visit(search.job)
     else @open.first_where(offer => offer.search.is_in_way_of(search))?.search.job
     else @waiting.first_where(other => other.is_in_way_of(search))?.job
@@ -227,6 +244,28 @@ fn Search.is_in_way_of(self, moved: Search) -> Bool {
 // Ends what the id has, and for a move starts a fresh search. A booking's release has to be saved
 // first.
 pub fn Dispatcher.apply(edit self, change: Change) {
+  // A booking mustn't be released while its own event is still to be carried out.
+  proved require every event in @events { event is not :booked(_) }
+  proved require @has_id(change.id())
+  proved require if change is :move(job) { @has_no_other_visit(job) }
+
+  // The id is left with no booking, and no offer that a late reply could accept. The others keep
+  // theirs, and their searches.
+  claim @schedule.bookings
+    == (old @schedule.bookings).filter(booking => booking.job.id != change.id())
+  claim identical(@open, (old @open).filter(offer => offer.search.job.id != change.id()))
+  claim every search in old @waiting { search.job.id == change.id() or @is_waiting(search) }
+
+  claim before Schedule.release(_, released) { (old self).booking_of(change.id()) == released }
+
+  claim match change {
+    :move(job) => @events.last() is some(:moved(move))
+      and move.job == job
+      and @waiting.any(search => search.job == job and search.asked.is_empty())
+    :cancel(id) =>
+      @events.last() is some(:canceled(canceled)) and canceled.job.id == id and not @has_id(id)
+  }
+
   (was, released_pilot) = @end_visit(change.id())
   match change {
     :move(job) => {
@@ -239,17 +278,30 @@ pub fn Dispatcher.apply(edit self, change: Change) {
 
 // Returns the id's job, and any pilot who was released from it, now or as its search began.
 fn Dispatcher.end_visit(edit self, id: Str) -> (Job, Name?) {
+  proved require @has_id(id) and every event in @events { event is not :booked(_) }
+  claim result.0.id == id and (old @events).is_prefix_of(@events)
+  claim every offer: Offer { @unannounced(offer) == (old self).unannounced(offer) }
+  claim @schedule.bookings == (old @schedule.bookings).filter(booking => booking.job.id != id)
+  claim identical(@open, (old @open).filter(offer => offer.search.job.id != id))
+  claim identical(@waiting, (old @waiting).filter(search => search.job.id != id))
+
   if @booking_of(id) is some(booking) {
+    proof filter_all(@open, offer => offer.search.job.id != id)
+    proof filter_all(@waiting, search => search.job.id != id)
     @schedule.release(booking)
     @rota.rebuild(@schedule.bookings)
     @events.push(:released(booking.summary()))
     (booking.job, booking.pilot)
   } else if @open.find_where(offer => offer.search.job.id == id) is some(place) {
+    proof filter_out_one(@open, place, each => each.search.job.id != id)
+    proof filter_all(@waiting, search => search.job.id != id)
     offer = @open.remove(place)
     @events.push(:withdrawn(offer.summary()))
     (offer.search.job, offer.search.released_pilot)
   } else {
     place = @waiting.find_where(search => search.job.id == id) else panic("the id is known")
+    proof filter_all(@open, offer => offer.search.job.id != id)
+    proof filter_out_one(@waiting, place, each => each.job.id != id)
     search = @waiting.remove(place)
     (search.job, search.released_pilot)
   }

@@ -3,6 +3,8 @@ part of dispatch
 
 // ## Visits
 
+pub spec fn Dispatcher.bookings(self) -> [Booking] { @schedule.bookings }
+
 spec fn are_all_separate(searches: [Search]) -> Bool {
   every later in 0..searches.size {
     every earlier in 0..later {
@@ -20,6 +22,26 @@ spec fn Dispatcher.is_new_visit(self, job: Job) -> Bool {
   has_no_pilot(@schedule.bookings, job)
     and has_no_offer(@open, job)
     and every search in @waiting { are_separate_visits(search.job, job) }
+}
+
+// Whether some job that's booked or being searched for has this id.
+pub spec fn Dispatcher.has_id(self, id: Str) -> Bool {
+  (any booking in @schedule.bookings { booking.job.id == id })
+    or (any offer in @open { offer.search.job.id == id })
+    or any search in @waiting { search.job.id == id }
+}
+
+// Whether this would be a new visit, but for what its own id has.
+pub spec fn Dispatcher.has_no_other_visit(self, job: Job) -> Bool {
+  (every booking in @schedule.bookings {
+    booking.job.id == job.id or are_separate_visits(booking.job, job)
+  })
+    and (every offer in @open {
+      offer.search.job.id == job.id or are_separate_visits(offer.search.job, job)
+    })
+    and every search in @waiting {
+      search.job.id == job.id or are_separate_visits(search.job, job)
+    }
 }
 
 // ## Whose turn it is
@@ -170,4 +192,17 @@ proof fn filter_twice(pilots: [Pilot], open: [OpenOffer], offer: OpenOffer) {
 proof fn next_id_is_new(id: Str, run_id: Str, count: Int) {
   require id.bytes == run_id.bytes + ['-'] + signed_decimal(count + 1)
   claim not is_one_of_first(id, run_id, count)
+}
+
+proof fn filter_out_one<T: Exact>(items: [T], place: Int, is_kept: fn(T) -> Bool) {
+  require 0 <= place < items.size
+  require every at, item in items { is_kept(item) == (at != place) }
+  claim identical(items.filter(is_kept), items.without(place))
+
+  spec (before, after) = (items[..place], items[place + 1..])
+  prove identical(items, before + [items[place]] + after)
+  filter_all(before, is_kept)
+  filter_all(after, is_kept)
+  filter_join(before, [items[place]], is_kept)
+  filter_join(before + [items[place]], after, is_kept)
 }

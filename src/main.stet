@@ -34,6 +34,21 @@ claim before outbox.Outbox.post(_, page) {
   }
 }
 
+// Nor are they told that it's off until its release is on the disk.
+claim before outbox.Outbox.post(_, page) {
+  if page.status is :released {
+    (any Ledger.save_release(_, booking) returned _ { booking.summary() == page.offer })
+      or any Ledger.open(_) returned opened {
+        opened.1.releases.any(booking => booking.summary() == page.offer)
+      }
+  }
+}
+
+// A job stays booked until its release is saved.
+claim before schedule.Schedule.release(_, released) {
+  Ledger.save_release(booking: released) returned _
+}
+
 // Every page that's sent comes from the outbox.
 claim before courier.request(call) {
   if call is :send(page) {

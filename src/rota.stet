@@ -6,9 +6,9 @@ import ./schedule { Booking }
 // `classes` are the classes of ship that the pilot is qualified for.
 pub data Pilot is Json { name: Name, classes: List<Name> }
 
-pub type Rota { pub readonly pilots: List<Pilot>, pub readonly roster: List<Pilot> }
+pub type Rota { pub readonly pilots: List<Pilot>, roster: List<Pilot> }
   claim has_distinct_names(@pilots)
-  claim is_permutation(@pilots, @roster)
+  claim has_distinct_names(@roster) and is_permutation(@pilots, @roster)
 
 pub spec fn has_distinct_names(pilots: [Pilot]) -> Bool {
   every later in 0..pilots.size {
@@ -66,7 +66,27 @@ pub spec fn Rota.is_after_turn_of(self, name: Str, before: Rota) -> Bool {
 
 // Puts the pilots in the order that they'd have if just these bookings had ever been made.
 pub fn Rota.rebuild(edit self, bookings: [Booking]) {
+  claim is_permutation(@pilots, old @pilots)
+
+  // Those with no booking come first, and then those whose last one was made longest ago.
+  claim every later in 0..@pilots.size {
+    every earlier in 0..later {
+      last_turn(bookings, @pilots[earlier].name) <= last_turn(bookings, @pilots[later].name)
+    }
+  }
+
   var last_turns = Map<Text, Int>()
-  for turn, booking in bookings { last_turns[booking.pilot] = turn }
+  for turn, booking in bookings {
+    invariant every name: Text {
+      (last_turns.get(name) else -1) == last_turn(bookings[..turn], name)
+    }
+
+    last_turns[booking.pilot] = turn
+  }
+
   @pilots = @roster.sorted_by(pilot => last_turns.get(pilot.name) else -1)
+}
+
+pub spec fn last_turn(bookings: [Booking], name: Str) -> Int {
+  bookings.find_last_where(booking => booking.pilot == name) else -1
 }

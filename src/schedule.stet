@@ -149,16 +149,28 @@ pub fn Schedule.booking_of(self, id: Str) -> Booking? {
 // Forgets the booking, so that it no longer counts against its pilot or its ship.
 pub fn Schedule.release(edit self, booking: Booking) {
   proved require @bookings.has(booking)
-  claim @bookings == (old @bookings).filter(other => other != booking)
+  claim @bookings == (old @bookings).filter(other => other.job.id != booking.job.id)
 
   id = booking.job.id
   place = @bookings.find_last_where(other => other.job.id == id) else panic("it's booked")
+  prove every at, other in @bookings { (other.job.id == id) == (at == place) }
+  prove @bookings[place] == booking
+  prove @bookings.without(place) == @bookings.filter(other => other.job.id != id)
   _ = @bookings.remove(place)
+  prove every other in @bookings { other.job.id != id and (old @bookings).has(other) }
+  prove every other in old @bookings { other.job.id == id or @bookings.has(other) }
   unlist(edit @by_pilot, booking.pilot, id)
   unlist(edit @by_ship, ship_key(booking.job.ship), id)
   _ = @by_id.swap_remove(id)
 }
 
 fn unlist(edit index: Map<Text, List<Job>>, name: Str, id: Str) {
+  claim every key: Text {
+    every job: Job {
+      listed(index, key).has(job)
+        == (listed(old index, key).has(job) and (key != name or job.id != id))
+    }
+  }
+
   if edit index.get(name) is some(listed_jobs) { listed_jobs.retain(job => job.id != id) }
 }
