@@ -255,9 +255,25 @@ pub fn Dispatcher.apply(edit self, change: Change) {
     == (old @schedule.bookings).filter(booking => booking.job.id != change.id())
   claim identical(@open, (old @open).filter(offer => offer.search.job.id != change.id()))
   claim every search in old @waiting { search.job.id == change.id() or @is_waiting(search) }
+  claim every job: Job {
+    job.id == change.id() or @arrivals_of(job) == (old self).arrivals_of(job)
+  }
 
+  // The one booking that it may release is the one that the caller was shown.
   claim before Schedule.release(_, released) { (old self).booking_of(change.id()) == released }
 
+  // A released pilot gets their turn back, and counts as first for the moved job.
+  claim if (old self).booking_of(change.id()) is some(booking) {
+    @events.has(:released(booking.summary()))
+      and @rota.follows(@schedule.bookings)
+      and if change is :move(job) {
+        @waiting.any(search => search.job == job and search.released_pilot == booking.pilot)
+      }
+  } else {
+    @rota.pilots == old @rota.pilots
+  }
+
+  // An event says so, and only a move starts another search.
   claim match change {
     :move(job) => @events.last() is some(:moved(move))
       and move.job == job
@@ -280,6 +296,10 @@ pub fn Dispatcher.apply(edit self, change: Change) {
 fn Dispatcher.end_visit(edit self, id: Str) -> (Job, Name?) {
   proved require @has_id(id) and every event in @events { event is not :booked(_) }
   claim result.0.id == id and (old @events).is_prefix_of(@events)
+  claim every job: Job {
+    job.id == id or @arrivals_of(job) == (old self).arrivals_of(job)
+  }
+
   claim every offer: Offer { @unannounced(offer) == (old self).unannounced(offer) }
   claim @schedule.bookings == (old @schedule.bookings).filter(booking => booking.job.id != id)
   claim identical(@open, (old @open).filter(offer => offer.search.job.id != id))

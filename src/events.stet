@@ -70,11 +70,11 @@ pub Event is Json { tag = :member("event") }
 // Whether a person has to step in after this event.
 pub table needs_attention(event: Event) -> Bool {
   :invalid(_) or :clashed(_) or :unfilled(_) or :booking_in_doubt(_) => true
-  :confirmation_failed(_) or :withdrawal_failed(_) or :release_failed(_) => true
-  :change_refused(_)                                         => true
-  :repeated(_) or :offered(_) or :booked(_) or :confirmed(_) => false
-  :declined(_) or :expired(_) or :unreachable(_) or :withdrawn(_) => false
-  :released(_) or :release_sent(_) or :canceled(_) or :moved(_) => false
+  :confirmation_failed(_) or :withdrawal_failed(_)                   => true
+  :change_refused(_) or :release_failed(_)                           => true
+  :repeated(_) or :offered(_) or :booked(_) or :confirmed(_)         => false
+  :declined(_) or :expired(_) or :unreachable(_) or :withdrawn(_)    => false
+  :released(_) or :release_sent(_) or :canceled(_) or :moved(_)      => false
 }
 
 data Line is Json { at: Moment, event: format.Flat<Event> }

@@ -62,17 +62,11 @@ claim never uses Pager.send except [courier.run]
 claim never uses Dispatcher.take_events except [Desk.carry_out_events]
 
 // Only the ledger changes a file.
-claim never uses files except [
-  files.read,
-  Ledger.open,
-  Ledger.end_last_line,
-  Ledger.save,
-  Ledger.save_release,
-]
+claim never uses files except [files.read, Ledger.open, Ledger.end_last_line, Ledger.append]
+claim never uses Ledger.append except [Ledger.save, Ledger.save_release]
 
 // Only a file that has been accepted, and that ends with a whole line, is saved to.
-claim before Ledger.save(_, _, _) { Ledger.end_last_line returned _ }
-claim before Ledger.save_release(_, _) { Ledger.end_last_line returned _ }
+claim before Ledger.append(_, _) { Ledger.end_last_line returned _ }
 
 // Nothing is ever cut from the bookings file but the line of a save that has just failed.
 claim never uses io.Appender.cut_to except [Ledger.take_back]

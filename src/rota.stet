@@ -67,13 +67,7 @@ pub spec fn Rota.is_after_turn_of(self, name: Str, before: Rota) -> Bool {
 // Puts the pilots in the order that they'd have if just these bookings had ever been made.
 pub fn Rota.rebuild(edit self, bookings: [Booking]) {
   claim is_permutation(@pilots, old @pilots)
-
-  // Those with no booking come first, and then those whose last one was made longest ago.
-  claim every later in 0..@pilots.size {
-    every earlier in 0..later {
-      last_turn(bookings, @pilots[earlier].name) <= last_turn(bookings, @pilots[later].name)
-    }
-  }
+  claim @follows(bookings)
 
   var last_turns = Map<Text, Int>()
   for turn, booking in bookings {
@@ -87,6 +81,15 @@ pub fn Rota.rebuild(edit self, bookings: [Booking]) {
   @pilots = @roster.sorted_by(pilot => last_turns.get(pilot.name) else -1)
 }
 
-pub spec fn last_turn(bookings: [Booking], name: Str) -> Int {
+// Whether those with no booking come first, and then those whose last one was made longest ago.
+pub spec fn Rota.follows(self, bookings: [Booking]) -> Bool {
+  every later in 0..@pilots.size {
+    every earlier in 0..later {
+      last_turn(bookings, @pilots[earlier].name) <= last_turn(bookings, @pilots[later].name)
+    }
+  }
+}
+
+spec fn last_turn(bookings: [Booking], name: Str) -> Int {
   bookings.find_last_where(booking => booking.pilot == name) else -1
 }
