@@ -198,11 +198,4 @@ proof fn filter_out_one<T: Exact>(items: [T], place: Int, is_kept: fn(T) -> Bool
   require 0 <= place < items.size
   require every at, item in items { is_kept(item) == (at != place) }
   claim identical(items.filter(is_kept), items.without(place))
-
-  spec (before, after) = (items[..place], items[place + 1..])
-  prove identical(items, before + [items[place]] + after)
-  filter_all(before, is_kept)
-  filter_all(after, is_kept)
-  filter_join(before, [items[place]], is_kept)
-  filter_join(before + [items[place]], after, is_kept)
 }
