@@ -25,18 +25,28 @@ kill $!
   names are the same if they differ only in case, or in the length of a run of spaces. **Names that
   only look alike are different ships,** as when an accent is sent as a character of its own, or a
   space as a tab or a no-break space.
+- **A move** is a whole arrival line, with the new times and `"action": "move"`. If its id has no
+  booking or search it's simply an arrival, so it can be sent again after a crash.
+- **A cancel** is `{"action": "cancel", "id": "v1"}`. The id can then be used again.
 
 A pilot who takes a job goes to the back of the rota. One who declines, doesn't reply or is passed
 over keeps their place. Each pilot is asked about a job once. When nobody is left, the ship is
 reported as unfilled, and sending its line again starts a new search.
+
+A move or a cancel ends that id's search, or releases its booking. A released pilot is told that the
+job is off, and gets their turn back: the rota is as if that booking had never been made. A move then
+starts a fresh search, in which that pilot counts as first. They have to be qualified, free and
+rested, and accept, like anyone, so a move can leave a ship unfilled.
 
 It runs until its input has ended and its searches are over, or until SIGINT, SIGTERM or SIGHUP. A
 signal withdraws the open offers, and reports every ship that it has read and not filled.
 
 If a line of the bookings file is damaged, as the last can be after a power cut, it won't start, and
 standard error gives the line's number. Check that booking with the pilots, and then mend or delete
-the line. **The loss of whole lines can't be noticed:** those bookings are forgotten. Nor can a
-change that leaves a line a valid booking.
+the line. A release is a second line for its booking, with `"released": true`, and deleting just that
+line brings the booking back. **The loss of whole lines can't be noticed,** unless it leaves a release
+without its booking: those bookings or releases are forgotten. Nor can a change that leaves a line a
+valid booking.
 
 ## Output
 
@@ -49,12 +59,18 @@ Each event is a line of JSON on standard output. Those in bold need a person.
 | `booked` | The pilot accepted, and the booking is saved. |
 | `confirmed` | The paging service has the page that tells the pilot so. |
 | `withdrawn` | The offer was taken back, because its search ended. |
+| `released` | The `pilot` no longer has that `job`, and that's saved. |
+| `release_sent` | The paging service has the page that tells the pilot so. Each start sends it again, until that job's end. |
+| `canceled` | The `job` was canceled. |
+| `moved` | The new `job` has replaced `was`, and its search has begun. |
 | **`unfilled`** | The ship has no pilot. `reason` is `nobody_qualified`, `nobody_free`, `nobody_accepted`, `too_late`, `not_saved` or `shutdown`. |
 | **`confirmation_failed`**, **`withdrawal_failed`** | The pilot may not have been told: the service refused the page, or it was still failing when the job should have started or the run ended. A confirmation is also reported once it has been failing for 5 minutes, and `confirmed` may still follow. A booking still stands. |
+| **`release_failed`** | The pilot may not know that the job is off. It's reported as soon as a confirmation would be, and `release_sent` may still follow. |
 | **`booking_in_doubt`** | A saved job isn't over, and its `pilot` no longer fits: `reason` is `not_on_roster` or `not_qualified`. Each start reports it once. The booking still stands, and is confirmed again. |
-| `repeated` | The arrival is already booked or being searched for, and was ignored. |
-| **`clashed`** | The arrival was rejected, as `known` has its id, or its ship at an overlapping time. |
-| **`invalid`** | That `line` of the input isn't an arrival. |
+| `repeated` | The arrival or move has the details of a job that's already booked or being searched for, and was ignored. |
+| **`clashed`** | The arrival or move was rejected, as `known` has its id (for a move, with another ship or class), or its ship at an overlapping time. |
+| **`change_refused`** | The move or cancel for `id` changed nothing. `reason` is the first that applies of `unknown_id`, `already_started` (the booked job), `too_late` (the new start), `shutdown` and `not_saved`. `repeated` and `clashed` come before those. |
+| **`invalid`** | That `line` of the input isn't an arrival, a move or a cancel. |
 
 It exits with 0 if nothing needed a person, 1 if something did, 2 if it couldn't start, and 3 if it
 stopped because its input, its output or the bookings file failed.
@@ -72,8 +88,8 @@ stopped because its input, its output or the bookings file failed.
 
 **Offers**
 - An offer goes to the first pilot in the rota who is qualified, has no other open offer, would be
-  rested, and isn't on that search's list of those already asked. This is proved of every call of
-  `Dispatcher.offer`, which makes them all.
+  rested, and isn't on that search's list of those already asked. The search's released pilot, if it
+  has one, counts as first. This is proved of every call of `Dispatcher.offer`, which makes them all.
 - After a round of offers, no ship waits while a pilot could be asked, and none has been given up
   while a pilot was left for it, unless it was too late. When it's too late is only tested.
 - A pilot has one open offer at most, and so does a visit. A run never uses an offer's id twice.
@@ -87,25 +103,42 @@ stopped because its input, its output or the bookings file failed.
   the rota, and the others keep their order.
 - After a decline, an expiry or an unreachable pilot, the search goes back to waiting.
 
+**Moves and cancels**
+- They keep all the rules above. One that's made leaves its id with no booking and no open offer, and
+  other ids keep their bookings, offers and searches. It gives a `canceled` event, or else a `moved`
+  event and a search in which nobody has been asked.
+- One that isn't made, or taken as an arrival, gives an event, changes no booking, has no successful
+  save and queues no page. Which are rejected, and why, is only tested. So is taking a failed save's
+  line back out of the file.
+- After a release, pilots with no booking come first in the rota, and then those whose last booking
+  was made longest ago. That the former are in the roster's order is only tested.
+- A moved booking's search has that booking's pilot as its released pilot. That a second move keeps
+  them is only tested.
+
 **Nothing is lost**
 - An arrival that the desk has received is searched for until exactly one event settles it: `booked`,
-  `unfilled`, `repeated` or `clashed`. An offer stays open until exactly one event closes it.
+  `unfilled`, `repeated` or `clashed`, or until its id is moved or canceled. An offer stays open until
+  exactly one event closes it.
 - A shutdown gives a `withdrawn` event for every open offer, and an `unfilled` event for every ship
   that was still being searched for. The desk ends with no search or event left over.
 - The desk reports each of those events, and queues its page. If a booking can't be saved, it queues
   a withdrawal and reports the ship as unfilled instead.
-- A confirmation or a withdrawal stays queued until the service takes or refuses it, or a later page
-  about that offer replaces it. Sending it, reporting that it failed, and printing what's reported are
-  only tested.
+- A confirmation, a withdrawal or a release stays queued until the service takes or refuses it, or a
+  later page about that offer replaces it. Sending it, reporting that it failed, and printing what's
+  reported are only tested.
 
 **Saving**
 - Nowhere in the program is a confirmation queued unless that offer's save has succeeded, or the
-  booking was in the file at the start. Only pages that were queued are handed on to be sent.
-- A save succeeds only once it has added a line that holds that booking, and synced it. The file is
-  synced at the start too, and nothing but opening it, ending its last line and saving to it changes
-  a file.
-- Such a line is parsed back to the same booking, and the file only opens with a booking for every
-  line that isn't blank. That all of those are then restored is only tested.
+  booking was in the file at the start with no release. That a run doesn't confirm a booking after
+  releasing it is only tested. Only pages that were queued are handed on to be sent.
+- A running dispatcher only releases a booking once that has been saved. A release's page is only
+  queued then, or if the release was in the file at the start.
+- A save succeeds only once it has added a line that holds that booking or release, and synced it. The
+  file is synced at the start too, and nothing but opening it, ending its last line and saving to it
+  changes a file.
+- Such a line is parsed back to the same booking or release, and the file only opens with one for
+  every line that isn't blank. That just the bookings with no release are then restored is only
+  tested.
 - Opening the file and ending its last line can only read it, sync it and add to it. That a refused
   file is left as it was, and that a start removes nothing even if the disk fails, are only tested.
 
@@ -122,6 +155,7 @@ retries fall, signals, exit codes, reading the input, the queues between tasks, 
 stalled reader stops nothing, and that two runs' offer ids differ.
 
 The whole command runs against a fake paging service through outages, lost replies, disk errors,
-crashes and power cuts, with generated ships and pilots who take several jobs. It's also shut down at
-generated moments while things fail. The built program runs with 300 pilots, 100,000 past bookings and
-10,000 ships waiting.
+crashes and power cuts, with generated ships and pilots who take several jobs, and with generated
+moves and cancels. It's also shut down at generated moments while things fail. The built program runs
+with 300 pilots, 100,000 past bookings, 2,000 bookings moved or canceled at once, and 10,000 ships
+waiting.

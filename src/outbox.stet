@@ -111,7 +111,7 @@ pub fn Outbox.record(
 
   claim (result is :delivered) == ((old self).holds(page) and delivery is :taken)
 
-  // A confirmation or a withdrawal is only given up if the service refuses it.
+  // Any page but an offer is only given up if the service refuses it.
   claim if result is :undeliverable { page.status is :open or delivery is :refused | :overruled }
 
   @in_flight -= 1
