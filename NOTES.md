@@ -1,12 +1,16 @@
 # Notes
 
 ## Open questions
-- **Is a move refused if its id has no booking or search, and it's too late or comes during a
-  shutdown?** Taken as no: it's "simply an arrival", so its ship is `unfilled`, as rule 6 needs. The
-  alternative is `change_refused`.
-- **Should a moved ship wait for its released pilot, if they have another offer open?** Taken as no,
-  since they must be free "like anyone". So when two of a pilot's jobs are moved at once, the later
-  one may go to someone else. The alternative is to wait for their reply.
+- **Should an extension be recorded if it runs into its pilot's next booking, or the rest before it?**
+  Taken as no, since rules 1 and 3 outrank the ticket: it's refused with `pilot_not_free`. A person
+  can move or cancel the next job, and extend again. Until then that job stands, though the pilot
+  may really be short of rest, and once it has started the record can't be put right. The
+  alternative is to release the next job and search again.
+- **And if it runs into the ship's next visit, booked or being searched for?** Taken as no, by rule
+  2: it's refused with `ship_not_free`, just where a move would clash. The alternative is to end that
+  visit.
+- **And if just an open offer to its pilot is in the way?** Taken as yes, since nothing is promised
+  yet: the offer is withdrawn, and that job goes to the next pilot. The alternative is to refuse.
 
 ## Rules that must always hold
 1. No pilot has two jobs that overlap, however late an acceptance comes.
@@ -26,7 +30,9 @@
     qualified for it.
 12. No move or cancel double-books a pilot or a ship, or cuts into rest, however late an acceptance
     of the old times comes.
-13. A move or cancel that's rejected leaves that booking as it was.
+13. A move, cancel or extension that's rejected leaves that booking as it was.
+14. An extension that has been reported still stands after a crash or a restart.
+15. An extension never counts as another turn in the rota.
 
 ## Other rules
 - A pilot has one open offer at most, and meanwhile isn't free for another, even one that's a week
@@ -38,8 +44,17 @@
   stands. An `action` of `null` counts as none. A cancel's fields besides `id` are ignored.
 - A released pilot counts as first only until that search ends. A move that's sent again after a
   crash, or after its ship was `unfilled`, follows the plain rota.
+- A move whose id has nothing is an arrival even if it's too late or comes during a shutdown, so its
+  ship is then `unfilled`.
+- A moved ship doesn't wait for a released pilot who has another offer open. So when two of a pilot's
+  jobs are moved at once, the later one may go to someone else.
 - A gap of exactly the rest period is enough. A new `--rest` applies to new bookings, and old ones
-  stand. A shorter one applies around older bookings too.
+  stand. A shorter one applies around older bookings too. An extension needs this run's rest after its
+  new end, and the gap before its start stands.
+- A pilot whose offer is withdrawn for an extension keeps their place, and counts as asked. So if
+  nobody else is left, that ship is `nobody_accepted`.
+- A job that has been extended can't be moved or canceled, even if the clock is then set back.
+- If a job is extended before its confirmation has got through, that's retried with the new end.
 - Two ship names are the same if they match ignoring case, beyond ASCII too (`ß` matches `SS`), with
   each run of spaces taken as one. Nothing else is ignored. That holds wherever ships are compared,
   in the bookings file too. Events, pages and the file keep each job's spelling as it was sent.
@@ -71,8 +86,10 @@
   even let its line be taken back, standard error says which line to delete. Until then the ship
   can't be offered: a later run that finds that the offer was withdrawn reports
   `confirmation_failed` and `not_saved`. That run can also cancel it, or move it to other times.
+  Extending a ship that's `not_saved` is refused with `unknown_id`.
 - If a release can't be saved, and the disk won't let its line be taken back, standard error says
   which line to delete. If it stays, the next run takes the booking as released, and tells the pilot.
+  The same goes for an extension: if its line stays, the next run has the new end.
 - The dispatcher never cancels a saved booking on its own. A failed save's leftover line is for a
   person: if it stays, and its withdrawal never got through, the next run confirms it.
 - A restart confirms every saved job that isn't over or released again, and reports it as
@@ -87,3 +104,5 @@
   person. A whole booking that lacks only its line break isn't.
 - Nor will it start with a release that matches no booking in the file, since the job that it was
   meant to end might come back. So delete a released booking's two lines together.
+- Nor will it start with an extension that doesn't give a later end to an earlier line's booking,
+  or whose booking is released. So delete a booking's extensions with it.
