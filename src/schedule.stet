@@ -6,10 +6,26 @@ import ./jobs { Job, Name, ship_key }
 pub type Rest = Duration where it >= 0s, "can't be negative"
 
 // `offer` is the id of the offer that the pilot accepted. `rest` is the rest period that was in
-// force then, so that a run with a longer one can still load the bookings of earlier runs.
-pub data Booking { offer: Text, pilot: Name, job: Job, rest: Rest }
+// force then, or at an extension if that was shorter, so that a run with a longer one can still
+// load the bookings of earlier runs.
+pub data Booking { offer: Text, pilot: Name, job: Job, rest: Rest, is_extended: Bool = false }
 
 pub fn Booking.summary(self) -> Offer { Offer { offer: @offer, pilot: @pilot, job: @job } }
+
+pub fn Booking.extended_to(self, end: Moment, rest: Rest) -> Booking {
+  proved require @job.end < end
+  claim result.is_extension_of(self) and result.job.end == end and result.rest <= rest
+
+  Booking { ..self, job: Job { ..@job, end }, rest: min(@rest, rest), is_extended: true }
+}
+
+pub fn Booking.is_extension_of(self, was: Booking) -> Bool {
+  @is_extended
+    and (@offer, @pilot) == (was.offer, was.pilot)
+    and was.job.end < @job.end
+    and @job == Job { ..was.job, end: @job.end }
+    and @rest <= was.rest
+}
 
 // The maps are indexes of `bookings`. `by_ship` goes by `ship_key`.
 pub type Schedule {
@@ -18,11 +34,14 @@ pub type Schedule {
   by_ship: Map<Text, List<Job>> = Map(),
   by_id: Map<Text, Job> = Map(),
 }
-  // No booking cuts into the rest before or after a job that its pilot already had.
+  // No booking cuts into the rest before or after a job that its pilot already had. Only extending
+  // that job under a shorter rest period can leave them less, and then they have that period.
   claim every later in 0..@bookings.size {
     spec booking = @bookings[later]
     every earlier in 0..later {
-      leaves_rest(@bookings[earlier], booking.pilot, booking.job, booking.rest)
+      spec had = @bookings[earlier]
+      leaves_rest(had, booking.pilot, booking.job, booking.rest)
+        or (had.is_extended and leaves_rest(had, booking.pilot, booking.job, had.rest))
     }
   }
   // No ship has two pilots.
@@ -63,6 +82,20 @@ pub spec fn is_rested(bookings: [Booking], pilot: Str, job: Job, rest: Rest) -> 
   every earlier in bookings { leaves_rest(earlier, pilot, job, rest) }
 }
 
+// Whether the pilot would have `rest` between `job` and each of theirs that starts later.
+pub spec fn is_rested_after(bookings: [Booking], pilot: Str, job: Job, rest: Rest) -> Bool {
+  every other in bookings {
+    other.job.start <= job.start or leaves_rest(other, pilot, job, rest)
+  }
+}
+
+// Whether no booking with another id has the job's ship at an overlapping time.
+pub spec fn has_no_other_pilot(bookings: [Booking], job: Job) -> Bool {
+  every other in bookings {
+    other.job.id == job.id or are_separate_visits(other.job, job)
+  }
+}
+
 pub spec fn has_no_pilot(bookings: [Booking], job: Job) -> Bool {
   every earlier in bookings { are_separate_visits(earlier.job, job) }
 }
@@ -94,6 +127,15 @@ pub fn Schedule.has_room(self, pilot: Str, job: Job, rest: Rest) -> Bool {
   listed(@by_pilot, pilot).all(booked => booked.is_apart_from(job, rest))
 }
 
+// A later end only narrows the gap after a job. The one before it may date from a shorter rest
+// period.
+pub fn Schedule.has_room_after(self, pilot: Str, job: Job, rest: Rest) -> Bool {
+  claim result == is_rested_after(@bookings, pilot, job, rest)
+
+  listed(@by_pilot, pilot)
+    .all(booked => booked.start <= job.start or booked.is_apart_from(job, rest))
+}
+
 // Returns a booked job that's the same visit of a ship as `job`.
 pub fn Schedule.same_visit(self, job: Job) -> Job? {
   claim (result is none) == has_no_pilot(@bookings, job)
@@ -107,9 +149,7 @@ pub fn Schedule.same_visit(self, job: Job) -> Job? {
 
 // Returns a booked job that has another id than `job`, but its ship at an overlapping time.
 pub fn Schedule.other_visit(self, job: Job) -> Job? {
-  claim (result is none) == every booking in @bookings {
-    booking.job.id == job.id or are_separate_visits(booking.job, job)
-  }
+  claim (result is none) == has_no_other_pilot(@bookings, job)
 
   listed(@by_ship, ship_key(job.ship))
     .first_where(booked => booked.id != job.id and not booked.is_apart_from(job, 0s))
@@ -144,6 +184,51 @@ pub fn Schedule.booking_of(self, id: Str) -> Booking? {
 
   // The jobs that are still to come are near the end.
   if @by_id.has(id) { @bookings.last_where(booking => booking.job.id == id) } else { none }
+}
+
+// Puts `longer` in the place of the booking that it extends, since the rota goes by their order.
+// Returns false if it extends none, or would break a rule.
+pub fn Schedule.extend(edit self, longer: Booking) -> Bool {
+  claim result
+    == ((old @bookings).any(was => longer.is_extension_of(was))
+      and has_no_other_pilot(old @bookings, longer.job)
+      and is_rested_after(old @bookings, longer.pilot, longer.job, longer.rest))
+  claim @bookings == if result { with_extension(old @bookings, longer) } else { old @bookings }
+
+  job = longer.job
+  place = @bookings.find_last_where(booking => booking.job.id == job.id) else return false
+  if not longer.is_extension_of(@bookings[place])
+      or @other_visit(job) is not none
+      or not @has_room_after(longer.pilot, job, longer.rest) {
+    return false
+  }
+
+  @bookings[place] = longer
+  relist(edit @by_pilot, longer.pilot, job)
+  relist(edit @by_ship, ship_key(job.ship), job)
+  @by_id[job.id] = job
+  true
+}
+
+pub spec fn with_extension(bookings: [Booking], longer: Booking) -> [Booking] {
+  bookings.map(booking => if booking.job.id == longer.job.id { longer } else { booking })
+}
+
+// Lists `job` under `name`, in place of the one there with its id.
+fn relist(edit index: Map<Text, List<Job>>, name: Str, job: Job) {
+  claim every key: Text {
+    every other: Job {
+      listed(index, key).has(other)
+        == if key == name and other.id == job.id {
+          other == job
+        } else {
+          listed(old index, key).has(other)
+        }
+    }
+  }
+
+  unlist(edit index, name, job.id)
+  index.get_or_insert(name, []).push(job)
 }
 
 // Forgets the booking, so that it no longer counts against its pilot or its ship.

@@ -1,4 +1,4 @@
-import ./samples { job, ship_name }
+import ./samples { hour, job, ship_name }
 
 fn booking(pilot: Str, job: Job, rest: Rest = 8h) -> Booking {
   Booking { offer: "offer", pilot, job, rest }
@@ -73,4 +73,52 @@ test "a released booking counts against nobody, and the others still do" {
   expect not schedule.book(booking("ann", job("b", 40, 42)))
   expect not schedule.book(booking("bob", job("a", 40, 42)))
   expect schedule.book(booking("ann", job("a", 20, 22)))
+}
+
+// ## Extensions
+
+fn Schedule.extends_to(edit self, id: Str, end: Moment, rest: Rest = 8h) -> Bool {
+  booked = @booking_of(id) else panic("it's booked")
+  @extend(booked.extended_to(end, rest))
+}
+
+test "an extension keeps its place, and its new end counts against its pilot and its ship" {
+  var schedule = with_ann_booked()
+  expect schedule.book(booking("bob", job("b", 1, 2))) and schedule.extends_to("a", hour(25))
+  expect schedule.bookings.map(each => each.job) == [job("a", 20, 25), job("b", 1, 2)]
+  expect not schedule.book(booking("ann", job("c", 32, 34)))
+  expect not schedule.book(booking("cy", Job { ..job("a", 24, 26), id: "c" }))
+  expect schedule.book(booking("ann", job("c", 33, 34)))
+}
+
+test "an extension can reach the pilot's rest or the ship's next visit, but not into or over them" {
+  var schedule = with_ann_booked()
+  expect schedule.book(
+    each(booking("ann", job("b", 33, 34)), booking("bob", Job { ..job("a", 25, 26), id: "b" }))
+  )
+  before = copy schedule.bookings
+  expect not schedule.extends_to("a", each(hour(25) + 1us, hour(100)))
+  expect schedule.bookings == before and schedule.extends_to("a", hour(25))
+}
+
+test "an extension may use a shorter rest period than the next job was booked with" {
+  var schedule = with_ann_booked()
+  expect schedule.book(booking("ann", job("b", 30, 32)))
+  expect schedule.extends_to("a", hour(28), rest: 2h)
+}
+
+test "an extension changes nothing but a booking's end" {
+  var schedule = with_ann_booked()
+  longer = schedule.bookings[0].extended_to(hour(25), 8h)
+  expect not schedule.extend(
+    each(
+      Booking { ..longer, pilot: "bob" },
+      Booking { ..longer, offer: "other" },
+      Booking { ..longer, rest: 9h },
+      Booking { ..longer, job: job("b", 20, 25) },
+      Booking { ..longer, job: job("a", 19, 25) },
+      Booking { ..longer, job: job("a", 20, 22) },
+      Booking { ..longer, job: job("a", 20, 25, "tanker") },
+    )
+  )
 }
