@@ -58,7 +58,7 @@ pub fn Desk.restore_all(edit self, history: History) {
   proved require not @is_searching()
 
   // It takes just those that weren't released.
-  claim before Desk.restore(_, booking) { not history.releases.has(booking) }
+  claim before Desk.restore(_, booking, _) { not history.releases.has(booking) }
   claim if succeeds {
     every booking in history.bookings {
       history.releases.has(booking) or Desk.restore(booking: booking) returned _
@@ -66,9 +66,12 @@ pub fn Desk.restore_all(edit self, history: History) {
   }
 
   released = Set.of(history.releases)
+  extensions = history.bookings.filter(booking => booking.is_extended)
+  last_ends = Map.of(extensions, longer => (longer.job.id, longer.job.end))
   var matched = Set<Booking>()
   for booking in history.bookings {
-    if released.has(booking) { matched.add(booking) } else { @restore(booking) }
+    is_outdated = last_ends.get(booking.job.id) is some(end) and booking.job.end < end
+    if released.has(booking) { matched.add(booking) } else { @restore(booking, is_outdated) }
   }
 
   for booking in history.releases {
@@ -84,15 +87,26 @@ pub fn Desk.restore_all(edit self, history: History) {
 }
 
 // The booking's run may have ended before the pilot was told, so if the job isn't over it's
-// confirmed again, which the paging service ignores if it's a repeat.
-fn Desk.restore(edit self, booking: Booking) {
+// confirmed again, which the paging service ignores if it's a repeat. It `is_outdated` if a later
+// line extends it, and then only that line is confirmed or doubted.
+fn Desk.restore(edit self, booking: Booking, is_outdated: Bool) {
   proved require not @is_searching()
+  claim if succeeds {
+    is_outdated or Dispatcher.check_pilot(booking: booking) called
+  }
 
-  now = Clock.now()
-  if not @dispatcher.restore(booking, now) {
+  if not @dispatcher.restore(booking) {
+    if booking.is_extended {
+      fail error.other("the saved extension for {booking.job.id} doesn't fit the earlier bookings")
+    }
+
     fail error.other("the saved booking for {booking.job.id} conflicts with an earlier one")
   }
 
+  if is_outdated { return }
+
+  now = Clock.now()
+  @dispatcher.check_pilot(booking, now)
   if now < booking.job.end { @post(Page { status: :confirmed, offer: booking.summary() }) }
 }
 
@@ -256,7 +270,11 @@ fn Desk.job_with(self, id: Str) -> Job? {
 }
 
 fn Desk.reason_to_refuse(self, change: Change, booked: Booking?, now: Moment) -> RefusalReason? {
-  if booked is some(booking) and booking.job.start <= now { return :already_started }
+  // A job that was extended has started, even if the clock has been set back since.
+  if booked is some(booking) and (booking.job.start <= now or booking.is_extended) {
+    return :already_started
+  }
+
   if change is :move(job) and job.start <= now { return :too_late }
   if @closes_at is not none { return :shutdown }
   none

@@ -11,7 +11,9 @@ import ./events {
 }
 import ./jobs { Change, Job, Name, ship_key }
 import ./rota { Pilot, Rota }
-import ./schedule { Booking, Rest, Schedule, are_separate_visits, has_no_pilot, is_rested }
+import ./schedule {
+  Booking, Rest, Schedule, are_separate_visits, has_no_pilot, is_rested, with_extension,
+}
 
 pub data Rules { rest: Rest, offer_time: Duration }
 
@@ -36,6 +38,7 @@ pub type Dispatcher {
   pub readonly events: List<Event> = [],
   run_id: Text,
   offers_made: Int = 0,
+  doubted: Set<Text> = Set(),  // The ids of the jobs that have been reported as in doubt.
 }
   // A job is only announced as booked if the schedule took it, with this run's rest period.
   claim every event in @events {
@@ -83,6 +86,8 @@ pub type Dispatcher {
   claim every pub method except [take_events] { (old @events).is_prefix_of(@events) }
   // The numbering of offers never starts again.
   claim every pub method { @run_id == old @run_id and @offers_made >= old @offers_made }
+  // A job only counts as reported once it has been.
+  claim every pub method except [check_pilot] { identical(@doubted, old @doubted) }
   // Only a reply, a saved booking or a release changes the schedule or the rota.
   claim every pub method except [hear_replies, restore, apply] {
     @schedule.bookings == old @schedule.bookings and @rota.pilots == old @rota.pilots
@@ -97,32 +102,45 @@ pub fn Dispatcher.new(rules: Rules, take rota: Rota, run_id: Str) -> Dispatcher 
   Dispatcher { rules, rota, run_id }
 }
 
-// Takes a booking from an earlier run. Returns false if it conflicts with one that's been taken.
-pub fn Dispatcher.restore(edit self, booking: Booking, now: Moment) -> Bool {
+// Takes a booking or an extension from an earlier run. Returns false if it conflicts with one
+// that's been taken.
+pub fn Dispatcher.restore(edit self, booking: Booking) -> Bool {
   // The booking could otherwise get in the way of an open offer.
   proved require not @is_searching()
-  claim not @is_searching()
-  claim if result {
+  claim not @is_searching() and @events == old @events
+  claim if result and booking.is_extended {
+    @schedule.bookings == with_extension(old @schedule.bookings, booking)
+      and @rota.pilots == old @rota.pilots
+  } else if result {
     @schedule.bookings == old @schedule.bookings + [booking]
       and @rota.is_after_turn_of(booking.pilot, old @rota)
   }
 
-  // It's in doubt just if its job isn't over, and the roster doesn't qualify its pilot for it.
-  claim if result
-      and now < booking.job.end
-      and not is_qualified(old @rota.pilots, booking.pilot, booking.job) {
-    any reason: DoubtReason { @events == old @events + [in_doubt(booking, reason)] }
-  } else {
-    @events == old @events
-  }
-
+  if booking.is_extended { return @schedule.extend(booking) }
   if not @schedule.book(booking) { return false }
-  if now < booking.job.end and @reason_to_doubt(booking) is some(reason) {
-    @events.push(in_doubt(booking, reason))
-  }
-
   @rota.send_to_back(booking.pilot)
   true
+}
+
+// Reports a booking whose pilot doesn't fit the roster, unless this run already has.
+pub fn Dispatcher.check_pilot(edit self, booking: Booking, now: Moment) {
+  // It's in doubt just if its job isn't over, and the roster doesn't qualify its pilot for it.
+  claim if now < booking.job.end
+      and not is_qualified(@rota.pilots, booking.pilot, booking.job)
+      and not (old @doubted).has(booking.job.id) {
+    (any reason: DoubtReason { @events == old @events + [in_doubt(booking, reason)] })
+      and every id: Text {
+        @doubted.has(id) == (id == booking.job.id or (old @doubted).has(id))
+      }
+  } else {
+    @events == old @events and @doubted == old @doubted
+  }
+
+  claim identical(self, Dispatcher { ..old self, events: @events, doubted: @doubted })
+
+  if now < booking.job.end and @reason_to_doubt(booking) is some(reason) {
+    if @doubted.add(booking.job.id) { @events.push(in_doubt(booking, reason)) }
+  }
 }
 
 fn Dispatcher.reason_to_doubt(self, booking: Booking) -> DoubtReason? {

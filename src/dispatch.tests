@@ -189,7 +189,7 @@ fn harbor_with_cy_last() -> Dispatcher {
   var harbor = harbor()
   for (id, pilot, from) in [("a", "cy", 1), ("c", "cy", 40)] {
     booking = Booking { offer: id, pilot, job: job(id, from, from + 1, "tanker"), rest: 8h }
-    expect harbor.restore(booking, hour(0))
+    expect harbor.restore(booking)
   }
 
   harbor

@@ -1,5 +1,5 @@
-// The file of bookings, which has a line of JSON for each, and another for each release. It lets
-// the rules hold across restarts.
+// The file of bookings, which has a line of JSON for each, and another for each release or
+// extension. It lets the rules hold across restarts.
 import io
 import json { Json }
 import time
@@ -11,21 +11,26 @@ import ./schedule { Booking, Rest }
 // It holds the file's lock, so two dispatchers can't book the same pilots.
 pub type Ledger { log: io.Appender, lacks_line_break: Bool, failure: io.Error? = none }
 
-// A release repeats its booking's line, with `"released": true`.
+// A release repeats its booking's line, with `"released": true`. An extension repeats it with the
+// new end, and `"extended": true`.
 data Record {
   offer: Text,
   pilot: Name,
   job: Job,
   rest_seconds: time.Seconds,
   released: Bool = false,
-} where rest_seconds >= 0s, "the rest can't be negative"
+  extended: Bool = false,
+}
+  where rest_seconds >= 0s, "the rest can't be negative",
+    not (released and extended), "a job that was extended can't be released"
 
 Record is Json {
   is_saved = true
   omits_defaults = true
 }
 
-// `bookings` has all that were made, in order, including those that were then released.
+// `bookings` has all that were made, in order, including those that were then released. Each
+// extension is among them, since it has to be judged by the bookings that came before it.
 pub data History { bookings: List<Booking> = [], releases: List<Booking> = [] }
 
 pub type LedgerError = in_use | damaged(line: Int, json.Error)
@@ -47,8 +52,8 @@ pub LedgerError is Shown {
 pub fn Ledger.open(path: Path) -> (Ledger, History) {
   claim never uses files except [files.read, io.open_appender, io.Appender.sync]
 
-  // No line is passed over, even a damaged last one: it returns a booking or a release for each
-  // that isn't blank.
+  // No line is passed over, even a damaged last one: it returns a booking, an extension or a
+  // release for each that isn't blank.
   claim if succeeds {
     any io.File.read_all(_, _) returned contents {
       result.1.bookings.size + result.1.releases.size
@@ -102,16 +107,9 @@ pub fn Ledger.save(edit self, offer: Offer, rest: Rest) {
 
 // The booking's release is on the disk if this succeeds.
 pub fn Ledger.save_release(edit self, booking: Booking) {
+  proved require not booking.is_extended
   claim if succeeds {
-    any Ledger.append(_, record) returned _ {
-      record.released
-        and booking == Booking {
-          offer: record.offer,
-          pilot: record.pilot,
-          job: record.job,
-          rest: record.rest_seconds,
-        }
-    }
+    any Ledger.append(_, record) returned _ { record.released and is_record_of(record, booking) }
   }
 
   claim Ledger.append.calls.size == 1
@@ -123,6 +121,34 @@ pub fn Ledger.save_release(edit self, booking: Booking) {
     rest_seconds: booking.rest,
     released: true,
   })
+}
+
+// The booking's new end is on the disk if this succeeds.
+pub fn Ledger.save_extension(edit self, longer: Booking) {
+  proved require longer.is_extended
+  claim if succeeds {
+    any Ledger.append(_, record) returned _ { not record.released and is_record_of(record, longer) }
+  }
+
+  claim Ledger.append.calls.size == 1
+
+  @append(Record {
+    offer: longer.offer,
+    pilot: longer.pilot,
+    job: longer.job,
+    rest_seconds: longer.rest,
+    extended: true,
+  })
+}
+
+spec fn is_record_of(record: Record, booking: Booking) -> Bool {
+  booking == Booking {
+    offer: record.offer,
+    pilot: record.pilot,
+    job: record.job,
+    rest: record.rest_seconds,
+    is_extended: record.extended,
+  }
 }
 
 fn Ledger.append(edit self, record: Record) {
@@ -165,6 +191,10 @@ fn Ledger.take_back(edit self, unsaved: Record) {
     if unsaved.released {
       printer.log("callout: can't take a release back: {e}")
       printer.log("callout: delete any release of offer {unsaved.offer} in the bookings file")
+    } else if unsaved.extended {
+      printer.log("callout: can't take an extension back: {e}")
+      (offer, end) = (unsaved.offer, unsaved.job.end)
+      printer.log("callout: delete any extension of offer {offer} to {end} in the bookings file")
     } else {
       printer.log("callout: can't take a booking back: {e}")
       printer.log("callout: delete any line for offer {unsaved.offer} in the bookings file")
@@ -202,6 +232,7 @@ fn parse(contents: [u8]) -> History {
       pilot: record.pilot,
       job: record.job,
       rest: record.rest_seconds,
+      is_extended: record.extended,
     })
   }
 
@@ -217,6 +248,7 @@ spec fn is_read_into(history: History, line: [u8]) -> Bool {
         pilot: record.pilot,
         job: record.job,
         rest: record.rest_seconds,
+        is_extended: record.extended,
       })
     }
   }

@@ -22,12 +22,16 @@ test "a booking reads back" {
   }
 }
 
-test "any bookings and releases read back exactly, and in order" (lines: List<(Booking, Bool)>) {
+test "any bookings, extensions and releases read back exactly, and in order" (
+  lines: List<(Booking, Bool)>,
+) {
   var expected = History {}
-  for (drawn, is_release) in lines {
-    booking = Booking { ..drawn, is_extended: false }  // The file has no extensions yet.
+  for (booking, is_release) in lines {
     var (ledger, _) = Ledger.open("bookings")
-    if is_release {
+    if booking.is_extended {
+      ledger.save_extension(booking)
+      expected.bookings.push(booking)
+    } else if is_release {
       ledger.save_release(booking)
       expected.releases.push(booking)
     } else {

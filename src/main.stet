@@ -63,7 +63,7 @@ claim never uses Dispatcher.take_events except [Desk.carry_out_events]
 
 // Only the ledger changes a file.
 claim never uses files except [files.read, Ledger.open, Ledger.end_last_line, Ledger.append]
-claim never uses Ledger.append except [Ledger.save, Ledger.save_release]
+claim never uses Ledger.append except [Ledger.save, Ledger.save_release, Ledger.save_extension]
 
 // Only a file that has been accepted, and that ends with a whole line, is saved to.
 claim before Ledger.append(_, _) { Ledger.end_last_line returned _ }

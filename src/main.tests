@@ -2,7 +2,7 @@
 import server/scenarios {
   CommandResult, FakeResponse, HostProcess, PeerRequest, Peers, peer_address, run_command,
   start_command, Behavior, set_peer_behavior, read_file, read_file_bytes, set_disk_fault, wait,
-  set_peer, write_file,
+  set_peer, write_file, move_clock,
 }
 import unicode
 import ./samples { job }
@@ -1705,5 +1705,107 @@ test "whatever fails, any moves and cancels can be sent again" (fates: Fates, te
   in_harbor(() => {
     set_bobs_temper(temper)
     change_through_failures(fates)
+  })
+}
+
+// ## Starting with extensions in the file
+
+// A time on 1 March 2099, or after it.
+fn march(time: Duration) -> Moment { in_march("a", from: time).start }
+
+fn set_clock(time: Duration) { move_clock(march(time) - Clock.now()) }
+
+fn aurora(until: Duration = 12h) -> Job {
+  Job { ..in_march("a"), ship: "Aurora", end: march(until) }
+}
+
+fn booking_line(pilot: Str, job: Job) -> Text {
+  json.encode(SavedBooking { offer: "old-{job.id}", pilot, job }).trim_suffix("}")
+    + ",\"rest_seconds\":36000}\n"
+}
+
+fn flagged(flag: Str, line: Str) -> Text { line.replace("}\n", ",\"{flag}\":true}\n") }
+
+fn extension_line(until: Duration) -> Text {
+  flagged("extended", booking_line("ann", aurora(until)))
+}
+
+fn add_lines(lines: Str) {
+  write_file("bookings.jsonl", concat([bookings_file(), lines]))
+}
+
+// Leaves what a run that had booked and confirmed the job would have.
+fn add_booking(pilot: Str, job: Job) {
+  add_lines(booking_line(pilot, job))
+  Peers.offers["old-{job.id}"] = PagedOffer {
+    pilot,
+    job,
+    status: "confirmed",
+    paged_at: Clock.now(),
+  }
+}
+
+// In the owner's cases for extensions it's 11:00, and ann has `a` from 10:00 to 12:00.
+fn with_ann_aboard(story: fn()) {
+  in_owners_harbor(() => {
+    set_clock(11h)
+    add_booking("ann", aurora())
+    story()
+  })
+}
+
+// Starts the command, and waits until its confirmations are through.
+fn start_settled(rest: Str = "10h") -> HostProcess {
+  process = start_command(owners_command.replace("10h", rest))
+  wait(5s)
+  process
+}
+
+test "a start confirms an extended job once, with its last end, until that has passed" {
+  with_ann_aboard(() => {
+    add_lines(extension_line(13h) + extension_line(15h))
+    write_file("roster.json", roster.replace("ann", "dee"))
+    for time in [11h, 14h] {
+      set_clock(time)
+      process = start_settled()
+      expect end_input(process) == 1
+      expect story_of(process.stdout()) == "booking_in_doubt a ann not_on_roster, confirmed a ann"
+      for event in ["booking_in_doubt", "confirmed"] {
+        expect job_in(process, event, "job") == aurora(15h)
+      }
+    }
+
+    set_clock(15h)
+    expect run_command(owners_command) == CommandResult {}
+  })
+}
+
+test "it doesn't start with an extension that matches no booking, or breaks a rule" {
+  with_ann_aboard(() => {
+    (booking, extension) = (booking_line("ann", aurora()), extension_line(15h))
+    next = booking_line("ann", in_march("b", from: 22h))
+    (bad, problem) = each(
+      (extension, "the saved extension for a"),
+      (extension + booking, "the saved extension for a"),
+      (booking + extension.replace("ann", "bob"), "the saved extension for a"),
+      (booking + extension + extension_line(13h), "the saved extension for a"),
+      (booking + extension + flagged("released", booking), "the saved extension for a"),
+      (booking + next + extension, "the saved extension for a"),
+      (booking + extension + next, "the saved booking for b"),
+      (booking + extension + flagged("released", extension), "line 3 of the bookings file"),
+    )
+    write_file("bookings.jsonl", bad)
+    run = run_command(owners_command)
+    expect run.exit_code == 2 and run.stderr.contains(problem)
+    expect read_file("bookings.jsonl") == bad and Peers.respond.calls.is_empty()
+  })
+}
+
+test "an extended job can't be moved or canceled, even if the clock is set back" {
+  with_ann_aboard(() => {
+    add_lines(extension_line(15h))
+    set_clock(9h)
+    expect send(start_settled(), each(cancel("a"), move(aurora(16h))))
+      == "change_refused a already_started"
   })
 }
