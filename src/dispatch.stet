@@ -7,12 +7,14 @@ part dispatch_terms
 
 import json { Json }
 import ./events {
-  Cancellation, Clash, Doubt, DoubtReason, Event, Move, Offer, Repeat, Unfilled, UnfilledReason,
+  Cancellation, Clash, Doubt, DoubtReason, Event, Extension, Move, Offer, RefusalReason, Repeat,
+  Unfilled, UnfilledReason,
 }
 import ./jobs { Change, Job, Name, ship_key }
 import ./rota { Pilot, Rota }
 import ./schedule {
-  Booking, Rest, Schedule, are_separate_visits, has_no_pilot, is_rested, with_extension,
+  Booking, Rest, Schedule, are_separate_visits, has_no_pilot, is_rested, is_rested_after,
+  with_extension,
 }
 
 pub data Rules { rest: Rest, offer_time: Duration }
@@ -88,9 +90,11 @@ pub type Dispatcher {
   claim every pub method { @run_id == old @run_id and @offers_made >= old @offers_made }
   // A job only counts as reported once it has been.
   claim every pub method except [check_pilot] { identical(@doubted, old @doubted) }
-  // Only a reply, a saved booking or a release changes the schedule or the rota.
-  claim every pub method except [hear_replies, restore, apply] {
-    @schedule.bookings == old @schedule.bookings and @rota.pilots == old @rota.pilots
+  // Only a reply, a saved booking or a release changes the rota.
+  claim every pub method except [hear_replies, restore, apply] { @rota.pilots == old @rota.pilots }
+  // Only those and an extension change the schedule.
+  claim every pub method except [hear_replies, restore, apply, extend] {
+    @schedule.bookings == old @schedule.bookings
   }
 
 fn booking_for(offer: Offer, rest: Rest) -> Booking {
@@ -343,6 +347,63 @@ fn Dispatcher.end_visit(edit self, id: Str) -> (Job, Name?) {
     search = @waiting.remove(place)
     (search.job, search.released_pilot)
   }
+}
+
+// ## Extensions
+
+// Returns what the booking's new end would run into. An open offer to its pilot doesn't count,
+// since that can be withdrawn.
+pub fn Dispatcher.objection_to_extension(self, longer: Booking) -> RefusalReason? {
+  claim (result is none) == @has_room_for(longer)
+
+  if @other_visit(Search { job: longer.job, ship: ship_key(longer.job.ship) }) is not none {
+    return :ship_not_free
+  }
+
+  if @schedule.has_room_after(longer.pilot, longer.job, @rules.rest) {
+    none
+  } else {
+    :pilot_not_free
+  }
+}
+
+// Gives a booking its new end, which has to be saved first.
+pub fn Dispatcher.extend(edit self, was: Booking, longer: Booking) {
+  // A booking mustn't be extended while its own event is still to be carried out.
+  proved require every event in @events { event is not :booked(_) }
+  proved require @bookings().has(was) and longer.is_extension_of(was)
+  proved require @has_room_for(longer) and longer.rest <= @rules.rest
+
+  // Just that booking changes, and it keeps its place.
+  claim @schedule.bookings == with_extension(old @schedule.bookings, longer)
+  claim @events.has(extended(was, longer))
+
+  // An offer is withdrawn just if its pilot would no longer be rested for it, and its search goes
+  // on.
+  claim identical(@open, (old @open).filter(offer => not offer.is_blocked_by(longer, @rules.rest)))
+  claim every offer in old @open {
+    if offer.is_blocked_by(longer, @rules.rest) {
+      @events.has(:withdrawn(offer.summary())) and @is_waiting(offer.search)
+    }
+  }
+
+  @events.push(extended(was, longer))
+  if @open.find_where(offer => offer.is_blocked_by(longer, @rules.rest)) is some(place) {
+    offer = @open.remove(place)
+    @events.push(:withdrawn(offer.summary()))
+    @queue(offer.search)
+  }
+
+  was_extended = @schedule.extend(longer)
+  if not was_extended { panic("an extension that has room can always be made") }
+}
+
+fn extended(was: Booking, longer: Booking) -> Event {
+  :extended(Extension { offer: was.offer, pilot: was.pilot, job: longer.job, was: was.job })
+}
+
+fn OpenOffer.is_blocked_by(self, booking: Booking, rest: Rest) -> Bool {
+  @pilot == booking.pilot and not @search.job.is_apart_from(booking.job, rest)
 }
 
 // ## Making offers

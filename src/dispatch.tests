@@ -23,6 +23,7 @@ fn describe(event: Event) -> Text {
     :unfilled(unfilled) => "{unfilled.job.id} {unfilled.reason.name}"
     :released(offer) => "{offer.job.id} released {offer.pilot}"
     :moved(move) => "{move.job.id} moved"
+    :extended(extension) => "{extension.job.id} extended"
     :canceled(cancellation) => "{cancellation.job.id} canceled"
     else => panic("only the desk reports the other events")
   }
@@ -226,6 +227,51 @@ test "a move clashes with another visit of its ship that's booked, offered or wa
     == "next withdrawn from ann, next moved, next offered to ann"
 }
 
+// ## Extensions
+
+// Does what the desk does with a later end for a booking, and returns why it's refused.
+fn Dispatcher.ask_to_extend(edit self, id: Str, end: Moment) -> RefusalReason? {
+  was = @booking_of(id) else panic("it's booked")
+  longer = was.extended_to(end, @rules.rest)
+  if @objection_to_extension(longer) is some(reason) { return reason }
+  @extend(was, longer)
+  none
+}
+
+// Bob has `a` until hour 2, and an open offer of `b` from hour 12. Cy is free.
+fn harbor_with_bob_asked_again() -> Dispatcher {
+  var harbor = harbor()
+  _ = harbor.after_arrivals([job("a", 1, 2, "tanker"), job("c", 40, 41, "tanker")])
+  for number in [1, 2] { _ = harbor.after_reply(number, :accepted) }
+  expect harbor.after_arrivals([job("b", 12, 13, "tanker")]) == "b offered to bob"
+  harbor
+}
+
+test "an extension withdraws an offer that its pilot would no longer be rested for" {
+  var harbor = harbor_with_bob_asked_again()
+  expect harbor.ask_to_extend("a", each(hour(4) + 1us, hour(100))) is none
+  expect harbor.news() == "a extended, b withdrawn from bob, b offered to cy"
+  expect harbor.after_reply(3, :accepted) == ""
+}
+
+test "an extension leaves an offer open if it leaves exactly the rest period" {
+  var harbor = harbor_with_bob_asked_again()
+  expect harbor.ask_to_extend("a", hour(4)) is none and harbor.news() == "a extended"
+  expect harbor.after_reply(3, :accepted) == "b booked for bob"
+  expect harbor.ask_to_extend("a", hour(4) + 1us) == :pilot_not_free
+}
+
+test "an extension can't run into another visit of its ship that's booked, offered or waiting" {
+  var harbor = harbor()
+  _ = harbor.after_arrivals(["a", "b", "c"].map(id => job(id, 5, 7, "tanker")))
+  _ = harbor.after_arrivals([Job { ..job(each("A", "B", "C"), 1, 2), id: "first" }])
+  expect harbor.after_reply(1, :accepted) == "a booked for bob"
+  expect harbor.after_reply(3, :accepted) == "first booked for ann"
+
+  expect harbor.ask_to_extend("first", hour(5) + 1us) == :ship_not_free
+  expect harbor.ask_to_extend("first", hour(5)) is none and harbor.news() == "first extended"
+}
+
 // ## Any order of events
 
 type Few = Int where 0 <= it <= 3
@@ -237,6 +283,7 @@ type Step =
   | arrive(id: Hour, ship: Few, spelling: Few, from: Hour, extra_hours: Few, is_tanker: Bool)
   | move(which: Hour, spelling: Few, from: Hour, extra_hours: Few)
   | cancel(which: Hour)
+  | extend(which: Hour, extra_hours: Few)
   | reply(Few, Answer)
   | expire(Few)
   | fail_to_page(Few)
@@ -306,6 +353,15 @@ fn are_one_visit(a: Job, b: Job) -> Bool {
   a.id == b.id or (unspelled(a).ship == unspelled(b).ship and a.start < b.end and b.start < a.end)
 }
 
+// Whether the added hours are free for the ship, and with the rest after them, for the pilot.
+fn Auditor.could_extend(self, booked: Offer, end: Moment) -> Bool {
+  added = Job { ..booked.job, start: booked.job.end, end }
+  @known().count(other => are_one_visit(other, added)) == 1
+    and not @booked.any(
+      had => had.pilot == booked.pilot and added.start <= had.job.start < end + @rest
+    )
+}
+
 fn Auditor.see(edit self, event: Event) {
   match event {
     :repeated(repeat) => {
@@ -340,6 +396,12 @@ fn Auditor.see(edit self, event: Event) {
       @end_search(move.was)
       expect move.job.id == move.was.id and unspelled(move.job) != unspelled(move.was)
       expect @known().count(other => are_one_visit(other, move.job)) == 1
+    }
+    :extended(Extension { offer, pilot, job, was }) => {
+      place =
+        @booked.find(Offer { offer, pilot, job: was }) else panic("only a booking is extended")
+      expect was.end < job.end and job == Job { ..was, end: job.end }
+      @booked[place].job = job
     }
     :unfilled(Unfilled { reason, job }) => {
       expect (reason is :too_late) == (job.start <= @now)
@@ -377,6 +439,13 @@ test "offers follow the rota, and each arrival is settled once" (steps: List<Ste
         expect not harbor.events.any(event => event is :clashed(clash) and clash.known == was)
       }
       :cancel(which) => harbor.ask_for(:cancel(auditor.pick(which)?.id else continue))
+      :extend(which, extra_hours) => {
+        if auditor.booked.is_empty() { continue }
+        booked = auditor.booked[which % auditor.booked.size]
+        end = booked.job.end + 1h * (1 + extra_hours)
+        expect (harbor.ask_to_extend(booked.job.id, end) is none)
+          == auditor.could_extend(booked, end)
+      }
       :reply(back, answer) =>
         harbor.hear_replies([Reply { offer: "run-{latest - back}", answer }], clock, auditor.now)
       :expire(back) => {

@@ -44,6 +44,13 @@ pub spec fn Dispatcher.has_no_other_visit(self, job: Job) -> Bool {
     }
 }
 
+// Whether an extended booking would leave its ship's other visits alone, and its pilot this run's
+// rest.
+pub spec fn Dispatcher.has_room_for(self, longer: Booking) -> Bool {
+  @has_no_other_visit(longer.job)
+    and is_rested_after(@schedule.bookings, longer.pilot, longer.job, @rules.rest)
+}
+
 // ## Whose turn it is
 
 spec fn is_qualified(pilots: [Pilot], name: Str, job: Job) -> Bool {

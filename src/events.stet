@@ -32,8 +32,9 @@ pub type DoubtReason = not_on_roster | not_qualified
 
 pub data Cancellation { job: Job }
 pub data Move { job: Job, was: Job }
+pub data Extension { offer: Text, pilot: Name, job: Job, was: Job }
 
-// A move or a cancel that changed nothing.
+// A move, a cancel or an extension that changed nothing.
 pub data Refusal { id: Name, reason: RefusalReason }
 
 pub type RefusalReason =
@@ -41,7 +42,9 @@ pub type RefusalReason =
   | already_started  // The booked job should have started.
   | too_late         // The move's new start has passed.
   | shutdown
-  | not_saved  // The booking's release couldn't be saved.
+  | ship_not_free   // The new end runs into another visit of the ship.
+  | pilot_not_free  // It runs into the pilot's next job, or the rest before it.
+  | not_saved       // The booking's release or extension couldn't be saved.
 
 pub type Event =
   | invalid(InvalidLine)
@@ -63,6 +66,7 @@ pub type Event =
   | booking_in_doubt(Doubt)
   | canceled(Cancellation)
   | moved(Move)
+  | extended(Extension)
   | change_refused(Refusal)
 
 pub Event is Json { tag = :member("event") }
@@ -70,11 +74,12 @@ pub Event is Json { tag = :member("event") }
 // Whether a person has to step in after this event.
 pub table needs_attention(event: Event) -> Bool {
   :invalid(_) or :clashed(_) or :unfilled(_) or :booking_in_doubt(_) => true
-  :confirmation_failed(_) or :withdrawal_failed(_)                   => true
-  :change_refused(_) or :release_failed(_)                           => true
-  :repeated(_) or :offered(_) or :booked(_) or :confirmed(_)         => false
-  :declined(_) or :expired(_) or :unreachable(_) or :withdrawn(_)    => false
-  :released(_) or :release_sent(_) or :canceled(_) or :moved(_)      => false
+  :confirmation_failed(_) or :withdrawal_failed(_) => true
+  :change_refused(_) or :release_failed(_)         => true
+  :repeated(_) or :offered(_) or :booked(_) or :confirmed(_) => false
+  :declined(_) or :expired(_) or :unreachable(_) or :withdrawn(_) => false
+  :released(_) or :release_sent(_) or :canceled(_) or :moved(_) => false
+  :extended(_)                                     => false
 }
 
 data Line is Json { at: Moment, event: format.Flat<Event> }
