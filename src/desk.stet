@@ -3,7 +3,7 @@ import error
 import io
 import ./courier
 import ./dispatch { Dispatcher }
-import ./events { Event, Offer, Refusal, RefusalReason, Unfilled }
+import ./events { Event, Offer, Refusal, RefusalReason, Repeat, Unfilled }
 import ./inbox { News }
 import ./jobs { Change, Job, Name }
 import ./ledger { History, Ledger }
@@ -201,6 +201,12 @@ fn Desk.hear(edit self, news: News) {
       @hear_change(change, Clock.now())
       @catch_up()
     }
+    :extension(id, end) => {
+      // The file has to have bookings and extensions in the order that they were made.
+      @catch_up()
+      @hear_extension(id, end, Clock.now())
+      @catch_up()
+    }
     :invalid_line(invalid) => @report(:invalid(invalid))
     :input_ended => @has_input_ended = true
     :input_failed | :output_failed => @close_after_failure()
@@ -278,6 +284,50 @@ fn Desk.reason_to_refuse(self, change: Change, booked: Booking?, now: Moment) ->
   if change is :move(job) and job.start <= now { return :too_late }
   if @closes_at is not none { return :shutdown }
   none
+}
+
+fn Desk.hear_extension(edit self, id: Name, end: Moment, now: Moment) {
+  proved require @dispatcher.events.is_empty()
+
+  // It's made as asked, and its pilot is checked against the roster, or it's rejected with an
+  // event.
+  claim Desk.report called
+    or any Dispatcher.extend(_, _, made) returned _ {
+      made.job.id == id and made.job.end == end and Dispatcher.check_pilot(booking: made) called
+    }
+
+  // Only a job that has started is extended.
+  claim before Ledger.save_extension(_, saved) { saved.job.start <= now }
+
+  // One that's rejected leaves every booking as it was, and pages nobody.
+  claim if Desk.report called {
+    @dispatcher.bookings() == (old @dispatcher).bookings()
+      and not Ledger.append returned _
+      and Outbox.post never called
+  }
+
+  booking = @dispatcher.booking_of(id) else return @refuse(
+    id,
+    if @dispatcher.job_with(id) is none { :unknown_id } else { :not_started },
+  )
+  if @unsaved.has(booking.job) { return @refuse(id, :unknown_id) }
+  if end == booking.job.end { return @report(:repeated(Repeat { job: booking.job })) }
+  if now < booking.job.start { return @refuse(id, :not_started) }
+  if end < booking.job.end { return @refuse(id, :not_later) }
+  if @closes_at is not none { return @refuse(id, :shutdown) }
+
+  longer = booking.extended_to(end, @dispatcher.rules.rest)
+  if @dispatcher.objection_to_extension(longer) is some(reason) { return @refuse(id, reason) }
+  @ledger.save_extension(longer) catch e {
+    printer.log("callout: can't save an extension: {e}")
+    @refuse(id, :not_saved)
+    return @close_after_failure()
+  }
+
+  @dispatcher.extend(booking, longer)
+
+  // If the job was over at the start, its pilot wasn't checked then.
+  @dispatcher.check_pilot(longer, now)
 }
 
 fn Desk.refuse(edit self, id: Name, reason: RefusalReason) {

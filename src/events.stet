@@ -8,7 +8,8 @@ pub data Offer { offer: Text, pilot: Name, job: Job }
 
 pub data InvalidLine { line: Int, problem: Text }
 
-// An arrival or a move that was ignored, because it repeats a job that's booked or being offered.
+// An arrival, a move or an extension that was ignored, because it repeats a job that's booked or
+// being offered.
 pub data Repeat { job: Job }
 
 // An arrival or a move that was rejected, because `known` has its id, or its ship at an overlapping
@@ -41,6 +42,8 @@ pub type RefusalReason =
   | unknown_id
   | already_started  // The booked job should have started.
   | too_late         // The move's new start has passed.
+  | not_started      // The job to extend has only a search, or its start is still to come.
+  | not_later        // The new end is before the present one.
   | shutdown
   | ship_not_free   // The new end runs into another visit of the ship.
   | pilot_not_free  // It runs into the pilot's next job, or the rest before it.

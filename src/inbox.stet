@@ -5,12 +5,13 @@ import system
 import tasks
 import ./dispatch { Reply }
 import ./events { InvalidLine }
-import ./jobs { Change, Job }
+import ./jobs { Change, Job, Name }
 import ./pager { Delivery, Page }
 
 pub type News =
   | arrival(Job)
   | change(Change)
+  | extension(id: Name, end: Moment)
   | invalid_line(InvalidLine)
   | input_ended
   | input_failed

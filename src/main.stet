@@ -49,6 +49,11 @@ claim before schedule.Schedule.release(_, released) {
   Ledger.save_release(booking: released) returned _
 }
 
+// A job isn't extended, or reported so, until its new end is saved.
+claim before Dispatcher.extend(_, _, extended) {
+  Ledger.save_extension(longer: extended) returned _
+}
+
 // Every page that's sent comes from the outbox.
 claim before courier.request(call) {
   if call is :send(page) {
@@ -94,15 +99,20 @@ fn set_up(options: Options) -> (Desk, Pager) {
   (desk, pager)
 }
 
-type Action = move | cancel
+type Action = move | cancel | extend
 data Heading is Json { action: Action? }
 data CancelLine is Json { id: Name }
+data ExtendLine is Json { id: Name, end: Moment }
 
 fn parse_line(line: [u8]) -> News {
   match json.decode<Heading>(line).action {
     none => :arrival(json.decode<Job>(line))
     some(:move) => :change(:move(json.decode<Job>(line)))
     some(:cancel) => :change(:cancel(json.decode<CancelLine>(line).id))
+    some(:extend) => {
+      extension = json.decode<ExtendLine>(line)
+      :extension(extension.id, extension.end)
+    }
   }
 }
 

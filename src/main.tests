@@ -1478,7 +1478,7 @@ test "the first reason that applies is reported, even during a shutdown" {
   })
 }
 
-test "a line's action has to be a whole move, a cancel with an id, or absent" {
+test "a line's action has to be one that's known and whole, or absent" {
   a = job("a", 1, 3)
   expect parse_line(with_action("null", a)) is :arrival(read) and read == a
   expect parse_line(with_action(`"cancel"`, a)) is :change(:cancel("a"))
@@ -1808,4 +1808,153 @@ test "an extended job can't be moved or canceled, even if the clock is set back"
     expect send(start_settled(), each(cancel("a"), move(aurora(16h))))
       == "change_refused a already_started"
   })
+}
+
+// ## Extending
+
+fn extend_to(id: Str, end: Str) -> Text {
+  "\{\"action\":\"extend\",\"id\":\"{id}\",\"end\":\"{end}\"}\n"
+}
+
+fn extend(id: Str, until: Duration) -> Text { extend_to(id, "{march(until)}") }
+
+test "an extension is saved and reported, pages nobody, and can be repeated" {
+  with_ann_aboard(() => {
+    process = start_settled()
+    expect send(process, extend("a", 15h)) == "extended a ann"
+    expect json.decode<SavedBooking>(latest_line(process, "extended"))
+      == SavedBooking { offer: "old-a", pilot: "ann", job: aurora(15h) }
+    expect job_in(process, "extended", "was") == aurora()
+
+    expect send(process, extend_to("a", "2099-03-01T16:00:00+01:00")) == "repeated a"
+    expect job_in(process, "repeated", "job") == aurora(15h)
+    expect end_input(process) == 0 and Peers.respond.calls.size == 1
+    expect read_file("bookings.jsonl") == booking_line("ann", aurora()) + extension_line(15h)
+  })
+}
+
+test "a job can be extended twice, and has its last end after a crash" {
+  with_ann_aboard(() => {
+    first = start_settled()
+    expect send(first, extend("a", 13h) + extend("a", 15h)) == "extended a ann, extended a ann"
+    expect job_in(first, "extended", "was") == aurora(13h)
+    first.signal(:kill)
+    expect first.wait_for_exit(1s) is not none
+    set_clock(14h)
+
+    second = start_settled()
+    expect story_of(second.stdout()) == "confirmed a ann"
+    expect json.decode<SavedBooking>(second.stdout())
+      == SavedBooking { offer: "old-a", pilot: "ann", job: aurora(15h) }
+    expect send(second, arrivals([aurora(15h), aurora()])) == "repeated a, clashed a"
+    expect job_in(second, "clashed", "known") == aurora(15h)
+  })
+}
+
+test "a job that's over can be extended" {
+  with_ann_aboard(() => {
+    set_clock(16h)
+    run = run_command(owners_command, input: extend("a", each(15h, 17h)))
+    expect story_of(run.stdout) == "extended a ann"
+    expect run.exit_code == 0 and Peers.respond.calls.is_empty()
+  })
+}
+
+fn add_bookings_for_bob_and_cy() {
+  add_booking("bob", in_march("b", 3))
+  add_booking("cy", in_march("c", 4))
+}
+
+test "an extension isn't another turn, with or without a restart or a release" {
+  with_ann_aboard(() => {
+    add_bookings_for_bob_and_cy()
+    var process = start_settled()
+    expect send(process, extend("a", 15h)) == "extended a ann"
+    if each(true, false) {
+      expect end_input(process) == 0
+      process = start_settled()
+    }
+
+    book(process, in_march("d", 9), "ann")
+    _ = send(process, cancel("d"))
+    book(process, in_march("e", 9), "ann")
+  })
+}
+
+test "an extension puts a job in doubt if it's no longer over and its pilot doesn't fit, but once" {
+  with_ann_aboard(() => {
+    write_file("roster.json", roster.replace("ann", "dee"))
+    set_clock(each(11h, 14h))
+    process = start_settled()
+    set_clock(14h)
+    expect send(process, extend("a", 13h)) == "extended a ann"
+    _ = send(process, extend("a", 15h) + extend("a", 16h))
+    expect story_of(process.stdout()).count("booking_in_doubt a ann not_on_roster") == 1
+    expect end_input(process) == 1
+  })
+}
+
+// ## Extensions that change nothing
+
+test "an extension that's rejected pages nobody, and leaves the file alone" {
+  with_ann_aboard(() => {
+    add_bookings_for_bob_and_cy()
+    (saved, process) = (bookings_file(), start_settled())
+    for (line, expected) in [
+      (extend("z", 15h), "change_refused z unknown_id"),
+      (extend("b", 48h + 13h), "change_refused b not_started"),
+      (extend("a", 11h + 30m), "change_refused a not_later"),
+      (extend("a", 9h), "change_refused a not_later"),
+      (cancel("a").replace("cancel", "extend"), "invalid"),
+      (extend_to("a", "soon"), "invalid"),
+      (move(aurora(15h)), "change_refused a already_started"),
+      (arrive(aurora()), "repeated a"),
+    ] {
+      expect send(process, line) == expected
+    }
+
+    expect end_input(process) == 1 and bookings_file() == saved and Peers.respond.calls.size == 3
+  })
+}
+
+test "an extension that can't be saved is refused, and the old end stands" {
+  with_ann_aboard(() => {
+    process = start_settled()
+    set_disk_fault(each(:full, :error))
+    expect send(process, extend("a", 15h)) == "change_refused a not_saved"
+      and process.exit_code() == 3
+
+    set_disk_fault(:ok)
+    restarted = start_settled()
+    expect story_of(restarted.stdout()) == "confirmed a ann"
+    expect job_in(restarted, "confirmed", "job") == aurora()
+  })
+}
+
+test "an extension's first reason is reported, even during a shutdown" {
+  with_ann_aboard(() => {
+    add_bookings_for_bob_and_cy()
+    process = start_settled()
+
+    // An offer that can't be withdrawn keeps the dispatcher running.
+    begin_outage(:pages_fail)
+    expect send(process, arrive(in_march("d", 2))) == "offered d ann"
+    expect send(process, extend("d", 24h + 12h)) == "change_refused d not_started"
+    process.signal(:term)
+    wait(1s)
+
+    (line, expected) = each(
+      (extend("b", 48h + 12h), "repeated b"),
+      (extend("d", 24h + 13h), "change_refused d unknown_id"),
+      (extend("b", 9h), "change_refused b not_started"),
+      (extend("a", 9h), "change_refused a not_later"),
+      (extend("a", 15h), "change_refused a shutdown"),
+    )
+    expect send(process, line) == expected and saved_bookings().size == 3
+  })
+}
+
+test "an extension's fields besides its id and end are ignored" {
+  line = `{"action":"extend","id":"a","ship":7,"start":"soon","end":"2099-03-01T15:00:00Z"}`
+  expect parse_line(line) is :extension("a", end) and end == march(15h)
 }
