@@ -114,7 +114,10 @@ fn Desk.restore(edit self, booking: Booking, is_outdated: Bool) {
 pub fn Desk.run(edit self) {
   // A pilot is never told that a job is theirs until the booking is on the disk.
   claim before Outbox.post(_, page) {
-    if page.status is :confirmed { Ledger.save(offer: page.offer) returned _ }
+    if page.status is :confirmed {
+      Ledger.save(offer: page.offer) returned _
+        or any Ledger.save_extension(_, longer) returned _ { longer.summary() == page.offer }
+    }
   }
 
   claim @closes_at is not none
@@ -325,9 +328,20 @@ fn Desk.hear_extension(edit self, id: Name, end: Moment, now: Moment) {
   }
 
   @dispatcher.extend(booking, longer)
+  @update_confirmation(booking, longer)
 
   // If the job was over at the start, its pilot wasn't checked then.
   @dispatcher.check_pilot(longer, now)
+}
+
+// A confirmation that hasn't got through has to carry the new end, and be retried until then.
+fn Desk.update_confirmation(edit self, was: Booking, longer: Booking) {
+  outdated = Page { status: :confirmed, offer: was.summary() }
+  if not @outbox.has(outdated) { return }
+
+  page = Page { status: :confirmed, offer: longer.summary() }
+  if @untold.has(outdated) { @untold.add(page) }
+  @post(page)
 }
 
 fn Desk.refuse(edit self, id: Name, reason: RefusalReason) {

@@ -20,10 +20,11 @@ import ./rota { Pilot, Rota }
 import ./schedule { Rest }
 
 // A pilot is never told that a job is theirs until the booking is on the disk: either this run
-// saved it, or it was in the file at the start, with no release.
+// saved it or its extension, or it was in the file at the start, with no release.
 claim before outbox.Outbox.post(_, page) {
   if page.status is :confirmed {
     Ledger.save(offer: page.offer) returned _
+      or (any Ledger.save_extension(_, longer) returned _ { longer.summary() == page.offer })
       or any Ledger.open(_) returned opened {
         opened.1.bookings.any(
           booking => Offer { offer: booking.offer, pilot: booking.pilot, job: booking.job }

@@ -1894,6 +1894,31 @@ test "an extension puts a job in doubt if it's no longer over and its pilot does
   })
 }
 
+test "a confirmation that's still failing is retried until the new end, and is reported just once" {
+  with_ann_aboard(() => {
+    begin_outage(each(:pages_fail, :pages_stall))
+    process = start_settled()
+    wait(10s)
+    expect send(process, extend("a", 15h)) == "extended a ann"
+    set_clock(14h)
+    expect end_input(process) is none
+
+    set_peer_behavior("pager", Behavior { path: "/offers" })
+    expect process.wait_for_exit(1m) == 1
+    expect story_of(process.stdout())
+      == "confirmation_failed a ann, extended a ann, confirmed a ann"
+    expect job_in(process, "confirmed", "job") == aurora(15h)
+  })
+}
+
+test "an extension that's sent as the dispatcher starts isn't followed by the old end" {
+  with_ann_aboard(() => {
+    run = run_command(owners_command, input: extend("a", 15h))
+    expect story_of(run.stdout) == "extended a ann, confirmed a ann" and run.exit_code == 0
+    expect json.decode<SavedBooking>(run.stdout.lines()[1]).job == aurora(15h)
+  })
+}
+
 // ## Extensions that change nothing
 
 test "an extension that's rejected pages nobody, and leaves the file alone" {

@@ -40,6 +40,12 @@ pub fn retry_delay(failures: Int) -> Duration { backoff.delay_after(failures, 1s
 
 pub fn Outbox.pages(self) -> List<Page> { @entries.map(entry => entry.page) }
 
+pub fn Outbox.has(self, page: Page) -> Bool {
+  claim result == @holds(page)
+
+  @entries.any(entry => entry.page == page)
+}
+
 // Replaces any page about the same offer, so an offer that has closed is no longer sent.
 pub fn Outbox.post(edit self, page: Page, now: MonotonicTime) {
   claim every other: Page {
