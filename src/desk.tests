@@ -42,3 +42,26 @@ test "a cancel keeps its place among news that comes at once" {
     expect reported() == "offered, withdrawn, canceled" and io.read("bookings").is_empty()
   }
 }
+
+test "of an extension and an acceptance that come at once and conflict, the first stands" {
+  rota = Rota([Pilot { name: "ann", classes: ["cargo"] }])
+  rules = dispatch.Rules { rest: 8h, offer_time: 5m }
+  var desk = Desk(Dispatcher(rules, rota, "run"), Ledger.open("bookings").0)
+  begun = Job { ..job("a", 1, 3), start: Clock.now() }
+  desk.restore_all(History {
+    bookings: [Booking { offer: "old", pilot: "ann", job: begun, rest: 8h }],
+  })
+
+  desk.handle([:arrival(job("b", 11, 12))])
+
+  accepted: News =
+    :polled([dispatch.Reply { offer: "run-1", answer: :accepted }], Clock.monotonic())
+  extension: News = :extension("a", hour(4))
+  if each(true, false) {
+    desk.handle([accepted, extension])
+    expect reported() == "offered, booked, change_refused"
+  } else {
+    desk.handle([extension, accepted])
+    expect reported() == "offered, extended, withdrawn, unfilled"
+  }
+}

@@ -1983,3 +1983,127 @@ test "an extension's fields besides its id and end are ignored" {
   line = `{"action":"extend","id":"a","ship":7,"start":"soon","end":"2099-03-01T15:00:00Z"}`
   expect parse_line(line) is :extension("a", end) and end == march(15h)
 }
+
+test "a saved booking whose offer was withdrawn can't be extended" {
+  with_ann_aboard(() => {
+    for _, edit offer in Peers.offers { offer.status = "withdrawn" }
+    process = start_settled()
+    expect story_of(process.stdout()) == "confirmation_failed a ann, unfilled a not_saved"
+    expect send(process, extend("a", each(12h, 15h))) == "change_refused a unknown_id"
+  })
+}
+
+// ## Extensions that meet other jobs
+
+test "an extension can't run into its pilot's rest or its ship's next visit, until that's canceled" {
+  with_ann_aboard(() => {
+    (pilot, next, reason) = each(
+      ("ann", in_march("b", from: 23h), "pilot_not_free"),
+      ("bob", Job { ..in_march("b", from: 13h), ship: "AURORA" }, "ship_not_free"),
+    )
+    add_booking(pilot, next)
+    (saved, process) = (bookings_file(), start_settled())
+    for until in [13h + 1ms, 24h, 100h] {
+      expect send(process, extend("a", until)) == "change_refused a {reason}"
+    }
+
+    expect bookings_file() == saved
+    expect send(process, extend("a", 13h)) == "extended a ann"
+    _ = send(process, cancel("b"))
+    expect send(process, extend("a", 24h)) == "extended a ann" and end_input(process) == 1
+    expect sorted(story_of(start_settled().stdout())) == "confirmed a ann, release_sent b {pilot}"
+  })
+}
+
+test "a late acceptance can't cut into the rest after an extension, and nor can the next run" {
+  with_ann_aboard(() => {
+    Peers.habits["ann"] = :accepts(6s)
+    process = start_settled()
+    expect send(process, arrive(tanker(in_march("b", from: 22h)))) == "offered b ann"
+    expect send(process, extend("a", 15h))
+      == "extended a ann, withdrawn b ann, unfilled b nobody_accepted"
+    expect end_input(process) == 1 and pages() == "a ann confirmed, b ann withdrawn"
+
+    Peers.habits["ann"] = :accepts(0s)
+    restarted = start_settled()
+    expect send(restarted, arrive(tanker(in_march("b", from: 24h)))) == "unfilled b nobody_free"
+    book(restarted, tanker(in_march("b", from: 25h)), "ann")
+  })
+}
+
+test "an extension needs this run's rest after it, and the file then opens with any other" {
+  with_ann_aboard(() => {
+    add_booking("ann", in_march("before", from: -2h))
+    add_booking("ann", in_march("after", from: 26h))
+    (rest, limit) = each(("2h", 24h), ("12h", 14h))
+    process = start_settled(rest)
+    expect send(process, extend("a", limit + 1m)) == "change_refused a pilot_not_free"
+    expect send(process, extend("a", limit)) == "extended a ann" and end_input(process) == 1
+    expect send(start_settled(each("1h", "20h")), extend("a", limit)) == "repeated a"
+  })
+}
+
+test "the file opens with a booking that follows an extension by a shorter rest period" {
+  with_ann_aboard(() => {
+    add_lines(extension_line(15h))
+    Peers.rest = 2h
+    process = start_settled("2h")
+    book(process, tanker(in_march("b", from: 17h)), "ann")
+    expect end_input(process) == 0 and run_command(owners_command).exit_code == 0
+  })
+}
+
+// ## Extensions, through any failure
+
+test "an end that's far off or finer than a millisecond is the same after a restart" {
+  with_ann_aboard(() => {
+    line = extend_to("a", each("9999-12-31T23:59:59-12:00", "2099-03-01T12:00:00.000001Z"))
+    expect story_of(run_command(owners_command, input: line).stdout)
+      == "extended a ann, confirmed a ann"
+    expect story_of(run_command(owners_command, input: line).stdout)
+      == "repeated a, confirmed a ann"
+  })
+}
+
+// Does what a run asks of a person, if it could neither save an extension nor take it back.
+fn delete_extension_as_asked(stderr: Str) {
+  delete_lines(line => {
+    saved = json.try_decode<SavedBooking>(line) else return false
+    stderr.contains("delete any extension of offer {saved.offer} to {saved.job.end} ")
+  })
+}
+
+test "a run that can't take an extension back says to delete that line, and no other" {
+  with_ann_aboard(() => {
+    add_lines(extension_line(13h))
+    (saved, process) = (bookings_file(), start_settled())
+    story = simulate(
+      replay: "error(FileInfo.stat, 2, failed(other)), error(Disk.size, 1, failed(other)), "
+        + "error(Disk.truncate_and_reopen, 1, failed(other))",
+      () => send(process, extend("a", 15h)),
+    )
+    expect story == "change_refused a not_saved" and saved_bookings().size == 3
+    delete_extension_as_asked(process.stderr())
+    expect bookings_file() == saved
+  })
+}
+
+test "whatever fails, an extension that was reported stands, and one that was refused doesn't" {
+  set_time_limit(120s)
+  with_ann_aboard(() => {
+    add_bookings_for_bob_and_cy()
+    lines = extend("a", 13h) + extend("a", 14h) + extend("a", 15h)
+    troubled = simulate(() => run_command(owners_command, input: lines))
+    if troubled.stderr.contains("delete any") { delete_extension_as_asked(troubled.stderr) }
+    expect dispatch_after_failures([]).exit_code == 0
+
+    // The arrival's clash shows the end that stands.
+    process = start_settled()
+    expect send(process, arrive(aurora(11h))) == "clashed a"
+    end = job_in(process, "clashed", "known").end
+    story = story_of(troubled.stdout)
+    expect end >= march(12h + 1h * story.count("extended"))
+    expect end <= march(15h - 1h * story.count("change_refused"))
+    book(process, in_march("d", 9), "ann")
+  })
+}
