@@ -96,6 +96,18 @@ def check_a_storm_that_moves_or_cancels_every_ship(pager):
     assert sorted(ids(restart.stdout, "release_sent")) == sorted(each["id"] for each in booked)
 
 
+def check_a_fog_that_extends_the_latest_jobs(pager):
+    # Only a pilot's last job can run until now, and only if that leaves them rest before their next.
+    resting = {page["pilot"] for page in pager.pages("confirmed")
+               if datetime.datetime.fromisoformat(page["job"]["start"].replace("Z", "+00:00")) < NOW + REST}
+    lines = json_lines({"action": "extend", "id": f"past{n}", "end": NOW.isoformat()} for n in range(2 * PILOTS))
+    made = [f"past{n}" for n in range(PILOTS) if f"pilot{n}" not in resting]
+    for kind in ("extended", "repeated"):
+        run = subprocess.run(COMMAND, env=ENVIRONMENT, input=lines, text=True, stdout=subprocess.PIPE, timeout=200)
+        assert run.returncode == 1 and made and ids(run.stdout, kind) == made
+        assert run.stdout.count("pilot_not_free") == 2 * PILOTS - len(made)
+
+
 def check_a_shutdown_while_nobody_reads_the_output(pager):
     pager.answer = lambda page: None
     jobs = [job(f"waiting{n}", NOW + (1000 + n) * HOUR) for n in range(BACKLOG)]
@@ -121,7 +133,7 @@ service = FakePager(int(os.environ["PORT"]), answer=None)
 threading.Thread(target=service.serve_forever, daemon=True).start()
 write_roster_and_history()
 for check in (check_a_flood_of_ships, check_a_storm_that_moves_or_cancels_every_ship,
-              check_a_shutdown_while_nobody_reads_the_output):
+              check_a_fog_that_extends_the_latest_jobs, check_a_shutdown_while_nobody_reads_the_output):
     began = time.monotonic()
     check(service)
     print(f"{check.__name__}: {time.monotonic() - began:.1f} s")
