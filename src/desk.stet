@@ -51,11 +51,13 @@ pub fn Desk.new(take dispatcher: Dispatcher, take ledger: Ledger) -> Desk {
   Desk { dispatcher, ledger, next_poll: Clock.monotonic() }
 }
 
-pub spec fn Desk.is_searching(self) -> Bool { @dispatcher.is_searching() }
+pub spec fn Desk.is_starting(self) -> Bool { @dispatcher.is_starting() }
+
+spec fn Desk.is_searching(self) -> Bool { @dispatcher.is_searching() }
 
 // Takes the saved bookings, and readies the file for more once they've all been accepted.
 pub fn Desk.restore_all(edit self, history: History) {
-  proved require not @is_searching()
+  proved require @is_starting()
 
   // It takes just those that weren't released.
   claim before Desk.restore(_, booking, _) { not history.releases.has(booking) }
@@ -90,7 +92,7 @@ pub fn Desk.restore_all(edit self, history: History) {
 // confirmed again, which the paging service ignores if it's a repeat. It `is_outdated` if a later
 // line extends it, and then only that line is confirmed or doubted.
 fn Desk.restore(edit self, booking: Booking, is_outdated: Bool) {
-  proved require not @is_searching()
+  proved require @is_starting()
   claim if succeeds {
     is_outdated or Dispatcher.check_pilot(booking: booking) called
   }

@@ -110,7 +110,7 @@ pub fn Dispatcher.new(rules: Rules, take rota: Rota, run_id: Str) -> Dispatcher 
 // that's been taken.
 pub fn Dispatcher.restore(edit self, booking: Booking) -> Bool {
   // The booking could otherwise get in the way of an open offer.
-  proved require not @is_searching()
+  proved require @is_starting()
   claim not @is_searching() and @events == old @events
   claim if result and booking.is_extended {
     @schedule.bookings == with_extension(old @schedule.bookings, booking)
@@ -388,14 +388,33 @@ pub fn Dispatcher.extend(edit self, was: Booking, longer: Booking) {
   }
 
   @events.push(extended(was, longer))
+  @make_way_for(longer)
+  prove every search in @waiting { are_separate_visits(longer.job, search.job) }
+  prove every offer in @open { are_separate_visits(longer.job, offer.search.job) }
+  was_extended = @schedule.extend(longer)
+  if not was_extended { panic("an extension that has room can always be made") }
+}
+
+fn Dispatcher.make_way_for(edit self, longer: Booking) {
+  proved require @has_no_other_visit(longer.job)
+  claim @has_no_other_visit(longer.job) and @accounts_for(old self)
+  claim identical(self, Dispatcher { ..old self, open: @open, waiting: @waiting, events: @events })
+  claim every event in @events[old @events.size..] { event is :withdrawn(_) }
+  claim identical(@open, (old @open).filter(offer => not offer.is_blocked_by(longer, @rules.rest)))
+  claim every offer in old @open {
+    if offer.is_blocked_by(longer, @rules.rest) {
+      @events.has(:withdrawn(offer.summary())) and @is_waiting(offer.search)
+    }
+  }
+
   if @open.find_where(offer => offer.is_blocked_by(longer, @rules.rest)) is some(place) {
+    proof filter_out_one(@open, place, each => not each.is_blocked_by(longer, @rules.rest))
     offer = @open.remove(place)
     @events.push(:withdrawn(offer.summary()))
     @queue(offer.search)
+  } else {
+    proof filter_all(@open, each => not each.is_blocked_by(longer, @rules.rest))
   }
-
-  was_extended = @schedule.extend(longer)
-  if not was_extended { panic("an extension that has room can always be made") }
 }
 
 fn extended(was: Booking, longer: Booking) -> Event {

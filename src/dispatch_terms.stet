@@ -5,6 +5,11 @@ part of dispatch
 
 pub spec fn Dispatcher.bookings(self) -> [Booking] { @schedule.bookings }
 
+// Whether it has no search, and no booking of its own to announce.
+pub spec fn Dispatcher.is_starting(self) -> Bool {
+  not @is_searching() and every event in @events { event is not :booked(_) }
+}
+
 spec fn are_all_separate(searches: [Search]) -> Bool {
   every later in 0..searches.size {
     every earlier in 0..later {

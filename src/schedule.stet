@@ -203,6 +203,11 @@ pub fn Schedule.extend(edit self, longer: Booking) -> Bool {
     return false
   }
 
+  prove every at, other in @bookings { (other.job.id == job.id) == (at == place) }
+  prove every at, other in @bookings {
+    at == place or (are_separate_visits(other.job, job) and are_separate_visits(job, other.job))
+  }
+
   @bookings[place] = longer
   relist(edit @by_pilot, longer.pilot, job)
   relist(edit @by_ship, ship_key(job.ship), job)
