@@ -67,6 +67,13 @@ pub fn Desk.restore_all(edit self, history: History) {
     }
   }
 
+  // A line only goes unchecked against the roster if an extension gives its job a later end.
+  claim before Desk.restore(_, booking, is_skipped) {
+    not is_skipped or any longer in history.bookings {
+      longer.is_extended and longer.job.id == booking.job.id and booking.job.end < longer.job.end
+    }
+  }
+
   released = Set.of(history.releases)
   extensions = history.bookings.filter(booking => booking.is_extended)
   last_ends = Map.of(extensions, longer => (longer.job.id, longer.job.end))
