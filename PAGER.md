@@ -28,6 +28,7 @@ That's what makes a late acceptance harmless.
 `confirmed` and `withdrawn` are final, even for an ID that the service hasn't seen: a delayed `open`
 mustn't undo them. Only `released` may follow them. It may follow any status, or none, and nothing
 undoes it, not even a delayed `confirmed`. A repeat of the current status pages nobody.
+Once a job has been extended, its `confirmed` has the later `end`, and a repeat still pages nobody.
 
 | Response | Meaning |
 |-|-|

@@ -28,6 +28,8 @@ kill $!
 - **A move** is a whole arrival line, with the new times and `"action": "move"`. If its id has no
   booking or search it's simply an arrival, so it can be sent again after a crash.
 - **A cancel** is `{"action": "cancel", "id": "v1"}`. The id can then be used again.
+- **An extension** is `{"action": "extend", "id": "v1", "end": "2099-03-01T15:00:00Z"}`. It gives a
+  later end to a booked job that has started, even if its old end has passed. Other fields are ignored.
 
 A pilot who takes a job goes to the back of the rota. One who declines, doesn't reply or is passed
 over keeps their place. Each pilot is asked about a job once. When nobody is left, the ship is
@@ -38,15 +40,20 @@ job is off, and gets their turn back: the rota is as if that booking had never b
 starts a fresh search, in which that pilot counts as first. They have to be qualified, free and
 rested, and accept, like anyone, so a move can leave a ship unfilled.
 
+An extended job keeps its pilot, offer id and start, and isn't another turn in the rota. Its pilot
+isn't asked or paged. **An extension is refused if it would run into the pilot's next booking, the rest
+before it, or the ship's next visit,** so move or cancel that job first. If just an open offer to the
+pilot is in the way, that's withdrawn, and its job goes to the next pilot.
+
 It runs until its input has ended and its searches are over, or until SIGINT, SIGTERM or SIGHUP. A
 signal withdraws the open offers, and reports every ship that it has read and not filled.
 
 If a line of the bookings file is damaged, as the last can be after a power cut, it won't start, and
 standard error gives the line's number. Check that booking with the pilots, and then mend or delete
 the line. A release is a second line for its booking, with `"released": true`, and deleting just that
-line brings the booking back. **The loss of whole lines can't be noticed,** unless it leaves a release
-without its booking: those bookings or releases are forgotten. Nor can a change that leaves a line a
-valid booking.
+line brings the booking back. An extension is another, with the new end and `"extended": true`. **The
+loss of whole lines can't be noticed,** unless it leaves a release or an extension without its
+booking: what they held is forgotten. Nor can a change that leaves a line a valid booking.
 
 ## Output
 
@@ -58,19 +65,32 @@ Each event is a line of JSON on standard output. Those in bold need a person.
 | `declined`, `expired`, `unreachable` | That offer is over, and the job goes to the next pilot. |
 | `booked` | The pilot accepted, and the booking is saved. |
 | `confirmed` | The paging service has the page that tells the pilot so. |
-| `withdrawn` | The offer was taken back, because its search ended. |
+| `withdrawn` | The offer was taken back, because its search ended, or because an extension leaves its pilot no room for it. |
 | `released` | The `pilot` no longer has that `job`, and that's saved. |
 | `release_sent` | The paging service has the page that tells the pilot so. Each start sends it again, until that job's end. |
 | `canceled` | The `job` was canceled. |
 | `moved` | The new `job` has replaced `was`, and its search has begun. |
+| `extended` | The `job` that `pilot` has under `offer` now ends later than `was`, and that's saved. |
 | **`unfilled`** | The ship has no pilot. `reason` is `nobody_qualified`, `nobody_free`, `nobody_accepted`, `too_late`, `not_saved` or `shutdown`. |
 | **`confirmation_failed`**, **`withdrawal_failed`** | The pilot may not have been told: the service refused the page, or it was still failing when the job should have started or the run ended. A confirmation is also reported once it has been failing for 5 minutes, and `confirmed` may still follow. A booking still stands. |
 | **`release_failed`** | The pilot may not know that the job is off. It's reported as soon as a confirmation would be, and `release_sent` may still follow. |
-| **`booking_in_doubt`** | A saved job isn't over, and its `pilot` no longer fits: `reason` is `not_on_roster` or `not_qualified`. Each start reports it once. The booking still stands, and is confirmed again. |
-| `repeated` | The arrival or move has the details of a job that's already booked or being searched for, and was ignored. |
+| **`booking_in_doubt`** | A saved job isn't over, and its `pilot` no longer fits: `reason` is `not_on_roster` or `not_qualified`. Each run reports it once: at the start, or when a job that was over is extended past the present. The booking still stands, and each start confirms it again. |
+| `repeated` | The arrival or move has the details of a job that's already booked or being searched for, or the extension has its booking's present end. It was ignored. |
 | **`clashed`** | The arrival or move was rejected, as `known` has its id (for a move, with another ship or class), or its ship at an overlapping time. |
-| **`change_refused`** | The move or cancel for `id` changed nothing. `reason` is the first that applies of `unknown_id`, `already_started` (the booked job), `too_late` (the new start), `shutdown` and `not_saved`. `repeated` and `clashed` come before those. |
-| **`invalid`** | That `line` of the input isn't an arrival, a move or a cancel. |
+| **`change_refused`** | The move, cancel or extension for `id` changed nothing. `reason` is the first that applies in the table below. `repeated` and `clashed` come before those. |
+| **`invalid`** | That `line` of the input isn't an arrival, a move, a cancel or an extension. |
+
+| `reason` | Refuses | Meaning |
+|-|-|-|
+| `unknown_id` | cancel, extension | The id has no booking or search. |
+| `already_started` | move, cancel | The booked job has started. |
+| `too_late` | move | The new start has passed. |
+| `not_started` | extension | The id has only a search, or its start is still to come. Send a move. |
+| `not_later` | extension | The new end is before the present one. |
+| `shutdown` | any | The dispatcher is shutting down. |
+| `ship_not_free` | extension | It would overlap another visit of the ship that's booked or being searched for. |
+| `pilot_not_free` | extension | It would overlap a later booking of the pilot's, or cut into the rest before it. |
+| `not_saved` | any | The bookings file couldn't be written, so the dispatcher shuts down. |
 
 It exits with 0 if nothing needed a person, 1 if something did, 2 if it couldn't start, and 3 if it
 stopped because its input, its output or the bookings file failed.
@@ -96,9 +116,9 @@ stopped because its input, its output or the bookings file failed.
 - A pilot is only booked for a ship that they're qualified for, with the run's rest period, and by a
   reply that accepts that very offer while it's open. A reply to one that has closed changes nothing.
   The paging service is believed about who replied.
-- Restoring a saved booking gives one `booking_in_doubt` event if its job isn't over and its pilot is
-  off the roster or isn't qualified for it, and otherwise none. That the run then exits with 1 is only
-  tested.
+- Restoring a saved booking, or extending one, gives a `booking_in_doubt` event just if its job isn't
+  over, its pilot is off the roster or isn't qualified for it, and this run hasn't said so yet. That
+  the run then exits with 1 is only tested.
 - Accepting an open offer always books it, and can't stop the program. That pilot goes to the back of
   the rota, and the others keep their order.
 - After a decline, an expiry or an unreachable pilot, the search goes back to waiting.
@@ -115,6 +135,16 @@ stopped because its input, its output or the bookings file failed.
 - A moved booking's search has that booking's pilot as its released pilot. That a second move keeps
   them is only tested.
 
+**Extensions**
+- They keep the rules on the schedule and on offers. One that's made is of a job that has started, and
+  gives it the end that was asked for. It keeps its pilot, offer id and start, and leaves this run's
+  rest period before each of the pilot's later jobs. No other booking changes.
+- Making or restoring one leaves the rota as it was, and the booking in its place in the order.
+- It withdraws just the open offer that its pilot would no longer be rested for, and that search goes
+  back to waiting.
+- One that isn't made gives an event, changes no booking, has no successful save and queues no page.
+  Which are rejected, and why, is only tested. So is that one that's made doesn't page its pilot.
+
 **Nothing is lost**
 - An arrival that the desk has received is searched for until exactly one event settles it: `booked`,
   `unfilled`, `repeated` or `clashed`, or until its id is moved or canceled. An offer stays open until
@@ -128,15 +158,17 @@ stopped because its input, its output or the bookings file failed.
   reported are only tested.
 
 **Saving**
-- Nowhere in the program is a confirmation queued unless that offer's save has succeeded, or the
-  booking was in the file at the start with no release. That a run doesn't confirm a booking after
+- Nowhere in the program is a confirmation queued unless that booking or its extension has been saved,
+  or was in the file at the start with no release. That a run doesn't confirm a booking after
   releasing it is only tested. Only pages that were queued are handed on to be sent.
+- A running dispatcher only extends a booking once that has been saved, and never releases one that
+  has been extended. That a restart confirms it just once, with its last end, is only tested.
 - A running dispatcher only releases a booking once that has been saved. A release's page is only
   queued then, or if the release was in the file at the start.
-- A save succeeds only once it has added a line that holds that booking or release, and synced it. The
-  file is synced at the start too, and nothing but opening it, ending its last line and saving to it
-  changes a file.
-- Such a line is parsed back to the same booking or release, and the file only opens with one for
+- A save succeeds only once it has added a line that holds that booking, release or extension, and
+  synced it. The file is synced at the start too, and nothing but opening it, ending its last line
+  and saving to it changes a file.
+- Such a line is parsed back to just what was saved, and the file only opens with one for
   every line that isn't blank. That just the bookings with no release are then restored is only
   tested.
 - Opening the file and ending its last line can only read it, sync it and add to it. That a refused
@@ -156,6 +188,6 @@ stalled reader stops nothing, and that two runs' offer ids differ.
 
 The whole command runs against a fake paging service through outages, lost replies, disk errors,
 crashes and power cuts, with generated ships and pilots who take several jobs, and with generated
-moves and cancels. It's also shut down at generated moments while things fail. The built program runs
-with 300 pilots, 100,000 past bookings, 2,000 bookings moved or canceled at once, and 10,000 ships
-waiting.
+moves and cancels. A job is extended through the same failures. The command is also shut down at
+generated moments while things fail. The built program runs with 300 pilots, 100,000 past bookings,
+2,000 bookings moved or canceled at once, 600 extensions sent at once, and 10,000 ships waiting.
