@@ -99,6 +99,10 @@ stopped because its input, its output or the bookings file failed.
 
 ### Proved
 
+These rules are proved of the bookings that a run holds, by their booked hours. So an overrun only
+counts once it's `extended`. That a restart brings back just the bookings that weren't released, each
+with its last end, is only tested.
+
 **The schedule**
 - No pilot has overlapping jobs. A new booking leaves this run's rest period before and after each job
   that its pilot already has. A longer rest period from an earlier run isn't kept.
@@ -108,8 +112,8 @@ stopped because its input, its output or the bookings file failed.
 
 **Offers**
 - An offer goes to the first pilot in the rota who is qualified, has no other open offer, would be
-  rested, and isn't on that search's list of those already asked. The search's released pilot, if it
-  has one, counts as first. This is proved of every call of `Dispatcher.offer`, which makes them all.
+  rested, and isn't on that search's list of those already asked. A pilot who was released from the
+  job by a move counts as first.
 - After a round of offers, no ship waits while a pilot could be asked, and none has been given up
   while a pilot was left for it, unless it was too late. When it's too late is only tested.
 - A pilot has one open offer at most, and so does a visit. A run never uses an offer's id twice.
@@ -119,40 +123,42 @@ stopped because its input, its output or the bookings file failed.
 - Restoring a saved booking, or extending one, gives a `booking_in_doubt` event just if its job isn't
   over, its pilot is off the roster or isn't qualified for it, and this run hasn't said so yet. That
   the run then exits with 1 is only tested.
-- Accepting an open offer always books it, and can't stop the program. That pilot goes to the back of
-  the rota, and the others keep their order.
+- An acceptance books the job if its offer is still open when the reply is fetched, and the booking
+  can be saved. That pilot goes to the back of the rota, and the others keep their order. An offer
+  closes at its job's start, so an acceptance that's fetched later is lost, even if it was sent in time.
 - After a decline, an expiry or an unreachable pilot, the search goes back to waiting.
 
 **Moves and cancels**
 - They keep all the rules above. One that's made leaves its id with no booking and no open offer, and
   other ids keep their bookings, offers and searches. It gives a `canceled` event, or else a `moved`
   event and a search in which nobody has been asked.
-- One that isn't made, or taken as an arrival, gives an event, changes no booking, has no successful
-  save and queues no page. Which are rejected, and why, is only tested. So is taking a failed save's
-  line back out of the file.
+- Each is made, taken as an arrival, or rejected with an event. One that's rejected changes no
+  booking, saves nothing and pages nobody. Which are rejected, and why, is only tested. So is taking a
+  failed save's line back out of the file.
 - After a release, pilots with no booking come first in the rota, and then those whose last booking
   was made longest ago. That the former are in the roster's order is only tested.
-- A moved booking's search has that booking's pilot as its released pilot. That a second move keeps
-  them is only tested.
+- When a booking is moved, its pilot counts as first in the new search. That they still do if that
+  search is moved again is only tested.
 
 **Extensions**
 - They keep the rules on the schedule and on offers. One that's made is of a job that has started, and
   gives it the end that was asked for. It keeps its pilot, offer id and start, and leaves this run's
   rest period before each of the pilot's later jobs. No other booking changes.
 - Making or restoring one leaves the rota as it was, and the booking in its place in the order.
-- It withdraws just the open offer that its pilot would no longer be rested for, and that search goes
-  back to waiting.
-- One that isn't made gives an event, changes no booking, has no successful save and queues no page.
-  Which are rejected, and why, is only tested. So is that one that's made doesn't page its pilot.
+- If its pilot would no longer be rested for an open offer, that's withdrawn, and its search goes back
+  to waiting. That other offers stay open is only tested.
+- One that's rejected gives an event, changes no booking, saves nothing and pages nobody. Which are
+  rejected, and why, is only tested. So is the rule that a pilot isn't paged about an extension.
 
 **Nothing is lost**
-- An arrival that the desk has received is searched for until exactly one event settles it: `booked`,
+- An arrival, once it's taken in, is searched for until exactly one event settles it: `booked`,
   `unfilled`, `repeated` or `clashed`, or until its id is moved or canceled. An offer stays open until
   exactly one event closes it.
 - A shutdown gives a `withdrawn` event for every open offer, and an `unfilled` event for every ship
-  that was still being searched for. The desk ends with no search or event left over.
-- The desk reports each of those events, and queues its page. If a booking can't be saved, it queues
-  a withdrawal and reports the ship as unfilled instead.
+  that was still being searched for. The run ends with no search or event left over.
+- Each of those events is reported, and a page is queued whenever an offer opens or closes. If a
+  booking can't be saved, a withdrawal is queued and the ship is reported as unfilled instead. That a
+  release's page is queued, and that a start queues confirmations and releases again, is only tested.
 - A confirmation, a withdrawal or a release stays queued until the service takes or refuses it, or a
   later page about that offer replaces it. Sending it, reporting that it failed, and printing what's
   reported are only tested.
@@ -162,15 +168,14 @@ stopped because its input, its output or the bookings file failed.
   or was in the file at the start with no release. That a run doesn't confirm a booking after
   releasing it is only tested. Only pages that were queued are handed on to be sent.
 - A running dispatcher only extends a booking once that has been saved, and never releases one that
-  has been extended. That a restart confirms it just once, with its last end, is only tested.
+  has been extended. That a restart confirms it just once is only tested.
 - A running dispatcher only releases a booking once that has been saved. A release's page is only
   queued then, or if the release was in the file at the start.
 - A save succeeds only once it has added a line that holds that booking, release or extension, and
   synced it. The file is synced at the start too, and nothing but opening it, ending its last line
   and saving to it changes a file.
-- Such a line is parsed back to just what was saved, and the file only opens with one for
-  every line that isn't blank. That just the bookings with no release are then restored is only
-  tested.
+- A saved line reads back as just what was saved. The file only opens if every line that isn't blank
+  can be read as a booking, a release or an extension.
 - Opening the file and ending its last line can only read it, sync it and add to it. That a refused
   file is left as it was, and that a start removes nothing even if the disk fails, are only tested.
 
