@@ -2,7 +2,7 @@
 import server/scenarios {
   CommandResult, FakeResponse, HostProcess, PeerRequest, Peers, peer_address, run_command,
   start_command, Behavior, set_peer_behavior, read_file, read_file_bytes, set_disk_fault, wait,
-  set_peer, write_file, move_clock,
+  set_peer, write_file, move_clock, main_host,
 }
 import unicode
 import ./samples { job }
@@ -2105,5 +2105,38 @@ test "whatever fails, an extension that was reported stands, and one that was re
     expect end >= march(12h + 1h * story.count("extended"))
     expect end <= march(15h - 1h * story.count("change_refused"))
     book(process, in_march("d", 9), "ann")
+  })
+}
+
+// ## Edits to the file during a run
+
+// In the owner's cases for faults it's 11:00, and most ships are from 14:00 to 16:00.
+fn at_eleven(story: fn()) {
+  in_owners_harbor(() => {
+    set_clock(11h)
+    story()
+  })
+}
+
+fn at_two(id: Str, day: Int = 1) -> Job { in_march(id, day, 14h) }
+
+// Writes over the file, as an editor that keeps it in place does.
+fn overwrite_bookings(contents: [u8]) {
+  main_host().edit_disk(disk => disk.write_file("bookings.jsonl", contents))
+}
+
+test "an edit that keeps the file's size fails the next save" {
+  at_eleven(() => {
+    process = start_command(owners_command)
+    book(process, at_two("a"), "ann")
+    edited = bookings_file().replace(`"ann"`, `"bob"`)
+    overwrite_bookings(edited)
+
+    (line, expected) = each(
+      (arrive(at_two("b")), "offered b bob, withdrawn b bob, unfilled b not_saved"),
+      (cancel("a"), "change_refused a not_saved"),
+    )
+    expect send(process, line) == expected
+    expect process.exit_code() == 3 and bookings_file() == edited
   })
 }
