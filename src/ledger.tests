@@ -1,3 +1,4 @@
+import file_details
 import system { FakeDisk }
 import ./printer { LogLines }
 import ./samples { job }
@@ -96,4 +97,67 @@ test "damage that runs over several bookings is refused too" {
   io.save("bookings", bad)
   expect Ledger.open("bookings") fails LedgerError(:damaged(1, _))
   expect io.read("bookings") == bad
+}
+
+type Few = Int where 0 <= it <= 3
+type Save = booking | release | extension
+
+fn Ledger.try_to_save(edit self, save: Save) -> Bool {
+  booking = Booking { offer: "run-a", pilot: "ann", job: job("a", 1, 3), rest: 8h }
+  match save {
+    :booking => @save(booking.summary(), booking.rest)
+    :release => @save_release(booking)
+    :extension => @save_extension(Booking { ..booking, is_extended: true })
+  } catch _ {
+    return false
+  }
+
+  true
+}
+
+// Opens a file that has a booking, and saves some more to it.
+fn ledger_after(saves: Few) -> Ledger {
+  save("first")
+  if each(true, false) { Fs.write_file("bookings", io.read("bookings").trim()) }
+  var (ledger, _) = Ledger.open("bookings")
+  ledger.end_last_line()
+  for _ in 0..saves { expect ledger.try_to_save(:booking) }
+  ledger
+}
+
+type Edit = change_a_byte | swap_two_parts | cut | add_a_line | replace_the_file
+
+test "after any edit, the next save fails and leaves the file as it was edited" (
+  saves: Few,
+  change: Edit,
+  place: u16,
+  is_time_put_back: Bool,
+  next: Save,
+) {
+  var ledger = ledger_after(saves)
+  (found, modified) = (io.read("bookings"), ledger.log.file.stat().modified)
+  at = 1 + Int(place) % (found.size - 1)
+  edited = match change {
+    :change_a_byte => concat([found[..at], [found[at] ^ 1], found[at + 1..]])
+    :swap_two_parts => concat([found[at..], found[..at]])
+    :cut => copy found[..at]
+    :add_a_line => concat([found, "\n"])
+    :replace_the_file => copy found
+  }
+
+  if change is :replace_the_file {
+    io.save("bookings", edited)
+  } else {
+    Fs.write_file("bookings", edited)
+  }
+
+  if is_time_put_back { file_details.set_times("bookings", modified, modified) }
+  expect not ledger.try_to_save(next) and io.read("bookings") == edited
+}
+
+test "a file that has only been touched since the last save is still saved to" {
+  var ledger = ledger_after(each(1, 2))
+  Fs.write_file("bookings", io.read("bookings"))
+  file_details.chmod("bookings", 0o600)
+  expect ledger.try_to_save(each(Save.all))
 }
