@@ -53,7 +53,12 @@ standard error gives the line's number. Check that booking with the pilots, and 
 the line. A release is a second line for its booking, with `"released": true`, and deleting just that
 line brings the booking back. An extension is another, with the new end and `"extended": true`. **The
 loss of whole lines can't be noticed,** unless it leaves a release or an extension without its
-booking: what they held is forgotten. Nor can a change that leaves a line a valid booking.
+booking: what they held is forgotten. Nor can a change between runs that leaves a line a valid booking.
+
+Stop the dispatcher before you edit the file, or its next save fails. It goes by the time of the file's
+last change, so **it can miss an edit that keeps the size** and comes while a line is being written,
+within one tick of the disk's clock after the file's last change (a few milliseconds, or 2 s
+on FAT), or through a memory mapping.
 
 ## Output
 

@@ -1,7 +1,10 @@
 // The file of bookings, which has a line of JSON for each, and another for each release or
 // extension. It lets the rules hold across restarts.
+import crc
+import file_details
 import io
 import json { Json }
+import system { FileTime }
 import time
 import ./events { Offer }
 import ./jobs { Job, Name }
@@ -9,7 +12,13 @@ import ./printer
 import ./schedule { Booking, Rest }
 
 // It holds the file's lock, so two dispatchers can't book the same pilots.
-pub type Ledger { log: io.Appender, lacks_line_break: Bool, failure: io.Error? = none }
+pub type Ledger {
+  log: io.Appender,
+  checksum: u64,         // of what the file should hold
+  changed_at: FileTime,  // the file's last change, as of when this run opened or added to it
+  lacks_line_break: Bool,
+  failure: io.Error? = none,
+}
 
 // A release repeats its booking's line, with `"released": true`. An extension repeats it with the
 // new end, and `"extended": true`.
@@ -70,21 +79,37 @@ pub fn Ledger.open(path: Path) -> (Ledger, History) {
     fail LedgerError.in_use
   }
 
+  changed_at = last_change(log.file)
   contents = log.file.read_all()
   history = parse(contents)
   lacks_line_break = not contents.is_empty() and not contents.ends_with("\n")
 
   // The last run may have been killed before it synced, and this run will confirm what it wrote.
   log.sync()
-  (Ledger { log, lacks_line_break }, history)
+  (Ledger { log, checksum: crc.crc64(0, contents), changed_at, lacks_line_break }, history)
+}
+
+// Unlike the time that a file was modified, this can't be put back.
+fn last_change(file: io.File) -> FileTime { file_details.metadata_of(file).changed }
+
+// Fails if the file has been edited, which the Appender alone would miss if the size was kept. The
+// file is only read again if something else has touched it.
+fn Ledger.add(edit self, bytes: [u8]) {
+  if last_change(@log.file) != @changed_at and crc.crc64(0, @log.file.read_all()) != @checksum {
+    fail @log.file.error(:changed)
+  }
+
+  @log.add(bytes)
+  @checksum = crc.crc64(@checksum, bytes)
+  @changed_at = last_change(@log.file)
 }
 
 // Call this before the first save, or that would share a line with the last booking.
 pub fn Ledger.end_last_line(edit self) {
-  claim never uses files except [io.Appender.add, io.Appender.sync]
+  claim never uses files except [files.read, io.Appender.add, io.Appender.sync]
 
   if not @lacks_line_break { return }
-  @log.add("\n")
+  @add("\n")
   @log.sync()
   @lacks_line_break = false
 }
@@ -170,7 +195,7 @@ fn Ledger.append(edit self, record: Record) {
   if @failure is some(earlier) { fail earlier }
 
   {
-    @log.add(json.encode(record) + "\n")
+    @add(json.encode(record) + "\n")
     @log.sync()
   } catch e {
     @failure = e
