@@ -29,6 +29,7 @@ shared type FakePager {
   rest: Duration = 8h,
   tanker_pilots: List<Text> = ["bob", "cy"],
   release_failure: FakeResponse? = none,  // Every release gets this.
+  page_time: Duration = 0s,               // how long it takes over each page
 
   // The test is moving or canceling these, so another confirmation may overtake their release.
   changing: List<Job> = [],
@@ -46,7 +47,10 @@ FakePager is Peers {
         }
       ["PUT", "offers", _]
         if request.text_at("status") == "released" and @release_failure is some(failure) => failure
-      ["PUT", "offers", id] => FakeResponse { status: @store(id, request) }
+      ["PUT", "offers", id] => FakeResponse {
+        status: @store(id, request),
+        delay_ms: @page_time.ms(),
+      }
       ["POST", "replies"] => FakeResponse { body: "\{\"replies\":[{@replies()}]}" }
       else => FakeResponse { status: 404 }
     }
@@ -1737,6 +1741,10 @@ fn add_lines(lines: Str) {
 // Leaves what a run that had booked and confirmed the job would have.
 fn add_booking(pilot: Str, job: Job) {
   add_lines(booking_line(pilot, job))
+  remember_confirmation(pilot, job)
+}
+
+fn remember_confirmation(pilot: Str, job: Job) {
   Peers.offers["old-{job.id}"] = PagedOffer {
     pilot,
     job,
@@ -2138,5 +2146,44 @@ test "an edit that keeps the file's size fails the next save" {
     )
     expect send(process, line) == expected
     expect process.exit_code() == 3 and bookings_file() == edited
+  })
+}
+
+// ## Warning of pilots who haven't been told
+
+// Gives the port this many pilots, from p0 on.
+fn hire(count: Int) {
+  hired = List.filled_by(count, at => Pilot { name: "p{at}", classes: ["cargo"] })
+  write_file("roster.json", json.encode(hired))
+  for pilot in hired { Peers.habits[pilot.name] = :accepts(0s) }
+}
+
+// As `add_booking` does, for many at once.
+fn add_bookings(count: Int, booking: fn(Int) -> (Text, Job)) {
+  bookings = List.filled_by(count, booking)
+  add_lines(bookings.map(((pilot, job)) => booking_line(pilot, job)).join(""))
+  for (pilot, job) in bookings { remember_confirmation(pilot, job) }
+}
+
+// A job that ends at noon, and starts this long after 11:00.
+fn due_in(id: Str, time: Duration) -> Job { Job { ..in_march(id), start: march(11h + time) } }
+
+fn count_of(process: HostProcess, event: Str) -> Int {
+  process.stdout().count("\"event\":\"{event}\"")
+}
+
+test "confirmations that haven't even been tried are reported once their jobs have started" {
+  at_eleven(() => {
+    hire(300)
+    add_bookings(300, at => ("p{at}", due_in("v{at}", 20s)))
+    begin_outage(:pages_stall)
+    process = start_command(owners_command)
+    wait(35s)
+    expect count_of(process, "confirmation_failed") == 300
+
+    wait(25s)
+    set_peer_behavior("pager", Behavior { path: "/offers" })
+    expect end_input(process) == 1
+    expect count_of(process, "confirmation_failed") == 300 and count_of(process, "confirmed") == 300
   })
 }
