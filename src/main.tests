@@ -2187,3 +2187,89 @@ test "confirmations that haven't even been tried are reported once their jobs ha
     expect count_of(process, "confirmation_failed") == 300 and count_of(process, "confirmed") == 300
   })
 }
+
+// What the pilot of `x` has to be told.
+type Notice = confirmation | extended_confirmation | saved_release | release | withdrawal
+type Trouble = healthy | slow | outage(Outage)
+type Crowd = Int where 0 <= it <= 60
+type Seconds = Int where 1 <= it <= 30
+
+// Starts the command, so that p0 has to be told about `x`.
+fn start_with_notice(notice: Notice, x: Job) -> HostProcess {
+  Peers.habits["p0"] = :ignores
+  if notice is not :withdrawal { add_booking("p0", x) }
+  if notice is :saved_release { add_lines(flagged("released", booking_line("p0", x))) }
+  process = start_command(owners_command)
+  if notice is :release { process.type_text(cancel("x")) }
+  if notice is :withdrawal { process.type_text(arrive(x)) }
+  process
+}
+
+// The service may have had a confirmation before this run, which can't know that.
+fn is_told(process: HostProcess, status: Str) -> Bool {
+  if status == "confirmed" { return story_of(process.stdout()).contains("confirmed x") }
+  pages().contains("x p0 {status}")
+}
+
+test "by 15 s after a job's start, its pilot has been told or a person has, whatever is queued" (
+  notice: Notice,
+  trouble: Trouble,
+  crowd: Crowd,
+  lead: Seconds,
+) {
+  set_time_limit(120s)
+  at_eleven(() => {
+    hire(1 + crowd)
+    add_bookings(crowd, at => ("p{1 + at}", due_in("v{at}", -1h)))
+    if trouble is :slow { Peers.page_time = 9s }
+    if trouble is :outage(outage) { begin_outage(outage) }
+    process = start_with_notice(notice, due_in("x", 1s * lead))
+    wait(1s * lead)
+    for number in 1..=3 {
+      wait(5s)
+      if notice is :extended_confirmation { process.type_text(extend("x", 12h + 1m * number)) }
+    }
+
+    // A withdrawal is queued up to a second after the start.
+    if notice is :withdrawal { wait(1s) }
+    (status, failure) = match notice {
+      :confirmation | :extended_confirmation => ("confirmed", "confirmation_failed x")
+      :saved_release | :release => ("released", "release_failed x")
+      :withdrawal => ("withdrawn", "withdrawal_failed x")
+    }
+
+    expect is_told(process, status) or story_of(process.stdout()).contains(failure)
+
+    // It's reported once at most, and still gets through.
+    Peers.page_time = 0s
+    set_peer("pager", :ok)
+    set_peer_behavior("pager", Behavior { path: "/offers" })
+    exit_code = end_input(process)
+    expect is_told(process, status) and story_of(process.stdout()).count(failure) <= 1
+    if trouble is :healthy {
+      expect not process.stdout().contains("_failed")
+      expect exit_code == if notice is :withdrawal { 1 } else { 0 }
+    }
+  })
+}
+
+test "a warning isn't held up by a long run of slow saves" {
+  at_eleven(() => {
+    hire(41)
+    add_booking("p40", due_in("x", 5s))
+    are_cancels = each(true, false)
+    if are_cancels { add_bookings(40, at => ("p{at}", at_two("v{at}"))) }
+    Peers.habits["p40"] = :hangs
+    process = start_command(owners_command)
+    wait(1s)
+    set_disk_fault(:slow(1s))
+    lines =
+      List.filled_by(40, at => if are_cancels { cancel("v{at}") } else { arrive(at_two("v{at}")) })
+    process.type_text(lines.join(""))
+    wait(1m)
+    set_disk_fault(:ok)
+    expect count_of(process, if are_cancels { "released" } else { "booked" }) == 40
+    expect story_of(process.stdout()).count("confirmation_failed x") == 1
+    expect time_of(process, "confirmation_failed") <= march(11h + 20s)
+  })
+}
