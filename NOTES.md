@@ -33,6 +33,8 @@
 13. A move, cancel or extension that's rejected leaves that booking as it was.
 14. An extension that has been reported still stands after a crash or a restart.
 15. An extension never counts as another turn in the rota.
+16. While the dispatcher runs, no job's start passes without its pilot being told that it's on or off,
+    or a person being warned within 15 s of that start, or of the page being queued if that's later.
 
 ## Other rules
 - A pilot has one open offer at most, and meanwhile isn't free for another, even one that's a week
@@ -54,7 +56,8 @@
 - A pilot whose offer is withdrawn for an extension keeps their place, and counts as asked. So if
   nobody else is left, that ship is `nobody_accepted`.
 - A job that has been extended can't be moved or canceled, even if the clock is then set back.
-- If a job is extended before its confirmation has got through, that's retried with the new end.
+- If a job is extended before its confirmation has got through, that's retried with the new end. It
+  counts as queued when the first one was.
 - Two ship names are the same if they match ignoring case, beyond ASCII too (`ß` matches `SS`), with
   each run of spaces taken as one. Nothing else is ignored. That holds wherever ships are compared,
   in the bookings file too. Events, pages and the file keep each job's spelling as it was sent.
@@ -70,8 +73,9 @@
   them are releases, so that releases which hang hold up no search.
 - A confirmation is reported as failed at the first failed try that ends 5 minutes or more after
   this run queued it, or once its job should have started if that's sooner. A withdrawal is reported
-  if it fails once its job should have started. Each is reported just once, and is still retried, so
-  `confirmed` may follow.
+  if it fails once its job should have started. Tried or not, either is reported 13 to 15 s after its
+  job's start, or after it was queued if that's later. Each is reported just once, and is still
+  retried, so `confirmed` may follow.
 - After the input ends, a confirmation is retried until its job is over. If the dispatcher is down
   from the booking until then, nothing reports that the pilot wasn't told.
 - A release's page is retried and reported as a confirmation is, by the old job's times. It replaces

@@ -77,7 +77,7 @@ Each event is a line of JSON on standard output. Those in bold need a person.
 | `moved` | The new `job` has replaced `was`, and its search has begun. |
 | `extended` | The `job` that `pilot` has under `offer` now ends later than `was`, and that's saved. |
 | **`unfilled`** | The ship has no pilot. `reason` is `nobody_qualified`, `nobody_free`, `nobody_accepted`, `too_late`, `not_saved` or `shutdown`. |
-| **`confirmation_failed`**, **`withdrawal_failed`** | The pilot may not have been told: the service refused the page, or it was still failing when the job should have started or the run ended. A confirmation is also reported once it has been failing for 5 minutes, and `confirmed` may still follow. A booking still stands. |
+| **`confirmation_failed`**, **`withdrawal_failed`** | The pilot may not have been told: the service refused the page, or it was still failing when the job should have started or the run ended. Even one that hasn't been tried is reported by 15 s after the job's start, or after it was queued if that's later. A confirmation is also reported once it has been failing for 5 minutes, and `confirmed` may still follow. A booking still stands. |
 | **`release_failed`** | The pilot may not know that the job is off. It's reported as soon as a confirmation would be, and `release_sent` may still follow. |
 | **`booking_in_doubt`** | A saved job isn't over, and its `pilot` no longer fits: `reason` is `not_on_roster` or `not_qualified`. Each run reports it once: at the start, or when a job that was over is extended past the present. The booking still stands, and each start confirms it again. |
 | `repeated` | The arrival or move has the details of a job that's already booked or being searched for, or the extension has its booking's present end. It was ignored. |

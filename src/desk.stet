@@ -18,6 +18,10 @@ const tick = 1s
 // How long an urgent page may keep failing before a person is told.
 const urgent_patience = 5m
 
+// Once its job has started, how long any page has to get through before a person is told. They have
+// to know within 15 s, and it can take a tick and a half to notice.
+const grace = 13s
+
 // How long the last pages are retried for, once the desk is closing.
 const closing_time = 30s
 
@@ -30,6 +34,7 @@ pub type Desk {
   outbox: Outbox = Outbox(),
   unsaved: List<Job> = [],    // The schedule has these, but their offers were withdrawn.
   untold: Set<Page> = Set(),  // The pages that have been reported as failed.
+  next_overdue_check: MonotonicTime,
   next_poll: MonotonicTime?,  // This is none while a poll is in flight.
   failed_polls: Int = 0,      // in a row
   has_input_ended: Bool = false,
@@ -48,7 +53,8 @@ pub type Desk {
   }
 
 pub fn Desk.new(take dispatcher: Dispatcher, take ledger: Ledger) -> Desk {
-  Desk { dispatcher, ledger, next_poll: Clock.monotonic() }
+  now = Clock.monotonic()
+  Desk { dispatcher, ledger, next_overdue_check: now, next_poll: now }
 }
 
 pub spec fn Desk.is_starting(self) -> Bool { @dispatcher.is_starting() }
@@ -133,6 +139,7 @@ pub fn Desk.run(edit self) {
 
   while not @is_closed() {
     @handle(inbox.collect(tick))
+    @report_overdue()
     @start_calls()
     if @has_input_ended and not @has_work_left() { @close_within(closing_time) }
   }
@@ -155,7 +162,11 @@ fn Desk.handle(edit self, batch: [News]) {
 
   claim @dispatcher.events.is_empty() and @has_no_search_if_closing()
 
-  for news in batch { @hear(news) }
+  for news in batch {
+    @hear(news)
+    @report_overdue()
+  }
+
   if @closes_at is none { @dispatcher.make_offers(Clock.now()) } else { @dispatcher.shut_down() }
   @catch_up()
 }
@@ -173,7 +184,10 @@ fn Desk.carry_out_events(edit self) {
   claim if (old self).has_no_search_if_closing() { @has_no_search_if_closing() }
 
   happened = @dispatcher.take_events()
-  for event in happened { @carry_out(event) }
+  for event in happened {
+    @carry_out(event)
+    @report_overdue()
+  }
 }
 
 spec fn Desk.has_no_search_if_closing(self) -> Bool { @closes_at is none or not @is_searching() }
@@ -383,6 +397,16 @@ fn Desk.hear_attempt(edit self, page: Page, delivery: Delivery) {
 // For an urgent one, they have to know while there's still time to phone the pilot.
 fn needs_warning(page: Page, waited: Duration, now: Moment) -> Bool {
   page.offer.job.start <= now or (is_urgent(page) and waited >= urgent_patience)
+}
+
+// A page can wait long for its turn, so this doesn't wait for a try to fail. Saves can keep the
+// desk busy for long too, so call it after each step.
+fn Desk.report_overdue(edit self) {
+  now = Clock.monotonic()
+  if now < @next_overdue_check { return }
+
+  @next_overdue_check = now + tick / 2
+  for page in @outbox.overdue(now - grace, Clock.now() - grace) { @report_untold(page) }
 }
 
 // An earlier run withdrew this offer when its save failed, but couldn't take its line back. The

@@ -46,15 +46,28 @@ pub fn Outbox.has(self, page: Page) -> Bool {
   @entries.any(entry => entry.page == page)
 }
 
-// Replaces any page about the same offer, so an offer that has closed is no longer sent.
+// Returns the pages, tried or not, that were posted by one time and whose jobs start by another.
+pub fn Outbox.overdue(self, posted_by: MonotonicTime, starting_by: Moment) -> List<Page> {
+  @entries
+    .filter(entry => entry.posted_at <= posted_by and entry.page.offer.job.start <= starting_by)
+    .map(entry => entry.page)
+}
+
+// Replaces any page about the same offer, so an offer that has closed is no longer sent. If that
+// had the same status, the pilot has been waiting for this since it was posted.
 pub fn Outbox.post(edit self, page: Page, now: MonotonicTime) {
   claim every other: Page {
     @holds(other)
       == (other == page or ((old self).holds(other) and other.offer.offer != page.offer.offer))
   }
 
-  @entries.retain(entry => entry.page.offer.offer != page.offer.offer)
-  @queue(Entry { page, posted_at: now })
+  var entry = Entry { page, posted_at: now }
+  if @entries.first_where(other => other.page.offer.offer == page.offer.offer) is some(earlier) {
+    if earlier.page.status == page.status { entry.posted_at = earlier.posted_at }
+    @entries.retain(other => other.page.offer.offer != page.offer.offer)
+  }
+
+  @queue(entry)
 }
 
 // Pages that have failed less go first, so those that hang can't keep every call to themselves.
