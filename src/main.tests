@@ -2273,3 +2273,68 @@ test "a warning isn't held up by a long run of slow saves" {
     expect time_of(process, "confirmation_failed") <= march(11h + 20s)
   })
 }
+
+// ## Pages that have to wait their turn
+
+// When the service first got a page with this status about the job.
+fn first_try(id: Str, status: Str) -> Moment {
+  Peers.respond.calls
+      .map(call => call.args.request)
+      .first_where(request => {
+        request.route[0] == "PUT"
+          and request.text_at("job.id") == id
+          and request.text_at("status") == status
+      })?.at
+    else panic("the page was tried")
+}
+
+test "after a restart with 2,000 jobs, the soonest is confirmed and a new ship is booked at once" {
+  set_time_limit(120s)
+  at_eleven(() => {
+    hire(300)
+    add_bookings(2000, at => ("p{at % 300}", at_two("v{at}", 2 + at / 300)))
+    add_booking("p0", due_in("x", each(1m, -1h)))
+    Peers.page_time = 1s
+    process = start_command(owners_command)
+    process.type_text(arrive(due_in("y", 2m)))
+    wait(15s)
+    expect story_of(process.stdout()).contains("confirmed x")
+    wait(25s)
+    expect story_of(process.stdout()).contains("confirmed y")
+
+    process.close_input()
+    expect process.wait_for_exit(2m) == 0 and count_of(process, "confirmed") == 2002
+  })
+}
+
+fn add_anns_daily_jobs(count: Int) { add_bookings(count, at => ("ann", at_two("v{at}", 2 + at))) }
+
+test "after a restart, one pilot's hanging confirmations don't leave a ship unfilled" {
+  at_eleven(() => {
+    add_anns_daily_jobs(100)
+    Peers.habits["ann"] = :hangs
+    process = start_command(owners_command)
+    process.type_text(arrive(due_in("x", 45s)))
+    wait(44s)
+    expect story_of(process.stdout()) == goes_to("x", "bob")
+
+    wait(46s)
+    Peers.habits["ann"] = :accepts(0s)
+    expect end_input(process) == 0
+  })
+}
+
+test "one pilot's hanging releases don't hold up another's" {
+  at_eleven(() => {
+    add_anns_daily_jobs(100)
+    add_booking("bob", due_in("x", 45s))
+    process = start_settled()
+    Peers.habits["ann"] = :hangs
+    process.type_text(List.filled_by(100, at => cancel("v{at}")).join("") + cancel("x"))
+    wait(90s)
+    expect first_try("x", "released") - time_of(process, "released") <= 15s
+
+    Peers.habits["ann"] = :accepts(0s)
+    expect end_input(process) == 0 and count_of(process, "release_sent") == 101
+  })
+}
