@@ -29,6 +29,7 @@ shared type FakePager {
   rest: Duration = 8h,
   tanker_pilots: List<Text> = ["bob", "cy"],
   release_failure: FakeResponse? = none,  // Every release gets this.
+  failing_ids: List<Text> = [],           // Every page about these jobs gets a 503.
   page_time: Duration = 0s,               // how long it takes over each page
 
   // The test is moving or canceling these, so another confirmation may overtake their release.
@@ -47,6 +48,9 @@ FakePager is Peers {
         }
       ["PUT", "offers", _]
         if request.text_at("status") == "released" and @release_failure is some(failure) => failure
+      ["PUT", "offers", _] if @failing_ids.has(request.text_at("job.id")) => FakeResponse {
+        status: 503,
+      }
       ["PUT", "offers", id] => FakeResponse {
         status: @store(id, request),
         delay_ms: @page_time.ms(),
@@ -2336,5 +2340,114 @@ test "one pilot's hanging releases don't hold up another's" {
 
     Peers.habits["ann"] = :accepts(0s)
     expect end_input(process) == 0 and count_of(process, "release_sent") == 101
+  })
+}
+
+type Pile = Int where 0 <= it <= 120
+type PageSeconds = Int where 0 <= it <= 9
+type NewPage = offer | confirmation | withdrawal | release
+
+test "neither a start's pages nor another pilot's hanging ones delay a first try by over 15 s" (
+  others_jobs: Pile,
+  anns_jobs: Pile,
+  anns_cancels: Percent,
+  page_seconds: PageSeconds,
+  has_bob_failed: Bool,
+  sent_after: HalfSeconds,
+  page: NewPage,
+) {
+  set_time_limit(120s)
+  at_eleven(() => {
+    add_booking("bob", at_two("x", 200))
+    add_bookings(others_jobs, at => ("cy", at_two("w{at}", 2 + at)))
+    add_anns_daily_jobs(anns_jobs)
+    write_file("roster.json", `[{"name": "bob", "classes": ["cargo"]}]`)
+    Peers.habits["ann"] = :hangs
+    Peers.page_time = 1s * page_seconds
+    if page is :withdrawal { Peers.habits["bob"] = :declines(0s) }
+    if has_bob_failed {
+      add_lines(
+        booking_line("bob", at_two("z")) + flagged("released", booking_line("bob", at_two("z")))
+      )
+      Peers.failing_ids = ["z"]
+    }
+
+    process = start_command(owners_command)
+    for at in 0..anns_jobs * anns_cancels / 100 { process.type_text(cancel("v{at}")) }
+    wait(500ms * sent_after)
+    process.type_text(if page is :release { cancel("x") } else { arrive(at_two("y")) })
+    wait(1m)
+
+    (id, status, event) = match page {
+      :offer => ("y", "open", "offered")
+      :confirmation => ("y", "confirmed", "booked")
+      :withdrawal => ("y", "withdrawn", "declined")
+      :release => ("x", "released", "released")
+    }
+
+    expect first_try(id, status) - time_of(process, event) <= 15s
+  })
+}
+
+test "a start's pages go soonest job first" (days: List<u8>, released_from: Percent) {
+  at_eleven(() => {
+    hire(1 + days.size)
+    add_bookings(days.size, at => ("p{at}", at_two("v{at}", 1 + Int(days[at]))))
+    for at in days.size * released_from / 100..days.size {
+      add_lines(flagged("released", booking_line("p{at}", at_two("v{at}", 1 + Int(days[at])))))
+    }
+
+    // These fill every call, so that the drawn ones have to wait.
+    add_bookings(40, at => ("p{days.size}", at_two("w{at}", 40 - at)))
+    Peers.page_time = 1s
+    expect run_command(owners_command).exit_code == 0
+
+    // Only a few releases are sent at once, so a confirmation may overtake one.
+    for earlier in Peers.respond.calls {
+      for later in Peers.respond.calls {
+        (a, b) = (earlier.args.request, later.args.request)
+        if a.at + 500ms < b.at
+            and (a.text_at("status"), b.text_at("status")) != ("confirmed", "released") {
+          expect a.text_at("job.start") <= b.text_at("job.start")
+        }
+      }
+    }
+  })
+}
+
+test "a page that fails once doesn't then wait for all of a start's pages" {
+  at_eleven(() => {
+    add_anns_daily_jobs(400)
+    is_saved = each(true, false)
+    if is_saved { add_booking("bob", due_in("x", 20s)) }
+    Peers.page_time = 1s
+    Peers.failing_ids = ["x"]
+    process = start_command(owners_command)
+    if not is_saved { process.type_text(arrive(due_in("x", 20s))) }
+    wait(7s)
+    Peers.failing_ids = []
+    wait(12s)
+    expect process.stderr().contains("can't page bob") and is_told(process, "confirmed")
+  })
+}
+
+test "a start's pages aren't all held up by hanging ones, or by a flood of new ships" {
+  at_eleven(() => {
+    hire(300)
+    do_others_hang = each(true, false)
+    if do_others_hang {
+      add_bookings(40, at => ("p{1 + at}", due_in("v{at}", 1m)))
+      for at in 0..40 { Peers.habits["p{1 + at}"] = :hangs }
+    }
+
+    add_booking("p0", due_in("x", if do_others_hang { 2m } else { -1h }))
+    Peers.page_time = 1s
+    process = start_command(owners_command)
+    if not do_others_hang {
+      process.type_text(arrivals(List.filled_by(300, at => at_two("v{at}"))))
+    }
+
+    wait(45s)
+    expect is_told(process, "confirmed") and not process.stdout().contains("_failed")
   })
 }
