@@ -69,8 +69,14 @@
 - A failed call is logged on standard error and retried, after 1 s at first and at most 10 s. A pilot
   is `unreachable` if the service refuses the offer, or fails it 8 times while it answers polls.
   So if polls work and every page fails, each pilot is passed over in turn.
-- At most 16 pages are being sent at once, and those that have failed least go first. At most 12 of
-  them are releases, so that releases which hang hold up no search.
+- At most 16 pages are being sent at once. At most 12 of them are releases, so that releases which
+  hang hold up no search.
+- New pages go first, starting with those that have failed least, and then a start's repeated pages,
+  soonest job first. But the repeats go first for a run's first 4 s, and a page that has failed 8 times
+  goes last. Neither the repeats nor one other pilot's hanging pages delay a new page's first try by
+  more than 15 s.
+- First tries go to the pilot with the fewest pages being sent. While other pilots' pages wait, a pilot
+  whose last page failed gets one first try at a time, and all such pilots share 8 calls for the rest.
 - A confirmation is reported as failed at the first failed try that ends 5 minutes or more after
   this run queued it, or once its job should have started if that's sooner. A withdrawal is reported
   if it fails once its job should have started. Tried or not, either is reported 13 to 15 s after its

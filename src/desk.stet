@@ -95,7 +95,9 @@ pub fn Desk.restore_all(edit self, history: History) {
       fail error.other("the saved release for {booking.job.id} matches no booking")
     }
 
-    if Clock.now() < booking.job.end { @post(Page { status: :released, offer: booking.summary() }) }
+    if Clock.now() < booking.job.end {
+      @repeat(Page { status: :released, offer: booking.summary() })
+    }
   }
 
   @ledger.end_last_line()
@@ -122,7 +124,9 @@ fn Desk.restore(edit self, booking: Booking, is_outdated: Bool) {
 
   now = Clock.now()
   @dispatcher.check_pilot(booking, now)
-  if now < booking.job.end { @post(Page { status: :confirmed, offer: booking.summary() }) }
+  if now < booking.job.end {
+    @repeat(Page { status: :confirmed, offer: booking.summary() })
+  }
 }
 
 // Dispatches until the desk has closed. Call `finish` afterward, once the other tasks have stopped.
@@ -494,6 +498,8 @@ fn Desk.is_unsaved(self, job: Job) -> Bool { @unsaved.any(other => job.is_repeat
 fn not_saved(job: Job) -> Event { :unfilled(Unfilled { reason: :not_saved, job }) }
 
 fn Desk.post(edit self, page: Page) { @outbox.post(page, Clock.monotonic()) }
+
+fn Desk.repeat(edit self, page: Page) { @outbox.post(page, Clock.monotonic(), is_repeat: true) }
 
 fn Desk.report(edit self, event: Event) {
   claim if event is :booking_in_doubt(_) { @needs_attention }

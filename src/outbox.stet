@@ -7,6 +7,13 @@ pub const max_in_flight = 16
 // Any number of releases can come at once, so if they hang they have to leave calls for the offers.
 const max_releases_in_flight = 12
 
+// Retries and repeats to pilots who are failing get this many calls, while other pilots' wait.
+const max_failing_in_flight = 8
+
+// A start's repeats go first for this long, so that a flood of new ships can't keep a job that's
+// under way from being confirmed. With a call's 10 s, a new page still waits less than 15 s.
+const head_start = 4s
+
 // An offer that fails this often while the service is otherwise up counts as refused, so that one
 // pilot's broken pager can't hold up a ship. Other pages are retried without limit.
 const max_strikes = 8
@@ -14,6 +21,7 @@ const max_strikes = 8
 data Entry {
   page: Page,
   posted_at: MonotonicTime,
+  is_repeat: Bool,  // It was posted by a start, so the service probably has it already.
   state: State = :new,
   failures: Int = 0,
   strikes: Int = 0,
@@ -21,9 +29,11 @@ data Entry {
 
 type State = new | in_flight | retry_at(MonotonicTime)
 
-// `entries` are in the order that they're tried in. The counts include attempts at pages that
-// have been replaced since.
-pub type Outbox { entries: List<Entry> = [], in_flight: Int = 0, releases_in_flight: Int = 0 }
+pub type Outbox {
+  entries: List<Entry> = [],   // in order of rank
+  in_flight: List<Page> = [],  // including any that have been replaced since
+  failing: Set<Text> = Set(),  // the pilots whose last page failed
+}
   claim every entry in @entries { entry.page.status is :open or entry.strikes == 0 }
   // It has no page that wasn't posted.
   claim every pub method except [post] {
@@ -54,23 +64,25 @@ pub fn Outbox.overdue(self, posted_by: MonotonicTime, starting_by: Moment) -> Li
 }
 
 // Replaces any page about the same offer, so an offer that has closed is no longer sent. If that
-// had the same status, the pilot has been waiting for this since it was posted.
-pub fn Outbox.post(edit self, page: Page, now: MonotonicTime) {
+// had the same status, this only brings it up to date, and counts as posted when and as it was.
+pub fn Outbox.post(edit self, page: Page, now: MonotonicTime, is_repeat: Bool = false) {
   claim every other: Page {
     @holds(other)
       == (other == page or ((old self).holds(other) and other.offer.offer != page.offer.offer))
   }
 
-  var entry = Entry { page, posted_at: now }
+  var entry = Entry { page, posted_at: now, is_repeat }
   if @entries.first_where(other => other.page.offer.offer == page.offer.offer) is some(earlier) {
-    if earlier.page.status == page.status { entry.posted_at = earlier.posted_at }
+    if earlier.page.status == page.status {
+      (entry.posted_at, entry.is_repeat) = (earlier.posted_at, earlier.is_repeat)
+    }
+
     @entries.retain(other => other.page.offer.offer != page.offer.offer)
   }
 
   @queue(entry)
 }
 
-// Pages that have failed less go first, so those that hang can't keep every call to themselves.
 fn Outbox.queue(edit self, take entry: Entry) {
   proved require entry.page.status is :open or entry.strikes == 0
 
@@ -78,8 +90,13 @@ fn Outbox.queue(edit self, take entry: Entry) {
   @entries.insert(place, entry)
 }
 
-// Pages that have failed for long take turns, or the oldest of them would never be tried again.
-fn Entry.rank(self) -> Int { min(@failures, max_strikes) }
+// New pages come first, by how seldom they've failed, and then a start's repeats, soonest job
+// first. Pages that have failed for long come last and take turns, so that none is left untried for
+// good.
+fn Entry.rank(self) -> (Int, Int) {
+  if @failures >= max_strikes { return (2, 0) }
+  if @is_repeat { (1, @page.offer.job.start.micros()) } else { (0, @failures) }
+}
 
 // Returns the pages to try now. Pass the result of each attempt to `record`.
 pub fn Outbox.start_attempts(edit self, now: MonotonicTime) -> List<Page> {
@@ -87,20 +104,49 @@ pub fn Outbox.start_attempts(edit self, now: MonotonicTime) -> List<Page> {
   claim @entries.map(entry => entry.page) == (old @entries).map(entry => entry.page)
 
   var started = List<Page>()
-  for edit entry in @entries {
-    if @in_flight == max_in_flight { break }
-    if not entry.is_due(now) { continue }
-    if entry.page.status is :released {
-      if @releases_in_flight == max_releases_in_flight { continue }
-      @releases_in_flight += 1
-    }
-
+  while @in_flight.size < max_in_flight {
+    edit entry = @entries[@next_to_try(now) else break]
     entry.state = :in_flight
-    @in_flight += 1
+    @in_flight.push(entry.page)
     started.push(entry.page)
   }
 
   started
+}
+
+// Returns the place of the page that gets the next call.
+fn Outbox.next_to_try(self, now: MonotonicTime) -> Int? {
+  can_release = @in_flight.count(page => page.status is :released) < max_releases_in_flight
+  first = try @entries.find_where(entry => entry.can_start(now, can_release))
+
+  repeat = @entries.find_where(
+    entry => entry.is_repeat and entry.state is :new and entry.can_start(now, can_release)
+  )
+  if repeat is some(place) and now < @entries[place].posted_at + head_start { return place }
+
+  // New pages' first tries are shared out, so that one pilot's can't hold up another's.
+  untried = @entries[..@entries.partition_point(entry => entry.rank() == (0, 0))]
+  if first < untried.size {
+    return untried.find_min_by(
+      entry => (not entry.can_start(now, can_release), @load_of(entry.page.offer.pilot))
+    )
+  }
+
+  if @in_flight.count(page => @is_failing(page)) < max_failing_in_flight { return first }
+  @entries.find_where(entry => entry.can_start(now, can_release) and not @is_failing(entry.page))
+    else first
+}
+
+// Counts the pilot's calls. One that will probably hang counts for more than any number that won't.
+fn Outbox.load_of(self, pilot: Str) -> Int {
+  calls = @in_flight.count(page => page.offer.pilot == pilot)
+  if @failing.has(pilot) { calls * max_in_flight } else { calls }
+}
+
+fn Outbox.is_failing(self, page: Page) -> Bool { @failing.has(page.offer.pilot) }
+
+fn Entry.can_start(self, now: MonotonicTime, can_release: Bool) -> Bool {
+  @is_due(now) and (can_release or @page.status is not :released)
 }
 
 fn Entry.is_due(self, now: MonotonicTime) -> Bool {
@@ -133,8 +179,10 @@ pub fn Outbox.record(
   // Any page but an offer is only given up if the service refuses it.
   claim if result is :undeliverable { page.status is :open or delivery is :refused | :overruled }
 
-  @in_flight -= 1
-  if page.status is :released { @releases_in_flight -= 1 }
+  @in_flight.retain(other => other != page)
+  pilot = page.offer.pilot
+  _ = if delivery is :failed(_) { @failing.add(pilot) } else { @failing.swap_remove(pilot) }
+
   place = @entries.find_where(entry => entry.page == page) else return :replaced
   var entry = @entries.remove(place)
   match delivery {
