@@ -2451,3 +2451,22 @@ test "a start's pages aren't all held up by hanging ones, or by a flood of new s
     expect is_told(process, "confirmed") and not process.stdout().contains("_failed")
   })
 }
+
+test "a restart during a job needs nobody, even if the lines that come at once take long to save" {
+  at_eleven(() => {
+    add_anns_daily_jobs(40)
+    add_booking("bob", due_in("x", -1h))
+    set_disk_fault(:slow(1s))
+    lines = List.filled_by(40, at => cancel("v{at}")).join("")
+    process = start_command(owners_command)
+    process.type_text(lines)
+
+    // This comes while the desk is busy, and has to keep its place.
+    wait(10s)
+    Peers.changing = [at_two("v39", 41)]
+    process.type_text(arrive(at_two("v39", 41)))
+    expect end_input(process) == 0 and is_told(process, "confirmed")
+    expect count_of(process, "release_sent") == 40 and confirmed_jobs("ann") == [at_two("v39", 41)]
+    set_disk_fault(:ok)
+  })
+}
