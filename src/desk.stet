@@ -34,6 +34,7 @@ pub type Desk {
   outbox: Outbox = Outbox(),
   unsaved: List<Job> = [],    // The schedule has these, but their offers were withdrawn.
   untold: Set<Page> = Set(),  // The pages that have been reported as failed.
+  put_off: List<News> = [],   // This came during a long batch, and begins the next.
   next_overdue_check: MonotonicTime,
   next_poll: MonotonicTime?,  // This is none while a poll is in flight.
   failed_polls: Int = 0,      // in a row
@@ -142,9 +143,10 @@ pub fn Desk.run(edit self) {
   claim @closes_at is not none
 
   while not @is_closed() {
-    @handle(inbox.collect(tick))
+    @handle(@collect(tick))
     @report_overdue()
-    @start_calls()
+    @send_pages()
+    @poll_if_due()
     if @has_input_ended and not @has_work_left() { @close_within(closing_time) }
   }
 }
@@ -154,8 +156,13 @@ pub fn Desk.finish(edit self) {
   // No search or event is left over.
   claim if old @closes_at is not none { not @is_searching() and @dispatcher.events.is_empty() }
 
-  @handle(inbox.collect(0s))
+  @handle(@collect(0s))
   for page in @outbox.pages() { @give_up_on(page) }
+}
+
+fn Desk.collect(edit self, patience: Duration) -> List<News> {
+  if @put_off.is_empty() { return inbox.collect(patience) }
+  replace(edit @put_off, []) + inbox.collect(0s)
 }
 
 fn Desk.handle(edit self, batch: [News]) {
@@ -166,13 +173,28 @@ fn Desk.handle(edit self, batch: [News]) {
 
   claim @dispatcher.events.is_empty() and @has_no_search_if_closing()
 
+  began = Clock.monotonic()
   for news in batch {
     @hear(news)
+    if Clock.monotonic() - began > tick { @keep_paging() }
     @report_overdue()
   }
 
   if @closes_at is none { @dispatcher.make_offers(Clock.now()) } else { @dispatcher.shut_down() }
   @catch_up()
+}
+
+// Thousands of saves can take longer than a page's grace, so pages don't wait for them.
+fn Desk.keep_paging(edit self) {
+  for news in inbox.collect(0s) {
+    if news is :attempted(page, delivery) {
+      @hear_attempt(page, delivery)
+    } else {
+      @put_off.push(news)
+    }
+  }
+
+  @send_pages()
 }
 
 // Carrying out an event can close the desk, which leads to more.
@@ -508,10 +530,12 @@ fn Desk.report(edit self, event: Event) {
   printer.print(event.line(Clock.now()))
 }
 
-fn Desk.start_calls(edit self) {
-  now = Clock.monotonic()
-  for page in @outbox.start_attempts(now) { courier.request(:send(page)) }
+fn Desk.send_pages(edit self) {
+  for page in @outbox.start_attempts(Clock.monotonic()) { courier.request(:send(page)) }
+}
 
+fn Desk.poll_if_due(edit self) {
+  now = Clock.monotonic()
   offers = @dispatcher.open_offer_ids()
   if @next_poll is some(due) and due <= now and not offers.is_empty() {
     @next_poll = none

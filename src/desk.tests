@@ -1,12 +1,14 @@
 import json
 import queue
 import system { FakeDisk }
+import ./courier { Calls }
+import ./inbox { Inbox }
 import ./printer { Lines, LogLines }
 import ./rota { Pilot, Rota }
 import ./samples { hour, job }
 
 with Fs, Disk, FileInfo, FileControl = FakeDisk.new()
-with Lines = printer.new(), LogLines = printer.new()
+with Lines = printer.new(), LogLines = printer.new(), Inbox = inbox.new(), Calls = courier.new()
 
 test "a failing page needs a warning once its job starts, or an urgent one after 5 minutes" {
   status = each(pager.Status.confirmed, pager.Status.withdrawn, pager.Status.released)
