@@ -2470,3 +2470,48 @@ test "a restart during a job needs nobody, even if the lines that come at once t
     set_disk_fault(:ok)
   })
 }
+
+// ## Lines that nobody could be asked about
+
+fn run_with(lines: Str) -> (Text, Int) {
+  run = run_command(owners_command, input: lines)
+  (story_of(run.stdout), run.exit_code)
+}
+
+fn between(id: Str, from: Duration, to: Duration) -> Job {
+  Job { ..in_march(id), start: march(from), end: march(to) }
+}
+
+test "a ship that's too late doesn't block its right times, in the same write" {
+  at_eleven(() => {
+    id = each("x", "y")
+    corrected = Job { ..between(id, 11h + 30m, 12h + 30m), ship: "x" }
+    expect run_with(arrivals([between("x", 10h + 54m, 12h), corrected]))
+      == ("unfilled x too_late, " + goes_to(id, "ann"), 1)
+  })
+}
+
+test "a ship that nobody is qualified for doesn't block its right class, in the same write" {
+  at_eleven(() => {
+    expect run_with(arrivals([Job { ..at_two("x"), class: "Cargo" }, at_two("x")]))
+      == ("unfilled x nobody_qualified, " + goes_to("x", "ann"), 1)
+  })
+}
+
+test "a ship that nobody is free for doesn't block other times, in the same write" {
+  at_eleven(() => {
+    add_booking("ann", at_two("a"))
+    (story, exit_code) = run_with(arrivals([tanker(at_two("x")), tanker(at_two("x", 3))]))
+    expect story.replace("confirmed a ann, ", "")
+      == "unfilled x nobody_free, " + goes_to("x", "ann")
+    expect exit_code == 1
+  })
+}
+
+test "a ship that's too late doesn't block an extension, in the same write" {
+  at_eleven(() => {
+    add_booking("ann", Job { ..between("a", 8h, 9h), ship: "Aurora" })
+    expect run_with(arrive(Job { ..between("x", 10h, 12h), ship: "Aurora" }) + extend("a", 12h))
+      == ("unfilled x too_late, extended a ann", 1)
+  })
+}
