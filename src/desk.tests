@@ -67,3 +67,63 @@ test "of an extension and an acceptance that come at once and conflict, the firs
     expect reported() == "offered, extended, withdrawn, unfilled"
   }
 }
+
+// ## Lines that are read together
+
+type Few = Int where 0 <= it <= 2
+type Hour = Int where -1 <= it <= 5
+data Visit { id: Few, ship: Few, class: Few, from: Hour }
+
+// The ids 0 and 1 begin as ann's bookings, and the first of those is under way.
+type Line = arrive(Visit) | move(Visit) | cancel(id: Few) | extend(until: Hour)
+
+fn Visit.job(self, first_id: Int) -> Job {
+  class = ["tanker", "cargo", "liner"][@class]
+  Job { ..job("{first_id + @id}", @from, @from + 2, class), ship: "{@ship}" }
+}
+
+fn Line.news(self) -> News {
+  match self {
+    :arrive(visit) => :arrival(visit.job(first_id: 2))
+    :move(visit) => :change(:move(visit.job(first_id: 1)))
+    :cancel(id) => :change(:cancel("{1 + id}"))
+    :extend(until) => :extension("0", hour(until))
+  }
+}
+
+// Returns the id of each line that's rejected or ignored.
+fn rejections(file: Path, is_closing: Bool, batches: [List<News>]) -> List<Text> {
+  rota = Rota([
+    Pilot { name: "ann", classes: ["cargo", "tanker"] },
+    Pilot { name: "bob", classes: ["cargo"] },
+  ])
+  var desk =
+    Desk(Dispatcher(dispatch.Rules { rest: 0s, offer_time: 5m }, rota, "run"), Ledger.open(file).0)
+  booked = [job("0", -2, -1, "tanker"), job("1", 3, 5, "tanker")]
+  desk.restore_all(History {
+    bookings: booked.map(job => Booking { offer: job.id, pilot: "ann", job, rest: 0s }),
+  })
+
+  if is_closing { desk.handle([:stop_requested]) }
+  for batch in batches { desk.handle(batch) }
+  queue.drain(lines).filter_map(line => {
+    event = json.parse(line)
+    match event.at("event").text() {
+      "clashed" | "repeated" => event.at("job").at("id").text()
+      "change_refused" => event.at("id").text()
+      else => none
+    }
+  })
+}
+
+// Sent apart, a line that nobody can be asked about is over before the next one comes.
+test "reading lines together rejects none that would be taken if they came apart" (
+  sent: List<Line>,
+  is_closing: Bool,
+) {
+  together = rejections("together", is_closing, [sent.map(line => line.news())])
+  apart = rejections("apart", is_closing, sent.map(line => [line.news()]))
+  for id in together {
+    expect together.count(other => other == id) <= apart.count(other => other == id)
+  }
+}

@@ -2515,3 +2515,42 @@ test "a ship that's too late doesn't block an extension, in the same write" {
       == ("unfilled x too_late, extended a ann", 1)
   })
 }
+
+test "a ship that nobody is free for blocks no later line, even once a cancel has freed a pilot" {
+  at_eleven(() => {
+    add_booking("ann", at_two("a"))
+    corrected = tanker(at_two("x", 3))
+    _ = run_with(arrive(tanker(at_two("x"))) + cancel("a") + arrive(corrected))
+    expect confirmed_jobs("ann") == [corrected]
+  })
+}
+
+test "lines that are read together can still free a pilot for each other, and the soonest is first" {
+  at_eleven(() => {
+    for day, id in ["a", "b"] { add_booking("ann", tanker(at_two(id, 2 + day))) }
+    (a, b, c) = (tanker(at_two("a", 3)), tanker(at_two("b", 2)), tanker(at_two("c")))
+    Peers.changing = confirmed_jobs("ann")
+    (story, exit_code) = run_with(move(a) + move(b) + arrive(c))
+    expect exit_code == 0 and story.contains("moved b, offered c ann")
+    expect confirmed_jobs("ann") == [c, b, a]
+  })
+}
+
+test "a ship that nobody can be asked about can still be moved or canceled, in the same write" {
+  at_eleven(() => {
+    (line, expected) =
+      each((move(at_two("x")), "moved x, " + goes_to("x", "ann")), (cancel("x"), "canceled x"))
+    expect run_with(arrive(between("x", 10h, 12h)) + line) == (expected, 0)
+  })
+}
+
+test "a ship that's waiting for a pilot whom a cancel freed blocks a line, as any search does" {
+  at_eleven(() => {
+    add_booking("ann", at_two("a"))
+    Peers.habits["ann"] = :ignores
+    process = start_settled()
+    _ = send(process, arrive(tanker(at_two("b", 5))))
+    _ = send(process, arrive(tanker(at_two("x"))) + cancel("a"))
+    expect send(process, arrive(tanker(at_two("x", 3)))) == "clashed x"
+  })
+}
