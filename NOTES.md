@@ -35,6 +35,7 @@
 15. An extension never counts as another turn in the rota.
 16. While the dispatcher runs, no job's start passes without its pilot being told that it's on or off,
     or a person being warned within 15 s of that start, or of the page being queued if that's later.
+17. A line that nobody could be asked about never gets another line rejected.
 
 ## Other rules
 - A pilot has one open offer at most, and meanwhile isn't free for another, even one that's a week
@@ -42,6 +43,9 @@
   that starts soonest is served first.
 - A ship whose start has passed is reported as `too_late`, and isn't offered. It can be sent again
   with new times.
+- Lines that are read together are searched for together, soonest ship first, so a cancel or a move
+  can free a pilot for an earlier line. A line with nobody to ask can still be moved or canceled then.
+  But if it would get a later line rejected or ignored, it's `unfilled` first, as if they had come apart.
 - A second line with an arrival's id, other details and no action is `clashed`, and the first one
   stands. An `action` of `null` counts as none. A cancel's fields besides `id` are ignored.
 - A released pilot counts as first only until that search ends. A move that's sent again after a

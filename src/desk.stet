@@ -245,8 +245,13 @@ fn Desk.is_closed(self) -> Bool {
 
 fn Desk.hear(edit self, news: News) {
   match news {
-    :arrival(job) => @dispatcher.arrive(job)
+    :arrival(job) => {
+      @clear_way_for(job, is_move: false)
+      @dispatcher.arrive(job)
+    }
     :change(change) => {
+      if change is :move(job) { @clear_way_for(job, is_move: true) }
+
       // A booking that has only just been made has to be saved before its release, and the release
       // has to be reported before any later news.
       @catch_up()
@@ -278,6 +283,12 @@ fn Desk.hear(edit self, news: News) {
       @next_poll = Clock.monotonic() + retry_delay(@failed_polls)
     }
   }
+}
+
+// Once the desk is closing, nobody can be asked about any ship.
+fn Desk.clear_way_for(edit self, job: Job, is_move: Bool) {
+  if @closes_at is not none { return @dispatcher.shut_down() }
+  @dispatcher.clear_way_for(job, is_move, Clock.now())
 }
 
 fn Desk.hear_change(edit self, change: Change, now: Moment) {
@@ -369,6 +380,7 @@ fn Desk.hear_extension(edit self, id: Name, end: Moment, now: Moment) {
   if @closes_at is not none { return @refuse(id, :shutdown) }
 
   longer = booking.extended_to(end, @dispatcher.rules.rest)
+  @dispatcher.clear_way_for(longer.job, is_move: false, now)
   if @dispatcher.objection_to_extension(longer) is some(reason) { return @refuse(id, reason) }
   @ledger.save_extension(longer) catch e {
     printer.log("callout: can't save an extension: {e}")

@@ -24,8 +24,15 @@ pub data Reply is Json { offer: Text, answer: Answer }
 
 // `asked` has the pilots who've been offered the job. The ship's key is kept because each arrival
 // is compared with every search. `released_pilot` had the job before it was moved, and counts as
-// first in the rota.
-type Search { job: Job, ship: Text, asked: Set<Text> = Set(), released_pilot: Name? = none }
+// first in the rota. It `had_nobody` if there was nobody to ask when its line was read, and there
+// has been no round of offers since.
+type Search {
+  job: Job,
+  ship: Text,
+  asked: Set<Text> = Set(),
+  released_pilot: Name? = none,
+  had_nobody: Bool = false,
+}
   claim @ship == ship_key(@job.ship)
 
 // `deadline` is none until the paging service has taken the offer.
@@ -182,7 +189,7 @@ pub fn Dispatcher.arrive(edit self, job: Job) {
   }
 
   search = Search { job, ship: ship_key(job.ship) }
-  known = @same_visit(search) else return @queue(search)
+  known = @same_visit(search) else return @begin(search)
   @events.push(
     if job.is_repeat_of(known) { :repeated(Repeat { job }) } else { :clashed(Clash { job, known }) }
   )
@@ -201,6 +208,13 @@ fn Search.is_same_visit(self, other: Search) -> Bool {
   @job.id == other.job.id or (@ship == other.ship and not @job.is_apart_from(other.job, 0s))
 }
 
+fn Dispatcher.begin(edit self, take search: Search) {
+  proved require @is_new_visit(search.job)
+
+  search.had_nobody = @first_candidate(@rota.pilots, search) is none
+  @queue(search)
+}
+
 fn Dispatcher.queue(edit self, take search: Search) {
   proved require @is_new_visit(search.job)
   claim @has_taken_on(old self, old search.job)
@@ -212,6 +226,48 @@ fn Dispatcher.queue(edit self, take search: Search) {
 
   place = @waiting.partition_point(other => other.job.start <= search.job.start)
   @waiting.insert(place, search)
+}
+
+// A line that nobody can be asked about waits for the next round of offers, in case one that's read
+// with it frees a pilot. This gives it up at once if it would get a line about `job` rejected.
+pub fn Dispatcher.clear_way_for(edit self, job: Job, is_move: Bool, now: Moment) {
+  claim identical(self, Dispatcher { ..old self, waiting: @waiting, events: @events })
+  claim every event in @events[old @events.size..] { event is :unfilled(_) }
+
+  // No such search is left in an arrival's or an extension's way, and no other is given up.
+  claim every search in @waiting {
+    is_move or are_separate_visits(search.job, job) or not @is_dead_end(search, now)
+  }
+
+  claim every search in old @waiting { @is_waiting(search) or (old self).is_dead_end(search, now) }
+
+  line = Search { job, ship: ship_key(job.ship) }
+  loop {
+    place = @waiting.find_where(search => {
+      search.is_same_visit(line)
+        and not (is_move and search.can_move_to(line, now))
+        and @has_nobody_to_ask(search, now)
+    }) else return
+
+    search = @waiting.remove(place)
+    @give_up(
+      search.job,
+      if search.job.start <= now { :too_late } else { @why_nobody_is_left(search) },
+    )
+  }
+}
+
+fn Search.can_move_to(self, moved: Search, now: Moment) -> Bool {
+  (@job.id, @ship, @job.class) == (moved.job.id, moved.ship, moved.job.class)
+    and (@job.start, @job.end) != (moved.job.start, moved.job.end)
+    and now < moved.job.start
+}
+
+fn Dispatcher.has_nobody_to_ask(self, search: Search, now: Moment) -> Bool {
+  search.asked.is_empty()
+    and (search.job.start <= now
+      or search.had_nobody
+      or @first_candidate(@rota.pilots, search) is none)
 }
 
 // ## Moves and cancels
@@ -308,7 +364,7 @@ pub fn Dispatcher.apply(edit self, change: Change) {
   match change {
     :move(job) => {
       @events.push(:moved(Move { job, was }))
-      @queue(Search { job, ship: ship_key(job.ship), released_pilot })
+      @begin(Search { job, ship: ship_key(job.ship), released_pilot })
     }
     :cancel(_) => @events.push(:canceled(Cancellation { job: was }))
   }
@@ -470,7 +526,7 @@ fn Dispatcher.advance(edit self, take search: Search, edit idle: List<Pilot>) {
     @offer(search, idle.remove(place).name)
     proof idle_after_offer(@rota.pilots, old @open, @open[@open.size - 1], place)
   } else if @first_candidate(@rota.pilots, search) is not none {
-    @waiting.push(search)
+    @waiting.push(Search { ..search, had_nobody: false })
   } else {
     @give_up(search.job, @why_nobody_is_left(search))
   }

@@ -100,6 +100,15 @@ spec fn Dispatcher.has_to_wait(self, search: Search) -> Bool {
     and any pilot in @rota.pilots { @is_left_for(pilot, search) }
 }
 
+// Whether nobody has been asked, and it's too late, or no pilot is left for it or was when it
+// began.
+spec fn Dispatcher.is_dead_end(self, search: Search, now: Moment) -> Bool {
+  search.asked.is_empty()
+    and (search.job.start <= now
+      or search.had_nobody
+      or every pilot in @rota.pilots { not @is_left_for(pilot, search) })
+}
+
 // Whether `pilots` are just those who have no open offer, in turn order.
 spec fn Dispatcher.are_idle(self, pilots: [Pilot]) -> Bool {
   pilots == @rota.pilots.filter(pilot => is_idle(@open, pilot.name))
