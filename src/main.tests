@@ -16,6 +16,7 @@ type Habit =
   | accepts(Duration)
   | declines(Duration)
   | ignores
+  | dithers  // The answer is "maybe", at once.
   | has_no_pager
   | gets_errors
   | hangs  // Every page to the pilot times out.
@@ -110,6 +111,7 @@ fn FakePager.collect_answers(edit self, now: Moment) {
     match @habits.get(offer.pilot) else :accepts(3s) {
       :accepts(delay) if offer.paged_at + delay <= now => offer.answer = "accepted"
       :declines(delay) if offer.paged_at + delay <= now => offer.answer = "declined"
+      :dithers => offer.answer = "maybe"
       else => {}
     }
   }
@@ -2552,5 +2554,42 @@ test "a ship that's waiting for a pilot whom a cancel freed blocks a line, as an
     _ = send(process, arrive(tanker(at_two("b", 5))))
     _ = send(process, arrive(tanker(at_two("x"))) + cancel("a"))
     expect send(process, arrive(tanker(at_two("x", 3)))) == "clashed x"
+  })
+}
+
+// ## Trouble with replies
+
+test "an odd reply counts as none, and doesn't hold up another pilot's" {
+  at_eleven(() => {
+    Peers.habits["ann"] = :dithers
+    run = run_command("{owners_command} --offer-time 5s", input: arrivals([
+      at_two("a"),
+      at_two("b"),
+    ]))
+    expect story_of(run.stdout)
+      == "offered a ann, {goes_to("b", "bob")}, expired a ann, {goes_to("a", "cy")}"
+    expect run.stderr.contains("maybe") and run.exit_code == 0
+  })
+}
+
+test "a person is told once if the token is wrong for over a minute, and nobody loses their turn" {
+  at_eleven(() => {
+    outage = each(100s, 30s)
+    set_peer("pager", :status(401))
+    process = start_command(owners_command)
+    process.type_text(arrive(at_two("a")))
+    wait(outage)
+    set_peer("pager", :ok)
+    exit_code = end_input(process)
+
+    if outage == 30s {
+      expect story_of(process.stdout()) == goes_to("a", "ann") and exit_code == 0
+      return
+    }
+
+    expect story_of(process.stdout())
+      == "offered a ann, pager_failing, booked a ann, confirmed a ann"
+    expect 60s <= time_of(process, "pager_failing") - march(11h) <= 80s and exit_code == 1
+    expect json.parse(latest_line(process, "pager_failing")).at("problem").text().contains("401")
   })
 }
