@@ -2593,3 +2593,56 @@ test "a person is told once if the token is wrong for over a minute, and nobody 
     expect json.parse(latest_line(process, "pager_failing")).at("problem").text().contains("401")
   })
 }
+
+type PollFault = down | stall | unauthorized | unreadable
+data Spell { fault: PollFault, is_long: Bool, seconds: Seconds }
+type Spells = List<Spell> where it.size <= 3
+
+fn fail_polls(fault: PollFault) {
+  set_peer_behavior("pager", match fault {
+    :down => Behavior { response: :down }
+    :stall => Behavior { response: :stall }
+    :unauthorized => Behavior { response: :status(401) }
+    :unreadable => Behavior { response: :status(200), body: `{"replies":"none"}` }
+  })
+}
+
+test "each spell of failing polls is reported once if it's long, and costs nobody their turn" (
+  spells: Spells,
+) {
+  set_time_limit(120s)
+  at_eleven(() => {
+    Peers.habits["ann"] = :ignores
+    process = start_command("{owners_command} --offer-time 1h")
+    _ = send(process, arrive(at_two("a")))
+    for spell in spells {
+      (began, reports) = (Clock.now(), count_of(process, "pager_failing"))
+      fail_polls(spell.fault)
+      wait(if spell.is_long { 80s + 10s * spell.seconds } else { 18s + 1s * spell.seconds })
+      set_peer_behavior("pager", Behavior {})
+      wait(25s)
+      expect count_of(process, "pager_failing") == reports + if spell.is_long { 1 } else { 0 }
+      if spell.is_long {
+        expect 60s <= time_of(process, "pager_failing") - began <= 82s
+      }
+    }
+
+    Peers.habits["ann"] = :accepts(0s)
+    expect end_input(process) == if spells.any(spell => spell.is_long) { 1 } else { 0 }
+    expect pages() == "a ann confirmed"
+  })
+}
+
+test "time with no open offer doesn't count toward a failing pager, or end its spell" {
+  at_eleven(() => {
+    fail_polls(each(PollFault.all))
+    process = start_command(owners_command)
+    for (open_for, reports) in [(40s, 0), (40s, 0), (90s, 1), (90s, 1)] {
+      wait(2m)
+      process.type_text(arrive(at_two("a")))
+      wait(open_for)
+      process.type_text(cancel("a"))
+      expect count_of(process, "pager_failing") == reports
+    }
+  })
+}
