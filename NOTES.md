@@ -36,6 +36,7 @@
 16. While the dispatcher runs, no job's start passes without its pilot being told that it's on or off,
     or a person being warned within 15 s of that start, or of the page being queued if that's later.
 17. A line that nobody could be asked about never gets another line rejected.
+18. One pilot's odd reply never holds up another's.
 
 ## Other rules
 - A pilot has one open offer at most, and meanwhile isn't free for another, even one that's a week
@@ -73,6 +74,8 @@
 - A failed call is logged on standard error and retried, after 1 s at first and at most 10 s. A pilot
   is `unreachable` if the service refuses the offer, or fails it 8 times while it answers polls.
   So if polls work and every page fails, each pilot is passed over in turn.
+- A reply that can't be understood counts as none, so its offer expires. It's logged on standard error
+  at each poll that has it.
 - At most 16 pages are being sent at once. At most 12 of them are releases, so that releases which
   hang hold up no search.
 - New pages go first, starting with those that have failed least, and then a start's repeated pages,

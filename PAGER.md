@@ -45,3 +45,6 @@ response has the first reply to each of them that has one. An answer is `accepte
 ```json
 {"replies": [{"offer": "ID", "answer": "accepted"}]}
 ```
+
+An entry that can't be understood is logged, and counts as no reply. The other entries still count. A
+response with no readable list is a failed call.

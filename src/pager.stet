@@ -5,6 +5,7 @@ import web
 import ./dispatch { Reply }
 import ./events { Offer }
 import ./jobs { Job }
+import ./printer
 
 pub type Status = open | confirmed | withdrawn | released
 
@@ -21,7 +22,7 @@ pub type Pager { api: web.Client, offer_time: Duration }
 
 data PageBody is Json { status: Status, pilot: Text, job: Job, reply_within_seconds: time.Seconds? }
 data RepliesQuery is Json { offers: List<Text> }
-data RepliesBody is Json { replies: List<Reply> }
+data RepliesBody is Json { replies: List<json.RawJson> }
 
 pub fn Pager.from_env(offer_time: Duration) -> Pager {
   api = web.from_env(url: "PAGER_URL", bearer: "PAGER_TOKEN")
@@ -45,7 +46,26 @@ pub fn Pager.send(self, page: Page) -> Delivery {
   }
 }
 
+// Fails if the response has no list of replies. An entry that can't be understood is only logged,
+// so that one pilot's odd reply doesn't hold up the others'.
 pub fn Pager.replies_to(self, offers: [Text]) -> List<Reply> {
-  query = json.encode(RepliesQuery { offers })
-  @api.post_json<RepliesBody>("/replies", query, effect: :reads).replies
+  var response = @api.request("/replies", web.Request {
+    method: "POST",
+    headers: [("accept", "application/json")],
+    body: :json(json.encode(RepliesQuery { offers })),
+    effect: :reads,
+    decompress: true,
+    allow_close_delimited: true,
+  })
+
+  // One entry's stray byte would otherwise spoil the whole list.
+  response.body = response.lossy_text().into_bytes()
+  response.parse_json<RepliesBody>().replies.filter_map(read_reply)
+}
+
+fn read_reply(entry: json.RawJson) -> Reply? {
+  entry.decode<Reply>() catch e {
+    printer.log("callout: can't understand the reply {entry.text().first_bytes(200)}: {e}")
+    return none
+  }
 }
