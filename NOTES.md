@@ -76,6 +76,8 @@
   So if polls work and every page fails, each pilot is passed over in turn.
 - A reply that can't be understood counts as none, so its offer expires. It's logged on standard error
   at each poll that has it.
+- The 60 s before `pager_failing` start again whenever no offer is open, or a poll succeeds. A poll
+  whose list has only odd replies has succeeded.
 - At most 16 pages are being sent at once. At most 12 of them are releases, so that releases which
   hang hold up no search.
 - New pages go first, starting with those that have failed least, and then a start's repeated pages,

@@ -80,6 +80,7 @@ Each event is a line of JSON on standard output. Those in bold need a person.
 | **`confirmation_failed`**, **`withdrawal_failed`** | The pilot may not have been told: the service refused the page, or it was still failing when the job should have started or the run ended. Even one that hasn't been tried is reported by 15 s after the job's start, or after it was queued if that's later. A confirmation is also reported once it has been failing for 5 minutes, and `confirmed` may still follow. A booking still stands. |
 | **`release_failed`** | The pilot may not know that the job is off. It's reported as soon as a confirmation would be, and `release_sent` may still follow. |
 | **`booking_in_doubt`** | A saved job isn't over, and its `pilot` no longer fits: `reason` is `not_on_roster` or `not_qualified`. Each run reports it once: at the start, or when a job that was over is extended past the present. The booking still stands, and each start confirms it again. |
+| **`pager_failing`** | Offers have been open for 60 s with every poll for replies failing, and `problem` is the latest failure. It isn't given again until a poll has succeeded. Retries go on, and nobody loses their turn. |
 | `repeated` | The arrival or move has the details of a job that's already booked or being searched for, or the extension has its booking's present end. It was ignored. |
 | **`clashed`** | The arrival or move was rejected, as `known` has its id (for a move, with another ship or class), or its ship at an overlapping time. |
 | **`change_refused`** | The move, cancel or extension for `id` changed nothing. `reason` is the first that applies in the table below. `repeated` and `clashed` come before those. |

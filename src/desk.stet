@@ -3,7 +3,7 @@ import error
 import io
 import ./courier
 import ./dispatch { Dispatcher }
-import ./events { Event, Offer, Refusal, RefusalReason, Repeat, Unfilled }
+import ./events { Event, Offer, PagerFailure, Refusal, RefusalReason, Repeat, Unfilled }
 import ./inbox { News }
 import ./jobs { Change, Job, Name }
 import ./ledger { History, Ledger }
@@ -17,6 +17,9 @@ const tick = 1s
 
 // How long an urgent page may keep failing before a person is told.
 const urgent_patience = 5m
+
+// How long every poll may fail, while offers are open, before a person is told.
+const poll_patience = 60s
 
 // Once its job has started, how long any page has to get through before a person is told. They have
 // to know within 15 s, and it can take a tick and a half to notice.
@@ -38,6 +41,9 @@ pub type Desk {
   next_overdue_check: MonotonicTime,
   next_poll: MonotonicTime?,  // This is none while a poll is in flight.
   failed_polls: Int = 0,      // in a row
+  // Since then, offers have been open and no poll has succeeded.
+  unheard_since: MonotonicTime? = none,
+  is_outage_reported: Bool = false,
   has_input_ended: Bool = false,
   was_signaled: Bool = false,
   closes_at: MonotonicTime? = none,  // This is set once the desk has begun to close.
@@ -274,14 +280,23 @@ fn Desk.hear(edit self, news: News) {
     :attempted(page, delivery) => @hear_attempt(page, delivery)
     :polled(replies, as_of) => {
       @failed_polls = 0
+      @unheard_since = none
+      @is_outage_reported = false
       @next_poll = as_of + tick
       @dispatcher.hear_replies(replies, as_of, Clock.now())
     }
-    :poll_failed(problem) => {
-      printer.log("callout: can't fetch replies: {problem}")
-      @failed_polls += 1
-      @next_poll = Clock.monotonic() + retry_delay(@failed_polls)
-    }
+    :poll_failed(problem) => @hear_failed_poll(problem)
+  }
+}
+
+fn Desk.hear_failed_poll(edit self, problem: Str) {
+  printer.log("callout: can't fetch replies: {problem}")
+  now = Clock.monotonic()
+  @failed_polls += 1
+  @next_poll = now + retry_delay(@failed_polls)
+  if @unheard_since is some(since) and now - since >= poll_patience and not @is_outage_reported {
+    @is_outage_reported = true
+    @report(:pager_failing(PagerFailure { problem }))
   }
 }
 
@@ -547,10 +562,18 @@ fn Desk.send_pages(edit self) {
 }
 
 fn Desk.poll_if_due(edit self) {
-  now = Clock.monotonic()
   offers = @dispatcher.open_offer_ids()
-  if @next_poll is some(due) and due <= now and not offers.is_empty() {
+  if offers.is_empty() {
+    @unheard_since = none
+    return
+  }
+
+  now = Clock.monotonic()
+  if @next_poll is some(due) and due <= now {
     @next_poll = none
     courier.request(:poll(offers))
   }
+
+  // The pause after a poll that succeeded isn't part of an outage.
+  if @next_poll is none or @failed_polls > 0 { @unheard_since = @unheard_since else now }
 }

@@ -49,6 +49,9 @@ pub type RefusalReason =
   | pilot_not_free  // It runs into the pilot's next job, or the rest before it.
   | not_saved       // The booking's release or extension couldn't be saved.
 
+// Polls have kept failing while offers were open, and the latest failed with `problem`.
+pub data PagerFailure { problem: Text }
+
 pub type Event =
   | invalid(InvalidLine)
   | repeated(Repeat)
@@ -71,6 +74,7 @@ pub type Event =
   | moved(Move)
   | extended(Extension)
   | change_refused(Refusal)
+  | pager_failing(PagerFailure)
 
 pub Event is Json { tag = :member("event") }
 
@@ -78,7 +82,7 @@ pub Event is Json { tag = :member("event") }
 pub table needs_attention(event: Event) -> Bool {
   :invalid(_) or :clashed(_) or :unfilled(_) or :booking_in_doubt(_) => true
   :confirmation_failed(_) or :withdrawal_failed(_) => true
-  :change_refused(_) or :release_failed(_)         => true
+  :change_refused(_) or :release_failed(_) or :pager_failing(_) => true
   :repeated(_) or :offered(_) or :booked(_) or :confirmed(_) => false
   :declined(_) or :expired(_) or :unreachable(_) or :withdrawn(_) => false
   :released(_) or :release_sent(_) or :canceled(_) or :moved(_) => false

@@ -439,8 +439,9 @@ test "an outage costs nobody their turn, whether it comes before or after the of
     wait(3m)
     set_peer("pager", :ok)
     process.close_input()
-    expect process.wait_for_exit(1m) == 0
-    expect story_of(process.stdout()) == "offered a ann, booked a ann, confirmed a ann"
+    expect process.wait_for_exit(1m) == 1
+    expect story_of(process.stdout())
+      == "offered a ann, pager_failing, booked a ann, confirmed a ann"
     expect process.stderr().contains("can't fetch replies")
   })
 }
