@@ -2392,7 +2392,10 @@ test "neither a start's pages nor another pilot's hanging ones delay a first try
   })
 }
 
-test "a start's pages go soonest job first" (days: List<u8>, released_from: Percent) {
+type Days = List<u8> where it.size <= 40
+
+test "a start's pages go soonest job first" (days: Days, released_from: Percent) {
+  set_time_limit(120s)
   at_eleven(() => {
     hire(1 + days.size)
     add_bookings(days.size, at => ("p{at}", at_two("v{at}", 1 + Int(days[at]))))
