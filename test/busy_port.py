@@ -129,11 +129,35 @@ def check_a_shutdown_while_nobody_reads_the_output(pager):
     assert not pager.pages("open")
 
 
+def check_an_edit_that_keeps_the_size_and_the_time(pager):
+    pager.answer = lambda page: "accepted"
+    process = subprocess.Popen(COMMAND, env=ENVIRONMENT, text=True, stdin=subprocess.PIPE, stdout=subprocess.PIPE)
+    try:
+        process.stdin.write(json_lines([job("edited", NOW + 500 * HOUR)]))
+        process.stdin.flush()
+        wait_until(lambda: any(page["job"]["id"] == "edited" for page in pager.pages("confirmed")))
+        time.sleep(1)
+        before = os.stat("bookings.jsonl")
+        with open("bookings.jsonl", "r+b") as file:
+            edited = file.read().replace(b'"pilot0"', b'"pilot1"', 1)
+            file.seek(0)
+            file.write(edited)
+        os.utime("bookings.jsonl", ns=(before.st_atime_ns, before.st_mtime_ns))
+        output, _ = process.communicate(json_lines([{"action": "cancel", "id": "edited"}]), timeout=60)
+    finally:
+        process.kill()
+
+    assert process.returncode == 3 and '"id":"edited","reason":"not_saved"' in output, process.returncode
+    with open("bookings.jsonl", "rb") as file:
+        assert file.read() == edited
+
+
 service = FakePager(int(os.environ["PORT"]), answer=None)
 threading.Thread(target=service.serve_forever, daemon=True).start()
 write_roster_and_history()
 for check in (check_a_flood_of_ships, check_a_storm_that_moves_or_cancels_every_ship,
-              check_a_fog_that_extends_the_latest_jobs, check_a_shutdown_while_nobody_reads_the_output):
+              check_a_fog_that_extends_the_latest_jobs, check_a_shutdown_while_nobody_reads_the_output,
+              check_an_edit_that_keeps_the_size_and_the_time):
     began = time.monotonic()
     check(service)
     print(f"{check.__name__}: {time.monotonic() - began:.1f} s")
