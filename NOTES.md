@@ -1,16 +1,10 @@
 # Notes
 
 ## Open questions
-- **Should an extension be recorded if it runs into its pilot's next booking, or the rest before it?**
-  Taken as no, since rules 1 and 3 outrank the ticket: it's refused with `pilot_not_free`. A person
-  can move or cancel the next job, and extend again. Until then that job stands, though the pilot
-  may really be short of rest, and once it has started the record can't be put right. The
-  alternative is to release the next job and search again.
-- **And if it runs into the ship's next visit, booked or being searched for?** Taken as no, by rule
-  2: it's refused with `ship_not_free`, just where a move would clash. The alternative is to end that
-  visit.
-- **And if just an open offer to its pilot is in the way?** Taken as yes, since nothing is promised
-  yet: the offer is withdrawn, and that job goes to the next pilot. The alternative is to refuse.
+- **Should a restart with hundreds of jobs under way send more pages at once?** Taken as no. With 16
+  calls and pages that take 1 s, about 200 get through in time, or about 60 if hundreds of new ships
+  come at once too. The rest are `confirmation_failed` and then `confirmed`, and the exit is 1, since
+  rule 16 outranks a restart's exit of 0. The alternative is to raise the 16.
 
 ## Rules that must always hold
 1. No pilot has two jobs that overlap, however late an acceptance comes.
@@ -82,10 +76,12 @@
   hang hold up no search.
 - New pages go first, starting with those that have failed least, and then a start's repeated pages,
   soonest job first. But the repeats go first for a run's first 4 s, and a page that has failed 8 times
-  goes last. Neither the repeats nor one other pilot's hanging pages delay a new page's first try by
-  more than 15 s.
-- First tries go to the pilot with the fewest pages being sent. While other pilots' pages wait, a pilot
-  whose last page failed gets one first try at a time, and all such pilots share 8 calls for the rest.
+  goes last.
+- Neither a start's repeats nor one other pilot's hanging pages delay a new page's first try by more
+  than 15 s. First tries go to the pilot with the fewest pages being sent, and one whose last page
+  failed gets one call while others' first tries wait. So the loss of that call can add more, to a
+  queue of new pages that's already a minute long.
+- For retries and repeats, pilots whose last page failed share 8 calls while other pilots' pages wait.
 - A confirmation is reported as failed at the first failed try that ends 5 minutes or more after
   this run queued it, or once its job should have started if that's sooner. A withdrawal is reported
   if it fails once its job should have started. Tried or not, either is reported 13 to 15 s after its
@@ -100,6 +96,7 @@
 - If standard output fails, the dispatcher shuts down, and the remaining events go to standard error.
   If the reader of either only stalls, dispatching goes on, and the exit waits until all has been
   read, however many signals come.
+- While a save is waiting for the disk, so is everything else, including warnings.
 - If a booking can't be saved, its offer is withdrawn and the dispatcher shuts down. The ship is
   reported as `not_saved`, and is again if it's sent again before the exit. If the disk won't
   even let its line be taken back, standard error says which line to delete. Until then the ship
@@ -114,10 +111,10 @@
 - A restart confirms every saved job that isn't over or released again, and reports it as
   `confirmed`. The rota is the roster's order, with each booking that hasn't been released sending
   its pilot to the back.
-- Searches aren't saved, so after a crash or a shutdown, send the arrivals again. A restart
-  doesn't withdraw the offers that were open at a crash.
+- A restart doesn't withdraw the offers that were open at a crash.
 - If the bookings file is edited, moved or replaced during a run, the next save fails. So stop the
-  dispatcher before you delete a line, even one that it has asked you to.
+  dispatcher before you delete a line, even one that it has asked you to. Once a run has saved
+  something, a change to just the file's times or permissions isn't an edit.
 - It won't start if another dispatcher has the bookings file, or if the file is damaged or breaks a
   rule. A last line that's cut short or has zero bytes in it is damage, so a power cut may need a
   person. A whole booking that lacks only its line break isn't.

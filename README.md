@@ -42,23 +42,32 @@ rested, and accept, like anyone, so a move can leave a ship unfilled.
 
 An extended job keeps its pilot, offer id and start, and isn't another turn in the rota. Its pilot
 isn't asked or paged. **An extension is refused if it would run into the pilot's next booking, the rest
-before it, or the ship's next visit,** so move or cancel that job first. If just an open offer to the
-pilot is in the way, that's withdrawn, and its job goes to the next pilot.
+before it, or the ship's next visit.** If just an open offer to the pilot is in the way, that's
+withdrawn, and its job goes to the next pilot.
+
+- **A refused extension protects none of the pilot's real rest.** After `pilot_not_free`, cancel the
+  next job, extend, and send that job again. After `ship_not_free`, move or cancel the ship's next
+  visit, and extend again.
+- **A mistyped extension is only undone by stopping the dispatcher and deleting its line** in the
+  bookings file.
 
 It runs until its input has ended and its searches are over, or until SIGINT, SIGTERM or SIGHUP. A
-signal withdraws the open offers, and reports every ship that it has read and not filled.
+signal withdraws the open offers, and reports every ship that it has read and not filled. Searches
+aren't saved, so those ships have to be sent again. **After a crash, send just each id's latest arrival
+or move,** since an older move would release the booking at the right times.
 
 If a line of the bookings file is damaged, as the last can be after a power cut, it won't start, and
 standard error gives the line's number. Check that booking with the pilots, and then mend or delete
-the line. A release is a second line for its booking, with `"released": true`, and deleting just that
-line brings the booking back. An extension is another, with the new end and `"extended": true`. **The
-loss of whole lines can't be noticed,** unless it leaves a release or an extension without its
-booking: what they held is forgotten. Nor can a change between runs that leaves a line a valid booking.
+the line. A release is a second line for its booking, with `"released": true`. An extension is another,
+with the new end and `"extended": true`. **Deleting the line of a release that was sent doesn't give the
+pilot the job back:** it takes up their hours again, but they've been told that it's off. **The loss of
+whole lines can't be noticed,** unless it leaves a release or an extension without its booking: what
+they held is forgotten. Nor can a change between runs that leaves a line a valid booking.
 
 Stop the dispatcher before you edit the file, or its next save fails. It goes by the time of the file's
-last change, so **it can miss an edit that keeps the size** and comes while a line is being written,
-within one tick of the disk's clock after the file's last change (a few milliseconds, or 2 s
-on FAT), or through a memory mapping.
+last change, so **it can miss an edit that keeps the size** and is made while a line is being written,
+within a tick of the disk's clock after the last change (a few milliseconds, or 2 s on FAT), or through
+a memory mapping.
 
 ## Output
 
@@ -120,8 +129,12 @@ with its last end, is only tested.
 - An offer goes to the first pilot in the rota who is qualified, has no other open offer, would be
   rested, and isn't on that search's list of those already asked. A pilot who was released from the
   job by a move counts as first.
-- After a round of offers, no ship waits while a pilot could be asked, and none has been given up
-  while a pilot was left for it, unless it was too late. When it's too late is only tested.
+- After a round of offers, no ship waits while a pilot could be asked, and that round has given up
+  none while a pilot was left for it, unless it was too late. When it's too late is only tested.
+- Clearing the way for an arrival or an extension leaves no search in its way in which nobody has been
+  asked and nobody can be. It gives up only those, and ones that are marked as having had nobody to ask
+  when their line was read. Setting that mark, clearing the way before each line, and what a move
+  clears are only tested.
 - A pilot has one open offer at most, and so does a visit. A run never uses an offer's id twice.
 - A pilot is only booked for a ship that they're qualified for, with the run's rest period, and by a
   reply that accepts that very offer while it's open. A reply to one that has closed changes nothing.
@@ -194,11 +207,13 @@ the schedule's rules at the start.
 
 Besides what's named above: which waiting ship or page goes first, that no pilot is asked twice in a
 search, which `reason` is given, whether an arrival is `repeated` or `clashed`, when deadlines and
-retries fall, signals, exit codes, reading the input, the queues between tasks, the HTTP calls, that a
-stalled reader stops nothing, and that two runs' offer ids differ.
+retries fall, how long a page waits, warning of untold pilots and failing polls, noticing an edit to the
+file, signals, exit codes, reading the input and the replies, the queues between tasks, the HTTP calls,
+that a stalled reader stops nothing, and that two runs' offer ids differ.
 
 The whole command runs against a fake paging service through outages, lost replies, disk errors,
 crashes and power cuts, with generated ships and pilots who take several jobs, and with generated
 moves and cancels. A job is extended through the same failures. The command is also shut down at
-generated moments while things fail. The built program runs with 300 pilots, 100,000 past bookings,
-2,000 bookings moved or canceled at once, 600 extensions sent at once, and 10,000 ships waiting.
+generated moments while things fail, and run with generated backlogs of slow and hanging pages. The
+built program runs with 300 pilots, 100,000 past bookings, 2,000 bookings moved or canceled at once,
+600 extensions sent at once, and 10,000 ships waiting.
