@@ -29,9 +29,9 @@ shared type FakePager {
   offers: Map<Text, PagedOffer> = Map(),
   rest: Duration = 8h,
   tanker_pilots: List<Text> = ["bob", "cy"],
-  release_failure: FakeResponse? = none,  // Every release gets this.
-  failing_ids: List<Text> = [],           // Every page about these jobs gets a 503.
-  page_time: Duration = 0s,               // how long it takes over each page
+  failures: Map<Text, FakeResponse> = Map(),  // what every page with that status gets
+  failing_ids: List<Text> = [],               // Every page about these jobs gets a 503.
+  page_time: Duration = 0s,                   // how long it takes over each page
 
   // The test is moving or canceling these, so another confirmation may overtake their release.
   changing: List<Job> = [],
@@ -47,8 +47,7 @@ FakePager is Peers {
           status: 504,
           delay_ms: 11_000,
         }
-      ["PUT", "offers", _]
-        if request.text_at("status") == "released" and @release_failure is some(failure) => failure
+      ["PUT", "offers", _] if @failures.get(request.text_at("status")) is some(failure) => failure
       ["PUT", "offers", _] if @failing_ids.has(request.text_at("job.id")) => FakeResponse {
         status: 503,
       }
@@ -239,6 +238,15 @@ test "a bad line is reported, and the rest are still dispatched" {
     run = run_command(command, input: "\n\{\"id\":\"x\"}\n" + arrivals([job("a", 1, 3)]))
     expect story_of(run.stdout) == "invalid, offered a ann, booked a ann, confirmed a ann"
     expect run.stdout.contains(`"line":2,"problem":"\"ship\": is needed"`) and run.exit_code == 1
+  })
+}
+
+test "the input may have a byte order mark and CR LF, and an empty line has a number too" {
+  at_eleven(() => {
+    lines = "\u{feff}{arrive(at_two("a"))}\nnope\n".replace("\n", "\r\n")
+    run = run_command(owners_command, input: lines)
+    expect story_of(run.stdout) == "invalid, " + goes_to("a", "ann")
+    expect run.stdout.contains(`"line":3,`) and run.exit_code == 1
   })
 }
 
@@ -525,6 +533,20 @@ test "a confirmation is retried after the input ends, and again by the next run"
 
     set_peer_behavior("pager", Behavior { path: "/offers" })
     expect story_of(dispatch([]).stdout) == "confirmed a ann" and pages() == "a ann confirmed"
+  })
+}
+
+test "a confirmation that's refused is reported at once, and the next run sends it again" {
+  at_eleven(() => {
+    Peers.failures["confirmed"] = FakeResponse { status: 422 }
+    process = start_command(owners_command)
+    expect send(process, arrive(at_two("a")))
+      == "offered a ann, booked a ann, confirmation_failed a ann"
+    expect end_input(process) == 1
+    expect saved_bookings().map(booking => (booking.pilot, booking.job)) == [("ann", at_two("a"))]
+
+    Peers.failures = Map()
+    expect run_with("") == ("confirmed a ann", 0)
   })
 }
 
@@ -1038,6 +1060,22 @@ test "a last booking that lacks only its line break still stands" {
   })
 }
 
+test "blank lines in the file are passed over and kept, and count toward a damaged line's number" {
+  at_eleven(() => {
+    add_lines("\n")
+    add_booking("ann", at_two("a"))
+    add_lines("\n")
+    good = bookings_file()
+    expect run_with("") == ("confirmed a ann", 0) and bookings_file() == good
+
+    add_lines("oops\n")
+    bad = bookings_file()
+    run = run_command(owners_command)
+    expect run.exit_code == 2 and run.stderr.contains("line 4 of the bookings file")
+    expect bookings_file() == bad
+  })
+}
+
 type Percent = Int where 0 <= it <= 100
 type Damage = cut_off | zeroed | breaks_removed | breaks_changed
 
@@ -1391,6 +1429,19 @@ test "a moved booking is offered to its own pilot first, and the move can be rep
   })
 }
 
+test "a move's release keeps the ship's old spelling, and its new booking has the new one" {
+  at_eleven(() => {
+    was = Job { ..at_two("a"), ship: "Nordic Star" }
+    moved = Job { ..in_march("a", from: 15h), ship: "NORDIC  STAR" }
+    process = start_command(owners_command)
+    book(process, was, "ann")
+    expect move_from_ann(process, moved) == goes_to("a", "ann") and end_input(process) == 0
+    expect saved_bookings().map(booking => booking.job) == [was, was, moved]
+    expect first_try("a", "released").text_at("job.ship") == was.ship
+    expect confirmed_jobs("ann") == [moved]
+  })
+}
+
 test "a pilot who declines the new times has their turn back" {
   in_owners_harbor(() => {
     process = start_command(owners_command)
@@ -1510,14 +1561,14 @@ test "a failing release holds up no search, is reported after 5 minutes, and is 
   in_owners_harbor(() => {
     process = start_command(owners_command)
     book(process, in_march("a"), "ann")
-    Peers.release_failure = FakeResponse { status: 503 }
+    Peers.failures["released"] = FakeResponse { status: 503 }
     Peers.changing = [in_march("a")]
     moved = "released a ann, moved a, " + goes_to("a", "ann")
     expect send(process, move(in_march("a", from: 11h))) == moved
     process.close_input()
     expect process.wait_for_exit(20m) is none
 
-    Peers.release_failure = none
+    Peers.failures = Map()
     expect process.wait_for_exit(15s) == 1 and pages() == "a ann confirmed, a ann released"
     expect story_of(process.stdout()).ends_with("{moved}, release_failed a ann, release_sent a ann")
     expect 5m <= time_of(process, "release_failed") - time_of(process, "released") <= 6m
@@ -1529,7 +1580,7 @@ test "after the input ends, a release is retried until the old job is over" {
     began = Clock.now()
     process = start_dispatching([Job { ..job("a", 1, 3), start: began + 1m, end: began + 3m }])
     wait(10s)
-    Peers.release_failure = FakeResponse { status: 503 }
+    Peers.failures["released"] = FakeResponse { status: 503 }
     process.type_text(cancel("a"))
     process.close_input()
     expect process.wait_for_exit(4m) == 1 and Clock.now() - began >= 3m
@@ -1545,11 +1596,11 @@ test "however many releases hang, they hold up no search" {
       book(process, in_march("v{day}", day), pilots[(day - 1) % 3])
     }
 
-    Peers.release_failure = FakeResponse { status: 504, delay_ms: 11_000 }
+    Peers.failures["released"] = FakeResponse { status: 504, delay_ms: 11_000 }
     for day in 1..=40 { process.type_text(cancel("v{day}")) }
     wait(1s)
     book(process, in_march("a", 50), "ann")
-    Peers.release_failure = none
+    Peers.failures = Map()
     expect end_input(process) == 0 and pages().count("released") == 40
   })
 }
@@ -1601,6 +1652,42 @@ test "a saved booking whose offer was withdrawn can be canceled, and its ship se
     expect send(process, cancel("a")) == "released a ann, canceled a, release_sent a ann"
     book(process, in_march("a"), "ann")
     expect send(process, arrive(in_march("a"))) == "repeated a"
+  })
+}
+
+test "a saved booking whose offer was withdrawn can be moved, but only to other times" {
+  at_eleven(() => {
+    add_booking("ann", at_two("a"))
+    for _, edit offer in Peers.offers { offer.status = "withdrawn" }
+    process = start_command(owners_command)
+    expect send(process, "") == "confirmation_failed a ann, unfilled a not_saved"
+    expect send(process, move(at_two("a"))) == "unfilled a not_saved"
+    expect move_from_ann(process, in_march("a", from: 15h)) == goes_to("a", "ann")
+    expect end_input(process) == 1 and count_of(process, "release_sent") == 1
+  })
+}
+
+test "at a shutdown, a saved booking whose offer was withdrawn is unknown only after a failure" {
+  at_eleven(() => {
+    add_booking("ann", at_two("a"))
+    for _, edit offer in Peers.offers { offer.status = "withdrawn" }
+    process = start_settled()
+
+    // An offer that can't be withdrawn keeps the dispatcher running.
+    Peers.failures["withdrawn"] = FakeResponse { status: 503 }
+    Peers.habits["bob"] = :accepts(6s)
+    expect send(process, arrive(at_two("b"))) == "offered b bob"
+    does_disk_fail = each(true, false)
+    if does_disk_fail { set_disk_fault(:full) } else { process.signal(:term) }
+    wait(5s)
+    expect send(process, cancel("a") + move(in_march("a", from: 15h)))
+      == if does_disk_fail {
+        "change_refused a unknown_id, clashed a"
+      } else {
+        "change_refused a shutdown, change_refused a shutdown"
+      }
+
+    set_disk_fault(:ok)
   })
 }
 
@@ -1863,6 +1950,23 @@ test "a job can be extended twice, and has its last end after a crash" {
       == SavedBooking { offer: "old-a", pilot: "ann", job: aurora(15h) }
     expect send(second, arrivals([aurora(15h), aurora()])) == "repeated a, clashed a"
     expect job_in(second, "clashed", "known") == aurora(15h)
+  })
+}
+
+test "an extension is of the booking that stands, and not of its id's released one" {
+  at_eleven(() => {
+    anns = booking_line("ann", aurora()).replace("old-a", "older-a")
+    add_lines(anns + flagged("released", anns))
+    add_booking("bob", aurora())
+    (story, exit_code) = run_with(extend("a", 15h))
+    expect sorted(story) == "confirmed a bob, extended a bob, release_sent a ann" and exit_code == 0
+
+    process = start_settled()
+    expect sorted(story_of(process.stdout())) == "confirmed a bob, release_sent a ann"
+    expect job_in(process, "release_sent", "job") == aurora()
+    expect job_in(process, "confirmed", "job") == aurora(15h)
+    book(process, at_two("b"), "ann")
+    expect end_input(process) == 0
   })
 }
 
@@ -2283,16 +2387,13 @@ test "a warning isn't held up by a long run of slow saves" {
 
 // ## Pages that have to wait their turn
 
-// When the service first got a page with this status about the job.
-fn first_try(id: Str, status: Str) -> Moment {
-  Peers.respond.calls
-      .map(call => call.args.request)
-      .first_where(request => {
-        request.route[0] == "PUT"
-          and request.text_at("job.id") == id
-          and request.text_at("status") == status
-      })?.at
-    else panic("the page was tried")
+// The first page with this status that the service got about the job.
+fn first_try(id: Str, status: Str) -> PeerRequest {
+  Peers.respond.calls.map(call => call.args.request).first_where(request => {
+    request.route[0] == "PUT"
+      and request.text_at("job.id") == id
+      and request.text_at("status") == status
+  }) else panic("the page was tried")
 }
 
 test "after a restart with 2,000 jobs, the soonest is confirmed and a new ship is booked at once" {
@@ -2339,7 +2440,7 @@ test "one pilot's hanging releases don't hold up another's" {
     Peers.habits["ann"] = :hangs
     process.type_text(List.filled_by(100, at => cancel("v{at}")).join("") + cancel("x"))
     wait(90s)
-    expect first_try("x", "released") - time_of(process, "released") <= 15s
+    expect first_try("x", "released").at - time_of(process, "released") <= 15s
 
     Peers.habits["ann"] = :accepts(0s)
     expect end_input(process) == 0 and count_of(process, "release_sent") == 101
@@ -2388,7 +2489,7 @@ test "neither a start's pages nor another pilot's hanging ones delay a first try
       :release => ("x", "released", "released")
     }
 
-    expect first_try(id, status) - time_of(process, event) <= 15s
+    expect first_try(id, status).at - time_of(process, event) <= 15s
   })
 }
 
@@ -2501,6 +2602,14 @@ test "a ship that nobody is qualified for doesn't block its right class, in the 
   at_eleven(() => {
     expect run_with(arrivals([Job { ..at_two("x"), class: "Cargo" }, at_two("x")]))
       == ("unfilled x nobody_qualified, " + goes_to("x", "ann"), 1)
+  })
+}
+
+test "a ship that nobody is qualified for is unfilled each time that it's sent, in the same write" {
+  at_eleven(() => {
+    liner = Job { ..at_two("x"), class: "liner" }
+    expect run_with(arrivals([liner, liner]))
+      == ("unfilled x nobody_qualified, unfilled x nobody_qualified", 1)
   })
 }
 
