@@ -2,7 +2,7 @@
 import error
 import io
 import ./courier
-import ./dispatch { Dispatcher }
+import ./dispatch { Dispatcher, booking_for }
 import ./events { Event, Offer, PagerFailure, Refusal, RefusalReason, Repeat, Unfilled }
 import ./inbox { News }
 import ./jobs { Change, Job, Name }
@@ -75,23 +75,23 @@ pub fn Desk.restore_all(edit self, history: History) {
   // It takes just those that weren't released.
   claim before Desk.restore(_, booking, _) { not history.releases.has(booking) }
   claim if succeeds {
-    every booking in history.bookings {
+    every booking in history.bookings_and_extensions {
       history.releases.has(booking) or Desk.restore(booking: booking) returned _
     }
   }
 
   // A line only goes unchecked against the roster if an extension gives its job a later end.
   claim before Desk.restore(_, booking, is_skipped) {
-    not is_skipped or any longer in history.bookings {
+    not is_skipped or any longer in history.bookings_and_extensions {
       longer.is_extended and longer.job.id == booking.job.id and booking.job.end < longer.job.end
     }
   }
 
   released = Set.of(history.releases)
-  extensions = history.bookings.filter(booking => booking.is_extended)
+  extensions = history.bookings_and_extensions.filter(booking => booking.is_extended)
   last_ends = Map.of(extensions, longer => (longer.job.id, longer.job.end))
   var matched = Set<Booking>()
-  for booking in history.bookings {
+  for booking in history.bookings_and_extensions {
     is_outdated = last_ends.get(booking.job.id) is some(end) and booking.job.end < end
     if released.has(booking) { matched.add(booking) } else { @restore(booking, is_outdated) }
   }
@@ -141,8 +141,9 @@ pub fn Desk.run(edit self) {
   // A pilot is never told that a job is theirs until the booking is on the disk.
   claim before Outbox.post(_, page) {
     if page.status is :confirmed {
-      Ledger.save(offer: page.offer) returned _
-        or any Ledger.save_extension(_, longer) returned _ { longer.summary() == page.offer }
+      any Ledger.save(_, kind, saved) returned _ {
+        kind is not :release and saved.summary() == page.offer
+      }
     }
   }
 
@@ -334,7 +335,7 @@ fn Desk.hear_change(edit self, change: Change, now: Moment) {
   booked = @dispatcher.booking_of(id)
   if @reason_to_refuse(change, booked, now) is some(reason) { return @refuse(id, reason) }
   if booked is some(booking) {
-    @ledger.save_release(booking) catch e {
+    @ledger.save(:release, booking) catch e {
       printer.log("callout: can't save a release: {e}")
       @refuse(id, :not_saved)
       return @close_after_failure()
@@ -375,7 +376,7 @@ fn Desk.hear_extension(edit self, id: Name, end: Moment, now: Moment) {
     }
 
   // Only a job that has started is extended.
-  claim before Ledger.save_extension(_, saved) { saved.job.start <= now }
+  claim before Ledger.save(_, kind, saved) { kind is not :extension or saved.job.start <= now }
 
   // One that's rejected leaves every booking as it was, and pages nobody.
   claim if Desk.report called {
@@ -397,7 +398,7 @@ fn Desk.hear_extension(edit self, id: Name, end: Moment, now: Moment) {
   longer = booking.extended_to(end, @dispatcher.rules.rest)
   @dispatcher.clear_way_for(longer.job, is_move: false, now)
   if @dispatcher.objection_to_extension(longer) is some(reason) { return @refuse(id, reason) }
-  @ledger.save_extension(longer) catch e {
+  @ledger.save(:extension, longer) catch e {
     printer.log("callout: can't save an extension: {e}")
     @refuse(id, :not_saved)
     return @close_after_failure()
@@ -517,7 +518,8 @@ fn Desk.carry_out(edit self, event: Event) {
   match event {
     :offered(offer) => @post(Page { status: :open, offer })
     :booked(offer) => {
-      @ledger.save(offer, @dispatcher.rules.rest) catch e { return @abandon_unsaved(offer, e) }
+      booking = booking_for(offer, @dispatcher.rules.rest)
+      @ledger.save(:booking, booking) catch e { return @abandon_unsaved(offer, e) }
       @post(Page { status: :confirmed, offer })
     }
     :declined(offer) | :expired(offer) | :unreachable(offer) | :withdrawn(offer) =>

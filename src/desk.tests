@@ -51,7 +51,7 @@ test "of an extension and an acceptance that come at once and conflict, the firs
   var desk = Desk(Dispatcher(rules, rota, "run"), Ledger.open("bookings").0)
   begun = Job { ..job("a", 1, 3), start: Clock.now() }
   desk.restore_all(History {
-    bookings: [Booking { offer: "old", pilot: "ann", job: begun, rest: 8h }],
+    bookings_and_extensions: [Booking { offer: "old", pilot: "ann", job: begun, rest: 8h }],
   })
 
   desk.handle([:arrival(job("b", 11, 12))])
@@ -101,7 +101,12 @@ fn rejections(file: Path, is_closing: Bool, batches: [List<News>]) -> List<Text>
     Desk(Dispatcher(dispatch.Rules { rest: 0s, offer_time: 5m }, rota, "run"), Ledger.open(file).0)
   booked = [job("0", -2, -1, "tanker"), job("1", 3, 5, "tanker")]
   desk.restore_all(History {
-    bookings: booked.map(job => Booking { offer: job.id, pilot: "ann", job, rest: 0s }),
+    bookings_and_extensions: booked.map(job => Booking {
+      offer: job.id,
+      pilot: "ann",
+      job,
+      rest: 0s,
+    }),
   })
 
   if is_closing { desk.handle([:stop_requested]) }

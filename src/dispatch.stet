@@ -104,7 +104,7 @@ pub type Dispatcher {
     @schedule.bookings == old @schedule.bookings
   }
 
-fn booking_for(offer: Offer, rest: Rest) -> Booking {
+pub fn booking_for(offer: Offer, rest: Rest) -> Booking {
   Booking { offer: offer.offer, pilot: offer.pilot, job: offer.job, rest }
 }
 

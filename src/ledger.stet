@@ -6,7 +6,6 @@ import io
 import json { Json }
 import system { FileTime }
 import time
-import ./events { Offer }
 import ./jobs { Job, Name }
 import ./printer
 import ./schedule { Booking, Rest }
@@ -18,6 +17,13 @@ pub type Ledger {
   changed_at: FileTime,  // the file's last change, as of when this run opened or added to it
   lacks_line_break: Bool,
   failure: io.Error? = none,
+}
+
+// What a line of the file records.
+pub table LineKind | noun: LogLine {
+  booking          | "a booking"
+  release          | "a release"
+  extension        | "an extension"
 }
 
 // A release repeats its booking's line, with `"released": true`. An extension repeats it with the
@@ -38,9 +44,28 @@ Record is Json {
   omits_defaults = true
 }
 
-// `bookings` has all that were made, in order, including those that were then released. Each
-// extension is among them, since it has to be judged by the bookings that came before it.
-pub data History { bookings: List<Booking> = [], releases: List<Booking> = [] }
+fn Record.new(kind: LineKind, booking: Booking) -> Record {
+  Record {
+    offer: booking.offer,
+    pilot: booking.pilot,
+    job: booking.job,
+    rest_seconds: booking.rest,
+    released: kind is :release,
+    extended: kind is :extension,
+  }
+}
+
+fn Record.kind(self) -> LineKind {
+  if @released { :release } else if @extended { :extension } else { :booking }
+}
+
+fn Record.into_booking(take self) -> Booking {
+  Booking { offer: @offer, pilot: @pilot, job: @job, rest: @rest_seconds, is_extended: @extended }
+}
+
+// Bookings and extensions are in the order that they were made, since each has to be judged by
+// those that came before it. A booking that was then released is in both lists.
+pub data History { bookings_and_extensions: List<Booking> = [], releases: List<Booking> = [] }
 
 pub type LedgerError = in_use | damaged(line: Int, json.Error)
 
@@ -65,7 +90,7 @@ pub fn Ledger.open(path: Path) -> (Ledger, History) {
   // release for each that isn't blank.
   claim if succeeds {
     any io.File.read_all(_, _) returned contents {
-      result.1.bookings.size + result.1.releases.size
+      result.1.bookings_and_extensions.size + result.1.releases.size
         == contents.parts('\n').count(line => not line.trim().is_empty())
     }
   }
@@ -114,56 +139,19 @@ pub fn Ledger.end_last_line(edit self) {
   @lacks_line_break = false
 }
 
-// The booking is on the disk if this succeeds.
-pub fn Ledger.save(edit self, offer: Offer, rest: Rest) {
+// The line is on the disk if this succeeds. For an extension, pass the booking with its new end.
+pub fn Ledger.save(edit self, kind: LineKind, booking: Booking) {
+  // So a booking that has been extended is never released.
+  proved require booking.is_extended == (kind is :extension)
   claim if succeeds {
-    Ledger.append(record: Record {
-      offer: offer.offer,
-      pilot: offer.pilot,
-      job: offer.job,
-      rest_seconds: rest,
-    }) returned _
+    any Ledger.append(_, record) returned _ {
+      record.released == (kind is :release) and is_record_of(record, booking)
+    }
   }
 
   claim Ledger.append.calls.size == 1
 
-  @append(Record { offer: offer.offer, pilot: offer.pilot, job: offer.job, rest_seconds: rest })
-}
-
-// The booking's release is on the disk if this succeeds.
-pub fn Ledger.save_release(edit self, booking: Booking) {
-  proved require not booking.is_extended
-  claim if succeeds {
-    any Ledger.append(_, record) returned _ { record.released and is_record_of(record, booking) }
-  }
-
-  claim Ledger.append.calls.size == 1
-
-  @append(Record {
-    offer: booking.offer,
-    pilot: booking.pilot,
-    job: booking.job,
-    rest_seconds: booking.rest,
-    released: true,
-  })
-}
-
-// The booking's new end is on the disk if this succeeds.
-pub fn Ledger.save_extension(edit self, longer: Booking) {
-  proved require longer.is_extended
-  claim if succeeds {
-    any Ledger.append(_, record) returned _ { not record.released and is_record_of(record, longer) }
-  }
-
-  claim Ledger.append.calls.size == 1
-
-  @append(Record {
-    offer: longer.offer,
-    pilot: longer.pilot,
-    job: longer.job,
-    rest_seconds: longer.rest,
-    extended: true,
-  })
+  @append(Record(kind, booking))
 }
 
 spec fn is_record_of(record: Record, booking: Booking) -> Bool {
@@ -213,17 +201,15 @@ fn Ledger.take_back(edit self, unsaved: Record) {
     @log.cut_to(@log.synced_size)
     @log.sync()
   } catch e {
-    if unsaved.released {
-      printer.log("callout: can't take a release back: {e}")
-      printer.log("callout: delete any release of offer {unsaved.offer} in the bookings file")
-    } else if unsaved.extended {
-      printer.log("callout: can't take an extension back: {e}")
-      (offer, end) = (unsaved.offer, unsaved.job.end)
-      printer.log("callout: delete any extension of offer {offer} to {end} in the bookings file")
-    } else {
-      printer.log("callout: can't take a booking back: {e}")
-      printer.log("callout: delete any line for offer {unsaved.offer} in the bookings file")
+    (kind, offer) = (unsaved.kind(), unsaved.offer)
+    line: LogLine = match kind {
+      :booking => "line for offer {offer}"
+      :release => "release of offer {offer}"
+      :extension => "extension of offer {offer} to {unsaved.job.end}"
     }
+
+    printer.log("callout: can't take {kind.noun} back: {e}")
+    printer.log("callout: delete any {line} in the bookings file")
   }
 }
 
@@ -236,7 +222,7 @@ fn parse(contents: [u8]) -> History {
   }
 
   claim if succeeds {
-    result.bookings.size + result.releases.size
+    result.bookings_and_extensions.size + result.releases.size
       == contents.parts('\n').count(line => not line.trim().is_empty())
   }
 
@@ -245,20 +231,14 @@ fn parse(contents: [u8]) -> History {
   for line in contents.split('\n') {
     invariant 0 <= line_number <= lines.size and _rest.remaining() == lines[line_number..]
     invariant every done in lines[..line_number] { is_read_into(history, done) }
-    invariant history.bookings.size + history.releases.size
+    invariant history.bookings_and_extensions.size + history.releases.size
       == lines[..line_number].count(done => not done.trim().is_empty())
 
     line_number += 1
     if line.trim().is_empty() { continue }
     record = json.decode<Record>(line) catch e { fail LedgerError.damaged(line_number, e) }
-    edit list = if record.released { history.releases } else { history.bookings }
-    list.push(Booking {
-      offer: record.offer,
-      pilot: record.pilot,
-      job: record.job,
-      rest: record.rest_seconds,
-      is_extended: record.extended,
-    })
+    edit list = if record.released { history.releases } else { history.bookings_and_extensions }
+    list.push(record.into_booking())
   }
 
   history
@@ -267,7 +247,7 @@ fn parse(contents: [u8]) -> History {
 spec fn is_read_into(history: History, line: [u8]) -> Bool {
   line.trim().is_empty() or every record: Record {
     if json.spells(line, record) {
-      spec list = if record.released { history.releases } else { history.bookings }
+      spec list = if record.released { history.releases } else { history.bookings_and_extensions }
       list.has(Booking {
         offer: record.offer,
         pilot: record.pilot,

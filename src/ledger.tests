@@ -6,21 +6,23 @@ import ./samples { job }
 with Fs, Disk, FileInfo, FileControl = FakeDisk.new()
 with LogLines = printer.new()
 
+fn booking(id: Str) -> Booking {
+  Booking { offer: "run-{id}", pilot: "ann", job: job(id, 1, 3), rest: 8h }
+}
+
 fn save(id: Str) {
   var (ledger, _) = Ledger.open("bookings")
   ledger.end_last_line()
-  ledger.save(Offer { offer: "run-{id}", pilot: "ann", job: job(id, 1, 3) }, 8h)
+  ledger.save(:booking, booking(id))
 }
 
 fn saved_ids() -> Text {
-  Ledger.open("bookings").1.bookings.map(booking => booking.job.id).join("")
+  Ledger.open("bookings").1.bookings_and_extensions.map(booking => booking.job.id).join("")
 }
 
 test "a booking reads back" {
   save("a")
-  expect Ledger.open("bookings").1 == History {
-    bookings: [Booking { offer: "run-a", pilot: "ann", job: job("a", 1, 3), rest: 8h }],
-  }
+  expect Ledger.open("bookings").1 == History { bookings_and_extensions: [booking("a")] }
 }
 
 test "any bookings, extensions and releases read back exactly, and in order" (
@@ -30,14 +32,14 @@ test "any bookings, extensions and releases read back exactly, and in order" (
   for (booking, is_release) in lines {
     var (ledger, _) = Ledger.open("bookings")
     if booking.is_extended {
-      ledger.save_extension(booking)
-      expected.bookings.push(booking)
+      ledger.save(:extension, booking)
+      expected.bookings_and_extensions.push(booking)
     } else if is_release {
-      ledger.save_release(booking)
+      ledger.save(:release, booking)
       expected.releases.push(booking)
     } else {
-      ledger.save(booking.summary(), booking.rest)
-      expected.bookings.push(booking)
+      ledger.save(:booking, booking)
+      expected.bookings_and_extensions.push(booking)
     }
   }
 
@@ -100,18 +102,9 @@ test "damage that runs over several bookings is refused too" {
 }
 
 type Few = Int where 0 <= it <= 3
-type Save = booking | release | extension
 
-fn Ledger.try_to_save(edit self, save: Save) -> Bool {
-  booking = Booking { offer: "run-a", pilot: "ann", job: job("a", 1, 3), rest: 8h }
-  match save {
-    :booking => @save(booking.summary(), booking.rest)
-    :release => @save_release(booking)
-    :extension => @save_extension(Booking { ..booking, is_extended: true })
-  } catch _ {
-    return false
-  }
-
+fn Ledger.try_to_save(edit self, kind: LineKind) -> Bool {
+  @save(kind, Booking { ..booking("a"), is_extended: kind is :extension }) catch _ { return false }
   true
 }
 
@@ -132,7 +125,7 @@ test "after any edit, the next save fails and leaves the file as it was edited" 
   change: Edit,
   place: u16,
   is_time_put_back: Bool,
-  next: Save,
+  next: LineKind,
 ) {
   var ledger = ledger_after(saves)
   (found, modified) = (io.read("bookings"), ledger.log.file.stat().modified)
@@ -159,5 +152,5 @@ test "a file that has only been touched since the last save is still saved to" {
   var ledger = ledger_after(each(1, 2))
   Fs.write_file("bookings", io.read("bookings"))
   file_details.chmod("bookings", 0o600)
-  expect ledger.try_to_save(each(Save.all))
+  expect ledger.try_to_save(each(LineKind.all))
 }

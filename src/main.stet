@@ -23,10 +23,11 @@ import ./schedule { Rest }
 // saved it or its extension, or it was in the file at the start, with no release.
 claim before outbox.Outbox.post(_, page) {
   if page.status is :confirmed {
-    Ledger.save(offer: page.offer) returned _
-      or (any Ledger.save_extension(_, longer) returned _ { longer.summary() == page.offer })
+    (any Ledger.save(_, kind, saved) returned _ {
+      kind is not :release and saved.summary() == page.offer
+    })
       or any Ledger.open(_) returned opened {
-        opened.1.bookings.any(
+        opened.1.bookings_and_extensions.any(
           booking => Offer { offer: booking.offer, pilot: booking.pilot, job: booking.job }
               == page.offer
             and not opened.1.releases.has(booking)
@@ -38,7 +39,9 @@ claim before outbox.Outbox.post(_, page) {
 // Nor are they told that it's off until its release is on the disk.
 claim before outbox.Outbox.post(_, page) {
   if page.status is :released {
-    (any Ledger.save_release(_, booking) returned _ { booking.summary() == page.offer })
+    (any Ledger.save(_, kind, saved) returned _ {
+      kind is :release and saved.summary() == page.offer
+    })
       or any Ledger.open(_) returned opened {
         opened.1.releases.any(booking => booking.summary() == page.offer)
       }
@@ -47,12 +50,12 @@ claim before outbox.Outbox.post(_, page) {
 
 // A job stays booked until its release is saved.
 claim before schedule.Schedule.release(_, released) {
-  Ledger.save_release(booking: released) returned _
+  Ledger.save(kind: :release, booking: released) returned _
 }
 
 // A job isn't extended, or reported so, until its new end is saved.
 claim before Dispatcher.extend(_, _, extended) {
-  Ledger.save_extension(longer: extended) returned _
+  Ledger.save(kind: :extension, booking: extended) returned _
 }
 
 // Every page that's sent comes from the outbox.
@@ -69,7 +72,7 @@ claim never uses Dispatcher.take_events except [Desk.carry_out_events]
 
 // Only the ledger changes a file.
 claim never uses files except [files.read, Ledger.open, Ledger.end_last_line, Ledger.append]
-claim never uses Ledger.append except [Ledger.save, Ledger.save_release, Ledger.save_extension]
+claim never uses Ledger.append except [Ledger.save]
 
 // Only a file that has been accepted, and that ends with a whole line, is saved to.
 claim before Ledger.append(_, _) { Ledger.end_last_line returned _ }
@@ -94,9 +97,9 @@ fn set_up(options: Options) -> (Desk, Pager) {
   pager = Pager.from_env(options.offer_time)
   rota = Rota(settings.json_file<List<Pilot>>(options.roster.path()))
   rules = Rules { rest: options.rest, offer_time: options.offer_time }
-  (ledger, bookings) = Ledger.open(options.bookings.path())
+  (ledger, history) = Ledger.open(options.bookings.path())
   var desk = Desk(Dispatcher(rules, rota, "{uuid.v4(Random.bytes(16))}"), ledger)
-  desk.restore_all(bookings)
+  desk.restore_all(history)
   (desk, pager)
 }
 
