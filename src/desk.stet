@@ -103,7 +103,7 @@ pub fn Desk.restore_all(edit self, history: History) {
     }
 
     if Clock.now() < booking.job.end {
-      @repeat(Page { status: :released, offer: booking.summary() })
+      @post_restored(Page { status: :released, offer: booking.summary() })
     }
   }
 
@@ -132,7 +132,7 @@ fn Desk.restore(edit self, booking: Booking, is_outdated: Bool) {
   now = Clock.now()
   @dispatcher.check_pilot(booking, now)
   if now < booking.job.end {
-    @repeat(Page { status: :confirmed, offer: booking.summary() })
+    @post_restored(Page { status: :confirmed, offer: booking.summary() })
   }
 }
 
@@ -550,7 +550,9 @@ fn not_saved(job: Job) -> Event { :unfilled(Unfilled { reason: :not_saved, job }
 
 fn Desk.post(edit self, page: Page) { @outbox.post(page, Clock.monotonic()) }
 
-fn Desk.repeat(edit self, page: Page) { @outbox.post(page, Clock.monotonic(), is_repeat: true) }
+fn Desk.post_restored(edit self, page: Page) {
+  @outbox.post(page, Clock.monotonic(), is_restored: true)
+}
 
 fn Desk.report(edit self, event: Event) {
   claim if event is :booking_in_doubt(_) { @needs_attention }

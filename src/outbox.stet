@@ -1,16 +1,25 @@
 // The pages that the paging service doesn't have yet, and when to try each of them.
+//
+// A page is new, or else restored, which means that a start queued it again from the bookings file.
+// A free call can go to any page that's due, unless it's a release and releases have their share of
+// the calls. Of those pages, it goes to the first that these steps find:
+//
+// 1. A restored page that hasn't been tried, while it has its head start.
+// 2. A new page that hasn't been tried, for the pilot with the least `Load`.
+// 3. The first page by `Rank`. Once failing pilots have their share of the calls, any other
+//    pilot's page goes before theirs.
 import backoff
 import ./pager { Delivery, Page }
 
-pub const max_in_flight = 16
+const max_in_flight = 16
 
 // Any number of releases can come at once, so if they hang they have to leave calls for the offers.
 const max_releases_in_flight = 12
 
-// Retries and repeats to pilots who are failing get this many calls, while other pilots' wait.
+// Retries and restored pages to failing pilots get this many calls, while other pilots' wait.
 const max_failing_in_flight = 8
 
-// A start's repeats go first for this long, so that a flood of new ships can't keep a job that's
+// Restored pages go first for this long, so that a flood of new ships can't keep a job that's
 // under way from being confirmed. With a call's 10 s, a new page still waits less than 15 s.
 const head_start = 4s
 
@@ -18,16 +27,29 @@ const head_start = 4s
 // pilot's broken pager can't hold up a ship. Other pages are retried without limit.
 const max_strikes = 8
 
+// Any page that has failed this often will probably fail again, so it goes behind all the others.
+const failures_to_go_last = 8
+
 data Entry {
   page: Page,
   posted_at: MonotonicTime,
-  is_repeat: Bool,  // It was posted by a start, so the service probably has it already.
+  is_restored: Bool,  // If so, the service probably has it already.
   state: State = :new,
   failures: Int = 0,
   strikes: Int = 0,
 }
 
 type State = new | in_flight | retry_at(MonotonicTime)
+
+// The parts of the queue, from first to last.
+type Tier = first_try | retry | restored | long_failing
+
+// Retries go by how seldom they've failed, and restored pages by how soon their jobs start. Pages
+// of one rank take turns, so that none is left untried for good.
+data Rank { tier: Tier, failures: Int = 0, start: Moment = Moment.epoch() }
+
+// A call to a failing pilot will probably hang, so it counts for more than any number that won't.
+data Load is Ordered { has_failing_call: Bool, calls: Int }
 
 pub type Outbox {
   entries: List<Entry> = [],   // in order of rank
@@ -65,16 +87,16 @@ pub fn Outbox.overdue(self, posted_by: MonotonicTime, starting_by: Moment) -> Li
 
 // Replaces any page about the same offer, so an offer that has closed is no longer sent. If that
 // had the same status, this only brings it up to date, and counts as posted when and as it was.
-pub fn Outbox.post(edit self, page: Page, now: MonotonicTime, is_repeat: Bool = false) {
+pub fn Outbox.post(edit self, page: Page, now: MonotonicTime, is_restored: Bool = false) {
   claim every other: Page {
     @holds(other)
       == (other == page or ((old self).holds(other) and other.offer.offer != page.offer.offer))
   }
 
-  var entry = Entry { page, posted_at: now, is_repeat }
+  var entry = Entry { page, posted_at: now, is_restored }
   if @entries.first_where(other => other.page.offer.offer == page.offer.offer) is some(earlier) {
     if earlier.page.status == page.status {
-      (entry.posted_at, entry.is_repeat) = (earlier.posted_at, earlier.is_repeat)
+      (entry.posted_at, entry.is_restored) = (earlier.posted_at, earlier.is_restored)
     }
 
     @entries.retain(other => other.page.offer.offer != page.offer.offer)
@@ -86,16 +108,21 @@ pub fn Outbox.post(edit self, page: Page, now: MonotonicTime, is_repeat: Bool = 
 fn Outbox.queue(edit self, take entry: Entry) {
   proved require entry.page.status is :open or entry.strikes == 0
 
-  place = @entries.partition_point(other => other.rank() <= entry.rank())
+  place = @entries.partition_point(other => not other.rank().is_behind(entry.rank()))
   @entries.insert(place, entry)
 }
 
-// New pages come first, by how seldom they've failed, and then a start's repeats, soonest job
-// first. Pages that have failed for long come last and take turns, so that none is left untried for
-// good.
-fn Entry.rank(self) -> (Int, Int) {
-  if @failures >= max_strikes { return (2, 0) }
-  if @is_repeat { (1, @page.offer.job.start.micros()) } else { (0, @failures) }
+fn Entry.rank(self) -> Rank {
+  if @failures >= failures_to_go_last { return Rank { tier: :long_failing } }
+  if @is_restored {
+    return Rank { tier: :restored, start: @page.offer.job.start }
+  }
+
+  Rank { tier: if @failures == 0 { :first_try } else { :retry }, failures: @failures }
+}
+
+fn Rank.is_behind(self, other: Rank) -> Bool {
+  (Int(@tier), @failures, @start) > (Int(other.tier), other.failures, other.start)
 }
 
 // Returns the pages to try now. Pass the result of each attempt to `record`.
@@ -114,39 +141,49 @@ pub fn Outbox.start_attempts(edit self, now: MonotonicTime) -> List<Page> {
   started
 }
 
-// Returns the place of the page that gets the next call.
+// Returns the place of the page that gets the next call, by the steps at the top of this file.
 fn Outbox.next_to_try(self, now: MonotonicTime) -> Int? {
-  can_release = @in_flight.count(page => page.status is :released) < max_releases_in_flight
-  first = try @entries.find_where(entry => entry.can_start(now, can_release))
+  releases = @in_flight.count(page => page.status is :released)
+  call = FreeCall { now, can_release: releases < max_releases_in_flight }
+  first = try @entries.find_where(entry => call.can_go_to(entry))
 
-  repeat = @entries.find_where(
-    entry => entry.is_repeat and entry.state is :new and entry.can_start(now, can_release)
-  )
-  if repeat is some(place) and now < @entries[place].posted_at + head_start { return place }
-
-  // New pages' first tries are shared out, so that one pilot's can't hold up another's.
-  untried = @entries[..@entries.partition_point(entry => entry.rank() == (0, 0))]
-  if first < untried.size {
-    return untried.find_min_by(
-      entry => (not entry.can_start(now, can_release), @load_of(entry.page.offer.pilot))
-    )
-  }
-
-  if @in_flight.count(page => @is_failing(page)) < max_failing_in_flight { return first }
-  @entries.find_where(entry => entry.can_start(now, can_release) and not @is_failing(entry.page))
-    else first
+  if @restored_with_head_start(call) is some(place) { return place }
+  if @entries[first].rank().tier is :first_try { return @fairest_first_try(call) }
+  @ahead_of_failing_pilots(call) else first
 }
 
-// Counts the pilot's calls. One that will probably hang counts for more than any number that won't.
-fn Outbox.load_of(self, pilot: Str) -> Int {
+fn Outbox.restored_with_head_start(self, call: FreeCall) -> Int? {
+  place = try @entries.find_where(
+    entry => entry.is_restored and entry.state is :new and call.can_go_to(entry)
+  )
+  if call.now < @entries[place].posted_at + head_start { place } else { none }
+}
+
+// First tries are shared out, so that one pilot's can't hold up another's. Call this only if the
+// call can go to one of them.
+fn Outbox.fairest_first_try(self, call: FreeCall) -> Int? {
+  @entries[..@entries.partition_point(entry => entry.rank().tier is :first_try)].find_min_by(
+    entry => (not call.can_go_to(entry), @load_of(entry.page.offer.pilot))
+  )
+}
+
+// Once failing pilots have their share of the calls, returns the first page for any other pilot.
+fn Outbox.ahead_of_failing_pilots(self, call: FreeCall) -> Int? {
+  if @in_flight.count(page => @is_failing(page)) < max_failing_in_flight { return none }
+  @entries.find_where(entry => call.can_go_to(entry) and not @is_failing(entry.page))
+}
+
+fn Outbox.load_of(self, pilot: Str) -> Load {
   calls = @in_flight.count(page => page.offer.pilot == pilot)
-  if @failing.has(pilot) { calls * max_in_flight } else { calls }
+  Load { has_failing_call: calls > 0 and @failing.has(pilot), calls }
 }
 
 fn Outbox.is_failing(self, page: Page) -> Bool { @failing.has(page.offer.pilot) }
 
-fn Entry.can_start(self, now: MonotonicTime, can_release: Bool) -> Bool {
-  @is_due(now) and (can_release or @page.status is not :released)
+data FreeCall { now: MonotonicTime, can_release: Bool }
+
+fn FreeCall.can_go_to(self, entry: Entry) -> Bool {
+  entry.is_due(@now) and (@can_release or entry.page.status is not :released)
 }
 
 fn Entry.is_due(self, now: MonotonicTime) -> Bool {
