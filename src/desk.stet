@@ -253,11 +253,15 @@ fn Desk.is_closed(self) -> Bool {
 fn Desk.hear(edit self, news: News) {
   match news {
     :arrival(job) => {
-      @clear_way_for(job, is_move: false)
+      @end_searches_if_closing()
+      @dispatcher.give_up_dead_ends_blocking(job, Clock.now())
       @dispatcher.arrive(job)
     }
     :change(change) => {
-      if change is :move(job) { @clear_way_for(job, is_move: true) }
+      if change is :move(job) {
+        @end_searches_if_closing()
+        @dispatcher.give_up_dead_ends_blocking_move(job, Clock.now())
+      }
 
       // A booking that has only just been made has to be saved before its release, and the release
       // has to be reported before any later news.
@@ -301,10 +305,10 @@ fn Desk.hear_failed_poll(edit self, problem: Str) {
   }
 }
 
-// Once the desk is closing, nobody can be asked about any ship.
-fn Desk.clear_way_for(edit self, job: Job, is_move: Bool) {
-  if @closes_at is not none { return @dispatcher.shut_down() }
-  @dispatcher.clear_way_for(job, is_move, Clock.now())
+// Once the desk is closing, nobody can be asked about any ship, so no search may block a later
+// line.
+fn Desk.end_searches_if_closing(edit self) {
+  if @closes_at is not none { @dispatcher.shut_down() }
 }
 
 fn Desk.hear_change(edit self, change: Change, now: Moment) {
@@ -396,7 +400,7 @@ fn Desk.hear_extension(edit self, id: Name, end: Moment, now: Moment) {
   if @closes_at is not none { return @refuse(id, :shutdown) }
 
   longer = booking.extended_to(end, @dispatcher.rules.rest)
-  @dispatcher.clear_way_for(longer.job, is_move: false, now)
+  @dispatcher.give_up_dead_ends_blocking(longer.job, now)
   if @dispatcher.objection_to_extension(longer) is some(reason) { return @refuse(id, reason) }
   @ledger.save(:extension, longer) catch e {
     printer.log("callout: can't save an extension: {e}")

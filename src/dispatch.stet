@@ -22,10 +22,15 @@ pub data Rules { rest: Rest, offer_time: Duration }
 pub type Answer = accepted | declined
 pub data Reply is Json { offer: Text, answer: Answer }
 
-// `asked` has the pilots who've been offered the job. The ship's key is kept because each arrival
-// is compared with every search. `released_pilot` had the job before it was moved, and counts as
-// first in the rota. It `had_nobody` if there was nobody to ask when its line was read, and there
-// has been no round of offers since.
+// The job of a line, ready to be compared with every search. `ship` is its ship's key, which is
+// too slow to work out for each comparison.
+type Visit { job: Job, ship: Text }
+  claim @ship == ship_key(@job.ship)
+
+// `job` and `ship` are its visit's. `asked` has the pilots who've been offered the job.
+// `released_pilot` had the job before it was moved, and counts as first in the rota. It
+// `had_nobody` if there was nobody to ask when its line was read, and there has been no round of
+// offers since.
 type Search {
   job: Job,
   ship: Text,
@@ -174,6 +179,52 @@ pub fn Dispatcher.is_searching(self) -> Bool { not (@open.is_empty() and @waitin
 
 pub fn Dispatcher.open_offer_ids(self) -> List<Text> { @open.map(offer => offer.id) }
 
+// ## Finding a known job
+
+pub fn Dispatcher.booking_of(self, id: Str) -> Booking? { @schedule.booking_of(id) }
+
+// Returns the job that's booked or being searched for under this id.
+pub fn Dispatcher.job_with(self, id: Str) -> Job? {
+  claim (result is not none) == @has_id(id)
+
+  @booking_of(id)?.job else @job_searched_for(search => search.job.id == id)
+}
+
+// Returns a known job that has the visit's id, or its ship at an overlapping time.
+fn Dispatcher.same_visit(self, visit: Visit) -> Job? {
+  claim (result is none) == @is_new_visit(visit.job)
+
+  @schedule.same_visit(visit.job) else @job_searched_for(search => search.is_for(visit))
+}
+
+// As `same_visit`, but leaves out the job that has the visit's own id.
+fn Dispatcher.other_visit(self, visit: Visit) -> Job? {
+  claim (result is none) == @has_no_other_visit(visit.job)
+
+  @schedule.other_visit(visit.job)
+    else @job_searched_for(search => search.job.id != visit.job.id and search.is_for(visit))
+}
+
+// Returns the job of the first search that matches, starting with those that have an open offer.
+fn Dispatcher.job_searched_for(self, matches: fn(Search) -> Bool) -> Job? {
+  @open.first_where(offer => matches(offer.search))?.search.job
+    else @waiting.first_where(matches)?.job
+}
+
+fn Visit.new(take job: Job) -> Visit { Visit { ship: ship_key(job.ship), job } }
+
+// Whether a second search, for this visit, could put two pilots on one ship.
+fn Search.is_for(self, visit: Visit) -> Bool {
+  @job.id == visit.job.id or (@ship == visit.ship and not @job.is_apart_from(visit.job, 0s))
+}
+
+// Whether it differs from `was` in its times and nothing else, as a move has to.
+fn Visit.has_only_new_times(self, was: Job) -> Bool {
+  (@job.id, @job.class) == (was.id, was.class)
+    and (@job.start, @job.end) != (was.start, was.end)
+    and @ship == ship_key(was.ship)
+}
+
 // ## Arrivals
 
 // Starts a search, unless that visit of the ship already has a search or a pilot.
@@ -188,29 +239,21 @@ pub fn Dispatcher.arrive(edit self, job: Job) {
     identical(@waiting, old @waiting)
   }
 
-  search = Search { job, ship: ship_key(job.ship) }
-  known = @same_visit(search) else return @begin(search)
+  visit = Visit(job)
+  known = @same_visit(visit) else return @begin_search(visit)
   @events.push(
     if job.is_repeat_of(known) { :repeated(Repeat { job }) } else { :clashed(Clash { job, known }) }
   )
 }
 
-fn Dispatcher.same_visit(self, search: Search) -> Job? {
-  claim (result is none) == @is_new_visit(search.job)
+fn Dispatcher.begin_search(edit self, take visit: Visit, released_pilot: Name? = none) {
+  proved require @is_new_visit(visit.job)
 
-  @schedule.same_visit(search.job)
-    else @open.first_where(offer => offer.search.is_same_visit(search))?.search.job
-    else @waiting.first_where(other => other.is_same_visit(search))?.job
-}
+  Visit { job, ship } = take visit
+  var search = Search { job, ship, released_pilot }
 
-// Whether finding a pilot for each search would put two on one ship.
-fn Search.is_same_visit(self, other: Search) -> Bool {
-  @job.id == other.job.id or (@ship == other.ship and not @job.is_apart_from(other.job, 0s))
-}
-
-fn Dispatcher.begin(edit self, take search: Search) {
-  proved require @is_new_visit(search.job)
-
+  // A later line that's read with this one may free a pilot. Had the lines come apart, this search
+  // would be over by then, so it still mustn't get another line rejected.
   search.had_nobody = @first_candidate(@rota.pilots, search) is none
   @queue(search)
 }
@@ -228,39 +271,49 @@ fn Dispatcher.queue(edit self, take search: Search) {
   @waiting.insert(place, search)
 }
 
-// A line that nobody can be asked about waits for the next round of offers, in case one that's read
-// with it frees a pilot. This gives it up at once if it would get a line about `job` rejected.
-pub fn Dispatcher.clear_way_for(edit self, job: Job, is_move: Bool, now: Moment) {
-  claim identical(self, Dispatcher { ..old self, waiting: @waiting, events: @events })
-  claim every event in @events[old @events.size..] { event is :unfilled(_) }
+// ## Dead ends
+//
+// A search is a dead end if nobody has been asked, and nobody can be. It waits for the next round
+// of offers, in case a line that's read with it frees a pilot. But it's given up at once if it
+// would get a later line rejected.
 
-  // No such search is left in an arrival's or an extension's way, and no other is given up.
+// Call this before an arrival of `job`, or an extension to it.
+pub fn Dispatcher.give_up_dead_ends_blocking(edit self, job: Job, now: Moment) {
+  // No dead end is left in the job's way, and no other search is given up.
   claim every search in @waiting {
-    is_move or are_separate_visits(search.job, job) or not @is_dead_end(search, now)
+    are_separate_visits(search.job, job) or not @is_dead_end(search, now)
   }
 
-  claim every search in old @waiting { @is_waiting(search) or (old self).is_dead_end(search, now) }
+  claim @has_only_lost_dead_ends(old self, now)
 
-  line = Search { job, ship: ship_key(job.ship) }
+  visit = Visit(job)
+  @give_up_dead_ends(now, search => search.is_for(visit))
+}
+
+// Call this before a move to `job`. The search that's being moved is spared, unless the move would
+// be rejected for its details or as too late.
+pub fn Dispatcher.give_up_dead_ends_blocking_move(edit self, job: Job, now: Moment) {
+  claim @has_only_lost_dead_ends(old self, now)
+
+  visit = Visit(job)
+  @give_up_dead_ends(now, search => {
+    search.is_for(visit) and not (visit.has_only_new_times(search.job) and now < job.start)
+  })
+}
+
+fn Dispatcher.give_up_dead_ends(edit self, now: Moment, is_in_way: fn(Search) -> Bool) {
+  claim every search in @waiting { not (is_in_way(search) and @is_dead_end(search, now)) }
+  claim @has_only_lost_dead_ends(old self, now) and @accounts_for(old self)
+
   loop {
-    place = @waiting.find_where(search => {
-      search.is_same_visit(line)
-        and not (is_move and search.can_move_to(line, now))
-        and @has_nobody_to_ask(search, now)
-    }) else return
-
+    place = @waiting.find_where(search => is_in_way(search) and @has_nobody_to_ask(search, now))
+      else return
     search = @waiting.remove(place)
     @give_up(
       search.job,
       if search.job.start <= now { :too_late } else { @why_nobody_is_left(search) },
     )
   }
-}
-
-fn Search.can_move_to(self, moved: Search, now: Moment) -> Bool {
-  (@job.id, @ship, @job.class) == (moved.job.id, moved.ship, moved.job.class)
-    and (@job.start, @job.end) != (moved.job.start, moved.job.end)
-    and now < moved.job.start
 }
 
 fn Dispatcher.has_nobody_to_ask(self, search: Search, now: Moment) -> Bool {
@@ -271,17 +324,6 @@ fn Dispatcher.has_nobody_to_ask(self, search: Search, now: Moment) -> Bool {
 }
 
 // ## Moves and cancels
-
-pub fn Dispatcher.booking_of(self, id: Str) -> Booking? { @schedule.booking_of(id) }
-
-// Returns the job that's booked or being searched for under this id.
-pub fn Dispatcher.job_with(self, id: Str) -> Job? {
-  claim (result is not none) == @has_id(id)
-
-  @booking_of(id)?.job
-    else @open.first_where(offer => offer.search.job.id == id)?.search.job
-    else @waiting.first_where(search => search.job.id == id)?.job
-}
 
 // Returns the event that rejects a move, if it repeats or clashes. `was` is the job that its id
 // has.
@@ -301,22 +343,9 @@ pub fn Dispatcher.objection_to_move(self, job: Job, was: Job) -> Event? {
 
   if job.is_repeat_of(was) { return :repeated(Repeat { job }) }
 
-  search = Search { job, ship: ship_key(job.ship) }
-  has_only_new_times = search.ship == ship_key(was.ship) and job.class == was.class
-  known = if has_only_new_times { try @other_visit(search) } else { was }
+  visit = Visit(job)
+  known = if visit.has_only_new_times(was) { try @other_visit(visit) } else { was }
   :clashed(Clash { job, known })
-}
-
-fn Dispatcher.other_visit(self, search: Search) -> Job? {
-  claim (result is none) == @has_no_other_visit(search.job)
-
-  @schedule.other_visit(search.job)
-    else @open.first_where(offer => offer.search.is_in_way_of(search))?.search.job
-    else @waiting.first_where(other => other.is_in_way_of(search))?.job
-}
-
-fn Search.is_in_way_of(self, moved: Search) -> Bool {
-  @job.id != moved.job.id and @is_same_visit(moved)
 }
 
 // Ends what the id has, and for a move starts a fresh search. A booking's release has to be saved
@@ -364,7 +393,7 @@ pub fn Dispatcher.apply(edit self, change: Change) {
   match change {
     :move(job) => {
       @events.push(:moved(Move { job, was }))
-      @begin(Search { job, ship: ship_key(job.ship), released_pilot })
+      @begin_search(Visit(job), released_pilot)
     }
     :cancel(_) => @events.push(:canceled(Cancellation { job: was }))
   }
@@ -412,9 +441,7 @@ fn Dispatcher.end_visit(edit self, id: Str) -> (Job, Name?) {
 pub fn Dispatcher.objection_to_extension(self, longer: Booking) -> RefusalReason? {
   claim (result is none) == @has_room_for(longer)
 
-  if @other_visit(Search { job: longer.job, ship: ship_key(longer.job.ship) }) is not none {
-    return :ship_not_free
-  }
+  if @other_visit(Visit(longer.job)) is not none { return :ship_not_free }
 
   if @schedule.has_room_after(longer.pilot, longer.job, @rules.rest) {
     none
@@ -444,14 +471,14 @@ pub fn Dispatcher.extend(edit self, was: Booking, longer: Booking) {
   }
 
   @events.push(extended(was, longer))
-  @make_way_for(longer)
+  @withdraw_offer_blocked_by(longer)
   prove every search in @waiting { are_separate_visits(longer.job, search.job) }
   prove every offer in @open { are_separate_visits(longer.job, offer.search.job) }
   was_extended = @schedule.extend(longer)
   if not was_extended { panic("an extension that has room can always be made") }
 }
 
-fn Dispatcher.make_way_for(edit self, longer: Booking) {
+fn Dispatcher.withdraw_offer_blocked_by(edit self, longer: Booking) {
   proved require @has_no_other_visit(longer.job)
   claim @has_no_other_visit(longer.job) and @accounts_for(old self)
   claim identical(self, Dispatcher { ..old self, open: @open, waiting: @waiting, events: @events })
@@ -526,6 +553,7 @@ fn Dispatcher.advance(edit self, take search: Search, edit idle: List<Pilot>) {
     @offer(search, idle.remove(place).name)
     proof idle_after_offer(@rota.pilots, old @open, @open[@open.size - 1], place)
   } else if @first_candidate(@rota.pilots, search) is not none {
+    // It has a pilot to wait for, so from now on it blocks a line as any other search does.
     @waiting.push(Search { ..search, had_nobody: false })
   } else {
     @give_up(search.job, @why_nobody_is_left(search))

@@ -109,6 +109,14 @@ spec fn Dispatcher.is_dead_end(self, search: Search, now: Moment) -> Bool {
       or every pilot in @rota.pilots { not @is_left_for(pilot, search) })
 }
 
+// Whether the one change since `before` is that some dead ends have been reported as unfilled.
+spec fn Dispatcher.has_only_lost_dead_ends(self, before: Dispatcher, now: Moment) -> Bool {
+  identical(self, Dispatcher { ..before, waiting: @waiting, events: @events })
+    and before.events.is_prefix_of(@events)
+    and (every event in @events[before.events.size..] { event is :unfilled(_) })
+    and every search in before.waiting { @is_waiting(search) or before.is_dead_end(search, now) }
+}
+
 // Whether `pilots` are just those who have no open offer, in turn order.
 spec fn Dispatcher.are_idle(self, pilots: [Pilot]) -> Bool {
   pilots == @rota.pilots.filter(pilot => is_idle(@open, pilot.name))
