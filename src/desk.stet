@@ -7,19 +7,17 @@ import ./events { Event, Offer, PagerFailure, Refusal, RefusalReason, Repeat, Un
 import ./inbox { News }
 import ./jobs { Change, Job, Name }
 import ./ledger { History, Ledger }
-import ./outbox { Outbox, retry_delay }
+import ./outbox { Outbox }
 import ./pager { Delivery, Page }
+import ./polls { Polls }
 import ./printer
 import ./schedule { Booking }
 
-// How often replies are fetched, and the longest that the loop goes without looking at the time.
+// The longest that the loop goes without looking at the time.
 const tick = 1s
 
 // How long an urgent page may keep failing before a person is told.
 const urgent_patience = 5m
-
-// How long every poll may fail, while offers are open, before a person is told.
-const poll_patience = 60s
 
 // Once its job has started, how long any page has to get through before a person is told. They have
 // to know within 15 s, and it can take a tick and a half to notice.
@@ -35,15 +33,11 @@ pub type Desk {
   dispatcher: Dispatcher,
   ledger: Ledger,
   outbox: Outbox = Outbox(),
+  polls: Polls,
   unsaved: List<Job> = [],    // The schedule has these, but their offers were withdrawn.
   untold: Set<Page> = Set(),  // The pages that have been reported as failed.
   put_off: List<News> = [],   // This came during a long batch, and begins the next.
   next_overdue_check: MonotonicTime,
-  next_poll: MonotonicTime?,  // This is none while a poll is in flight.
-  failed_polls: Int = 0,      // in a row
-  // Since then, offers have been open and no poll has succeeded.
-  unheard_since: MonotonicTime? = none,
-  is_outage_reported: Bool = false,
   has_input_ended: Bool = false,
   was_signaled: Bool = false,
   closes_at: MonotonicTime? = none,  // This is set once the desk has begun to close.
@@ -61,7 +55,7 @@ pub type Desk {
 
 pub fn Desk.new(take dispatcher: Dispatcher, take ledger: Ledger) -> Desk {
   now = Clock.monotonic()
-  Desk { dispatcher, ledger, next_overdue_check: now, next_poll: now }
+  Desk { dispatcher, ledger, polls: Polls(now), next_overdue_check: now }
 }
 
 pub spec fn Desk.is_starting(self) -> Bool { @dispatcher.is_starting() }
@@ -284,10 +278,7 @@ fn Desk.hear(edit self, news: News) {
     }
     :attempted(page, delivery) => @hear_attempt(page, delivery)
     :polled(replies, as_of) => {
-      @failed_polls = 0
-      @unheard_since = none
-      @is_outage_reported = false
-      @next_poll = as_of + tick
+      @polls.record_success(as_of)
       @dispatcher.hear_replies(replies, as_of, Clock.now())
     }
     :poll_failed(problem) => @hear_failed_poll(problem)
@@ -296,13 +287,7 @@ fn Desk.hear(edit self, news: News) {
 
 fn Desk.hear_failed_poll(edit self, problem: Str) {
   printer.log("callout: can't fetch replies: {problem}")
-  now = Clock.monotonic()
-  @failed_polls += 1
-  @next_poll = now + retry_delay(@failed_polls)
-  if @unheard_since is some(since) and now - since >= poll_patience and not @is_outage_reported {
-    @is_outage_reported = true
-    @report(:pager_failing(PagerFailure { problem }))
-  }
+  if @polls.record_failure(Clock.monotonic()) { @report(:pager_failing(PagerFailure { problem })) }
 }
 
 // Once the desk is closing, nobody can be asked about any ship, so no search may block a later
@@ -435,7 +420,7 @@ fn Desk.hear_attempt(edit self, page: Page, delivery: Delivery) {
   }
 
   now = Clock.monotonic()
-  match @outbox.record(page, delivery, is_service_up: @failed_polls == 0, now) {
+  match @outbox.record(page, delivery, @polls.is_service_up(), now) {
     :delivered => match page.status {
       :open => @dispatcher.start_clock(page.offer.offer, now)
       :confirmed => @report(:confirmed(page.offer))
@@ -571,17 +556,6 @@ fn Desk.send_pages(edit self) {
 
 fn Desk.poll_if_due(edit self) {
   offers = @dispatcher.open_offer_ids()
-  if offers.is_empty() {
-    @unheard_since = none
-    return
-  }
-
-  now = Clock.monotonic()
-  if @next_poll is some(due) and due <= now {
-    @next_poll = none
-    courier.request(:poll(offers))
-  }
-
-  // The pause after a poll that succeeded isn't part of an outage.
-  if @next_poll is none or @failed_polls > 0 { @unheard_since = @unheard_since else now }
+  if offers.is_empty() { return @polls.pause() }
+  if @polls.start_if_due(Clock.monotonic()) { courier.request(:poll(offers)) }
 }
