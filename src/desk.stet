@@ -12,16 +12,10 @@ import ./pager { Delivery, Page }
 import ./polls { Polls }
 import ./printer
 import ./schedule { Booking }
+import ./warnings { Warnings, needs_warning }
 
-// The longest that the loop goes without looking at the time.
+// The longest that the loop goes without looking at the time. The warnings' grace allows for it.
 const tick = 1s
-
-// How long an urgent page may keep failing before a person is told.
-const urgent_patience = 5m
-
-// Once its job has started, how long any page has to get through before a person is told. They have
-// to know within 15 s, and it can take a tick and a half to notice.
-const grace = 13s
 
 // How long the last pages are retried for, once the desk is closing.
 const closing_time = 30s
@@ -34,10 +28,9 @@ pub type Desk {
   ledger: Ledger,
   outbox: Outbox = Outbox(),
   polls: Polls,
-  unsaved: List<Job> = [],    // The schedule has these, but their offers were withdrawn.
-  untold: Set<Page> = Set(),  // The pages that have been reported as failed.
-  put_off: List<News> = [],   // This came during a long batch, and begins the next.
-  next_overdue_check: MonotonicTime,
+  warnings: Warnings,
+  unsaved: List<Job> = [],   // The schedule has these, but their offers were withdrawn.
+  put_off: List<News> = [],  // This came during a long batch, and begins the next.
   has_input_ended: Bool = false,
   was_signaled: Bool = false,
   closes_at: MonotonicTime? = none,  // This is set once the desk has begun to close.
@@ -55,7 +48,7 @@ pub type Desk {
 
 pub fn Desk.new(take dispatcher: Dispatcher, take ledger: Ledger) -> Desk {
   now = Clock.monotonic()
-  Desk { dispatcher, ledger, polls: Polls(now), next_overdue_check: now }
+  Desk { dispatcher, ledger, polls: Polls(now), warnings: Warnings(now) }
 }
 
 pub spec fn Desk.is_starting(self) -> Bool { @dispatcher.is_starting() }
@@ -219,14 +212,11 @@ fn Desk.carry_out_events(edit self) {
 
 spec fn Desk.has_no_search_if_closing(self) -> Bool { @closes_at is none or not @is_searching() }
 
-// Without a confirmation the pilot won't come, and without a release they'll come for nothing.
-fn is_urgent(page: Page) -> Bool { page.status is :confirmed | :released }
-
 // An urgent page is worth waiting for until its job is over.
 fn Desk.has_work_left(self) -> Bool {
   now = Clock.now()
   @dispatcher.is_searching()
-    or @outbox.pages().any(page => is_urgent(page) and now < page.offer.job.end)
+    or @outbox.pages().any(page => page.is_urgent() and now < page.offer.job.end)
 }
 
 fn Desk.close_within(edit self, time: Duration) {
@@ -406,7 +396,7 @@ fn Desk.update_confirmation(edit self, was: Booking, longer: Booking) {
   if not @outbox.has(outdated) { return }
 
   page = Page { status: :confirmed, offer: longer.summary() }
-  if @untold.has(outdated) { @untold.add(page) }
+  @warnings.carry_over(outdated, page)
   @post(page)
 }
 
@@ -436,20 +426,9 @@ fn Desk.hear_attempt(edit self, page: Page, delivery: Delivery) {
   }
 }
 
-// A failed page is retried, but a person has to know by the time that the pilot is due on board.
-// For an urgent one, they have to know while there's still time to phone the pilot.
-fn needs_warning(page: Page, waited: Duration, now: Moment) -> Bool {
-  page.offer.job.start <= now or (is_urgent(page) and waited >= urgent_patience)
-}
-
-// A page can wait long for its turn, so this doesn't wait for a try to fail. Saves can keep the
-// desk busy for long too, so call it after each step.
+// Saves can keep the desk busy for long, so call this after each step.
 fn Desk.report_overdue(edit self) {
-  now = Clock.monotonic()
-  if now < @next_overdue_check { return }
-
-  @next_overdue_check = now + tick / 2
-  for page in @outbox.overdue(now - grace, Clock.now() - grace) { @report_untold(page) }
+  for page in @warnings.overdue_pages(@outbox) { @report_untold(page) }
 }
 
 // An earlier run withdrew this offer when its save failed, but couldn't take its line back. The
@@ -472,16 +451,8 @@ fn Desk.give_up_on(edit self, page: Page) {
   }
 }
 
-// Reports, just once, that a pilot may not know how their offer ended.
 fn Desk.report_untold(edit self, page: Page) {
-  failure: Event = match page.status {
-    :open => return
-    :confirmed => :confirmation_failed(page.offer)
-    :withdrawn => :withdrawal_failed(page.offer)
-    :released => :release_failed(page.offer)
-  }
-
-  if @untold.add(page) { @report(failure) }
+  if @warnings.warn_once(page) is some(warning) { @report(warning) }
 }
 
 fn Desk.carry_out(edit self, event: Event) {

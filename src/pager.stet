@@ -12,6 +12,9 @@ pub type Status = open | confirmed | withdrawn | released
 // A message to a pilot about an offer.
 pub data Page { status: Status, offer: Offer }
 
+// Without a confirmation the pilot won't come, and without a release they'll come for nothing.
+pub fn Page.is_urgent(self) -> Bool { @status is :confirmed | :released }
+
 pub type Delivery =
   | taken
   | refused       // The pilot can't be paged.
