@@ -1,12 +1,11 @@
 // The event loop. It owns all the state, and turns news into pages and lines of output.
-import error
 import io
 import ./courier
 import ./dispatch { Dispatcher, booking_for }
 import ./events { Event, Offer, PagerFailure, Refusal, RefusalReason, Repeat, Unfilled }
 import ./inbox { News }
 import ./jobs { Change, Job, Name }
-import ./ledger { History, Ledger }
+import ./ledger { Ledger }
 import ./outbox { Outbox }
 import ./pager { Delivery, Page }
 import ./polls { Polls }
@@ -26,7 +25,7 @@ const hurried_closing_time = 2s
 pub type Desk {
   dispatcher: Dispatcher,
   ledger: Ledger,
-  outbox: Outbox = Outbox(),
+  outbox: Outbox,
   polls: Polls,
   warnings: Warnings,
   unsaved: List<Job> = [],   // The schedule has these, but their offers were withdrawn.
@@ -46,82 +45,12 @@ pub type Desk {
     if old @needs_attention { @needs_attention }
   }
 
-pub fn Desk.new(take dispatcher: Dispatcher, take ledger: Ledger) -> Desk {
+pub fn Desk.new(take dispatcher: Dispatcher, take ledger: Ledger, take outbox: Outbox) -> Desk {
   now = Clock.monotonic()
-  Desk { dispatcher, ledger, polls: Polls(now), warnings: Warnings(now) }
+  Desk { dispatcher, ledger, outbox, polls: Polls(now), warnings: Warnings(now) }
 }
-
-pub spec fn Desk.is_starting(self) -> Bool { @dispatcher.is_starting() }
 
 spec fn Desk.is_searching(self) -> Bool { @dispatcher.is_searching() }
-
-// Takes the saved bookings, and readies the file for more once they've all been accepted.
-pub fn Desk.restore_all(edit self, history: History) {
-  proved require @is_starting()
-
-  // It takes just those that weren't released.
-  claim before Desk.restore(_, booking, _) { not history.releases.has(booking) }
-  claim if succeeds {
-    every booking in history.bookings_and_extensions {
-      history.releases.has(booking) or Desk.restore(booking: booking) returned _
-    }
-  }
-
-  // A line only goes unchecked against the roster if an extension gives its job a later end.
-  claim before Desk.restore(_, booking, is_skipped) {
-    not is_skipped or any longer in history.bookings_and_extensions {
-      longer.is_extended and longer.job.id == booking.job.id and booking.job.end < longer.job.end
-    }
-  }
-
-  released = Set.of(history.releases)
-  extensions = history.bookings_and_extensions.filter(booking => booking.is_extended)
-  last_ends = Map.of(extensions, longer => (longer.job.id, longer.job.end))
-  var matched = Set<Booking>()
-  for booking in history.bookings_and_extensions {
-    is_outdated = last_ends.get(booking.job.id) is some(end) and booking.job.end < end
-    if released.has(booking) { matched.add(booking) } else { @restore(booking, is_outdated) }
-  }
-
-  for booking in history.releases {
-    // One of its two lines may have been changed, and then the job would come back.
-    if not matched.has(booking) {
-      fail error.other("the saved release for {booking.job.id} matches no booking")
-    }
-
-    if Clock.now() < booking.job.end {
-      @post_restored(Page { status: :released, offer: booking.summary() })
-    }
-  }
-
-  @ledger.end_last_line()
-}
-
-// The booking's run may have ended before the pilot was told, so if the job isn't over it's
-// confirmed again, which the paging service ignores if it's a repeat. It `is_outdated` if a later
-// line extends it, and then only that line is confirmed or doubted.
-fn Desk.restore(edit self, booking: Booking, is_outdated: Bool) {
-  proved require @is_starting()
-  claim if succeeds {
-    is_outdated or Dispatcher.check_pilot(booking: booking) called
-  }
-
-  if not @dispatcher.restore(booking) {
-    if booking.is_extended {
-      fail error.other("the saved extension for {booking.job.id} doesn't fit the earlier bookings")
-    }
-
-    fail error.other("the saved booking for {booking.job.id} conflicts with an earlier one")
-  }
-
-  if is_outdated { return }
-
-  now = Clock.now()
-  @dispatcher.check_pilot(booking, now)
-  if now < booking.job.end {
-    @post_restored(Page { status: :confirmed, offer: booking.summary() })
-  }
-}
 
 // Dispatches until the desk has closed. Call `finish` afterward, once the other tasks have stopped.
 pub fn Desk.run(edit self) {
@@ -509,10 +438,6 @@ fn Desk.is_unsaved(self, job: Job) -> Bool { @unsaved.any(other => job.is_repeat
 fn not_saved(job: Job) -> Event { :unfilled(Unfilled { reason: :not_saved, job }) }
 
 fn Desk.post(edit self, page: Page) { @outbox.post(page, Clock.monotonic()) }
-
-fn Desk.post_restored(edit self, page: Page) {
-  @outbox.post(page, Clock.monotonic(), is_restored: true)
-}
 
 fn Desk.report(edit self, event: Event) {
   claim if event is :booking_in_doubt(_) { @needs_attention }

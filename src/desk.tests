@@ -3,12 +3,28 @@ import queue
 import system { FakeDisk }
 import ./courier { Calls }
 import ./inbox { Inbox }
+import ./ledger { History }
 import ./printer { Lines, LogLines }
 import ./rota { Pilot, Rota }
 import ./samples { hour, job }
+import ./schedule { Rest }
+import ./startup
 
 with Fs, Disk, FileInfo, FileControl = FakeDisk.new()
 with Lines = printer.new(), LogLines = printer.new(), Inbox = inbox.new(), Calls = courier.new()
+
+// Only ann takes tankers, and she has the `booked` jobs. Offers are numbered from "run-1".
+fn open_desk(pilots: [Text], rest: Rest, booked: [Job] = [], file: Path = "bookings") -> Desk {
+  rota = Rota(pilots.map(name => {
+    Pilot { name, classes: if name == "ann" { ["cargo", "tanker"] } else { ["cargo"] } }
+  }))
+
+  var dispatcher = Dispatcher(dispatch.Rules { rest, offer_time: 5m }, rota, "run")
+  var outbox = Outbox()
+  bookings = booked.map(job => Booking { offer: job.id, pilot: "ann", job, rest })
+  startup.restore_all(edit dispatcher, edit outbox, History { bookings_and_extensions: bookings })
+  Desk(dispatcher, Ledger.open(file).0, outbox)
+}
 
 fn lines(take request: queue.Request<Text>) -> queue.Response<Text> { Lines.handle(request) }
 
@@ -17,9 +33,7 @@ fn reported() -> Text {
 }
 
 test "a cancel keeps its place among news that comes at once" {
-  rota = Rota([Pilot { name: "ann", classes: ["cargo"] }])
-  rules = dispatch.Rules { rest: 8h, offer_time: 5m }
-  var desk = Desk(Dispatcher(rules, rota, "run"), Ledger.open("bookings").0)
+  var desk = open_desk(["ann"], 8h)
   offer = Offer { offer: "run-1", pilot: "ann", job: job("a", 1, 3) }
   desk.handle([:arrival(offer.job)])
 
@@ -38,14 +52,7 @@ test "a cancel keeps its place among news that comes at once" {
 }
 
 test "of an extension and an acceptance that come at once and conflict, the first stands" {
-  rota = Rota([Pilot { name: "ann", classes: ["cargo"] }])
-  rules = dispatch.Rules { rest: 8h, offer_time: 5m }
-  var desk = Desk(Dispatcher(rules, rota, "run"), Ledger.open("bookings").0)
-  begun = Job { ..job("a", 1, 3), start: Clock.now() }
-  desk.restore_all(History {
-    bookings_and_extensions: [Booking { offer: "old", pilot: "ann", job: begun, rest: 8h }],
-  })
-
+  var desk = open_desk(["ann"], 8h, [Job { ..job("a", 1, 3), start: Clock.now() }])
   desk.handle([:arrival(job("b", 11, 12))])
 
   accepted: News =
@@ -85,22 +92,8 @@ fn Line.news(self) -> News {
 
 // Returns the id of each line that's rejected or ignored.
 fn rejections(file: Path, is_closing: Bool, batches: [List<News>]) -> List<Text> {
-  rota = Rota([
-    Pilot { name: "ann", classes: ["cargo", "tanker"] },
-    Pilot { name: "bob", classes: ["cargo"] },
-  ])
-  var desk =
-    Desk(Dispatcher(dispatch.Rules { rest: 0s, offer_time: 5m }, rota, "run"), Ledger.open(file).0)
   booked = [job("0", -2, -1, "tanker"), job("1", 3, 5, "tanker")]
-  desk.restore_all(History {
-    bookings_and_extensions: booked.map(job => Booking {
-      offer: job.id,
-      pilot: "ann",
-      job,
-      rest: 0s,
-    }),
-  })
-
+  var desk = open_desk(["ann", "bob"], 0s, booked, file)
   if is_closing { desk.handle([:stop_requested]) }
   for batch in batches { desk.handle(batch) }
   queue.drain(lines).filter_map(line => {

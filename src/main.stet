@@ -13,15 +13,16 @@ import ./events { InvalidLine, Offer }
 import ./inbox { Inbox, News }
 import ./jobs { Job, Name }
 import ./ledger { Ledger }
-import ./outbox
+import ./outbox { Outbox }
 import ./pager { Pager }
 import ./printer { Lines, LogLines }
 import ./rota { Pilot, Rota }
 import ./schedule { Rest }
+import ./startup
 
 // A pilot is never told that a job is theirs until the booking is on the disk: either this run
 // saved it or its extension, or it was in the file at the start, with no release.
-claim before outbox.Outbox.post(_, page) {
+claim before Outbox.post(_, page) {
   if page.status is :confirmed {
     (any Ledger.save(_, kind, saved) returned _ {
       kind is not :release and saved.summary() == page.offer
@@ -37,7 +38,7 @@ claim before outbox.Outbox.post(_, page) {
 }
 
 // Nor are they told that it's off until its release is on the disk.
-claim before outbox.Outbox.post(_, page) {
+claim before Outbox.post(_, page) {
   if page.status is :released {
     (any Ledger.save(_, kind, saved) returned _ {
       kind is :release and saved.summary() == page.offer
@@ -61,7 +62,7 @@ claim before Dispatcher.extend(_, _, extended) {
 // Every page that's sent comes from the outbox.
 claim before courier.request(call) {
   if call is :send(page) {
-    any outbox.Outbox.start_attempts(_, _) returned pages { pages.has(page) }
+    any Outbox.start_attempts(_, _) returned pages { pages.has(page) }
   }
 }
 
@@ -97,10 +98,13 @@ fn set_up(options: Options) -> (Desk, Pager) {
   pager = Pager.from_env(options.offer_time)
   rota = Rota(settings.json_file<List<Pilot>>(options.roster.path()))
   rules = Rules { rest: options.rest, offer_time: options.offer_time }
-  (ledger, history) = Ledger.open(options.bookings.path())
-  var desk = Desk(Dispatcher(rules, rota, "{uuid.v4(Random.bytes(16))}"), ledger)
-  desk.restore_all(history)
-  (desk, pager)
+  var (ledger, history) = Ledger.open(options.bookings.path())
+  var dispatcher = Dispatcher(rules, rota, "{uuid.v4(Random.bytes(16))}"), outbox = Outbox()
+  startup.restore_all(edit dispatcher, edit outbox, history)
+
+  // This comes last, so that a file that's refused is left as it was.
+  ledger.end_last_line()
+  (Desk(dispatcher, ledger, outbox), pager)
 }
 
 type Action = move | cancel | extend
