@@ -1,16 +1,16 @@
 // The event loop. It owns all the state, and turns news into pages and lines of output.
-import io
 import ./courier
 import ./dispatch { Dispatcher, booking_for }
 import ./events { Event, Offer, PagerFailure, Refusal, RefusalReason, Repeat, Unfilled }
 import ./inbox { News }
 import ./jobs { Change, Job, Name }
-import ./ledger { Ledger }
+import ./ledger { Ledger, LineKind }
 import ./outbox { Outbox }
 import ./pager { Delivery, Page }
 import ./polls { Polls }
 import ./printer
 import ./schedule { Booking }
+import ./unsaved { Unsaved }
 import ./warnings { Warnings, needs_warning }
 
 // The longest that the loop goes without looking at the time. The warnings' grace allows for it.
@@ -28,7 +28,7 @@ pub type Desk {
   outbox: Outbox,
   polls: Polls,
   warnings: Warnings,
-  unsaved: List<Job> = [],   // The schedule has these, but their offers were withdrawn.
+  unsaved: Unsaved = Unsaved(),
   put_off: List<News> = [],  // This came during a long batch, and begins the next.
   has_input_ended: Bool = false,
   was_signaled: Bool = false,
@@ -231,7 +231,7 @@ fn Desk.hear_change(edit self, change: Change, now: Moment) {
   }
 
   id = change.id()
-  was = @job_with(id) else return match change {
+  was = @job_to_change(id) else return match change {
     :move(job) => @dispatcher.arrive(job)
     :cancel(_) => @refuse(id, :unknown_id)
   }
@@ -243,23 +243,24 @@ fn Desk.hear_change(edit self, change: Change, now: Moment) {
   booked = @dispatcher.booking_of(id)
   if @reason_to_refuse(change, booked, now) is some(reason) { return @refuse(id, reason) }
   if booked is some(booking) {
-    @ledger.save(:release, booking) catch e {
-      printer.log("callout: can't save a release: {e}")
-      @refuse(id, :not_saved)
-      return @close_after_failure()
-    }
-
+    if not @try_to_save(:release, booking) { return @refuse_unsaved(id) }
     @post(Page { status: :released, offer: booking.summary() })
-    @unsaved.retain(job => job != booking.job)
+    @unsaved.remove(booking.job)
   }
 
   @dispatcher.apply(change)
 }
 
-// The schedule still has a booking that this run failed to save, but its ship is unfilled.
-fn Desk.job_with(self, id: Str) -> Job? {
+// Returns the job that a move or a cancel of this id is about. A leftover line can be released,
+// which is how a person gets its ship a pilot. But once anything has failed, no unsaved job is
+// known.
+fn Desk.job_to_change(self, id: Str) -> Job? {
   job = try @dispatcher.job_with(id)
-  if @has_failed and @unsaved.has(job) { none } else { job }
+  match @unsaved.cause_of(job) {
+    none => job
+    some(:failed_save) => none
+    some(:leftover_line) => if @has_failed { none } else { job }
+  }
 }
 
 fn Desk.reason_to_refuse(self, change: Change, booked: Booking?, now: Moment) -> RefusalReason? {
@@ -297,7 +298,7 @@ fn Desk.hear_extension(edit self, id: Name, end: Moment, now: Moment) {
     id,
     if @dispatcher.job_with(id) is none { :unknown_id } else { :not_started },
   )
-  if @unsaved.has(booking.job) { return @refuse(id, :unknown_id) }
+  if @unsaved.cause_of(booking.job) is not none { return @refuse(id, :unknown_id) }
   if end == booking.job.end { return @report(:repeated(Repeat { job: booking.job })) }
   if now < booking.job.start { return @refuse(id, :not_started) }
   if end < booking.job.end { return @refuse(id, :not_later) }
@@ -306,12 +307,7 @@ fn Desk.hear_extension(edit self, id: Name, end: Moment, now: Moment) {
   longer = booking.extended_to(end, @dispatcher.rules.rest)
   @dispatcher.give_up_dead_ends_blocking(longer.job, now)
   if @dispatcher.objection_to_extension(longer) is some(reason) { return @refuse(id, reason) }
-  @ledger.save(:extension, longer) catch e {
-    printer.log("callout: can't save an extension: {e}")
-    @refuse(id, :not_saved)
-    return @close_after_failure()
-  }
-
+  if not @try_to_save(:extension, longer) { return @refuse_unsaved(id) }
   @dispatcher.extend(booking, longer)
   @update_confirmation(booking, longer)
 
@@ -364,7 +360,7 @@ fn Desk.report_overdue(edit self) {
 // pilot has been told that the job isn't theirs, so the ship has nobody.
 fn Desk.disown(edit self, offer: Offer) {
   printer.log("callout: offer {offer.offer} was withdrawn, so delete its line in the bookings file")
-  @unsaved.push(offer.job)
+  @unsaved.add(offer.job, :leftover_line)
   @report(not_saved(offer.job))
 }
 
@@ -390,7 +386,7 @@ fn Desk.carry_out(edit self, event: Event) {
   claim Desk.report(event: event) called
     or (event is :booked(offer) and Desk.abandon_unsaved(offer: offer) called)
     or (event is :repeated(repeat)
-      and @unsaved.any(job => repeat.job.is_repeat_of(job))
+      and @unsaved.has_repeat_of(repeat.job)
       and Desk.report(event: not_saved(repeat.job)) called)
 
   claim if (old self).has_no_search_if_closing() { @has_no_search_if_closing() }
@@ -408,32 +404,45 @@ fn Desk.carry_out(edit self, event: Event) {
     :offered(offer) => @post(Page { status: :open, offer })
     :booked(offer) => {
       booking = booking_for(offer, @dispatcher.rules.rest)
-      @ledger.save(:booking, booking) catch e { return @abandon_unsaved(offer, e) }
+      if not @try_to_save(:booking, booking) { return @abandon_unsaved(offer) }
       @post(Page { status: :confirmed, offer })
     }
     :declined(offer) | :expired(offer) | :unreachable(offer) | :withdrawn(offer) =>
       @post(Page { status: :withdrawn, offer })
-    :repeated(repeat) if @is_unsaved(repeat.job) => return @report(not_saved(repeat.job))
+    :repeated(repeat) if @unsaved.cause_of(repeat.job) is not none =>
+      return @report(not_saved(repeat.job))
     else => {}
   }
 
   @report(event)
 }
 
-// The next run wouldn't know of this booking, so the pilot mustn't be given the job.
-fn Desk.abandon_unsaved(edit self, offer: Offer, problem: io.Error) {
-  claim @outbox.holds(Page { status: :withdrawn, offer }) and not @is_searching()
-  claim Desk.report(event: not_saved(offer.job)) called
+// If this returns false, the caller has to say what was lost, and close the desk.
+fn Desk.try_to_save(edit self, kind: LineKind, booking: Booking) -> Bool {
+  @ledger.save(kind, booking) catch e {
+    printer.log("callout: can't save {kind.noun}: {e}")
+    return false
+  }
 
-  printer.log("callout: can't save a booking: {problem}")
-  @post(Page { status: :withdrawn, offer })
-  @report(:withdrawn(offer))
-  @report(not_saved(offer.job))
-  @unsaved.push(offer.job)
+  true
+}
+
+fn Desk.refuse_unsaved(edit self, id: Name) {
+  @refuse(id, :not_saved)
   @close_after_failure()
 }
 
-fn Desk.is_unsaved(self, job: Job) -> Bool { @unsaved.any(other => job.is_repeat_of(other)) }
+// The next run wouldn't know of this booking, so the pilot mustn't be given the job.
+fn Desk.abandon_unsaved(edit self, offer: Offer) {
+  claim @outbox.holds(Page { status: :withdrawn, offer }) and not @is_searching()
+  claim Desk.report(event: not_saved(offer.job)) called
+
+  @post(Page { status: :withdrawn, offer })
+  @report(:withdrawn(offer))
+  @report(not_saved(offer.job))
+  @unsaved.add(offer.job, :failed_save)
+  @close_after_failure()
+}
 
 fn not_saved(job: Job) -> Event { :unfilled(Unfilled { reason: :not_saved, job }) }
 
