@@ -1,7 +1,7 @@
 // The event loop. It owns all the state, and turns news into pages and lines of output.
 import ./courier
 import ./dispatch { Dispatcher, booking_for }
-import ./events { Event, Offer, PagerFailure, Refusal, RefusalReason, Repeat, Unfilled }
+import ./events { Event, Offer, PagerFailure, Unfilled }
 import ./inbox { News }
 import ./jobs { Change, Job, Name }
 import ./ledger { Ledger, LineKind }
@@ -9,6 +9,7 @@ import ./outbox { Outbox }
 import ./pager { Delivery, Page }
 import ./polls { Polls }
 import ./printer
+import ./refusals { Situation, refused }
 import ./schedule { Booking }
 import ./unsaved { Unsaved }
 import ./warnings { Warnings, needs_warning }
@@ -209,8 +210,7 @@ fn Desk.hear_failed_poll(edit self, problem: Str) {
   if @polls.record_failure(Clock.monotonic()) { @report(:pager_failing(PagerFailure { problem })) }
 }
 
-// Once the desk is closing, nobody can be asked about any ship, so no search may block a later
-// line.
+// Once the desk is closing nobody can be asked, so no search may block a later line.
 fn Desk.end_searches_if_closing(edit self) {
   if @closes_at is not none { @dispatcher.shut_down() }
 }
@@ -230,48 +230,19 @@ fn Desk.hear_change(edit self, change: Change, now: Moment) {
       and Outbox.post never called
   }
 
-  id = change.id()
-  was = @job_to_change(id) else return match change {
-    :move(job) => @dispatcher.arrive(job)
-    :cancel(_) => @refuse(id, :unknown_id)
+  to_release = match @situation(now).judge_change(change) {
+    :allowed(booked) => booked
+    :is_arrival(job) => return @dispatcher.arrive(job)
+    :rejected(event) => return @carry_out(event)
   }
 
-  if change is :move(job) and @dispatcher.objection_to_move(job, was) is some(objection) {
-    return @carry_out(objection)
-  }
-
-  booked = @dispatcher.booking_of(id)
-  if @reason_to_refuse(change, booked, now) is some(reason) { return @refuse(id, reason) }
-  if booked is some(booking) {
-    if not @try_to_save(:release, booking) { return @refuse_unsaved(id) }
+  if to_release is some(booking) {
+    if not @try_to_save(:release, booking) { return @refuse_unsaved(change.id()) }
     @post(Page { status: :released, offer: booking.summary() })
     @unsaved.remove(booking.job)
   }
 
   @dispatcher.apply(change)
-}
-
-// Returns the job that a move or a cancel of this id is about. A leftover line can be released,
-// which is how a person gets its ship a pilot. But once anything has failed, no unsaved job is
-// known.
-fn Desk.job_to_change(self, id: Str) -> Job? {
-  job = try @dispatcher.job_with(id)
-  match @unsaved.cause_of(job) {
-    none => job
-    some(:failed_save) => none
-    some(:leftover_line) => if @has_failed { none } else { job }
-  }
-}
-
-fn Desk.reason_to_refuse(self, change: Change, booked: Booking?, now: Moment) -> RefusalReason? {
-  // A job that was extended has started, even if the clock has been set back since.
-  if booked is some(booking) and (booking.job.start <= now or booking.is_extended) {
-    return :already_started
-  }
-
-  if change is :move(job) and job.start <= now { return :too_late }
-  if @closes_at is not none { return :shutdown }
-  none
 }
 
 fn Desk.hear_extension(edit self, id: Name, end: Moment, now: Moment) {
@@ -294,19 +265,17 @@ fn Desk.hear_extension(edit self, id: Name, end: Moment, now: Moment) {
       and Outbox.post never called
   }
 
-  booking = @dispatcher.booking_of(id) else return @refuse(
-    id,
-    if @dispatcher.job_with(id) is none { :unknown_id } else { :not_started },
-  )
-  if @unsaved.cause_of(booking.job) is not none { return @refuse(id, :unknown_id) }
-  if end == booking.job.end { return @report(:repeated(Repeat { job: booking.job })) }
-  if now < booking.job.start { return @refuse(id, :not_started) }
-  if end < booking.job.end { return @refuse(id, :not_later) }
-  if @closes_at is not none { return @refuse(id, :shutdown) }
+  booking = match @situation(now).judge_extension(id, end) {
+    :allowed(booked) => booked
+    :rejected(event) => return @report(event)
+  }
 
   longer = booking.extended_to(end, @dispatcher.rules.rest)
   @dispatcher.give_up_dead_ends_blocking(longer.job, now)
-  if @dispatcher.objection_to_extension(longer) is some(reason) { return @refuse(id, reason) }
+  if @dispatcher.objection_to_extension(longer) is some(reason) {
+    return @report(refused(id, reason))
+  }
+
   if not @try_to_save(:extension, longer) { return @refuse_unsaved(id) }
   @dispatcher.extend(booking, longer)
   @update_confirmation(booking, longer)
@@ -325,8 +294,14 @@ fn Desk.update_confirmation(edit self, was: Booking, longer: Booking) {
   @post(page)
 }
 
-fn Desk.refuse(edit self, id: Name, reason: RefusalReason) {
-  @report(:change_refused(Refusal { id, reason }))
+fn Desk.situation(self, now: Moment) -> Situation {
+  Situation {
+    dispatcher: @dispatcher,
+    unsaved: @unsaved,
+    is_closing: @closes_at is not none,
+    has_failed: @has_failed,
+    now,
+  }
 }
 
 fn Desk.hear_attempt(edit self, page: Page, delivery: Delivery) {
@@ -419,6 +394,8 @@ fn Desk.carry_out(edit self, event: Event) {
 
 // If this returns false, the caller has to say what was lost, and close the desk.
 fn Desk.try_to_save(edit self, kind: LineKind, booking: Booking) -> Bool {
+  proved require booking.is_extended == (kind is :extension)
+
   @ledger.save(kind, booking) catch e {
     printer.log("callout: can't save {kind.noun}: {e}")
     return false
@@ -428,7 +405,7 @@ fn Desk.try_to_save(edit self, kind: LineKind, booking: Booking) -> Bool {
 }
 
 fn Desk.refuse_unsaved(edit self, id: Name) {
-  @refuse(id, :not_saved)
+  @report(refused(id, :not_saved))
   @close_after_failure()
 }
 

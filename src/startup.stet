@@ -31,6 +31,8 @@ pub fn restore_all(edit dispatcher: Dispatcher, edit outbox: Outbox, history: Hi
   last_ends = Map.of(extensions, longer => (longer.job.id, longer.job.end))
   var matched = Set<Booking>()
   for booking in history.bookings_and_extensions {
+    invariant dispatcher.is_starting()
+
     is_outdated = last_ends.get(booking.job.id) is some(end) and booking.job.end < end
     if released.has(booking) {
       matched.add(booking)
