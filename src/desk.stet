@@ -51,7 +51,7 @@ pub fn Desk.new(take dispatcher: Dispatcher, take ledger: Ledger, take outbox: O
   Desk { dispatcher, ledger, outbox, polls: Polls(now), warnings: Warnings(now) }
 }
 
-spec fn Desk.is_searching(self) -> Bool { @dispatcher.is_searching() }
+// ## The loop
 
 // Dispatches until the desk has closed. Call `finish` afterward, once the other tasks have stopped.
 pub fn Desk.run(edit self) {
@@ -121,49 +121,6 @@ fn Desk.keep_paging(edit self) {
   @send_pages()
 }
 
-// Carrying out an event can close the desk, which leads to more.
-fn Desk.catch_up(edit self) {
-  claim @dispatcher.events.is_empty()
-  claim if (old self).has_no_search_if_closing() { @has_no_search_if_closing() }
-
-  while not @dispatcher.events.is_empty() { @carry_out_events() }
-}
-
-fn Desk.carry_out_events(edit self) {
-  claim every event in old @dispatcher.events { Desk.carry_out(event: event) called }
-  claim if (old self).has_no_search_if_closing() { @has_no_search_if_closing() }
-
-  happened = @dispatcher.take_events()
-  for event in happened {
-    @carry_out(event)
-    @report_overdue()
-  }
-}
-
-spec fn Desk.has_no_search_if_closing(self) -> Bool { @closes_at is none or not @is_searching() }
-
-// An urgent page is worth waiting for until its job is over.
-fn Desk.has_work_left(self) -> Bool {
-  now = Clock.now()
-  @dispatcher.is_searching()
-    or @outbox.pages().any(page => page.is_urgent() and now < page.offer.job.end)
-}
-
-fn Desk.close_within(edit self, time: Duration) {
-  deadline = Clock.monotonic() + time
-  @closes_at = min(@closes_at else deadline, deadline)
-  @dispatcher.shut_down()
-}
-
-fn Desk.close_after_failure(edit self) {
-  @has_failed = true
-  @close_within(closing_time)
-}
-
-fn Desk.is_closed(self) -> Bool {
-  @closes_at is some(deadline) and (@outbox.pages().is_empty() or deadline <= Clock.monotonic())
-}
-
 fn Desk.hear(edit self, news: News) {
   match news {
     :arrival(job) => {
@@ -205,15 +162,40 @@ fn Desk.hear(edit self, news: News) {
   }
 }
 
-fn Desk.hear_failed_poll(edit self, problem: Str) {
-  printer.log("callout: can't fetch replies: {problem}")
-  if @polls.record_failure(Clock.monotonic()) { @report(:pager_failing(PagerFailure { problem })) }
+// ## Closing
+
+// An urgent page is worth waiting for until its job is over.
+fn Desk.has_work_left(self) -> Bool {
+  now = Clock.now()
+  @dispatcher.is_searching()
+    or @outbox.pages().any(page => page.is_urgent() and now < page.offer.job.end)
+}
+
+fn Desk.close_within(edit self, time: Duration) {
+  deadline = Clock.monotonic() + time
+  @closes_at = min(@closes_at else deadline, deadline)
+  @dispatcher.shut_down()
+}
+
+fn Desk.close_after_failure(edit self) {
+  @has_failed = true
+  @close_within(closing_time)
+}
+
+fn Desk.is_closed(self) -> Bool {
+  @closes_at is some(deadline) and (@outbox.pages().is_empty() or deadline <= Clock.monotonic())
 }
 
 // Once the desk is closing nobody can be asked, so no search may block a later line.
 fn Desk.end_searches_if_closing(edit self) {
   if @closes_at is not none { @dispatcher.shut_down() }
 }
+
+spec fn Desk.is_searching(self) -> Bool { @dispatcher.is_searching() }
+
+spec fn Desk.has_no_search_if_closing(self) -> Bool { @closes_at is none or not @is_searching() }
+
+// ## Moves, cancels and extensions
 
 fn Desk.hear_change(edit self, change: Change, now: Moment) {
   proved require @dispatcher.events.is_empty()
@@ -284,16 +266,6 @@ fn Desk.hear_extension(edit self, id: Name, end: Moment, now: Moment) {
   @dispatcher.check_pilot(longer, now)
 }
 
-// A confirmation that hasn't got through has to carry the new end, and be retried until then.
-fn Desk.update_confirmation(edit self, was: Booking, longer: Booking) {
-  outdated = Page { status: :confirmed, offer: was.summary() }
-  if not @outbox.has(outdated) { return }
-
-  page = Page { status: :confirmed, offer: longer.summary() }
-  @warnings.carry_over(outdated, page)
-  @post(page)
-}
-
 fn Desk.situation(self, now: Moment) -> Situation {
   Situation {
     dispatcher: @dispatcher,
@@ -304,55 +276,40 @@ fn Desk.situation(self, now: Moment) -> Situation {
   }
 }
 
-fn Desk.hear_attempt(edit self, page: Page, delivery: Delivery) {
-  if delivery is :failed(problem) {
-    printer.log("callout: can't page {page.offer.pilot} about {page.offer.job.id}: {problem}")
-  }
-
-  now = Clock.monotonic()
-  match @outbox.record(page, delivery, @polls.is_service_up(), now) {
-    :delivered => match page.status {
-      :open => @dispatcher.start_clock(page.offer.offer, now)
-      :confirmed => @report(:confirmed(page.offer))
-      :withdrawn => {}
-      :released => @report(:release_sent(page.offer))
-    }
-    :undeliverable => {
-      @give_up_on(page)
-      if page.status is :confirmed and delivery is :overruled { @disown(page.offer) }
-    }
-    :will_retry(waited) => if needs_warning(page, waited, Clock.now()) { @report_untold(page) }
-    :replaced => {}
-  }
+fn Desk.refuse_unsaved(edit self, id: Name) {
+  @report(refused(id, :not_saved))
+  @close_after_failure()
 }
 
-// Saves can keep the desk busy for long, so call this after each step.
-fn Desk.report_overdue(edit self) {
-  for page in @warnings.overdue_pages(@outbox) { @report_untold(page) }
+// A confirmation that hasn't got through has to carry the new end, and be retried until then.
+fn Desk.update_confirmation(edit self, was: Booking, longer: Booking) {
+  outdated = Page { status: :confirmed, offer: was.summary() }
+  if not @outbox.has(outdated) { return }
+
+  page = Page { status: :confirmed, offer: longer.summary() }
+  @warnings.carry_over(outdated, page)
+  @post(page)
 }
 
-// An earlier run withdrew this offer when its save failed, but couldn't take its line back. The
-// pilot has been told that the job isn't theirs, so the ship has nobody.
-fn Desk.disown(edit self, offer: Offer) {
-  printer.log("callout: offer {offer.offer} was withdrawn, so delete its line in the bookings file")
-  @unsaved.add(offer.job, :leftover_line)
-  @report(not_saved(offer.job))
+// ## Carrying out the dispatcher's events
+
+// Carrying out an event can close the desk, which leads to more.
+fn Desk.catch_up(edit self) {
+  claim @dispatcher.events.is_empty()
+  claim if (old self).has_no_search_if_closing() { @has_no_search_if_closing() }
+
+  while not @dispatcher.events.is_empty() { @carry_out_events() }
 }
 
-fn Desk.give_up_on(edit self, page: Page) {
-  claim if not (old self).is_searching() {
-    not @is_searching() and @dispatcher.events == old @dispatcher.events
+fn Desk.carry_out_events(edit self) {
+  claim every event in old @dispatcher.events { Desk.carry_out(event: event) called }
+  claim if (old self).has_no_search_if_closing() { @has_no_search_if_closing() }
+
+  happened = @dispatcher.take_events()
+  for event in happened {
+    @carry_out(event)
+    @report_overdue()
   }
-
-  if page.status is :open {
-    @dispatcher.skip_unreachable(page.offer.offer)
-  } else {
-    @report_untold(page)
-  }
-}
-
-fn Desk.report_untold(edit self, page: Page) {
-  if @warnings.warn_once(page) is some(warning) { @report(warning) }
 }
 
 fn Desk.carry_out(edit self, event: Event) {
@@ -404,11 +361,6 @@ fn Desk.try_to_save(edit self, kind: LineKind, booking: Booking) -> Bool {
   true
 }
 
-fn Desk.refuse_unsaved(edit self, id: Name) {
-  @report(refused(id, :not_saved))
-  @close_after_failure()
-}
-
 // The next run wouldn't know of this booking, so the pilot mustn't be given the job.
 fn Desk.abandon_unsaved(edit self, offer: Offer) {
   claim @outbox.holds(Page { status: :withdrawn, offer }) and not @is_searching()
@@ -423,8 +375,6 @@ fn Desk.abandon_unsaved(edit self, offer: Offer) {
 
 fn not_saved(job: Job) -> Event { :unfilled(Unfilled { reason: :not_saved, job }) }
 
-fn Desk.post(edit self, page: Page) { @outbox.post(page, Clock.monotonic()) }
-
 fn Desk.report(edit self, event: Event) {
   claim if event is :booking_in_doubt(_) { @needs_attention }
 
@@ -432,12 +382,72 @@ fn Desk.report(edit self, event: Event) {
   printer.print(event.line(Clock.now()))
 }
 
+// ## Pages and polls
+
+fn Desk.post(edit self, page: Page) { @outbox.post(page, Clock.monotonic()) }
+
 fn Desk.send_pages(edit self) {
   for page in @outbox.start_attempts(Clock.monotonic()) { courier.request(:send(page)) }
+}
+
+fn Desk.hear_attempt(edit self, page: Page, delivery: Delivery) {
+  if delivery is :failed(problem) {
+    printer.log("callout: can't page {page.offer.pilot} about {page.offer.job.id}: {problem}")
+  }
+
+  now = Clock.monotonic()
+  match @outbox.record(page, delivery, @polls.is_service_up(), now) {
+    :delivered => match page.status {
+      :open => @dispatcher.start_clock(page.offer.offer, now)
+      :confirmed => @report(:confirmed(page.offer))
+      :withdrawn => {}
+      :released => @report(:release_sent(page.offer))
+    }
+    :undeliverable => {
+      @give_up_on(page)
+      if page.status is :confirmed and delivery is :overruled { @disown(page.offer) }
+    }
+    :will_retry(waited) => if needs_warning(page, waited, Clock.now()) { @report_untold(page) }
+    :replaced => {}
+  }
+}
+
+// An earlier run withdrew this offer when its save failed, but couldn't take its line back. The
+// pilot has been told that the job isn't theirs, so the ship has nobody.
+fn Desk.disown(edit self, offer: Offer) {
+  printer.log("callout: offer {offer.offer} was withdrawn, so delete its line in the bookings file")
+  @unsaved.add(offer.job, :leftover_line)
+  @report(not_saved(offer.job))
+}
+
+fn Desk.give_up_on(edit self, page: Page) {
+  claim if not (old self).is_searching() {
+    not @is_searching() and @dispatcher.events == old @dispatcher.events
+  }
+
+  if page.status is :open {
+    @dispatcher.skip_unreachable(page.offer.offer)
+  } else {
+    @report_untold(page)
+  }
+}
+
+// Saves can keep the desk busy for long, so call this after each step.
+fn Desk.report_overdue(edit self) {
+  for page in @warnings.overdue_pages(@outbox) { @report_untold(page) }
+}
+
+fn Desk.report_untold(edit self, page: Page) {
+  if @warnings.warn_once(page) is some(warning) { @report(warning) }
 }
 
 fn Desk.poll_if_due(edit self) {
   offers = @dispatcher.open_offer_ids()
   if offers.is_empty() { return @polls.pause() }
   if @polls.start_if_due(Clock.monotonic()) { courier.request(:poll(offers)) }
+}
+
+fn Desk.hear_failed_poll(edit self, problem: Str) {
+  printer.log("callout: can't fetch replies: {problem}")
+  if @polls.record_failure(Clock.monotonic()) { @report(:pager_failing(PagerFailure { problem })) }
 }
