@@ -2,7 +2,7 @@
 import server/scenarios {
   CommandResult, FakeResponse, HostProcess, PeerRequest, Peers, peer_address, run_command,
   start_command, Behavior, set_peer_behavior, read_file, read_file_bytes, set_disk_fault, wait,
-  set_peer, write_file, move_clock, main_host,
+  write_file, move_clock, main_host,
 }
 import unicode
 import ./samples { job }
@@ -128,16 +128,37 @@ fn pages() -> Text {
   Peers.offers.map((_, offer) => "{offer.job.id} {offer.pilot} {offer.status}").sorted().join(", ")
 }
 
-type Outage = everything_down | everything_stalls | pages_fail | pages_stall
+// The last three leave polls alone, and the others affect every call.
+type Outage =
+  | down
+  | stalled
+  | unavailable
+  | unauthorized
+  | unreadable
+  | flaky
+  | pages_fail
+  | pages_unavailable
+  | pages_stall
+
+// These are the outages to try when no page may get through, and when no poll may.
+const page_outages: List<Outage> = [:down, :stalled, :pages_fail, :pages_stall]
+const poll_outages: List<Outage> = [:down, :stalled, :unauthorized, :unreadable]
 
 fn begin_outage(outage: Outage) {
-  match outage {
-    :everything_down => set_peer("pager", :down)
-    :everything_stalls => set_peer("pager", :stall)
-    :pages_fail => set_peer_behavior("pager", Behavior { path: "/offers", response: :status(500) })
-    :pages_stall => set_peer_behavior("pager", Behavior { path: "/offers", response: :stall })
-  }
+  set_peer_behavior("pager", match outage {
+    :down => Behavior { response: :down }
+    :stalled => Behavior { response: :stall }
+    :unavailable => Behavior { response: :status(503) }
+    :unauthorized => Behavior { response: :status(401) }
+    :unreadable => Behavior { response: :status(200), body: `{"replies":"none"}` }
+    :flaky => Behavior { response: :flaky(30) }
+    :pages_fail => Behavior { path: "/offers", response: :status(500) }
+    :pages_unavailable => Behavior { path: "/offers", response: :status(503) }
+    :pages_stall => Behavior { path: "/offers", response: :stall }
+  })
 }
+
+fn end_outage() { set_peer_behavior("pager", Behavior {}) }
 
 // ## Running the command
 
@@ -334,7 +355,7 @@ test "it still takes arrivals and signals after a quiet day" {
 fn stop_during_outage() -> HostProcess {
   process = start_dispatching([job("a", 1, 3)])
   wait(1s)
-  set_peer("pager", each(:down, :stall))
+  begin_outage(each(:down, :stalled))
   process.signal(:term)
   wait(5s)
   expect story_of(process.stdout()) == "offered a ann, withdrawn a ann, unfilled a shutdown"
@@ -345,7 +366,7 @@ test "a withdrawal is retried at shutdown, and meanwhile nothing new is booked" 
   in_harbor(() => {
     process = stop_during_outage()
     process.type_text(arrivals([job("b", 1, 3)]))
-    set_peer("pager", :ok)
+    end_outage()
     expect process.wait_for_exit(15s) == 1 and pages() == "a ann withdrawn"
     expect story_of(process.stdout()).ends_with("unfilled a shutdown, unfilled b shutdown")
   })
@@ -365,13 +386,13 @@ test "a first signal doesn't hurry a shutdown that has already begun" {
     Peers.habits["ann"] = :ignores
     process = start_dispatching([job("a", 1, 3)])
     wait(1s)
-    set_peer("pager", :down)
+    begin_outage(:down)
     process.close_output()
     process.type_text("not an arrival\n")
     wait(1s)
     process.signal(:term)
     wait(5s)
-    set_peer("pager", :ok)
+    end_outage()
     expect process.wait_for_exit(15s) == 3 and pages() == "a ann withdrawn"
   })
 }
@@ -442,10 +463,10 @@ test "an outage costs nobody their turn, whether it comes before or after the of
       wait(1s)
     }
 
-    set_peer("pager", each(:down, :stall, :status(503)))
+    begin_outage(each(:down, :stalled, :unavailable))
     if not is_paged_first { process.type_text(arrivals([job("a", 1, 3)])) }
     wait(3m)
-    set_peer("pager", :ok)
+    end_outage()
     process.close_input()
     expect process.wait_for_exit(1m) == 1
     expect story_of(process.stdout())
@@ -456,7 +477,7 @@ test "an outage costs nobody their turn, whether it comes before or after the of
 
 test "a ship is reported if the outage lasts until its job should start" {
   in_harbor(() => {
-    set_peer("pager", :down)
+    begin_outage(:down)
     run = dispatch([Job { ..job("a", 1, 3), start: Clock.now() + 1m }])
     expect story_of(run.stdout)
       == "offered a ann, withdrawn a ann, unfilled a too_late, withdrawal_failed a ann"
@@ -525,13 +546,13 @@ test "a confirmation is retried after the input ends, and again by the next run"
     process = start_dispatching([job("a", 1, 3)])
     process.close_input()
     wait(1s)
-    set_peer_behavior("pager", Behavior { path: "/offers", response: :status(500) })
+    begin_outage(:pages_fail)
     expect process.wait_for_exit(2m) is none
     process.signal(:term)
     expect process.wait_for_exit(1m) == 1
     expect story_of(process.stdout()) == "offered a ann, booked a ann, confirmation_failed a ann"
 
-    set_peer_behavior("pager", Behavior { path: "/offers" })
+    end_outage()
     expect story_of(dispatch([]).stdout) == "confirmed a ann" and pages() == "a ann confirmed"
   })
 }
@@ -555,7 +576,7 @@ test "a confirmation that's still failing when its job should start is reported 
     process = start_dispatching([Job { ..job("a", 1, 3), start: Clock.now() + 2m }])
     if each(true, false) { process.close_input() }
     wait(1s)
-    set_peer_behavior("pager", Behavior { path: "/offers", response: :status(500) })
+    begin_outage(:pages_fail)
     wait(110s)
     expect story_of(process.stdout()) == "offered a ann, booked a ann"
     wait(1m)
@@ -563,7 +584,7 @@ test "a confirmation that's still failing when its job should start is reported 
     expect story_of(process.stdout()) == reported
 
     does_service_recover = each(true, false)
-    if does_service_recover { set_peer_behavior("pager", Behavior { path: "/offers" }) }
+    if does_service_recover { end_outage() }
     process.signal(:term)
     expect process.wait_for_exit(1m) == 1
     expect story_of(process.stdout())
@@ -578,8 +599,7 @@ test "a confirmation is reported once it has been failing for 5 minutes, once, a
     process.type_text(arrivals([job("a", 1, 3)]))
     if each(true, false) { process.close_input() }
     wait(1s)
-    response: scenarios.PeerResponse = each(:status(503), :stall)
-    set_peer_behavior("pager", Behavior { path: "/offers", response })
+    begin_outage(each(:pages_unavailable, :pages_stall))
 
     // The booking comes 2 s from now.
     wait(5m + 1s)
@@ -589,7 +609,7 @@ test "a confirmation is reported once it has been failing for 5 minutes, once, a
     expect story_of(process.stdout()) == reported
 
     wait(15m)
-    set_peer_behavior("pager", Behavior { path: "/offers" })
+    end_outage()
     process.close_input()
     expect process.wait_for_exit(1m) == 1
     expect story_of(process.stdout()) == "{reported}, confirmed a ann"
@@ -601,9 +621,9 @@ test "a confirmation that fails for 4 minutes needs nobody" {
     process = start_dispatching([job("a", 1, 3)])
     process.close_input()
     wait(1s)
-    set_peer_behavior("pager", Behavior { path: "/offers", response: :status(503) })
+    begin_outage(:pages_unavailable)
     wait(4m)
-    set_peer_behavior("pager", Behavior { path: "/offers" })
+    end_outage()
     expect process.wait_for_exit(1m) == 0
     expect story_of(process.stdout()) == "offered a ann, booked a ann, confirmed a ann"
   })
@@ -613,7 +633,7 @@ test "a saved booking's 5 minutes begin when this run starts" {
   in_harbor(() => {
     _ = dispatch([job("a", 1, 3)])
     wait(10m)
-    begin_outage(each(Outage.all))
+    begin_outage(each(page_outages))
     process = start_dispatching([])
     wait(5m - 1s)
     expect process.stdout() == ""
@@ -684,7 +704,7 @@ test "with a flaky service and replies at the deadline, each ship is filled or r
   set_time_limit(120s)
   in_harbor(() => {
     Peers.habits["bob"] = :accepts(18s + 20ms * Int(delay))
-    set_peer("pager", :flaky(30))
+    begin_outage(:flaky)
     story = story_of(dispatch(rival_tankers()).stdout)
     for id in ["a", "b", "c"] {
       expect story.count("confirmed {id}") + story.count("unfilled {id}") == 1
@@ -874,7 +894,7 @@ test "once a job should have started, its pilots know where they stand or a pers
     process = start_dispatching(jobs)
     if not is_input_open { process.close_input() }
     wait(500ms * outage_after)
-    begin_outage(each(Outage.all))
+    begin_outage(each(page_outages))
     wait(90s)
 
     story = story_of(process.stdout())
@@ -987,7 +1007,7 @@ test "however a run ends, it exits 0 only if each unfinished job's pilot still f
     write_file("roster.json", json.encode(listed + [Pilot { name: "dee", classes: ["cargo"] }]))
     wait(1h * hours_later)
 
-    if ending is :signal_during_outage { begin_outage(:everything_down) }
+    if ending is :signal_during_outage { begin_outage(:down) }
     process = start_dispatching([])
     wait(100ms)
     if ending is :input_ends { process.close_input() } else { process.signal(:term) }
@@ -1147,7 +1167,7 @@ test "a ship whose booking couldn't be saved isn't called booked if it's sent ag
     set_disk_fault(:full)
 
     // The withdrawal can't be paged, which keeps the dispatcher running.
-    set_peer_behavior("pager", Behavior { path: "/offers", response: :status(500) })
+    begin_outage(:pages_fail)
     wait(10s)
     process.type_text(arrivals([visit("a", each("a", "A"), 1, 3)]))
     expect process.wait_for_exit(1m) == 3
@@ -1386,7 +1406,7 @@ test "a release replaces a failing confirmation, and is reported as failed in it
     wait(6m)
     process.type_text(cancel("a"))
     wait(6m)
-    set_peer_behavior("pager", Behavior { path: "/offers" })
+    end_outage()
     expect end_input(process) == 1 and pages() == "a ann released"
     expect story_of(process.stdout())
       == "offered a ann, booked a ann, confirmation_failed a ann, "
@@ -2022,7 +2042,7 @@ test "a confirmation that's still failing is retried until the new end, and is r
     set_clock(14h)
     expect end_input(process) is none
 
-    set_peer_behavior("pager", Behavior { path: "/offers" })
+    end_outage()
     expect process.wait_for_exit(1m) == 1
     expect story_of(process.stdout())
       == "confirmation_failed a ann, extended a ann, confirmed a ann"
@@ -2293,7 +2313,7 @@ test "confirmations that haven't even been tried are reported once their jobs ha
     expect count_of(process, "confirmation_failed") == 300
 
     wait(25s)
-    set_peer_behavior("pager", Behavior { path: "/offers" })
+    end_outage()
     expect end_input(process) == 1
     expect count_of(process, "confirmation_failed") == 300 and count_of(process, "confirmed") == 300
   })
@@ -2301,7 +2321,8 @@ test "confirmations that haven't even been tried are reported once their jobs ha
 
 // What the pilot of `x` has to be told.
 type Notice = confirmation | extended_confirmation | saved_release | release | withdrawal
-type Trouble = healthy | slow | outage(Outage)
+type PageOutage = Outage where page_outages.has(it)
+type Trouble = healthy | slow | outage(PageOutage)
 type Crowd = Int where 0 <= it <= 60
 type Seconds = Int where 1 <= it <= 30
 
@@ -2353,8 +2374,7 @@ test "by 15 s after a job's start, its pilot has been told or a person has, what
 
     // It's reported once at most, and still gets through.
     Peers.page_time = 0s
-    set_peer("pager", :ok)
-    set_peer_behavior("pager", Behavior { path: "/offers" })
+    end_outage()
     exit_code = end_input(process)
     expect is_told(process, status) and story_of(process.stdout()).count(failure) <= 1
     if trouble is :healthy {
@@ -2688,11 +2708,11 @@ test "an odd reply counts as none, and doesn't hold up another pilot's" {
 test "a person is told once if the token is wrong for over a minute, and nobody loses their turn" {
   at_eleven(() => {
     outage = each(100s, 30s)
-    set_peer("pager", :status(401))
+    begin_outage(:unauthorized)
     process = start_command(owners_command)
     process.type_text(arrive(at_two("a")))
     wait(outage)
-    set_peer("pager", :ok)
+    end_outage()
     exit_code = end_input(process)
 
     if outage == 30s {
@@ -2707,18 +2727,9 @@ test "a person is told once if the token is wrong for over a minute, and nobody 
   })
 }
 
-type PollFault = down | stall | unauthorized | unreadable
-data Spell { fault: PollFault, is_long: Bool, seconds: Seconds }
+type PollOutage = Outage where poll_outages.has(it)
+data Spell { outage: PollOutage, is_long: Bool, seconds: Seconds }
 type Spells = List<Spell> where it.size <= 3
-
-fn fail_polls(fault: PollFault) {
-  set_peer_behavior("pager", match fault {
-    :down => Behavior { response: :down }
-    :stall => Behavior { response: :stall }
-    :unauthorized => Behavior { response: :status(401) }
-    :unreadable => Behavior { response: :status(200), body: `{"replies":"none"}` }
-  })
-}
 
 test "each spell of failing polls is reported once if it's long, and costs nobody their turn" (
   spells: Spells,
@@ -2730,9 +2741,9 @@ test "each spell of failing polls is reported once if it's long, and costs nobod
     _ = send(process, arrive(at_two("a")))
     for spell in spells {
       (began, reports) = (Clock.now(), count_of(process, "pager_failing"))
-      fail_polls(spell.fault)
+      begin_outage(spell.outage)
       wait(if spell.is_long { 80s + 10s * spell.seconds } else { 18s + 1s * spell.seconds })
-      set_peer_behavior("pager", Behavior {})
+      end_outage()
       wait(25s)
       expect count_of(process, "pager_failing") == reports + if spell.is_long { 1 } else { 0 }
       if spell.is_long {
@@ -2748,7 +2759,7 @@ test "each spell of failing polls is reported once if it's long, and costs nobod
 
 test "time with no open offer doesn't count toward a failing pager, or end its spell" {
   at_eleven(() => {
-    fail_polls(each(PollFault.all))
+    begin_outage(each(poll_outages))
     process = start_command(owners_command)
     for (open_for, reports) in [(40s, 0), (40s, 0), (90s, 1), (90s, 1)] {
       wait(2m)
