@@ -1,8 +1,8 @@
 // These tests run the real main against a fake paging service, on a simulated network and clock.
 import server/scenarios {
   CommandResult, FakeResponse, HostProcess, PeerRequest, Peers, peer_address, run_command,
-  start_command, Behavior, set_peer_behavior, read_file, read_file_bytes, set_disk_fault, wait,
-  write_file, move_clock, main_host,
+  start_command, Behavior, set_peer_behavior, read_file_bytes, set_disk_fault, wait, write_file,
+  move_clock, main_host,
 }
 import unicode
 import ./samples { job }
@@ -667,19 +667,18 @@ fn confirmed_offers() -> List<Text> {
 }
 
 // Does what a run asks of a person, if it could neither save a line nor take it back.
-fn delete_lines_as_asked(run: CommandResult) {
-  for id in Peers.offers.keys() {
-    if run.stderr.contains("delete any line for offer {id} ") {
-      delete_lines(line => line.contains("\"{id}\""))
-    } else if run.stderr.contains("delete any release of offer {id} ") {
-      delete_lines(line => line.contains("\"{id}\"") and is_release(line))
-    }
-  }
+fn delete_lines_as_asked(stderr: Str) {
+  if not stderr.contains("delete any") { return }
+
+  kept = saved_lines().filter(line => not is_to_be_deleted(line, stderr))
+  write_bookings(kept.map(line => "{line}\n").join(""))
 }
 
-fn delete_lines(matches: fn(Str) -> Bool) {
-  kept = (read_file("bookings.jsonl") else "").lines().filter(line => not matches(line))
-  write_file("bookings.jsonl", kept.map(line => "{line}\n").join(""))
+fn is_to_be_deleted(line: Str, stderr: Str) -> Bool {
+  saved = json.try_decode<SavedBooking>(line) else return false
+  stderr.contains("delete any line for offer {saved.offer} ")
+    or (stderr.contains("delete any release of offer {saved.offer} ") and is_release(line))
+    or stderr.contains("delete any extension of offer {saved.offer} to {saved.job.end} ")
 }
 
 fn is_release(line: Str) -> Bool { line.contains(`"released":true`) }
@@ -694,7 +693,7 @@ fn dispatch_after_failures(jobs: [Job]) -> CommandResult {
   whole = found[..found.trim_end().find_last('\n').map(at => at + 1) else 0]
   last_line = whole.count(byte => byte == '\n') + 1
   expect run.stderr.contains("line {last_line} of the bookings file") and bookings_file() == found
-  write_file("bookings.jsonl", whole)
+  write_bookings(whole)
   dispatch(jobs)
 }
 
@@ -717,11 +716,11 @@ test "with a flaky service and replies at the deadline, each ship is filled or r
 test "whatever fails, nobody is double-booked, and no confirmed job is forgotten" {
   set_time_limit(120s)
   in_harbor(() => {
-    delete_lines_as_asked(simulate(() => dispatch(rival_tankers())))
+    delete_lines_as_asked(simulate(() => dispatch(rival_tankers())).stderr)
 
     // The ships come in another order this time, so a forgotten booking would go to another pilot.
     expect dispatch_after_failures(rival_tankers().reversed()).exit_code == 1
-    saved = read_file("bookings.jsonl") else ""
+    saved = bookings_text()
     expect confirmed_offers().size == 2 and saved.lines().size == 2
     expect confirmed_offers().all(id => saved.contains(id))
   })
@@ -734,7 +733,7 @@ const pilots: List<Text> = ["ann", "bob", "cy"]
 data SavedBooking is json.Json { offer: Text, pilot: Text, job: Job }
 
 fn saved_bookings() -> List<SavedBooking> {
-  (read_file("bookings.jsonl") else "").lines().map(line => json.decode<SavedBooking>(line))
+  saved_lines().map(line => json.decode<SavedBooking>(line))
 }
 
 fn confirmed_jobs(pilot: Str) -> List<Job> {
@@ -754,7 +753,7 @@ fn would_accept(pilot: Str, job: Job) -> Bool {
 // paging service checks for.
 fn dispatch_through_failures(jobs: [Job]) {
   first_run = simulate(() => dispatch(jobs))
-  delete_lines_as_asked(first_run)
+  delete_lines_as_asked(first_run.stderr)
 
   rivals = jobs.map(job => {
     Job { ..job, id: "{job.id}2", ship: "{job.ship}2", start: job.start - 30m }
@@ -939,7 +938,7 @@ test "it doesn't start with a file that has two pilots on one ship, under two sp
     _ = dispatch([visit("first", "Aurora", 1, 3), visit("second", "Borealis", 1, 3)])
     respelled = bookings_file().replace("Borealis", "AURORA")
     bad = respelled[..respelled.size - each(0, 1)]  // Not even a missing line break is mended.
-    write_file("bookings.jsonl", bad)
+    write_bookings(bad)
     run = dispatch([])
     expect run.exit_code == 2 and run.stderr.contains("second") and bookings_file() == bad
   })
@@ -1040,8 +1039,8 @@ test "it doesn't start beside another dispatcher, or with bookings that conflict
 
     first.close_input()
     expect first.wait_for_exit(1s) == 0
-    saved = read_file("bookings.jsonl") else panic("a was saved")
-    write_file("bookings.jsonl", saved + saved.replace(`"a"`, `"b"`))
+    saved = bookings_text()
+    write_bookings(saved + saved.replace(`"a"`, `"b"`))
     third = dispatch([])
     expect third.exit_code == 2 and third.stderr.contains("conflicts")
   })
@@ -1049,12 +1048,18 @@ test "it doesn't start beside another dispatcher, or with bookings that conflict
 
 fn bookings_file() -> List<u8> { read_file_bytes("bookings.jsonl") else [] }
 
+fn bookings_text() -> Text { bookings_file().utf8_lossy() }
+
+fn saved_lines() -> List<Text> { bookings_text().lines().map(line => copy line) }
+
+fn write_bookings(contents: [u8]) { write_file("bookings.jsonl", contents) }
+
 test "it doesn't start if the last line is cut short or has zeros in it, and says what to do" {
   in_harbor(() => {
     _ = dispatch([job("a", 1, 3)])
     good = bookings_file()
     (bad, line) = each((copy good[..good.size - 20], 1), (good + List.filled(40, u8(0)), 2))
-    write_file("bookings.jsonl", bad)
+    write_bookings(bad)
 
     calls = Peers.respond.calls.size
     run = dispatch([job("b", 1, 3)])
@@ -1071,7 +1076,7 @@ test "a last booking that lacks only its line break still stands" {
   in_harbor(() => {
     _ = dispatch([job("a", 1, 3)])
     good = bookings_file()
-    write_file("bookings.jsonl", good[..good.size - 1])
+    write_bookings(good[..good.size - 1])
 
     run = dispatch([job("b", 1, 3)])
     expect story_of(run.stdout) == "offered b bob, confirmed a ann, booked b bob, confirmed b bob"
@@ -1119,7 +1124,7 @@ test "a damaged file is refused and left alone, unless every line that's left is
     start = good.size * from / 100
     end = if damage is :cut_off { good.size } else { good.size * min(from + length, 100) / 100 }
     bad = concat([good[..start], spoil(good[start..end], damage), good[end..]])
-    write_file("bookings.jsonl", bad)
+    write_bookings(bad)
 
     run = dispatch([])
     if run.exit_code == 2 {
@@ -1137,7 +1142,7 @@ test "whatever fails, a start removes nothing from the file" {
     _ = dispatch([job("a", 1, 3), job("b", 1, 3)])
     good = bookings_file()
     found = good[..good.size - each(0, 1, 20)]
-    write_file("bookings.jsonl", found)
+    write_bookings(found)
 
     _ = simulate(() => dispatch([]))
     expect bookings_file().starts_with(found)
@@ -1198,7 +1203,7 @@ test "a run that can't take a booking back says which line to delete" {
       () => dispatch([job("a", 1, 3)]),
     )
     expect first.exit_code == 3 and saved_bookings().size == 1
-    delete_lines_as_asked(first)
+    delete_lines_as_asked(first.stderr)
     expect story_of(dispatch([job("a", 1, 3)]).stdout)
       == "offered a ann, booked a ann, confirmed a ann"
   })
@@ -1212,12 +1217,7 @@ test "a ship is reported if the file has a booking whose offer was withdrawn" {
     expect first.wait_for_exit(1s) == 1 and pages() == "a ann withdrawn"
 
     // A disk leaves this if it fails during a save, and again as the line is taken back.
-    offer = Peers.offers.keys()[0]
-    write_file(
-      "bookings.jsonl",
-      "\{\"offer\":\"{offer}\",\"pilot\":\"ann\",\"job\":{json.encode(job("a", 1, 3))},"
-        + "\"rest_seconds\":28800}\n",
-    )
+    add_lines(booking_line("ann", job("a", 1, 3), Peers.offers.keys()[0]))
     second = start_dispatching([])
     wait(5s)
     second.type_text(arrivals([visit("a", each("a", "A"), 1, 3)]))
@@ -1230,17 +1230,10 @@ test "a ship is reported if the file has a booking whose offer was withdrawn" {
 
 // ## Starting with releases in the file
 
-// Books `a` for ann, and returns the file's line for that, and a line that releases it.
-fn booking_and_release() -> (Text, Text) {
-  _ = dispatch([job("a", 1, 3)])
-  booking = read_file("bookings.jsonl") else panic("a was saved")
-  (booking, booking.replace("}\n", ",\"released\":true}\n"))
-}
-
 test "each start sends a release until its job is over, and never confirms or doubts the booking" {
   in_harbor(() => {
-    (booking, release) = booking_and_release()
-    write_file("bookings.jsonl", booking + release)
+    _ = dispatch([job("a", 1, 3)])
+    add_lines(flagged("released", bookings_text()))
     write_file("roster.json", roster.replace("ann", "dee"))
     for _ in 0..3 {
       run = dispatch([])
@@ -1254,8 +1247,8 @@ test "each start sends a release until its job is over, and never confirms or do
 
 test "a release is reported as failed at once if its pilot can't be paged" {
   in_harbor(() => {
-    (booking, release) = booking_and_release()
-    write_file("bookings.jsonl", booking + release)
+    _ = dispatch([job("a", 1, 3)])
+    add_lines(flagged("released", bookings_text()))
     Peers.habits["ann"] = :has_no_pager
     run = dispatch([])
     expect story_of(run.stdout) == "release_failed a ann" and run.exit_code == 1
@@ -1264,12 +1257,14 @@ test "a release is reported as failed at once if its pilot can't be paged" {
 
 test "it doesn't start with a release that matches no booking" {
   in_harbor(() => {
-    (booking, release) = booking_and_release()
+    _ = dispatch([job("a", 1, 3)])
+    booking = bookings_text()
+    release = flagged("released", booking)
     bad = each(release, booking + release.replace("ann", "bob").trim())
-    write_file("bookings.jsonl", bad)
+    write_bookings(bad)
     run = dispatch([])
     expect run.exit_code == 2 and run.stderr.contains("the saved release for a matches no booking")
-    expect read_file("bookings.jsonl") == bad and pages() == "a ann confirmed"
+    expect bookings_text() == bad and pages() == "a ann confirmed"
   })
 }
 
@@ -1662,11 +1657,7 @@ test "a booking that couldn't be saved can't be canceled, and isn't called booke
 
 test "a saved booking whose offer was withdrawn can be canceled, and its ship sent again" {
   in_owners_harbor(() => {
-    _ = run_command(owners_command, input: arrive(in_march("a")))
-    Peers.offers = Map.of(
-      Peers.offers.entry_list(),
-      entry => (entry.key, PagedOffer { ..entry.value, status: "withdrawn" }),
-    )
+    add_withdrawn_booking(in_march("a"))
     process = start_command(owners_command)
     expect send(process, "") == "confirmation_failed a ann, unfilled a not_saved"
     expect send(process, cancel("a")) == "released a ann, canceled a, release_sent a ann"
@@ -1677,8 +1668,7 @@ test "a saved booking whose offer was withdrawn can be canceled, and its ship se
 
 test "a saved booking whose offer was withdrawn can be moved, but only to other times" {
   at_eleven(() => {
-    add_booking("ann", at_two("a"))
-    for _, edit offer in Peers.offers { offer.status = "withdrawn" }
+    add_withdrawn_booking(at_two("a"))
     process = start_command(owners_command)
     expect send(process, "") == "confirmation_failed a ann, unfilled a not_saved"
     expect send(process, move(at_two("a"))) == "unfilled a not_saved"
@@ -1689,8 +1679,7 @@ test "a saved booking whose offer was withdrawn can be moved, but only to other 
 
 test "at a shutdown, a saved booking whose offer was withdrawn is unknown only after a failure" {
   at_eleven(() => {
-    add_booking("ann", at_two("a"))
-    for _, edit offer in Peers.offers { offer.status = "withdrawn" }
+    add_withdrawn_booking(at_two("a"))
     process = start_settled()
 
     // An offer that can't be withdrawn keeps the dispatcher running.
@@ -1722,7 +1711,7 @@ test "a run that can't take a release back says to delete that line, and not the
     )
     expect story == "change_refused a not_saved" and process.exit_code() == 3
     expect saved_bookings().size == 2
-    delete_lines_as_asked(CommandResult { stderr: process.stderr() })
+    delete_lines_as_asked(process.stderr())
     expect story_of(dispatch([]).stdout) == "confirmed a ann"
   })
 }
@@ -1730,7 +1719,7 @@ test "a run that can't take a release back says to delete that line, and not the
 // Follows the file a line at a time, and checks that the rules held after each.
 fn standing_bookings() -> List<SavedBooking> {
   var standing = List<SavedBooking>()
-  for line in (read_file("bookings.jsonl") else "").lines() {
+  for line in saved_lines() {
     booking = json.decode<SavedBooking>(line)
     if is_release(line) {
       _ = standing.remove(standing.find(booking) else panic("a release follows its booking"))
@@ -1776,7 +1765,7 @@ fn change_through_failures(fates: [(Visit, Fate)]) {
 
   Peers.changing = jobs.filter(job => not wanted.has(job))
   troubled = simulate(() => run_command(command, input: changes))
-  delete_lines_as_asked(troubled)
+  delete_lines_as_asked(troubled.stderr)
   expect dispatch_after_failures([]).exit_code == 0
   expect_pilots_to_know_what_is_saved()
 
@@ -1837,10 +1826,12 @@ fn aurora(until: Duration = 12h) -> Job {
   Job { ..in_march("a"), ship: "Aurora", end: march(until) }
 }
 
-fn booking_line(pilot: Str, job: Job) -> Text {
-  json.encode(SavedBooking { offer: "old-{job.id}", pilot, job }).trim_suffix("}")
-    + ",\"rest_seconds\":36000}\n"
+fn booking_line(pilot: Str, job: Job, offer: Str? = none) -> Text {
+  saved = SavedBooking { offer: offer else old_offer(job), pilot, job }
+  json.encode(saved).trim_suffix("}") + ",\"rest_seconds\":36000}\n"
 }
+
+fn old_offer(job: Job) -> Text { "old-{job.id}" }
 
 fn flagged(flag: Str, line: Str) -> Text { line.replace("}\n", ",\"{flag}\":true}\n") }
 
@@ -1848,22 +1839,30 @@ fn extension_line(until: Duration) -> Text {
   flagged("extended", booking_line("ann", aurora(until)))
 }
 
-fn add_lines(lines: Str) {
-  write_file("bookings.jsonl", concat([bookings_file(), lines]))
+fn add_lines(lines: Str) { write_bookings(concat([bookings_file(), lines])) }
+
+// Leaves what a run that had booked and confirmed the jobs would have, in the file and the service.
+fn add_bookings(count: Int, booking: fn(Int) -> (Text, Job)) {
+  bookings = List.filled_by(count, booking)
+  add_lines(bookings.map(((pilot, job)) => booking_line(pilot, job)).join(""))
+  for (pilot, job) in bookings {
+    Peers.offers[old_offer(job)] = PagedOffer {
+      pilot,
+      job,
+      status: "confirmed",
+      paged_at: Clock.now(),
+    }
+  }
 }
 
-// Leaves what a run that had booked and confirmed the job would have.
-fn add_booking(pilot: Str, job: Job) {
-  add_lines(booking_line(pilot, job))
-  remember_confirmation(pilot, job)
-}
+fn add_booking(pilot: Str, job: Job) { add_bookings(1, _ => (pilot, job)) }
 
-fn remember_confirmation(pilot: Str, job: Job) {
-  Peers.offers["old-{job.id}"] = PagedOffer {
-    pilot,
-    job,
-    status: "confirmed",
-    paged_at: Clock.now(),
+// Leaves what a run would have if it had failed to save ann's booking, withdrawn the offer, and
+// then failed to take its line back.
+fn add_withdrawn_booking(job: Job) {
+  add_booking("ann", job)
+  for _, edit offer in Peers.offers {
+    if offer.job == job { offer.status = "withdrawn" }
   }
 }
 
@@ -1916,10 +1915,10 @@ test "it doesn't start with an extension that matches no booking, or breaks a ru
       (booking + extension + next, "the saved booking for b"),
       (booking + extension + flagged("released", extension), "line 3 of the bookings file"),
     )
-    write_file("bookings.jsonl", bad)
+    write_bookings(bad)
     run = run_command(owners_command)
     expect run.exit_code == 2 and run.stderr.contains(problem)
-    expect read_file("bookings.jsonl") == bad and Peers.respond.calls.is_empty()
+    expect bookings_text() == bad and Peers.respond.calls.is_empty()
   })
 }
 
@@ -1951,7 +1950,7 @@ test "an extension is saved and reported, pages nobody, and can be repeated" {
     expect send(process, extend_to("a", "2099-03-01T16:00:00+01:00")) == "repeated a"
     expect job_in(process, "repeated", "job") == aurora(15h)
     expect end_input(process) == 0 and Peers.respond.calls.size == 1
-    expect read_file("bookings.jsonl") == booking_line("ann", aurora()) + extension_line(15h)
+    expect bookings_text() == booking_line("ann", aurora()) + extension_line(15h)
   })
 }
 
@@ -1975,7 +1974,7 @@ test "a job can be extended twice, and has its last end after a crash" {
 
 test "an extension is of the booking that stands, and not of its id's released one" {
   at_eleven(() => {
-    anns = booking_line("ann", aurora()).replace("old-a", "older-a")
+    anns = booking_line("ann", aurora(), offer: "older-a")
     add_lines(anns + flagged("released", anns))
     add_booking("bob", aurora())
     (story, exit_code) = run_with(extend("a", 15h))
@@ -2124,8 +2123,8 @@ test "an extension's fields besides its id and end are ignored" {
 }
 
 test "a saved booking whose offer was withdrawn can't be extended" {
-  with_ann_aboard(() => {
-    for _, edit offer in Peers.offers { offer.status = "withdrawn" }
+  at_eleven(() => {
+    add_withdrawn_booking(aurora())
     process = start_settled()
     expect story_of(process.stdout()) == "confirmation_failed a ann, unfilled a not_saved"
     expect send(process, extend("a", each(12h, 15h))) == "change_refused a unknown_id"
@@ -2204,14 +2203,6 @@ test "an end that's far off or finer than a millisecond is the same after a rest
   })
 }
 
-// Does what a run asks of a person, if it could neither save an extension nor take it back.
-fn delete_extension_as_asked(stderr: Str) {
-  delete_lines(line => {
-    saved = json.try_decode<SavedBooking>(line) else return false
-    stderr.contains("delete any extension of offer {saved.offer} to {saved.job.end} ")
-  })
-}
-
 test "a run that can't take an extension back says to delete that line, and no other" {
   with_ann_aboard(() => {
     add_lines(extension_line(13h))
@@ -2222,7 +2213,7 @@ test "a run that can't take an extension back says to delete that line, and no o
       () => send(process, extend("a", 15h)),
     )
     expect story == "change_refused a not_saved" and saved_bookings().size == 3
-    delete_extension_as_asked(process.stderr())
+    delete_lines_as_asked(process.stderr())
     expect bookings_file() == saved
   })
 }
@@ -2233,7 +2224,7 @@ test "whatever fails, an extension that was reported stands, and one that was re
     add_bookings_for_bob_and_cy()
     lines = extend("a", 13h) + extend("a", 14h) + extend("a", 15h)
     troubled = simulate(() => run_command(owners_command, input: lines))
-    if troubled.stderr.contains("delete any") { delete_extension_as_asked(troubled.stderr) }
+    delete_lines_as_asked(troubled.stderr)
     expect dispatch_after_failures([]).exit_code == 0
 
     // The arrival's clash shows the end that stands.
@@ -2259,17 +2250,14 @@ fn at_eleven(story: fn()) {
 
 fn at_two(id: Str, day: Int = 1) -> Job { in_march(id, day, 14h) }
 
-// Writes over the file, as an editor that keeps it in place does.
-fn overwrite_bookings(contents: [u8]) {
-  main_host().edit_disk(disk => disk.write_file("bookings.jsonl", contents))
-}
-
 test "an edit that keeps the file's size fails the next save" {
   at_eleven(() => {
     process = start_command(owners_command)
     book(process, at_two("a"), "ann")
     edited = bookings_file().replace(`"ann"`, `"bob"`)
-    overwrite_bookings(edited)
+
+    // This writes over the file, as an editor that keeps it in place does.
+    main_host().edit_disk(disk => disk.write_file("bookings.jsonl", edited))
 
     (line, expected) = each(
       (arrive(at_two("b")), "offered b bob, withdrawn b bob, unfilled b not_saved"),
@@ -2287,13 +2275,6 @@ fn hire(count: Int) {
   hired = List.filled_by(count, at => Pilot { name: "p{at}", classes: ["cargo"] })
   write_file("roster.json", json.encode(hired))
   for pilot in hired { Peers.habits[pilot.name] = :accepts(0s) }
-}
-
-// As `add_booking` does, for many at once.
-fn add_bookings(count: Int, booking: fn(Int) -> (Text, Job)) {
-  bookings = List.filled_by(count, booking)
-  add_lines(bookings.map(((pilot, job)) => booking_line(pilot, job)).join(""))
-  for (pilot, job) in bookings { remember_confirmation(pilot, job) }
 }
 
 // A job that ends at noon, and starts this long after 11:00.
