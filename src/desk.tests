@@ -1,3 +1,4 @@
+import clock { FakeClock }
 import io
 import json
 import queue
@@ -7,10 +8,11 @@ import ./inbox { Inbox }
 import ./ledger { History }
 import ./printer { Lines, LogLines }
 import ./rota { Pilot, Rota }
-import ./samples { hour, job }
+import ./samples { job, march }
 import ./schedule { Rest }
 import ./startup
 
+with Clock = FakeClock { ms: march(0h).ms() }
 with Fs, Disk, FileInfo, FileControl = FakeDisk.new()
 with Lines = printer.new(), LogLines = printer.new(), Inbox = inbox.new(), Calls = courier.new()
 
@@ -35,7 +37,7 @@ fn reported() -> Text {
 
 test "a cancel keeps its place among news that comes at once" {
   var desk = open_desk(["ann"], 8h)
-  offer = Offer { offer: "run-1", pilot: "ann", job: job("a", 1, 3) }
+  offer = Offer { offer: "run-1", pilot: "ann", job: job("a", 1h, 3h) }
   desk.handle([:arrival(offer.job)])
 
   accepted: News =
@@ -53,12 +55,12 @@ test "a cancel keeps its place among news that comes at once" {
 }
 
 test "of an extension and an acceptance that come at once and conflict, the first stands" {
-  var desk = open_desk(["ann"], 8h, [Job { ..job("a", 1, 3), start: Clock.now() }])
-  desk.handle([:arrival(job("b", 11, 12))])
+  var desk = open_desk(["ann"], 8h, [job("a", 0h, 3h)])
+  desk.handle([:arrival(job("b", 11h, 12h))])
 
   accepted: News =
     :polled([dispatch.Reply { offer: "run-1", answer: :accepted }], Clock.monotonic())
-  extension: News = :extension("a", hour(4))
+  extension: News = :extension("a", march(4h))
   if each(true, false) {
     desk.handle([accepted, extension])
     expect reported() == "offered, booked, change_refused"
@@ -79,7 +81,7 @@ type Line = arrive(Visit) | move(Visit) | cancel(id: Few) | extend(until: Hour)
 
 fn Visit.job(self, first_id: Int) -> Job {
   class = ["tanker", "cargo", "liner"][@class]
-  Job { ..job("{first_id + @id}", @from, @from + 2, class), ship: "{@ship}" }
+  job("{first_id + @id}", 1h * @from, class: class, ship: "{@ship}")
 }
 
 fn Line.news(self) -> News {
@@ -87,13 +89,13 @@ fn Line.news(self) -> News {
     :arrive(visit) => :arrival(visit.job(first_id: 2))
     :move(visit) => :change(:move(visit.job(first_id: 1)))
     :cancel(id) => :change(:cancel("{1 + id}"))
-    :extend(until) => :extension("0", hour(until))
+    :extend(until) => :extension("0", march(1h * until))
   }
 }
 
 // Returns the id of each line that's rejected or ignored.
 fn rejections(file: Path, is_closing: Bool, batches: [List<News>]) -> List<Text> {
-  booked = [job("0", -2, -1, "tanker"), job("1", 3, 5, "tanker")]
+  booked = [job("0", -2h, -1h, "tanker"), job("1", 3h, 5h, "tanker")]
   var desk = open_desk(["ann", "bob"], 0s, booked, file)
   if is_closing { desk.handle([:stop_requested]) }
   for batch in batches { desk.handle(batch) }

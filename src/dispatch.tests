@@ -1,4 +1,4 @@
-import ./samples { hour, job, ship_name }
+import ./samples { job, march, ship_name }
 
 // Offers are numbered from "run-1".
 fn harbor(rest: Rest = 8h) -> Dispatcher {
@@ -29,7 +29,7 @@ fn describe(event: Event) -> Text {
   }
 }
 
-fn Dispatcher.news(edit self, now: Moment = hour(0)) -> Text {
+fn Dispatcher.news(edit self, now: Moment = march(0h)) -> Text {
   @make_offers(now)
   @take_events().map(describe).join(", ")
 }
@@ -40,78 +40,82 @@ fn Dispatcher.after_arrivals(edit self, jobs: [Job]) -> Text {
 }
 
 fn Dispatcher.after_reply(edit self, number: Int, answer: Answer) -> Text {
-  @hear_replies([Reply { offer: "run-{number}", answer }], Clock.monotonic(), hour(0))
+  @hear_replies([Reply { offer: "run-{number}", answer }], Clock.monotonic(), march(0h))
   @news()
 }
 
 fn Dispatcher.after_silence(edit self, until: MonotonicTime) -> Text {
-  @hear_replies([], until, hour(0))
+  @hear_replies([], until, march(0h))
   @news()
 }
 
 test "a job goes down the qualified pilots until nobody is left" {
   var harbor = harbor()
-  expect harbor.after_arrivals([job("a", 1, 2, "tanker")]) == "a offered to bob"
+  expect harbor.after_arrivals([job("a", 1h, 2h, "tanker")]) == "a offered to bob"
   expect harbor.after_reply(1, :declined) == "a declined by bob, a offered to cy"
   expect harbor.after_reply(2, :declined) == "a declined by cy, a nobody_accepted"
 
   // An unfilled job can be sent again.
-  expect harbor.after_arrivals([job("a", 1, 2, "tanker")]) == "a offered to bob"
+  expect harbor.after_arrivals([job("a", 1h, 2h, "tanker")]) == "a offered to bob"
 }
 
 test "only taking a job costs a pilot their place" {
   var harbor = harbor()
-  _ = harbor.after_arrivals([job("a", 1, 2)])
+  _ = harbor.after_arrivals([job("a", 1h, 2h)])
   _ = harbor.after_reply(1, :declined)
   expect harbor.after_reply(2, :accepted) == "a booked for bob"
-  expect harbor.after_arrivals([job("b", 20, 21), job("c", 40, 41), job("d", 60, 61)])
+  expect harbor.after_arrivals([job("b", 20h, 21h), job("c", 40h, 41h), job("d", 60h, 61h)])
     == "b offered to ann, c offered to cy, d offered to bob"
 }
 
 test "a ship waits for a pilot who has another offer, and the soonest ship goes first" {
   var harbor = harbor()
-  tankers = [job("a", 1, 2, "tanker"), job("b", 1, 2, "tanker"), job("late", 40, 41, "tanker")]
+  tankers = [
+    job("a", 1h, 2h, "tanker"),
+    job("b", 1h, 2h, "tanker"),
+    job("late", 40h, 41h, "tanker"),
+  ]
   expect harbor.after_arrivals(tankers) == "a offered to bob, b offered to cy"
-  expect harbor.after_arrivals([job("soon", 20, 21, "tanker")]) == ""
+  expect harbor.after_arrivals([job("soon", 20h, 21h, "tanker")]) == ""
   expect harbor.after_reply(1, :accepted) == "a booked for bob, soon offered to bob"
 }
 
 test "a ship is reported at once if nobody is qualified, or all are working or resting" {
   var harbor = harbor()
-  expect harbor.after_arrivals([job("x", 1, 2, "liner")]) == "x nobody_qualified"
+  expect harbor.after_arrivals([job("x", 1h, 2h, "liner")]) == "x nobody_qualified"
 
-  _ = harbor.after_arrivals([job("a", 10, 12, "tanker"), job("b", 10, 12, "tanker")])
+  _ = harbor.after_arrivals([job("a", 10h, 12h, "tanker"), job("b", 10h, 12h, "tanker")])
   _ = harbor.after_reply(1, :accepted)
   _ = harbor.after_reply(2, :accepted)
-  from = each(2, 11, 19)
-  expect harbor.after_arrivals([job("c", from, from + 1, "tanker")]) == "c nobody_free"
+  from = each(2h, 11h, 19h)
+  expect harbor.after_arrivals([job("c", from, from + 1h, "tanker")]) == "c nobody_free"
 }
 
 test "a reply counts once" {
   var harbor = harbor()
-  _ = harbor.after_arrivals([job("a", 1, 2)])
+  _ = harbor.after_arrivals([job("a", 1h, 2h)])
   _ = harbor.after_reply(1, each(Answer.all))
   expect harbor.after_reply(1, each(Answer.all)) == ""
 }
 
 test "a visit that's booked, offered or waiting isn't searched for twice" {
   var harbor = harbor()
-  _ = harbor.after_arrivals(["a", "b", "c"].map(id => job(id, 1, 3, "tanker")))
+  _ = harbor.after_arrivals(["a", "b", "c"].map(id => job(id, 1h, 3h, "tanker")))
   expect harbor.after_reply(1, :accepted) == "a booked for bob"
 
   id = each("a", "b", "c")
-  expect harbor.after_arrivals([job(id, 1, 3, "tanker")]) == "{id} repeated"
-  expect harbor.after_arrivals([job(id, 30, 33)]) == "{id} clashed with {id}"
-  expect harbor.after_arrivals([Job { ..job(id, 2, 4), id: "new" }]) == "new clashed with {id}"
+  expect harbor.after_arrivals([job(id, 1h, 3h, "tanker")]) == "{id} repeated"
+  expect harbor.after_arrivals([job(id, 30h, 33h)]) == "{id} clashed with {id}"
+  expect harbor.after_arrivals([Job { ..job(id, 2h, 4h), id: "new" }]) == "new clashed with {id}"
 }
 
 test "a ship that's booked, offered or waiting is known under another spelling, but its id isn't" {
   var harbor = harbor()
-  _ = harbor.after_arrivals(["a a", "b b", "c c"].map(id => job(id, 1, 3, "tanker")))
+  _ = harbor.after_arrivals(["a a", "b b", "c c"].map(id => job(id, 1h, 3h, "tanker")))
   expect harbor.after_reply(1, :accepted) == "a a booked for bob"
 
   (id, ship) = each(("a a", "A  A"), ("b b", "B  B"), ("c c", "C  C"))
-  again = Job { ..job(id, 1, 3, "tanker"), ship }
+  again = Job { ..job(id, 1h, 3h, "tanker"), ship }
   expect harbor.after_arrivals([again]) == "{id} repeated"
   expect harbor.after_arrivals([Job { ..again, id: ship }]) == "{ship} clashed with {id}"
   expect harbor.after_arrivals([Job { ..again, class: "Tanker" }]) == "{id} clashed with {id}"
@@ -120,7 +124,7 @@ test "a ship that's booked, offered or waiting is known under another spelling, 
 
 test "an offer expires after its time with the pager, and a late acceptance is ignored" {
   var harbor = harbor()
-  _ = harbor.after_arrivals([job("a", 1, 2)])
+  _ = harbor.after_arrivals([job("a", 1h, 2h)])
   paged = Clock.monotonic() + 20m
   expect harbor.after_silence(paged) == ""
 
@@ -134,35 +138,35 @@ test "an offer expires after its time with the pager, and a late acceptance is i
 
 test "an acceptance that's fetched after the deadline counts if the offer is still open" {
   var harbor = harbor()
-  _ = harbor.after_arrivals([job("a", 1, 2)])
+  _ = harbor.after_arrivals([job("a", 1h, 2h)])
   paged = Clock.monotonic()
   harbor.start_clock("run-1", paged)
-  harbor.hear_replies([Reply { offer: "run-1", answer: :accepted }], paged + 20m, hour(0) + 20m)
+  harbor.hear_replies([Reply { offer: "run-1", answer: :accepted }], paged + 20m, march(0h) + 20m)
   expect harbor.news() == "a booked for ann"
 }
 
 test "a pilot who can't be paged is passed over" {
   var harbor = harbor()
-  _ = harbor.after_arrivals([job("a", 1, 2)])
+  _ = harbor.after_arrivals([job("a", 1h, 2h)])
   harbor.skip_unreachable("run-1")
   expect harbor.news() == "a couldn't reach ann, a offered to bob"
 }
 
 test "a search ends when its job should start, even if an acceptance has just come" {
   var harbor = harbor()
-  expect harbor.after_arrivals([job("past", 0, 2), job("a", 1, 2)])
+  expect harbor.after_arrivals([job("past", 0h, 2h), job("a", 1h, 2h)])
     == "past too_late, a offered to ann"
-  expect harbor.news(hour(1) - 1us) == ""
+  expect harbor.news(march(1h) - 1us) == ""
   if each(true, false) {
-    harbor.hear_replies([Reply { offer: "run-1", answer: :accepted }], Clock.monotonic(), hour(1))
+    harbor.hear_replies([Reply { offer: "run-1", answer: :accepted }], Clock.monotonic(), march(1h))
   }
 
-  expect harbor.news(hour(1)) == "a withdrawn from ann, a too_late"
+  expect harbor.news(march(1h)) == "a withdrawn from ann, a too_late"
 }
 
 test "a shutdown withdraws the offers, and reports the ships that have no pilot" {
   var harbor = harbor()
-  _ = harbor.after_arrivals(["a", "b", "c"].map(id => job(id, 1, 3, "tanker")))
+  _ = harbor.after_arrivals(["a", "b", "c"].map(id => job(id, 1h, 3h, "tanker")))
   _ = harbor.after_reply(1, :accepted)
   harbor.shut_down()
   expect harbor.news() == "b withdrawn from cy, b shutdown, c shutdown"
@@ -188,42 +192,42 @@ fn Dispatcher.after_changes(edit self, changes: [Change]) -> Text {
 // Cy has `a` and `c`, so he's behind bob in the rota even without one of them.
 fn harbor_with_cy_last() -> Dispatcher {
   var harbor = harbor()
-  for (id, pilot, from) in [("a", "cy", 1), ("c", "cy", 40)] {
-    booking = Booking { offer: id, pilot, job: job(id, from, from + 1, "tanker"), rest: 8h }
+  for (id, pilot, from) in [("a", "cy", 1h), ("c", "cy", 40h)] {
+    booking = Booking { offer: id, pilot, job: job(id, from, from + 1h, "tanker"), rest: 8h }
     expect harbor.restore(booking)
   }
 
   harbor
 }
 
-fn move_a(from: Int) -> Change { :move(job("a", from, from + 1, "tanker")) }
+fn move_a(from: Duration) -> Change { :move(job("a", from, from + 1h, "tanker")) }
 
 test "the released pilot is first for as long as the moved job is searched for, and no longer" {
   var harbor = harbor_with_cy_last()
-  expect harbor.after_changes([move_a(2), move_a(3)])
+  expect harbor.after_changes([move_a(2h), move_a(3h)])
     == "a released cy, a moved, a moved, a offered to cy"
   expect harbor.after_reply(1, :declined) == "a declined by cy, a offered to bob"
-  expect harbor.after_changes([move_a(4)]) == "a withdrawn from bob, a moved, a offered to cy"
+  expect harbor.after_changes([move_a(4h)]) == "a withdrawn from bob, a moved, a offered to cy"
   expect harbor.after_changes([:cancel("a")]) == "a withdrawn from cy, a canceled"
-  expect harbor.after_arrivals([job("a", 4, 5, "tanker")]) == "a offered to bob"
+  expect harbor.after_arrivals([job("a", 4h, 5h, "tanker")]) == "a offered to bob"
 }
 
 test "the released pilot is passed over while they have another offer" {
   var harbor = harbor_with_cy_last()
-  expect harbor.after_changes([:move(job("c", 41, 42, "tanker")), move_a(2)])
+  expect harbor.after_changes([:move(job("c", 41h, 42h, "tanker")), move_a(2h)])
     == "c released cy, c moved, a released cy, a moved, a offered to cy, c offered to bob"
 }
 
 test "a move clashes with another visit of its ship that's booked, offered or waiting" {
   var harbor = harbor()
-  _ = harbor.after_arrivals(["a", "b", "c"].map(id => job(id, 1, 3, "tanker")))
+  _ = harbor.after_arrivals(["a", "b", "c"].map(id => job(id, 1h, 3h, "tanker")))
   expect harbor.after_reply(1, :accepted) == "a booked for bob"
 
   ship = each("a", "b", "c")
-  _ = harbor.after_arrivals([Job { ..job(ship, 20, 22), id: "next" }])
-  expect harbor.after_changes([:move(Job { ..job(ship, 2, 4), id: "next" })])
+  _ = harbor.after_arrivals([Job { ..job(ship, 20h, 22h), id: "next" }])
+  expect harbor.after_changes([:move(Job { ..job(ship, 2h, 4h), id: "next" })])
     == "next clashed with {ship}"
-  expect harbor.after_changes([:move(Job { ..job(ship, 3, 5), id: "next" })])
+  expect harbor.after_changes([:move(Job { ..job(ship, 3h, 5h), id: "next" })])
     == "next withdrawn from ann, next moved, next offered to ann"
 }
 
@@ -241,35 +245,35 @@ fn Dispatcher.ask_to_extend(edit self, id: Str, end: Moment) -> RefusalReason? {
 // Bob has `a` until hour 2, and an open offer of `b` from hour 12. Cy is free.
 fn harbor_with_bob_asked_again() -> Dispatcher {
   var harbor = harbor()
-  _ = harbor.after_arrivals([job("a", 1, 2, "tanker"), job("c", 40, 41, "tanker")])
+  _ = harbor.after_arrivals([job("a", 1h, 2h, "tanker"), job("c", 40h, 41h, "tanker")])
   for number in [1, 2] { _ = harbor.after_reply(number, :accepted) }
-  expect harbor.after_arrivals([job("b", 12, 13, "tanker")]) == "b offered to bob"
+  expect harbor.after_arrivals([job("b", 12h, 13h, "tanker")]) == "b offered to bob"
   harbor
 }
 
 test "an extension withdraws an offer that its pilot would no longer be rested for" {
   var harbor = harbor_with_bob_asked_again()
-  expect harbor.ask_to_extend("a", each(hour(4) + 1us, hour(100))) is none
+  expect harbor.ask_to_extend("a", each(march(4h) + 1us, march(100h))) is none
   expect harbor.news() == "a extended, b withdrawn from bob, b offered to cy"
   expect harbor.after_reply(3, :accepted) == ""
 }
 
 test "an extension leaves an offer open if it leaves exactly the rest period" {
   var harbor = harbor_with_bob_asked_again()
-  expect harbor.ask_to_extend("a", hour(4)) is none and harbor.news() == "a extended"
+  expect harbor.ask_to_extend("a", march(4h)) is none and harbor.news() == "a extended"
   expect harbor.after_reply(3, :accepted) == "b booked for bob"
-  expect harbor.ask_to_extend("a", hour(4) + 1us) == :pilot_not_free
+  expect harbor.ask_to_extend("a", march(4h) + 1us) == :pilot_not_free
 }
 
 test "an extension can't run into another visit of its ship that's booked, offered or waiting" {
   var harbor = harbor()
-  _ = harbor.after_arrivals(["a", "b", "c"].map(id => job(id, 5, 7, "tanker")))
-  _ = harbor.after_arrivals([Job { ..job(each("A", "B", "C"), 1, 2), id: "first" }])
+  _ = harbor.after_arrivals(["a", "b", "c"].map(id => job(id, 5h, 7h, "tanker")))
+  _ = harbor.after_arrivals([Job { ..job(each("A", "B", "C"), 1h, 2h), id: "first" }])
   expect harbor.after_reply(1, :accepted) == "a booked for bob"
   expect harbor.after_reply(3, :accepted) == "first booked for ann"
 
-  expect harbor.ask_to_extend("first", hour(5) + 1us) == :ship_not_free
-  expect harbor.ask_to_extend("first", hour(5)) is none and harbor.news() == "first extended"
+  expect harbor.ask_to_extend("first", march(5h) + 1us) == :ship_not_free
+  expect harbor.ask_to_extend("first", march(5h)) is none and harbor.news() == "first extended"
 }
 
 // ## Any order of events
@@ -292,7 +296,7 @@ type Step =
 // Follows the events, as someone who knows the spec would, and checks each against the rules.
 data Auditor {
   rest: Duration,
-  now: Moment = hour(0),
+  now: Moment = march(0h),
   unsettled: List<Job> = [],
   asked: List<(Text, Job)> = [],
   open: List<Offer> = [],
@@ -422,18 +426,17 @@ test "offers follow the rota, and each arrival is settled once" (steps: List<Ste
     match step {
       :arrive(id, ship, spelling, from, extra_hours, is_tanker) => {
         class = if is_tanker { "tanker" } else { "cargo" }
-        arrival = Job {
-          ..job("{id}", from + 1, from + 2 + extra_hours, class),
-          ship: ship_name(ship, spelling),
-        }
-
+        start = 1h * (from + 1)
+        arrival =
+          job("{id}", start, start + 1h * (1 + extra_hours), class, ship_name(ship, spelling))
         auditor.unsettled.push(arrival)
         harbor.arrive(arrival)
       }
       :move(which, spelling, from, extra_hours) => {
         was = auditor.pick(which) else continue
         ship = ship_name(unspelled(was).ship.to_int() else panic("it's a number"), spelling)
-        moved = Job { ..was, ship, start: hour(from + 1), end: hour(from + 2 + extra_hours) }
+        start = 1h * (from + 1)
+        moved = job(was.id, start, start + 1h * (1 + extra_hours), was.class, ship)
         auditor.unsettled.push(moved)
         harbor.ask_for(:move(moved))
         expect not harbor.events.any(event => event is :clashed(clash) and clash.known == was)

@@ -2,21 +2,21 @@ import json
 import ./samples { job }
 
 fn arrival(ship: Str, end: Str) -> Text {
-  `{"id":"a","class":"cargo","start":"2027-03-01T12:00:00+02:00",`
+  `{"id":"a","class":"cargo","start":"2099-03-01T12:00:00+02:00",`
     + "\"ship\":\"{ship}\",\"end\":\"{end}\"}"
 }
 
 test "a job is read with any offset from UTC" {
-  expect json.decode<Job>(arrival("a", "2027-03-01T12:00:00Z")) == job("a", 1, 3)
+  expect json.decode<Job>(arrival("a", "2099-03-01T12:00:00Z")) == job("a", 10h, 12h)
 }
 
 test "a job has to take some time" {
-  end = each("2027-03-01T10:00:00Z", "2027-03-01T09:00:00Z", "2027-03-01T12:00:00", "noon")
+  end = each("2099-03-01T10:00:00Z", "2099-03-01T09:00:00Z", "2099-03-01T12:00:00", "noon")
   expect json.try_decode<Job>(arrival("a", end)) is none
 }
 
 test "a name can't be blank or padded" {
-  expect json.try_decode<Job>(arrival(each("", " ", "a "), "2027-03-01T12:00:00Z")) is none
+  expect json.try_decode<Job>(arrival(each("", " ", "a "), "2099-03-01T12:00:00Z")) is none
 }
 
 test "a ship's name is the same in any case, and with any run of spaces" {

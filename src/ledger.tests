@@ -7,7 +7,7 @@ with Fs, Disk, FileInfo, FileControl = FakeDisk.new()
 with LogLines = printer.new()
 
 fn booking(id: Str) -> Booking {
-  Booking { offer: "run-{id}", pilot: "ann", job: job(id, 1, 3), rest: 8h }
+  Booking { offer: "run-{id}", pilot: "ann", job: job(id, 1h, 3h), rest: 8h }
 }
 
 fn save(id: Str) {

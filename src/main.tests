@@ -5,7 +5,7 @@ import server/scenarios {
   move_clock, main_host,
 }
 import unicode
-import ./samples { job }
+import ./samples { job, march }
 
 with scenarios
 
@@ -177,7 +177,10 @@ fn in_harbor(story: fn()) {
     autostart: false,
     settings: variables,
     files: [("roster.json", roster)],
-    story,
+    () => {
+      set_clock(11h)
+      story()
+    },
   )
 }
 
@@ -218,7 +221,7 @@ test "an offer that's declined or expires goes to the next pilot, even if it's a
       ("bob", Habit.accepts(25s)),
       ("cy", Habit.accepts(15s)),
     ])
-    run = dispatch([job("a", 1, 3)])
+    run = dispatch([job("a")])
     expect story_of(run.stdout)
       == "offered a ann, declined a ann, offered a bob, expired a bob, "
         + "offered a cy, booked a cy, confirmed a cy"
@@ -232,11 +235,11 @@ test "searches run at once, and compete for the pilots" {
   in_harbor(() => {
     began = Clock.now()
     run = dispatch([
-      job("a", 1, 3),
-      job("b", 1, 3),
-      job("c", 2, 4),
-      job("d", 10, 11),
-      job("e", 11, 12),
+      job("a", 12h, 14h),
+      job("b", 12h, 14h),
+      job("c", 13h, 15h),
+      job("d", 21h, 22h),
+      job("e", 22h, 23h),
     ])
     expect pages() == "a ann confirmed, b bob confirmed, c cy confirmed, e ann confirmed"
     expect story_of(run.stdout).contains("unfilled d nobody_free") and run.exit_code == 1
@@ -247,7 +250,7 @@ test "searches run at once, and compete for the pilots" {
 test "a pilot who can't be paged is passed over" {
   in_harbor(() => {
     Peers.habits["ann"] = :has_no_pager
-    expect story_of(dispatch([job("a", 1, 3)]).stdout)
+    expect story_of(dispatch([job("a")]).stdout)
       == "offered a ann, unreachable a ann, offered a bob, booked a bob, confirmed a bob"
   })
 }
@@ -256,14 +259,14 @@ test "a pilot who can't be paged is passed over" {
 
 test "a bad line is reported, and the rest are still dispatched" {
   in_harbor(() => {
-    run = run_command(command, input: "\n\{\"id\":\"x\"}\n" + arrivals([job("a", 1, 3)]))
+    run = run_command(command, input: "\n\{\"id\":\"x\"}\n" + arrivals([job("a")]))
     expect story_of(run.stdout) == "invalid, offered a ann, booked a ann, confirmed a ann"
     expect run.stdout.contains(`"line":2,"problem":"\"ship\": is needed"`) and run.exit_code == 1
   })
 }
 
 test "the input may have a byte order mark and CR LF, and an empty line has a number too" {
-  at_eleven(() => {
+  in_owners_harbor(() => {
     lines = "\u{feff}{arrive(at_two("a"))}\nnope\n".replace("\n", "\r\n")
     run = run_command(owners_command, input: lines)
     expect story_of(run.stdout) == "invalid, " + goes_to("a", "ann")
@@ -271,16 +274,14 @@ test "the input may have a byte order mark and CR LF, and an empty line has a nu
   })
 }
 
-fn visit(id: Str, ship: Str, from: Int, to: Int) -> Job { Job { ..job(id, from, to), ship } }
-
 test "a ship is the same however its name is capitalized or spaced, and keeps each spelling" {
   in_harbor(() => {
-    (a, c) = (visit("a", "Nordic Star", 1, 3), visit("c", "NORDIC STAR", 3, 5))
+    (a, c) = (job("a", 12h, 14h, ship: "Nordic Star"), job("c", 14h, 16h, ship: "NORDIC STAR"))
     process = start_dispatching([a])
     wait(10s)
     process.type_text(arrivals([
-      visit("b", "NORDIC  STAR", 2, 4),
-      visit("a", "nordic star", 1, 3),
+      job("b", 13h, 15h, ship: "NORDIC  STAR"),
+      job("a", 12h, 14h, ship: "nordic star"),
       c,
     ]))
     process.close_input()
@@ -305,7 +306,7 @@ test "it doesn't start without a sound rest period and roster" {
 
     for bad_roster in ["[]", "ann", roster.replace("bob", "ann")] {
       write_file("roster.json", bad_roster)
-      run = dispatch([job("a", 1, 3)])
+      run = dispatch([job("a")])
       expect run.exit_code == 2 and run.stderr.contains("roster") and pages() == ""
     }
   })
@@ -316,9 +317,9 @@ test "it doesn't start without a sound rest period and roster" {
 test "a signal withdraws the open offers, and reports every ship that has no pilot" {
   in_harbor(() => {
     Peers.habits["cy"] = :ignores
-    process = start_dispatching([job("a", 1, 3, "tanker")])
+    process = start_dispatching([job("a", class: "tanker")])
     wait(10s)
-    process.type_text(arrivals([job("b", 1, 3, "tanker"), job("c", 1, 3, "tanker")]))
+    process.type_text(arrivals([job("b", class: "tanker"), job("c", class: "tanker")]))
     wait(5s)
     process.signal(each(:int, :term, :hup))
     if each(true, false) { process.signal(:hup) }
@@ -344,7 +345,7 @@ test "it still takes arrivals and signals after a quiet day" {
   in_harbor(() => {
     process = start_dispatching([])
     wait(24h)
-    process.type_text(arrivals([job("a", 25, 27)]))
+    process.type_text(arrivals([job("a", 36h, 38h)]))
     wait(10s)
     process.signal(:term)
     expect process.wait_for_exit(1s) == 0 and pages() == "a ann confirmed"
@@ -353,7 +354,7 @@ test "it still takes arrivals and signals after a quiet day" {
 
 // Signals a dispatcher that has an open offer, while the paging service is down.
 fn stop_during_outage() -> HostProcess {
-  process = start_dispatching([job("a", 1, 3)])
+  process = start_dispatching([job("a")])
   wait(1s)
   begin_outage(each(:down, :stalled))
   process.signal(:term)
@@ -365,7 +366,7 @@ fn stop_during_outage() -> HostProcess {
 test "a withdrawal is retried at shutdown, and meanwhile nothing new is booked" {
   in_harbor(() => {
     process = stop_during_outage()
-    process.type_text(arrivals([job("b", 1, 3)]))
+    process.type_text(arrivals([job("b")]))
     end_outage()
     expect process.wait_for_exit(15s) == 1 and pages() == "a ann withdrawn"
     expect story_of(process.stdout()).ends_with("unfilled a shutdown, unfilled b shutdown")
@@ -384,7 +385,7 @@ test "a withdrawal is reported as failed after 30 seconds, or soon after a secon
 test "a first signal doesn't hurry a shutdown that has already begun" {
   in_harbor(() => {
     Peers.habits["ann"] = :ignores
-    process = start_dispatching([job("a", 1, 3)])
+    process = start_dispatching([job("a")])
     wait(1s)
     begin_outage(:down)
     process.close_output()
@@ -404,7 +405,7 @@ test "however a shutdown begins, the last pages get 30 seconds unless there's a 
     (cause, later_signals) = (each(Cause.all), each(0..=2))
     Peers.habits["bob"] = if cause is :disk_fails { :accepts(2s) } else { :declines(2s) }
     write_file("roster.json", `[{"name": "bob", "classes": ["cargo"]}]`)
-    process = start_dispatching([job("a", 1, 3)])
+    process = start_dispatching([job("a")])
     wait(1s)
     begin_outage(:pages_fail)
     match cause {
@@ -429,7 +430,7 @@ test "however a shutdown begins, the last pages get 30 seconds unless there's a 
 
 test "a second signal doesn't lose the reports that are still being printed" {
   in_harbor(() => {
-    process = start_dispatching([job("a", 1, 3)])
+    process = start_dispatching([job("a")])
     wait(1s)
     simulate(replay: "slow(Stdout.write_unbuffered, 1, 5s)", () => {
       process.signal(:term)
@@ -446,7 +447,7 @@ test "if the output is closed, it shuts down and reports on standard error" {
   in_harbor(() => {
     process = start_command(command)
     process.close_output()
-    process.type_text(arrivals([job("a", 1, 3)]))
+    process.type_text(arrivals([job("a")]))
     expect process.wait_for_exit(2s) == 3 and pages() == "a ann withdrawn"
     expect process.stderr().contains(`"reason":"shutdown"`)
   })
@@ -459,12 +460,12 @@ test "an outage costs nobody their turn, whether it comes before or after the of
     process = start_dispatching([])
     is_paged_first = each(true, false)
     if is_paged_first {
-      process.type_text(arrivals([job("a", 1, 3)]))
+      process.type_text(arrivals([job("a")]))
       wait(1s)
     }
 
     begin_outage(each(:down, :stalled, :unavailable))
-    if not is_paged_first { process.type_text(arrivals([job("a", 1, 3)])) }
+    if not is_paged_first { process.type_text(arrivals([job("a")])) }
     wait(3m)
     end_outage()
     process.close_input()
@@ -478,7 +479,7 @@ test "an outage costs nobody their turn, whether it comes before or after the of
 test "a ship is reported if the outage lasts until its job should start" {
   in_harbor(() => {
     begin_outage(:down)
-    run = dispatch([Job { ..job("a", 1, 3), start: Clock.now() + 1m }])
+    run = dispatch([Job { ..job("a"), start: Clock.now() + 1m }])
     expect story_of(run.stdout)
       == "offered a ann, withdrawn a ann, unfilled a too_late, withdrawal_failed a ann"
   })
@@ -487,7 +488,7 @@ test "a ship is reported if the outage lasts until its job should start" {
 test "an offer that keeps failing while the service is up goes to the next pilot" {
   in_harbor(() => {
     Peers.habits["ann"] = :gets_errors
-    expect story_of(dispatch([job("a", 1, 3)]).stdout)
+    expect story_of(dispatch([job("a")]).stdout)
       == "offered a ann, unreachable a ann, offered a bob, booked a bob, confirmed a bob"
   })
 }
@@ -503,7 +504,7 @@ fn start_with_hanging_pages(ships: Int) -> HostProcess {
 
   // Each of these is offered to her just before it's too late, and leaves a withdrawal behind.
   for number in 0..ships {
-    process.type_text(arrivals([Job { ..job("v{number}", 1, 3), start: Clock.now() + 1s }]))
+    process.type_text(arrivals([Job { ..job("v{number}"), start: Clock.now() + 1s }]))
     wait(2s)
   }
 
@@ -514,7 +515,7 @@ test "pages that keep hanging for one pilot don't hold up another's withdrawal" 
   in_harbor(() => {
     Peers.habits["bob"] = :ignores
     process = start_with_hanging_pages(100)
-    process.type_text(arrivals([job("t", 1, 3, "tanker")]))
+    process.type_text(arrivals([job("t", class: "tanker")]))
     wait(2m)
     process.signal(:term)
     expect process.wait_for_exit(1m) == 1 and pages() == "t bob withdrawn"
@@ -531,7 +532,7 @@ test "however many pages are hanging, a new one waits no longer than a call take
   in_harbor(() => {
     Peers.habits["bob"] = if does_bob_accept { :accepts(11s) } else { :declines(11s) }
     process = start_with_hanging_pages(ships)
-    process.type_text(arrivals([job("t", 1, 3, "tanker")]))
+    process.type_text(arrivals([job("t", class: "tanker")]))
     wait(11s)
     expect pages() == "t bob open"
 
@@ -543,7 +544,7 @@ test "however many pages are hanging, a new one waits no longer than a call take
 
 test "a confirmation is retried after the input ends, and again by the next run" {
   in_harbor(() => {
-    process = start_dispatching([job("a", 1, 3)])
+    process = start_dispatching([job("a")])
     process.close_input()
     wait(1s)
     begin_outage(:pages_fail)
@@ -558,7 +559,7 @@ test "a confirmation is retried after the input ends, and again by the next run"
 }
 
 test "a confirmation that's refused is reported at once, and the next run sends it again" {
-  at_eleven(() => {
+  in_owners_harbor(() => {
     Peers.failures["confirmed"] = FakeResponse { status: 422 }
     process = start_command(owners_command)
     expect send(process, arrive(at_two("a")))
@@ -573,7 +574,7 @@ test "a confirmation that's refused is reported at once, and the next run sends 
 
 test "a confirmation that's still failing when its job should start is reported then, once" {
   in_harbor(() => {
-    process = start_dispatching([Job { ..job("a", 1, 3), start: Clock.now() + 2m }])
+    process = start_dispatching([Job { ..job("a"), start: Clock.now() + 2m }])
     if each(true, false) { process.close_input() }
     wait(1s)
     begin_outage(:pages_fail)
@@ -596,7 +597,7 @@ test "a confirmation is reported once it has been failing for 5 minutes, once, a
   in_harbor(() => {
     process = start_dispatching([])
     wait(10m)  // This doesn't count toward the 5 minutes.
-    process.type_text(arrivals([job("a", 1, 3)]))
+    process.type_text(arrivals([job("a")]))
     if each(true, false) { process.close_input() }
     wait(1s)
     begin_outage(each(:pages_unavailable, :pages_stall))
@@ -618,7 +619,7 @@ test "a confirmation is reported once it has been failing for 5 minutes, once, a
 
 test "a confirmation that fails for 4 minutes needs nobody" {
   in_harbor(() => {
-    process = start_dispatching([job("a", 1, 3)])
+    process = start_dispatching([job("a")])
     process.close_input()
     wait(1s)
     begin_outage(:pages_unavailable)
@@ -631,7 +632,7 @@ test "a confirmation that fails for 4 minutes needs nobody" {
 
 test "a saved booking's 5 minutes begin when this run starts" {
   in_harbor(() => {
-    _ = dispatch([job("a", 1, 3)])
+    _ = dispatch([job("a")])
     wait(10m)
     begin_outage(each(page_outages))
     process = start_dispatching([])
@@ -646,7 +647,7 @@ test "a withdrawal that keeps failing isn't reported before its job should start
   in_harbor(() => {
     Peers.habits["bob"] = :declines(2s)
     write_file("roster.json", `[{"name": "bob", "classes": ["cargo"]}]`)
-    process = start_dispatching([Job { ..job("a", 1, 3), start: Clock.now() + 10m }])
+    process = start_dispatching([Job { ..job("a"), start: Clock.now() + 10m }])
     wait(1s)
     begin_outage(:pages_fail)
     wait(9m)
@@ -659,7 +660,7 @@ test "a withdrawal that keeps failing isn't reported before its job should start
 
 // There are two tanker pilots, so only two of these can be filled.
 fn rival_tankers() -> List<Job> {
-  [job("a", 1, 3, "tanker"), job("b", 2, 4, "tanker"), job("c", 10, 12, "tanker")]
+  [job("a", 12h, 14h, "tanker"), job("b", 13h, 15h, "tanker"), job("c", 21h, 23h, "tanker")]
 }
 
 fn confirmed_offers() -> List<Text> {
@@ -788,12 +789,12 @@ test "whatever fails, pilots who take several jobs keep their rest" {
 
     // Each of these leaves exactly the rest period after the last, but for d, which leaves less.
     dispatch_through_failures([
-      job("a", 1, 3, "tanker"),
-      job("b", 11, 12, "tanker"),
-      job("c", 20, 22, "tanker"),
-      job("d", 29, 30, "tanker"),
-      job("e", 1, 3),
-      job("f", 11, 12),
+      job("a", 12h, 14h, "tanker"),
+      job("b", 22h, 23h, "tanker"),
+      job("c", 31h, 33h, "tanker"),
+      job("d", 40h, 41h, "tanker"),
+      job("e", 12h, 14h),
+      job("f", 22h, 23h),
     ])
     expect confirmed_jobs("ann").size >= 2 and confirmed_jobs("cy").size >= 2
   })
@@ -808,9 +809,9 @@ type Temper = willing | unwilling | silent | unreachable
 // Jobs start 5 hours apart, so some pairs leave a pilot enough rest and some don't.
 fn jobs_for(visits: [Visit]) -> List<Job> {
   List.filled_by(visits.size, at => {
-    from = 2 + 5 * visits[at].shift
+    from = 13h + 5h * visits[at].shift
     class = if visits[at].is_tanker { "tanker" } else { "cargo" }
-    job("v{at}-", from, from + 1 + visits[at].extra_hours, class)
+    job("v{at}-", from, from + 1h * (1 + visits[at].extra_hours), class)
   })
 }
 
@@ -913,21 +914,21 @@ test "once a job should have started, its pilots know where they stand or a pers
 
 test "bookings and the rota carry over to the next run" {
   in_harbor(() => {
-    _ = dispatch([job("a", 1, 3)])
-    expect story_of(dispatch([job("a", 1, 3)]).stdout).contains("repeated a")
-    _ = dispatch([job("b", 20, 21)])
-    _ = dispatch([job("c", 40, 41)])
+    _ = dispatch([job("a", 12h, 14h)])
+    expect story_of(dispatch([job("a", 12h, 14h)]).stdout).contains("repeated a")
+    _ = dispatch([job("b", 31h, 32h)])
+    _ = dispatch([job("c", 51h, 52h)])
 
     // It's ann's turn again, but she's resting.
-    _ = dispatch([job("d", 10, 11)])
+    _ = dispatch([job("d", 21h, 22h)])
     expect pages() == "a ann confirmed, b bob confirmed, c cy confirmed, d bob confirmed"
   })
 }
 
 test "the next run knows a ship in another case, but not without its accents" {
   in_harbor(() => {
-    _ = dispatch([visit("a", "Göta", 1, 3)])
-    run = dispatch([visit("b", "GÖTA", 1, 3), visit("c", "Gota", 1, 3)])
+    _ = dispatch([job("a", ship: "Göta")])
+    run = dispatch([job("b", ship: "GÖTA"), job("c", ship: "Gota")])
     expect story_of(run.stdout).starts_with("clashed b,") and run.exit_code == 1
     expect pages() == "a ann confirmed, c bob confirmed"
   })
@@ -935,7 +936,7 @@ test "the next run knows a ship in another case, but not without its accents" {
 
 test "it doesn't start with a file that has two pilots on one ship, under two spellings" {
   in_harbor(() => {
-    _ = dispatch([visit("first", "Aurora", 1, 3), visit("second", "Borealis", 1, 3)])
+    _ = dispatch([job("first", ship: "Aurora"), job("second", ship: "Borealis")])
     respelled = bookings_file().replace("Borealis", "AURORA")
     bad = respelled[..respelled.size - each(0, 1)]  // Not even a missing line break is mended.
     write_bookings(bad)
@@ -946,21 +947,25 @@ test "it doesn't start with a file that has two pilots on one ship, under two sp
 
 test "a longer rest period applies to new jobs, and old ones stand" {
   in_harbor(() => {
-    _ = dispatch([job("a", 1, 2, "tanker"), job("b", 1, 2, "tanker"), job("c", 10, 11, "tanker")])
-    run = run_command(command.replace("8h", "30h"), input: arrivals([job("d", 30, 31, "tanker")]))
+    _ = dispatch([
+      job("a", 12h, 13h, "tanker"),
+      job("b", 12h, 13h, "tanker"),
+      job("c", 21h, 22h, "tanker"),
+    ])
+    run = run_command(command.replace("8h", "30h"), input: arrivals([job("d", 41h, 42h, "tanker")]))
     expect story_of(run.stdout).contains("unfilled d nobody_free") and run.exit_code == 1
   })
 }
 
 test "a booking whose pilot has left the roster or lost its class is in doubt, and still stands" {
   in_harbor(() => {
-    _ = dispatch([job("a", 1, 3, "tanker")])
+    _ = dispatch([job("a", class: "tanker")])
     cy = `{"name": "cy", "classes": ["cargo", "tanker"]}`
     (bob, reason) =
       each(("", "not_on_roster"), (`{"name": "bob", "classes": ["cargo"]},`, "not_qualified"))
     write_file("roster.json", "[{bob}{cy}]")
 
-    run = dispatch([job("a", 1, 3, "tanker")])
+    run = dispatch([job("a", class: "tanker")])
     expect story_of(run.stdout) == "booking_in_doubt a bob {reason}, repeated a, confirmed a bob"
     expect run.exit_code == 1 and pages() == "a bob confirmed"
 
@@ -971,7 +976,7 @@ test "a booking whose pilot has left the roster or lost its class is in doubt, a
 
 test "a job that's over isn't in doubt, whatever has become of its pilot" {
   in_harbor(() => {
-    _ = dispatch([job("a", 1, 3)])
+    _ = dispatch([job("a")])
     write_file("roster.json", roster.replace("ann", "dee"))
     wait(24h)
     expect dispatch([]) == CommandResult {}
@@ -1000,7 +1005,7 @@ test "however a run ends, it exits 0 only if each unfinished job's pilot still f
 ) {
   in_harbor(() => {
     // The next run finds each of these still to come, under way or over. Ann has two of them.
-    _ = dispatch([job("a", 1, 2), job("b", 1, 3), job("c", 2, 3), job("d", 10, 11)])
+    _ = dispatch([job("a", 12h, 13h), job("b", 12h, 14h), job("c", 13h, 14h), job("d", 21h, 22h)])
     bookings = saved_bookings()
     listed = [0, 1, 2].filter_map(at => roster_entry(pilots[at], standings[at]))
     write_file("roster.json", json.encode(listed + [Pilot { name: "dee", classes: ["cargo"] }]))
@@ -1032,9 +1037,9 @@ test "however a run ends, it exits 0 only if each unfinished job's pilot still f
 
 test "it doesn't start beside another dispatcher, or with bookings that conflict" {
   in_harbor(() => {
-    first = start_dispatching([job("a", 1, 3)])
+    first = start_dispatching([job("a")])
     wait(10s)
-    second = dispatch([job("b", 1, 3)])
+    second = dispatch([job("b")])
     expect second.exit_code == 2 and second.stderr.contains("another dispatcher")
 
     first.close_input()
@@ -1056,13 +1061,13 @@ fn write_bookings(contents: [u8]) { write_file("bookings.jsonl", contents) }
 
 test "it doesn't start if the last line is cut short or has zeros in it, and says what to do" {
   in_harbor(() => {
-    _ = dispatch([job("a", 1, 3)])
+    _ = dispatch([job("a")])
     good = bookings_file()
     (bad, line) = each((copy good[..good.size - 20], 1), (good + List.filled(40, u8(0)), 2))
     write_bookings(bad)
 
     calls = Peers.respond.calls.size
-    run = dispatch([job("b", 1, 3)])
+    run = dispatch([job("b")])
     expect run.exit_code == 2 and run.stdout == "" and Peers.respond.calls.size == calls
     expect run.stderr.contains("line {line} of the bookings file")
     expect run.stderr.contains(
@@ -1074,11 +1079,11 @@ test "it doesn't start if the last line is cut short or has zeros in it, and say
 
 test "a last booking that lacks only its line break still stands" {
   in_harbor(() => {
-    _ = dispatch([job("a", 1, 3)])
+    _ = dispatch([job("a")])
     good = bookings_file()
     write_bookings(good[..good.size - 1])
 
-    run = dispatch([job("b", 1, 3)])
+    run = dispatch([job("b")])
     expect story_of(run.stdout) == "offered b bob, confirmed a ann, booked b bob, confirmed b bob"
     expect run.exit_code == 0 and saved_bookings().size == 2
     expect bookings_file().starts_with(good) and bookings_file().ends_with("\n")
@@ -1086,7 +1091,7 @@ test "a last booking that lacks only its line break still stands" {
 }
 
 test "blank lines in the file are passed over and kept, and count toward a damaged line's number" {
-  at_eleven(() => {
+  in_owners_harbor(() => {
     add_lines("\n")
     add_booking("ann", at_two("a"))
     add_lines("\n")
@@ -1119,7 +1124,7 @@ test "a damaged file is refused and left alone, unless every line that's left is
   length: Percent,
 ) {
   in_harbor(() => {
-    _ = dispatch([job("a", 1, 3), job("b", 1, 3), job("c", 1, 3)])
+    _ = dispatch([job("a"), job("b"), job("c")])
     good = bookings_file()
     start = good.size * from / 100
     end = if damage is :cut_off { good.size } else { good.size * min(from + length, 100) / 100 }
@@ -1139,7 +1144,7 @@ test "a damaged file is refused and left alone, unless every line that's left is
 
 test "whatever fails, a start removes nothing from the file" {
   in_harbor(() => {
-    _ = dispatch([job("a", 1, 3), job("b", 1, 3)])
+    _ = dispatch([job("a"), job("b")])
     good = bookings_file()
     found = good[..good.size - each(0, 1, 20)]
     write_bookings(found)
@@ -1152,7 +1157,7 @@ test "whatever fails, a start removes nothing from the file" {
 test "a booking that can't be saved isn't confirmed, and the dispatcher shuts down" {
   in_harbor(() => {
     Peers.habits["cy"] = :ignores
-    process = start_dispatching([job("a", 1, 3), job("b", 1, 3), job("c", 1, 3)])
+    process = start_dispatching([job("a"), job("b"), job("c")])
     wait(1s)
     set_disk_fault(each(:full, :error))
     expect process.wait_for_exit(10s) == 3
@@ -1167,14 +1172,14 @@ test "a booking that can't be saved isn't confirmed, and the dispatcher shuts do
 
 test "a ship whose booking couldn't be saved isn't called booked if it's sent again" {
   in_harbor(() => {
-    process = start_dispatching([job("a", 1, 3)])
+    process = start_dispatching([job("a")])
     wait(1s)
     set_disk_fault(:full)
 
     // The withdrawal can't be paged, which keeps the dispatcher running.
     begin_outage(:pages_fail)
     wait(10s)
-    process.type_text(arrivals([visit("a", each("a", "A"), 1, 3)]))
+    process.type_text(arrivals([job("a", ship: each("a", "A"))]))
     expect process.wait_for_exit(1m) == 3
     expect story_of(process.stdout())
       == "offered a ann, withdrawn a ann, unfilled a not_saved, unfilled a not_saved, "
@@ -1187,11 +1192,10 @@ test "a booking that was written but not saved doesn't come back in the next run
   in_harbor(() => {
     first = simulate(
       replay: "error(FileInfo.stat, 3, failed(other)), error(Disk.size, 2, failed(other))",
-      () => dispatch([job("a", 1, 3)]),
+      () => dispatch([job("a")]),
     )
     expect story_of(first.stdout) == "offered a ann, withdrawn a ann, unfilled a not_saved"
-    expect story_of(dispatch([job("a", 1, 3)]).stdout)
-      == "offered a ann, booked a ann, confirmed a ann"
+    expect story_of(dispatch([job("a")]).stdout) == "offered a ann, booked a ann, confirmed a ann"
   })
 }
 
@@ -1200,27 +1204,26 @@ test "a run that can't take a booking back says which line to delete" {
     first = simulate(
       replay: "error(FileInfo.stat, 4, failed(other)), error(Disk.size, 2, failed(other)), "
         + "error(Disk.truncate_and_reopen, 1, failed(other))",
-      () => dispatch([job("a", 1, 3)]),
+      () => dispatch([job("a")]),
     )
     expect first.exit_code == 3 and saved_bookings().size == 1
     delete_lines_as_asked(first.stderr)
-    expect story_of(dispatch([job("a", 1, 3)]).stdout)
-      == "offered a ann, booked a ann, confirmed a ann"
+    expect story_of(dispatch([job("a")]).stdout) == "offered a ann, booked a ann, confirmed a ann"
   })
 }
 
 test "a ship is reported if the file has a booking whose offer was withdrawn" {
   in_harbor(() => {
-    first = start_dispatching([job("a", 1, 3)])
+    first = start_dispatching([job("a")])
     wait(1s)
     first.signal(:term)
     expect first.wait_for_exit(1s) == 1 and pages() == "a ann withdrawn"
 
     // A disk leaves this if it fails during a save, and again as the line is taken back.
-    add_lines(booking_line("ann", job("a", 1, 3), Peers.offers.keys()[0]))
+    add_lines(booking_line("ann", job("a"), Peers.offers.keys()[0]))
     second = start_dispatching([])
     wait(5s)
-    second.type_text(arrivals([visit("a", each("a", "A"), 1, 3)]))
+    second.type_text(arrivals([job("a", ship: each("a", "A"))]))
     second.close_input()
     expect second.wait_for_exit(5s) == 1 and second.stderr().contains("delete its line")
     expect story_of(second.stdout())
@@ -1232,7 +1235,7 @@ test "a ship is reported if the file has a booking whose offer was withdrawn" {
 
 test "each start sends a release until its job is over, and never confirms or doubts the booking" {
   in_harbor(() => {
-    _ = dispatch([job("a", 1, 3)])
+    _ = dispatch([job("a", 12h, 14h)])
     add_lines(flagged("released", bookings_text()))
     write_file("roster.json", roster.replace("ann", "dee"))
     for _ in 0..3 {
@@ -1247,7 +1250,7 @@ test "each start sends a release until its job is over, and never confirms or do
 
 test "a release is reported as failed at once if its pilot can't be paged" {
   in_harbor(() => {
-    _ = dispatch([job("a", 1, 3)])
+    _ = dispatch([job("a")])
     add_lines(flagged("released", bookings_text()))
     Peers.habits["ann"] = :has_no_pager
     run = dispatch([])
@@ -1257,7 +1260,7 @@ test "a release is reported as failed at once if its pilot can't be paged" {
 
 test "it doesn't start with a release that matches no booking" {
   in_harbor(() => {
-    _ = dispatch([job("a", 1, 3)])
+    _ = dispatch([job("a")])
     booking = bookings_text()
     release = flagged("released", booking)
     bad = each(release, booking + release.replace("ann", "bob").trim())
@@ -1324,7 +1327,7 @@ fn sorted(story: Str) -> Text { story.split_text(", ").list().sorted().join(", "
 test "a canceled booking frees its pilot and its id, also after a restart" {
   in_owners_harbor(() => {
     first = start_command(owners_command)
-    book(first, in_march("a"), "ann")
+    book(first, job("a"), "ann")
     expect send(first, cancel("a")) == "released a ann, canceled a, release_sent a ann"
     expect pages() == "a ann released"
 
@@ -1335,22 +1338,22 @@ test "a canceled booking frees its pilot and its id, also after a restart" {
 
     expect lines[4].ends_with(
       `"job":{"id":"a","ship":"a","class":"cargo",`
-        + `"start":"2099-03-01T10:00:00.000Z","end":"2099-03-01T12:00:00.000Z"}}`
+        + `"start":"2099-03-01T14:00:00.000Z","end":"2099-03-01T16:00:00.000Z"}}`
     )
 
-    book(first, in_march("b"), "ann")
+    book(first, job("b"), "ann")
     expect end_input(first) == 0
 
     second = start_command(owners_command)
     expect sorted(send(second, "")) == "confirmed b ann, release_sent a ann"
-    book(second, in_march("a"), "bob")
+    book(second, job("a"), "bob")
   })
 }
 
 test "a cancel gives the pilot their turn back, with or without a restart" {
   in_owners_harbor(() => {
     var process = start_command(owners_command)
-    for at, id in ["a", "b", "c", "d"] { book(process, in_march(id, 1 + at), pilots[at % 3]) }
+    for at, id in ["a", "b", "c", "d"] { book(process, job(id, day: 1 + at), pilots[at % 3]) }
     for id in ["c", "a"] { _ = send(process, cancel(id)) }
     if each(true, false) {
       expect end_input(process) == 0
@@ -1358,7 +1361,7 @@ test "a cancel gives the pilot their turn back, with or without a restart" {
       wait(5s)
     }
 
-    for at, pilot in ["cy", "bob", "ann"] { book(process, in_march("v{at}", 5 + at), pilot) }
+    for at, pilot in ["cy", "bob", "ann"] { book(process, job("v{at}", day: 5 + at), pilot) }
   })
 }
 
@@ -1366,7 +1369,7 @@ test "a cancel gives the pilot their turn back, with or without a restart" {
 fn start_with_offer_to_bob() -> HostProcess {
   Peers.habits = Map.of_pairs([("ann", Habit.declines(0s)), ("bob", Habit.ignores)])
   process = start_command(owners_command)
-  expect send(process, arrive(in_march("a"))) == "offered a ann, declined a ann, offered a bob"
+  expect send(process, arrive(job("a"))) == "offered a ann, declined a ann, offered a bob"
   process
 }
 
@@ -1383,7 +1386,7 @@ test "a cancel ends a search, and a late acceptance comes to nothing" {
 test "a cancel that can't be saved is refused, and the booking stands" {
   in_owners_harbor(() => {
     process = start_command(owners_command)
-    book(process, in_march("a"), "ann")
+    book(process, job("a"), "ann")
     set_disk_fault(each(:full, :error))
     expect send(process, cancel("a")) == "change_refused a not_saved"
     expect process.exit_code() == 3 and pages() == "a ann confirmed"
@@ -1395,7 +1398,7 @@ test "a cancel that can't be saved is refused, and the booking stands" {
 
 test "a release replaces a failing confirmation, and is reported as failed in its own right" {
   in_harbor(() => {
-    process = start_dispatching([job("a", 1, 3)])
+    process = start_dispatching([job("a")])
     wait(1s)
     begin_outage(:pages_fail)
     wait(6m)
@@ -1434,7 +1437,7 @@ fn move_from_ann(process: HostProcess, job: Job) -> Text {
 
 test "a moved booking is offered to its own pilot first, and the move can be repeated" {
   in_owners_harbor(() => {
-    (was, job) = (in_march("a"), in_march("a", from: 11h))
+    (was, job) = (job("a"), job("a", 15h))
     process = start_command(owners_command)
     book(process, was, "ann")
     expect move_from_ann(process, job) == goes_to("a", "ann")
@@ -1445,9 +1448,9 @@ test "a moved booking is offered to its own pilot first, and the move can be rep
 }
 
 test "a move's release keeps the ship's old spelling, and its new booking has the new one" {
-  at_eleven(() => {
+  in_owners_harbor(() => {
     was = Job { ..at_two("a"), ship: "Nordic Star" }
-    moved = Job { ..in_march("a", from: 15h), ship: "NORDIC  STAR" }
+    moved = Job { ..job("a", 15h), ship: "NORDIC  STAR" }
     process = start_command(owners_command)
     book(process, was, "ann")
     expect move_from_ann(process, moved) == goes_to("a", "ann") and end_input(process) == 0
@@ -1460,12 +1463,12 @@ test "a move's release keeps the ship's old spelling, and its new booking has th
 test "a pilot who declines the new times has their turn back" {
   in_owners_harbor(() => {
     process = start_command(owners_command)
-    book(process, in_march("a"), "ann")
+    book(process, job("a"), "ann")
     Peers.habits["ann"] = :declines(0s)
-    expect move_from_ann(process, in_march("a", from: 11h))
+    expect move_from_ann(process, job("a", 15h))
       == "offered a ann, declined a ann, " + goes_to("a", "bob")
     Peers.habits["ann"] = :accepts(0s)
-    book(process, in_march("b", 5), "ann")
+    book(process, job("b", day: 5), "ann")
   })
 }
 
@@ -1473,11 +1476,11 @@ fn tanker(job: Job) -> Job { Job { ..job, class: "tanker" } }
 
 test "a move can't cut into its pilot's rest, and once it's unfilled a move is an arrival" {
   in_owners_harbor(() => {
-    (a, b) = (tanker(in_march("a")), tanker(in_march("b", 2, 0h)))
+    (a, b) = (tanker(job("a")), tanker(job("b", 4h, day: 2)))
     process = start_command(owners_command)
     for job in [a, b] { book(process, job, "ann") }
-    expect move_from_ann(process, tanker(in_march("a", from: 12h))) == goes_to("a", "ann")
-    expect move_from_ann(process, tanker(in_march("a", from: 12h + 1m))) == "unfilled a nobody_free"
+    expect move_from_ann(process, tanker(job("a", 16h))) == goes_to("a", "ann")
+    expect move_from_ann(process, tanker(job("a", 16h + 1m))) == "unfilled a nobody_free"
     expect confirmed_jobs("ann") == [b]
     expect send(process, move(a)) == goes_to("a", "ann") and end_input(process) == 1
   })
@@ -1487,8 +1490,7 @@ test "a move starts a search again, and a late acceptance of the old times comes
   in_owners_harbor(() => {
     process = start_with_offer_to_bob()
     Peers.habits["ann"] = :ignores
-    expect send(process, move(in_march("a", from: 15h)))
-      == "withdrawn a bob, moved a, offered a ann"
+    expect send(process, move(job("a", 19h))) == "withdrawn a bob, moved a, offered a ann"
     Peers.habits["bob"] = :accepts(0s)
     expect send(process, "") == "" and bookings_file().is_empty()
     expect Peers.offers.any((_, offer) => offer.pilot == "bob" and offer.answer == "accepted")
@@ -1500,10 +1502,10 @@ test "a move starts a search again, and a late acceptance of the old times comes
 
 test "a move or a cancel that's rejected pages nobody, and leaves the file alone" {
   in_owners_harbor(() => {
-    a = Job { ..in_march("a"), ship: "Aurora" }
-    b = Job { ..in_march("b", from: 14h), ship: "Aurora" }
+    a = job("a", ship: "Aurora", day: 2)
+    b = job("b", 18h, ship: "Aurora", day: 2)
     first = start_command(owners_command)
-    for at, job in [a, b, job("c", 1, 3)] { book(first, job, pilots[at]) }
+    for at, job in [a, b, job("c", 12h, 14h)] { book(first, job, pilots[at]) }
     expect end_input(first) == 0
     wait(2h)
 
@@ -1511,16 +1513,16 @@ test "a move or a cancel that's rejected pages nobody, and leaves the file alone
     process = start_command(owners_command)
     expect sorted(send(process, "")) == "confirmed a ann, confirmed b bob, confirmed c cy"
     for (line, known) in [
-      (move(Job { ..in_march("a", from: 13h), ship: "AURORA" }), b),
+      (move(job("a", 17h, ship: "AURORA", day: 2)), b),
       (move(tanker(a)), a),
-      (arrive(Job { ..in_march("a", from: 11h), ship: "Aurora" }), a),
+      (arrive(job("a", 15h, ship: "Aurora", day: 2)), a),
     ] {
       expect send(process, line) == "clashed a" and job_in(process, "clashed", "known") == known
     }
 
-    expect send(process, move(visit("a", "Aurora", -23, -21))) == "change_refused a too_late"
+    expect send(process, move(job("a", 10h, ship: "Aurora"))) == "change_refused a too_late"
     expect send(process, cancel("c")) == "change_refused c already_started"
-    expect send(process, move(job("c", 25, 27))) == "change_refused c already_started"
+    expect send(process, move(job("c", 36h, 38h))) == "change_refused c already_started"
     expect send(process, cancel("z")) == "change_refused z unknown_id"
     expect send(process, with_action(`"delay"`, a)) == "invalid"
     expect end_input(process) == 1
@@ -1530,33 +1532,33 @@ test "a move or a cancel that's rejected pages nobody, and leaves the file alone
 
 test "the first reason that applies is reported, even during a shutdown" {
   in_harbor(() => {
-    begun = Job { ..job("begun", 1, 3), start: Clock.now() + 1m }
-    process = start_dispatching([begun, job("a", 1, 3)])
+    begun = Job { ..job("begun", 12h, 14h), start: Clock.now() + 1m }
+    process = start_dispatching([begun, job("a", 12h, 14h)])
     wait(2m)
 
     // An offer that can't be withdrawn keeps the dispatcher running.
     begin_outage(:pages_fail)
-    _ = send(process, arrive(job("b", 1, 3)))
+    _ = send(process, arrive(job("b", 12h, 14h)))
     process.signal(:term)
     wait(1s)
 
     (line, expected) = each(
       (move(begun), "repeated begun"),
       (move(tanker(begun)), "clashed begun"),
-      (move(visit("a", "other", -2, -1)), "clashed a"),
+      (move(job("a", 9h, 10h, ship: "other")), "clashed a"),
       (cancel("b"), "change_refused b unknown_id"),
-      (move(job("begun", -2, -1)), "change_refused begun already_started"),
-      (move(job("a", -2, -1)), "change_refused a too_late"),
-      (move(job("a", 2, 4)), "change_refused a shutdown"),
+      (move(job("begun", 9h, 10h)), "change_refused begun already_started"),
+      (move(job("a", 9h, 10h)), "change_refused a too_late"),
+      (move(job("a", 13h, 15h)), "change_refused a shutdown"),
       (cancel("a"), "change_refused a shutdown"),
-      (move(job("b", 2, 4)), "unfilled b shutdown"),
+      (move(job("b", 13h, 15h)), "unfilled b shutdown"),
     )
     expect send(process, line) == expected and saved_bookings().size == 2
   })
 }
 
 test "a line's action has to be one that's known and whole, or absent" {
-  a = job("a", 1, 3)
+  a = job("a")
   expect parse_line(with_action("null", a)) is :arrival(read) and read == a
   expect parse_line(with_action(`"cancel"`, a)) is :change(:cancel("a"))
   expect parse_line(
@@ -1575,11 +1577,11 @@ fn time_of(process: HostProcess, event: Str) -> Moment {
 test "a failing release holds up no search, is reported after 5 minutes, and is still retried" {
   in_owners_harbor(() => {
     process = start_command(owners_command)
-    book(process, in_march("a"), "ann")
+    book(process, job("a"), "ann")
     Peers.failures["released"] = FakeResponse { status: 503 }
-    Peers.changing = [in_march("a")]
+    Peers.changing = [job("a")]
     moved = "released a ann, moved a, " + goes_to("a", "ann")
-    expect send(process, move(in_march("a", from: 11h))) == moved
+    expect send(process, move(job("a", 15h))) == moved
     process.close_input()
     expect process.wait_for_exit(20m) is none
 
@@ -1593,7 +1595,7 @@ test "a failing release holds up no search, is reported after 5 minutes, and is 
 test "after the input ends, a release is retried until the old job is over" {
   in_harbor(() => {
     began = Clock.now()
-    process = start_dispatching([Job { ..job("a", 1, 3), start: began + 1m, end: began + 3m }])
+    process = start_dispatching([Job { ..job("a"), start: began + 1m, end: began + 3m }])
     wait(10s)
     Peers.failures["released"] = FakeResponse { status: 503 }
     process.type_text(cancel("a"))
@@ -1608,13 +1610,13 @@ test "however many releases hang, they hold up no search" {
   in_owners_harbor(() => {
     process = start_command(owners_command)
     for day in 1..=40 {
-      book(process, in_march("v{day}", day), pilots[(day - 1) % 3])
+      book(process, job("v{day}", day: day), pilots[(day - 1) % 3])
     }
 
     Peers.failures["released"] = FakeResponse { status: 504, delay_ms: 11_000 }
     for day in 1..=40 { process.type_text(cancel("v{day}")) }
     wait(1s)
-    book(process, in_march("a", 50), "ann")
+    book(process, job("a", day: 50), "ann")
     Peers.failures = Map()
     expect end_input(process) == 0 and pages().count("released") == 40
   })
@@ -1628,7 +1630,7 @@ test "a cancel comes out right however close it is to an acceptance or a confirm
     for delay in 0..40 {
       id = "v{delay}"
       seen = process.stdout().size
-      process.type_text(arrive(in_march(id)))
+      process.type_text(arrive(job(id)))
       wait(250us * delay)
       _ = send(process, cancel(id))
       story = story_of(process.stdout()[seen..]).replace(" {id}", "").replace(" ann", "")
@@ -1644,12 +1646,12 @@ test "a cancel comes out right however close it is to an acceptance or a confirm
 
 test "a booking that couldn't be saved can't be canceled, and isn't called booked by a move" {
   in_harbor(() => {
-    process = start_dispatching([job("a", 1, 3)])
+    process = start_dispatching([job("a")])
     wait(1s)
     set_disk_fault(:full)
     begin_outage(:pages_fail)
     wait(10s)
-    expect send(process, cancel("a") + move(job("a", 1, 3)))
+    expect send(process, cancel("a") + move(job("a")))
       == "change_refused a unknown_id, unfilled a not_saved"
     set_disk_fault(:ok)
   })
@@ -1657,28 +1659,28 @@ test "a booking that couldn't be saved can't be canceled, and isn't called booke
 
 test "a saved booking whose offer was withdrawn can be canceled, and its ship sent again" {
   in_owners_harbor(() => {
-    add_withdrawn_booking(in_march("a"))
+    add_withdrawn_booking(job("a"))
     process = start_command(owners_command)
     expect send(process, "") == "confirmation_failed a ann, unfilled a not_saved"
     expect send(process, cancel("a")) == "released a ann, canceled a, release_sent a ann"
-    book(process, in_march("a"), "ann")
-    expect send(process, arrive(in_march("a"))) == "repeated a"
+    book(process, job("a"), "ann")
+    expect send(process, arrive(job("a"))) == "repeated a"
   })
 }
 
 test "a saved booking whose offer was withdrawn can be moved, but only to other times" {
-  at_eleven(() => {
+  in_owners_harbor(() => {
     add_withdrawn_booking(at_two("a"))
     process = start_command(owners_command)
     expect send(process, "") == "confirmation_failed a ann, unfilled a not_saved"
     expect send(process, move(at_two("a"))) == "unfilled a not_saved"
-    expect move_from_ann(process, in_march("a", from: 15h)) == goes_to("a", "ann")
+    expect move_from_ann(process, job("a", 15h)) == goes_to("a", "ann")
     expect end_input(process) == 1 and count_of(process, "release_sent") == 1
   })
 }
 
 test "at a shutdown, a saved booking whose offer was withdrawn is unknown only after a failure" {
-  at_eleven(() => {
+  in_owners_harbor(() => {
     add_withdrawn_booking(at_two("a"))
     process = start_settled()
 
@@ -1689,7 +1691,7 @@ test "at a shutdown, a saved booking whose offer was withdrawn is unknown only a
     does_disk_fail = each(true, false)
     if does_disk_fail { set_disk_fault(:full) } else { process.signal(:term) }
     wait(5s)
-    expect send(process, cancel("a") + move(in_march("a", from: 15h)))
+    expect send(process, cancel("a") + move(job("a", 15h)))
       == if does_disk_fail {
         "change_refused a unknown_id, clashed a"
       } else {
@@ -1702,7 +1704,7 @@ test "at a shutdown, a saved booking whose offer was withdrawn is unknown only a
 
 test "a run that can't take a release back says to delete that line, and not the booking's" {
   in_harbor(() => {
-    process = start_dispatching([job("a", 1, 3)])
+    process = start_dispatching([job("a")])
     wait(10s)
     story = simulate(
       replay: "error(FileInfo.stat, 2, failed(other)), error(Disk.size, 1, failed(other)), "
@@ -1817,9 +1819,6 @@ test "whatever fails, any moves and cancels can be sent again" (fates: Fates, te
 
 // ## Starting with extensions in the file
 
-// A time on 1 March 2099, or after it.
-fn march(time: Duration) -> Moment { in_march("a", from: time).start }
-
 fn set_clock(time: Duration) { move_clock(march(time) - Clock.now()) }
 
 fn aurora(until: Duration = 12h) -> Job {
@@ -1869,7 +1868,6 @@ fn add_withdrawn_booking(job: Job) {
 // In the owner's cases for extensions it's 11:00, and ann has `a` from 10:00 to 12:00.
 fn with_ann_aboard(story: fn()) {
   in_owners_harbor(() => {
-    set_clock(11h)
     add_booking("ann", aurora())
     story()
   })
@@ -1973,7 +1971,7 @@ test "a job can be extended twice, and has its last end after a crash" {
 }
 
 test "an extension is of the booking that stands, and not of its id's released one" {
-  at_eleven(() => {
+  in_owners_harbor(() => {
     anns = booking_line("ann", aurora(), offer: "older-a")
     add_lines(anns + flagged("released", anns))
     add_booking("bob", aurora())
@@ -2123,7 +2121,7 @@ test "an extension's fields besides its id and end are ignored" {
 }
 
 test "a saved booking whose offer was withdrawn can't be extended" {
-  at_eleven(() => {
+  in_owners_harbor(() => {
     add_withdrawn_booking(aurora())
     process = start_settled()
     expect story_of(process.stdout()) == "confirmation_failed a ann, unfilled a not_saved"
@@ -2240,18 +2238,10 @@ test "whatever fails, an extension that was reported stands, and one that was re
 
 // ## Edits to the file during a run
 
-// In the owner's cases for faults it's 11:00, and most ships are from 14:00 to 16:00.
-fn at_eleven(story: fn()) {
-  in_owners_harbor(() => {
-    set_clock(11h)
-    story()
-  })
-}
-
 fn at_two(id: Str, day: Int = 1) -> Job { in_march(id, day, 14h) }
 
 test "an edit that keeps the file's size fails the next save" {
-  at_eleven(() => {
+  in_owners_harbor(() => {
     process = start_command(owners_command)
     book(process, at_two("a"), "ann")
     edited = bookings_file().replace(`"ann"`, `"bob"`)
@@ -2285,7 +2275,7 @@ fn count_of(process: HostProcess, event: Str) -> Int {
 }
 
 test "confirmations that haven't even been tried are reported once their jobs have started" {
-  at_eleven(() => {
+  in_owners_harbor(() => {
     hire(300)
     add_bookings(300, at => ("p{at}", due_in("v{at}", 20s)))
     begin_outage(:pages_stall)
@@ -2331,7 +2321,7 @@ test "by 15 s after a job's start, its pilot has been told or a person has, what
   lead: Seconds,
 ) {
   set_time_limit(120s)
-  at_eleven(() => {
+  in_owners_harbor(() => {
     hire(1 + crowd)
     add_bookings(crowd, at => ("p{1 + at}", due_in("v{at}", -1h)))
     if trouble is :slow { Peers.page_time = 9s }
@@ -2366,7 +2356,7 @@ test "by 15 s after a job's start, its pilot has been told or a person has, what
 }
 
 test "a warning isn't held up by a long run of slow saves" {
-  at_eleven(() => {
+  in_owners_harbor(() => {
     hire(41)
     add_booking("p40", due_in("x", 5s))
     are_cancels = each(true, false)
@@ -2399,7 +2389,7 @@ fn first_try(id: Str, status: Str) -> PeerRequest {
 
 test "after a restart with 2,000 jobs, the soonest is confirmed and a new ship is booked at once" {
   set_time_limit(120s)
-  at_eleven(() => {
+  in_owners_harbor(() => {
     hire(300)
     add_bookings(2000, at => ("p{at % 300}", at_two("v{at}", 2 + at / 300)))
     add_booking("p0", due_in("x", each(1m, -1h)))
@@ -2419,7 +2409,7 @@ test "after a restart with 2,000 jobs, the soonest is confirmed and a new ship i
 fn add_anns_daily_jobs(count: Int) { add_bookings(count, at => ("ann", at_two("v{at}", 2 + at))) }
 
 test "after a restart, one pilot's hanging confirmations don't leave a ship unfilled" {
-  at_eleven(() => {
+  in_owners_harbor(() => {
     add_anns_daily_jobs(100)
     Peers.habits["ann"] = :hangs
     process = start_command(owners_command)
@@ -2434,7 +2424,7 @@ test "after a restart, one pilot's hanging confirmations don't leave a ship unfi
 }
 
 test "one pilot's hanging releases don't hold up another's" {
-  at_eleven(() => {
+  in_owners_harbor(() => {
     add_anns_daily_jobs(100)
     add_booking("bob", due_in("x", 45s))
     process = start_settled()
@@ -2462,7 +2452,7 @@ test "neither a start's pages nor another pilot's hanging ones delay a first try
   page: NewPage,
 ) {
   set_time_limit(120s)
-  at_eleven(() => {
+  in_owners_harbor(() => {
     add_booking("bob", at_two("x", 200))
     add_bookings(others_jobs, at => ("cy", at_two("w{at}", 2 + at)))
     add_anns_daily_jobs(anns_jobs)
@@ -2498,7 +2488,7 @@ type Days = List<u8> where it.size <= 40
 
 test "a start's pages go soonest job first" (days: Days, released_from: Percent) {
   set_time_limit(120s)
-  at_eleven(() => {
+  in_owners_harbor(() => {
     hire(1 + days.size)
     add_bookings(days.size, at => ("p{at}", at_two("v{at}", 1 + Int(days[at]))))
     for at in days.size * released_from / 100..days.size {
@@ -2524,7 +2514,7 @@ test "a start's pages go soonest job first" (days: Days, released_from: Percent)
 }
 
 test "a page that fails once doesn't then wait for all of a start's pages" {
-  at_eleven(() => {
+  in_owners_harbor(() => {
     add_anns_daily_jobs(400)
     is_saved = each(true, false)
     if is_saved { add_booking("bob", due_in("x", 20s)) }
@@ -2540,7 +2530,7 @@ test "a page that fails once doesn't then wait for all of a start's pages" {
 }
 
 test "a start's pages aren't all held up by hanging ones, or by a flood of new ships" {
-  at_eleven(() => {
+  in_owners_harbor(() => {
     hire(300)
     do_others_hang = each(true, false)
     if do_others_hang {
@@ -2561,7 +2551,7 @@ test "a start's pages aren't all held up by hanging ones, or by a flood of new s
 }
 
 test "a restart during a job needs nobody, even if the lines that come at once take long to save" {
-  at_eleven(() => {
+  in_owners_harbor(() => {
     add_anns_daily_jobs(40)
     add_booking("bob", due_in("x", -1h))
     set_disk_fault(:slow(1s))
@@ -2591,7 +2581,7 @@ fn between(id: Str, from: Duration, to: Duration) -> Job {
 }
 
 test "a ship that's too late doesn't block its right times, in the same write" {
-  at_eleven(() => {
+  in_owners_harbor(() => {
     id = each("x", "y")
     corrected = Job { ..between(id, 11h + 30m, 12h + 30m), ship: "x" }
     expect run_with(arrivals([between("x", 10h + 54m, 12h), corrected]))
@@ -2600,14 +2590,14 @@ test "a ship that's too late doesn't block its right times, in the same write" {
 }
 
 test "a ship that nobody is qualified for doesn't block its right class, in the same write" {
-  at_eleven(() => {
+  in_owners_harbor(() => {
     expect run_with(arrivals([Job { ..at_two("x"), class: "Cargo" }, at_two("x")]))
       == ("unfilled x nobody_qualified, " + goes_to("x", "ann"), 1)
   })
 }
 
 test "a ship that nobody is qualified for is unfilled each time that it's sent, in the same write" {
-  at_eleven(() => {
+  in_owners_harbor(() => {
     liner = Job { ..at_two("x"), class: "liner" }
     expect run_with(arrivals([liner, liner]))
       == ("unfilled x nobody_qualified, unfilled x nobody_qualified", 1)
@@ -2615,7 +2605,7 @@ test "a ship that nobody is qualified for is unfilled each time that it's sent, 
 }
 
 test "a ship that nobody is free for doesn't block other times, in the same write" {
-  at_eleven(() => {
+  in_owners_harbor(() => {
     add_booking("ann", at_two("a"))
     (story, exit_code) = run_with(arrivals([tanker(at_two("x")), tanker(at_two("x", 3))]))
     expect story.replace("confirmed a ann, ", "")
@@ -2625,7 +2615,7 @@ test "a ship that nobody is free for doesn't block other times, in the same writ
 }
 
 test "a ship that's too late doesn't block an extension, in the same write" {
-  at_eleven(() => {
+  in_owners_harbor(() => {
     add_booking("ann", Job { ..between("a", 8h, 9h), ship: "Aurora" })
     expect run_with(arrive(Job { ..between("x", 10h, 12h), ship: "Aurora" }) + extend("a", 12h))
       == ("unfilled x too_late, extended a ann", 1)
@@ -2633,7 +2623,7 @@ test "a ship that's too late doesn't block an extension, in the same write" {
 }
 
 test "a ship that nobody is free for blocks no later line, even once a cancel has freed a pilot" {
-  at_eleven(() => {
+  in_owners_harbor(() => {
     add_booking("ann", at_two("a"))
     corrected = tanker(at_two("x", 3))
     _ = run_with(arrive(tanker(at_two("x"))) + cancel("a") + arrive(corrected))
@@ -2642,7 +2632,7 @@ test "a ship that nobody is free for blocks no later line, even once a cancel ha
 }
 
 test "lines that are read together can still free a pilot for each other, and the soonest is first" {
-  at_eleven(() => {
+  in_owners_harbor(() => {
     for day, id in ["a", "b"] { add_booking("ann", tanker(at_two(id, 2 + day))) }
     (a, b, c) = (tanker(at_two("a", 3)), tanker(at_two("b", 2)), tanker(at_two("c")))
     Peers.changing = confirmed_jobs("ann")
@@ -2653,7 +2643,7 @@ test "lines that are read together can still free a pilot for each other, and th
 }
 
 test "a ship that nobody can be asked about can still be moved or canceled, in the same write" {
-  at_eleven(() => {
+  in_owners_harbor(() => {
     (line, expected) =
       each((move(at_two("x")), "moved x, " + goes_to("x", "ann")), (cancel("x"), "canceled x"))
     expect run_with(arrive(between("x", 10h, 12h)) + line) == (expected, 0)
@@ -2661,7 +2651,7 @@ test "a ship that nobody can be asked about can still be moved or canceled, in t
 }
 
 test "a ship that's waiting for a pilot whom a cancel freed blocks a line, as any search does" {
-  at_eleven(() => {
+  in_owners_harbor(() => {
     add_booking("ann", at_two("a"))
     Peers.habits["ann"] = :ignores
     process = start_settled()
@@ -2674,7 +2664,7 @@ test "a ship that's waiting for a pilot whom a cancel freed blocks a line, as an
 // ## Trouble with replies
 
 test "an odd reply counts as none, and doesn't hold up another pilot's" {
-  at_eleven(() => {
+  in_owners_harbor(() => {
     Peers.habits["ann"] = :dithers
     run = run_command("{owners_command} --offer-time 5s", input: arrivals([
       at_two("a"),
@@ -2687,7 +2677,7 @@ test "an odd reply counts as none, and doesn't hold up another pilot's" {
 }
 
 test "a person is told once if the token is wrong for over a minute, and nobody loses their turn" {
-  at_eleven(() => {
+  in_owners_harbor(() => {
     outage = each(100s, 30s)
     begin_outage(:unauthorized)
     process = start_command(owners_command)
@@ -2716,7 +2706,7 @@ test "each spell of failing polls is reported once if it's long, and costs nobod
   spells: Spells,
 ) {
   set_time_limit(120s)
-  at_eleven(() => {
+  in_owners_harbor(() => {
     Peers.habits["ann"] = :ignores
     process = start_command("{owners_command} --offer-time 1h")
     _ = send(process, arrive(at_two("a")))
@@ -2739,7 +2729,7 @@ test "each spell of failing polls is reported once if it's long, and costs nobod
 }
 
 test "time with no open offer doesn't count toward a failing pager, or end its spell" {
-  at_eleven(() => {
+  in_owners_harbor(() => {
     begin_outage(each(poll_outages))
     process = start_command(owners_command)
     for (open_for, reports) in [(40s, 0), (40s, 0), (90s, 1), (90s, 1)] {

@@ -3,7 +3,7 @@ import ./pager { Status }
 import ./samples { job }
 
 fn page(status: Status, number: Int = 1) -> Page {
-  Page { status, offer: Offer { offer: "run-{number}", pilot: "ann", job: job("a", 1, 3) } }
+  Page { status, offer: Offer { offer: "run-{number}", pilot: "ann", job: job("a", 1h, 3h) } }
 }
 
 test "a page is retried after longer and longer waits, until it's taken" {

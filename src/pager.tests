@@ -9,7 +9,7 @@ fn pager() -> Pager {
 }
 
 fn page(status: Status) -> Page {
-  Page { status, offer: Offer { offer: "run-1", pilot: "ann", job: job("a", 1, 3) } }
+  Page { status, offer: Offer { offer: "run-1", pilot: "ann", job: job("a", 1h, 3h) } }
 }
 
 test "an offer has the job and the time to reply" {
@@ -19,7 +19,7 @@ test "an offer has the job and the time to reply" {
   expect http.sent[0].url == "https://pager.example/offers/run-1"
   expect http.sent[0].body.utf8_lossy()
     == `{"status":"open","pilot":"ann","job":{"id":"a","ship":"a","class":"cargo",`
-      + `"start":"2027-03-01T10:00:00.000Z","end":"2027-03-01T12:00:00.000Z"},`
+      + `"start":"2099-03-01T01:00:00.000Z","end":"2099-03-01T03:00:00.000Z"},`
       + `"reply_within_seconds":300}`
 }
 

@@ -25,7 +25,7 @@ test "a rebuilt rota is as if the released bookings had never been made" (
     rota.send_to_back(pilot)
     if is_released { continue }
     expected.send_to_back(pilot)
-    bookings.push(Booking { offer: "offer", pilot, job: job("a", 1, 2), rest: 0s })
+    bookings.push(Booking { offer: "offer", pilot, job: job("a", 1h, 2h), rest: 0s })
   }
 
   rota.rebuild(bookings)

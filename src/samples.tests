@@ -1,12 +1,21 @@
 // Sample values for tests.
 import ./jobs { Job }
 
-// Scenario tests begin at 2027-03-01T09:00:00Z, which is hour 0.
-pub fn hour(count: Int) -> Moment { Moment.from_seconds(1_803_891_600) + 1h * count }
+// The moment that's this long after 1 March 2099 begins, in UTC. Every test has this calendar.
+pub fn march(time: Duration) -> Moment { Moment.from_seconds(4_076_006_400) + time }
 
-// A job between two hours, whose ship has the same name as its id.
-pub fn job(id: Str, from: Int, to: Int, class: Str = "cargo") -> Job {
-  Job { id, ship: id, class, start: hour(from), end: hour(to) }
+// A job on a day of that month. Unless it's told otherwise, it lasts two hours, and its ship has
+// the same name as its id.
+pub fn job(
+  id: Str,
+  from: Duration = 14h,
+  to: Duration? = none,
+  class: Str = "cargo",
+  ship: Str? = none,
+  day: Int = 1,
+) -> Job {
+  midnight = march(24h * (day - 1))
+  Job { id, ship: ship else id, class, start: midnight + from, end: midnight + (to else from + 2h) }
 }
 
 // A name for the ship with this number. Each `spelling` is another way to write it.
