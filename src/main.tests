@@ -267,7 +267,7 @@ test "a bad line is reported, and the rest are still dispatched" {
 
 test "the input may have a byte order mark and CR LF, and an empty line has a number too" {
   in_owners_harbor(() => {
-    lines = "\u{feff}{arrive(at_two("a"))}\nnope\n".replace("\n", "\r\n")
+    lines = "\u{feff}{arrive(job("a"))}\nnope\n".replace("\n", "\r\n")
     run = run_command(owners_command, input: lines)
     expect story_of(run.stdout) == "invalid, " + goes_to("a", "ann")
     expect run.stdout.contains(`"line":3,`) and run.exit_code == 1
@@ -562,10 +562,10 @@ test "a confirmation that's refused is reported at once, and the next run sends 
   in_owners_harbor(() => {
     Peers.failures["confirmed"] = FakeResponse { status: 422 }
     process = start_command(owners_command)
-    expect send(process, arrive(at_two("a")))
+    expect send(process, arrive(job("a")))
       == "offered a ann, booked a ann, confirmation_failed a ann"
     expect end_input(process) == 1
-    expect saved_bookings().map(booking => (booking.pilot, booking.job)) == [("ann", at_two("a"))]
+    expect saved_bookings().map(booking => (booking.pilot, booking.job)) == [("ann", job("a"))]
 
     Peers.failures = Map()
     expect run_with("") == ("confirmed a ann", 0)
@@ -1093,7 +1093,7 @@ test "a last booking that lacks only its line break still stands" {
 test "blank lines in the file are passed over and kept, and count toward a damaged line's number" {
   in_owners_harbor(() => {
     add_lines("\n")
-    add_booking("ann", at_two("a"))
+    add_booking("ann", job("a"))
     add_lines("\n")
     good = bookings_file()
     expect run_with("") == ("confirmed a ann", 0) and bookings_file() == good
@@ -1290,12 +1290,6 @@ fn in_owners_harbor(story: fn()) {
   })
 }
 
-// A two-hour cargo job on a day of March 2099.
-fn in_march(id: Str, day: Int = 1, from: Duration = 10h) -> Job {
-  start = Moment.from_seconds(4_076_006_400) + 24h * (day - 1) + from
-  Job { id, ship: id, class: "cargo", start, end: start + 2h }
-}
-
 fn arrive(job: Job) -> Text { arrivals([job]) }
 
 fn cancel(id: Str) -> Text { "\{\"action\":\"cancel\",\"id\":\"{id}\"}\n" }
@@ -1449,8 +1443,8 @@ test "a moved booking is offered to its own pilot first, and the move can be rep
 
 test "a move's release keeps the ship's old spelling, and its new booking has the new one" {
   in_owners_harbor(() => {
-    was = Job { ..at_two("a"), ship: "Nordic Star" }
-    moved = Job { ..job("a", 15h), ship: "NORDIC  STAR" }
+    was = job("a", ship: "Nordic Star")
+    moved = job("a", 15h, ship: "NORDIC  STAR")
     process = start_command(owners_command)
     book(process, was, "ann")
     expect move_from_ann(process, moved) == goes_to("a", "ann") and end_input(process) == 0
@@ -1472,15 +1466,13 @@ test "a pilot who declines the new times has their turn back" {
   })
 }
 
-fn tanker(job: Job) -> Job { Job { ..job, class: "tanker" } }
-
 test "a move can't cut into its pilot's rest, and once it's unfilled a move is an arrival" {
   in_owners_harbor(() => {
-    (a, b) = (tanker(job("a")), tanker(job("b", 4h, day: 2)))
+    (a, b) = (job("a", class: "tanker"), job("b", 4h, class: "tanker", day: 2))
     process = start_command(owners_command)
     for job in [a, b] { book(process, job, "ann") }
-    expect move_from_ann(process, tanker(job("a", 16h))) == goes_to("a", "ann")
-    expect move_from_ann(process, tanker(job("a", 16h + 1m))) == "unfilled a nobody_free"
+    expect move_from_ann(process, job("a", 16h, class: "tanker")) == goes_to("a", "ann")
+    expect move_from_ann(process, job("a", 16h + 1m, class: "tanker")) == "unfilled a nobody_free"
     expect confirmed_jobs("ann") == [b]
     expect send(process, move(a)) == goes_to("a", "ann") and end_input(process) == 1
   })
@@ -1514,7 +1506,7 @@ test "a move or a cancel that's rejected pages nobody, and leaves the file alone
     expect sorted(send(process, "")) == "confirmed a ann, confirmed b bob, confirmed c cy"
     for (line, known) in [
       (move(job("a", 17h, ship: "AURORA", day: 2)), b),
-      (move(tanker(a)), a),
+      (move(Job { ..a, class: "tanker" }), a),
       (arrive(job("a", 15h, ship: "Aurora", day: 2)), a),
     ] {
       expect send(process, line) == "clashed a" and job_in(process, "clashed", "known") == known
@@ -1544,7 +1536,7 @@ test "the first reason that applies is reported, even during a shutdown" {
 
     (line, expected) = each(
       (move(begun), "repeated begun"),
-      (move(tanker(begun)), "clashed begun"),
+      (move(Job { ..begun, class: "tanker" }), "clashed begun"),
       (move(job("a", 9h, 10h, ship: "other")), "clashed a"),
       (cancel("b"), "change_refused b unknown_id"),
       (move(job("begun", 9h, 10h)), "change_refused begun already_started"),
@@ -1670,10 +1662,10 @@ test "a saved booking whose offer was withdrawn can be canceled, and its ship se
 
 test "a saved booking whose offer was withdrawn can be moved, but only to other times" {
   in_owners_harbor(() => {
-    add_withdrawn_booking(at_two("a"))
+    add_withdrawn_booking(job("a"))
     process = start_command(owners_command)
     expect send(process, "") == "confirmation_failed a ann, unfilled a not_saved"
-    expect send(process, move(at_two("a"))) == "unfilled a not_saved"
+    expect send(process, move(job("a"))) == "unfilled a not_saved"
     expect move_from_ann(process, job("a", 15h)) == goes_to("a", "ann")
     expect end_input(process) == 1 and count_of(process, "release_sent") == 1
   })
@@ -1681,13 +1673,13 @@ test "a saved booking whose offer was withdrawn can be moved, but only to other 
 
 test "at a shutdown, a saved booking whose offer was withdrawn is unknown only after a failure" {
   in_owners_harbor(() => {
-    add_withdrawn_booking(at_two("a"))
+    add_withdrawn_booking(job("a"))
     process = start_settled()
 
     // An offer that can't be withdrawn keeps the dispatcher running.
     Peers.failures["withdrawn"] = FakeResponse { status: 503 }
     Peers.habits["bob"] = :accepts(6s)
-    expect send(process, arrive(at_two("b"))) == "offered b bob"
+    expect send(process, arrive(job("b"))) == "offered b bob"
     does_disk_fail = each(true, false)
     if does_disk_fail { set_disk_fault(:full) } else { process.signal(:term) }
     wait(5s)
@@ -1821,9 +1813,9 @@ test "whatever fails, any moves and cancels can be sent again" (fates: Fates, te
 
 fn set_clock(time: Duration) { move_clock(march(time) - Clock.now()) }
 
-fn aurora(until: Duration = 12h) -> Job {
-  Job { ..in_march("a"), ship: "Aurora", end: march(until) }
-}
+// The tests of extensions mostly give ann this job, and then a later end for it.
+const under_way = job("a", 10h, 12h, ship: "Aurora")
+const overrunning = job("a", 10h, 15h, ship: "Aurora")
 
 fn booking_line(pilot: Str, job: Job, offer: Str? = none) -> Text {
   saved = SavedBooking { offer: offer else old_offer(job), pilot, job }
@@ -1835,7 +1827,7 @@ fn old_offer(job: Job) -> Text { "old-{job.id}" }
 fn flagged(flag: Str, line: Str) -> Text { line.replace("}\n", ",\"{flag}\":true}\n") }
 
 fn extension_line(until: Duration) -> Text {
-  flagged("extended", booking_line("ann", aurora(until)))
+  flagged("extended", booking_line("ann", Job { ..under_way, end: march(until) }))
 }
 
 fn add_lines(lines: Str) { write_bookings(concat([bookings_file(), lines])) }
@@ -1865,14 +1857,6 @@ fn add_withdrawn_booking(job: Job) {
   }
 }
 
-// In the owner's cases for extensions it's 11:00, and ann has `a` from 10:00 to 12:00.
-fn with_ann_aboard(story: fn()) {
-  in_owners_harbor(() => {
-    add_booking("ann", aurora())
-    story()
-  })
-}
-
 // Starts the command, and waits until its confirmations are through.
 fn start_settled(rest: Str = "10h") -> HostProcess {
   process = start_command(owners_command.replace("10h", rest))
@@ -1881,7 +1865,8 @@ fn start_settled(rest: Str = "10h") -> HostProcess {
 }
 
 test "a start confirms an extended job once, with its last end, until that has passed" {
-  with_ann_aboard(() => {
+  in_owners_harbor(() => {
+    add_booking("ann", under_way)
     add_lines(extension_line(13h) + extension_line(15h))
     write_file("roster.json", roster.replace("ann", "dee"))
     for time in [11h, 14h] {
@@ -1890,7 +1875,7 @@ test "a start confirms an extended job once, with its last end, until that has p
       expect end_input(process) == 1
       expect story_of(process.stdout()) == "booking_in_doubt a ann not_on_roster, confirmed a ann"
       for event in ["booking_in_doubt", "confirmed"] {
-        expect job_in(process, event, "job") == aurora(15h)
+        expect job_in(process, event, "job") == overrunning
       }
     }
 
@@ -1900,9 +1885,10 @@ test "a start confirms an extended job once, with its last end, until that has p
 }
 
 test "it doesn't start with an extension that matches no booking, or breaks a rule" {
-  with_ann_aboard(() => {
-    (booking, extension) = (booking_line("ann", aurora()), extension_line(15h))
-    next = booking_line("ann", in_march("b", from: 22h))
+  in_owners_harbor(() => {
+    add_booking("ann", under_way)
+    (booking, extension) = (booking_line("ann", under_way), extension_line(15h))
+    next = booking_line("ann", job("b", 22h))
     (bad, problem) = each(
       (extension, "the saved extension for a"),
       (extension + booking, "the saved extension for a"),
@@ -1921,10 +1907,11 @@ test "it doesn't start with an extension that matches no booking, or breaks a ru
 }
 
 test "an extended job can't be moved or canceled, even if the clock is set back" {
-  with_ann_aboard(() => {
+  in_owners_harbor(() => {
+    add_booking("ann", under_way)
     add_lines(extension_line(15h))
     set_clock(9h)
-    expect send(start_settled(), each(cancel("a"), move(aurora(16h))))
+    expect send(start_settled(), each(cancel("a"), move(Job { ..under_way, end: march(16h) })))
       == "change_refused a already_started"
   })
 }
@@ -1938,25 +1925,27 @@ fn extend_to(id: Str, end: Str) -> Text {
 fn extend(id: Str, until: Duration) -> Text { extend_to(id, "{march(until)}") }
 
 test "an extension is saved and reported, pages nobody, and can be repeated" {
-  with_ann_aboard(() => {
+  in_owners_harbor(() => {
+    add_booking("ann", under_way)
     process = start_settled()
     expect send(process, extend("a", 15h)) == "extended a ann"
     expect json.decode<SavedBooking>(latest_line(process, "extended"))
-      == SavedBooking { offer: "old-a", pilot: "ann", job: aurora(15h) }
-    expect job_in(process, "extended", "was") == aurora()
+      == SavedBooking { offer: "old-a", pilot: "ann", job: overrunning }
+    expect job_in(process, "extended", "was") == under_way
 
     expect send(process, extend_to("a", "2099-03-01T16:00:00+01:00")) == "repeated a"
-    expect job_in(process, "repeated", "job") == aurora(15h)
+    expect job_in(process, "repeated", "job") == overrunning
     expect end_input(process) == 0 and Peers.respond.calls.size == 1
-    expect bookings_text() == booking_line("ann", aurora()) + extension_line(15h)
+    expect bookings_text() == booking_line("ann", under_way) + extension_line(15h)
   })
 }
 
 test "a job can be extended twice, and has its last end after a crash" {
-  with_ann_aboard(() => {
+  in_owners_harbor(() => {
+    add_booking("ann", under_way)
     first = start_settled()
     expect send(first, extend("a", 13h) + extend("a", 15h)) == "extended a ann, extended a ann"
-    expect job_in(first, "extended", "was") == aurora(13h)
+    expect job_in(first, "extended", "was") == Job { ..under_way, end: march(13h) }
     first.signal(:kill)
     expect first.wait_for_exit(1s) is not none
     set_clock(14h)
@@ -1964,31 +1953,32 @@ test "a job can be extended twice, and has its last end after a crash" {
     second = start_settled()
     expect story_of(second.stdout()) == "confirmed a ann"
     expect json.decode<SavedBooking>(second.stdout())
-      == SavedBooking { offer: "old-a", pilot: "ann", job: aurora(15h) }
-    expect send(second, arrivals([aurora(15h), aurora()])) == "repeated a, clashed a"
-    expect job_in(second, "clashed", "known") == aurora(15h)
+      == SavedBooking { offer: "old-a", pilot: "ann", job: overrunning }
+    expect send(second, arrivals([overrunning, under_way])) == "repeated a, clashed a"
+    expect job_in(second, "clashed", "known") == overrunning
   })
 }
 
 test "an extension is of the booking that stands, and not of its id's released one" {
   in_owners_harbor(() => {
-    anns = booking_line("ann", aurora(), offer: "older-a")
+    anns = booking_line("ann", under_way, offer: "older-a")
     add_lines(anns + flagged("released", anns))
-    add_booking("bob", aurora())
+    add_booking("bob", under_way)
     (story, exit_code) = run_with(extend("a", 15h))
     expect sorted(story) == "confirmed a bob, extended a bob, release_sent a ann" and exit_code == 0
 
     process = start_settled()
     expect sorted(story_of(process.stdout())) == "confirmed a bob, release_sent a ann"
-    expect job_in(process, "release_sent", "job") == aurora()
-    expect job_in(process, "confirmed", "job") == aurora(15h)
-    book(process, at_two("b"), "ann")
+    expect job_in(process, "release_sent", "job") == under_way
+    expect job_in(process, "confirmed", "job") == overrunning
+    book(process, job("b"), "ann")
     expect end_input(process) == 0
   })
 }
 
 test "a job that's over can be extended" {
-  with_ann_aboard(() => {
+  in_owners_harbor(() => {
+    add_booking("ann", under_way)
     set_clock(16h)
     run = run_command(owners_command, input: extend("a", each(15h, 17h)))
     expect story_of(run.stdout) == "extended a ann"
@@ -1997,12 +1987,13 @@ test "a job that's over can be extended" {
 }
 
 fn add_bookings_for_bob_and_cy() {
-  add_booking("bob", in_march("b", 3))
-  add_booking("cy", in_march("c", 4))
+  add_booking("bob", job("b", day: 3))
+  add_booking("cy", job("c", day: 4))
 }
 
 test "an extension isn't another turn, with or without a restart or a release" {
-  with_ann_aboard(() => {
+  in_owners_harbor(() => {
+    add_booking("ann", under_way)
     add_bookings_for_bob_and_cy()
     var process = start_settled()
     expect send(process, extend("a", 15h)) == "extended a ann"
@@ -2011,14 +2002,15 @@ test "an extension isn't another turn, with or without a restart or a release" {
       process = start_settled()
     }
 
-    book(process, in_march("d", 9), "ann")
+    book(process, job("d", day: 9), "ann")
     _ = send(process, cancel("d"))
-    book(process, in_march("e", 9), "ann")
+    book(process, job("e", day: 9), "ann")
   })
 }
 
 test "an extension puts a job in doubt if it's no longer over and its pilot doesn't fit, but once" {
-  with_ann_aboard(() => {
+  in_owners_harbor(() => {
+    add_booking("ann", under_way)
     write_file("roster.json", roster.replace("ann", "dee"))
     set_clock(each(11h, 14h))
     process = start_settled()
@@ -2031,7 +2023,8 @@ test "an extension puts a job in doubt if it's no longer over and its pilot does
 }
 
 test "a confirmation that's still failing is retried until the new end, and is reported just once" {
-  with_ann_aboard(() => {
+  in_owners_harbor(() => {
+    add_booking("ann", under_way)
     begin_outage(each(:pages_fail, :pages_stall))
     process = start_settled()
     wait(10s)
@@ -2043,33 +2036,35 @@ test "a confirmation that's still failing is retried until the new end, and is r
     expect process.wait_for_exit(1m) == 1
     expect story_of(process.stdout())
       == "confirmation_failed a ann, extended a ann, confirmed a ann"
-    expect job_in(process, "confirmed", "job") == aurora(15h)
+    expect job_in(process, "confirmed", "job") == overrunning
   })
 }
 
 test "an extension that's sent as the dispatcher starts isn't followed by the old end" {
-  with_ann_aboard(() => {
+  in_owners_harbor(() => {
+    add_booking("ann", under_way)
     run = run_command(owners_command, input: extend("a", 15h))
     expect story_of(run.stdout) == "extended a ann, confirmed a ann" and run.exit_code == 0
-    expect json.decode<SavedBooking>(run.stdout.lines()[1]).job == aurora(15h)
+    expect json.decode<SavedBooking>(run.stdout.lines()[1]).job == overrunning
   })
 }
 
 // ## Extensions that change nothing
 
 test "an extension that's rejected pages nobody, and leaves the file alone" {
-  with_ann_aboard(() => {
+  in_owners_harbor(() => {
+    add_booking("ann", under_way)
     add_bookings_for_bob_and_cy()
     (saved, process) = (bookings_file(), start_settled())
     for (line, expected) in [
       (extend("z", 15h), "change_refused z unknown_id"),
-      (extend("b", 48h + 13h), "change_refused b not_started"),
+      (extend("b", 48h + 17h), "change_refused b not_started"),
       (extend("a", 11h + 30m), "change_refused a not_later"),
       (extend("a", 9h), "change_refused a not_later"),
       (cancel("a").replace("cancel", "extend"), "invalid"),
       (extend_to("a", "soon"), "invalid"),
-      (move(aurora(15h)), "change_refused a already_started"),
-      (arrive(aurora()), "repeated a"),
+      (move(overrunning), "change_refused a already_started"),
+      (arrive(under_way), "repeated a"),
     ] {
       expect send(process, line) == expected
     }
@@ -2079,7 +2074,8 @@ test "an extension that's rejected pages nobody, and leaves the file alone" {
 }
 
 test "an extension that can't be saved is refused, and the old end stands" {
-  with_ann_aboard(() => {
+  in_owners_harbor(() => {
+    add_booking("ann", under_way)
     process = start_settled()
     set_disk_fault(each(:full, :error))
     expect send(process, extend("a", 15h)) == "change_refused a not_saved"
@@ -2088,25 +2084,26 @@ test "an extension that can't be saved is refused, and the old end stands" {
     set_disk_fault(:ok)
     restarted = start_settled()
     expect story_of(restarted.stdout()) == "confirmed a ann"
-    expect job_in(restarted, "confirmed", "job") == aurora()
+    expect job_in(restarted, "confirmed", "job") == under_way
   })
 }
 
 test "an extension's first reason is reported, even during a shutdown" {
-  with_ann_aboard(() => {
+  in_owners_harbor(() => {
+    add_booking("ann", under_way)
     add_bookings_for_bob_and_cy()
     process = start_settled()
 
     // An offer that can't be withdrawn keeps the dispatcher running.
     begin_outage(:pages_fail)
-    expect send(process, arrive(in_march("d", 2))) == "offered d ann"
-    expect send(process, extend("d", 24h + 12h)) == "change_refused d not_started"
+    expect send(process, arrive(job("d", day: 2))) == "offered d ann"
+    expect send(process, extend("d", 24h + 16h)) == "change_refused d not_started"
     process.signal(:term)
     wait(1s)
 
     (line, expected) = each(
-      (extend("b", 48h + 12h), "repeated b"),
-      (extend("d", 24h + 13h), "change_refused d unknown_id"),
+      (extend("b", 48h + 16h), "repeated b"),
+      (extend("d", 24h + 17h), "change_refused d unknown_id"),
       (extend("b", 9h), "change_refused b not_started"),
       (extend("a", 9h), "change_refused a not_later"),
       (extend("a", 15h), "change_refused a shutdown"),
@@ -2122,7 +2119,7 @@ test "an extension's fields besides its id and end are ignored" {
 
 test "a saved booking whose offer was withdrawn can't be extended" {
   in_owners_harbor(() => {
-    add_withdrawn_booking(aurora())
+    add_withdrawn_booking(under_way)
     process = start_settled()
     expect story_of(process.stdout()) == "confirmation_failed a ann, unfilled a not_saved"
     expect send(process, extend("a", each(12h, 15h))) == "change_refused a unknown_id"
@@ -2132,10 +2129,11 @@ test "a saved booking whose offer was withdrawn can't be extended" {
 // ## Extensions that meet other jobs
 
 test "an extension can't run into its pilot's rest or its ship's next visit, until that's canceled" {
-  with_ann_aboard(() => {
+  in_owners_harbor(() => {
+    add_booking("ann", under_way)
     (pilot, next, reason) = each(
-      ("ann", in_march("b", from: 23h), "pilot_not_free"),
-      ("bob", Job { ..in_march("b", from: 13h), ship: "AURORA" }, "ship_not_free"),
+      ("ann", job("b", 23h), "pilot_not_free"),
+      ("bob", job("b", 13h, ship: "AURORA"), "ship_not_free"),
     )
     add_booking(pilot, next)
     (saved, process) = (bookings_file(), start_settled())
@@ -2152,25 +2150,27 @@ test "an extension can't run into its pilot's rest or its ship's next visit, unt
 }
 
 test "a late acceptance can't cut into the rest after an extension, and nor can the next run" {
-  with_ann_aboard(() => {
+  in_owners_harbor(() => {
+    add_booking("ann", under_way)
     Peers.habits["ann"] = :accepts(6s)
     process = start_settled()
-    expect send(process, arrive(tanker(in_march("b", from: 22h)))) == "offered b ann"
+    expect send(process, arrive(job("b", 22h, class: "tanker"))) == "offered b ann"
     expect send(process, extend("a", 15h))
       == "extended a ann, withdrawn b ann, unfilled b nobody_accepted"
     expect end_input(process) == 1 and pages() == "a ann confirmed, b ann withdrawn"
 
     Peers.habits["ann"] = :accepts(0s)
     restarted = start_settled()
-    expect send(restarted, arrive(tanker(in_march("b", from: 24h)))) == "unfilled b nobody_free"
-    book(restarted, tanker(in_march("b", from: 25h)), "ann")
+    expect send(restarted, arrive(job("b", 24h, class: "tanker"))) == "unfilled b nobody_free"
+    book(restarted, job("b", 25h, class: "tanker"), "ann")
   })
 }
 
 test "an extension needs this run's rest after it, and the file then opens with any other" {
-  with_ann_aboard(() => {
-    add_booking("ann", in_march("before", from: -2h))
-    add_booking("ann", in_march("after", from: 26h))
+  in_owners_harbor(() => {
+    add_booking("ann", under_way)
+    add_booking("ann", job("before", -2h))
+    add_booking("ann", job("after", 26h))
     (rest, limit) = each(("2h", 24h), ("12h", 14h))
     process = start_settled(rest)
     expect send(process, extend("a", limit + 1m)) == "change_refused a pilot_not_free"
@@ -2180,11 +2180,12 @@ test "an extension needs this run's rest after it, and the file then opens with 
 }
 
 test "the file opens with a booking that follows an extension by a shorter rest period" {
-  with_ann_aboard(() => {
+  in_owners_harbor(() => {
+    add_booking("ann", under_way)
     add_lines(extension_line(15h))
     Peers.rest = 2h
     process = start_settled("2h")
-    book(process, tanker(in_march("b", from: 17h)), "ann")
+    book(process, job("b", 17h, class: "tanker"), "ann")
     expect end_input(process) == 0 and run_command(owners_command).exit_code == 0
   })
 }
@@ -2192,7 +2193,8 @@ test "the file opens with a booking that follows an extension by a shorter rest 
 // ## Extensions, through any failure
 
 test "an end that's far off or finer than a millisecond is the same after a restart" {
-  with_ann_aboard(() => {
+  in_owners_harbor(() => {
+    add_booking("ann", under_way)
     line = extend_to("a", each("9999-12-31T23:59:59-12:00", "2099-03-01T12:00:00.000001Z"))
     expect story_of(run_command(owners_command, input: line).stdout)
       == "extended a ann, confirmed a ann"
@@ -2202,7 +2204,8 @@ test "an end that's far off or finer than a millisecond is the same after a rest
 }
 
 test "a run that can't take an extension back says to delete that line, and no other" {
-  with_ann_aboard(() => {
+  in_owners_harbor(() => {
+    add_booking("ann", under_way)
     add_lines(extension_line(13h))
     (saved, process) = (bookings_file(), start_settled())
     story = simulate(
@@ -2218,7 +2221,8 @@ test "a run that can't take an extension back says to delete that line, and no o
 
 test "whatever fails, an extension that was reported stands, and one that was refused doesn't" {
   set_time_limit(120s)
-  with_ann_aboard(() => {
+  in_owners_harbor(() => {
+    add_booking("ann", under_way)
     add_bookings_for_bob_and_cy()
     lines = extend("a", 13h) + extend("a", 14h) + extend("a", 15h)
     troubled = simulate(() => run_command(owners_command, input: lines))
@@ -2227,30 +2231,28 @@ test "whatever fails, an extension that was reported stands, and one that was re
 
     // The arrival's clash shows the end that stands.
     process = start_settled()
-    expect send(process, arrive(aurora(11h))) == "clashed a"
+    expect send(process, arrive(Job { ..under_way, end: march(11h) })) == "clashed a"
     end = job_in(process, "clashed", "known").end
     story = story_of(troubled.stdout)
     expect end >= march(12h + 1h * story.count("extended"))
     expect end <= march(15h - 1h * story.count("change_refused"))
-    book(process, in_march("d", 9), "ann")
+    book(process, job("d", day: 9), "ann")
   })
 }
 
 // ## Edits to the file during a run
 
-fn at_two(id: Str, day: Int = 1) -> Job { in_march(id, day, 14h) }
-
 test "an edit that keeps the file's size fails the next save" {
   in_owners_harbor(() => {
     process = start_command(owners_command)
-    book(process, at_two("a"), "ann")
+    book(process, job("a"), "ann")
     edited = bookings_file().replace(`"ann"`, `"bob"`)
 
     // This writes over the file, as an editor that keeps it in place does.
     main_host().edit_disk(disk => disk.write_file("bookings.jsonl", edited))
 
     (line, expected) = each(
-      (arrive(at_two("b")), "offered b bob, withdrawn b bob, unfilled b not_saved"),
+      (arrive(job("b")), "offered b bob, withdrawn b bob, unfilled b not_saved"),
       (cancel("a"), "change_refused a not_saved"),
     )
     expect send(process, line) == expected
@@ -2267,9 +2269,6 @@ fn hire(count: Int) {
   for pilot in hired { Peers.habits[pilot.name] = :accepts(0s) }
 }
 
-// A job that ends at noon, and starts this long after 11:00.
-fn due_in(id: Str, time: Duration) -> Job { Job { ..in_march(id), start: march(11h + time) } }
-
 fn count_of(process: HostProcess, event: Str) -> Int {
   process.stdout().count("\"event\":\"{event}\"")
 }
@@ -2277,7 +2276,7 @@ fn count_of(process: HostProcess, event: Str) -> Int {
 test "confirmations that haven't even been tried are reported once their jobs have started" {
   in_owners_harbor(() => {
     hire(300)
-    add_bookings(300, at => ("p{at}", due_in("v{at}", 20s)))
+    add_bookings(300, at => ("p{at}", job("v{at}", 11h + 20s, 12h)))
     begin_outage(:pages_stall)
     process = start_command(owners_command)
     wait(35s)
@@ -2323,10 +2322,10 @@ test "by 15 s after a job's start, its pilot has been told or a person has, what
   set_time_limit(120s)
   in_owners_harbor(() => {
     hire(1 + crowd)
-    add_bookings(crowd, at => ("p{1 + at}", due_in("v{at}", -1h)))
+    add_bookings(crowd, at => ("p{1 + at}", job("v{at}", 10h, 12h)))
     if trouble is :slow { Peers.page_time = 9s }
     if trouble is :outage(outage) { begin_outage(outage) }
-    process = start_with_notice(notice, due_in("x", 1s * lead))
+    process = start_with_notice(notice, job("x", 11h + 1s * lead, 12h))
     wait(1s * lead)
     for number in 1..=3 {
       wait(5s)
@@ -2358,15 +2357,15 @@ test "by 15 s after a job's start, its pilot has been told or a person has, what
 test "a warning isn't held up by a long run of slow saves" {
   in_owners_harbor(() => {
     hire(41)
-    add_booking("p40", due_in("x", 5s))
+    add_booking("p40", job("x", 11h + 5s, 12h))
     are_cancels = each(true, false)
-    if are_cancels { add_bookings(40, at => ("p{at}", at_two("v{at}"))) }
+    if are_cancels { add_bookings(40, at => ("p{at}", job("v{at}"))) }
     Peers.habits["p40"] = :hangs
     process = start_command(owners_command)
     wait(1s)
     set_disk_fault(:slow(1s))
     lines =
-      List.filled_by(40, at => if are_cancels { cancel("v{at}") } else { arrive(at_two("v{at}")) })
+      List.filled_by(40, at => if are_cancels { cancel("v{at}") } else { arrive(job("v{at}")) })
     process.type_text(lines.join(""))
     wait(1m)
     set_disk_fault(:ok)
@@ -2391,11 +2390,11 @@ test "after a restart with 2,000 jobs, the soonest is confirmed and a new ship i
   set_time_limit(120s)
   in_owners_harbor(() => {
     hire(300)
-    add_bookings(2000, at => ("p{at % 300}", at_two("v{at}", 2 + at / 300)))
-    add_booking("p0", due_in("x", each(1m, -1h)))
+    add_bookings(2000, at => ("p{at % 300}", job("v{at}", day: 2 + at / 300)))
+    add_booking("p0", job("x", each(11h + 1m, 10h), 12h))
     Peers.page_time = 1s
     process = start_command(owners_command)
-    process.type_text(arrive(due_in("y", 2m)))
+    process.type_text(arrive(job("y", 11h + 2m, 12h)))
     wait(15s)
     expect story_of(process.stdout()).contains("confirmed x")
     wait(25s)
@@ -2406,14 +2405,16 @@ test "after a restart with 2,000 jobs, the soonest is confirmed and a new ship i
   })
 }
 
-fn add_anns_daily_jobs(count: Int) { add_bookings(count, at => ("ann", at_two("v{at}", 2 + at))) }
+fn add_anns_daily_jobs(count: Int) {
+  add_bookings(count, at => ("ann", job("v{at}", day: 2 + at)))
+}
 
 test "after a restart, one pilot's hanging confirmations don't leave a ship unfilled" {
   in_owners_harbor(() => {
     add_anns_daily_jobs(100)
     Peers.habits["ann"] = :hangs
     process = start_command(owners_command)
-    process.type_text(arrive(due_in("x", 45s)))
+    process.type_text(arrive(job("x", 11h + 45s, 12h)))
     wait(44s)
     expect story_of(process.stdout()) == goes_to("x", "bob")
 
@@ -2426,7 +2427,7 @@ test "after a restart, one pilot's hanging confirmations don't leave a ship unfi
 test "one pilot's hanging releases don't hold up another's" {
   in_owners_harbor(() => {
     add_anns_daily_jobs(100)
-    add_booking("bob", due_in("x", 45s))
+    add_booking("bob", job("x", 11h + 45s, 12h))
     process = start_settled()
     Peers.habits["ann"] = :hangs
     process.type_text(List.filled_by(100, at => cancel("v{at}")).join("") + cancel("x"))
@@ -2453,24 +2454,22 @@ test "neither a start's pages nor another pilot's hanging ones delay a first try
 ) {
   set_time_limit(120s)
   in_owners_harbor(() => {
-    add_booking("bob", at_two("x", 200))
-    add_bookings(others_jobs, at => ("cy", at_two("w{at}", 2 + at)))
+    add_booking("bob", job("x", day: 200))
+    add_bookings(others_jobs, at => ("cy", job("w{at}", day: 2 + at)))
     add_anns_daily_jobs(anns_jobs)
     write_file("roster.json", `[{"name": "bob", "classes": ["cargo"]}]`)
     Peers.habits["ann"] = :hangs
     Peers.page_time = 1s * page_seconds
     if page is :withdrawal { Peers.habits["bob"] = :declines(0s) }
     if has_bob_failed {
-      add_lines(
-        booking_line("bob", at_two("z")) + flagged("released", booking_line("bob", at_two("z")))
-      )
+      add_lines(booking_line("bob", job("z")) + flagged("released", booking_line("bob", job("z"))))
       Peers.failing_ids = ["z"]
     }
 
     process = start_command(owners_command)
     for at in 0..anns_jobs * anns_cancels / 100 { process.type_text(cancel("v{at}")) }
     wait(500ms * sent_after)
-    process.type_text(if page is :release { cancel("x") } else { arrive(at_two("y")) })
+    process.type_text(if page is :release { cancel("x") } else { arrive(job("y")) })
     wait(1m)
 
     (id, status, event) = match page {
@@ -2490,13 +2489,13 @@ test "a start's pages go soonest job first" (days: Days, released_from: Percent)
   set_time_limit(120s)
   in_owners_harbor(() => {
     hire(1 + days.size)
-    add_bookings(days.size, at => ("p{at}", at_two("v{at}", 1 + Int(days[at]))))
+    add_bookings(days.size, at => ("p{at}", job("v{at}", day: 1 + Int(days[at]))))
     for at in days.size * released_from / 100..days.size {
-      add_lines(flagged("released", booking_line("p{at}", at_two("v{at}", 1 + Int(days[at])))))
+      add_lines(flagged("released", booking_line("p{at}", job("v{at}", day: 1 + Int(days[at])))))
     }
 
     // These fill every call, so that the drawn ones have to wait.
-    add_bookings(40, at => ("p{days.size}", at_two("w{at}", 40 - at)))
+    add_bookings(40, at => ("p{days.size}", job("w{at}", day: 40 - at)))
     Peers.page_time = 1s
     expect run_command(owners_command).exit_code == 0
 
@@ -2517,11 +2516,11 @@ test "a page that fails once doesn't then wait for all of a start's pages" {
   in_owners_harbor(() => {
     add_anns_daily_jobs(400)
     is_saved = each(true, false)
-    if is_saved { add_booking("bob", due_in("x", 20s)) }
+    if is_saved { add_booking("bob", job("x", 11h + 20s, 12h)) }
     Peers.page_time = 1s
     Peers.failing_ids = ["x"]
     process = start_command(owners_command)
-    if not is_saved { process.type_text(arrive(due_in("x", 20s))) }
+    if not is_saved { process.type_text(arrive(job("x", 11h + 20s, 12h))) }
     wait(7s)
     Peers.failing_ids = []
     wait(12s)
@@ -2534,15 +2533,15 @@ test "a start's pages aren't all held up by hanging ones, or by a flood of new s
     hire(300)
     do_others_hang = each(true, false)
     if do_others_hang {
-      add_bookings(40, at => ("p{1 + at}", due_in("v{at}", 1m)))
+      add_bookings(40, at => ("p{1 + at}", job("v{at}", 11h + 1m, 12h)))
       for at in 0..40 { Peers.habits["p{1 + at}"] = :hangs }
     }
 
-    add_booking("p0", due_in("x", if do_others_hang { 2m } else { -1h }))
+    add_booking("p0", job("x", if do_others_hang { 11h + 2m } else { 10h }, 12h))
     Peers.page_time = 1s
     process = start_command(owners_command)
     if not do_others_hang {
-      process.type_text(arrivals(List.filled_by(300, at => at_two("v{at}"))))
+      process.type_text(arrivals(List.filled_by(300, at => job("v{at}"))))
     }
 
     wait(45s)
@@ -2553,7 +2552,7 @@ test "a start's pages aren't all held up by hanging ones, or by a flood of new s
 test "a restart during a job needs nobody, even if the lines that come at once take long to save" {
   in_owners_harbor(() => {
     add_anns_daily_jobs(40)
-    add_booking("bob", due_in("x", -1h))
+    add_booking("bob", job("x", 10h, 12h))
     set_disk_fault(:slow(1s))
     lines = List.filled_by(40, at => cancel("v{at}")).join("")
     process = start_command(owners_command)
@@ -2561,10 +2560,11 @@ test "a restart during a job needs nobody, even if the lines that come at once t
 
     // This comes while the desk is busy, and has to keep its place.
     wait(10s)
-    Peers.changing = [at_two("v39", 41)]
-    process.type_text(arrive(at_two("v39", 41)))
+    Peers.changing = [job("v39", day: 41)]
+    process.type_text(arrive(job("v39", day: 41)))
     expect end_input(process) == 0 and is_told(process, "confirmed")
-    expect count_of(process, "release_sent") == 40 and confirmed_jobs("ann") == [at_two("v39", 41)]
+    expect count_of(process, "release_sent") == 40
+      and confirmed_jobs("ann") == [job("v39", day: 41)]
     set_disk_fault(:ok)
   })
 }
@@ -2576,29 +2576,25 @@ fn run_with(lines: Str) -> (Text, Int) {
   (story_of(run.stdout), run.exit_code)
 }
 
-fn between(id: Str, from: Duration, to: Duration) -> Job {
-  Job { ..in_march(id), start: march(from), end: march(to) }
-}
-
 test "a ship that's too late doesn't block its right times, in the same write" {
   in_owners_harbor(() => {
     id = each("x", "y")
-    corrected = Job { ..between(id, 11h + 30m, 12h + 30m), ship: "x" }
-    expect run_with(arrivals([between("x", 10h + 54m, 12h), corrected]))
+    corrected = job(id, 11h + 30m, 12h + 30m, ship: "x")
+    expect run_with(arrivals([job("x", 10h + 54m, 12h), corrected]))
       == ("unfilled x too_late, " + goes_to(id, "ann"), 1)
   })
 }
 
 test "a ship that nobody is qualified for doesn't block its right class, in the same write" {
   in_owners_harbor(() => {
-    expect run_with(arrivals([Job { ..at_two("x"), class: "Cargo" }, at_two("x")]))
+    expect run_with(arrivals([job("x", class: "Cargo"), job("x")]))
       == ("unfilled x nobody_qualified, " + goes_to("x", "ann"), 1)
   })
 }
 
 test "a ship that nobody is qualified for is unfilled each time that it's sent, in the same write" {
   in_owners_harbor(() => {
-    liner = Job { ..at_two("x"), class: "liner" }
+    liner = job("x", class: "liner")
     expect run_with(arrivals([liner, liner]))
       == ("unfilled x nobody_qualified, unfilled x nobody_qualified", 1)
   })
@@ -2606,8 +2602,9 @@ test "a ship that nobody is qualified for is unfilled each time that it's sent, 
 
 test "a ship that nobody is free for doesn't block other times, in the same write" {
   in_owners_harbor(() => {
-    add_booking("ann", at_two("a"))
-    (story, exit_code) = run_with(arrivals([tanker(at_two("x")), tanker(at_two("x", 3))]))
+    add_booking("ann", job("a"))
+    (story, exit_code) =
+      run_with(arrivals([job("x", class: "tanker"), job("x", class: "tanker", day: 3)]))
     expect story.replace("confirmed a ann, ", "")
       == "unfilled x nobody_free, " + goes_to("x", "ann")
     expect exit_code == 1
@@ -2616,25 +2613,29 @@ test "a ship that nobody is free for doesn't block other times, in the same writ
 
 test "a ship that's too late doesn't block an extension, in the same write" {
   in_owners_harbor(() => {
-    add_booking("ann", Job { ..between("a", 8h, 9h), ship: "Aurora" })
-    expect run_with(arrive(Job { ..between("x", 10h, 12h), ship: "Aurora" }) + extend("a", 12h))
+    add_booking("ann", job("a", 8h, 9h, ship: "Aurora"))
+    expect run_with(arrive(job("x", 10h, 12h, ship: "Aurora")) + extend("a", 12h))
       == ("unfilled x too_late, extended a ann", 1)
   })
 }
 
 test "a ship that nobody is free for blocks no later line, even once a cancel has freed a pilot" {
   in_owners_harbor(() => {
-    add_booking("ann", at_two("a"))
-    corrected = tanker(at_two("x", 3))
-    _ = run_with(arrive(tanker(at_two("x"))) + cancel("a") + arrive(corrected))
+    add_booking("ann", job("a"))
+    corrected = job("x", class: "tanker", day: 3)
+    _ = run_with(arrive(job("x", class: "tanker")) + cancel("a") + arrive(corrected))
     expect confirmed_jobs("ann") == [corrected]
   })
 }
 
 test "lines that are read together can still free a pilot for each other, and the soonest is first" {
   in_owners_harbor(() => {
-    for day, id in ["a", "b"] { add_booking("ann", tanker(at_two(id, 2 + day))) }
-    (a, b, c) = (tanker(at_two("a", 3)), tanker(at_two("b", 2)), tanker(at_two("c")))
+    for day, id in ["a", "b"] { add_booking("ann", job(id, class: "tanker", day: 2 + day)) }
+    (a, b, c) = (
+      job("a", class: "tanker", day: 3),
+      job("b", class: "tanker", day: 2),
+      job("c", class: "tanker"),
+    )
     Peers.changing = confirmed_jobs("ann")
     (story, exit_code) = run_with(move(a) + move(b) + arrive(c))
     expect exit_code == 0 and story.contains("moved b, offered c ann")
@@ -2645,19 +2646,19 @@ test "lines that are read together can still free a pilot for each other, and th
 test "a ship that nobody can be asked about can still be moved or canceled, in the same write" {
   in_owners_harbor(() => {
     (line, expected) =
-      each((move(at_two("x")), "moved x, " + goes_to("x", "ann")), (cancel("x"), "canceled x"))
-    expect run_with(arrive(between("x", 10h, 12h)) + line) == (expected, 0)
+      each((move(job("x")), "moved x, " + goes_to("x", "ann")), (cancel("x"), "canceled x"))
+    expect run_with(arrive(job("x", 10h, 12h)) + line) == (expected, 0)
   })
 }
 
 test "a ship that's waiting for a pilot whom a cancel freed blocks a line, as any search does" {
   in_owners_harbor(() => {
-    add_booking("ann", at_two("a"))
+    add_booking("ann", job("a"))
     Peers.habits["ann"] = :ignores
     process = start_settled()
-    _ = send(process, arrive(tanker(at_two("b", 5))))
-    _ = send(process, arrive(tanker(at_two("x"))) + cancel("a"))
-    expect send(process, arrive(tanker(at_two("x", 3)))) == "clashed x"
+    _ = send(process, arrive(job("b", class: "tanker", day: 5)))
+    _ = send(process, arrive(job("x", class: "tanker")) + cancel("a"))
+    expect send(process, arrive(job("x", class: "tanker", day: 3))) == "clashed x"
   })
 }
 
@@ -2666,10 +2667,7 @@ test "a ship that's waiting for a pilot whom a cancel freed blocks a line, as an
 test "an odd reply counts as none, and doesn't hold up another pilot's" {
   in_owners_harbor(() => {
     Peers.habits["ann"] = :dithers
-    run = run_command("{owners_command} --offer-time 5s", input: arrivals([
-      at_two("a"),
-      at_two("b"),
-    ]))
+    run = run_command("{owners_command} --offer-time 5s", input: arrivals([job("a"), job("b")]))
     expect story_of(run.stdout)
       == "offered a ann, {goes_to("b", "bob")}, expired a ann, {goes_to("a", "cy")}"
     expect run.stderr.contains("maybe") and run.exit_code == 0
@@ -2681,7 +2679,7 @@ test "a person is told once if the token is wrong for over a minute, and nobody 
     outage = each(100s, 30s)
     begin_outage(:unauthorized)
     process = start_command(owners_command)
-    process.type_text(arrive(at_two("a")))
+    process.type_text(arrive(job("a")))
     wait(outage)
     end_outage()
     exit_code = end_input(process)
@@ -2709,7 +2707,7 @@ test "each spell of failing polls is reported once if it's long, and costs nobod
   in_owners_harbor(() => {
     Peers.habits["ann"] = :ignores
     process = start_command("{owners_command} --offer-time 1h")
-    _ = send(process, arrive(at_two("a")))
+    _ = send(process, arrive(job("a")))
     for spell in spells {
       (began, reports) = (Clock.now(), count_of(process, "pager_failing"))
       begin_outage(spell.outage)
@@ -2734,7 +2732,7 @@ test "time with no open offer doesn't count toward a failing pager, or end its s
     process = start_command(owners_command)
     for (open_for, reports) in [(40s, 0), (40s, 0), (90s, 1), (90s, 1)] {
       wait(2m)
-      process.type_text(arrive(at_two("a")))
+      process.type_text(arrive(job("a")))
       wait(open_for)
       process.type_text(cancel("a"))
       expect count_of(process, "pager_failing") == reports
