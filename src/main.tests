@@ -23,12 +23,12 @@ type Habit =
 
 data PagedOffer { pilot: Text, job: Job, status: Text, paged_at: Moment, answer: Text? = none }
 
-// A pilot with no habit accepts after 3 seconds.
 shared type FakePager {
   habits: Map<Text, Habit> = Map(),
+  usual_habit: Habit = :accepts(0s),  // for the pilots who have none of their own
   offers: Map<Text, PagedOffer> = Map(),
-  rest: Duration = 8h,
-  tanker_pilots: List<Text> = ["bob", "cy"],
+  rest: Duration = 10h,
+  tanker_pilots: List<Text> = [],
   failures: Map<Text, FakeResponse> = Map(),  // what every page with that status gets
   failing_ids: List<Text> = [],               // Every page about these jobs gets a 503.
   page_time: Duration = 0s,                   // how long it takes over each page
@@ -107,7 +107,7 @@ fn FakePager.is_qualified(self, pilot: Str, job: Job) -> Bool {
 
 fn FakePager.collect_answers(edit self, now: Moment) {
   for _, edit offer in @offers {
-    match @habits.get(offer.pilot) else :accepts(3s) {
+    match @habits.get(offer.pilot) else @usual_habit {
       :accepts(delay) if offer.paged_at + delay <= now => offer.answer = "accepted"
       :declines(delay) if offer.paged_at + delay <= now => offer.answer = "declined"
       :dithers => offer.answer = "maybe"
@@ -162,38 +162,65 @@ fn end_outage() { set_peer_behavior("pager", Behavior {}) }
 
 // ## Running the command
 
-const command = "roster.json bookings.jsonl --rest 8h --offer-time 20s"
+const pilots: List<Text> = ["ann", "bob", "cy"]
 
-const roster = """
-  [\{"name": "ann", "classes": ["cargo"]},
-   \{"name": "bob", "classes": ["cargo", "tanker"]},
-   \{"name": "cy", "classes": ["cargo", "tanker"]}]
-  """
-
+// It's 11:00 on 1 March 2099, and there's no bookings file yet. The roster is ann, bob and cy, of
+// whom only ann takes tankers, and they all accept at once.
 fn in_harbor(story: fn()) {
   variables: [Str] = ["PAGER_URL={peer_address("pager")}", "PAGER_TOKEN=placeholder-token"]
-  scenarios.run(
-    main,
-    autostart: false,
-    settings: variables,
-    files: [("roster.json", roster)],
-    () => {
-      set_clock(11h)
-      story()
-    },
-  )
+  scenarios.run(main, autostart: false, settings: variables, () => {
+    set_clock(11h)
+    set_roster(pilots)
+    story()
+  })
 }
+
+// Every pilot takes cargo ships.
+fn set_roster(names: [Text], tanker_pilots: [Text] = ["ann"]) {
+  roster = names.map(name => {
+    Pilot { name, classes: if tanker_pilots.has(name) { ["cargo", "tanker"] } else { ["cargo"] } }
+  })
+
+  write_file("roster.json", json.encode(roster))
+  Peers.tanker_pilots = tanker_pilots
+}
+
+// Returns this many names, from p0 on.
+fn numbered_pilots(count: Int) -> List<Text> { List.filled_by(count, at => "p{at}") }
 
 fn arrivals(jobs: [Job]) -> Text { jobs.map(job => json.encode(job) + "\n").join("") }
 
-fn dispatch(jobs: [Job]) -> CommandResult { run_command(command, input: arrivals(jobs)) }
+fn command(rest: Duration, offer_time: Duration?) -> Text {
+  option = offer_time.map(time => " --offer-time {time}") else ""
+  "roster.json bookings.jsonl --rest {rest}{option}"
+}
+
+// Runs the command to its end.
+fn dispatch(lines: Str = "", rest: Duration = 10h, offer_time: Duration? = none) -> CommandResult {
+  run_command(command(rest, offer_time), input: lines)
+}
 
 // Starts the command, and leaves its input open.
-fn start_dispatching(jobs: [Job]) -> HostProcess {
-  process = start_command(command)
-  process.type_text(arrivals(jobs))
+fn start_dispatching(
+  lines: Str = "",
+  rest: Duration = 10h,
+  offer_time: Duration? = none,
+) -> HostProcess {
+  process = start_command(command(rest, offer_time))
+  process.type_text(lines)
   process
 }
+
+// Starts the command, and returns 1 s after the job is offered. Unless the pilot has a habit of
+// their own, they accept 2 s later.
+fn start_with_open_offer(job: Job) -> HostProcess {
+  Peers.usual_habit = :accepts(3s)
+  process = start_dispatching(arrive(job))
+  wait(1s)
+  process
+}
+
+fn outcome_of(run: CommandResult) -> (Text, Int) { (story_of(run.stdout), run.exit_code) }
 
 // Shortens each line of output to its event, its job, and its pilot or reason.
 fn story_of(output: Str) -> Text {
@@ -221,7 +248,7 @@ test "an offer that's declined or expires goes to the next pilot, even if it's a
       ("bob", Habit.accepts(25s)),
       ("cy", Habit.accepts(15s)),
     ])
-    run = dispatch([job("a")])
+    run = dispatch(arrive(job("a")), offer_time: 20s)
     expect story_of(run.stdout)
       == "offered a ann, declined a ann, offered a bob, expired a bob, "
         + "offered a cy, booked a cy, confirmed a cy"
@@ -233,14 +260,15 @@ test "an offer that's declined or expires goes to the next pilot, even if it's a
 
 test "searches run at once, and compete for the pilots" {
   in_harbor(() => {
+    Peers.usual_habit = :accepts(3s)
     began = Clock.now()
-    run = dispatch([
+    run = dispatch(arrivals([
       job("a", 12h, 14h),
       job("b", 12h, 14h),
       job("c", 13h, 15h),
-      job("d", 21h, 22h),
-      job("e", 22h, 23h),
-    ])
+      job("d", 23h, 24h),
+      job("e", 24h, 25h),
+    ]))
     expect pages() == "a ann confirmed, b bob confirmed, c cy confirmed, e ann confirmed"
     expect story_of(run.stdout).contains("unfilled d nobody_free") and run.exit_code == 1
     expect Clock.now() - began < 12s
@@ -250,7 +278,7 @@ test "searches run at once, and compete for the pilots" {
 test "a pilot who can't be paged is passed over" {
   in_harbor(() => {
     Peers.habits["ann"] = :has_no_pager
-    expect story_of(dispatch([job("a")]).stdout)
+    expect story_of(dispatch(arrive(job("a"))).stdout)
       == "offered a ann, unreachable a ann, offered a bob, booked a bob, confirmed a bob"
   })
 }
@@ -259,16 +287,16 @@ test "a pilot who can't be paged is passed over" {
 
 test "a bad line is reported, and the rest are still dispatched" {
   in_harbor(() => {
-    run = run_command(command, input: "\n\{\"id\":\"x\"}\n" + arrivals([job("a")]))
+    run = dispatch("\n\{\"id\":\"x\"}\n" + arrive(job("a")))
     expect story_of(run.stdout) == "invalid, offered a ann, booked a ann, confirmed a ann"
     expect run.stdout.contains(`"line":2,"problem":"\"ship\": is needed"`) and run.exit_code == 1
   })
 }
 
 test "the input may have a byte order mark and CR LF, and an empty line has a number too" {
-  in_owners_harbor(() => {
+  in_harbor(() => {
     lines = "\u{feff}{arrive(job("a"))}\nnope\n".replace("\n", "\r\n")
-    run = run_command(owners_command, input: lines)
+    run = dispatch(lines)
     expect story_of(run.stdout) == "invalid, " + goes_to("a", "ann")
     expect run.stdout.contains(`"line":3,`) and run.exit_code == 1
   })
@@ -277,7 +305,7 @@ test "the input may have a byte order mark and CR LF, and an empty line has a nu
 test "a ship is the same however its name is capitalized or spaced, and keeps each spelling" {
   in_harbor(() => {
     (a, c) = (job("a", 12h, 14h, ship: "Nordic Star"), job("c", 14h, 16h, ship: "NORDIC STAR"))
-    process = start_dispatching([a])
+    process = start_dispatching(arrive(a))
     wait(10s)
     process.type_text(arrivals([
       job("b", 13h, 15h, ship: "NORDIC  STAR"),
@@ -304,9 +332,10 @@ test "it doesn't start without a sound rest period and roster" {
       expect run_command("roster.json bookings.jsonl" + options).exit_code == 2
     }
 
-    for bad_roster in ["[]", "ann", roster.replace("bob", "ann")] {
+    ann = `{"name": "ann", "classes": ["cargo"]}`
+    for bad_roster in ["[]", "ann", "[{ann}, {ann.replace("cargo", "tanker")}]"] {
       write_file("roster.json", bad_roster)
-      run = dispatch([job("a")])
+      run = dispatch(arrive(job("a")))
       expect run.exit_code == 2 and run.stderr.contains("roster") and pages() == ""
     }
   })
@@ -316,8 +345,9 @@ test "it doesn't start without a sound rest period and roster" {
 
 test "a signal withdraws the open offers, and reports every ship that has no pilot" {
   in_harbor(() => {
+    set_roster(pilots, tanker_pilots: ["bob", "cy"])
     Peers.habits["cy"] = :ignores
-    process = start_dispatching([job("a", class: "tanker")])
+    process = start_dispatching(arrive(job("a", class: "tanker")))
     wait(10s)
     process.type_text(arrivals([job("b", class: "tanker"), job("c", class: "tanker")]))
     wait(5s)
@@ -333,7 +363,7 @@ test "a signal withdraws the open offers, and reports every ship that has no pil
 
 test "an idle dispatcher keeps running, and stops cleanly" {
   in_harbor(() => {
-    process = start_dispatching([])
+    process = start_dispatching()
     expect process.wait_for_exit(2m) is none
     process.signal(:term)
     expect process.wait_for_exit(1s) == 0 and process.stdout() == ""
@@ -343,9 +373,9 @@ test "an idle dispatcher keeps running, and stops cleanly" {
 test "it still takes arrivals and signals after a quiet day" {
   set_time_limit(120s)
   in_harbor(() => {
-    process = start_dispatching([])
+    process = start_dispatching()
     wait(24h)
-    process.type_text(arrivals([job("a", 36h, 38h)]))
+    process.type_text(arrive(job("a", 36h, 38h)))
     wait(10s)
     process.signal(:term)
     expect process.wait_for_exit(1s) == 0 and pages() == "a ann confirmed"
@@ -354,8 +384,7 @@ test "it still takes arrivals and signals after a quiet day" {
 
 // Signals a dispatcher that has an open offer, while the paging service is down.
 fn stop_during_outage() -> HostProcess {
-  process = start_dispatching([job("a")])
-  wait(1s)
+  process = start_with_open_offer(job("a"))
   begin_outage(each(:down, :stalled))
   process.signal(:term)
   wait(5s)
@@ -366,7 +395,7 @@ fn stop_during_outage() -> HostProcess {
 test "a withdrawal is retried at shutdown, and meanwhile nothing new is booked" {
   in_harbor(() => {
     process = stop_during_outage()
-    process.type_text(arrivals([job("b")]))
+    process.type_text(arrive(job("b")))
     end_outage()
     expect process.wait_for_exit(15s) == 1 and pages() == "a ann withdrawn"
     expect story_of(process.stdout()).ends_with("unfilled a shutdown, unfilled b shutdown")
@@ -385,8 +414,7 @@ test "a withdrawal is reported as failed after 30 seconds, or soon after a secon
 test "a first signal doesn't hurry a shutdown that has already begun" {
   in_harbor(() => {
     Peers.habits["ann"] = :ignores
-    process = start_dispatching([job("a")])
-    wait(1s)
+    process = start_with_open_offer(job("a"))
     begin_outage(:down)
     process.close_output()
     process.type_text("not an arrival\n")
@@ -404,9 +432,8 @@ test "however a shutdown begins, the last pages get 30 seconds unless there's a 
   in_harbor(() => {
     (cause, later_signals) = (each(Cause.all), each(0..=2))
     Peers.habits["bob"] = if cause is :disk_fails { :accepts(2s) } else { :declines(2s) }
-    write_file("roster.json", `[{"name": "bob", "classes": ["cargo"]}]`)
-    process = start_dispatching([job("a")])
-    wait(1s)
+    set_roster(["bob"])
+    process = start_with_open_offer(job("a"))
     begin_outage(:pages_fail)
     match cause {
       :signal => process.signal(:term)
@@ -430,8 +457,7 @@ test "however a shutdown begins, the last pages get 30 seconds unless there's a 
 
 test "a second signal doesn't lose the reports that are still being printed" {
   in_harbor(() => {
-    process = start_dispatching([job("a")])
-    wait(1s)
+    process = start_with_open_offer(job("a"))
     simulate(replay: "slow(Stdout.write_unbuffered, 1, 5s)", () => {
       process.signal(:term)
       expect process.wait_for_exit(2s) is none and pages() == "a ann withdrawn"
@@ -445,9 +471,10 @@ test "a second signal doesn't lose the reports that are still being printed" {
 
 test "if the output is closed, it shuts down and reports on standard error" {
   in_harbor(() => {
-    process = start_command(command)
+    Peers.usual_habit = :accepts(3s)
+    process = start_dispatching()
     process.close_output()
-    process.type_text(arrivals([job("a")]))
+    process.type_text(arrive(job("a")))
     expect process.wait_for_exit(2s) == 3 and pages() == "a ann withdrawn"
     expect process.stderr().contains(`"reason":"shutdown"`)
   })
@@ -457,15 +484,16 @@ test "if the output is closed, it shuts down and reports on standard error" {
 
 test "an outage costs nobody their turn, whether it comes before or after the offer is paged" {
   in_harbor(() => {
-    process = start_dispatching([])
+    Peers.usual_habit = :accepts(3s)
+    process = start_dispatching(offer_time: 20s)
     is_paged_first = each(true, false)
     if is_paged_first {
-      process.type_text(arrivals([job("a")]))
+      process.type_text(arrive(job("a")))
       wait(1s)
     }
 
     begin_outage(each(:down, :stalled, :unavailable))
-    if not is_paged_first { process.type_text(arrivals([job("a")])) }
+    if not is_paged_first { process.type_text(arrive(job("a"))) }
     wait(3m)
     end_outage()
     process.close_input()
@@ -479,7 +507,7 @@ test "an outage costs nobody their turn, whether it comes before or after the of
 test "a ship is reported if the outage lasts until its job should start" {
   in_harbor(() => {
     begin_outage(:down)
-    run = dispatch([Job { ..job("a"), start: Clock.now() + 1m }])
+    run = dispatch(arrive(Job { ..job("a"), start: Clock.now() + 1m }), offer_time: 20s)
     expect story_of(run.stdout)
       == "offered a ann, withdrawn a ann, unfilled a too_late, withdrawal_failed a ann"
   })
@@ -488,23 +516,20 @@ test "a ship is reported if the outage lasts until its job should start" {
 test "an offer that keeps failing while the service is up goes to the next pilot" {
   in_harbor(() => {
     Peers.habits["ann"] = :gets_errors
-    expect story_of(dispatch([job("a")]).stdout)
+    expect story_of(dispatch(arrive(job("a")), offer_time: 20s).stdout)
       == "offered a ann, unreachable a ann, offered a bob, booked a bob, confirmed a bob"
   })
 }
 
-// Starts a dispatcher in which only ann takes cargo ships, and her pages hang.
+// Starts a dispatcher in which the pages to ann, the only tanker pilot, hang. Bob is first in turn.
 fn start_with_hanging_pages(ships: Int) -> HostProcess {
   Peers.habits["ann"] = :hangs
-  write_file(
-    "roster.json",
-    `[{"name": "ann", "classes": ["cargo"]}, {"name": "bob", "classes": ["tanker"]}]`,
-  )
-  process = start_command(command.replace("20s", "1h"))
+  set_roster(["bob", "ann"])
+  process = start_dispatching(offer_time: 1h)
 
   // Each of these is offered to her just before it's too late, and leaves a withdrawal behind.
   for number in 0..ships {
-    process.type_text(arrivals([Job { ..job("v{number}"), start: Clock.now() + 1s }]))
+    process.type_text(arrive(Job { ..job("v{number}", class: "tanker"), start: Clock.now() + 1s }))
     wait(2s)
   }
 
@@ -515,7 +540,7 @@ test "pages that keep hanging for one pilot don't hold up another's withdrawal" 
   in_harbor(() => {
     Peers.habits["bob"] = :ignores
     process = start_with_hanging_pages(100)
-    process.type_text(arrivals([job("t", class: "tanker")]))
+    process.type_text(arrive(job("t")))
     wait(2m)
     process.signal(:term)
     expect process.wait_for_exit(1m) == 1 and pages() == "t bob withdrawn"
@@ -532,7 +557,7 @@ test "however many pages are hanging, a new one waits no longer than a call take
   in_harbor(() => {
     Peers.habits["bob"] = if does_bob_accept { :accepts(11s) } else { :declines(11s) }
     process = start_with_hanging_pages(ships)
-    process.type_text(arrivals([job("t", class: "tanker")]))
+    process.type_text(arrive(job("t")))
     wait(11s)
     expect pages() == "t bob open"
 
@@ -544,9 +569,8 @@ test "however many pages are hanging, a new one waits no longer than a call take
 
 test "a confirmation is retried after the input ends, and again by the next run" {
   in_harbor(() => {
-    process = start_dispatching([job("a")])
+    process = start_with_open_offer(job("a"))
     process.close_input()
-    wait(1s)
     begin_outage(:pages_fail)
     expect process.wait_for_exit(2m) is none
     process.signal(:term)
@@ -554,29 +578,28 @@ test "a confirmation is retried after the input ends, and again by the next run"
     expect story_of(process.stdout()) == "offered a ann, booked a ann, confirmation_failed a ann"
 
     end_outage()
-    expect story_of(dispatch([]).stdout) == "confirmed a ann" and pages() == "a ann confirmed"
+    expect story_of(dispatch().stdout) == "confirmed a ann" and pages() == "a ann confirmed"
   })
 }
 
 test "a confirmation that's refused is reported at once, and the next run sends it again" {
-  in_owners_harbor(() => {
+  in_harbor(() => {
     Peers.failures["confirmed"] = FakeResponse { status: 422 }
-    process = start_command(owners_command)
+    process = start_dispatching()
     expect send(process, arrive(job("a")))
       == "offered a ann, booked a ann, confirmation_failed a ann"
     expect end_input(process) == 1
     expect saved_bookings().map(booking => (booking.pilot, booking.job)) == [("ann", job("a"))]
 
     Peers.failures = Map()
-    expect run_with("") == ("confirmed a ann", 0)
+    expect outcome_of(dispatch()) == ("confirmed a ann", 0)
   })
 }
 
 test "a confirmation that's still failing when its job should start is reported then, once" {
   in_harbor(() => {
-    process = start_dispatching([Job { ..job("a"), start: Clock.now() + 2m }])
+    process = start_with_open_offer(Job { ..job("a"), start: Clock.now() + 2m })
     if each(true, false) { process.close_input() }
-    wait(1s)
     begin_outage(:pages_fail)
     wait(110s)
     expect story_of(process.stdout()) == "offered a ann, booked a ann"
@@ -595,9 +618,10 @@ test "a confirmation that's still failing when its job should start is reported 
 
 test "a confirmation is reported once it has been failing for 5 minutes, once, and still retried" {
   in_harbor(() => {
-    process = start_dispatching([])
+    Peers.usual_habit = :accepts(3s)
+    process = start_dispatching()
     wait(10m)  // This doesn't count toward the 5 minutes.
-    process.type_text(arrivals([job("a")]))
+    process.type_text(arrive(job("a")))
     if each(true, false) { process.close_input() }
     wait(1s)
     begin_outage(each(:pages_unavailable, :pages_stall))
@@ -619,9 +643,8 @@ test "a confirmation is reported once it has been failing for 5 minutes, once, a
 
 test "a confirmation that fails for 4 minutes needs nobody" {
   in_harbor(() => {
-    process = start_dispatching([job("a")])
+    process = start_with_open_offer(job("a"))
     process.close_input()
-    wait(1s)
     begin_outage(:pages_unavailable)
     wait(4m)
     end_outage()
@@ -632,10 +655,10 @@ test "a confirmation that fails for 4 minutes needs nobody" {
 
 test "a saved booking's 5 minutes begin when this run starts" {
   in_harbor(() => {
-    _ = dispatch([job("a")])
+    _ = dispatch(arrive(job("a")))
     wait(10m)
     begin_outage(each(page_outages))
-    process = start_dispatching([])
+    process = start_dispatching()
     wait(5m - 1s)
     expect process.stdout() == ""
     wait(30s)
@@ -646,9 +669,8 @@ test "a saved booking's 5 minutes begin when this run starts" {
 test "a withdrawal that keeps failing isn't reported before its job should start" {
   in_harbor(() => {
     Peers.habits["bob"] = :declines(2s)
-    write_file("roster.json", `[{"name": "bob", "classes": ["cargo"]}]`)
-    process = start_dispatching([Job { ..job("a"), start: Clock.now() + 10m }])
-    wait(1s)
+    set_roster(["bob"])
+    process = start_with_open_offer(Job { ..job("a"), start: Clock.now() + 10m })
     begin_outage(:pages_fail)
     wait(9m)
     declined = "offered a bob, declined a bob, unfilled a nobody_accepted"
@@ -660,7 +682,7 @@ test "a withdrawal that keeps failing isn't reported before its job should start
 
 // There are two tanker pilots, so only two of these can be filled.
 fn rival_tankers() -> List<Job> {
-  [job("a", 12h, 14h, "tanker"), job("b", 13h, 15h, "tanker"), job("c", 21h, 23h, "tanker")]
+  [job("a", 12h, 14h, "tanker"), job("b", 13h, 15h, "tanker"), job("c", 23h, 25h, "tanker")]
 }
 
 fn confirmed_offers() -> List<Text> {
@@ -688,14 +710,14 @@ fn is_release(line: Str) -> Bool { line.contains(`"released":true`) }
 // the line as a person would, and tries again. The caller checks that no confirmed job was lost.
 fn dispatch_after_failures(jobs: [Job]) -> CommandResult {
   found = bookings_file()
-  run = dispatch(jobs)
+  run = dispatch(arrivals(jobs), offer_time: short_offer_time)
   if run.exit_code != 2 { return run }
 
   whole = found[..found.trim_end().find_last('\n').map(at => at + 1) else 0]
   last_line = whole.count(byte => byte == '\n') + 1
   expect run.stderr.contains("line {last_line} of the bookings file") and bookings_file() == found
   write_bookings(whole)
-  dispatch(jobs)
+  dispatch(arrivals(jobs), offer_time: short_offer_time)
 }
 
 test "with a flaky service and replies at the deadline, each ship is filled or reported" (
@@ -703,9 +725,10 @@ test "with a flaky service and replies at the deadline, each ship is filled or r
 ) {
   set_time_limit(120s)
   in_harbor(() => {
+    set_up_rivals()
     Peers.habits["bob"] = :accepts(18s + 20ms * Int(delay))
     begin_outage(:flaky)
-    story = story_of(dispatch(rival_tankers()).stdout)
+    story = story_of(dispatch(arrivals(rival_tankers()), offer_time: short_offer_time).stdout)
     for id in ["a", "b", "c"] {
       expect story.count("confirmed {id}") + story.count("unfilled {id}") == 1
     }
@@ -717,7 +740,10 @@ test "with a flaky service and replies at the deadline, each ship is filled or r
 test "whatever fails, nobody is double-booked, and no confirmed job is forgotten" {
   set_time_limit(120s)
   in_harbor(() => {
-    delete_lines_as_asked(simulate(() => dispatch(rival_tankers())).stderr)
+    set_up_rivals()
+    delete_lines_as_asked(
+      simulate(() => dispatch(arrivals(rival_tankers()), offer_time: short_offer_time)).stderr
+    )
 
     // The ships come in another order this time, so a forgotten booking would go to another pilot.
     expect dispatch_after_failures(rival_tankers().reversed()).exit_code == 1
@@ -728,8 +754,6 @@ test "whatever fails, nobody is double-booked, and no confirmed job is forgotten
 }
 
 // ## Any ships, through any failure
-
-const pilots: List<Text> = ["ann", "bob", "cy"]
 
 data SavedBooking is json.Json { offer: Text, pilot: Text, job: Job }
 
@@ -753,7 +777,7 @@ fn would_accept(pilot: Str, job: Job) -> Bool {
 // rival for each job, so a pilot whose booking was forgotten would be double-booked, which the fake
 // paging service checks for.
 fn dispatch_through_failures(jobs: [Job]) {
-  first_run = simulate(() => dispatch(jobs))
+  first_run = simulate(() => dispatch(arrivals(jobs), offer_time: short_offer_time))
   delete_lines_as_asked(first_run.stderr)
 
   rivals = jobs.map(job => {
@@ -785,16 +809,16 @@ fn dispatch_through_failures(jobs: [Job]) {
 test "whatever fails, pilots who take several jobs keep their rest" {
   set_time_limit(120s)
   in_harbor(() => {
-    Peers.habits["bob"] = :declines(1s)
+    set_up_rivals(:unwilling)
 
     // Each of these leaves exactly the rest period after the last, but for d, which leaves less.
     dispatch_through_failures([
       job("a", 12h, 14h, "tanker"),
-      job("b", 22h, 23h, "tanker"),
-      job("c", 31h, 33h, "tanker"),
-      job("d", 40h, 41h, "tanker"),
+      job("b", 24h, 25h, "tanker"),
+      job("c", 35h, 37h, "tanker"),
+      job("d", 46h, 47h, "tanker"),
       job("e", 12h, 14h),
-      job("f", 22h, 23h),
+      job("f", 24h, 25h),
     ])
     expect confirmed_jobs("ann").size >= 2 and confirmed_jobs("cy").size >= 2
   })
@@ -806,18 +830,24 @@ data Visit { shift: Shift, extra_hours: Few, is_tanker: Bool }
 type Visits = List<Visit> where 2 <= it.size <= 5
 type Temper = willing | unwilling | silent | unreachable
 
-// Jobs start 5 hours apart, so some pairs leave a pilot enough rest and some don't.
+// Jobs start 6 hours apart, so some pairs leave a pilot enough rest and some don't.
 fn jobs_for(visits: [Visit]) -> List<Job> {
   List.filled_by(visits.size, at => {
-    from = 13h + 5h * visits[at].shift
+    from = 13h + 6h * visits[at].shift
     class = if visits[at].is_tanker { "tanker" } else { "cargo" }
     job("v{at}-", from, from + 1h * (1 + visits[at].extra_hours), class)
   })
 }
 
-// Ann and cy always accept.
-fn set_bobs_temper(temper: Temper) {
-  match temper {
+// Offers last this long in the tests of failures, so that some expire.
+const short_offer_time = 20s
+
+// Bob and cy take the tankers, so that there's a second pilot to try. Those who accept take 3 s, so
+// that failures can come while offers are open. Ann and cy always accept.
+fn set_up_rivals(bobs_temper: Temper = :willing) {
+  set_roster(pilots, tanker_pilots: ["bob", "cy"])
+  Peers.usual_habit = :accepts(3s)
+  match bobs_temper {
     :willing => {}
     :unwilling => Peers.habits["bob"] = :declines(1s)
     :silent => Peers.habits["bob"] = :ignores
@@ -831,7 +861,7 @@ test "whatever fails, any ships are filled or reported, and no booking is forgot
 ) {
   set_time_limit(120s)
   in_harbor(() => {
-    set_bobs_temper(temper)
+    set_up_rivals(temper)
     dispatch_through_failures(jobs_for(visits))
   })
 }
@@ -845,11 +875,11 @@ test "whatever fails, a shutdown withdraws each offer or says that it couldn't" 
 ) {
   set_time_limit(120s)
   in_harbor(() => {
-    set_bobs_temper(temper)
+    set_up_rivals(temper)
     jobs = jobs_for(visits)
 
     // Only a ship that has been read can be reported, so the failures begin after that.
-    process = start_dispatching(jobs)
+    process = start_dispatching(arrivals(jobs), offer_time: short_offer_time)
     wait(100ms)
 
     // This leaves out kills, after which there's no shutdown to check.
@@ -889,9 +919,9 @@ test "once a job should have started, its pilots know where they stand or a pers
 ) {
   set_time_limit(120s)
   in_harbor(() => {
-    set_bobs_temper(temper)
+    set_up_rivals(temper)
     jobs = jobs_for(visits).map(job => Job { ..job, start: Clock.now() + 1m })
-    process = start_dispatching(jobs)
+    process = start_dispatching(arrivals(jobs), offer_time: short_offer_time)
     if not is_input_open { process.close_input() }
     wait(500ms * outage_after)
     begin_outage(each(page_outages))
@@ -914,21 +944,21 @@ test "once a job should have started, its pilots know where they stand or a pers
 
 test "bookings and the rota carry over to the next run" {
   in_harbor(() => {
-    _ = dispatch([job("a", 12h, 14h)])
-    expect story_of(dispatch([job("a", 12h, 14h)]).stdout).contains("repeated a")
-    _ = dispatch([job("b", 31h, 32h)])
-    _ = dispatch([job("c", 51h, 52h)])
+    _ = dispatch(arrive(job("a", 12h, 14h)))
+    expect story_of(dispatch(arrive(job("a", 12h, 14h))).stdout).contains("repeated a")
+    _ = dispatch(arrive(job("b", 35h, 36h)))
+    _ = dispatch(arrive(job("c", 55h, 56h)))
 
     // It's ann's turn again, but she's resting.
-    _ = dispatch([job("d", 21h, 22h)])
+    _ = dispatch(arrive(job("d", 23h, 24h)))
     expect pages() == "a ann confirmed, b bob confirmed, c cy confirmed, d bob confirmed"
   })
 }
 
 test "the next run knows a ship in another case, but not without its accents" {
   in_harbor(() => {
-    _ = dispatch([job("a", ship: "Göta")])
-    run = dispatch([job("b", ship: "GÖTA"), job("c", ship: "Gota")])
+    _ = dispatch(arrive(job("a", ship: "Göta")))
+    run = dispatch(arrivals([job("b", ship: "GÖTA"), job("c", ship: "Gota")]))
     expect story_of(run.stdout).starts_with("clashed b,") and run.exit_code == 1
     expect pages() == "a ann confirmed, c bob confirmed"
   })
@@ -936,38 +966,37 @@ test "the next run knows a ship in another case, but not without its accents" {
 
 test "it doesn't start with a file that has two pilots on one ship, under two spellings" {
   in_harbor(() => {
-    _ = dispatch([job("first", ship: "Aurora"), job("second", ship: "Borealis")])
+    _ = dispatch(arrivals([job("first", ship: "Aurora"), job("second", ship: "Borealis")]))
     respelled = bookings_file().replace("Borealis", "AURORA")
     bad = respelled[..respelled.size - each(0, 1)]  // Not even a missing line break is mended.
     write_bookings(bad)
-    run = dispatch([])
+    run = dispatch()
     expect run.exit_code == 2 and run.stderr.contains("second") and bookings_file() == bad
   })
 }
 
 test "a longer rest period applies to new jobs, and old ones stand" {
   in_harbor(() => {
-    _ = dispatch([
+    set_roster(pilots, tanker_pilots: ["bob", "cy"])
+    _ = dispatch(arrivals([
       job("a", 12h, 13h, "tanker"),
       job("b", 12h, 13h, "tanker"),
-      job("c", 21h, 22h, "tanker"),
-    ])
-    run = run_command(command.replace("8h", "30h"), input: arrivals([job("d", 41h, 42h, "tanker")]))
+      job("c", 23h, 24h, "tanker"),
+    ]))
+    run = dispatch(arrive(job("d", 41h, 42h, "tanker")), rest: 30h)
     expect story_of(run.stdout).contains("unfilled d nobody_free") and run.exit_code == 1
   })
 }
 
 test "a booking whose pilot has left the roster or lost its class is in doubt, and still stands" {
   in_harbor(() => {
-    _ = dispatch([job("a", class: "tanker")])
-    cy = `{"name": "cy", "classes": ["cargo", "tanker"]}`
-    (bob, reason) =
-      each(("", "not_on_roster"), (`{"name": "bob", "classes": ["cargo"]},`, "not_qualified"))
-    write_file("roster.json", "[{bob}{cy}]")
+    _ = dispatch(arrive(job("a", class: "tanker")))
+    (names, reason) = each((pilots[1..], "not_on_roster"), (pilots[..], "not_qualified"))
+    set_roster(names, tanker_pilots: ["cy"])
 
-    run = dispatch([job("a", class: "tanker")])
-    expect story_of(run.stdout) == "booking_in_doubt a bob {reason}, repeated a, confirmed a bob"
-    expect run.exit_code == 1 and pages() == "a bob confirmed"
+    run = dispatch(arrive(job("a", class: "tanker")))
+    expect story_of(run.stdout) == "booking_in_doubt a ann {reason}, repeated a, confirmed a ann"
+    expect run.exit_code == 1 and pages() == "a ann confirmed"
 
     doubt = json.decode<SavedBooking>(run.stdout.lines()[0])
     expect saved_bookings() == [doubt]
@@ -976,10 +1005,10 @@ test "a booking whose pilot has left the roster or lost its class is in doubt, a
 
 test "a job that's over isn't in doubt, whatever has become of its pilot" {
   in_harbor(() => {
-    _ = dispatch([job("a")])
-    write_file("roster.json", roster.replace("ann", "dee"))
+    _ = dispatch(arrive(job("a")))
+    set_roster(["dee", "bob", "cy"])
     wait(24h)
-    expect dispatch([]) == CommandResult {}
+    expect dispatch() == CommandResult {}
   })
 }
 
@@ -1005,14 +1034,19 @@ test "however a run ends, it exits 0 only if each unfinished job's pilot still f
 ) {
   in_harbor(() => {
     // The next run finds each of these still to come, under way or over. Ann has two of them.
-    _ = dispatch([job("a", 12h, 13h), job("b", 12h, 14h), job("c", 13h, 14h), job("d", 21h, 22h)])
+    _ = dispatch(arrivals([
+      job("a", 12h, 13h),
+      job("b", 12h, 14h),
+      job("c", 13h, 14h),
+      job("d", 23h, 24h),
+    ]))
     bookings = saved_bookings()
     listed = [0, 1, 2].filter_map(at => roster_entry(pilots[at], standings[at]))
     write_file("roster.json", json.encode(listed + [Pilot { name: "dee", classes: ["cargo"] }]))
     wait(1h * hours_later)
 
     if ending is :signal_during_outage { begin_outage(:down) }
-    process = start_dispatching([])
+    process = start_dispatching()
     wait(100ms)
     if ending is :input_ends { process.close_input() } else { process.signal(:term) }
     exit_code = process.wait_for_exit(1m)
@@ -1037,16 +1071,16 @@ test "however a run ends, it exits 0 only if each unfinished job's pilot still f
 
 test "it doesn't start beside another dispatcher, or with bookings that conflict" {
   in_harbor(() => {
-    first = start_dispatching([job("a")])
+    first = start_dispatching(arrive(job("a")))
     wait(10s)
-    second = dispatch([job("b")])
+    second = dispatch(arrive(job("b")))
     expect second.exit_code == 2 and second.stderr.contains("another dispatcher")
 
     first.close_input()
     expect first.wait_for_exit(1s) == 0
     saved = bookings_text()
     write_bookings(saved + saved.replace(`"a"`, `"b"`))
-    third = dispatch([])
+    third = dispatch()
     expect third.exit_code == 2 and third.stderr.contains("conflicts")
   })
 }
@@ -1061,13 +1095,13 @@ fn write_bookings(contents: [u8]) { write_file("bookings.jsonl", contents) }
 
 test "it doesn't start if the last line is cut short or has zeros in it, and says what to do" {
   in_harbor(() => {
-    _ = dispatch([job("a")])
+    _ = dispatch(arrive(job("a")))
     good = bookings_file()
     (bad, line) = each((copy good[..good.size - 20], 1), (good + List.filled(40, u8(0)), 2))
     write_bookings(bad)
 
     calls = Peers.respond.calls.size
-    run = dispatch([job("b")])
+    run = dispatch(arrive(job("b")))
     expect run.exit_code == 2 and run.stdout == "" and Peers.respond.calls.size == calls
     expect run.stderr.contains("line {line} of the bookings file")
     expect run.stderr.contains(
@@ -1079,11 +1113,12 @@ test "it doesn't start if the last line is cut short or has zeros in it, and say
 
 test "a last booking that lacks only its line break still stands" {
   in_harbor(() => {
-    _ = dispatch([job("a")])
+    Peers.usual_habit = :accepts(3s)
+    _ = dispatch(arrive(job("a")))
     good = bookings_file()
     write_bookings(good[..good.size - 1])
 
-    run = dispatch([job("b")])
+    run = dispatch(arrive(job("b")))
     expect story_of(run.stdout) == "offered b bob, confirmed a ann, booked b bob, confirmed b bob"
     expect run.exit_code == 0 and saved_bookings().size == 2
     expect bookings_file().starts_with(good) and bookings_file().ends_with("\n")
@@ -1091,16 +1126,16 @@ test "a last booking that lacks only its line break still stands" {
 }
 
 test "blank lines in the file are passed over and kept, and count toward a damaged line's number" {
-  in_owners_harbor(() => {
+  in_harbor(() => {
     add_lines("\n")
     add_booking("ann", job("a"))
     add_lines("\n")
     good = bookings_file()
-    expect run_with("") == ("confirmed a ann", 0) and bookings_file() == good
+    expect outcome_of(dispatch()) == ("confirmed a ann", 0) and bookings_file() == good
 
     add_lines("oops\n")
     bad = bookings_file()
-    run = run_command(owners_command)
+    run = dispatch()
     expect run.exit_code == 2 and run.stderr.contains("line 4 of the bookings file")
     expect bookings_file() == bad
   })
@@ -1124,14 +1159,14 @@ test "a damaged file is refused and left alone, unless every line that's left is
   length: Percent,
 ) {
   in_harbor(() => {
-    _ = dispatch([job("a"), job("b"), job("c")])
+    _ = dispatch(arrivals([job("a"), job("b"), job("c")]))
     good = bookings_file()
     start = good.size * from / 100
     end = if damage is :cut_off { good.size } else { good.size * min(from + length, 100) / 100 }
     bad = concat([good[..start], spoil(good[start..end], damage), good[end..]])
     write_bookings(bad)
 
-    run = dispatch([])
+    run = dispatch()
     if run.exit_code == 2 {
       expect bookings_file() == bad and run.stdout == ""
     } else {
@@ -1144,20 +1179,21 @@ test "a damaged file is refused and left alone, unless every line that's left is
 
 test "whatever fails, a start removes nothing from the file" {
   in_harbor(() => {
-    _ = dispatch([job("a"), job("b")])
+    _ = dispatch(arrivals([job("a"), job("b")]))
     good = bookings_file()
     found = good[..good.size - each(0, 1, 20)]
     write_bookings(found)
 
-    _ = simulate(() => dispatch([]))
+    _ = simulate(() => dispatch())
     expect bookings_file().starts_with(found)
   })
 }
 
 test "a booking that can't be saved isn't confirmed, and the dispatcher shuts down" {
   in_harbor(() => {
+    Peers.usual_habit = :accepts(3s)
     Peers.habits["cy"] = :ignores
-    process = start_dispatching([job("a"), job("b"), job("c")])
+    process = start_dispatching(arrivals([job("a"), job("b"), job("c")]))
     wait(1s)
     set_disk_fault(each(:full, :error))
     expect process.wait_for_exit(10s) == 3
@@ -1172,14 +1208,13 @@ test "a booking that can't be saved isn't confirmed, and the dispatcher shuts do
 
 test "a ship whose booking couldn't be saved isn't called booked if it's sent again" {
   in_harbor(() => {
-    process = start_dispatching([job("a")])
-    wait(1s)
+    process = start_with_open_offer(job("a"))
     set_disk_fault(:full)
 
     // The withdrawal can't be paged, which keeps the dispatcher running.
     begin_outage(:pages_fail)
     wait(10s)
-    process.type_text(arrivals([job("a", ship: each("a", "A"))]))
+    process.type_text(arrive(job("a", ship: each("a", "A"))))
     expect process.wait_for_exit(1m) == 3
     expect story_of(process.stdout())
       == "offered a ann, withdrawn a ann, unfilled a not_saved, unfilled a not_saved, "
@@ -1192,10 +1227,11 @@ test "a booking that was written but not saved doesn't come back in the next run
   in_harbor(() => {
     first = simulate(
       replay: "error(FileInfo.stat, 3, failed(other)), error(Disk.size, 2, failed(other))",
-      () => dispatch([job("a")]),
+      () => dispatch(arrive(job("a"))),
     )
     expect story_of(first.stdout) == "offered a ann, withdrawn a ann, unfilled a not_saved"
-    expect story_of(dispatch([job("a")]).stdout) == "offered a ann, booked a ann, confirmed a ann"
+    expect story_of(dispatch(arrive(job("a"))).stdout)
+      == "offered a ann, booked a ann, confirmed a ann"
   })
 }
 
@@ -1204,26 +1240,26 @@ test "a run that can't take a booking back says which line to delete" {
     first = simulate(
       replay: "error(FileInfo.stat, 4, failed(other)), error(Disk.size, 2, failed(other)), "
         + "error(Disk.truncate_and_reopen, 1, failed(other))",
-      () => dispatch([job("a")]),
+      () => dispatch(arrive(job("a"))),
     )
     expect first.exit_code == 3 and saved_bookings().size == 1
     delete_lines_as_asked(first.stderr)
-    expect story_of(dispatch([job("a")]).stdout) == "offered a ann, booked a ann, confirmed a ann"
+    expect story_of(dispatch(arrive(job("a"))).stdout)
+      == "offered a ann, booked a ann, confirmed a ann"
   })
 }
 
 test "a ship is reported if the file has a booking whose offer was withdrawn" {
   in_harbor(() => {
-    first = start_dispatching([job("a")])
-    wait(1s)
+    first = start_with_open_offer(job("a"))
     first.signal(:term)
     expect first.wait_for_exit(1s) == 1 and pages() == "a ann withdrawn"
 
     // A disk leaves this if it fails during a save, and again as the line is taken back.
     add_lines(booking_line("ann", job("a"), Peers.offers.keys()[0]))
-    second = start_dispatching([])
+    second = start_dispatching()
     wait(5s)
-    second.type_text(arrivals([job("a", ship: each("a", "A"))]))
+    second.type_text(arrive(job("a", ship: each("a", "A"))))
     second.close_input()
     expect second.wait_for_exit(5s) == 1 and second.stderr().contains("delete its line")
     expect story_of(second.stdout())
@@ -1235,60 +1271,43 @@ test "a ship is reported if the file has a booking whose offer was withdrawn" {
 
 test "each start sends a release until its job is over, and never confirms or doubts the booking" {
   in_harbor(() => {
-    _ = dispatch([job("a", 12h, 14h)])
+    _ = dispatch(arrive(job("a", 12h, 14h)))
     add_lines(flagged("released", bookings_text()))
-    write_file("roster.json", roster.replace("ann", "dee"))
+    set_roster(["dee", "bob", "cy"])
     for _ in 0..3 {
-      run = dispatch([])
+      run = dispatch()
       expect story_of(run.stdout) == "release_sent a ann" and run.exit_code == 0
       wait(1h)
     }
 
-    expect dispatch([]) == CommandResult {} and pages() == "a ann released"
+    expect dispatch() == CommandResult {} and pages() == "a ann released"
   })
 }
 
 test "a release is reported as failed at once if its pilot can't be paged" {
   in_harbor(() => {
-    _ = dispatch([job("a")])
+    _ = dispatch(arrive(job("a")))
     add_lines(flagged("released", bookings_text()))
     Peers.habits["ann"] = :has_no_pager
-    run = dispatch([])
+    run = dispatch()
     expect story_of(run.stdout) == "release_failed a ann" and run.exit_code == 1
   })
 }
 
 test "it doesn't start with a release that matches no booking" {
   in_harbor(() => {
-    _ = dispatch([job("a")])
+    _ = dispatch(arrive(job("a")))
     booking = bookings_text()
     release = flagged("released", booking)
     bad = each(release, booking + release.replace("ann", "bob").trim())
     write_bookings(bad)
-    run = dispatch([])
+    run = dispatch()
     expect run.exit_code == 2 and run.stderr.contains("the saved release for a matches no booking")
     expect bookings_text() == bad and pages() == "a ann confirmed"
   })
 }
 
 // ## Canceling
-
-// The owner's cases for moves and cancels have 10 hours of rest, and only ann takes tankers.
-const owners_command = "roster.json bookings.jsonl --rest 10h"
-
-fn in_owners_harbor(story: fn()) {
-  in_harbor(() => {
-    write_file("roster.json", json.encode([
-      Pilot { name: "ann", classes: ["cargo", "tanker"] },
-      Pilot { name: "bob", classes: ["cargo"] },
-      Pilot { name: "cy", classes: ["cargo"] },
-    ]))
-    Peers.rest = 10h
-    Peers.tanker_pilots = ["ann"]
-    for pilot in pilots { Peers.habits[pilot] = :accepts(0s) }
-    story()
-  })
-}
 
 fn arrive(job: Job) -> Text { arrivals([job]) }
 
@@ -1319,8 +1338,8 @@ fn end_input(process: HostProcess) -> Int? {
 fn sorted(story: Str) -> Text { story.split_text(", ").list().sorted().join(", ") }
 
 test "a canceled booking frees its pilot and its id, also after a restart" {
-  in_owners_harbor(() => {
-    first = start_command(owners_command)
+  in_harbor(() => {
+    first = start_dispatching()
     book(first, job("a"), "ann")
     expect send(first, cancel("a")) == "released a ann, canceled a, release_sent a ann"
     expect pages() == "a ann released"
@@ -1338,20 +1357,20 @@ test "a canceled booking frees its pilot and its id, also after a restart" {
     book(first, job("b"), "ann")
     expect end_input(first) == 0
 
-    second = start_command(owners_command)
+    second = start_dispatching()
     expect sorted(send(second, "")) == "confirmed b ann, release_sent a ann"
     book(second, job("a"), "bob")
   })
 }
 
 test "a cancel gives the pilot their turn back, with or without a restart" {
-  in_owners_harbor(() => {
-    var process = start_command(owners_command)
+  in_harbor(() => {
+    var process = start_dispatching()
     for at, id in ["a", "b", "c", "d"] { book(process, job(id, day: 1 + at), pilots[at % 3]) }
     for id in ["c", "a"] { _ = send(process, cancel(id)) }
     if each(true, false) {
       expect end_input(process) == 0
-      process = start_command(owners_command)
+      process = start_dispatching()
       wait(5s)
     }
 
@@ -1362,13 +1381,13 @@ test "a cancel gives the pilot their turn back, with or without a restart" {
 // Ann has declined `a`, and bob's offer is open.
 fn start_with_offer_to_bob() -> HostProcess {
   Peers.habits = Map.of_pairs([("ann", Habit.declines(0s)), ("bob", Habit.ignores)])
-  process = start_command(owners_command)
+  process = start_dispatching()
   expect send(process, arrive(job("a"))) == "offered a ann, declined a ann, offered a bob"
   process
 }
 
 test "a cancel ends a search, and a late acceptance comes to nothing" {
-  in_owners_harbor(() => {
+  in_harbor(() => {
     process = start_with_offer_to_bob()
     expect send(process, cancel("a")) == "withdrawn a bob, canceled a"
     Peers.habits["bob"] = :accepts(0s)
@@ -1378,22 +1397,21 @@ test "a cancel ends a search, and a late acceptance comes to nothing" {
 }
 
 test "a cancel that can't be saved is refused, and the booking stands" {
-  in_owners_harbor(() => {
-    process = start_command(owners_command)
+  in_harbor(() => {
+    process = start_dispatching()
     book(process, job("a"), "ann")
     set_disk_fault(each(:full, :error))
     expect send(process, cancel("a")) == "change_refused a not_saved"
     expect process.exit_code() == 3 and pages() == "a ann confirmed"
 
     set_disk_fault(:ok)
-    expect story_of(run_command(owners_command).stdout) == "confirmed a ann"
+    expect story_of(dispatch().stdout) == "confirmed a ann"
   })
 }
 
 test "a release replaces a failing confirmation, and is reported as failed in its own right" {
   in_harbor(() => {
-    process = start_dispatching([job("a")])
-    wait(1s)
+    process = start_with_open_offer(job("a"))
     begin_outage(:pages_fail)
     wait(6m)
     process.type_text(cancel("a"))
@@ -1430,9 +1448,9 @@ fn move_from_ann(process: HostProcess, job: Job) -> Text {
 }
 
 test "a moved booking is offered to its own pilot first, and the move can be repeated" {
-  in_owners_harbor(() => {
+  in_harbor(() => {
     (was, job) = (job("a"), job("a", 15h))
-    process = start_command(owners_command)
+    process = start_dispatching()
     book(process, was, "ann")
     expect move_from_ann(process, job) == goes_to("a", "ann")
     expect job_in(process, "moved", "job") == job and job_in(process, "moved", "was") == was
@@ -1442,10 +1460,10 @@ test "a moved booking is offered to its own pilot first, and the move can be rep
 }
 
 test "a move's release keeps the ship's old spelling, and its new booking has the new one" {
-  in_owners_harbor(() => {
+  in_harbor(() => {
     was = job("a", ship: "Nordic Star")
     moved = job("a", 15h, ship: "NORDIC  STAR")
-    process = start_command(owners_command)
+    process = start_dispatching()
     book(process, was, "ann")
     expect move_from_ann(process, moved) == goes_to("a", "ann") and end_input(process) == 0
     expect saved_bookings().map(booking => booking.job) == [was, was, moved]
@@ -1455,8 +1473,8 @@ test "a move's release keeps the ship's old spelling, and its new booking has th
 }
 
 test "a pilot who declines the new times has their turn back" {
-  in_owners_harbor(() => {
-    process = start_command(owners_command)
+  in_harbor(() => {
+    process = start_dispatching()
     book(process, job("a"), "ann")
     Peers.habits["ann"] = :declines(0s)
     expect move_from_ann(process, job("a", 15h))
@@ -1467,9 +1485,9 @@ test "a pilot who declines the new times has their turn back" {
 }
 
 test "a move can't cut into its pilot's rest, and once it's unfilled a move is an arrival" {
-  in_owners_harbor(() => {
+  in_harbor(() => {
     (a, b) = (job("a", class: "tanker"), job("b", 4h, class: "tanker", day: 2))
-    process = start_command(owners_command)
+    process = start_dispatching()
     for job in [a, b] { book(process, job, "ann") }
     expect move_from_ann(process, job("a", 16h, class: "tanker")) == goes_to("a", "ann")
     expect move_from_ann(process, job("a", 16h + 1m, class: "tanker")) == "unfilled a nobody_free"
@@ -1479,7 +1497,7 @@ test "a move can't cut into its pilot's rest, and once it's unfilled a move is a
 }
 
 test "a move starts a search again, and a late acceptance of the old times comes to nothing" {
-  in_owners_harbor(() => {
+  in_harbor(() => {
     process = start_with_offer_to_bob()
     Peers.habits["ann"] = :ignores
     expect send(process, move(job("a", 19h))) == "withdrawn a bob, moved a, offered a ann"
@@ -1493,16 +1511,16 @@ test "a move starts a search again, and a late acceptance of the old times comes
 // ## Moves and cancels that change nothing
 
 test "a move or a cancel that's rejected pages nobody, and leaves the file alone" {
-  in_owners_harbor(() => {
+  in_harbor(() => {
     a = job("a", ship: "Aurora", day: 2)
     b = job("b", 18h, ship: "Aurora", day: 2)
-    first = start_command(owners_command)
+    first = start_dispatching()
     for at, job in [a, b, job("c", 12h, 14h)] { book(first, job, pilots[at]) }
     expect end_input(first) == 0
     wait(2h)
 
     (saved, calls) = (bookings_file(), Peers.respond.calls.size)
-    process = start_command(owners_command)
+    process = start_dispatching()
     expect sorted(send(process, "")) == "confirmed a ann, confirmed b bob, confirmed c cy"
     for (line, known) in [
       (move(job("a", 17h, ship: "AURORA", day: 2)), b),
@@ -1525,7 +1543,7 @@ test "a move or a cancel that's rejected pages nobody, and leaves the file alone
 test "the first reason that applies is reported, even during a shutdown" {
   in_harbor(() => {
     begun = Job { ..job("begun", 12h, 14h), start: Clock.now() + 1m }
-    process = start_dispatching([begun, job("a", 12h, 14h)])
+    process = start_dispatching(arrivals([begun, job("a", 12h, 14h)]))
     wait(2m)
 
     // An offer that can't be withdrawn keeps the dispatcher running.
@@ -1567,8 +1585,8 @@ fn time_of(process: HostProcess, event: Str) -> Moment {
 }
 
 test "a failing release holds up no search, is reported after 5 minutes, and is still retried" {
-  in_owners_harbor(() => {
-    process = start_command(owners_command)
+  in_harbor(() => {
+    process = start_dispatching()
     book(process, job("a"), "ann")
     Peers.failures["released"] = FakeResponse { status: 503 }
     Peers.changing = [job("a")]
@@ -1587,7 +1605,7 @@ test "a failing release holds up no search, is reported after 5 minutes, and is 
 test "after the input ends, a release is retried until the old job is over" {
   in_harbor(() => {
     began = Clock.now()
-    process = start_dispatching([Job { ..job("a"), start: began + 1m, end: began + 3m }])
+    process = start_dispatching(arrive(Job { ..job("a"), start: began + 1m, end: began + 3m }))
     wait(10s)
     Peers.failures["released"] = FakeResponse { status: 503 }
     process.type_text(cancel("a"))
@@ -1599,8 +1617,8 @@ test "after the input ends, a release is retried until the old job is over" {
 }
 
 test "however many releases hang, they hold up no search" {
-  in_owners_harbor(() => {
-    process = start_command(owners_command)
+  in_harbor(() => {
+    process = start_dispatching()
     for day in 1..=40 {
       book(process, job("v{day}", day: day), pilots[(day - 1) % 3])
     }
@@ -1617,8 +1635,8 @@ test "however many releases hang, they hold up no search" {
 // ## Moves and cancels, through any failure
 
 test "a cancel comes out right however close it is to an acceptance or a confirmation" {
-  in_owners_harbor(() => {
-    process = start_command(owners_command)
+  in_harbor(() => {
+    process = start_dispatching()
     for delay in 0..40 {
       id = "v{delay}"
       seen = process.stdout().size
@@ -1638,8 +1656,7 @@ test "a cancel comes out right however close it is to an acceptance or a confirm
 
 test "a booking that couldn't be saved can't be canceled, and isn't called booked by a move" {
   in_harbor(() => {
-    process = start_dispatching([job("a")])
-    wait(1s)
+    process = start_with_open_offer(job("a"))
     set_disk_fault(:full)
     begin_outage(:pages_fail)
     wait(10s)
@@ -1650,9 +1667,9 @@ test "a booking that couldn't be saved can't be canceled, and isn't called booke
 }
 
 test "a saved booking whose offer was withdrawn can be canceled, and its ship sent again" {
-  in_owners_harbor(() => {
+  in_harbor(() => {
     add_withdrawn_booking(job("a"))
-    process = start_command(owners_command)
+    process = start_dispatching()
     expect send(process, "") == "confirmation_failed a ann, unfilled a not_saved"
     expect send(process, cancel("a")) == "released a ann, canceled a, release_sent a ann"
     book(process, job("a"), "ann")
@@ -1661,9 +1678,9 @@ test "a saved booking whose offer was withdrawn can be canceled, and its ship se
 }
 
 test "a saved booking whose offer was withdrawn can be moved, but only to other times" {
-  in_owners_harbor(() => {
+  in_harbor(() => {
     add_withdrawn_booking(job("a"))
-    process = start_command(owners_command)
+    process = start_dispatching()
     expect send(process, "") == "confirmation_failed a ann, unfilled a not_saved"
     expect send(process, move(job("a"))) == "unfilled a not_saved"
     expect move_from_ann(process, job("a", 15h)) == goes_to("a", "ann")
@@ -1672,7 +1689,7 @@ test "a saved booking whose offer was withdrawn can be moved, but only to other 
 }
 
 test "at a shutdown, a saved booking whose offer was withdrawn is unknown only after a failure" {
-  in_owners_harbor(() => {
+  in_harbor(() => {
     add_withdrawn_booking(job("a"))
     process = start_settled()
 
@@ -1696,7 +1713,7 @@ test "at a shutdown, a saved booking whose offer was withdrawn is unknown only a
 
 test "a run that can't take a release back says to delete that line, and not the booking's" {
   in_harbor(() => {
-    process = start_dispatching([job("a")])
+    process = start_dispatching(arrive(job("a")))
     wait(10s)
     story = simulate(
       replay: "error(FileInfo.stat, 2, failed(other)), error(Disk.size, 1, failed(other)), "
@@ -1706,7 +1723,7 @@ test "a run that can't take a release back says to delete that line, and not the
     expect story == "change_refused a not_saved" and process.exit_code() == 3
     expect saved_bookings().size == 2
     delete_lines_as_asked(process.stderr())
-    expect story_of(dispatch([]).stdout) == "confirmed a ann"
+    expect story_of(dispatch().stdout) == "confirmed a ann"
   })
 }
 
@@ -1738,7 +1755,7 @@ type Fates = List<(Visit, Fate)> where 2 <= it.size <= 4
 // again.
 fn change_through_failures(fates: [(Visit, Fate)]) {
   jobs = jobs_for(fates.map(((visit, _)) => visit))
-  _ = dispatch(jobs)
+  _ = dispatch(arrivals(jobs), offer_time: short_offer_time)
   booked = standing_bookings()
 
   var changes = "", wanted = List<Job>()
@@ -1758,7 +1775,7 @@ fn change_through_failures(fates: [(Visit, Fate)]) {
   }
 
   Peers.changing = jobs.filter(job => not wanted.has(job))
-  troubled = simulate(() => run_command(command, input: changes))
+  troubled = simulate(() => dispatch(changes, offer_time: short_offer_time))
   delete_lines_as_asked(troubled.stderr)
   expect dispatch_after_failures([]).exit_code == 0
   expect_pilots_to_know_what_is_saved()
@@ -1772,7 +1789,7 @@ fn change_through_failures(fates: [(Visit, Fate)]) {
     }
   }
 
-  last_story = story_of(run_command(command, input: changes).stdout)
+  last_story = story_of(dispatch(changes, offer_time: short_offer_time).stdout)
   expect_pilots_to_know_what_is_saved()
   filled = standing_bookings().map(booking => booking.job)
   expect filled.all(job => wanted.has(job))
@@ -1794,17 +1811,16 @@ fn expect_pilots_to_know_what_is_saved() {
 test "whatever fails, a booking stands until its release is saved, and never comes back" {
   set_time_limit(120s)
   visit = Visit { shift: 0, extra_hours: 1, is_tanker: false }
-  in_harbor(() => change_through_failures([
-    (visit, :delayed(1)),
-    (visit, :canceled),
-    (visit, :kept),
-  ]))
+  in_harbor(() => {
+    set_up_rivals()
+    change_through_failures([(visit, :delayed(1)), (visit, :canceled), (visit, :kept)])
+  })
 }
 
 test "whatever fails, any moves and cancels can be sent again" (fates: Fates, temper: Temper) {
   set_time_limit(120s)
   in_harbor(() => {
-    set_bobs_temper(temper)
+    set_up_rivals(temper)
     change_through_failures(fates)
   })
 }
@@ -1858,17 +1874,17 @@ fn add_withdrawn_booking(job: Job) {
 }
 
 // Starts the command, and waits until its confirmations are through.
-fn start_settled(rest: Str = "10h") -> HostProcess {
-  process = start_command(owners_command.replace("10h", rest))
+fn start_settled(rest: Duration = 10h) -> HostProcess {
+  process = start_dispatching(rest: rest)
   wait(5s)
   process
 }
 
 test "a start confirms an extended job once, with its last end, until that has passed" {
-  in_owners_harbor(() => {
+  in_harbor(() => {
     add_booking("ann", under_way)
     add_lines(extension_line(13h) + extension_line(15h))
-    write_file("roster.json", roster.replace("ann", "dee"))
+    set_roster(["dee", "bob", "cy"])
     for time in [11h, 14h] {
       set_clock(time)
       process = start_settled()
@@ -1880,12 +1896,12 @@ test "a start confirms an extended job once, with its last end, until that has p
     }
 
     set_clock(15h)
-    expect run_command(owners_command) == CommandResult {}
+    expect dispatch() == CommandResult {}
   })
 }
 
 test "it doesn't start with an extension that matches no booking, or breaks a rule" {
-  in_owners_harbor(() => {
+  in_harbor(() => {
     add_booking("ann", under_way)
     (booking, extension) = (booking_line("ann", under_way), extension_line(15h))
     next = booking_line("ann", job("b", 22h))
@@ -1900,14 +1916,14 @@ test "it doesn't start with an extension that matches no booking, or breaks a ru
       (booking + extension + flagged("released", extension), "line 3 of the bookings file"),
     )
     write_bookings(bad)
-    run = run_command(owners_command)
+    run = dispatch()
     expect run.exit_code == 2 and run.stderr.contains(problem)
     expect bookings_text() == bad and Peers.respond.calls.is_empty()
   })
 }
 
 test "an extended job can't be moved or canceled, even if the clock is set back" {
-  in_owners_harbor(() => {
+  in_harbor(() => {
     add_booking("ann", under_way)
     add_lines(extension_line(15h))
     set_clock(9h)
@@ -1925,7 +1941,7 @@ fn extend_to(id: Str, end: Str) -> Text {
 fn extend(id: Str, until: Duration) -> Text { extend_to(id, "{march(until)}") }
 
 test "an extension is saved and reported, pages nobody, and can be repeated" {
-  in_owners_harbor(() => {
+  in_harbor(() => {
     add_booking("ann", under_way)
     process = start_settled()
     expect send(process, extend("a", 15h)) == "extended a ann"
@@ -1941,7 +1957,7 @@ test "an extension is saved and reported, pages nobody, and can be repeated" {
 }
 
 test "a job can be extended twice, and has its last end after a crash" {
-  in_owners_harbor(() => {
+  in_harbor(() => {
     add_booking("ann", under_way)
     first = start_settled()
     expect send(first, extend("a", 13h) + extend("a", 15h)) == "extended a ann, extended a ann"
@@ -1960,11 +1976,11 @@ test "a job can be extended twice, and has its last end after a crash" {
 }
 
 test "an extension is of the booking that stands, and not of its id's released one" {
-  in_owners_harbor(() => {
+  in_harbor(() => {
     anns = booking_line("ann", under_way, offer: "older-a")
     add_lines(anns + flagged("released", anns))
     add_booking("bob", under_way)
-    (story, exit_code) = run_with(extend("a", 15h))
+    (story, exit_code) = outcome_of(dispatch(extend("a", 15h)))
     expect sorted(story) == "confirmed a bob, extended a bob, release_sent a ann" and exit_code == 0
 
     process = start_settled()
@@ -1977,10 +1993,10 @@ test "an extension is of the booking that stands, and not of its id's released o
 }
 
 test "a job that's over can be extended" {
-  in_owners_harbor(() => {
+  in_harbor(() => {
     add_booking("ann", under_way)
     set_clock(16h)
-    run = run_command(owners_command, input: extend("a", each(15h, 17h)))
+    run = dispatch(extend("a", each(15h, 17h)))
     expect story_of(run.stdout) == "extended a ann"
     expect run.exit_code == 0 and Peers.respond.calls.is_empty()
   })
@@ -1992,7 +2008,7 @@ fn add_bookings_for_bob_and_cy() {
 }
 
 test "an extension isn't another turn, with or without a restart or a release" {
-  in_owners_harbor(() => {
+  in_harbor(() => {
     add_booking("ann", under_way)
     add_bookings_for_bob_and_cy()
     var process = start_settled()
@@ -2009,9 +2025,9 @@ test "an extension isn't another turn, with or without a restart or a release" {
 }
 
 test "an extension puts a job in doubt if it's no longer over and its pilot doesn't fit, but once" {
-  in_owners_harbor(() => {
+  in_harbor(() => {
     add_booking("ann", under_way)
-    write_file("roster.json", roster.replace("ann", "dee"))
+    set_roster(["dee", "bob", "cy"])
     set_clock(each(11h, 14h))
     process = start_settled()
     set_clock(14h)
@@ -2023,7 +2039,7 @@ test "an extension puts a job in doubt if it's no longer over and its pilot does
 }
 
 test "a confirmation that's still failing is retried until the new end, and is reported just once" {
-  in_owners_harbor(() => {
+  in_harbor(() => {
     add_booking("ann", under_way)
     begin_outage(each(:pages_fail, :pages_stall))
     process = start_settled()
@@ -2041,9 +2057,9 @@ test "a confirmation that's still failing is retried until the new end, and is r
 }
 
 test "an extension that's sent as the dispatcher starts isn't followed by the old end" {
-  in_owners_harbor(() => {
+  in_harbor(() => {
     add_booking("ann", under_way)
-    run = run_command(owners_command, input: extend("a", 15h))
+    run = dispatch(extend("a", 15h))
     expect story_of(run.stdout) == "extended a ann, confirmed a ann" and run.exit_code == 0
     expect json.decode<SavedBooking>(run.stdout.lines()[1]).job == overrunning
   })
@@ -2052,7 +2068,7 @@ test "an extension that's sent as the dispatcher starts isn't followed by the ol
 // ## Extensions that change nothing
 
 test "an extension that's rejected pages nobody, and leaves the file alone" {
-  in_owners_harbor(() => {
+  in_harbor(() => {
     add_booking("ann", under_way)
     add_bookings_for_bob_and_cy()
     (saved, process) = (bookings_file(), start_settled())
@@ -2074,7 +2090,7 @@ test "an extension that's rejected pages nobody, and leaves the file alone" {
 }
 
 test "an extension that can't be saved is refused, and the old end stands" {
-  in_owners_harbor(() => {
+  in_harbor(() => {
     add_booking("ann", under_way)
     process = start_settled()
     set_disk_fault(each(:full, :error))
@@ -2089,7 +2105,7 @@ test "an extension that can't be saved is refused, and the old end stands" {
 }
 
 test "an extension's first reason is reported, even during a shutdown" {
-  in_owners_harbor(() => {
+  in_harbor(() => {
     add_booking("ann", under_way)
     add_bookings_for_bob_and_cy()
     process = start_settled()
@@ -2118,7 +2134,7 @@ test "an extension's fields besides its id and end are ignored" {
 }
 
 test "a saved booking whose offer was withdrawn can't be extended" {
-  in_owners_harbor(() => {
+  in_harbor(() => {
     add_withdrawn_booking(under_way)
     process = start_settled()
     expect story_of(process.stdout()) == "confirmation_failed a ann, unfilled a not_saved"
@@ -2129,7 +2145,7 @@ test "a saved booking whose offer was withdrawn can't be extended" {
 // ## Extensions that meet other jobs
 
 test "an extension can't run into its pilot's rest or its ship's next visit, until that's canceled" {
-  in_owners_harbor(() => {
+  in_harbor(() => {
     add_booking("ann", under_way)
     (pilot, next, reason) = each(
       ("ann", job("b", 23h), "pilot_not_free"),
@@ -2150,7 +2166,7 @@ test "an extension can't run into its pilot's rest or its ship's next visit, unt
 }
 
 test "a late acceptance can't cut into the rest after an extension, and nor can the next run" {
-  in_owners_harbor(() => {
+  in_harbor(() => {
     add_booking("ann", under_way)
     Peers.habits["ann"] = :accepts(6s)
     process = start_settled()
@@ -2167,44 +2183,42 @@ test "a late acceptance can't cut into the rest after an extension, and nor can 
 }
 
 test "an extension needs this run's rest after it, and the file then opens with any other" {
-  in_owners_harbor(() => {
+  in_harbor(() => {
     add_booking("ann", under_way)
     add_booking("ann", job("before", -2h))
     add_booking("ann", job("after", 26h))
-    (rest, limit) = each(("2h", 24h), ("12h", 14h))
+    (rest, limit) = each((2h, 24h), (12h, 14h))
     process = start_settled(rest)
     expect send(process, extend("a", limit + 1m)) == "change_refused a pilot_not_free"
     expect send(process, extend("a", limit)) == "extended a ann" and end_input(process) == 1
-    expect send(start_settled(each("1h", "20h")), extend("a", limit)) == "repeated a"
+    expect send(start_settled(each(1h, 20h)), extend("a", limit)) == "repeated a"
   })
 }
 
 test "the file opens with a booking that follows an extension by a shorter rest period" {
-  in_owners_harbor(() => {
+  in_harbor(() => {
     add_booking("ann", under_way)
     add_lines(extension_line(15h))
     Peers.rest = 2h
-    process = start_settled("2h")
+    process = start_settled(2h)
     book(process, job("b", 17h, class: "tanker"), "ann")
-    expect end_input(process) == 0 and run_command(owners_command).exit_code == 0
+    expect end_input(process) == 0 and dispatch().exit_code == 0
   })
 }
 
 // ## Extensions, through any failure
 
 test "an end that's far off or finer than a millisecond is the same after a restart" {
-  in_owners_harbor(() => {
+  in_harbor(() => {
     add_booking("ann", under_way)
     line = extend_to("a", each("9999-12-31T23:59:59-12:00", "2099-03-01T12:00:00.000001Z"))
-    expect story_of(run_command(owners_command, input: line).stdout)
-      == "extended a ann, confirmed a ann"
-    expect story_of(run_command(owners_command, input: line).stdout)
-      == "repeated a, confirmed a ann"
+    expect story_of(dispatch(line).stdout) == "extended a ann, confirmed a ann"
+    expect story_of(dispatch(line).stdout) == "repeated a, confirmed a ann"
   })
 }
 
 test "a run that can't take an extension back says to delete that line, and no other" {
-  in_owners_harbor(() => {
+  in_harbor(() => {
     add_booking("ann", under_way)
     add_lines(extension_line(13h))
     (saved, process) = (bookings_file(), start_settled())
@@ -2221,11 +2235,11 @@ test "a run that can't take an extension back says to delete that line, and no o
 
 test "whatever fails, an extension that was reported stands, and one that was refused doesn't" {
   set_time_limit(120s)
-  in_owners_harbor(() => {
+  in_harbor(() => {
     add_booking("ann", under_way)
     add_bookings_for_bob_and_cy()
     lines = extend("a", 13h) + extend("a", 14h) + extend("a", 15h)
-    troubled = simulate(() => run_command(owners_command, input: lines))
+    troubled = simulate(() => dispatch(lines))
     delete_lines_as_asked(troubled.stderr)
     expect dispatch_after_failures([]).exit_code == 0
 
@@ -2243,8 +2257,8 @@ test "whatever fails, an extension that was reported stands, and one that was re
 // ## Edits to the file during a run
 
 test "an edit that keeps the file's size fails the next save" {
-  in_owners_harbor(() => {
-    process = start_command(owners_command)
+  in_harbor(() => {
+    process = start_dispatching()
     book(process, job("a"), "ann")
     edited = bookings_file().replace(`"ann"`, `"bob"`)
 
@@ -2262,23 +2276,16 @@ test "an edit that keeps the file's size fails the next save" {
 
 // ## Warning of pilots who haven't been told
 
-// Gives the port this many pilots, from p0 on.
-fn hire(count: Int) {
-  hired = List.filled_by(count, at => Pilot { name: "p{at}", classes: ["cargo"] })
-  write_file("roster.json", json.encode(hired))
-  for pilot in hired { Peers.habits[pilot.name] = :accepts(0s) }
-}
-
 fn count_of(process: HostProcess, event: Str) -> Int {
   process.stdout().count("\"event\":\"{event}\"")
 }
 
 test "confirmations that haven't even been tried are reported once their jobs have started" {
-  in_owners_harbor(() => {
-    hire(300)
+  in_harbor(() => {
+    set_roster(numbered_pilots(300))
     add_bookings(300, at => ("p{at}", job("v{at}", 11h + 20s, 12h)))
     begin_outage(:pages_stall)
-    process = start_command(owners_command)
+    process = start_dispatching()
     wait(35s)
     expect count_of(process, "confirmation_failed") == 300
 
@@ -2301,7 +2308,7 @@ fn start_with_notice(notice: Notice, x: Job) -> HostProcess {
   Peers.habits["p0"] = :ignores
   if notice is not :withdrawal { add_booking("p0", x) }
   if notice is :saved_release { add_lines(flagged("released", booking_line("p0", x))) }
-  process = start_command(owners_command)
+  process = start_dispatching()
   if notice is :release { process.type_text(cancel("x")) }
   if notice is :withdrawal { process.type_text(arrive(x)) }
   process
@@ -2320,8 +2327,8 @@ test "by 15 s after a job's start, its pilot has been told or a person has, what
   lead: Seconds,
 ) {
   set_time_limit(120s)
-  in_owners_harbor(() => {
-    hire(1 + crowd)
+  in_harbor(() => {
+    set_roster(numbered_pilots(1 + crowd))
     add_bookings(crowd, at => ("p{1 + at}", job("v{at}", 10h, 12h)))
     if trouble is :slow { Peers.page_time = 9s }
     if trouble is :outage(outage) { begin_outage(outage) }
@@ -2355,13 +2362,13 @@ test "by 15 s after a job's start, its pilot has been told or a person has, what
 }
 
 test "a warning isn't held up by a long run of slow saves" {
-  in_owners_harbor(() => {
-    hire(41)
+  in_harbor(() => {
+    set_roster(numbered_pilots(41))
     add_booking("p40", job("x", 11h + 5s, 12h))
     are_cancels = each(true, false)
     if are_cancels { add_bookings(40, at => ("p{at}", job("v{at}"))) }
     Peers.habits["p40"] = :hangs
-    process = start_command(owners_command)
+    process = start_dispatching()
     wait(1s)
     set_disk_fault(:slow(1s))
     lines =
@@ -2388,13 +2395,12 @@ fn first_try(id: Str, status: Str) -> PeerRequest {
 
 test "after a restart with 2,000 jobs, the soonest is confirmed and a new ship is booked at once" {
   set_time_limit(120s)
-  in_owners_harbor(() => {
-    hire(300)
+  in_harbor(() => {
+    set_roster(numbered_pilots(300))
     add_bookings(2000, at => ("p{at % 300}", job("v{at}", day: 2 + at / 300)))
     add_booking("p0", job("x", each(11h + 1m, 10h), 12h))
     Peers.page_time = 1s
-    process = start_command(owners_command)
-    process.type_text(arrive(job("y", 11h + 2m, 12h)))
+    process = start_dispatching(arrive(job("y", 11h + 2m, 12h)))
     wait(15s)
     expect story_of(process.stdout()).contains("confirmed x")
     wait(25s)
@@ -2410,11 +2416,10 @@ fn add_anns_daily_jobs(count: Int) {
 }
 
 test "after a restart, one pilot's hanging confirmations don't leave a ship unfilled" {
-  in_owners_harbor(() => {
+  in_harbor(() => {
     add_anns_daily_jobs(100)
     Peers.habits["ann"] = :hangs
-    process = start_command(owners_command)
-    process.type_text(arrive(job("x", 11h + 45s, 12h)))
+    process = start_dispatching(arrive(job("x", 11h + 45s, 12h)))
     wait(44s)
     expect story_of(process.stdout()) == goes_to("x", "bob")
 
@@ -2425,7 +2430,7 @@ test "after a restart, one pilot's hanging confirmations don't leave a ship unfi
 }
 
 test "one pilot's hanging releases don't hold up another's" {
-  in_owners_harbor(() => {
+  in_harbor(() => {
     add_anns_daily_jobs(100)
     add_booking("bob", job("x", 11h + 45s, 12h))
     process = start_settled()
@@ -2453,11 +2458,11 @@ test "neither a start's pages nor another pilot's hanging ones delay a first try
   page: NewPage,
 ) {
   set_time_limit(120s)
-  in_owners_harbor(() => {
+  in_harbor(() => {
     add_booking("bob", job("x", day: 200))
     add_bookings(others_jobs, at => ("cy", job("w{at}", day: 2 + at)))
     add_anns_daily_jobs(anns_jobs)
-    write_file("roster.json", `[{"name": "bob", "classes": ["cargo"]}]`)
+    set_roster(["bob"])
     Peers.habits["ann"] = :hangs
     Peers.page_time = 1s * page_seconds
     if page is :withdrawal { Peers.habits["bob"] = :declines(0s) }
@@ -2466,7 +2471,7 @@ test "neither a start's pages nor another pilot's hanging ones delay a first try
       Peers.failing_ids = ["z"]
     }
 
-    process = start_command(owners_command)
+    process = start_dispatching()
     for at in 0..anns_jobs * anns_cancels / 100 { process.type_text(cancel("v{at}")) }
     wait(500ms * sent_after)
     process.type_text(if page is :release { cancel("x") } else { arrive(job("y")) })
@@ -2487,8 +2492,8 @@ type Days = List<u8> where it.size <= 40
 
 test "a start's pages go soonest job first" (days: Days, released_from: Percent) {
   set_time_limit(120s)
-  in_owners_harbor(() => {
-    hire(1 + days.size)
+  in_harbor(() => {
+    set_roster(numbered_pilots(1 + days.size))
     add_bookings(days.size, at => ("p{at}", job("v{at}", day: 1 + Int(days[at]))))
     for at in days.size * released_from / 100..days.size {
       add_lines(flagged("released", booking_line("p{at}", job("v{at}", day: 1 + Int(days[at])))))
@@ -2497,7 +2502,7 @@ test "a start's pages go soonest job first" (days: Days, released_from: Percent)
     // These fill every call, so that the drawn ones have to wait.
     add_bookings(40, at => ("p{days.size}", job("w{at}", day: 40 - at)))
     Peers.page_time = 1s
-    expect run_command(owners_command).exit_code == 0
+    expect dispatch().exit_code == 0
 
     // Only a few releases are sent at once, so a confirmation may overtake one.
     for earlier in Peers.respond.calls {
@@ -2513,13 +2518,13 @@ test "a start's pages go soonest job first" (days: Days, released_from: Percent)
 }
 
 test "a page that fails once doesn't then wait for all of a start's pages" {
-  in_owners_harbor(() => {
+  in_harbor(() => {
     add_anns_daily_jobs(400)
     is_saved = each(true, false)
     if is_saved { add_booking("bob", job("x", 11h + 20s, 12h)) }
     Peers.page_time = 1s
     Peers.failing_ids = ["x"]
-    process = start_command(owners_command)
+    process = start_dispatching()
     if not is_saved { process.type_text(arrive(job("x", 11h + 20s, 12h))) }
     wait(7s)
     Peers.failing_ids = []
@@ -2529,8 +2534,8 @@ test "a page that fails once doesn't then wait for all of a start's pages" {
 }
 
 test "a start's pages aren't all held up by hanging ones, or by a flood of new ships" {
-  in_owners_harbor(() => {
-    hire(300)
+  in_harbor(() => {
+    set_roster(numbered_pilots(300))
     do_others_hang = each(true, false)
     if do_others_hang {
       add_bookings(40, at => ("p{1 + at}", job("v{at}", 11h + 1m, 12h)))
@@ -2539,7 +2544,7 @@ test "a start's pages aren't all held up by hanging ones, or by a flood of new s
 
     add_booking("p0", job("x", if do_others_hang { 11h + 2m } else { 10h }, 12h))
     Peers.page_time = 1s
-    process = start_command(owners_command)
+    process = start_dispatching()
     if not do_others_hang {
       process.type_text(arrivals(List.filled_by(300, at => job("v{at}"))))
     }
@@ -2550,13 +2555,12 @@ test "a start's pages aren't all held up by hanging ones, or by a flood of new s
 }
 
 test "a restart during a job needs nobody, even if the lines that come at once take long to save" {
-  in_owners_harbor(() => {
+  in_harbor(() => {
     add_anns_daily_jobs(40)
     add_booking("bob", job("x", 10h, 12h))
     set_disk_fault(:slow(1s))
     lines = List.filled_by(40, at => cancel("v{at}")).join("")
-    process = start_command(owners_command)
-    process.type_text(lines)
+    process = start_dispatching(lines)
 
     // This comes while the desk is busy, and has to keep its place.
     wait(10s)
@@ -2571,40 +2575,35 @@ test "a restart during a job needs nobody, even if the lines that come at once t
 
 // ## Lines that nobody could be asked about
 
-fn run_with(lines: Str) -> (Text, Int) {
-  run = run_command(owners_command, input: lines)
-  (story_of(run.stdout), run.exit_code)
-}
-
 test "a ship that's too late doesn't block its right times, in the same write" {
-  in_owners_harbor(() => {
+  in_harbor(() => {
     id = each("x", "y")
     corrected = job(id, 11h + 30m, 12h + 30m, ship: "x")
-    expect run_with(arrivals([job("x", 10h + 54m, 12h), corrected]))
+    expect outcome_of(dispatch(arrivals([job("x", 10h + 54m, 12h), corrected])))
       == ("unfilled x too_late, " + goes_to(id, "ann"), 1)
   })
 }
 
 test "a ship that nobody is qualified for doesn't block its right class, in the same write" {
-  in_owners_harbor(() => {
-    expect run_with(arrivals([job("x", class: "Cargo"), job("x")]))
+  in_harbor(() => {
+    expect outcome_of(dispatch(arrivals([job("x", class: "Cargo"), job("x")])))
       == ("unfilled x nobody_qualified, " + goes_to("x", "ann"), 1)
   })
 }
 
 test "a ship that nobody is qualified for is unfilled each time that it's sent, in the same write" {
-  in_owners_harbor(() => {
+  in_harbor(() => {
     liner = job("x", class: "liner")
-    expect run_with(arrivals([liner, liner]))
+    expect outcome_of(dispatch(arrivals([liner, liner])))
       == ("unfilled x nobody_qualified, unfilled x nobody_qualified", 1)
   })
 }
 
 test "a ship that nobody is free for doesn't block other times, in the same write" {
-  in_owners_harbor(() => {
+  in_harbor(() => {
     add_booking("ann", job("a"))
     (story, exit_code) =
-      run_with(arrivals([job("x", class: "tanker"), job("x", class: "tanker", day: 3)]))
+      outcome_of(dispatch(arrivals([job("x", class: "tanker"), job("x", class: "tanker", day: 3)])))
     expect story.replace("confirmed a ann, ", "")
       == "unfilled x nobody_free, " + goes_to("x", "ann")
     expect exit_code == 1
@@ -2612,24 +2611,24 @@ test "a ship that nobody is free for doesn't block other times, in the same writ
 }
 
 test "a ship that's too late doesn't block an extension, in the same write" {
-  in_owners_harbor(() => {
+  in_harbor(() => {
     add_booking("ann", job("a", 8h, 9h, ship: "Aurora"))
-    expect run_with(arrive(job("x", 10h, 12h, ship: "Aurora")) + extend("a", 12h))
+    expect outcome_of(dispatch(arrive(job("x", 10h, 12h, ship: "Aurora")) + extend("a", 12h)))
       == ("unfilled x too_late, extended a ann", 1)
   })
 }
 
 test "a ship that nobody is free for blocks no later line, even once a cancel has freed a pilot" {
-  in_owners_harbor(() => {
+  in_harbor(() => {
     add_booking("ann", job("a"))
     corrected = job("x", class: "tanker", day: 3)
-    _ = run_with(arrive(job("x", class: "tanker")) + cancel("a") + arrive(corrected))
+    _ = dispatch(arrive(job("x", class: "tanker")) + cancel("a") + arrive(corrected))
     expect confirmed_jobs("ann") == [corrected]
   })
 }
 
 test "lines that are read together can still free a pilot for each other, and the soonest is first" {
-  in_owners_harbor(() => {
+  in_harbor(() => {
     for day, id in ["a", "b"] { add_booking("ann", job(id, class: "tanker", day: 2 + day)) }
     (a, b, c) = (
       job("a", class: "tanker", day: 3),
@@ -2637,22 +2636,22 @@ test "lines that are read together can still free a pilot for each other, and th
       job("c", class: "tanker"),
     )
     Peers.changing = confirmed_jobs("ann")
-    (story, exit_code) = run_with(move(a) + move(b) + arrive(c))
+    (story, exit_code) = outcome_of(dispatch(move(a) + move(b) + arrive(c)))
     expect exit_code == 0 and story.contains("moved b, offered c ann")
     expect confirmed_jobs("ann") == [c, b, a]
   })
 }
 
 test "a ship that nobody can be asked about can still be moved or canceled, in the same write" {
-  in_owners_harbor(() => {
+  in_harbor(() => {
     (line, expected) =
       each((move(job("x")), "moved x, " + goes_to("x", "ann")), (cancel("x"), "canceled x"))
-    expect run_with(arrive(job("x", 10h, 12h)) + line) == (expected, 0)
+    expect outcome_of(dispatch(arrive(job("x", 10h, 12h)) + line)) == (expected, 0)
   })
 }
 
 test "a ship that's waiting for a pilot whom a cancel freed blocks a line, as any search does" {
-  in_owners_harbor(() => {
+  in_harbor(() => {
     add_booking("ann", job("a"))
     Peers.habits["ann"] = :ignores
     process = start_settled()
@@ -2665,9 +2664,9 @@ test "a ship that's waiting for a pilot whom a cancel freed blocks a line, as an
 // ## Trouble with replies
 
 test "an odd reply counts as none, and doesn't hold up another pilot's" {
-  in_owners_harbor(() => {
+  in_harbor(() => {
     Peers.habits["ann"] = :dithers
-    run = run_command("{owners_command} --offer-time 5s", input: arrivals([job("a"), job("b")]))
+    run = dispatch(arrivals([job("a"), job("b")]), offer_time: 5s)
     expect story_of(run.stdout)
       == "offered a ann, {goes_to("b", "bob")}, expired a ann, {goes_to("a", "cy")}"
     expect run.stderr.contains("maybe") and run.exit_code == 0
@@ -2675,11 +2674,10 @@ test "an odd reply counts as none, and doesn't hold up another pilot's" {
 }
 
 test "a person is told once if the token is wrong for over a minute, and nobody loses their turn" {
-  in_owners_harbor(() => {
+  in_harbor(() => {
     outage = each(100s, 30s)
     begin_outage(:unauthorized)
-    process = start_command(owners_command)
-    process.type_text(arrive(job("a")))
+    process = start_dispatching(arrive(job("a")))
     wait(outage)
     end_outage()
     exit_code = end_input(process)
@@ -2704,9 +2702,9 @@ test "each spell of failing polls is reported once if it's long, and costs nobod
   spells: Spells,
 ) {
   set_time_limit(120s)
-  in_owners_harbor(() => {
+  in_harbor(() => {
     Peers.habits["ann"] = :ignores
-    process = start_command("{owners_command} --offer-time 1h")
+    process = start_dispatching(offer_time: 1h)
     _ = send(process, arrive(job("a")))
     for spell in spells {
       (began, reports) = (Clock.now(), count_of(process, "pager_failing"))
@@ -2727,9 +2725,9 @@ test "each spell of failing polls is reported once if it's long, and costs nobod
 }
 
 test "time with no open offer doesn't count toward a failing pager, or end its spell" {
-  in_owners_harbor(() => {
+  in_harbor(() => {
     begin_outage(each(poll_outages))
-    process = start_command(owners_command)
+    process = start_dispatching()
     for (open_for, reports) in [(40s, 0), (40s, 0), (90s, 1), (90s, 1)] {
       wait(2m)
       process.type_text(arrive(job("a")))
