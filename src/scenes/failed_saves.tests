@@ -111,6 +111,11 @@ test "an edit that keeps the file's size fails the next save" {
 
 // ## Taking the line back
 
+fn tells_of_stuck_line(stderr: Str, noun: Str) -> Bool {
+  stderr.contains("callout: can't save {noun}: ")
+    and stderr.contains("callout: can't take {noun} back: ")
+}
+
 test "a booking that was written but not saved doesn't come back in the next run" {
   in_harbor(() => {
     first = simulate(
@@ -131,23 +136,24 @@ test "a run that can't take a booking back says which line to delete" {
       () => dispatch(arrive(job("a"))),
     )
     expect first.exit_code == 3 and saved_bookings().size == 1
+    expect tells_of_stuck_line(first.stderr, "a booking")
     delete_lines_as_asked(first.stderr)
     expect story_of(dispatch(arrive(job("a"))).stdout)
       == "offered a ann, booked a ann, confirmed a ann"
   })
 }
 
+// In a run that's under way, these fail the next save once its line is written, and then the cut.
+const stuck_line = "error(FileInfo.stat, 2, failed(other)), error(Disk.size, 1, failed(other)), "
+  + "error(Disk.truncate_and_reopen, 1, failed(other))"
+
 test "a run that can't take a release back says to delete that line, and not the booking's" {
   in_harbor(() => {
     process = start_dispatching(arrive(job("a")))
     wait(10s)
-    story = simulate(
-      replay: "error(FileInfo.stat, 2, failed(other)), error(Disk.size, 1, failed(other)), "
-        + "error(Disk.truncate_and_reopen, 1, failed(other))",
-      () => send(process, cancel("a")),
-    )
+    story = simulate(replay: stuck_line, () => send(process, cancel("a")))
     expect story == "change_refused a not_saved" and process.exit_code() == 3
-    expect saved_bookings().size == 2
+    expect saved_bookings().size == 2 and tells_of_stuck_line(process.stderr(), "a release")
     delete_lines_as_asked(process.stderr())
     expect story_of(dispatch().stdout) == "confirmed a ann"
   })
@@ -158,12 +164,9 @@ test "a run that can't take an extension back says to delete that line, and no o
     add_booking("ann", under_way)
     add_lines(extension_line(13h))
     (saved, process) = (bookings_file(), start_settled())
-    story = simulate(
-      replay: "error(FileInfo.stat, 2, failed(other)), error(Disk.size, 1, failed(other)), "
-        + "error(Disk.truncate_and_reopen, 1, failed(other))",
-      () => send(process, extend("a", 15h)),
-    )
+    story = simulate(replay: stuck_line, () => send(process, extend("a", 15h)))
     expect story == "change_refused a not_saved" and saved_bookings().size == 3
+    expect tells_of_stuck_line(process.stderr(), "an extension")
     delete_lines_as_asked(process.stderr())
     expect bookings_file() == saved
   })
