@@ -58,9 +58,10 @@
 
 ### Sending pages
 - A failed call is logged on standard error and retried, after 1 s at first and at most 10 s.
-- At most 16 pages are being sent at once, and at most 12 of them are releases.
-- That limits a restart with hundreds of jobs under way. If pages take 1 s, about 200 get through in time,
-  or about 60 if hundreds of new ships come at once too. The rest are `confirmation_failed` and then
+- At most 16 pages are being sent at once, and at most 12 of them are releases, so that releases which
+  hang hold up no search.
+- That's a limit on a restart with hundreds of jobs under way. If pages take 1 s, about 200 get through in
+  time, or about 60 if hundreds of new ships come at once too. The rest are `confirmation_failed` and then
   `confirmed`, and the exit is 1.
 - New pages go first, starting with those that have failed least, and then the pages that a start sends
   again, soonest job first. But a start's pages go first for a run's first 4 s, and a page that has
@@ -95,8 +96,8 @@
   stays, the next run takes it as saved: it sends that release or confirmation, or has that new end.
 - If a later run finds that such a booking's offer was withdrawn, it reports `confirmation_failed` and
   `not_saved`, and can't offer the ship or extend it. It can cancel it, or move it to other times.
-- Once a run's input, output or bookings file has failed, a move or a cancel of any ship that's
-  `not_saved` is treated as if its id had nothing.
+- Once a run's input, output or bookings file has failed, canceling any ship that's `not_saved` is
+  refused with `unknown_id`. A move of it is taken as an arrival, so it's `not_saved` again or `clashed`.
 - A save also fails if the file has been moved or replaced during the run. Once a run has saved
   something, a change to just the file's times or permissions isn't an edit.
 
