@@ -427,6 +427,8 @@ fn Dispatcher.end_visit(edit self, id: Str) -> (Job, Name?) {
     (offer.search.job, offer.search.released_pilot)
   } else {
     place = @waiting.find_where(search => search.job.id == id) else panic("the id is known")
+
+    // The id has no open offer, so just this search goes.
     proof filter_all(@open, offer => offer.search.job.id != id)
     proof filter_out_one(@waiting, place, each => each.job.id != id)
     search = @waiting.remove(place)
