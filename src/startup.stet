@@ -52,7 +52,7 @@ pub fn restore_all(edit dispatcher: Dispatcher, edit outbox: Outbox, history: Hi
 }
 
 // The booking's run may have ended before the pilot was told, so if the job isn't over it's
-// confirmed again, which the paging service ignores if it's a repeat. It `is_outdated` if a later
+// confirmed again, which pages nobody if the service has it already. It `is_outdated` if a later
 // line extends it, and then only that line is confirmed or doubted.
 fn restore(edit dispatcher: Dispatcher, edit outbox: Outbox, booking: Booking, is_outdated: Bool) {
   proved require dispatcher.is_starting()
